@@ -1,0 +1,25 @@
+// Strain is counted in points, for each part of the body by itself.
+import fields
+
+pub table BodyPart | label: Str {
+  wrists           | "Wrists"
+  shoulders        | "Shoulders"
+  back             | "Back"
+}
+
+pub const max_rating = 10
+
+pub type Rating = Int where 0 <= it <= max_rating, "Enter a rating from 0 to 10."
+
+// The points that one turn at a station adds.
+pub data Ratings { wrists: Rating, shoulders: Rating, back: Rating }
+
+pub Ratings is fields.Fields
+
+pub fn Ratings.on(self, body_part: BodyPart) -> Rating {
+  match body_part {
+    :wrists => @wrists
+    :shoulders => @shoulders
+    :back => @back
+  }
+}

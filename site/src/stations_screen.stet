@@ -1,0 +1,52 @@
+// The stations and their ratings.
+import extra/data_table
+import ../../share/strain { BodyPart, max_rating }
+import ../../src/stations { ListedStation }
+import ./layout { Layout }
+
+view StationsScreen() at "/stations" in Layout {
+  live listed = await Server.stations.list()
+  live table = data_table.table(@listed, station => station.id, columns(), is_paged: false)
+
+  <title>"Stations"</title>
+  <header>
+    <hgroup>
+      <h1>"Stations"</h1>
+      <p>
+        "The points of strain that one turn adds, from 0 for none to {max_rating} for the hardest."
+      </p>
+    </hgroup>
+  </header>
+  <data_table.Table table={@table} label="Stations" empty="There are no stations yet.">
+    view cell(station, field) { <StationCell station={station} field={field}/> }
+  </data_table.Table>
+}
+
+fn columns() -> List<data_table.Column> {
+  var all: List<data_table.Column> = [data_table.column("details.name", "Station")]
+  for body_part in BodyPart.all {
+    all.push(data_table.column("details.ratings.{body_part.name}", body_part.label))
+  }
+
+  all.push(data_table.column("details.lapse_days", "Qualification lapses after"))
+  all
+}
+
+view StationCell(station: ListedStation, field: Str) {
+  if BodyPart.from_name(field.cut_last('.').1 else "") is some(body_part) {
+    <RatingPips rating={station.details.ratings.on(body_part)}/>
+  } else if field == "details.name" {
+    <strong>{station.details.name}</strong>
+  } else {
+    {station.details.lapse_days.with_noun("day", "days")}
+  }
+}
+
+view RatingPips(rating: Int) {
+  <span class="rating" class.hard={rating >= 7}>
+    <span class="pips" aria-hidden="true">
+      for pip in 0..max_rating { <i class.lit={pip < rating}></i> }
+    </span>
+    <b>"{rating}"</b>
+  </span>
+}
