@@ -9,6 +9,14 @@
   --track: color-mix(in oklab, var(--foreground) 10%, transparent);
 }
 
+.short-form { max-width: 28rem }
+
+.entrance { display: grid; gap: 1.25rem; width: min(24rem, 100% - 2rem); margin: 12vh auto 2rem }
+.entrance h1 { font-size: 1.25rem }
+.entrance > hgroup { display: grid; justify-items: center; gap: .25rem; text-align: center }
+.entrance > hgroup svg { width: 3rem; height: 3rem; padding: .65rem; border-radius: .75rem; background: var(--primary); color: var(--primary-foreground) }
+.entrance .name { font-size: 1.6rem; font-weight: 700; color: var(--foreground) }
+
 .sign-in { width: 100%; max-width: 24rem; margin-inline: auto }
 .signed-out { visibility: hidden }
 .sign-in-again { width: 26rem; border: 0; background: none; box-shadow: none }

@@ -3,7 +3,7 @@
 import calls { CallError }
 import site
 import ./account_screen
-import ./layout { Layout }
+import ./layout { Entrance, Layout }
 import ./people_screen
 import ./reset_screens
 import ./sign_in { SignInForm }
@@ -15,11 +15,15 @@ const config = site.Config {}
 // This takes a screen's place if there's no such address, or if a query that the screen awaits is
 // refused.
 view ErrorPage(error: CallError) at else in Layout {
-  // If a session has just ended, the layout is already offering a sign-in.
-  if error.kind is :signed_out and not Server.session_ended {
-    <SignInForm/>
-  } else {
-    <h1>{error.message}</h1>
-    <a href="/stations">"Go to the stations"</a>
-  }
+  <Entrance>
+    // If a session has just ended, the layout is already offering a sign-in.
+    if error.kind is :signed_out and not Server.session_ended {
+      <SignInForm/>
+    } else {
+      <div class="card stack">
+        <h1>{error.message}</h1>
+        <a href="/stations">"Go to the stations"</a>
+      </div>
+    }
+  </Entrance>
 }

@@ -1,4 +1,12 @@
 // What the screens share.
+import avatar { Avatar }
+import icons { Icon }
+import router
+import widgets/dialog
+import widgets/menus
+import widgets/toasts
+import widgets/tooltips
+import ../../src/account
 import ./sign_in { SignInAgain }
 
 // Goes around every screen.
@@ -6,15 +14,72 @@ pub view Layout(children: view()) {
   <title>"Station Rotation"</title>
   if Server.session_ended { <SignInAgain/> }
 
-  // Put any header in here too. An invisible screen keeps its typing and its scroll position.
-  <div class.signed-out={Server.session_ended}>
-    <main class="flow narrow">children()</main>
-  </div>
+  // An invisible screen keeps its typing and its scroll position.
+  <div class.signed-out={Server.session_ended}>children()</div>
+  <dialog.ConfirmDialog/>
+  <toasts.ToastList/>
+  <tooltips.Tooltips/>
 
   // The last title wins, and the screen's may be private.
   if Server.session_ended { <title>"Sign in again"</title> }
 }
 
+// Goes around the screens that need an account.
+pub view Shell(children: view()) in Layout {
+  live me = await Server.account.me()
+
+  task live { await Server.follow_changes() }
+
+  <div class="shell">
+    <header>
+      <a class="brand" href="/"><Icon name={icons.refresh_cw}/>"Station Rotation"</a>
+      <nav>
+        <NavLink href="/stations" section="stations" icon={icons.factory} label="Stations"/>
+      </nav>
+      <div class="row"><AccountMenu me={@me}/></div>
+    </header>
+    <main class="flow">children()</main>
+  </div>
+}
+
+view NavLink(section: Str, icon: icons.Drawing, label: Str, ...a) {
+  <a aria-current={if (router.segments().first() else "") == section { "page" }} ...>
+    <Icon name={icon}/>
+    {label}
+  </a>
+}
+
+view AccountMenu(me: account.Me) {
+  <menus.Menu class="ghost" aria-label="Account menu">
+    view label() {
+      <Avatar name={me.name}/><span class="wide-only">{me.name}</span>
+    }
+    if me.is_supervisor { <menus.MenuLink href="/people">"People"</menus.MenuLink> }
+    <menus.MenuLink href="/account">"Your account"</menus.MenuLink>
+    <menus.MenuItem on.click={Server.sign_out("/account")}>"Sign out"</menus.MenuItem>
+  </menus.Menu>
+}
+
+// Goes around what a visitor sees.
+pub view Entrance(children: view()) {
+  <main class="entrance">
+    <hgroup>
+      <Icon name={icons.refresh_cw}/>
+      <p class="name">"Station Rotation"</p>
+      <p class="muted">"Spread the strain, and keep every qualification current."</p>
+    </hgroup>
+    children()
+  </main>
+}
+
 // An input and its label. If what's typed is refused, Stet puts the reason after the label, inside
 // the div.
-pub view Field(label: Str, ...input) {<div><label>{label} <input .../></label></div>}
+pub view Field(label: Str, hint: Str = "", ...input) {
+  <div>
+    <label>
+      {label}
+      <input aria-label={label} .../>
+      if not hint.is_empty() { <small>{hint}</small> }
+    </label>
+  </div>
+}
