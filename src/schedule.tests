@@ -1,0 +1,37 @@
+// Scenes start on Monday, March 1, 2027.
+pub fn march(day: Int) -> Date { Date.of(2027, 3, day) else panic("March has no such day") }
+
+pub fn utc(day: Int, clock_time: Str) -> Moment {
+  march(day).at(TimeOfDay.parse(clock_time) else panic("that isn't a time"))
+}
+
+fn problem_with(rounds: [Hours]) -> Text? { Schedule { time_zone: "UTC", rounds }.problem() }
+
+test "rounds have to be in order, in a zone that exists" {
+  expect usual_schedule().problem() is none
+  expect problem_with([hours("07:00", "09:00"), hours("09:00", "10:00")]) is none
+  expect problem_with([]) == "A day has from 1 to 12 rounds."
+  expect problem_with([hours("07:00", "09:00"), hours("08:59", "10:00")])
+    == "Round 2 starts before round 1 has ended."
+  expect problem_with([hours("12:30", each("12:30", "02:30"))])
+    == "Round 1 has to end after it starts, and within 8 hours."
+  expect Schedule { ..usual_schedule(), time_zone: "Mars" }.problem()
+    == "Choose a time zone from the list."
+}
+
+test "rounds follow the factory's clock when it goes forward" {
+  detroit = Schedule { ..usual_schedule(), time_zone: "America/Detroit" }
+  expect detroit.rounds_on(march(13))[0].starts == utc(13, "12:00")
+  expect detroit.rounds_on(march(14))[0].starts == utc(14, "11:00")
+  expect detroit.today(utc(2, "04:59")) == march(1)
+  expect detroit.today(utc(2, "05:00")) == march(2)
+}
+
+test "a night shift belongs to the day on which it began" {
+  nights = Schedule { time_zone: "UTC", rounds: [hours("22:00", "01:00"), hours("01:30", "06:00")] }
+  expect nights.problem() is none
+  expect nights.rounds_on(march(1)).map(round => (round.starts, round.ends))
+    == [(utc(1, "22:00"), utc(2, "01:00")), (utc(2, "01:30"), utc(2, "06:00"))]
+  expect nights.today(utc(2, "05:59")) == march(1)
+  expect nights.today(utc(2, "06:00")) == march(2)
+}
