@@ -23,3 +23,16 @@ pub fn Ratings.on(self, body_part: BodyPart) -> Rating {
     :back => @back
   }
 }
+
+pub type Limit = Int where 0 <= it <= 120, "Enter a limit from 0 to 120."
+
+// The most points that one person's turns may add up to in a day.
+pub data Limits { wrists: Limit, shoulders: Limit, back: Limit }
+
+pub fn Limits.on(self, body_part: BodyPart) -> Limit {
+  match body_part {
+    :wrists => @wrists
+    :shoulders => @shoulders
+    :back => @back
+  }
+}

@@ -1,0 +1,37 @@
+import ../share/strain { Rating }
+
+const limits = Limits { wrists: 10, shoulders: 11, back: 12 }
+
+pub fn turn(
+  operator_id: Str,
+  round: Size,
+  station_id: Str,
+  wrists: Rating = 1,
+  shoulders: Rating = 1,
+  back: Rating = 1,
+) -> Turn {
+  Turn {
+    slot: Slot { round, station_id },
+    operator_id,
+    ratings: Ratings { wrists, shoulders, back },
+  }
+}
+
+fn day_with(turns: [Turn]) -> Day { Day { rounds: [], turns } }
+
+test "a turn may reach each limit exactly, but not pass it" {
+  day = day_with([turn("ann", 0, "press", 6, 6, 6), turn("bo", 0, "weld", 9, 9, 9)])
+  expect day.clash(turn("ann", 1, "weld", 4, 5, 6), limits) is none
+  expect day.clash(turn("ann", 1, "weld", 5, 5, 6), limits) == :over_limit(:wrists, 11, 10)
+  expect day.clash(turn("ann", 1, "weld", 4, 6, 6), limits) == :over_limit(:shoulders, 12, 11)
+  expect day.clash(turn("ann", 1, "weld", 4, 5, 7), limits) == :over_limit(:back, 13, 12)
+}
+
+test "a turn has one person, who is in one place, and moves on at each break" {
+  day = day_with([turn("ann", 1, "press")])
+  expect day.clash(turn("bo", 1, "press"), limits) == :taken("ann")
+  expect day.clash(turn("ann", 1, "weld"), limits) == :busy("press")
+  expect day.clash(turn("ann", each(0, 2), "press"), limits) == :no_change_of_station
+  expect day.clash(turn("ann", 3, "press"), limits) is none
+  expect day.clash(turn("bo", 2, "press"), limits) is none
+}
