@@ -10,6 +10,8 @@
 }
 
 .short-form { max-width: 28rem }
+.body-parts { display: grid; grid-template-columns: repeat(3, minmax(0, 1fr)); gap: .75rem }
+.body-parts input { width: 100% }
 
 .entrance { display: grid; gap: 1.25rem; width: min(24rem, 100% - 2rem); margin: 12vh auto 2rem }
 .entrance h1 { font-size: 1.25rem }

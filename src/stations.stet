@@ -1,5 +1,5 @@
 // The line's stations, and how hard each one is on the body.
-import calls
+import calls { Edit }
 import fields
 import unicode
 import server/backend { Staff, Tx, User }
@@ -37,6 +37,15 @@ export mutation add(_staff: Staff, edit db: State, edit tx: Tx, details: Details
   check_name_is_free(db, id, name)
   db.stations.insert(id, Station { name, ratings, lapse_days })
   id
+}
+
+export mutation update(_staff: Staff, edit db: State, id: Text, change: Edit<Details>) -> Details {
+  saved = db.stations.get(id) else fail calls.not_found("There's no such station.")
+  details = change.over(Details(saved))
+  Details { name, ratings, lapse_days } = details
+  check_name_is_free(db, id, name)
+  db.stations.put(id, Station { name, ratings, lapse_days })
+  details
 }
 
 fn check_name_is_free(db: State, id: Str, name: Str) {

@@ -1,5 +1,5 @@
 import test_tabs { css }
-import server/scenarios
+import server/scenarios { becomes_true }
 import ../share/strain { Rating, Ratings }
 import ./account { joined, signed_in }
 import ./main { play }
@@ -8,13 +8,47 @@ pub fn rated(name: state.StationName, wrists: Rating, shoulders: Rating, back: R
   Details { name, ratings: Ratings { wrists, shoulders, back } }
 }
 
-test "a supervisor adds a station, and an operator sees its ratings" with scenarios, test_tabs {
+test "a supervisor adds a station and rates it anew, and an operator sees that"
+    with scenarios, test_tabs {
   play(() => {
-    tab = joined("ann").open_tab("/stations")
-    expect tab.is_visible("There are no stations yet.")
-    _ = signed_in("admin").send(Server.stations.add(rated("Press", 8, 3, 1)))
-    tab.reload()
-    expect tab.texts(css("tbody td")) == ["Press", "8", "3", "1", "30 days"]
+    floor = joined("ann").open_tab("/stations")
+    expect floor.is_visible("There are no stations yet.") and not floor.is_visible("Add a station")
+
+    office = signed_in("admin").open_tab("/stations")
+    office.click("Add a station")
+    office.type("Name", "Press")
+    for (label, rating) in [("Wrists", "11"), ("Shoulders", "3"), ("Back", "1")] {
+      office.type(label, rating)
+    }
+
+    office.click("Save")
+    expect office.is_visible("Enter a rating from 0 to 10.")
+    office.type("Wrists", "8")
+    office.click("Save")
+    expect becomes_true(
+      5s,
+      () => floor.texts(css("tbody td")) == ["Press", "8", "3", "1", "30 days"],
+    )
+    expect floor.count(css(".pips .lit")) == 12
+
+    office.click("Edit Press")
+    office.type("Back", "2")
+    office.type("Days until a qualification lapses", "14")
+    office.click("Save")
+    expect becomes_true(
+      5s,
+      () => floor.texts(css("tbody td")) == ["Press", "8", "3", "2", "14 days"],
+    )
+  })
+}
+
+test "an edit from a screen that's out of date doesn't undo a newer rating" with scenarios {
+  play(() => {
+    (admin, first) = (signed_in("admin"), rated("Press", 8, 3, 1))
+    id = admin.send(Server.stations.add(first))
+    _ = admin.send(Server.stations.update(id, Edit.of(first, rated("Press", 9, 3, 1))))
+    expect admin.send(Server.stations.update(id, Edit.of(first, rated("Press", 2, 3, 1)))) fails _
+    expect admin.send(Server.stations.list())[0].details.ratings.wrists == 9
   })
 }
 

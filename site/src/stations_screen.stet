@@ -1,12 +1,18 @@
 // The stations and their ratings.
 import extra/data_table
 import ../../share/strain { BodyPart, max_rating }
+import ../../src/account
 import ../../src/stations { ListedStation }
-import ./layout { Layout }
+import ./layout { Shell }
+import ./station_form { EditStationDialog, NewStationDialog }
 
-view StationsScreen() at "/stations" in Layout {
+view StationsScreen() at "/stations" in Shell {
   live listed = await Server.stations.list()
-  live table = data_table.table(@listed, station => station.id, columns(), is_paged: false)
+  live me = await Server.account.me()
+  live table =
+    data_table.table(@listed, station => station.id, columns(@me.is_supervisor), is_paged: false)
+  var is_adding = false
+  var edited_id: Text? = none
 
   <title>"Stations"</title>
   <header>
@@ -16,19 +22,39 @@ view StationsScreen() at "/stations" in Layout {
         "The points of strain that one turn adds, from 0 for none to {max_rating} for the hardest."
       </p>
     </hgroup>
+    if @me.is_supervisor {
+      <button class="primary" on.click={@is_adding = true}>"Add a station"</button>
+    }
   </header>
   <data_table.Table table={@table} label="Stations" empty="There are no stations yet.">
-    view cell(station, field) { <StationCell station={station} field={field}/> }
+    view cell(station, field) {
+      if field == "actions" {
+        <button
+          class="small"
+          aria-label="Edit {station.details.name}"
+          on.click={@edited_id = station.id}
+        >
+          "Edit"
+        </button>
+      } else {
+        <StationCell station={station} field={field}/>
+      }
+    }
   </data_table.Table>
+  if @is_adding { <NewStationDialog on.close={@is_adding = false}/> }
+  if @listed.first_where(station => station.id == @edited_id) is some(edited) {
+    <EditStationDialog station={edited} on.close={@edited_id = none}/>
+  }
 }
 
-fn columns() -> List<data_table.Column> {
+fn columns(may_edit: Bool) -> List<data_table.Column> {
   var all: List<data_table.Column> = [data_table.column("details.name", "Station")]
   for body_part in BodyPart.all {
     all.push(data_table.column("details.ratings.{body_part.name}", body_part.label))
   }
 
   all.push(data_table.column("details.lapse_days", "Qualification lapses after"))
+  if may_edit { all.push(data_table.actions_column("Changes", width: 96)) }
   all
 }
 

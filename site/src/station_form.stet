@@ -1,0 +1,68 @@
+// The dialogs that add a station and edit one.
+import editing { Draft }
+import widgets/dialog
+import ../../src/stations { Details, ListedStation }
+import ./layout { Field }
+
+pub view NewStationDialog(on.close) {
+  var draft = Draft<Details>.blank()
+
+  <dialog.Dialog aria-label="New station" on.close={on.close()}>
+    <form
+      edits={edit @draft}
+      key={"new station"}
+      on.submit={
+        _ = await Server.stations.add(form)
+        on.close()
+      }
+    >
+      <h2>"New station"</h2>
+      <StationFields station={edit @draft}/>
+      <footer>
+        <button type="button" on.click={on.close()}>"Cancel"</button>
+        <button class="primary">"Save"</button>
+      </footer>
+    </form>
+  </dialog.Dialog>
+}
+
+pub view EditStationDialog(station: ListedStation, on.close) {
+  var draft = Draft.of(station.details)
+
+  <dialog.Dialog aria-label="Edit a station" on.close={on.close()}>
+    <form
+      edits={edit @draft}
+      key={station.id}
+      on.submit={
+        await Server.stations.update(station.id, form)
+        on.close()
+      }
+    >
+      <h2>{station.details.name}</h2>
+      <StationFields station={edit @draft}/>
+      <footer>
+        <button type="button" on.click={on.close()}>"Cancel"</button>
+        <button class="primary">"Save"</button>
+      </footer>
+    </form>
+  </dialog.Dialog>
+}
+
+view StationFields(edit station: Draft<Details>) {
+  <Field label="Name" value={edit @station.name} required autofocus/>
+  <fieldset>
+    <legend>"Strain of one turn, from 0 to 10"</legend>
+    <div class="body-parts">
+      <Field label="Wrists" type="number" value={edit @station.ratings.wrists} required/>
+      <Field label="Shoulders" type="number" value={edit @station.ratings.shoulders} required/>
+      <Field label="Back" type="number" value={edit @station.ratings.back} required/>
+    </div>
+  </fieldset>
+  <Field
+    label="Days until a qualification lapses"
+    hint="Counted from a person's last worked turn here. A change applies from their next one."
+    type="number"
+    value={edit @station.lapse_days}
+    required
+  />
+}
