@@ -5,15 +5,15 @@ import ./account { joined, signed_in }
 import ./main { play }
 import ./people { invited }
 
-// This fails if a user can see or change what's another's, or use what's only for staff. It finds
-// each export by itself, so keep it when you replace the example. If the app is meant to share
-// something, list that here.
-test "each route keeps users apart" with scenarios {
+// The whole crew works on one board, so this tests the roles. It finds each export by itself, and
+// fails if an operator can use one that isn't listed for them.
+test "each route refuses those whose role is too low" with scenarios {
   set_time_limit(5m)
   access_test.run(play, set_up_users, [
     :shared("/_calls/account/join"),
     :shared("/_calls/reset/*"),
     :shared("/_calls/stations/list"),
+    :shared("/_calls/skills/matrix"),
   ])
 }
 
@@ -39,6 +39,11 @@ const only_for_admins = """
   /_calls/people/set_disabled
   """
 
+const only_for_supervisors = """
+  /_calls/* except /_calls/account/* /_calls/reset/* /_calls/session /_calls/sign_out
+  /_calls/stations/list /_calls/skills/matrix
+  """
+
 // This is called for each of two users, on one server. If the test can't make an export work, it
 // prints a line to add here, and a release waits for that.
 fn set_up_users(name: Str) -> Customer {
@@ -47,10 +52,17 @@ fn set_up_users(name: Str) -> Customer {
   ((clerk, _), (leaver, leaver_id)) =
     (invited("clerk-{name}", :supervisor), invited("left-{name}", :supervisor))
   Customer {
-    people: [user],
+    people: [copy user],
     staff: [copy admin, copy clerk],  // They may see every user's data.
-    staff_only: ["/_calls/people/*", "/_calls/stations/add", "/_calls/stations/update"],
-    refused: [(signed_out, "/_calls/account/me"), (clerk, only_for_admins)],
+    staff_only: [
+      "/_calls/people/*", "/_calls/stations/add", "/_calls/stations/update",
+      "/_calls/skills/sign_off", "/_calls/skills/withdraw",
+    ],
+    refused: [
+      (signed_out, "/_calls/account/me"),
+      (user, only_for_supervisors),
+      (clerk, only_for_admins),
+    ],
     leavers: [(leaver, admin.new_call(Server.people.set_disabled(leaver_id, true)))],
   }
 }

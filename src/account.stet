@@ -9,14 +9,12 @@ import ./state { database, State }
 
 pub type UserName = state.UserName
 
-pub fn name_of(db: State, user_id: Str) -> Text { db.names.get(user_id) else "" }
-
 pub data Me { id: Text, name: Text, is_supervisor: Bool, is_admin: Bool }
 
 export query me(user: User, db: State) -> Me {
   Me {
     id: user.id,
-    name: name_of(db, user.id),
+    name: db.name_of(user.id),
     is_supervisor: access.is_supervisor(user),
     is_admin: user.role >= Role.admin.rank(),
   }
@@ -38,7 +36,7 @@ export mutation join(
   if not anyone_may_join { fail calls.forbidden("You need an invitation to join.") }
   account_mail.check_can_send()
   backend.sign_up_with_code(edit session, email, password, code, database, (draft, user) => {
-    draft.state.names.insert(user.id, name)
+    draft.state.crew.insert(user.id, state.CrewMember { name })
   })
 }
 

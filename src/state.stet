@@ -4,7 +4,9 @@ import server/members
 import server/saved_state
 import server/store
 import ../share/strain { Ratings }
+import ./qualification { Term }
 import ./roles { Role }
+import ./schedule { Schedule }
 
 // A form shows the message that follows each `where`.
 pub type UserName = Text
@@ -15,14 +17,29 @@ pub type StationName = Text
 
 pub type LapseDays = Int where 1 <= it <= 730, "Enter from 1 to 730 days."
 
+// Someone who has left keeps their row, so that past boards still have their name.
+pub data CrewMember { name: UserName, has_left: Bool = false }
+
 // A qualification lasts for `lapse_days` after the day on which the station was last worked.
 pub data Station { name: StationName, ratings: Ratings, lapse_days: LapseDays }
 
-// Every user may see all of these rows. In a table that would hurt to leak, make them private.
 pub type State {
-  // By user id. Show these to others, and not email addresses.
-  pub names: store.Table<Text, UserName> = store.Table(),
+  pub crew: store.Table<Text, CrewMember> = store.Table(),   // by account id
   pub stations: store.Table<Text, Station> = store.Table(),  // by id
+  pub schedule: Schedule = schedule.usual_schedule(),
+
+  // The term that a supervisor gave, by operator id and station id.
+  pub sign_offs: store.Table<(Text, Text), Term> = store.Table(),
+}
+
+pub fn State.name_of(self, id: Str) -> Text { @crew.get(id)?.name else "" }
+
+pub fn State.is_on_crew(self, id: Str) -> Bool { @crew.get(id)?.has_left == false }
+
+pub fn State.crew_ids(self) -> List<Text> { @crew.all().keys().filter(id => @is_on_crew(id)) }
+
+pub fn State.qualification(self, operator_id: Str, station_id: Str) -> Term? {
+  @sign_offs.get((operator_id, station_id))
 }
 
 pub State is store.Tables
@@ -49,15 +66,17 @@ pub State is saved_state.Stored {
   // nothing is saved. To add a rule, copy one of these, and test it in state.tests.
   fn rules(before: State, after: State, edit tx: saved_state.Tx) {
     // A new table won't compile until it's listed here. Give it a rule, or write `name: _`.
-    State { names, stations } = after
+    State { crew, stations, schedule, sign_offs } = after
 
-    only_own_name = names.all_changes(before.names, (member_id, _, _) => member_id == tx.user_id)
+    only_own_name = crew.all_changes(before.crew, (member_id, _, _) => member_id == tx.user_id)
     tx.guard_rule(
       "only a supervisor can set someone else's name",
       only_own_name or tx.role >= Role.supervisor.rank(),
     )
 
     is_setup_unchanged = stations.all_changes(before.stations, (_, _, _) => false)
+      and sign_offs.all_changes(before.sign_offs, (_, _, _) => false)
+      and schedule == before.schedule
     kept_setup = tx.keeps_rule(
       "only a supervisor sets up the line",
       is_setup_unchanged or tx.role >= Role.supervisor.rank(),

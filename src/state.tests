@@ -11,9 +11,11 @@ fn is_allowed(user_id: Str, role: Int = 0, make_edit: fn(edit State)) -> Bool {
 }
 
 test "only a supervisor can set someone else's name" {
-  expect is_allowed("ann", current => current.names.put("ann", "Ann"))
-  expect not is_allowed("bo", current => current.names.put("ann", "Ann"))
-  expect is_allowed("bo", Role.supervisor.rank(), current => current.names.put("ann", "Ann"))
+  expect is_allowed("ann", current => current.crew.put("ann", CrewMember { name: "Ann" }))
+  expect not is_allowed("bo", current => current.crew.put("ann", CrewMember { name: "Ann" }))
+  expect is_allowed("bo", Role.supervisor.rank(), current => current.crew.put("ann", CrewMember {
+    name: "Ann",
+  }))
 }
 
 test "only a supervisor sets up the line" {

@@ -19,6 +19,16 @@ pub data ListedStation { key id: Text, details: Details }
 pub Details is fields.Fields
 pub ListedStation is fields.Fields
 
+pub data StationLabel { key id: Text, name: Text }
+
+pub fn in_use(db: State) -> List<StationLabel> {
+  db.stations.all().map(row => StationLabel { id: row.key(), name: row.value().name })
+}
+
+pub fn get_in_use(db: State, id: Str) -> Station {
+  db.stations.get(id) else fail calls.not_found("That station isn't in use.")
+}
+
 fn Details.new(station: Station) -> Details {
   Details { name: station.name, ratings: station.ratings, lapse_days: station.lapse_days }
 }
@@ -40,7 +50,7 @@ export mutation add(_staff: Staff, edit db: State, edit tx: Tx, details: Details
 }
 
 export mutation update(_staff: Staff, edit db: State, id: Text, change: Edit<Details>) -> Details {
-  saved = db.stations.get(id) else fail calls.not_found("There's no such station.")
+  saved = get_in_use(db, id)
   details = change.over(Details(saved))
   Details { name, ratings, lapse_days } = details
   check_name_is_free(db, id, name)

@@ -1,0 +1,90 @@
+// Who is qualified for which station.
+import calls { Seen }
+import fields
+import time { Date }
+import server/backend { Now, Staff, User }
+import ../share/wording { month_and_day }
+import ./qualification { Standing, Term }
+import ./schedule { days_after }
+import ./state { State }
+import ./stations { StationLabel }
+
+pub data Skill {
+  operator_id: Text,
+  station_id: Text,
+  since: Date,
+  through: Date,
+  standing: Standing,
+}
+
+pub data SkillRow { key id: Text, name: Text, skills: List<Skill> }
+
+pub Skill is fields.Fields
+pub SkillRow is fields.Fields
+
+pub data Matrix { today: Date, stations: List<StationLabel>, people: List<SkillRow> }
+
+fn skill(db: State, operator_id: Str, station_id: Str, today: Date) -> Skill? {
+  term = try db.qualification(operator_id, station_id)
+  Skill {
+    operator_id,
+    station_id,
+    since: term.since,
+    through: term.through,
+    standing: term.standing(today),
+  }
+}
+
+pub fn skills_of(db: State, operator_id: Str, today: Date) -> List<Skill> {
+  stations.in_use(db).filter_map(station => skill(db, operator_id, station.id, today))
+}
+
+export query matrix(_user: User, db: State, now: Now) -> Matrix {
+  today = db.schedule.today(now)
+  people =
+    db.crew_ids().map(id => SkillRow { id, name: db.name_of(id), skills: skills_of(db, id, today) })
+  Matrix { today, stations: stations.in_use(db), people }
+}
+
+// `since` may be in the past, so that a line can bring over the records that it already has.
+export mutation sign_off(
+  _staff: Staff,
+  edit db: State,
+  now: Now,
+  operator_id: Text,
+  station_id: Text,
+  since: Date,
+) {
+  if not db.is_on_crew(operator_id) {
+    fail calls.not_found("That person is no longer on the crew.")
+  }
+
+  station = stations.get_in_use(db, station_id)
+  today = db.schedule.today(now)
+  if db.qualification(operator_id, station_id) is some(held) and today <= held.through {
+    fail calls.invalid(
+      "{db.name_of(operator_id)} is already qualified. Only a worked turn renews that."
+    )
+  }
+
+  if since > today {
+    fail calls.invalid("That day hasn't come yet.", field: "since")
+  }
+
+  through = days_after(since, station.lapse_days)
+  if through < today {
+    fail calls.invalid(
+      "That would already have lapsed, after {month_and_day(through)}.",
+      field: "since",
+    )
+  }
+
+  db.sign_offs.put((operator_id, station_id), Term { since, through })
+}
+
+export mutation withdraw(_staff: Staff, edit db: State, now: Now, seen: Seen<Skill>) {
+  Skill { operator_id, station_id, .. } = seen.value
+  saved = skill(db, operator_id, station_id, db.schedule.today(now)) else return
+  seen.check_unchanged(saved)
+  db.sign_offs.remove((operator_id, station_id))
+}
