@@ -1,3 +1,4 @@
+import test_tabs { css }
 import server/scenarios { wait }
 import ./main { play }
 import ./sample { set_up_line }
@@ -41,5 +42,40 @@ test "only a supervisor withdraws a qualification" with scenarios {
     expect line.ann.send(withdrawal) fails e and e.kind is :forbidden
     line.sam.send(withdrawal)
     expect line.skill(line.bo_id, line.weld) is none
+  })
+}
+
+test "the matrix shows each person's time left, and counts what needs attention"
+    with scenarios, test_tabs {
+  play(() => {
+    line = set_up_line()
+    tab = line.ann.open_tab("/qualifications")
+    expect tab.texts(css("tbody .badge"))
+      == ["30 days left", "30 days left", "30 days left", "3 days left", "30 days left"]
+    expect tab.texts(css(".stats dd")) == ["5", "1", "0"]
+    expect tab.has_text(css(".alert"), "Sign more off for Pack.")
+      and not tab.is_visible("Bo at Pack")
+    tab.close()
+
+    wait(96h)
+    later = line.ann.open_tab("/qualifications")
+    expect later.texts(css(".stats dd")) == ["4", "0", "1"]
+    expect later.has_text(css(".alert"), "Sign more off for Press and Pack.")
+  })
+}
+
+test "a supervisor signs someone off from the matrix, and withdraws that"
+    with scenarios, test_tabs {
+  play(() => {
+    line = set_up_line()
+    tab = line.sam.open_tab("/qualifications")
+    tab.click("Bo at Pack")
+    tab.type("Trained on", "2027-02-20")
+    tab.click("Sign off")
+    expect tab.has_text("Bo at Pack", "21 days left")
+    tab.click("Bo at Pack")
+    expect tab.has_text(css("dialog"), "Signed off Feb 20, 2027. Last day: Mar 22, 2027.")
+    tab.click("Withdraw")
+    expect line.skill(line.bo_id, line.pack) is none and not tab.is_visible("Close")
   })
 }

@@ -7,6 +7,7 @@ import ./layout { Entrance, Layout }
 import ./people_screen
 import ./reset_screens
 import ./sign_in { SignInForm }
+import ./skills_screen
 import ./stations_screen
 
 // The page's settings, which an ordinary app leaves as they are.

@@ -34,6 +34,12 @@ pub view Shell(children: view()) in Layout {
     <header>
       <a class="brand" href="/"><Icon name={icons.refresh_cw}/>"Station Rotation"</a>
       <nav>
+        <NavLink
+          href="/qualifications"
+          section="qualifications"
+          icon={icons.badge_check}
+          label="Qualifications"
+        />
         <NavLink href="/stations" section="stations" icon={icons.factory} label="Stations"/>
       </nav>
       <div class="row"><AccountMenu me={@me}/></div>

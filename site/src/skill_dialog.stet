@@ -1,0 +1,61 @@
+// Where a supervisor signs someone off for a station, or withdraws that.
+import calls
+import locale
+import time { Date }
+import widgets/dialog
+import ../../src/skills { Skill, SkillRow }
+import ../../src/stations { StationLabel }
+import ./layout { Field }
+import ./standing { StandingBadge }
+
+pub view SkillDialog(person: SkillRow, station: StationLabel, today: Date, on.close) {
+  live skill = person.skills.first_where(it => it.station_id == station.id)
+  live needs_sign_off = (@skill?.standing else :lapsed) is :lapsed
+
+  <dialog.Dialog aria-label="Qualification" on.close={on.close()}>
+    <form
+      on.submit={
+        await Server.skills.sign_off(person.id, station.id, form)
+        on.close()
+      }
+    >
+      <hgroup><h2>{person.name}</h2><p>{station.name}</p></hgroup>
+      if @skill is some(skill) {
+        <p class="row">
+          <StandingBadge standing={skill.standing}/>
+          "Signed off {locale.date(skill.since)}. Last day: {locale.date(skill.through)}."
+        </p>
+      }
+      if @needs_sign_off {
+        <Field
+          label="Trained on"
+          hint="The qualification's time counts from this day."
+          name="since"
+          type="date"
+          value={today}
+          required
+        />
+      }
+      <footer>
+        <button type="button" on.click={on.close()}>"Close"</button>
+        if @skill is some(skill) { <WithdrawButton skill={skill} on.done={on.close()}/> }
+        if @needs_sign_off { <button class="primary">"Sign off"</button> }
+      </footer>
+    </form>
+  </dialog.Dialog>
+}
+
+view WithdrawButton(skill: Skill, on.done) {
+  live decision = calls.deciding_on(skill)
+
+  <button
+    type="button"
+    class="danger"
+    on.click={
+      await Server.skills.withdraw(@decision.seen)
+      await on.done()
+    }
+  >
+    "Withdraw"
+  </button>
+}

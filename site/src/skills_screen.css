@@ -1,0 +1,1 @@
+.skill { padding-inline: .25rem; color: var(--muted-foreground) }
