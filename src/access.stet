@@ -1,6 +1,34 @@
 // Who may see and do what. Exports ask these functions, and don't test the user themselves. One
 // that's only for supervisors takes `Staff`.
 import server/backend { User }
+import ./day { Day, Turn }
 import ./roles { Role }
 
 pub fn is_supervisor(user: User) -> Bool { user.role >= Role.supervisor.rank() }
+
+pub const max_days_ahead = 14
+const max_days_back = 7
+
+// Returns why `user` may not book a round, or none if they may. The board asks these functions too,
+// so it offers only what the server would allow. A supervisor may book a round that has started, to
+// record who stood in.
+pub fn booking_refusal(user: User, days_ahead: Int, has_started: Bool) -> Text? {
+  if days_ahead > max_days_ahead { return "Turns open {max_days_ahead} days ahead." }
+  if has_started and not is_supervisor(user) {
+    return "That round has started. Ask your supervisor."
+  }
+
+  if days_ahead < -max_days_back {
+    return "Turns can be entered up to {max_days_back} days late."
+  }
+
+  none
+}
+
+pub fn release_refusal(user: User, day: Day, turn: Turn, now: Moment) -> Text? {
+  if turn.is_worked() { return "That turn has been marked as worked." }
+  if is_supervisor(user) { return none }
+  if turn.operator_id != user.id { return "That isn't your turn." }
+  if day.has_started(turn.slot.round, now) { return "That round has started. Ask your supervisor." }
+  none
+}

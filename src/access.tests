@@ -9,12 +9,7 @@ import ./people { invited }
 // fails if an operator can use one that isn't listed for them.
 test "each route refuses those whose role is too low" with scenarios {
   set_time_limit(5m)
-  access_test.run(play, set_up_users, [
-    :shared("/_calls/account/join"),
-    :shared("/_calls/reset/*"),
-    :shared("/_calls/stations/list"),
-    :shared("/_calls/skills/matrix"),
-  ])
+  access_test.run(play, set_up_users, [:shared("/*")])
 }
 
 // The test above lets a `:shared` route send anything. This one plays a scene twice, changing only
@@ -41,7 +36,12 @@ const only_for_admins = """
 
 const only_for_supervisors = """
   /_calls/* except /_calls/account/* /_calls/reset/* /_calls/session /_calls/sign_out
-  /_calls/stations/list /_calls/skills/matrix
+  /_calls/stations/list /_calls/skills/matrix /_calls/turns/claim_turn /_calls/turns/release
+  """
+
+const only_for_the_crew = """
+  /_calls/* except /_calls/account/join /_calls/account/sign_in /_calls/reset/* /_calls/session
+  /_calls/sign_out
   """
 
 // This is called for each of two users, on one server. If the test can't make an export work, it
@@ -49,20 +49,16 @@ const only_for_supervisors = """
 fn set_up_users(name: Str) -> Customer {
   (user, signed_out, admin) = (joined(name), joined("old-{name}"), signed_in("admin"))
   expect signed_out.post("/_calls/sign_out", "").status() == 204
-  ((clerk, _), (leaver, leaver_id)) =
-    (invited("clerk-{name}", :supervisor), invited("left-{name}", :supervisor))
+  ((supervisor, _), (leaver, leaver_id)) =
+    (invited("supervisor-{name}", :supervisor), invited("left-{name}", :supervisor))
+  admin.send(Server.people.set_disabled(leaver_id, true))
   Customer {
-    people: [copy user],
-    staff: [copy admin, copy clerk],  // They may see every user's data.
-    staff_only: [
-      "/_calls/people/*", "/_calls/stations/add", "/_calls/stations/update",
-      "/_calls/skills/sign_off", "/_calls/skills/withdraw",
-    ],
+    people: [admin, copy supervisor, copy user],
     refused: [
-      (signed_out, "/_calls/account/me"),
+      (signed_out, only_for_the_crew),
+      (leaver, only_for_the_crew),
       (user, only_for_supervisors),
-      (clerk, only_for_admins),
+      (supervisor, only_for_admins),
     ],
-    leavers: [(leaver, admin.new_call(Server.people.set_disabled(leaver_id, true)))],
   }
 }

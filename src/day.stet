@@ -39,6 +39,17 @@ pub fn Day.has_started(self, round: Size, now: Moment) -> Bool {
   @rounds.get(round) is some(found) and found.starts <= now
 }
 
+pub fn Day.is_upcoming(self, turn: Turn, now: Moment) -> Bool {
+  not turn.is_worked() and not @has_started(turn.slot.round, now)
+}
+
+// Whether this turn's operator has its slot, whatever its ratings and its status.
+pub fn Day.has_booking(self, turn: Turn) -> Bool {
+  @turns.any(held => held.slot == turn.slot and held.operator_id == turn.operator_id)
+}
+
+pub fn Day.remove(edit self, turn: Turn) { @turns.retain(other => other != turn) }
+
 // Booked and worked turns count alike.
 pub fn Day.strain(self, operator_id: Str, body_part: BodyPart) -> Int {
   @turns.sum(turn => if turn.operator_id == operator_id {

@@ -1,10 +1,13 @@
 // A small line for scenes to start from. It's just after 9:00 on Monday, March 1, so today's first
 // round is over, and its other three are still to come. Each daily limit is 20.
+import calls { ExportCall }
 import server/scenarios { TestClient }
+import ./day { Slot }
 import ./people { invited }
 import ./schedule { march }
 import ./skills
 import ./stations { rated }
+import ./turns { Booking }
 
 pub data Line {
   sam: TestClient,
@@ -40,4 +43,33 @@ pub fn Line.skill(self, operator_id: Str, station_id: Str) -> skills.Skill? {
   matrix = @sam.send(Server.skills.matrix())
   all = matrix.people.flat_map(person => person.skills)
   all.first_where(it => it.operator_id == operator_id and it.station_id == station_id)
+}
+
+// Tests number the rounds from 1, as the page does.
+pub fn slot(round_number: Int, station_id: Str) -> Slot {
+  Slot { round: round_number - 1, station_id }
+}
+
+pub fn claiming(day: Int, round_number: Int, station_id: Str) -> ExportCall<()> {
+  Server.turns.claim_turn(march(day), slot(round_number, station_id))
+}
+
+pub fn assigning(day: Int, round_number: Int, station_id: Str, operator_id: Str) -> ExportCall<()> {
+  Server.turns.assign(march(day), slot(round_number, station_id), operator_id)
+}
+
+pub fn booking(
+  day: Int,
+  round_number: Int,
+  station_id: Str,
+  operator_id: Str,
+  is_worked: Bool = false,
+) -> Booking {
+  Booking { date: march(day), slot: slot(round_number, station_id), operator_id, is_worked }
+}
+
+// Returns what the caller is told, or none if the call succeeds.
+pub fn refusal<T: Owned>(client: TestClient, call: ExportCall<T>) -> Text? {
+  _ = client.send(call) catch error { return error.message }
+  none
 }

@@ -1,9 +1,13 @@
-// What the server saves, and the rules that it follows. Rows are held in memory, and each change is
-// synced to a log on disk before the reply is sent.
+// What the server saves. Rows are held in memory, and each change is synced to a log on disk before
+// the reply is sent. rules.stet has the rules that those changes follow.
+part rules
+
+import time { Date }
 import server/members
 import server/saved_state
 import server/store
-import ../share/strain { Ratings }
+import ../share/strain { BodyPart, Limits, Ratings }
+import ./day { Day, Turn }
 import ./qualification { Term }
 import ./roles { Role }
 import ./schedule { Schedule }
@@ -30,7 +34,24 @@ pub type State {
 
   // The term that a supervisor gave, by operator id and station id.
   pub sign_offs: store.Table<(Text, Text), Term> = store.Table(),
+
+  // By the first day that they apply to, so that a past day keeps the limits that it had.
+  pub limits: store.Table<Date, Limits> = store.Table(),
+
+  // A day is saved when its first turn is booked.
+  pub days: store.Table<Date, Day> = store.Table(),
 }
+
+pub fn State.day(self, date: Date) -> Day {
+  @days.get(date) else Day { rounds: @schedule.rounds_on(date) }
+}
+
+pub fn State.limits_on(self, date: Date) -> Limits {
+  latest = @limits.all().through(date).reversed().limit(1).values()
+  latest.first() else Limits { wrists: 20, shoulders: 20, back: 20 }
+}
+
+pub fn State.station_name(self, id: Str) -> Text { @stations.get(id)?.name else "" }
 
 pub fn State.name_of(self, id: Str) -> Text { @crew.get(id)?.name else "" }
 
@@ -40,6 +61,10 @@ pub fn State.crew_ids(self) -> List<Text> { @crew.all().keys().filter(id => @is_
 
 pub fn State.qualification(self, operator_id: Str, station_id: Str) -> Term? {
   @sign_offs.get((operator_id, station_id))
+}
+
+pub fn State.is_qualified(self, operator_id: Str, station_id: Str, date: Date) -> Bool {
+  @qualification(operator_id, station_id) is some(term) and term.covers(date)
 }
 
 pub State is store.Tables
@@ -55,32 +80,4 @@ pub const store_options: saved_state.Options = saved_state.Options {
     // the rest, so say that in your README.
     top_role: Role.admin.rank(),
   },
-}
-
-pub State is saved_state.Stored {
-  keeps_members = true
-  keeps_jobs = true
-  staff_role = Role.supervisor.rank()  // The lowest rank for an export that takes `Staff`.
-
-  // This runs after every change, whichever mutation, job or sign-up made it. If a rule is broken,
-  // nothing is saved. To add a rule, copy one of these, and test it in state.tests.
-  fn rules(before: State, after: State, edit tx: saved_state.Tx) {
-    // A new table won't compile until it's listed here. Give it a rule, or write `name: _`.
-    State { crew, stations, schedule, sign_offs } = after
-
-    only_own_name = crew.all_changes(before.crew, (member_id, _, _) => member_id == tx.user_id)
-    tx.guard_rule(
-      "only a supervisor can set someone else's name",
-      only_own_name or tx.role >= Role.supervisor.rank(),
-    )
-
-    is_setup_unchanged = stations.all_changes(before.stations, (_, _, _) => false)
-      and sign_offs.all_changes(before.sign_offs, (_, _, _) => false)
-      and schedule == before.schedule
-    kept_setup = tx.keeps_rule(
-      "only a supervisor sets up the line",
-      is_setup_unchanged or tx.role >= Role.supervisor.rank(),
-    )
-    proved require kept_setup
-  }
 }

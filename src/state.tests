@@ -1,30 +1,98 @@
-// These tests break each rule in `State.rules` on purpose. The mutations never do, so nothing else
-// would notice if a rule were weakened or removed. The same works for a rule that you add.
+// These tests break each rule in rules.stet on purpose. The mutations never do, so nothing else
+// would notice if a rule were weakened or removed.
+import ./day { turn }
+import ./schedule { march, utc }
 
-// Returns whether the rules let `user_id` make this edit.
-fn is_allowed(user_id: Str, role: Int = 0, make_edit: fn(edit State)) -> Bool {
-  before = State {}
-  var after = copy before, tx = saved_state.fake_tx(user_id, Moment.epoch(), role)
-  make_edit(edit after)
-  saved_state.run_rules(before, after, edit tx)
-  tx.broken_rule is none  // It's an Error, whose text() is the rule's message, or else its name.
+// Ann and Bo are qualified for the press and the welder all March. Ann is on the press for today's
+// first round, which is over, and for its third.
+fn sample_state() -> State {
+  var sample = State {}
+  for station_id in ["press", "weld"] {
+    sample.stations.put(station_id, station())
+    for id in ["ann", "bo"] {
+      sample.sign_offs.put((id, station_id), Term { since: march(1), through: march(31) })
+    }
+  }
+
+  force(edit sample, turn("ann", 0, "press", 8, 8, 8))
+  force(edit sample, turn("ann", 2, "press", 8, 8, 8))
+  sample
 }
 
-test "only a supervisor can set someone else's name" {
-  expect is_allowed("ann", current => current.crew.put("ann", CrewMember { name: "Ann" }))
-  expect not is_allowed("bo", current => current.crew.put("ann", CrewMember { name: "Ann" }))
-  expect is_allowed("bo", Role.supervisor.rank(), current => current.crew.put("ann", CrewMember {
-    name: "Ann",
-  }))
+fn station() -> Station {
+  Station { name: "Station", ratings: Ratings { wrists: 8, shoulders: 8, back: 8 }, lapse_days: 30 }
+}
+
+// Adds a turn to today without any checks.
+fn force(edit db: State, added: Turn) {
+  var today = db.day(march(1))
+  today.turns.push(added)
+  db.days.put(march(1), today)
+}
+
+fn edit_today(edit db: State, make_edit: fn(edit Day)) {
+  _ = db.days.update(march(1), today => make_edit(edit today))
+}
+
+// Returns the rule that `user_id` breaks with this edit, or "". Sam is the supervisor.
+fn broken_by(user_id: Str, make_edit: fn(edit State)) -> Text {
+  before = sample_state()
+  role = if user_id == "sam" { Role.supervisor } else { Role.operator }
+  var after = copy before, tx = saved_state.fake_tx(user_id, utc(1, "09:00"), role.rank())
+  make_edit(edit after)
+  saved_state.run_rules(before, after, edit tx)
+  if tx.broken_rule is some(rule) { "{rule.text()}" } else { "" }
 }
 
 test "only a supervisor sets up the line" {
-  press = Station {
-    name: "Press",
-    ratings: Ratings { wrists: 8, shoulders: 3, back: 1 },
-    lapse_days: 30,
-  }
+  change = each(0..5)
+  expect broken_by("ann", db => change_setup(edit db, change))
+    == "only a supervisor sets up the line"
+  expect broken_by("sam", db => change_setup(edit db, change)) == ""
+}
 
-  expect not is_allowed("ann", current => current.stations.put("press", press))
-  expect is_allowed("sam", Role.supervisor.rank(), current => current.stations.put("press", press))
+fn change_setup(edit db: State, change: Int) {
+  match change {
+    0 => db.stations.put("pack", station())
+    1 => db.crew.put("bo", CrewMember { name: "Bo" })
+    2 => db.limits.put(march(1), Limits { wrists: 99, shoulders: 99, back: 99 })
+    3 => db.sign_offs.put(("ann", "pack"), Term { since: march(1), through: march(9) })
+    else => db.schedule.time_zone = "Europe/Berlin"
+  }
+}
+
+test "an operator only changes their own upcoming turns" {
+  rule = "an operator only claims or gives back their own turns, before they start"
+  expect broken_by("bo", db => force(edit db, turn("bo", 1, "weld"))) == ""
+  expect broken_by("bo", db => force(edit db, turn("bo", 0, "weld"))) == rule
+  expect broken_by("ann", db => force(edit db, turn("bo", 1, "weld"))) == rule
+  expect broken_by("ann", db => edit_today(edit db, today => today.turns.truncate(1))) == ""
+  expect broken_by("bo", db => edit_today(edit db, today => today.turns.truncate(1))) == rule
+  expect broken_by("ann", db => db.days.remove(march(1))) == rule
+}
+
+test "nobody is booked beyond a daily limit" {
+  expect broken_by("sam", db => force(edit db, turn("ann", 1, "weld", 4, 4, 4))) == ""
+  too_hard = each(
+    turn("ann", 1, "weld", wrists: 5),
+    turn("ann", 1, "weld", shoulders: 5),
+    turn("ann", 1, "weld", back: 5),
+  )
+  expect broken_by("sam", db => force(edit db, too_hard)) == "nobody is booked beyond a daily limit"
+}
+
+test "only a qualified person is booked" {
+  expect broken_by("sam", db => force(edit db, turn("cy", 1, "weld")))
+    == "only a qualified person is booked"
+}
+
+test "a turn can't be shared or taken over" {
+  expect broken_by("sam", db => force(edit db, turn("bo", 2, "press"))) != ""
+  expect broken_by("sam", db => edit_today(edit db, today => { today.turns[1].operator_id = "bo" }))
+    == "only an open turn is booked"
+}
+
+test "a person is in one place, and moves on at each break" {
+  clashing = each(turn("ann", 2, "weld"), turn("ann", 3, "press"))
+  expect broken_by("sam", db => force(edit db, clashing)).starts_with("a turn has one person")
 }

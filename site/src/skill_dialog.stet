@@ -13,6 +13,7 @@ pub view SkillDialog(person: SkillRow, station: StationLabel, today: Date, on.cl
   live needs_sign_off = (@skill?.standing else :lapsed) is :lapsed
 
   <dialog.Dialog aria-label="Qualification" on.close={on.close()}>
+    // allow(unchecked-edit): The date only suggests today, and replaces nothing that is shown.
     <form
       on.submit={
         await Server.skills.sign_off(person.id, station.id, form)

@@ -1,0 +1,105 @@
+// The rules that every change has to follow, whichever mutation makes it. If one is broken, nothing
+// is saved. Each `proved require` has the prover show that no mutation can break that rule.
+part of state
+
+pub State is saved_state.Stored {
+  keeps_members = true
+  keeps_jobs = true
+  staff_role = Role.supervisor.rank()  // The lowest rank for an export that takes `Staff`.
+
+  fn rules(before: State, after: State, edit tx: saved_state.Tx) {
+    is_supervisor = tx.role >= Role.supervisor.rank()
+
+    kept_setup = tx.keeps_rule(
+      "only a supervisor sets up the line",
+      is_supervisor or leaves_setup_alone(before, after, tx.user_id),
+    )
+    proved require kept_setup
+
+    kept_own_turns = tx.keeps_rule(
+      "an operator only claims or gives back their own turns, before they start",
+      is_supervisor or changes_only_own_turns(before, after, tx.user_id, tx.now),
+    )
+    proved require kept_own_turns
+
+    kept_limits =
+      tx.keeps_rule("nobody is booked beyond a daily limit", books_within_limits(before, after))
+    proved require kept_limits
+
+    kept_qualified =
+      tx.keeps_rule("only a qualified person is booked", books_only_qualified(before, after))
+    proved require kept_qualified
+
+    kept_first_claim =
+      tx.keeps_rule("only an open turn is booked", books_only_open_turns(before, after))
+    proved require kept_first_claim
+  }
+
+  fn invariants(before: State, after: State, edit checks: saved_state.Checks) {
+    kept_order = checks.keeps_rule(
+      "a turn has one person, who is in one place, and moves on at each break",
+      all_changed_days(before, after, (_, was, day) => day.is_orderly() or not was.is_orderly()),
+    )
+    proved require kept_order
+  }
+}
+
+// Tests each day that has changed, as it was and as it is. One that isn't saved counts as empty.
+fn all_changed_days(before: State, after: State, rule: fn(Date, Day, Day) -> Bool) -> Bool {
+  after.days.all_changes(
+    before.days,
+    (date, was, day) => rule(date, was else Day { rounds: [] }, day else Day { rounds: [] }),
+  )
+}
+
+fn leaves_setup_alone(before: State, after: State, user_id: Str) -> Bool {
+  // A new table won't compile until it's listed here.
+  State { crew, stations, schedule, limits, sign_offs, days: _ } = after
+
+  crew.all_changes(before.crew, (id, was, _) => id == user_id and was is none)
+    and stations.all_changes(before.stations, (_, _, _) => false)
+    and limits.all_changes(before.limits, (_, _, _) => false)
+    and sign_offs.all_changes(before.sign_offs, (_, _, _) => false)
+    and schedule == before.schedule
+}
+
+fn changes_only_own_turns(before: State, after: State, user_id: Str, now: Moment) -> Bool {
+  all_changed_days(before, after, (_, was, day) => {
+    adds_only_own_turns(was, day, user_id, now) and adds_only_own_turns(day, was, user_id, now)
+  })
+}
+
+fn adds_only_own_turns(smaller: Day, larger: Day, user_id: Str, now: Moment) -> Bool {
+  larger.turns.all(turn => {
+    smaller.turns.has(turn) or (turn.operator_id == user_id and larger.is_upcoming(turn, now))
+  })
+}
+
+// Strain that hasn't gone up is let through, since a limit may have been lowered below what someone
+// has already worked.
+fn books_within_limits(before: State, after: State) -> Bool {
+  all_changed_days(before, after, (date, was, day) => {
+    day.turns.all(turn => {
+      limits = after.limits_on(date)
+      BodyPart.all.all(body_part => {
+        total = day.strain(turn.operator_id, body_part)
+        total <= limits.on(body_part) or total <= was.strain(turn.operator_id, body_part)
+      })
+    })
+  })
+}
+
+fn books_only_qualified(before: State, after: State) -> Bool {
+  all_changed_days(before, after, (date, was, day) => {
+    day.turns.all(
+      turn => was.has_booking(turn)
+        or before.is_qualified(turn.operator_id, turn.slot.station_id, date)
+    )
+  })
+}
+
+fn books_only_open_turns(before: State, after: State) -> Bool {
+  all_changed_days(before, after, (_, was, day) => {
+    day.turns.all(turn => was.has_booking(turn) or was.turn_at(turn.slot) is none)
+  })
+}

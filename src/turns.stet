@@ -1,0 +1,74 @@
+// Claiming turns, handing them out and giving them back.
+import calls { Seen }
+import time { Date }
+import server/backend { Now, Staff, User }
+import ./access
+import ./day { Day, Slot, Turn }
+import ./obstacles { Obstacle }
+import ./state { State }
+import ./stations
+
+// A turn as someone saw it when they chose to change it. Their screen may be out of date, so the
+// page passes this back, and the mutation refuses if any of it has changed.
+pub data Booking { date: Date, slot: Slot, operator_id: Text, is_worked: Bool }
+
+pub fn Booking.new(date: Date, turn: Turn) -> Booking {
+  Booking { date, slot: turn.slot, operator_id: turn.operator_id, is_worked: turn.is_worked() }
+}
+
+pub fn turn_as_seen(day: Day, seen: Seen<Booking>) -> Turn {
+  turn = day.turn_at(seen.value.slot) else fail calls.invalid("Nobody has that turn any more.")
+  seen.check_unchanged(Booking(seen.value.date, turn))
+  turn
+}
+
+export mutation claim_turn(user: User, edit db: State, now: Now, date: Date, slot: Slot) {
+  book(edit db, user, now, date, slot, user.id)
+}
+
+export mutation assign(
+  staff: Staff,
+  edit db: State,
+  now: Now,
+  date: Date,
+  slot: Slot,
+  operator_id: Text,
+) {
+  book(edit db, User.of_staff(staff), now, date, slot, operator_id)
+}
+
+// Changes are made one at a time, so the second of two claims finds the turn taken.
+fn book(edit db: State, user: User, now: Moment, date: Date, slot: Slot, operator_id: Str) {
+  var day = db.day(date)
+  if slot.round >= day.rounds.size { fail calls.not_found("That day has no such round.") }
+
+  days_ahead = time.days_between(db.schedule.today(now), date)
+  if access.booking_refusal(user, days_ahead, day.has_started(slot.round, now)) is some(reason) {
+    fail calls.invalid(reason)
+  }
+
+  if not db.is_on_crew(operator_id) {
+    fail calls.not_found("That person is no longer on the crew.")
+  }
+
+  station = stations.get_in_use(db, slot.station_id)
+  qualification = db.qualification(operator_id, slot.station_id)
+  if obstacles.from_qualification(qualification, date) is some(obstacle) {
+    fail calls.invalid(obstacle.explain(db))
+  }
+
+  turn = Turn { slot, operator_id, ratings: station.ratings }
+  day.book(turn, db.limits_on(date)) catch clash {
+    fail calls.invalid(Obstacle.clash(clash).explain(db))
+  }
+
+  db.days.put(date, day)
+}
+
+export mutation release(user: User, edit db: State, now: Now, seen: Seen<Booking>) {
+  var day = db.day(seen.value.date)
+  turn = turn_as_seen(day, seen)
+  if access.release_refusal(user, day, turn, now) is some(reason) { fail calls.forbidden(reason) }
+  day.remove(turn)
+  db.days.put(seen.value.date, day)
+}
