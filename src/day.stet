@@ -50,6 +50,17 @@ pub fn Day.has_booking(self, turn: Turn) -> Bool {
 
 pub fn Day.remove(edit self, turn: Turn) { @turns.retain(other => other != turn) }
 
+// Returns the last day of a qualification that ran through `last_day`, once this day's work counts.
+pub fn Day.renewed_through(self, operator_id: Str, station_id: Str, last_day: Date) -> Date {
+  var through = last_day
+  for turn in @turns {
+    if turn.operator_id != operator_id or turn.slot.station_id != station_id { continue }
+    if turn.renews_through() is some(renewed) and renewed > through { through = renewed }
+  }
+
+  through
+}
+
 // Booked and worked turns count alike.
 pub fn Day.strain(self, operator_id: Str, body_part: BodyPart) -> Int {
   @turns.sum(turn => if turn.operator_id == operator_id {

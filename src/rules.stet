@@ -33,6 +33,18 @@ pub State is saved_state.Stored {
     kept_first_claim =
       tx.keeps_rule("only an open turn is booked", books_only_open_turns(before, after))
     proved require kept_first_claim
+
+    kept_marks = tx.keeps_rule(
+      "a turn is marked only once it has started, and renews for its station's period",
+      marks_are_earned(before, after, tx.now),
+    )
+    proved require kept_marks
+
+    kept_sign_offs = tx.keeps_rule(
+      "a sign-off doesn't renew a current qualification",
+      replaces_only_lapsed_sign_offs(before, after, tx.now),
+    )
+    proved require kept_sign_offs
   }
 
   fn invariants(before: State, after: State, edit checks: saved_state.Checks) {
@@ -101,5 +113,22 @@ fn books_only_qualified(before: State, after: State) -> Bool {
 fn books_only_open_turns(before: State, after: State) -> Bool {
   all_changed_days(before, after, (_, was, day) => {
     day.turns.all(turn => was.has_booking(turn) or was.turn_at(turn.slot) is none)
+  })
+}
+
+fn marks_are_earned(before: State, after: State, now: Moment) -> Bool {
+  all_changed_days(before, after, (date, was, day) => {
+    day.turns.all(turn => {
+      if not turn.is_worked() or was.turns.has(turn) { return true }
+      day.has_started(turn.slot.round, now)
+        and turn.renews_through() == before.renewal_for(turn, date)
+    })
+  })
+}
+
+fn replaces_only_lapsed_sign_offs(before: State, after: State, now: Moment) -> Bool {
+  after.sign_offs.all_changes(before.sign_offs, (ids, _, sign_off) => {
+    held = before.qualification(ids.0, ids.1) else return true
+    sign_off is none or held.through < before.schedule.today(now)
   })
 }

@@ -1,8 +1,9 @@
 // A small line for scenes to start from. It's just after 9:00 on Monday, March 1, so today's first
 // round is over, and its other three are still to come. Each daily limit is 20.
-import calls { ExportCall }
+import calls { ExportCall, Seen }
 import server/scenarios { TestClient }
 import ./day { Slot }
+import ./marks
 import ./people { invited }
 import ./schedule { march }
 import ./skills
@@ -66,6 +67,13 @@ pub fn booking(
   is_worked: Bool = false,
 ) -> Booking {
   Booking { date: march(day), slot: slot(round_number, station_id), operator_id, is_worked }
+}
+
+pub fn marking(day: Int, round_number: Int, station_id: Str, operator_id: Str) -> ExportCall<()> {
+  Server.marks.mark_worked(
+    march(day),
+    Seen.of([booking(day, round_number, station_id, operator_id)]),
+  )
 }
 
 // Returns what the caller is told, or none if the call succeeds.

@@ -27,6 +27,19 @@ pub data CrewMember { name: UserName, has_left: Bool = false }
 // A qualification lasts for `lapse_days` after the day on which the station was last worked.
 pub data Station { name: StationName, ratings: Ratings, lapse_days: LapseDays }
 
+// `renewals` has an operator's id, a station's id, and the day through which a turn renews them.
+pub data DayIndexes { renewals: store.Index<(Text, Text, Date)> }
+
+pub DayIndexes is store.Indexes<Date, Day> {
+  fn add_keys(edit self, _date: Date, day: Day) {
+    for turn in day.turns {
+      if turn.renews_through() is some(through) {
+        @renewals.add((turn.operator_id, turn.slot.station_id, through))
+      }
+    }
+  }
+}
+
 pub type State {
   pub crew: store.Table<Text, CrewMember> = store.Table(),   // by account id
   pub stations: store.Table<Text, Station> = store.Table(),  // by id
@@ -39,7 +52,7 @@ pub type State {
   pub limits: store.Table<Date, Limits> = store.Table(),
 
   // A day is saved when its first turn is booked.
-  pub days: store.Table<Date, Day> = store.Table(),
+  pub days: store.Table<Date, Day, store.InMemory, DayIndexes> = store.Table(),
 }
 
 pub fn State.day(self, date: Date) -> Day {
@@ -59,8 +72,35 @@ pub fn State.is_on_crew(self, id: Str) -> Bool { @crew.get(id)?.has_left == fals
 
 pub fn State.crew_ids(self) -> List<Text> { @crew.all().keys().filter(id => @is_on_crew(id)) }
 
+// A qualification is a supervisor's sign-off, extended by the turns that were worked.
 pub fn State.qualification(self, operator_id: Str, station_id: Str) -> Term? {
-  @sign_offs.get((operator_id, station_id))
+  claim (result is none) == (@sign_offs.get((operator_id, station_id)) is none)
+
+  // It outlasts its sign-off only because of a turn of theirs at this station, marked as worked.
+  claim if result is some(term) and @sign_offs.get((operator_id, station_id)) != term {
+    any date: Date {
+      @days.row(date) is some(day) and any turn in day.turns {
+        turn.operator_id == operator_id
+          and turn.slot.station_id == station_id
+          and turn.status == :worked(term.through)
+      }
+    }
+  }
+
+  sign_off = try @sign_offs.get((operator_id, station_id))
+  furthest =
+    @days.all_by(it => it.renewals).under((operator_id, station_id)).reversed().limit(1).keys()
+  worked_on = furthest.first() else return sign_off
+  through =
+    @days.read(worked_on, day => day.renewed_through(operator_id, station_id, sign_off.through))
+  Term { since: sign_off.since, through: through else sign_off.through }
+}
+
+// What marking this turn as worked would renew its operator through.
+pub fn State.renewal_for(self, turn: Turn, date: Date) -> Date? {
+  if not @is_qualified(turn.operator_id, turn.slot.station_id, date) { return none }
+  station = try @stations.get(turn.slot.station_id)
+  date.plus_days(station.lapse_days)
 }
 
 pub fn State.is_qualified(self, operator_id: Str, station_id: Str, date: Date) -> Bool {

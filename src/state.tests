@@ -96,3 +96,21 @@ test "a person is in one place, and moves on at each break" {
   clashing = each(turn("ann", 2, "weld"), turn("ann", 3, "press"))
   expect broken_by("sam", db => force(edit db, clashing)).starts_with("a turn has one person")
 }
+
+fn mark(edit db: State, index: Int, through: Date) {
+  edit_today(edit db, today => { today.turns[index].status = :worked(through) })
+}
+
+test "only a supervisor marks a turn, after it starts, and for no more than the station's period" {
+  rule = "a turn is marked only once it has started, and renews for its station's period"
+  expect broken_by("sam", db => mark(edit db, 0, march(31))) == ""
+  expect broken_by("sam", db => mark(edit db, 1, march(31))) == rule
+  expect broken_by("sam", db => mark(edit db, 0, schedule.days_after(march(31), 1))) == rule
+  expect broken_by("ann", db => mark(edit db, 0, march(31))).starts_with("an operator only")
+}
+
+test "a sign-off doesn't renew a current qualification" {
+  longer = Term { since: march(1), through: schedule.days_after(march(31), 1) }
+  expect broken_by("sam", db => db.sign_offs.put(("ann", "press"), longer))
+    == "a sign-off doesn't renew a current qualification"
+}

@@ -1,0 +1,40 @@
+// Marking which turns were worked. A supervisor releases one that wasn't (turns.stet).
+import calls { Seen }
+import time { Date }
+import server/backend { Now, Staff }
+import ../share/strain { BodyPart }
+import ./state { State }
+import ./turns { Booking }
+
+// Marks one turn, or several from the same day. If any has changed since it was seen, none is
+// marked.
+export mutation mark_worked(
+  _staff: Staff,
+  edit db: State,
+  now: Now,
+  date: Date,
+  seen: Seen<List<Booking>>,
+) {
+  var day = db.day(date)
+  chosen = seen.value.filter_map(booking => day.turn_at(booking.slot))
+  seen.check_unchanged(chosen.map(turn => Booking(date, turn)))
+  if chosen.is_empty() { return }
+  if chosen.any(turn => not day.has_started(turn.slot.round, now)) {
+    fail calls.invalid("That round hasn't started yet.")
+  }
+
+  spec unmarked = day
+  for i in 0..day.turns.size {
+    // Marking changes nobody's strain.
+    invariant every id: Text {
+      every body_part: BodyPart { day.strain(id, body_part) == unmarked.strain(id, body_part) }
+    }
+
+    turn = day.turns[i]
+    if chosen.has(turn) and not turn.is_worked() {
+      day.turns[i].status = :worked(db.renewal_for(turn, date))
+    }
+  }
+
+  db.days.put(date, day)
+}

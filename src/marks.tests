@@ -1,0 +1,59 @@
+import server/scenarios { wait }
+import ./main { play }
+import ./sample { assigning, booking, claiming, marking, refusal, set_up_line }
+import ./schedule { march }
+import ./skills
+
+test "a turn renews nothing until it's marked, and then counts from the day it was worked"
+    with scenarios {
+  play(() => {
+    line = set_up_line()
+    line.bo.send(claiming(3, 1, line.press))
+    expect line.skill(line.bo_id, line.press)?.through == march(4)
+    wait(24h * 5)
+    expect line.skill(line.bo_id, line.press)?.standing == :lapsed
+
+    line.sam.send(marking(3, 1, line.press, line.bo_id))
+    expect line.skill(line.bo_id, line.press)?.through == Date.of(2027, 4, 2)
+    expect line.skill(line.bo_id, line.weld)?.through == march(31)
+    expect line.skill(line.ann_id, line.press)?.through == march(31)
+  })
+}
+
+test "marking an older turn doesn't shorten what a newer one gave" with scenarios {
+  play(() => {
+    line = set_up_line()
+    for day in [2, 3] { line.bo.send(claiming(day, 1, line.press)) }
+    wait(48h)
+    for day in [3, 2] { line.sam.send(marking(day, 1, line.press, line.bo_id)) }
+    expect line.skill(line.bo_id, line.press)?.through == Date.of(2027, 4, 2)
+  })
+}
+
+test "only a supervisor marks a turn, once it has started, for the person they saw" with scenarios {
+  play(() => {
+    line = set_up_line()
+    line.bo.send(claiming(1, 2, line.press))
+    expect refusal(line.sam, marking(1, 2, line.press, line.bo_id))
+      == "That round hasn't started yet."
+    wait(15m)
+    expect line.bo.send(marking(1, 2, line.press, line.bo_id)) fails e and e.kind is :forbidden
+    expect line.sam.send(marking(1, 2, line.press, line.ann_id)) fails e
+      and e.code == "changed_elsewhere"
+    expect line.skill(line.bo_id, line.press)?.through == march(4)
+
+    line.sam.send(marking(1, 2, line.press, line.bo_id))
+    worked = Seen.of(booking(1, 2, line.press, line.bo_id, is_worked: true))
+    expect refusal(line.sam, Server.turns.release(worked)) == "That turn has been marked as worked."
+  })
+}
+
+test "marking a turn doesn't bring back a qualification that was withdrawn" with scenarios {
+  play(() => {
+    line = set_up_line()
+    line.sam.send(assigning(1, 1, line.press, line.bo_id))
+    line.sam.send(Server.skills.withdraw(Seen.of(line.skill(line.bo_id, line.press) else never)))
+    line.sam.send(marking(1, 1, line.press, line.bo_id))
+    expect line.skill(line.bo_id, line.press) is none
+  })
+}
