@@ -1,9 +1,11 @@
 // Why someone can't take a turn, and how to say so.
 import time { Date }
+import ../share/strain { Limits }
 import ../share/wording { month_and_day }
-import ./day { Clash }
+import ./day { Clash, Day, Slot, Turn }
 import ./qualification { Term }
 import ./state { State }
+import ./stations { RatedStation }
 
 pub type Obstacle = not_qualified | lapsed(last_day: Date) | clash(Clash)
 
@@ -15,6 +17,46 @@ pub fn from_qualification(qualification: Term?, date: Date) -> Obstacle? {
     :lapsed(term.through)
   } else {
     none
+  }
+}
+
+// What decides which turns a person can take on one day. `qualifications` are by station id.
+pub data Operator { id: Text, date: Date, limits: Limits, qualifications: Map<Text, Term> }
+
+pub fn Operator.new(db: State, id: Str, date: Date) -> Operator {
+  var qualifications = Map<Text, Term>()
+  for (_, station_id) in db.sign_offs.all().under(id).keys() {
+    if db.qualification(id, station_id) is some(term) { qualifications[station_id] = term }
+  }
+
+  Operator { id, date, limits: db.limits_on(date), qualifications }
+}
+
+pub fn Operator.turn_at(self, round: Size, station: RatedStation) -> Turn {
+  Turn { slot: Slot { round, station_id: station.id }, operator_id: @id, ratings: station.ratings }
+}
+
+pub fn Operator.obstacle(self, day: Day, round: Size, station: RatedStation) -> Obstacle? {
+  if from_qualification(@qualifications.get(station.id), @date) is some(obstacle) {
+    return obstacle
+  }
+
+  :clash(try day.clash(@turn_at(round, station), @limits))
+}
+
+pub fn Operator.lapses_in(self, station_id: Str) -> Int? {
+  @qualifications.get(station_id)?.lapses_in(@date)
+}
+
+// This has to fit in one of the board's cells.
+pub fn Obstacle.summary(self) -> Text {
+  match self {
+    :not_qualified => "Not qualified"
+    :lapsed(_) => "Lapsed"
+    :clash(:taken(_)) => "Taken"
+    :clash(:busy(_)) => "You're elsewhere"
+    :clash(:no_change_of_station) => "Not twice in a row"
+    :clash(:over_limit(body_part, _, _)) => "Too much for your {body_part.name}"
   }
 }
 

@@ -22,3 +22,8 @@ pub fn Term.standing(self, date: Date) -> Standing {
     :current(days_left)
   }
 }
+
+// Returns the days that are left, but only if it's about to lapse.
+pub fn Term.lapses_in(self, date: Date) -> Int? {
+  if @standing(date) is :lapsing(days_left) { days_left } else { none }
+}

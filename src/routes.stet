@@ -3,6 +3,7 @@ import server/backend
 import server/http
 import ./account
 import ./account_mail
+import ./board
 import ./marks
 import ./people
 import ./reset
@@ -10,6 +11,7 @@ import ./skills
 import ./state { database }
 import ./stations
 import ./turns
+import ./workloads
 
 // To keep one user from filling the server, add `calls_per_tenant` (`stet doc OVERLOAD`).
 pub fn config() -> http.Config {
@@ -21,12 +23,14 @@ pub fn config() -> http.Config {
 // A file's add_routes serves its queries and mutations.
 pub fn add(edit router: backend.Router) {
   account.add_routes(edit router)
+  board.add_routes(edit router)
   marks.add_routes(edit router)
   people.add_routes(edit router)
   reset.add_routes(edit router)
   skills.add_routes(edit router)
   stations.add_routes(edit router)
   turns.add_routes(edit router)
+  workloads.add_routes(edit router)
   backend.add_sign_out(edit router, database)
   router.background(() => account_mail.send_codes(database))
   router.background(() => account_mail.send_links(database))

@@ -14,6 +14,12 @@ pub data Hours { starts: TimeOfDay, ends: TimeOfDay }
 // A round of one particular day.
 pub data Round { hours: Hours, starts: Moment, ends: Moment }
 
+pub type Phase = upcoming | under_way | over
+
+pub fn Round.phase(self, now: Moment) -> Phase {
+  if now < @starts { :upcoming } else if now < @ends { :under_way } else { :over }
+}
+
 // A shift may run past midnight. All its rounds belong to the day on which it began.
 pub data Schedule { time_zone: Text, rounds: List<Hours> }
 
@@ -88,5 +94,5 @@ fn Schedule.local_zone(self) -> zone.Zone {
   tzdata.load(@time_zone) else panic("a schedule is checked before it's saved")
 }
 
-// This stops at the calendar's ends, which only a made-up address reaches.
+// Past either end of the calendar, which only a made-up address reaches, the date stays as it is.
 pub fn days_after(date: Date, days: Int) -> Date { date.plus_days(days) else date }

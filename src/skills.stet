@@ -7,7 +7,7 @@ import ../share/wording { month_and_day }
 import ./qualification { Standing, Term }
 import ./schedule { days_after }
 import ./state { State }
-import ./stations { StationLabel }
+import ./stations { RatedStation }
 
 pub data Skill {
   operator_id: Text,
@@ -22,7 +22,7 @@ pub data SkillRow { key id: Text, name: Text, skills: List<Skill> }
 pub Skill is fields.Fields
 pub SkillRow is fields.Fields
 
-pub data Matrix { today: Date, stations: List<StationLabel>, people: List<SkillRow> }
+pub data Matrix { today: Date, stations: List<RatedStation>, people: List<SkillRow> }
 
 fn skill(db: State, operator_id: Str, station_id: Str, today: Date) -> Skill? {
   term = try db.qualification(operator_id, station_id)

@@ -19,10 +19,14 @@ pub data ListedStation { key id: Text, details: Details }
 pub Details is fields.Fields
 pub ListedStation is fields.Fields
 
-pub data StationLabel { key id: Text, name: Text }
+pub data RatedStation { key id: Text, name: Text, ratings: strain.Ratings }
 
-pub fn in_use(db: State) -> List<StationLabel> {
-  db.stations.all().map(row => StationLabel { id: row.key(), name: row.value().name })
+pub fn in_use(db: State) -> List<RatedStation> {
+  db.stations.all().map(row => RatedStation {
+    id: row.key(),
+    name: row.value().name,
+    ratings: row.value().ratings,
+  })
 }
 
 pub fn get_in_use(db: State, id: Str) -> Station {

@@ -4,11 +4,11 @@ import locale
 import time { Date }
 import widgets/dialog
 import ../../src/skills { Skill, SkillRow }
-import ../../src/stations { StationLabel }
+import ../../src/stations { RatedStation }
 import ./layout { Field }
 import ./standing { StandingBadge }
 
-pub view SkillDialog(person: SkillRow, station: StationLabel, today: Date, on.close) {
+pub view SkillDialog(person: SkillRow, station: RatedStation, today: Date, on.close) {
   live skill = person.skills.first_where(it => it.station_id == station.id)
   live needs_sign_off = (@skill?.standing else :lapsed) is :lapsed
 

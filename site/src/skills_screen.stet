@@ -5,7 +5,7 @@ import locale
 import extra/data_table
 import ../../src/account
 import ../../src/skills { Matrix, SkillRow }
-import ../../src/stations { StationLabel }
+import ../../src/stations { RatedStation }
 import ./layout { Shell }
 import ./skill_dialog { SkillDialog }
 import ./standing { StandingBadge }
@@ -20,7 +20,7 @@ view SkillsScreen() at "/qualifications" in Shell {
     default_sort: "name",
     is_paged: false,
   )
-  var opened: (Text, StationLabel)? = none
+  var opened: (Text, RatedStation)? = none
 
   <title>"Qualifications"</title>
   <header>
@@ -83,7 +83,7 @@ view Totals(matrix: Matrix) {
   }
 }
 
-view SkillCell(person: SkillRow, station: StationLabel, may_change: Bool, on.open) {
+view SkillCell(person: SkillRow, station: RatedStation, may_change: Bool, on.open) {
   live skill = person.skills.first_where(it => it.station_id == station.id)
 
   if may_change {

@@ -1,0 +1,97 @@
+// The board as one person sees it: each station's turns for a day, and what they can do with each.
+import fields
+import time { Date }
+import server/backend { Now, User }
+import ../share/strain { Ratings }
+import ./access
+import ./day { Day, Slot, Turn }
+import ./obstacles { Operator }
+import ./schedule { Hours, Phase }
+import ./state { State }
+import ./stations { RatedStation }
+import ./turns { Booking }
+
+pub data Board { date: Date, today: Date, rounds: List<RoundHeading>, rows: List<StationRow> }
+
+pub data RoundHeading { hours: Hours, phase: Phase }
+
+// There's a cell for each round.
+pub data StationRow { key id: Text, name: Text, ratings: Ratings, cells: List<Cell> }
+
+pub StationRow is fields.Fields
+
+// `lapses_in` is set if working the turn would save a qualification that's about to lapse.
+pub data Holder { booking: Booking, name: Text, may_release: Bool, lapses_in: Int? }
+
+// All but `held` are open turns, as they stand for whoever is looking.
+pub type Cell =
+  | held(Holder)
+  | claimable(lapses_in: Int?)
+  | blocked(summary: Text, explanation: Text)
+  | closed
+
+export query of_day(user: User, db: State, now: Now, chosen: Date?) -> Board {
+  today = db.schedule.today(now)
+  date = chosen else today
+  (day, viewer) = (db.day(date), Operator(db, user.id, date))
+  var board = Board {
+    date,
+    today,
+    rounds: day.rounds.map(round => RoundHeading { hours: round.hours, phase: round.phase(now) }),
+    rows: [],
+  }
+
+  for station in stations.in_use(db) {
+    cells = List.filled_by(day.rounds.size, round => {
+      if day.turn_at(Slot { round, station_id: station.id }) is some(turn) {
+        return Cell.held(holder(db, user, now, date, day, turn))
+      }
+
+      refusal =
+        access.booking_refusal(user, time.days_between(today, date), day.has_started(round, now))
+      if refusal is none { open_cell(db, viewer, day, round, station) } else { :closed }
+    })
+
+    board.rows.push(StationRow {
+      id: station.id,
+      name: station.name,
+      ratings: station.ratings,
+      cells,
+    })
+  }
+
+  board
+}
+
+pub fn holder(db: State, user: User, now: Moment, date: Date, day: Day, turn: Turn) -> Holder {
+  qualification = db.qualification(turn.operator_id, turn.slot.station_id)
+  Holder {
+    booking: Booking(date, turn),
+    name: db.name_of(turn.operator_id),
+    may_release: access.release_refusal(user, day, turn, now) is none,
+    lapses_in: if turn.is_worked() { none } else { qualification?.lapses_in(date) },
+  }
+}
+
+fn open_cell(db: State, viewer: Operator, day: Day, round: Size, station: RatedStation) -> Cell {
+  match viewer.obstacle(day, round, station) {
+    some(obstacle) => :blocked(obstacle.summary(), obstacle.explain(db))
+    none => :claimable(viewer.lapses_in(station.id))
+  }
+}
+
+pub data Coverage { key date: Date, filled: Int, turns: Int }
+
+// How full each day is, from Monday to Sunday.
+export query week(_user: User, db: State, now: Now, chosen: Date?) -> List<Coverage> {
+  date = chosen else db.schedule.today(now)
+  monday = date.monday()
+  monday.through(monday.plus_days(6) else date).map(each_date => {
+    day = db.day(each_date)
+    Coverage {
+      date: each_date,
+      filled: day.turns.size,
+      turns: day.rounds.size * stations.in_use(db).size,
+    }
+  })
+}
