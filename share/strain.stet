@@ -9,6 +9,9 @@ pub table BodyPart | label: Str {
 
 pub const max_rating = 10
 
+// The page highlights a rating from here up.
+pub const hard_rating = 7
+
 pub type Rating = Int where 0 <= it <= max_rating, "Enter a rating from 0 to 10."
 
 // The points that one turn at a station adds.

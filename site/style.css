@@ -9,6 +9,8 @@
   --track: color-mix(in oklab, var(--foreground) 10%, transparent);
 }
 
+#board td { padding: .25rem }
+#board td:first-child { padding-inline: .75rem }
 .person { display: inline-flex; align-items: center; gap: .5rem; font-weight: 500; color: inherit; text-decoration: none }
 .short-form { max-width: 28rem }
 .body-parts { display: grid; grid-template-columns: repeat(3, minmax(0, 1fr)); gap: .75rem }

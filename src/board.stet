@@ -21,7 +21,7 @@ pub data StationRow { key id: Text, name: Text, ratings: Ratings, cells: List<Ce
 pub StationRow is fields.Fields
 
 // `lapses_in` is set if working the turn would save a qualification that's about to lapse.
-pub data Holder { booking: Booking, name: Text, may_release: Bool, lapses_in: Int? }
+pub data Holder { booking: Booking, name: Text, is_own: Bool, may_release: Bool, lapses_in: Int? }
 
 // All but `held` are open turns, as they stand for whoever is looking.
 pub type Cell =
@@ -68,6 +68,7 @@ pub fn holder(db: State, user: User, now: Moment, date: Date, day: Day, turn: Tu
   Holder {
     booking: Booking(date, turn),
     name: db.name_of(turn.operator_id),
+    is_own: turn.operator_id == user.id,
     may_release: access.release_refusal(user, day, turn, now) is none,
     lapses_in: if turn.is_worked() { none } else { qualification?.lapses_in(date) },
   }

@@ -1,7 +1,8 @@
 import calls { Seen }
-import server/scenarios
+import test_tabs { css }
+import server/scenarios { becomes_true, wait }
 import ./main { play }
-import ./sample { assigning, booking, claiming, refusal, set_up_line }
+import ./sample { assigning, booking, claiming, marking, refusal, set_up_line }
 
 test "the board offers an operator just what the server allows them" with scenarios {
   play(() => {
@@ -34,5 +35,75 @@ test "the calendar's first and last days have an empty board, which can't be boo
     expect line.sam.send(Server.board.week(date)).any(coverage => coverage.date == date)
     expect line.sam.send(Server.turns.assign(date, sample.slot(1, line.weld), line.ann_id)) fails e
       and e.kind is :invalid
+  })
+}
+
+// ## Through the page
+
+test "the board shows who has each turn, and adds up each person's strain"
+    with scenarios, test_tabs {
+  play(() => {
+    line = set_up_line()
+    line.sam.send(assigning(1, 1, line.press, line.ann_id))
+    line.sam.send(marking(1, 1, line.press, line.ann_id))
+    line.bo.send(claiming(1, 2, line.press))
+    line.bo.send(claiming(2, 1, line.weld))
+    tab = line.ann.open_tab("/")
+    tab.click("Claim Weld, round 2")
+
+    expect tab.texts(css("#board .words")) == [
+      "Ann ✓ Worked", "Bo Renews if worked", "Open Too much for your wrists",
+      "Open Too much for your wrists",
+      "Unfilled", "Ann", "Open Not twice in a row", "Open Too much for your wrists",
+      "Unfilled", "Open You're elsewhere", "Claim", "Claim",
+    ]
+    expect tab.is_visible("3 of 12 turns filled, 1 marked as worked")
+    expect tab.texts(css(".day small")) == ["3/12", "1/12", "0/12", "0/12", "0/12", "0/12", "0/12"]
+    expect tab.texts(css(".summary .figure")) == ["15 of 20", "12 of 20", "3 of 20"]
+    expect tab.texts(css("#strain .figure"))
+      == ["15 of 20", "12 of 20", "3 of 20", "8 of 20", "3 of 20", "1 of 20"]
+    expect tab.attribute(css(".summary div:first-child .worked"), "style") == "width: 40%;"
+    expect tab.attribute(css(".summary div:first-child .booked"), "style") == "width: 35%;"
+
+    tab.click("Give back Weld, round 2")
+    expect tab.texts(css(".summary .figure")) == ["8 of 20", "3 of 20", "1 of 20"]
+    tab.click(css(".day:nth-of-type(3)"))
+    expect tab.is_visible("Tuesday, Mar 2")
+    expect tab.texts(css("#strain .figure"))
+      == ["0 of 20", "0 of 20", "0 of 20", "7 of 20", "9 of 20", "2 of 20"]
+  })
+}
+
+test "of two operators who both see a turn as open, the slower is told who got it"
+    with scenarios, test_tabs {
+  play(() => {
+    line = set_up_line()
+    (ann, bo) = (line.ann.open_tab("/"), line.bo.open_tab("/"))
+    ann.set_network(:late_request(2s))
+    ann.click("Claim Press, round 3")
+    bo.click("Claim Press, round 3")
+    expect becomes_true(10s, () => ann.has_text(css("body"), "Bo already has this turn."))
+    expect ann.texts(css(".held b")) == ["Bo"] and bo.texts(css(".held.own b")) == ["Bo"]
+  })
+}
+
+test "a claim is made once, whatever the network does" with scenarios, test_tabs {
+  play(() => {
+    tab = set_up_line().ann.open_tab("/")
+    tab.set_network(each(:lost_request(1), :lost_reply(1)))
+    tab.click("Claim Pack, round 3")
+    wait(20s)
+    expect tab.texts(css(".held b")) == ["Ann"] and not tab.has_text(css("body"), "already has")
+  })
+}
+
+test "an open board notices that a round has started" with scenarios, test_tabs {
+  play(() => {
+    line = set_up_line()
+    wait(14m + 30s)
+    tab = line.ann.open_tab("/")
+    expect tab.is_visible("Claim Pack, round 2") and not tab.is_visible("Now")
+    wait(35s)
+    expect not tab.is_visible("Claim Pack, round 2") and tab.has_text(css("th.now"), "Round 2")
   })
 }

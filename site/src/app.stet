@@ -3,6 +3,7 @@
 import calls { CallError }
 import site
 import ./account_screen
+import ./board_screen
 import ./layout { Entrance, Layout }
 import ./people_screen
 import ./reset_screens
@@ -23,7 +24,7 @@ view ErrorPage(error: CallError) at else in Layout {
     } else {
       <div class="card stack">
         <h1>{error.message}</h1>
-        <a href="/stations">"Go to the stations"</a>
+        <a href="/">"Go to the board"</a>
       </div>
     }
   </Entrance>

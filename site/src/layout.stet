@@ -34,6 +34,7 @@ pub view Shell(children: view()) in Layout {
     <header>
       <a class="brand" href="/"><Icon name={icons.refresh_cw}/>"Station Rotation"</a>
       <nav>
+        <NavLink href="/" section="" icon={icons.layout_grid} label="Board"/>
         <NavLink
           href="/qualifications"
           section="qualifications"
@@ -62,7 +63,7 @@ view AccountMenu(me: account.Me) {
     }
     if me.is_supervisor { <menus.MenuLink href="/people">"People"</menus.MenuLink> }
     <menus.MenuLink href="/account">"Your account"</menus.MenuLink>
-    <menus.MenuItem on.click={Server.sign_out("/account")}>"Sign out"</menus.MenuItem>
+    <menus.MenuItem on.click={Server.sign_out("/")}>"Sign out"</menus.MenuItem>
   </menus.Menu>
 }
 

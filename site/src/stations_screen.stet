@@ -69,7 +69,7 @@ view StationCell(station: ListedStation, field: Str) {
 }
 
 view RatingPips(rating: Int) {
-  <span class="rating" class.hard={rating >= 7}>
+  <span class="rating" class.hard={rating >= strain.hard_rating}>
     <span class="pips" aria-hidden="true">
       for pip in 0..max_rating { <i class.lit={pip < rating}></i> }
     </span>

@@ -1,0 +1,39 @@
+// The first screen: one day's turns, and the strain that they add up to.
+import locale
+import time { Date }
+import ../../src/account
+import ../../src/board { Board }
+import ../../src/workloads
+import ./board_grid { BoardGrid }
+import ./layout { Shell }
+import ./strain_gauges { StrainSummary, StrainTable }
+import ./week_strip { WeekStrip }
+
+view BoardScreen(date: Date? = none) at "/" in Shell {
+  live me = await Server.account.me()
+  live shown = await Server.board.of_day(date)
+  live week = await Server.board.week(date)
+  live loads = await Server.workloads.of_day(date)
+
+  <title>"Board"</title>
+  <header>
+    <hgroup>
+      <h1>"{locale.date(@shown.date, :weekday)}, {locale.date(@shown.date, :month_and_day)}"</h1>
+      <p id="coverage">{coverage(@shown)}</p>
+    </hgroup>
+    if @shown.date != @shown.today { <a class="button ghost" href="/">"Back to today"</a> }
+  </header>
+  <WeekStrip week={@week} chosen={@shown.date} today={@shown.today}/>
+  if @loads.first_where(load => load.id == @me.id) is some(own) {
+    <StrainSummary workload={own} is_own/>
+  }
+  <BoardGrid shown={@shown}/>
+  <StrainTable workloads={@loads}/>
+}
+
+fn coverage(shown: Board) -> Text {
+  cells = shown.rows.flat_map(row => row.cells)
+  filled = cells.count(cell => cell is :held(_))
+  worked = cells.count(cell => cell is :held(holder) and holder.booking.is_worked)
+  "{filled} of {cells.size} turns filled, {worked} marked as worked"
+}
