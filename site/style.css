@@ -12,6 +12,7 @@
 #board td { padding: .25rem }
 #board td:first-child { padding-inline: .75rem }
 .person { display: inline-flex; align-items: center; gap: .5rem; font-weight: 500; color: inherit; text-decoration: none }
+footer > .aside { margin-inline-end: auto }
 .short-form { max-width: 28rem }
 .body-parts { display: grid; grid-template-columns: repeat(3, minmax(0, 1fr)); gap: .75rem }
 .body-parts input { width: 100% }

@@ -23,12 +23,13 @@ pub StationRow is fields.Fields
 // `lapses_in` is set if working the turn would save a qualification that's about to lapse.
 pub data Holder { booking: Booking, name: Text, is_own: Bool, may_release: Bool, lapses_in: Int? }
 
-// All but `held` are open turns, as they stand for whoever is looking.
+// An open turn is `claimable`, `blocked` or `closed` for whoever is looking.
 pub type Cell =
   | held(Holder)
   | claimable(lapses_in: Int?)
   | blocked(summary: Text, explanation: Text)
   | closed
+  | retired
 
 export query of_day(user: User, db: State, now: Now, chosen: Date?) -> Board {
   today = db.schedule.today(now)
@@ -41,12 +42,15 @@ export query of_day(user: User, db: State, now: Now, chosen: Date?) -> Board {
     rows: [],
   }
 
-  for station in stations.in_use(db) {
+  for station in stations.all(db) {
+    is_retired = not stations.is_in_use(db, station.id)
+    if is_retired and not day.turns.any(turn => turn.slot.station_id == station.id) { continue }
     cells = List.filled_by(day.rounds.size, round => {
       if day.turn_at(Slot { round, station_id: station.id }) is some(turn) {
         return Cell.held(holder(db, user, now, date, day, turn))
       }
 
+      if is_retired { return :retired }
       refusal =
         access.booking_refusal(user, time.days_between(today, date), day.has_started(round, now))
       if refusal is none { open_cell(db, viewer, day, round, station) } else { :closed }
@@ -89,10 +93,11 @@ export query week(_user: User, db: State, now: Now, chosen: Date?) -> List<Cover
   monday = date.monday()
   monday.through(monday.plus_days(6) else date).map(each_date => {
     day = db.day(each_date)
+    at_retired = day.turns.count(turn => not stations.is_in_use(db, turn.slot.station_id))
     Coverage {
       date: each_date,
       filled: day.turns.size,
-      turns: day.rounds.size * stations.in_use(db).size,
+      turns: day.rounds.size * stations.in_use(db).size + at_retired,
     }
   })
 }

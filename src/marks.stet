@@ -3,6 +3,7 @@ import calls { Seen }
 import time { Date }
 import server/backend { Now, Staff }
 import ../share/strain { BodyPart }
+import ./reopening
 import ./state { State }
 import ./turns { Booking }
 
@@ -37,4 +38,20 @@ export mutation mark_worked(
   }
 
   db.days.put(date, day)
+}
+
+// For a mark that was a mistake. Its renewal goes with it.
+export mutation unmark(
+  _staff: Staff,
+  edit db: State,
+  now: Now,
+  may_reopen: Bool,
+  seen: Seen<Booking>,
+) {
+  var day = db.day(seen.value.date)
+  turn = turns.turn_as_seen(day, seen)
+  index = day.turns.find(turn) else panic("it has just been found")
+  day.turns[index].status = :booked
+  db.days.put(seen.value.date, day)
+  reopening.settle(edit db, now, may_reopen)
 }

@@ -52,7 +52,9 @@ test "marking a turn doesn't bring back a qualification that was withdrawn" with
   play(() => {
     line = set_up_line()
     line.sam.send(assigning(1, 1, line.press, line.bo_id))
-    line.sam.send(Server.skills.withdraw(Seen.of(line.skill(line.bo_id, line.press) else never)))
+    line.sam.send(
+      Server.skills.withdraw(false, Seen.of(line.skill(line.bo_id, line.press) else never))
+    )
     line.sam.send(marking(1, 1, line.press, line.bo_id))
     expect line.skill(line.bo_id, line.press) is none
   })

@@ -5,12 +5,13 @@
 // Nothing here sets a password or an address, since whoever can do that can sign in as anyone, and
 // read what's private to them. People choose their own passwords, by a link that's mailed to them.
 import fields
-import server/backend { After, Staff, Tx }
+import server/backend { After, Now, Staff, Tx }
 import server/members
 import server/password_reset
 import ./account
 import ./account { UserName }
 import ./account_mail
+import ./reopening
 import ./roles
 import ./roles { Role }
 import ./state { CrewMember, database, State }
@@ -74,9 +75,17 @@ Invitation is backend.Change {
 }
 
 // Removes someone who hasn't accepted, which ends their link and frees their address.
-export mutation withdraw(staff: Staff, edit db: State, edit tx: Tx, id: Text) {
+export mutation withdraw(
+  staff: Staff,
+  edit db: State,
+  edit tx: Tx,
+  now: Now,
+  id: Text,
+  may_reopen: Bool = false,
+) {
   members.withdraw_invitation(edit tx, id, members.as_staff(staff), database)
   set_has_left(edit db, id, true)
+  reopening.settle(edit db, now, may_reopen)
 }
 
 export mutation set_role(staff: Staff, edit _db: State, edit tx: Tx, id: Text, role: Role) {
@@ -89,8 +98,10 @@ export mutation set_disabled(
   staff: Staff,
   edit db: State,
   edit tx: Tx,
+  now: Now,
   id: Text,
   is_disabled: Bool,
+  may_reopen: Bool = false,
 ) {
   if is_disabled {
     members.disable(edit tx, id, members.as_staff(staff), database)
@@ -99,6 +110,7 @@ export mutation set_disabled(
   }
 
   set_has_left(edit db, id, is_disabled)
+  reopening.settle(edit db, now, may_reopen)
 }
 
 fn set_has_left(edit db: State, id: Str, has_left: Bool) {

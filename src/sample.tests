@@ -9,6 +9,8 @@ import ./schedule { march }
 import ./skills
 import ./stations { rated }
 import ./turns { Booking }
+import ./board
+import ./workloads
 
 pub data Line {
   sam: TestClient,
@@ -80,4 +82,23 @@ pub fn marking(day: Int, round_number: Int, station_id: Str, operator_id: Str) -
 pub fn refusal<T: Owned>(client: TestClient, call: ExportCall<T>) -> Text? {
   _ = client.send(call) catch error { return error.message }
   none
+}
+
+// The turns that someone has on a day of March, in the board's order.
+pub fn Line.held(self, day: Int) -> List<Text> {
+  var held = List<Text>()
+  for row in @sam.send(Server.board.of_day(march(day))).rows {
+    for round, cell in row.cells {
+      if cell is :held(holder) { held.push("{holder.name}: {row.name} {round + 1}") }
+    }
+  }
+
+  held
+}
+
+// Someone's points for wrists, shoulders and back.
+pub fn Line.strain(self, day: Int, operator_id: Str) -> (Int, Int, Int) {
+  load = @sam.send(Server.workloads.of_day(march(day))).first_where(it => it.id == operator_id)
+    else panic("not listed")
+  (load.wrists.total, load.shoulders.total, load.back.total)
 }

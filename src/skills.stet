@@ -5,6 +5,7 @@ import time { Date }
 import server/backend { Now, Staff, User }
 import ../share/wording { month_and_day }
 import ./qualification { Standing, Term }
+import ./reopening
 import ./schedule { days_after }
 import ./state { State }
 import ./stations { RatedStation }
@@ -82,9 +83,16 @@ export mutation sign_off(
   db.sign_offs.put((operator_id, station_id), Term { since, through })
 }
 
-export mutation withdraw(_staff: Staff, edit db: State, now: Now, seen: Seen<Skill>) {
+export mutation withdraw(
+  _staff: Staff,
+  edit db: State,
+  now: Now,
+  may_reopen: Bool,
+  seen: Seen<Skill>,
+) {
   Skill { operator_id, station_id, .. } = seen.value
   saved = skill(db, operator_id, station_id, db.schedule.today(now)) else return
   seen.check_unchanged(saved)
   db.sign_offs.remove((operator_id, station_id))
+  reopening.settle(edit db, now, may_reopen)
 }

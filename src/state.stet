@@ -24,8 +24,14 @@ pub type LapseDays = Int where 1 <= it <= 730, "Enter from 1 to 730 days."
 // Someone who has left keeps their row, so that past boards still have their name.
 pub data CrewMember { name: UserName, has_left: Bool = false }
 
-// A qualification lasts for `lapse_days` after the day on which the station was last worked.
-pub data Station { name: StationName, ratings: Ratings, lapse_days: LapseDays }
+// A qualification lasts for `lapse_days` after the day on which the station was last worked. A
+// station is retired and never removed, so that past boards still have it.
+pub data Station {
+  name: StationName,
+  ratings: Ratings,
+  lapse_days: LapseDays,
+  is_retired: Bool = false,
+}
 
 // `renewals` has an operator's id, a station's id, and the day through which a turn renews them.
 pub data DayIndexes { renewals: store.Index<(Text, Text, Date)> }
@@ -57,6 +63,12 @@ pub type State {
 
 pub fn State.day(self, date: Date) -> Day {
   @days.get(date) else Day { rounds: @schedule.rounds_on(date) }
+}
+
+// The saved days that may still have a round to come. A night shift in the last time zone ends two
+// days later by UTC.
+pub fn State.unfinished_dates(self, now: Moment) -> List<Date> {
+  @days.all().from(schedule.days_after(time.date(now), -2)).keys()
 }
 
 pub fn State.limits_on(self, date: Date) -> Limits {

@@ -2,8 +2,9 @@
 import calls { Edit }
 import fields
 import unicode
-import server/backend { Staff, Tx, User }
+import server/backend { Now, Staff, Tx, User }
 import ../share/strain
+import ./reopening
 import ./state { State, Station }
 
 const max_stations = 40
@@ -14,23 +15,28 @@ pub data Details {
   lapse_days: state.LapseDays = 30,
 }
 
-pub data ListedStation { key id: Text, details: Details }
+pub data ListedStation { key id: Text, details: Details, is_retired: Bool }
 
 pub Details is fields.Fields
 pub ListedStation is fields.Fields
 
 pub data RatedStation { key id: Text, name: Text, ratings: strain.Ratings }
 
-pub fn in_use(db: State) -> List<RatedStation> {
-  db.stations.all().map(row => RatedStation {
-    id: row.key(),
-    name: row.value().name,
-    ratings: row.value().ratings,
-  })
+pub fn all(db: State) -> List<RatedStation> {
+  db.stations.all()
+    .to_list()
+    .map(((id, station)) => RatedStation { id, name: station.name, ratings: station.ratings })
 }
 
+pub fn in_use(db: State) -> List<RatedStation> {
+  all(db).filter(station => is_in_use(db, station.id))
+}
+
+pub fn is_in_use(db: State, id: Str) -> Bool { db.stations.get(id)?.is_retired == false }
+
 pub fn get_in_use(db: State, id: Str) -> Station {
-  db.stations.get(id) else fail calls.not_found("That station isn't in use.")
+  if db.stations.get(id) is some(station) and not station.is_retired { return station }
+  fail calls.not_found("That station isn't in use.")
 }
 
 fn Details.new(station: Station) -> Details {
@@ -38,14 +44,15 @@ fn Details.new(station: Station) -> Details {
 }
 
 export query list(_user: User, db: State) -> List<ListedStation> {
-  db.stations.all().map(row => ListedStation { id: row.key(), details: Details(row.value()) })
+  db.stations.all().map(row => ListedStation {
+    id: row.key(),
+    details: Details(row.value()),
+    is_retired: row.value().is_retired,
+  })
 }
 
 export mutation add(_staff: Staff, edit db: State, edit tx: Tx, details: Details) -> Text {
-  if db.stations.size() >= max_stations {
-    fail calls.invalid("A line can have up to {max_stations} stations.")
-  }
-
+  check_has_room(db)
   id = tx.new_id()
   Details { name, ratings, lapse_days } = details
   check_name_is_free(db, id, name)
@@ -53,13 +60,38 @@ export mutation add(_staff: Staff, edit db: State, edit tx: Tx, details: Details
   id
 }
 
-export mutation update(_staff: Staff, edit db: State, id: Text, change: Edit<Details>) -> Details {
+export mutation update(
+  _staff: Staff,
+  edit db: State,
+  now: Now,
+  id: Text,
+  may_reopen: Bool,
+  change: Edit<Details>,
+) -> Details {
   saved = get_in_use(db, id)
   details = change.over(Details(saved))
   Details { name, ratings, lapse_days } = details
   check_name_is_free(db, id, name)
   db.stations.put(id, Station { name, ratings, lapse_days })
+  reopening.settle(edit db, now, may_reopen)
   details
+}
+
+export mutation retire(_staff: Staff, edit db: State, now: Now, id: Text, may_reopen: Bool) {
+  db.stations.put(id, Station { ..get_in_use(db, id), is_retired: true })
+  reopening.settle(edit db, now, may_reopen)
+}
+
+export mutation restore(_staff: Staff, edit db: State, id: Text) {
+  station = db.stations.get(id) else fail calls.not_found("There's no such station.")
+  if station.is_retired { check_has_room(db) }
+  db.stations.put(id, Station { ..station, is_retired: false })
+}
+
+fn check_has_room(db: State) {
+  if in_use(db).size >= max_stations {
+    fail calls.invalid("A line can have up to {max_stations} stations in use.")
+  }
 }
 
 fn check_name_is_free(db: State, id: Str, name: Str) {

@@ -91,6 +91,7 @@ view OperatorCell(cell: Cell, date: Date, slot: Slot, place: Str) {
         <span class="words">"Open"<small>{summary}</small></span>
       </div>
     }
+    :retired => <div class="turn idle"><span class="words">"Retired"</span></div>
     :closed => <div class="turn idle"><span class="words">"Unfilled"</span></div>
   }
 }

@@ -32,7 +32,7 @@ view BoardScreen(date: Date? = none) at "/" in Shell {
 }
 
 fn coverage(shown: Board) -> Text {
-  cells = shown.rows.flat_map(row => row.cells)
+  cells = shown.rows.flat_map(row => row.cells).filter(cell => cell is not :retired)
   filled = cells.count(cell => cell is :held(_))
   worked = cells.count(cell => cell is :held(holder) and holder.booking.is_worked)
   "{filled} of {cells.size} turns filled, {worked} marked as worked"

@@ -7,6 +7,7 @@ import widgets/toasts
 import ../../src/account
 import ../../src/people { Person }
 import ../../src/roles { Role }
+import ./consent { save_with_consent }
 import ./layout { Field, Shell }
 
 view PeopleScreen() at "/people" in Shell {
@@ -56,11 +57,27 @@ view PersonMenu(person: Person, is_admin: Bool) {
         "Make {role.name}"
       </menus.MenuItem>
     }
-    <menus.MenuItem on.click={await Server.people.set_disabled(person.id, not person.is_disabled)}>
+    <menus.MenuItem
+      on.click={
+        _ = await save_with_consent(
+          may_reopen => await Server.people.set_disabled(
+            person.id,
+            not person.is_disabled,
+            may_reopen,
+          )
+        )
+      }
+    >
       if person.is_disabled { "Enable" } else { "Disable" }
     </menus.MenuItem>
     if person.is_invited {
-      <menus.MenuItem on.click={await Server.people.withdraw(person.id)}>
+      <menus.MenuItem
+        on.click={
+          _ = await save_with_consent(
+            may_reopen => await Server.people.withdraw(person.id, may_reopen)
+          )
+        }
+      >
         "Withdraw the invitation"
       </menus.MenuItem>
     }

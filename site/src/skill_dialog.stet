@@ -5,6 +5,7 @@ import time { Date }
 import widgets/dialog
 import ../../src/skills { Skill, SkillRow }
 import ../../src/stations { RatedStation }
+import ./consent { save_with_consent }
 import ./layout { Field }
 import ./standing { StandingBadge }
 
@@ -53,8 +54,11 @@ view WithdrawButton(skill: Skill, on.done) {
     type="button"
     class="danger"
     on.click={
-      await Server.skills.withdraw(@decision.seen)
-      await on.done()
+      if await save_with_consent(
+        may_reopen => await Server.skills.withdraw(may_reopen, @decision.seen)
+      ) {
+        await on.done()
+      }
     }
   >
     "Withdraw"

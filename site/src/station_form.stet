@@ -2,6 +2,7 @@
 import editing { Draft }
 import widgets/dialog
 import ../../src/stations { Details, ListedStation }
+import ./consent { agrees_to_reopen, save_with_consent }
 import ./layout { Field }
 
 pub view NewStationDialog(on.close) {
@@ -34,13 +35,29 @@ pub view EditStationDialog(station: ListedStation, on.close) {
       edits={edit @draft}
       key={station.id}
       on.submit={
-        await Server.stations.update(station.id, form)
+        await Server.stations.update(station.id, false, form) catch error {
+          if not await agrees_to_reopen(error) { return }
+          await Server.stations.update(station.id, true, form)
+        }
         on.close()
       }
     >
       <h2>{station.details.name}</h2>
       <StationFields station={edit @draft}/>
       <footer>
+        <button
+          type="button"
+          class="ghost aside"
+          on.click={
+            if await save_with_consent(
+              may_reopen => await Server.stations.retire(station.id, may_reopen)
+            ) {
+              on.close()
+            }
+          }
+        >
+          "Retire"
+        </button>
         <button type="button" on.click={on.close()}>"Cancel"</button>
         <button class="primary">"Save"</button>
       </footer>

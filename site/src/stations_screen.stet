@@ -28,7 +28,15 @@ view StationsScreen() at "/stations" in Shell {
   </header>
   <data_table.Table table={@table} label="Stations" empty="There are no stations yet.">
     view cell(station, field) {
-      if field == "actions" {
+      if field == "actions" and station.is_retired {
+        <button
+          class="small"
+          aria-label="Restore {station.details.name}"
+          on.click={await Server.stations.restore(station.id)}
+        >
+          "Restore"
+        </button>
+      } else if field == "actions" {
         <button
           class="small"
           aria-label="Edit {station.details.name}"
@@ -63,6 +71,7 @@ view StationCell(station: ListedStation, field: Str) {
     <RatingPips rating={station.details.ratings.on(body_part)}/>
   } else if field == "details.name" {
     <strong>{station.details.name}</strong>
+    if station.is_retired { " " <span class="badge">"Retired"</span> }
   } else {
     {station.details.lapse_days.with_noun("day", "days")}
   }

@@ -1,0 +1,107 @@
+import calls { Edit, Seen }
+import test_tabs { css }
+import server/scenarios { wait }
+import ./main { play }
+import ./sample { assigning, booking, claiming, marking, refusal, set_up_line }
+import ./schedule { march }
+import ./stations { rated }
+import ./marks
+import ./skills
+import ./people
+import ./board
+
+test "a harder rating reopens the later turns that it pushes over, if the supervisor agrees"
+    with scenarios, test_tabs {
+  play(() => {
+    line = set_up_line()
+    for (round, station) in [(4, line.pack), (3, line.press), (1, line.press)] {
+      line.ann.send(claiming(2, round, station))
+    }
+
+    tab = line.sam.open_tab("/stations")
+    tab.click("Edit Press")
+    tab.type("Wrists", "10")
+    tab.click("Save")
+    expect tab.is_visible("1 booked turn would no longer fit: Ann at Pack on Mar 2, round 4.")
+    tab.click("Go back")
+    expect line.strain(2, line.ann_id) == (17, 8, 8) and tab.value("Wrists") == "10"
+
+    tab.click("Save")
+    tab.click("Save and reopen")
+    expect line.strain(2, line.ann_id) == (20, 6, 2) and not tab.is_visible("Save")
+    expect line.held(2) == ["Ann: Press 1", "Ann: Press 3"]
+  })
+}
+
+test "a new rating leaves alone the turns that have started" with scenarios {
+  play(() => {
+    line = set_up_line()
+    for round in [1, 3] { line.sam.send(assigning(1, round, line.press, line.ann_id)) }
+    change = Edit.of(rated("Press", 8, 3, 1), rated("Press", 2, 3, 1))
+    _ = line.sam.send(Server.stations.update(line.press, false, change))
+    expect line.strain(1, line.ann_id) == (10, 6, 2)
+  })
+}
+
+test "taking a mark back takes back its renewal, and the turns that rested on that" with scenarios {
+  play(() => {
+    line = set_up_line()
+    line.sam.send(assigning(1, 1, line.press, line.bo_id))
+    line.sam.send(marking(1, 1, line.press, line.bo_id))
+    for day in [4, 5] { line.bo.send(claiming(day, 1, line.press)) }
+
+    worked = Seen.of(booking(1, 1, line.press, line.bo_id, is_worked: true))
+    expect line.bo.send(Server.marks.unmark(true, worked)) fails e and e.kind is :forbidden
+    expect refusal(line.sam, Server.marks.unmark(false, worked))
+      == "1 booked turn would no longer fit: Bo at Press on Mar 5, round 1."
+    line.sam.send(Server.marks.unmark(true, worked))
+    expect line.skill(line.bo_id, line.press)?.through == march(4)
+    expect line.held(1) == ["Bo: Press 1"]
+      and line.held(4) == ["Bo: Press 1"]
+      and line.held(5) == []
+  })
+}
+
+test "withdrawing a qualification reopens that person's upcoming turns there" with scenarios {
+  play(() => {
+    line = set_up_line()
+    for day in 1..=6 { line.bo.send(claiming(day, 2, line.weld)) }
+    line.bo.send(claiming(2, 1, line.press))
+    wait(1h)
+    seen = Seen.of(line.skill(line.bo_id, line.weld) else never)
+    expect (refusal(line.sam, Server.skills.withdraw(false, seen)) else "").ends_with(
+      "Mar 4, round 2; and 2 more."
+    )
+    line.sam.send(Server.skills.withdraw(true, seen))
+    expect line.held(1) == ["Bo: Weld 2"] and line.held(2) == ["Bo: Press 1"]
+  })
+}
+
+test "someone who leaves keeps their past turns, loses the rest, and can't be booked"
+    with scenarios {
+  play(() => {
+    line = set_up_line()
+    for round in [1, 3] { line.sam.send(assigning(1, round, line.weld, line.bo_id)) }
+    line.sam.send(Server.people.set_disabled(line.bo_id, true, true))
+    expect line.held(1) == ["Bo: Weld 1"]
+    expect refusal(line.sam, assigning(1, 3, line.weld, line.bo_id))
+      == "That person is no longer on the crew."
+  })
+}
+
+test "a retired station stays on past boards, and can be brought back" with scenarios, test_tabs {
+  play(() => {
+    line = set_up_line()
+    for round in [1, 3] { line.sam.send(assigning(1, round, line.weld, line.bo_id)) }
+    tab = line.sam.open_tab("/stations")
+    tab.click("Edit Weld")
+    tab.click("Retire")
+    tab.click("Save and reopen")
+    expect line.held(1) == ["Bo: Weld 1"]
+    expect line.sam.send(Server.board.week(none)).map(it => it.turns) == [9, 8, 8, 8, 8, 8, 8]
+    expect refusal(line.bo, claiming(1, 3, line.weld)) == "That station isn't in use."
+
+    tab.click("Restore Weld")
+    line.bo.send(claiming(1, 3, line.weld))
+  })
+}
