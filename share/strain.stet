@@ -1,5 +1,6 @@
 // Strain is counted in points, for each part of the body by itself.
 import fields
+import json { Json }
 
 pub table BodyPart | label: Str {
   wrists           | "Wrists"
@@ -31,6 +32,8 @@ pub type Limit = Int where 0 <= it <= 120, "Enter a limit from 0 to 120."
 
 // The most points that one person's turns may add up to in a day.
 pub data Limits { wrists: Limit, shoulders: Limit, back: Limit }
+
+pub Limits is Json
 
 pub fn Limits.on(self, body_part: BodyPart) -> Limit {
   match body_part {

@@ -28,13 +28,21 @@ pub fn settle(edit db: State, now: Moment, may_reopen: Bool) {
 // Turns that have started stay as they are. The rest are booked again from the earliest on, so it's
 // someone's later turns that give way.
 fn rebooked(db: State, date: Date, was: Day, now: Moment) -> Day {
-  var day = Day { ..was, turns: was.turns.filter(turn => not was.is_upcoming(turn, now)) }
+  has_begun = was.has_started(0, now) and not was.turns.is_empty()
+  var day = Day {
+    rounds: if has_begun { was.rounds } else { db.schedule.rounds_on(date) },
+    turns: was.turns.filter(turn => not was.is_upcoming(turn, now)),
+  }
+
   for turn in was.turns
       .filter(turn => was.is_upcoming(turn, now))
       .sorted_by(turn => turn.slot.round) {
     Turn { slot, operator_id, .. } = turn
     station = db.stations.get(slot.station_id) else continue
-    if station.is_retired or not db.is_on_crew(operator_id) { continue }
+    if slot.round >= day.rounds.size or station.is_retired or not db.is_on_crew(operator_id) {
+      continue
+    }
+
     if not db.is_qualified(operator_id, slot.station_id, date) { continue }
     day.book(Turn { ..turn, ratings: station.ratings }, db.limits_on(date)) catch _ { continue }
   }

@@ -1,4 +1,5 @@
 // When the rounds of a working day are, by the factory's own clock.
+import json { Json }
 import time { Date, TimeOfDay }
 import tzdata
 import zone
@@ -22,6 +23,9 @@ pub fn Round.phase(self, now: Moment) -> Phase {
 
 // A shift may run past midnight. All its rounds belong to the day on which it began.
 pub data Schedule { time_zone: Text, rounds: List<Hours> }
+
+pub Hours is Json
+pub Schedule is Json
 
 pub fn usual_schedule() -> Schedule {
   Schedule {

@@ -7,6 +7,7 @@ import ./board_screen
 import ./layout { Entrance, Layout }
 import ./people_screen
 import ./reset_screens
+import ./settings_screen
 import ./sign_in { SignInForm }
 import ./skills_screen
 import ./stations_screen

@@ -42,6 +42,9 @@ pub view Shell(children: view()) in Layout {
           label="Qualifications"
         />
         <NavLink href="/stations" section="stations" icon={icons.factory} label="Stations"/>
+        if @me.is_supervisor {
+          <NavLink href="/settings" section="settings" icon={icons.gauge} label="Limits"/>
+        }
       </nav>
       <div class="row"><AccountMenu me={@me}/></div>
     </header>

@@ -1,0 +1,56 @@
+// The settings of the whole line: its daily limits and its rounds.
+import calls { Edit }
+import text_search
+import tzdata
+import server/backend { Now, Staff }
+import ../share/strain { Limits }
+import ./reopening
+import ./schedule { Schedule }
+import ./state { State }
+
+pub data Settings { limits: Limits, schedule: Schedule }
+
+export query current(_staff: Staff, db: State, now: Now) -> Settings {
+  Settings { limits: db.limits_on(db.schedule.today(now)), schedule: db.schedule }
+}
+
+// allow(mass-assignment): Every field is the supervisor's to set.
+export mutation set_limits(
+  _staff: Staff,
+  edit db: State,
+  now: Now,
+  may_reopen: Bool,
+  change: Edit<Limits>,
+) -> Limits {
+  today = db.schedule.today(now)
+  limits = change.over(db.limits_on(today))
+
+  // A move to a zone further west can leave older limits under tomorrow's date.
+  for later in db.limits.all().after(today).keys() { db.limits.remove(later) }
+  db.limits.put(today, limits)
+  reopening.settle(edit db, now, may_reopen)
+  limits
+}
+
+// allow(mass-assignment): Every field is the supervisor's to set.
+export mutation set_schedule(
+  _staff: Staff,
+  edit db: State,
+  now: Now,
+  may_reopen: Bool,
+  change: Edit<Schedule>,
+) -> Schedule {
+  changed = change.over(db.schedule)
+  if changed.problem() is some(problem) { fail calls.invalid(problem) }
+  db.schedule = changed
+  reopening.settle(edit db, now, may_reopen)
+  changed
+}
+
+const max_zones_offered = 12
+
+export query time_zones(_staff: Staff, search: Text) -> List<Text> {
+  var found = tzdata.names().filter(name => text_search.contains(name, search.replace(" ", "_")))
+  found.truncate(max_zones_offered)
+  found
+}
