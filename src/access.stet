@@ -1,8 +1,12 @@
 // Who may see and do what. Exports ask these functions, and don't test the user themselves. One
 // that's only for supervisors takes `Staff`.
+import time { Date }
 import server/backend { User }
+import server/private_rows
+import ../share/strain { Limits }
 import ./day { Day, Turn }
 import ./roles { Role }
+import ./state { LightDuty, State }
 
 pub fn is_supervisor(user: User) -> Bool { user.role >= Role.supervisor.rank() }
 
@@ -31,4 +35,20 @@ pub fn release_refusal(user: User, day: Day, turn: Turn, now: Moment) -> Text? {
   if turn.operator_id != user.id { return "That isn't your turn." }
   if day.has_started(turn.slot.round, now) { return "That round has started. Ask your supervisor." }
   none
+}
+
+// Returns none if there's none, and also if `user` may not know.
+pub fn light_duty(db: State, user: User, operator_id: Str) -> LightDuty? {
+  claim if result is not none {
+    user.id == operator_id or user.role >= Role.supervisor.rank()
+  }
+
+  if user.id != operator_id and not is_supervisor(user) { return none }
+  stored = try db.light_duties.get(operator_id)
+  copy try stored.read(private_rows.read_as(operator_id))
+}
+
+// Someone's limits, as far as `user` may know. Whoever may book a person knows their real ones.
+pub fn limits(db: State, user: User, operator_id: Str, date: Date) -> Limits {
+  state.lowered_by(db.limits_on(date), light_duty(db, user, operator_id), date)
 }

@@ -1,9 +1,14 @@
+import calls { Seen }
 import server/access_test { Customer }
 import server/scenarios { anonymous }
 import server/two_worlds
 import ./account { joined, signed_in }
+import ./light_duty { sparing_wrists }
 import ./main { play }
+import ./marks
 import ./people { invited }
+import ./sample { Line, booking, claiming, marking, set_up_line }
+import ./turns
 
 // The whole crew works on one board, so this tests the roles. It finds each export by itself, and
 // fails if an operator can use one that isn't listed for them.
@@ -12,20 +17,43 @@ test "each route refuses those whose role is too low" with scenarios {
   access_test.run(play, set_up_users, [:shared("/*")])
 }
 
-// The test above lets a `:shared` route send anything. This one plays a scene twice, changing only
-// a secret, and fails if any route then sends an outsider something different. Copy it for each
-// thing that your app hides, such as a private title or a bid.
+// The test above lets a `:shared` route send anything. These play a scene twice, changing only a
+// secret, and fail if any route then sends an outsider something different.
 test "only a supervisor can tell what someone's email address is" with scenarios {
   set_time_limit(5m)
   two_worlds.run(play, worlds => {
-    (admin, (bo, _)) = (signed_in("admin"), invited("bo"))
+    line = set_up_line()
     _ = worlds.secretly_either(
-      owner: admin,
-      outsiders: [bo, anonymous()],
-      () => admin.post_call(Server.people.invite("Ann", "ann@example.com", :operator)),
-      () => admin.post_call(Server.people.invite("Ann", "amy@example.com", :operator)),
+      owner: line.sam,
+      outsiders: [line.bo, anonymous()],
+      () => line.sam.post_call(Server.people.invite("Cy", "cy@example.com", :operator)),
+      () => line.sam.post_call(Server.people.invite("Cy", "di@example.com", :operator)),
     )
+    have_bo_try_every_write(line)
   })
+}
+
+test "a coworker can't tell that someone is on light duty" with scenarios {
+  set_time_limit(5m)
+  two_worlds.run(play, worlds => {
+    line = set_up_line()
+    line.ann.send(claiming(1, 3, line.press))
+    _ = worlds.secretly(
+      owner: line.sam,
+      outsiders: [line.bo, anonymous()],
+      () => line.sam.post_call(sparing_wrists(line.ann_id)),
+    )
+    have_bo_try_every_write(line)
+  })
+}
+
+// two_worlds can't make up arguments for these.
+fn have_bo_try_every_write(line: Line) {
+  seen = Seen.of(booking(1, 2, line.press, line.bo_id))
+  line.bo.send(claiming(1, 2, line.press))
+  expect line.bo.send(marking(1, 2, line.press, line.bo_id)) fails _
+  expect line.bo.send(Server.marks.unmark(false, seen)) fails _
+  line.bo.send(Server.turns.release(seen))
 }
 
 // List what a lower role may use after `except`, so that a route that's added later is refused too.

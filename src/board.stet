@@ -34,7 +34,7 @@ pub type Cell =
 export query of_day(user: User, db: State, now: Now, chosen: Date?) -> Board {
   today = db.schedule.today(now)
   date = chosen else today
-  (day, viewer) = (db.day(date), Operator(db, user.id, date))
+  (day, viewer) = (db.day(date), Operator(db, user, user.id, date))
   var board = Board {
     date,
     today,

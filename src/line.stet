@@ -16,7 +16,7 @@ export query current(_staff: Staff, db: State, now: Now) -> Settings {
 
 // allow(mass-assignment): Every field is the supervisor's to set.
 export mutation set_limits(
-  _staff: Staff,
+  staff: Staff,
   edit db: State,
   now: Now,
   may_reopen: Bool,
@@ -28,13 +28,13 @@ export mutation set_limits(
   // A move to a zone further west can leave older limits under tomorrow's date.
   for later in db.limits.all().after(today).keys() { db.limits.remove(later) }
   db.limits.put(today, limits)
-  reopening.settle(edit db, now, may_reopen)
+  reopening.settle(edit db, staff, now, may_reopen)
   limits
 }
 
 // allow(mass-assignment): Every field is the supervisor's to set.
 export mutation set_schedule(
-  _staff: Staff,
+  staff: Staff,
   edit db: State,
   now: Now,
   may_reopen: Bool,
@@ -43,7 +43,7 @@ export mutation set_schedule(
   changed = change.over(db.schedule)
   if changed.problem() is some(problem) { fail calls.invalid(problem) }
   db.schedule = changed
-  reopening.settle(edit db, now, may_reopen)
+  reopening.settle(edit db, staff, now, may_reopen)
   changed
 }
 

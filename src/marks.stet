@@ -42,7 +42,7 @@ export mutation mark_worked(
 
 // For a mark that was a mistake. Its renewal goes with it.
 export mutation unmark(
-  _staff: Staff,
+  staff: Staff,
   edit db: State,
   now: Now,
   may_reopen: Bool,
@@ -53,5 +53,5 @@ export mutation unmark(
   index = day.turns.find(turn) else panic("it has just been found")
   day.turns[index].status = :booked
   db.days.put(seen.value.date, day)
-  reopening.settle(edit db, now, may_reopen)
+  reopening.settle(edit db, staff, now, may_reopen)
 }

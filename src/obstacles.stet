@@ -1,7 +1,9 @@
 // Why someone can't take a turn, and how to say so.
 import time { Date }
+import server/backend { User }
 import ../share/strain { Limits }
 import ../share/wording { month_and_day }
+import ./access
 import ./day { Clash, Day, Slot, Turn }
 import ./qualification { Term }
 import ./state { State }
@@ -23,13 +25,13 @@ pub fn from_qualification(qualification: Term?, date: Date) -> Obstacle? {
 // What decides which turns a person can take on one day. `qualifications` are by station id.
 pub data Operator { id: Text, date: Date, limits: Limits, qualifications: Map<Text, Term> }
 
-pub fn Operator.new(db: State, id: Str, date: Date) -> Operator {
+pub fn Operator.new(db: State, user: User, id: Str, date: Date) -> Operator {
   var qualifications = Map<Text, Term>()
   for (_, station_id) in db.sign_offs.all().under(id).keys() {
     if db.qualification(id, station_id) is some(term) { qualifications[station_id] = term }
   }
 
-  Operator { id, date, limits: db.limits_on(date), qualifications }
+  Operator { id, date, limits: access.limits(db, user, id, date), qualifications }
 }
 
 pub fn Operator.turn_at(self, round: Size, station: RatedStation) -> Turn {

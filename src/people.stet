@@ -85,7 +85,7 @@ export mutation withdraw(
 ) {
   members.withdraw_invitation(edit tx, id, members.as_staff(staff), database)
   set_has_left(edit db, id, true)
-  reopening.settle(edit db, now, may_reopen)
+  reopening.settle(edit db, staff, now, may_reopen)
 }
 
 export mutation set_role(staff: Staff, edit _db: State, edit tx: Tx, id: Text, role: Role) {
@@ -110,7 +110,7 @@ export mutation set_disabled(
   }
 
   set_has_left(edit db, id, is_disabled)
-  reopening.settle(edit db, now, may_reopen)
+  reopening.settle(edit db, staff, now, may_reopen)
 }
 
 fn set_has_left(edit db: State, id: Str, has_left: Bool) {

@@ -2,7 +2,9 @@
 // rating, a limit or a qualification.
 import calls
 import time { Date }
+import server/backend { Staff, User }
 import ../share/wording { month_and_day }
+import ./access
 import ./day { Day, Turn }
 import ./state { State }
 import ./turns { Booking }
@@ -11,11 +13,11 @@ const max_named_turns = 3
 
 // A mutation calls this after its own edit. It reopens the turns that no longer fit. Unless the
 // supervisor has agreed to that, it fails and names them, so that a typo can't empty the board.
-pub fn settle(edit db: State, now: Moment, may_reopen: Bool) {
+pub fn settle(edit db: State, staff: Staff, now: Moment, may_reopen: Bool) {
   var reopened = List<Booking>()
   for date in db.unfinished_dates(now) {
     was = db.days.get(date) else continue
-    day = rebooked(db, date, was, now)
+    day = rebooked(db, User.of_staff(staff), date, was, now)
     reopened += was.turns.filter(turn => not day.has_booking(turn)).map(turn => Booking(date, turn))
     db.days.put(date, day)
   }
@@ -27,7 +29,7 @@ pub fn settle(edit db: State, now: Moment, may_reopen: Bool) {
 
 // Turns that have started stay as they are. The rest are booked again from the earliest on, so it's
 // someone's later turns that give way.
-fn rebooked(db: State, date: Date, was: Day, now: Moment) -> Day {
+fn rebooked(db: State, user: User, date: Date, was: Day, now: Moment) -> Day {
   has_begun = was.has_started(0, now) and not was.turns.is_empty()
   var day = Day {
     rounds: if has_begun { was.rounds } else { db.schedule.rounds_on(date) },
@@ -44,7 +46,12 @@ fn rebooked(db: State, date: Date, was: Day, now: Moment) -> Day {
     }
 
     if not db.is_qualified(operator_id, slot.station_id, date) { continue }
-    day.book(Turn { ..turn, ratings: station.ratings }, db.limits_on(date)) catch _ { continue }
+    day.book(
+      Turn { ..turn, ratings: station.ratings },
+      access.limits(db, user, operator_id, date),
+    ) catch _ {
+      continue
+    }
   }
 
   day

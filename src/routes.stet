@@ -4,6 +4,7 @@ import server/http
 import ./account
 import ./account_mail
 import ./board
+import ./light_duty
 import ./line
 import ./marks
 import ./people
@@ -25,6 +26,7 @@ pub fn config() -> http.Config {
 pub fn add(edit router: backend.Router) {
   account.add_routes(edit router)
   board.add_routes(edit router)
+  light_duty.add_routes(edit router)
   line.add_routes(edit router)
   marks.add_routes(edit router)
   people.add_routes(edit router)

@@ -66,11 +66,12 @@ fn all_changed_days(before: State, after: State, rule: fn(Date, Day, Day) -> Boo
 
 fn leaves_setup_alone(before: State, after: State, user_id: Str) -> Bool {
   // A new table won't compile until it's listed here.
-  State { crew, stations, schedule, limits, sign_offs, days: _ } = after
+  State { crew, stations, schedule, limits, light_duties, sign_offs, days: _ } = after
 
   crew.all_changes(before.crew, (id, was, _) => id == user_id and was is none)
     and stations.all_changes(before.stations, (_, _, _) => false)
     and limits.all_changes(before.limits, (_, _, _) => false)
+    and light_duties.all_changes(before.light_duties, (_, _, _) => false)
     and sign_offs.all_changes(before.sign_offs, (_, _, _) => false)
     and schedule == before.schedule
 }
@@ -87,12 +88,17 @@ fn adds_only_own_turns(smaller: Day, larger: Day, user_id: Str, now: Moment) -> 
   })
 }
 
+fn own_limits(db: State, operator_id: Str, date: Date) -> Limits {
+  stored = db.light_duties.get(operator_id) else return db.limits_on(date)
+  lowered_by(db.limits_on(date), stored.read(private_rows.read_as(operator_id)), date)
+}
+
 // Strain that hasn't gone up is let through, since a limit may have been lowered below what someone
 // has already worked.
 fn books_within_limits(before: State, after: State) -> Bool {
   all_changed_days(before, after, (date, was, day) => {
     day.turns.all(turn => {
-      limits = after.limits_on(date)
+      limits = own_limits(after, turn.operator_id, date)
       BodyPart.all.all(body_part => {
         total = day.strain(turn.operator_id, body_part)
         total <= limits.on(body_part) or total <= was.strain(turn.operator_id, body_part)

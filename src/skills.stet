@@ -84,7 +84,7 @@ export mutation sign_off(
 }
 
 export mutation withdraw(
-  _staff: Staff,
+  staff: Staff,
   edit db: State,
   now: Now,
   may_reopen: Bool,
@@ -94,5 +94,5 @@ export mutation withdraw(
   saved = skill(db, operator_id, station_id, db.schedule.today(now)) else return
   seen.check_unchanged(saved)
   db.sign_offs.remove((operator_id, station_id))
-  reopening.settle(edit db, now, may_reopen)
+  reopening.settle(edit db, staff, now, may_reopen)
 }

@@ -4,6 +4,7 @@ part rules
 
 import time { Date }
 import server/members
+import server/private_rows { Private }
 import server/saved_state
 import server/store
 import ../share/strain { BodyPart, Limits, Ratings }
@@ -33,6 +34,22 @@ pub data Station {
   is_retired: Bool = false,
 }
 
+pub data LightDuty { limits: Limits, since: Date, through: Date? }
+
+pub fn lowered_by(usual: Limits, light_duty: LightDuty?, date: Date) -> Limits {
+  claim result.wrists <= usual.wrists
+    and result.shoulders <= usual.shoulders
+    and result.back <= usual.back
+
+  duty = light_duty else return usual
+  if not (duty.since <= date <= (duty.through else date)) { return usual }
+  Limits {
+    wrists: min(usual.wrists, duty.limits.wrists),
+    shoulders: min(usual.shoulders, duty.limits.shoulders),
+    back: min(usual.back, duty.limits.back),
+  }
+}
+
 // `renewals` has an operator's id, a station's id, and the day through which a turn renews them.
 pub data DayIndexes { renewals: store.Index<(Text, Text, Date)> }
 
@@ -56,6 +73,9 @@ pub type State {
 
   // By the first day that they apply to, so that a past day keeps the limits that it had.
   pub limits: store.Table<Date, Limits> = store.Table(),
+
+  // By operator id. It says something of a person's health, so it's private.
+  pub light_duties: store.Table<Text, Private<LightDuty>> = store.Table(),
 
   // A day is saved when its first turn is booked.
   pub days: store.Table<Date, Day, store.InMemory, DayIndexes> = store.Table(),

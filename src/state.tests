@@ -45,7 +45,7 @@ fn broken_by(user_id: Str, make_edit: fn(edit State)) -> Text {
 }
 
 test "only a supervisor sets up the line" {
-  change = each(0..5)
+  change = each(0..6)
   expect broken_by("ann", db => change_setup(edit db, change))
     == "only a supervisor sets up the line"
   expect broken_by("sam", db => change_setup(edit db, change)) == ""
@@ -57,6 +57,7 @@ fn change_setup(edit db: State, change: Int) {
     1 => db.crew.put("bo", CrewMember { name: "Bo" })
     2 => db.limits.put(march(1), Limits { wrists: 99, shoulders: 99, back: 99 })
     3 => db.sign_offs.put(("ann", "pack"), Term { since: march(1), through: march(9) })
+    4 => put_on_light_duty(edit db, "bo")
     else => db.schedule.time_zone = "Europe/Berlin"
   }
 }
@@ -113,4 +114,18 @@ test "a sign-off doesn't renew a current qualification" {
   longer = Term { since: march(1), through: schedule.days_after(march(31), 1) }
   expect broken_by("sam", db => db.sign_offs.put(("ann", "press"), longer))
     == "a sign-off doesn't renew a current qualification"
+}
+
+fn put_on_light_duty(edit db: State, id: Str) {
+  limits = Limits { wrists: 5, shoulders: 5, back: 5 }
+  db.light_duties.put(id, Private(id, LightDuty { limits, since: march(1), through: none }))
+}
+
+test "nobody is booked beyond their light duty" {
+  broken = broken_by("sam", db => {
+    put_on_light_duty(edit db, "bo")
+    force(edit db, turn("bo", 1, "weld", back: 6))
+  })
+
+  expect broken == "nobody is booked beyond a daily limit"
 }

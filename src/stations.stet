@@ -61,7 +61,7 @@ export mutation add(_staff: Staff, edit db: State, edit tx: Tx, details: Details
 }
 
 export mutation update(
-  _staff: Staff,
+  staff: Staff,
   edit db: State,
   now: Now,
   id: Text,
@@ -73,13 +73,13 @@ export mutation update(
   Details { name, ratings, lapse_days } = details
   check_name_is_free(db, id, name)
   db.stations.put(id, Station { name, ratings, lapse_days })
-  reopening.settle(edit db, now, may_reopen)
+  reopening.settle(edit db, staff, now, may_reopen)
   details
 }
 
-export mutation retire(_staff: Staff, edit db: State, now: Now, id: Text, may_reopen: Bool) {
+export mutation retire(staff: Staff, edit db: State, now: Now, id: Text, may_reopen: Bool) {
   db.stations.put(id, Station { ..get_in_use(db, id), is_retired: true })
-  reopening.settle(edit db, now, may_reopen)
+  reopening.settle(edit db, staff, now, may_reopen)
 }
 
 export mutation restore(_staff: Staff, edit db: State, id: Text) {

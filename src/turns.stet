@@ -58,7 +58,7 @@ fn book(edit db: State, user: User, now: Moment, date: Date, slot: Slot, operato
   }
 
   turn = Turn { slot, operator_id, ratings: station.ratings }
-  day.book(turn, db.limits_on(date)) catch clash {
+  day.book(turn, access.limits(db, user, operator_id, date)) catch clash {
     fail calls.invalid(Obstacle.clash(clash).explain(db))
   }
 

@@ -3,6 +3,7 @@ import fields
 import time { Date }
 import server/backend { Now, User }
 import ../share/strain { BodyPart, Limits }
+import ./access
 import ./day { Day }
 import ./state { State }
 
@@ -42,7 +43,7 @@ fn gauge(day: Day, id: Str, limits: Limits, body_part: BodyPart) -> Gauge {
 }
 
 // Lists whoever has a turn that day, and anyone else on the crew who has been signed off for one.
-export query of_day(_user: User, db: State, now: Now, chosen: Date?) -> List<Workload> {
+export query of_day(user: User, db: State, now: Now, chosen: Date?) -> List<Workload> {
   date = chosen else db.schedule.today(now)
   day = db.day(date)
   ids = db.crew.all().keys().filter(id => {
@@ -50,5 +51,5 @@ export query of_day(_user: User, db: State, now: Now, chosen: Date?) -> List<Wor
       or (db.is_on_crew(id) and db.sign_offs.count_under(id) > 0)
   })
 
-  ids.map(id => Workload(db, day, id, db.limits_on(date)))
+  ids.map(id => Workload(db, day, id, access.limits(db, user, id, date)))
 }

@@ -1,0 +1,50 @@
+// Lower limits for one person, as while they recover from an injury.
+import calls { Edit, Seen }
+import time { Date }
+import server/backend { Now, Staff, User }
+import server/private_rows { Private }
+import ../share/strain { Limits }
+import ./access
+import ./reopening
+import ./state { LightDuty, State }
+
+pub data Terms { limits: Limits, through: Date? = none }
+
+// Returns none if they have none that's still running, or if `user` may not know.
+pub fn current(db: State, user: User, operator_id: Str, today: Date) -> Terms? {
+  duty = try access.light_duty(db, user, operator_id)
+  if today <= (duty.through else today) {
+    Terms { limits: duty.limits, through: duty.through }
+  } else {
+    none
+  }
+}
+
+export mutation set(
+  staff: Staff,
+  edit db: State,
+  now: Now,
+  operator_id: Text,
+  may_reopen: Bool,
+  change: Edit<Terms?>,
+) -> Terms? {
+  if not db.is_on_crew(operator_id) {
+    fail calls.not_found("That person is no longer on the crew.")
+  }
+
+  today = db.schedule.today(now)
+  changed = change.over(current(db, User.of_staff(staff), operator_id, today))
+  if changed is some(Terms { limits, through }) {
+    if (through else today) < today { fail calls.invalid("That last day has already passed.") }
+    db.light_duties.put(operator_id, Private(operator_id, LightDuty {
+      limits,
+      since: today,
+      through,
+    }))
+  } else {
+    db.light_duties.remove(operator_id)
+  }
+
+  reopening.settle(edit db, staff, now, may_reopen)
+  changed
+}

@@ -1,0 +1,46 @@
+import calls { ExportCall }
+import server/scenarios { TestClient }
+import ./main { play }
+import ./sample { assigning, claiming, refusal, set_up_line }
+import ./schedule { march }
+import ./workloads
+
+// Through March 3, with a limit for the shoulders that's above the line's.
+pub fn sparing_wrists(operator_id: Str) -> ExportCall<Terms?> {
+  terms = Terms { limits: Limits { wrists: 8, shoulders: 99, back: 20 }, through: march(3) }
+  Server.light_duty.set(operator_id, true, Edit.of(none, some(terms)))
+}
+
+fn limits_seen_by(viewer: TestClient, operator_id: Str) -> (Int, Int) {
+  load = viewer.send(Server.workloads.of_day(none)).first_where(it => it.id == operator_id)
+    else panic("not listed")
+  (load.wrists.limit, load.shoulders.limit)
+}
+
+test "light duty lowers one person's limits until its last day" with scenarios {
+  play(() => {
+    line = set_up_line()
+    for day in [3, 4] {
+      for round in [1, 3] { line.ann.send(claiming(day, round, line.press)) }
+    }
+
+    _ = line.sam.send(sparing_wrists(line.ann_id))
+    expect line.held(3) == ["Ann: Press 1"] and line.held(4) == ["Ann: Press 1", "Ann: Press 3"]
+    too_much = "Wrists would reach 9, and the daily limit is 8."
+    expect refusal(line.ann, claiming(3, 2, line.pack)) == too_much
+    expect refusal(line.sam, assigning(3, 2, line.pack, line.ann_id)) == too_much
+    for round in [1, 3] { line.bo.send(claiming(3, round, line.weld)) }
+  })
+}
+
+test "light duty never raises a limit, and only its owner and the supervisors see it"
+    with scenarios {
+  play(() => {
+    line = set_up_line()
+    expect line.ann.send(sparing_wrists(line.ann_id)) fails e and e.kind is :forbidden
+    _ = line.sam.send(sparing_wrists(line.ann_id))
+    expect limits_seen_by(line.ann, line.ann_id) == (8, 20)
+    expect limits_seen_by(line.sam, line.ann_id) == (8, 20)
+    expect limits_seen_by(line.bo, line.ann_id) == (20, 20)
+  })
+}
