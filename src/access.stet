@@ -1,7 +1,7 @@
 // Who may see and do what. Exports ask these functions, and don't test the user themselves. One
 // that's only for supervisors takes `Staff`.
 import time { Date }
-import server/backend { User }
+import server/backend { Staff, User }
 import server/private_rows
 import ../share/strain { Limits }
 import ./day { Day, Turn }
@@ -9,6 +9,14 @@ import ./roles { Role }
 import ./state { LightDuty, State }
 
 pub fn is_supervisor(user: User) -> Bool { user.role >= Role.supervisor.rank() }
+
+pub fn as_user(staff: Staff) -> User {
+  claim is_supervisor(result)
+
+  user = User.of_staff(staff)
+  if not is_supervisor(user) { panic("only a supervisor is staff") }
+  user
+}
 
 pub const max_days_ahead = 14
 const max_days_back = 7
@@ -50,5 +58,9 @@ pub fn light_duty(db: State, user: User, operator_id: Str) -> LightDuty? {
 
 // Someone's limits, as far as `user` may know. Whoever may book a person knows their real ones.
 pub fn limits(db: State, user: User, operator_id: Str, date: Date) -> Limits {
+  claim if user.id == operator_id or is_supervisor(user) {
+    identical(result, state.own_limits(db, operator_id, date))
+  }
+
   state.lowered_by(db.limits_on(date), light_duty(db, user, operator_id), date)
 }

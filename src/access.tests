@@ -80,6 +80,7 @@ fn set_up_users(name: Str) -> Customer {
   expect signed_out.post("/_calls/sign_out", "").status() == 204
   ((supervisor, _), (leaver, leaver_id)) =
     (invited("supervisor-{name}", :supervisor), invited("left-{name}", :supervisor))
+  _ = admin.send(sparing_wrists(user.send(Server.account.me()).id))
   admin.send(Server.people.set_disabled(leaver_id, true))
   Customer {
     people: [admin, copy supervisor, copy user],

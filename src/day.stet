@@ -70,6 +70,10 @@ pub fn Day.strain(self, operator_id: Str, body_part: BodyPart) -> Int {
   })
 }
 
+pub fn Day.is_within(self, operator_id: Str, limits: Limits) -> Bool {
+  BodyPart.all.all(body_part => @strain(operator_id, body_part) <= limits.on(body_part))
+}
+
 // Whether two turns can be on the same board.
 fn go_together(a: Turn, b: Turn) -> Bool {
   rounds_apart = (Int(a.slot.round) - b.slot.round).abs()
@@ -125,6 +129,13 @@ pub fn Day.book(edit self, turn: Turn, limits: Limits) fails Clash {
     == ((every other in old @turns { go_together(other, turn) })
       and fits_by_hand(old @turns + [turn], turn.operator_id, limits))
   claim if fails { identical(self, old self) } else { @turns == old @turns + [turn] }
+  claim identical(@rounds, old @rounds) and (fails or @is_within(turn.operator_id, limits))
+
+  // Nobody else's strain changes.
+  claim every id: Text {
+    id == turn.operator_id
+      or every body_part: BodyPart { @strain(id, body_part) == (old self).strain(id, body_part) }
+  }
 
   if @clash(turn, limits) is some(clash) { fail clash }
   @turns.push(turn)

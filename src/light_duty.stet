@@ -20,6 +20,7 @@ pub fn current(db: State, user: User, operator_id: Str, today: Date) -> Terms? {
   }
 }
 
+// allow(mass-assignment): Every limit is the supervisor's to set.
 export mutation set(
   staff: Staff,
   edit db: State,
@@ -33,7 +34,7 @@ export mutation set(
   }
 
   today = db.schedule.today(now)
-  changed = change.over(current(db, User.of_staff(staff), operator_id, today))
+  changed = change.over(current(db, access.as_user(staff), operator_id, today))
   if changed is some(Terms { limits, through }) {
     if (through else today) < today { fail calls.invalid("That last day has already passed.") }
     db.light_duties.put(operator_id, Private(operator_id, LightDuty {

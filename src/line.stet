@@ -24,10 +24,7 @@ export mutation set_limits(
 ) -> Limits {
   today = db.schedule.today(now)
   limits = change.over(db.limits_on(today))
-
-  // A move to a zone further west can leave older limits under tomorrow's date.
-  for later in db.limits.all().after(today).keys() { db.limits.remove(later) }
-  db.limits.put(today, limits)
+  db.set_limits(today, limits)
   reopening.settle(edit db, staff, now, may_reopen)
   limits
 }

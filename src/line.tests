@@ -47,17 +47,18 @@ test "a limit that's lowered below what's been worked stops further turns, and s
   })
 }
 
-test "new rounds apply to the days that haven't begun" with scenarios {
+test "new rounds apply to the days whose work hasn't begun" with scenarios {
   play(() => {
     line = set_up_line()
     for (day, round) in [(1, 4), (2, 1), (2, 4)] { line.ann.send(claiming(day, round, line.pack)) }
+    line.sam.send(assigning(1, 1, line.pack, line.ann_id))
     shorter = Schedule {
       time_zone: "UTC",
       rounds: [hours("06:00", "09:00"), hours("09:30", "12:00")],
     }
 
     _ = line.sam.send(Server.line.set_schedule(true, Edit.of(usual_schedule(), shorter)))
-    expect line.held(1) == ["Ann: Pack 4"] and line.held(2) == ["Ann: Pack 1"]
+    expect line.held(1) == ["Ann: Pack 1", "Ann: Pack 4"] and line.held(2) == ["Ann: Pack 1"]
     expect line.ann.send(Server.board.of_day(march(2))).rounds.map(it => it.hours) == shorter.rounds
   })
 }

@@ -1,8 +1,11 @@
 // Keeps the upcoming turns right when something that they were booked under changes, such as a
 // rating, a limit or a qualification.
+part reopening_spec
+
 import calls
 import time { Date }
 import server/backend { Staff, User }
+import ../share/strain { BodyPart }
 import ../share/wording { month_and_day }
 import ./access
 import ./day { Day, Turn }
@@ -14,13 +17,32 @@ const max_named_turns = 3
 // A mutation calls this after its own edit. It reopens the turns that no longer fit. Unless the
 // supervisor has agreed to that, it fails and names them, so that a typo can't empty the board.
 pub fn settle(edit db: State, staff: Staff, now: Moment, may_reopen: Bool) {
+  claim if succeeds { state.upcoming_turns_fit(db, now) }
+  claim identical(db, State { ..old db, days: db.days })
+  claim every date: Date {
+    is_left_alone(old db, db, date) or is_settled(old db, db, date, now)
+  }
+
+  (unsettled, user) = (copy db, access.as_user(staff))
+  dates = db.unfinished_dates(now)
   var reopened = List<Booking>()
-  for date in db.unfinished_dates(now) {
-    was = db.days.get(date) else continue
-    day = rebooked(db, User.of_staff(staff), date, was, now)
+  for done, date in dates {
+    invariant every other: Date {
+      if dates[..done].has(other) {
+        is_settled(unsettled, db, other, now)
+      } else {
+        is_left_alone(unsettled, db, other)
+      }
+    }
+
+    was = unsettled.days.get(date) else continue
+    day = rebooked(unsettled, user, date, was, now)
     reopened += was.turns.filter(turn => not day.has_booking(turn)).map(turn => Booking(date, turn))
     db.days.put(date, day)
   }
+
+  prove every date in db.unfinished_dates(now) { dates.has(date) }
+  prove every date in dates { state.day_fits(db, date, now) }
 
   if not reopened.is_empty() and not may_reopen {
     fail calls.invalid(warning(db, reopened)).with_code(wording.would_reopen)
@@ -30,15 +52,19 @@ pub fn settle(edit db: State, staff: Staff, now: Moment, may_reopen: Bool) {
 // Turns that have started stay as they are. The rest are booked again from the earliest on, so it's
 // someone's later turns that give way.
 fn rebooked(db: State, user: User, date: Date, was: Day, now: Moment) -> Day {
-  has_begun = was.has_started(0, now) and not was.turns.is_empty()
-  var day = Day {
-    rounds: if has_begun { was.rounds } else { db.schedule.rounds_on(date) },
-    turns: was.turns.filter(turn => not was.is_upcoming(turn, now)),
-  }
+  require access.is_supervisor(user)
+  claim is_rebooking(db, date, was, result, now)
 
-  for turn in was.turns
-      .filter(turn => was.is_upcoming(turn, now))
-      .sorted_by(turn => turn.slot.round) {
+  started = was.turns.filter(turn => not was.is_upcoming(turn, now))
+  upcoming = was.turns.filter(turn => was.is_upcoming(turn, now))
+  rounds = if started.is_empty() { db.schedule.rounds_on(date) } else { was.rounds }
+  var day = Day { ..was, rounds, turns: started }
+  for turn in upcoming.sorted_by(turn => turn.slot.round) {
+    invariant identical(day.rounds, rounds) and adds_nothing(was, day)
+    invariant every id: Text {
+      day.is_within(id, state.own_limits(db, id, date)) or is_spared(was, day, id, now)
+    }
+
     Turn { slot, operator_id, .. } = turn
     station = db.stations.get(slot.station_id) else continue
     if slot.round >= day.rounds.size or station.is_retired or not db.is_on_crew(operator_id) {

@@ -26,6 +26,12 @@ pub State is saved_state.Stored {
       tx.keeps_rule("nobody is booked beyond a daily limit", books_within_limits(before, after))
     proved require kept_limits
 
+    kept_fit = tx.keeps_rule(
+      "a new limit leaves no upcoming turn over it",
+      leaves_limits_alone(before, after) or upcoming_turns_fit(after, tx.now),
+    )
+    proved require kept_fit
+
     kept_qualified =
       tx.keeps_rule("only a qualified person is booked", books_only_qualified(before, after))
     proved require kept_qualified
@@ -70,7 +76,7 @@ fn leaves_setup_alone(before: State, after: State, user_id: Str) -> Bool {
 
   crew.all_changes(before.crew, (id, was, _) => id == user_id and was is none)
     and stations.all_changes(before.stations, (_, _, _) => false)
-    and limits.all_changes(before.limits, (_, _, _) => false)
+    and limits == before.limits
     and light_duties.all_changes(before.light_duties, (_, _, _) => false)
     and sign_offs.all_changes(before.sign_offs, (_, _, _) => false)
     and schedule == before.schedule
@@ -88,7 +94,8 @@ fn adds_only_own_turns(smaller: Day, larger: Day, user_id: Str, now: Moment) -> 
   })
 }
 
-fn own_limits(db: State, operator_id: Str, date: Date) -> Limits {
+// Other code only names this in claims, since main.stet limits who may read a light duty.
+pub fn own_limits(db: State, operator_id: Str, date: Date) -> Limits {
   stored = db.light_duties.get(operator_id) else return db.limits_on(date)
   lowered_by(db.limits_on(date), stored.read(private_rows.read_as(operator_id)), date)
 }
@@ -104,6 +111,23 @@ fn books_within_limits(before: State, after: State) -> Bool {
         total <= limits.on(body_part) or total <= was.strain(turn.operator_id, body_part)
       })
     })
+  })
+}
+
+fn leaves_limits_alone(before: State, after: State) -> Bool {
+  after.limits == before.limits
+    and after.light_duties.all_changes(before.light_duties, (_, _, _) => false)
+}
+
+pub fn upcoming_turns_fit(db: State, now: Moment) -> Bool {
+  db.unfinished_dates(now).all(date => day_fits(db, date, now))
+}
+
+pub fn day_fits(db: State, date: Date, now: Moment) -> Bool {
+  day = db.days.get(date) else return true
+  day.turns.all(turn => {
+    not day.is_upcoming(turn, now)
+      or day.is_within(turn.operator_id, own_limits(db, turn.operator_id, date))
   })
 }
 

@@ -34,6 +34,7 @@ pub data Station {
   is_retired: Bool = false,
 }
 
+pub data DatedLimits { since: Date, limits: Limits }
 pub data LightDuty { limits: Limits, since: Date, through: Date? }
 
 pub fn lowered_by(usual: Limits, light_duty: LightDuty?, date: Date) -> Limits {
@@ -71,8 +72,9 @@ pub type State {
   // The term that a supervisor gave, by operator id and station id.
   pub sign_offs: store.Table<(Text, Text), Term> = store.Table(),
 
-  // By the first day that they apply to, so that a past day keeps the limits that it had.
-  pub limits: store.Table<Date, Limits> = store.Table(),
+  // Oldest first, so that a past day keeps the limits that it had. They change too seldom to need a
+  // table.
+  pub limits: List<DatedLimits> = [],
 
   // By operator id. It says something of a person's health, so it's private.
   pub light_duties: store.Table<Text, Private<LightDuty>> = store.Table(),
@@ -92,8 +94,13 @@ pub fn State.unfinished_dates(self, now: Moment) -> List<Date> {
 }
 
 pub fn State.limits_on(self, date: Date) -> Limits {
-  latest = @limits.all().through(date).reversed().limit(1).values()
-  latest.first() else Limits { wrists: 20, shoulders: 20, back: 20 }
+  @limits.last_where(dated => dated.since <= date)?.limits
+    else Limits { wrists: 20, shoulders: 20, back: 20 }
+}
+
+pub fn State.set_limits(edit self, since: Date, limits: Limits) {
+  @limits.retain(dated => dated.since < since)
+  @limits.push(DatedLimits { since, limits })
 }
 
 pub fn State.station_name(self, id: Str) -> Text { @stations.get(id)?.name else "" }

@@ -55,7 +55,7 @@ fn change_setup(edit db: State, change: Int) {
   match change {
     0 => db.stations.put("pack", station())
     1 => db.crew.put("bo", CrewMember { name: "Bo" })
-    2 => db.limits.put(march(1), Limits { wrists: 99, shoulders: 99, back: 99 })
+    2 => db.set_limits(march(1), Limits { wrists: 99, shoulders: 99, back: 99 })
     3 => db.sign_offs.put(("ann", "pack"), Term { since: march(1), through: march(9) })
     4 => put_on_light_duty(edit db, "bo")
     else => db.schedule.time_zone = "Europe/Berlin"
@@ -128,4 +128,21 @@ test "nobody is booked beyond their light duty" {
   })
 
   expect broken == "nobody is booked beyond a daily limit"
+}
+
+test "a limit isn't lowered under an upcoming turn" {
+  rule = "a new limit leaves no upcoming turn over it"
+  expect broken_by("sam", db => db.set_limits(march(1), Limits {
+    wrists: 16,
+    shoulders: 16,
+    back: 16,
+  })) == ""
+
+  expect broken_by("sam", db => db.set_limits(march(1), Limits {
+    wrists: 16,
+    shoulders: 15,
+    back: 16,
+  })) == rule
+
+  expect broken_by("sam", db => put_on_light_duty(edit db, "ann")) == rule
 }

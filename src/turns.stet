@@ -34,7 +34,7 @@ export mutation assign(
   slot: Slot,
   operator_id: Text,
 ) {
-  book(edit db, User.of_staff(staff), now, date, slot, operator_id)
+  book(edit db, access.as_user(staff), now, date, slot, operator_id)
 }
 
 // Changes are made one at a time, so the second of two claims finds the turn taken.

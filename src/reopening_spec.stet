@@ -1,0 +1,30 @@
+// What the proofs of the rules need to know about settling the board. None of this runs.
+part of reopening
+
+spec fn is_left_alone(before: State, after: State, date: Date) -> Bool {
+  identical(after.days.row(date), before.days.row(date))
+}
+
+spec fn is_settled(before: State, after: State, date: Date, now: Moment) -> Bool {
+  was = before.days.row(date) else return after.days.row(date) is none
+  after.days.row(date) is some(day) and is_rebooking(before, date, was, day, now)
+}
+
+spec fn is_rebooking(db: State, date: Date, was: Day, day: Day, now: Moment) -> Bool {
+  adds_nothing(was, day) and every id: Text {
+    day.is_within(id, state.own_limits(db, id, date)) or is_spared(was, day, id, now)
+  }
+}
+
+// There's no new clash, booking or mark.
+spec fn adds_nothing(was: Day, day: Day) -> Bool {
+  (day.is_orderly() or not was.is_orderly()) and every turn in day.turns {
+    was.has_booking(turn) and (was.turns.has(turn) or not turn.is_worked())
+  }
+}
+
+// This person has no turn to come, and no more strain than they had.
+spec fn is_spared(was: Day, day: Day, id: Str, now: Moment) -> Bool {
+  (every turn in day.turns { turn.operator_id != id or not day.is_upcoming(turn, now) })
+    and every body_part: BodyPart { day.strain(id, body_part) <= was.strain(id, body_part) }
+}
