@@ -81,7 +81,7 @@ pub fn holder(db: State, user: User, now: Moment, date: Date, day: Day, turn: Tu
 fn open_cell(db: State, viewer: Operator, day: Day, round: Size, station: RatedStation) -> Cell {
   match viewer.obstacle(day, round, station) {
     some(obstacle) => :blocked(obstacle.summary(), obstacle.explain(db))
-    none => :claimable(viewer.lapses_in(station.id))
+    none => :claimable(viewer.lapses_in(day, station.id))
   }
 }
 

@@ -22,16 +22,26 @@ pub fn from_qualification(qualification: Term?, date: Date) -> Obstacle? {
   }
 }
 
-// What decides which turns a person can take on one day. `qualifications` are by station id.
-pub data Operator { id: Text, date: Date, limits: Limits, qualifications: Map<Text, Term> }
+// What decides which turns a person can take on one day, and which they need.
+pub data Operator {
+  id: Text,
+  date: Date,
+  limits: Limits,
+  qualifications: Map<Text, Term> = Map(),  // by station id
+  booked_to_renew: Set<Text> = Set(),       // the ids of stations
+}
 
 pub fn Operator.new(db: State, user: User, id: Str, date: Date) -> Operator {
-  var qualifications = Map<Text, Term>()
+  var operator = Operator { id, date, limits: access.limits(db, user, id, date) }
   for (_, station_id) in db.sign_offs.all().under(id).keys() {
-    if db.qualification(id, station_id) is some(term) { qualifications[station_id] = term }
+    term = db.qualification(id, station_id) else continue
+    operator.qualifications[station_id] = term
+    if db.booked_renewal(id, station_id, term) is not none {
+      operator.booked_to_renew.add(station_id)
+    }
   }
 
-  Operator { id, date, limits: access.limits(db, user, id, date), qualifications }
+  operator
 }
 
 pub fn Operator.turn_at(self, round: Size, station: RatedStation) -> Turn {
@@ -46,8 +56,13 @@ pub fn Operator.obstacle(self, day: Day, round: Size, station: RatedStation) -> 
   :clash(try day.clash(@turn_at(round, station), @limits))
 }
 
-pub fn Operator.lapses_in(self, station_id: Str) -> Int? {
-  @qualifications.get(station_id)?.lapses_in(@date)
+// The days left of a qualification that's about to lapse, unless they already have a turn to renew
+// it.
+pub fn Operator.lapses_in(self, day: Day, station_id: Str) -> Int? {
+  days_left = try @qualifications.get(station_id)?.lapses_in(@date)
+  has_turn = @booked_to_renew.has(station_id)
+    or day.turns.any(turn => turn.operator_id == @id and turn.slot.station_id == station_id)
+  if has_turn { none } else { days_left }
 }
 
 // This has to fit in one of the board's cells.

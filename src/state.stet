@@ -51,12 +51,18 @@ pub fn lowered_by(usual: Limits, light_duty: LightDuty?, date: Date) -> Limits {
   }
 }
 
-// `renewals` has an operator's id, a station's id, and the day through which a turn renews them.
-pub data DayIndexes { renewals: store.Index<(Text, Text, Date)> }
+pub data DayIndexes {
+  // An operator's id, a station's id, and the day through which a worked turn renews them.
+  renewals: store.Index<(Text, Text, Date)>,
+
+  // An operator's id and a station's id, for each turn that hasn't been marked.
+  unmarked: store.Index<(Text, Text)>,
+}
 
 pub DayIndexes is store.Indexes<Date, Day> {
   fn add_keys(edit self, _date: Date, day: Day) {
     for turn in day.turns {
+      if not turn.is_worked() { @unmarked.add((turn.operator_id, turn.slot.station_id)) }
       if turn.renews_through() is some(through) {
         @renewals.add((turn.operator_id, turn.slot.station_id, through))
       }
@@ -133,6 +139,12 @@ pub fn State.qualification(self, operator_id: Str, station_id: Str) -> Term? {
   through =
     @days.read(worked_on, day => day.renewed_through(operator_id, station_id, sign_off.through))
   Term { since: sign_off.since, through: through else sign_off.through }
+}
+
+// The first day, in a term's last week, on which its holder is booked at the station.
+pub fn State.booked_renewal(self, operator_id: Str, station_id: Str, term: Term) -> Date? {
+  booked = @days.all_with_key(it => it.unmarked, (operator_id, station_id)).keys()
+  booked.first_where(date => term.lapses_in(date) is not none)
 }
 
 // What marking this turn as worked would renew its operator through.

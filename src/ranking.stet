@@ -1,0 +1,94 @@
+// Who to suggest for an open turn. This only proposes, and each booking is checked when it's made.
+import ../share/strain { BodyPart }
+import ./day { Day, Turn }
+import ./obstacles { Operator }
+import ./stations { RatedStation }
+
+// `peak_percent` is how much of a limit their most strained body part would have used.
+pub data Candidate { turn: Turn, lapses_in: Int?, peak_percent: Int }
+
+// Returns everyone who could take the turn. Those whose qualification for it is about to lapse come
+// first, soonest first, and then those whom it would strain least.
+pub fn ranked(day: Day, round: Size, station: RatedStation, crew: [Operator]) -> List<Candidate> {
+  claim every i in 0..result.size {
+    every j in 0..i {
+      if result[i].lapses_in is some(later) {
+        result[j].lapses_in is some(sooner) and sooner <= later
+      }
+    }
+  }
+
+  crew
+    .filter(operator => operator.obstacle(day, round, station) is none)
+    .map(operator => candidate(day, round, station, operator))
+    .sorted_by(it => (it.lapses_in is none, it.lapses_in else 0, it.peak_percent))
+}
+
+fn candidate(day: Day, round: Size, station: RatedStation, operator: Operator) -> Candidate {
+  percents = BodyPart.all.map(body_part => {
+    total = day.strain(operator.id, body_part) + station.ratings.on(body_part)
+    total * 100 / max(operator.limits.on(body_part), 1)
+  })
+
+  Candidate {
+    turn: operator.turn_at(round, station),
+    lapses_in: operator.lapses_in(day, station.id),
+    peak_percent: percents.max() else 0,
+  }
+}
+
+// Suggests people for as many of the open turns in `rounds` as it can, so that they can all be
+// booked together. It doesn't search for the best plan, and so may leave open a turn that another
+// would fill.
+pub fn plan(
+  day: Day,
+  rounds: [Size],
+  stations: [RatedStation],
+  crew: [Operator],
+) -> List<Candidate> {
+  var draft = Draft { day }
+  draft.save_qualifications(rounds, stations, crew)
+  for round in rounds { draft.fill_round(round, stations, crew) }
+  draft.picks
+}
+
+data Draft { day: Day, picks: List<Candidate> = [] }
+
+fn Draft.add(edit self, pick: Candidate) {
+  @day.turns.push(pick.turn)
+  @picks.push(pick)
+}
+
+// This goes first, so that other turns don't use up the strain that a renewal needs.
+fn Draft.save_qualifications(
+  edit self,
+  rounds: [Size],
+  stations: [RatedStation],
+  crew: [Operator],
+) {
+  var at_risk = List<(Int, Operator, RatedStation)>()
+  for operator in crew {
+    for station in stations {
+      if operator.lapses_in(@day, station.id) is some(days_left) {
+        at_risk.push((days_left, operator, station))
+      }
+    }
+  }
+
+  for (_, operator, station) in at_risk.sorted_by(it => it.0) {
+    round = rounds.first_where(it => operator.obstacle(@day, it, station) is none) else continue
+    @add(candidate(@day, round, station, operator))
+  }
+}
+
+// The stations that the fewest people could take choose first, and among those the hardest.
+fn Draft.fill_round(edit self, round: Size, stations: [RatedStation], crew: [Operator]) {
+  in_order = stations.sorted_by(station => {
+    takers = crew.count(operator => operator.obstacle(@day, round, station) is none)
+    (takers, -BodyPart.all.sum(body_part => Int(station.ratings.on(body_part))))
+  })
+
+  for station in in_order {
+    if ranked(@day, round, station, crew).first() is some(best) { @add(best) }
+  }
+}

@@ -1,0 +1,77 @@
+import ../share/strain { Limits, Rating, Ratings }
+import ./day { turn }
+import ./qualification { Term }
+import ./schedule { march }
+
+const limits = Limits { wrists: 12, shoulders: 12, back: 12 }
+
+fn station(id: Str, wrists: Rating) -> RatedStation {
+  RatedStation { id, name: id, ratings: Ratings { wrists, shoulders: 0, back: 0 } }
+}
+
+// It's March 10. Each qualification is a station and its last day.
+fn operator(id: Str, qualifications: [(Text, Int)]) -> Operator {
+  terms = Map.of(qualifications, it => (it.0, Term { since: march(1), through: march(it.1) }))
+  Operator { id, date: march(10), limits, qualifications: terms }
+}
+
+fn describe(picks: [Candidate]) -> List<Text> {
+  picks.map(it => "{it.turn.operator_id} {it.turn.slot.station_id} {it.turn.slot.round}").sorted()
+}
+
+test "those about to lapse come first, and then the least strained" {
+  crew = [
+    operator("tired", [("press", 18)]),
+    operator("fresh", [("press", 31)]),
+    operator("soon", [("press", 17)]),
+    operator("sooner", [("press", 10)]),
+    operator("lapsed", [("press", 9)]),
+    operator("spent", [("press", 10)]),
+  ]
+  day = Day {
+    rounds: [],
+    turns: [turn("tired", 0, "a", 3), turn("sooner", 0, "b", 6), turn("spent", 0, "c", 7)],
+  }
+
+  expect ranked(day, 1, station("press", 6), crew).map(it => (it.turn.operator_id, it.peak_percent))
+    == [("sooner", 100), ("soon", 50), ("fresh", 50), ("tired", 75)]
+}
+
+test "a plan keeps back the strain that a renewal needs, and favors it only once" {
+  crew = [
+    operator("ann", [("weld", 31), ("press", 12)]),
+    operator("bo", [("press", 31)]),
+    operator("cy", [("press", 31)]),
+  ]
+  picks = plan(Day { rounds: [] }, [0, 1, 2], [station("weld", 9), station("press", 6)], crew)
+  expect describe(picks) == ["ann press 0", "bo press 1", "cy press 2"]
+}
+
+test "when there's one turn for two who are lapsing, the sooner gets it" {
+  crew = [operator("ann", [("press", 12)]), operator("bo", [("press", 11)])]
+  expect describe(plan(Day { rounds: [] }, [3], [station("press", 6)], crew)) == ["bo press 3"]
+}
+
+test "a plan saves the only welder for the welding" {
+  crew = [operator("ann", [("press", 31), ("weld", 31)]), operator("bo", [("press", 31)])]
+  picks = plan(Day { rounds: [] }, [0], [station("press", 6), station("weld", 1)], crew)
+  expect describe(picks) == ["ann weld 0", "bo press 0"]
+}
+
+type LastDay = Int where 5 <= it <= 25
+
+test "any plan can be booked whole, and leaves open only what nobody could still take" (
+  ratings: [Ratings; 3],
+  last_days: [[LastDay; 3]; 4],
+) {
+  line = List.filled_by(3, i => RatedStation { id: "s{i}", name: "", ratings: ratings[i] })
+  crew = List.filled_by(
+    4,
+    i => operator("o{i}", List.filled_by(3, j => (Text("s{j}"), Int(last_days[i][j])))),
+  )
+  var day = Day { rounds: [] }
+  for pick in plan(Day { rounds: [] }, [0, 1, 2, 3], line, crew) { day.book(pick.turn, limits) }
+  for round in 0..4 {
+    expect line.all(it => ranked(day, round, it, crew).is_empty())
+  }
+}
