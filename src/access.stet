@@ -37,6 +37,10 @@ pub fn booking_refusal(user: User, days_ahead: Int, has_started: Bool) -> Text? 
   none
 }
 
+pub fn may_plan(user: User, days_ahead: Int) -> Bool {
+  is_supervisor(user) and days_ahead <= max_days_ahead
+}
+
 pub fn release_refusal(user: User, day: Day, turn: Turn, now: Moment) -> Text? {
   if turn.is_worked() { return "That turn has been marked as worked." }
   if is_supervisor(user) { return none }

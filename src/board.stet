@@ -9,6 +9,7 @@ import ./obstacles { Operator }
 import ./schedule { Hours, Phase }
 import ./state { State }
 import ./stations { RatedStation }
+import ./suggestions { Suggestion }
 import ./turns { Booking }
 
 pub data Board { date: Date, today: Date, rounds: List<RoundHeading>, rows: List<StationRow> }
@@ -23,48 +24,74 @@ pub StationRow is fields.Fields
 // `lapses_in` is set if working the turn would save a qualification that's about to lapse.
 pub data Holder { booking: Booking, name: Text, is_own: Bool, may_release: Bool, lapses_in: Int? }
 
-// An open turn is `claimable`, `blocked` or `closed` for whoever is looking.
+// An open turn is `assignable` for a supervisor, and `claimable` or `blocked` for an operator. It's
+// `closed` if it's too early or too late for them to book it.
 pub type Cell =
   | held(Holder)
+  | assignable(Suggestion?)
   | claimable(lapses_in: Int?)
   | blocked(summary: Text, explanation: Text)
   | closed
   | retired
 
+// Who is looking, and at which day.
+data Outlook {
+  user: User,
+  now: Moment,
+  date: Date,
+  days_ahead: Int,
+  day: Day,
+  viewer: Operator,
+  suggested: List<Suggestion>,
+}
+
 export query of_day(user: User, db: State, now: Now, chosen: Date?) -> Board {
   today = db.schedule.today(now)
   date = chosen else today
-  (day, viewer) = (db.day(date), Operator(db, user, user.id, date))
-  var board = Board {
+  day = db.day(date)
+  outlook = Outlook {
+    user,
+    now,
+    date,
+    days_ahead: time.days_between(today, date),
+    day,
+    viewer: Operator(db, user, user.id, date),
+    suggested: suggestions.for_day(db, user, now, date),
+  }
+
+  shown = stations.all(db).filter(station => {
+    stations.is_in_use(db, station.id) or day.turns.any(turn => turn.slot.station_id == station.id)
+  })
+
+  Board {
     date,
     today,
     rounds: day.rounds.map(round => RoundHeading { hours: round.hours, phase: round.phase(now) }),
-    rows: [],
-  }
-
-  for station in stations.all(db) {
-    is_retired = not stations.is_in_use(db, station.id)
-    if is_retired and not day.turns.any(turn => turn.slot.station_id == station.id) { continue }
-    cells = List.filled_by(day.rounds.size, round => {
-      if day.turn_at(Slot { round, station_id: station.id }) is some(turn) {
-        return Cell.held(holder(db, user, now, date, day, turn))
-      }
-
-      if is_retired { return :retired }
-      refusal =
-        access.booking_refusal(user, time.days_between(today, date), day.has_started(round, now))
-      if refusal is none { open_cell(db, viewer, day, round, station) } else { :closed }
-    })
-
-    board.rows.push(StationRow {
+    rows: shown.map(station => StationRow {
       id: station.id,
       name: station.name,
       ratings: station.ratings,
-      cells,
-    })
+      cells: List.filled_by(day.rounds.size, round => outlook.cell(db, round, station)),
+    }),
+  }
+}
+
+fn Outlook.cell(self, db: State, round: Size, station: RatedStation) -> Cell {
+  slot = Slot { round, station_id: station.id }
+  if @day.turn_at(slot) is some(turn) { return :held(holder(db, @user, @now, @date, @day, turn)) }
+  if not stations.is_in_use(db, station.id) { return :retired }
+  if access.booking_refusal(@user, @days_ahead, @day.has_started(round, @now)) is not none {
+    return :closed
   }
 
-  board
+  if access.is_supervisor(@user) {
+    return :assignable(@suggested.first_where(it => it.assignment.slot == slot))
+  }
+
+  match @viewer.obstacle(@day, round, station) {
+    some(obstacle) => :blocked(obstacle.summary(), obstacle.explain(db))
+    none => :claimable(@viewer.lapses_in(@day, station.id))
+  }
 }
 
 pub fn holder(db: State, user: User, now: Moment, date: Date, day: Day, turn: Turn) -> Holder {
@@ -75,13 +102,6 @@ pub fn holder(db: State, user: User, now: Moment, date: Date, day: Day, turn: Tu
     is_own: turn.operator_id == user.id,
     may_release: access.release_refusal(user, day, turn, now) is none,
     lapses_in: if turn.is_worked() { none } else { qualification?.lapses_in(date) },
-  }
-}
-
-fn open_cell(db: State, viewer: Operator, day: Day, round: Size, station: RatedStation) -> Cell {
-  match viewer.obstacle(day, round, station) {
-    some(obstacle) => :blocked(obstacle.summary(), obstacle.explain(db))
-    none => :claimable(viewer.lapses_in(day, station.id))
   }
 }
 

@@ -12,6 +12,7 @@ import ./reset
 import ./skills
 import ./state { database }
 import ./stations
+import ./suggestions
 import ./turns
 import ./workloads
 
@@ -33,6 +34,7 @@ pub fn add(edit router: backend.Router) {
   reset.add_routes(edit router)
   skills.add_routes(edit router)
   stations.add_routes(edit router)
+  suggestions.add_routes(edit router)
   turns.add_routes(edit router)
   workloads.add_routes(edit router)
   backend.add_sign_out(edit router, database)

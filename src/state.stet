@@ -144,7 +144,7 @@ pub fn State.qualification(self, operator_id: Str, station_id: Str) -> Term? {
 // The first day, in a term's last week, on which its holder is booked at the station.
 pub fn State.booked_renewal(self, operator_id: Str, station_id: Str, term: Term) -> Date? {
   booked = @days.all_with_key(it => it.unmarked, (operator_id, station_id)).keys()
-  booked.first_where(date => term.lapses_in(date) is not none)
+  booked.first_where(date => term.covers(date) and term.lapses_in(date) is not none)
 }
 
 // What marking this turn as worked would renew its operator through.

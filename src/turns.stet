@@ -23,7 +23,7 @@ pub fn turn_as_seen(day: Day, seen: Seen<Booking>) -> Turn {
 }
 
 export mutation claim_turn(user: User, edit db: State, now: Now, date: Date, slot: Slot) {
-  book(edit db, user, now, date, slot, user.id)
+  book(edit db, user, now, date, [Assignment { slot, operator_id: user.id }])
 }
 
 export mutation assign(
@@ -34,12 +34,51 @@ export mutation assign(
   slot: Slot,
   operator_id: Text,
 ) {
-  book(edit db, access.as_user(staff), now, date, slot, operator_id)
+  book(edit db, access.as_user(staff), now, date, [Assignment { slot, operator_id }])
+}
+
+pub data Assignment { slot: Slot, operator_id: Text }
+
+// Books the suggestions that the supervisor saw, or else none of them.
+export mutation assign_all(
+  staff: Staff,
+  edit db: State,
+  now: Now,
+  date: Date,
+  assignments: List<Assignment>,
+) {
+  book(edit db, access.as_user(staff), now, date, assignments) catch _ {
+    fail calls.invalid(
+      "The board has just changed, so nothing was booked. Check the new suggestions."
+    )
+  }
 }
 
 // Changes are made one at a time, so the second of two claims finds the turn taken.
-fn book(edit db: State, user: User, now: Moment, date: Date, slot: Slot, operator_id: Str) {
+fn book(edit db: State, user: User, now: Moment, date: Date, assignments: [Assignment]) {
+  if assignments.is_empty() { return }
+
   var day = db.day(date)
+  for assignment in assignments {
+    turn = allowed_turn(db, user, now, date, day, assignment)
+    day.book(turn, access.limits(db, user, turn.operator_id, date)) catch clash {
+      fail calls.invalid(Obstacle.clash(clash).explain(db))
+    }
+  }
+
+  db.days.put(date, day)
+}
+
+// Checks all that doesn't depend on the day's other turns.
+fn allowed_turn(
+  db: State,
+  user: User,
+  now: Moment,
+  date: Date,
+  day: Day,
+  assignment: Assignment,
+) -> Turn {
+  Assignment { slot, operator_id } = assignment
   if slot.round >= day.rounds.size { fail calls.not_found("That day has no such round.") }
 
   days_ahead = time.days_between(db.schedule.today(now), date)
@@ -57,12 +96,7 @@ fn book(edit db: State, user: User, now: Moment, date: Date, slot: Slot, operato
     fail calls.invalid(obstacle.explain(db))
   }
 
-  turn = Turn { slot, operator_id, ratings: station.ratings }
-  day.book(turn, access.limits(db, user, operator_id, date)) catch clash {
-    fail calls.invalid(Obstacle.clash(clash).explain(db))
-  }
-
-  db.days.put(date, day)
+  Turn { slot, operator_id, ratings: station.ratings }
 }
 
 export mutation release(user: User, edit db: State, now: Now, seen: Seen<Booking>) {

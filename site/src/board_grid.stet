@@ -92,7 +92,7 @@ view OperatorCell(cell: Cell, date: Date, slot: Slot, place: Str) {
       </div>
     }
     :retired => <div class="turn idle"><span class="words">"Retired"</span></div>
-    :closed => <div class="turn idle"><span class="words">"Unfilled"</span></div>
+    :closed | :assignable(_) => <div class="turn idle"><span class="words">"Unfilled"</span></div>
   }
 }
 

@@ -1,0 +1,63 @@
+// Suggestions for open turns. They take light duty into account, so only supervisors see them.
+import time { Date }
+import server/backend { Staff, User }
+import ./access
+import ./day { Day, Slot }
+import ./obstacles { Operator }
+import ./ranking
+import ./state { State }
+import ./stations
+import ./turns { Assignment }
+import ./workloads { Workload }
+
+pub data Suggestion { assignment: Assignment, name: Text, lapses_in: Int? }
+
+fn crew_on(db: State, user: User, date: Date) -> List<Operator> {
+  db.crew_ids().map(id => Operator(db, user, id, date))
+}
+
+// One person for each open turn that's still to come, where anyone fits.
+pub fn for_day(db: State, user: User, now: Moment, date: Date) -> List<Suggestion> {
+  if not access.may_plan(user, time.days_between(db.schedule.today(now), date)) { return [] }
+
+  day = db.day(date)
+  rounds = List
+    .filled_by(day.rounds.size, round => Size(round))
+    .filter(round => not day.has_started(round, now))
+  ranking.plan(day, rounds, stations.in_use(db), crew_on(db, user, date)).map(pick => Suggestion {
+    assignment: Assignment { slot: pick.turn.slot, operator_id: pick.turn.operator_id },
+    name: db.name_of(pick.turn.operator_id),
+    lapses_in: pick.lapses_in,
+  })
+}
+
+// `workload` is as it would be with the turn.
+pub data Available { workload: Workload, lapses_in: Int? }
+pub data Unavailable { key id: Text, name: Text, reason: Text }
+
+// `available` is best first. Those who were never signed off for the station aren't listed.
+pub data Choices { available: List<Available> = [], unavailable: List<Unavailable> = [] }
+
+export query for_turn(staff: Staff, db: State, date: Date, slot: Slot) -> Choices {
+  station = stations.in_use(db).first_where(it => it.id == slot.station_id) else return Choices {}
+  (user, day) = (access.as_user(staff), db.day(date))
+  crew = crew_on(db, user, date)
+
+  available = ranking.ranked(day, slot.round, station, crew).map(candidate => {
+    id = candidate.turn.operator_id
+    with_turn = Day { ..day, turns: day.turns + [candidate.turn] }
+    Available {
+      workload: Workload(db, with_turn, id, access.limits(db, user, id, date)),
+      lapses_in: candidate.lapses_in,
+    }
+  })
+
+  unavailable = crew
+    .filter(operator => operator.qualifications.has(station.id))
+    .filter_map(operator => {
+      obstacle = try operator.obstacle(day, slot.round, station)
+      Unavailable { id: operator.id, name: db.name_of(operator.id), reason: obstacle.explain(db) }
+    })
+
+  Choices { available, unavailable }
+}
