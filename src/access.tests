@@ -9,6 +9,7 @@ import ./marks
 import ./people { invited }
 import ./sample { Line, booking, claiming, marking, set_up_line }
 import ./turns
+import ./suggestions
 
 // The whole crew works on one board, so this tests the roles. It finds each export by itself, and
 // fails if an operator can use one that isn't listed for them.
@@ -29,7 +30,7 @@ test "only a supervisor can tell what someone's email address is" with scenarios
       () => line.sam.post_call(Server.people.invite("Cy", "cy@example.com", :operator)),
       () => line.sam.post_call(Server.people.invite("Cy", "di@example.com", :operator)),
     )
-    have_bo_try_every_write(line)
+    have_bo_try_the_rest(line)
   })
 }
 
@@ -43,16 +44,19 @@ test "a coworker can't tell that someone is on light duty" with scenarios {
       outsiders: [line.bo, anonymous()],
       () => line.sam.post_call(sparing_wrists(line.ann_id)),
     )
-    have_bo_try_every_write(line)
+    have_bo_try_the_rest(line)
   })
 }
 
 // two_worlds can't make up arguments for these.
-fn have_bo_try_every_write(line: Line) {
+fn have_bo_try_the_rest(line: Line) {
   seen = Seen.of(booking(1, 2, line.press, line.bo_id))
   line.bo.send(claiming(1, 2, line.press))
   expect line.bo.send(marking(1, 2, line.press, line.bo_id)) fails _
   expect line.bo.send(Server.marks.unmark(false, seen)) fails _
+  expect line.bo.send(
+    Server.suggestions.for_turn(seen.value.date, sample.slot(4, line.weld))
+  ) fails _
   line.bo.send(Server.turns.release(seen))
 }
 

@@ -1,3 +1,4 @@
+import test_tabs
 import server/scenarios { wait }
 import ./main { play }
 import ./sample { assigning, booking, claiming, marking, refusal, set_up_line }
@@ -57,5 +58,31 @@ test "marking a turn doesn't bring back a qualification that was withdrawn" with
     )
     line.sam.send(marking(1, 1, line.press, line.bo_id))
     expect line.skill(line.bo_id, line.press) is none
+  })
+}
+
+test "a supervisor records that someone stood in, and only they are renewed"
+    with scenarios, test_tabs {
+  play(() => {
+    line = set_up_line()
+    line.bo.send(claiming(2, 1, line.press))
+    wait(24h)
+    tab = line.sam.open_tab("/")
+    for label in [
+      "Press, round 1: Bo",
+      "Bo didn't work it",
+      "Book Ann",
+      "Press, round 1: Ann",
+      "Ann worked it",
+    ] {
+      tab.click(label)
+    }
+
+    expect line.skill(line.ann_id, line.press)?.through == Date.of(2027, 4, 1)
+    expect line.skill(line.bo_id, line.press)?.through == march(4)
+
+    tab.click("Press, round 1: Ann")
+    tab.click("Take back the mark")
+    expect line.skill(line.ann_id, line.press)?.through == march(31)
   })
 }

@@ -45,7 +45,8 @@ export query for_turn(staff: Staff, db: State, date: Date, slot: Slot) -> Choice
 
   available = ranking.ranked(day, slot.round, station, crew).map(candidate => {
     id = candidate.turn.operator_id
-    with_turn = Day { ..day, turns: day.turns + [candidate.turn] }
+    var with_turn = copy day
+    with_turn.turns.push(candidate.turn)
     Available {
       workload: Workload(db, with_turn, id, access.limits(db, user, id, date)),
       lapses_in: candidate.lapses_in,

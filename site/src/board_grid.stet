@@ -1,15 +1,11 @@
 // The grid of stations and rounds.
-import avatar { Avatar }
-import calls
-import icons { Icon }
 import locale
-import time { Date }
 import extra/data_table
-import ../../share/wording { time_left }
 import ../../src/board { Board, Cell, Holder, RoundHeading }
 import ../../src/day { Slot }
 import ../../src/schedule { Hours }
 import ../../src/turns
+import ./board_cells { OperatorCell, SupervisorCell }
 import ./strain_gauges { RatingChips }
 
 pub fn hours_text(hours: Hours) -> Text {
@@ -26,7 +22,7 @@ fn columns(rounds: Size) -> List<data_table.Column> {
   all
 }
 
-pub view BoardGrid(shown: Board) {
+pub view BoardGrid(shown: Board, is_supervisor: Bool, on.open: Slot) {
   live table =
     data_table.table(shown.rows, row => row.id, columns(shown.rounds.size), is_paged: false)
 
@@ -46,12 +42,24 @@ pub view BoardGrid(shown: Board) {
     }
     view cell(row, field) {
       if Size.of(field.to_int() else -1) is some(round) and row.cells.get(round) is some(content) {
-        <OperatorCell
-          cell={content}
-          date={shown.date}
-          slot={Slot { round, station_id: row.id }}
-          place="{row.name}, round {round + 1}"
-        />
+        (slot, place) = (Slot { round, station_id: row.id }, "{row.name}, round {round + 1}")
+        heading = shown.rounds[round]
+        <div class="cell">
+          // A phone shows each station as a card, without the grid's header.
+          <small class="narrow-only when" class.primary={heading.phase is :under_way}>
+            {locale.time(heading.hours.starts)}
+          </small>
+          if is_supervisor {
+            <SupervisorCell
+              cell={content}
+              place={place}
+              has_started={heading.phase is not :upcoming}
+              on.open={on.open(slot)}
+            />
+          } else {
+            <OperatorCell cell={content} date={shown.date} slot={slot} place={place}/>
+          }
+        </div>
       } else {
         <span class="station"><strong>{row.name}</strong><RatingChips ratings={row.ratings}/></span>
       }
@@ -65,63 +73,4 @@ view RoundHeader(label: Str, heading: RoundHeading) {
     if heading.phase is :under_way { <span class="badge primary">"Now"</span> }
     <small>{hours_text(heading.hours)}</small>
   </th>
-}
-
-view OperatorCell(cell: Cell, date: Date, slot: Slot, place: Str) {
-  match cell {
-    :held(holder) => <HeldTurn holder={holder} place={place} key={date}/>
-    :claimable(lapses_in) => {
-      <button
-        class="plain turn open"
-        class.renews={lapses_in is not none}
-        aria-label="Claim {place}"
-        on.click={await Server.turns.claim_turn(date, slot)}
-      >
-        <Icon name={icons.plus}/>
-        <span class="words">
-          <b>
-            if lapses_in is none { "Claim" } else { "Claim to stay qualified" }
-          </b>
-          if lapses_in is some(days_left) { <small>{time_left(days_left)}</small> }
-        </span>
-      </button>
-    }
-    :blocked(summary, explanation) => {
-      <div class="turn idle" data-tip={explanation}>
-        <span class="words">"Open"<small>{summary}</small></span>
-      </div>
-    }
-    :retired => <div class="turn idle"><span class="words">"Retired"</span></div>
-    :closed | :assignable(_) => <div class="turn idle"><span class="words">"Unfilled"</span></div>
-  }
-}
-
-view HeldTurn(holder: Holder, place: Str) {
-  live decision = calls.deciding_on(holder.booking)
-
-  <div class="turn held" class.worked={holder.booking.is_worked} class.own={holder.is_own}>
-    <HolderName holder={holder}/>
-    if holder.may_release {
-      <button
-        class="ghost icon small"
-        aria-label="Give back {place}"
-        data-tip="Give it back"
-        on.click={await Server.turns.release(@decision.seen)}
-      >
-        <Icon name={icons.x}/>
-      </button>
-    }
-  </div>
-}
-
-view HolderName(holder: Holder) {
-  <Avatar name={holder.name}/>
-  <span class="words">
-    <b>{holder.name}</b>
-    if holder.booking.is_worked {
-      <small class="success">"✓ Worked"</small>
-    } else if holder.lapses_in is not none {
-      <small class="warning">"Renews if worked"</small>
-    }
-  </span>
 }

@@ -1,12 +1,16 @@
 // The first screen: one day's turns, and the strain that they add up to.
+import icons { Icon }
 import locale
 import time { Date }
 import ../../src/account
 import ../../src/board { Board }
+import ../../src/day { Slot }
+import ../../src/turns
 import ../../src/workloads
 import ./board_grid { BoardGrid }
 import ./layout { Shell }
 import ./strain_gauges { StrainSummary, StrainTable }
+import ./turn_dialog { TurnDialog }
 import ./week_strip { WeekStrip }
 
 view BoardScreen(date: Date? = none) at "/" in Shell {
@@ -14,6 +18,7 @@ view BoardScreen(date: Date? = none) at "/" in Shell {
   live shown = await Server.board.of_day(date)
   live week = await Server.board.week(date)
   live loads = await Server.workloads.of_day(date)
+  var opened: (Date, Slot)? = none
 
   <title>"Board"</title>
   <header>
@@ -22,13 +27,34 @@ view BoardScreen(date: Date? = none) at "/" in Shell {
       <p id="coverage">{coverage(@shown)}</p>
     </hgroup>
     if @shown.date != @shown.today { <a class="button ghost" href="/">"Back to today"</a> }
+    <BookSuggestionsButton shown={@shown}/>
   </header>
   <WeekStrip week={@week} chosen={@shown.date} today={@shown.today}/>
   if @loads.first_where(load => load.id == @me.id) is some(own) {
     <StrainSummary workload={own} is_own/>
   }
-  <BoardGrid shown={@shown}/>
+  <BoardGrid
+    shown={@shown}
+    is_supervisor={@me.is_supervisor}
+    on.open={@opened = (@shown.date, value)}
+  />
+  if @opened is some((opened_on, slot)) and opened_on == @shown.date {
+    <TurnDialog shown={@shown} slot={slot} on.close={@opened = none}/>
+  }
   <StrainTable workloads={@loads}/>
+}
+
+view BookSuggestionsButton(shown: Board) {
+  live assignments = shown.rows.flat_map(row => row.cells).filter_map(cell => {
+    if cell is :assignable(suggestion) { suggestion?.assignment } else { none }
+  })
+
+  if not @assignments.is_empty() {
+    <button class="primary" on.click={await Server.turns.assign_all(shown.date, @assignments)}>
+      <Icon name={icons.sparkles}/>
+      "Book {@assignments.size.with_noun("suggestion", "suggestions")}"
+    </button>
+  }
 }
 
 fn coverage(shown: Board) -> Text {

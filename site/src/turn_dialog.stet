@@ -1,0 +1,153 @@
+// What a supervisor can do with one turn: give it to someone, mark it, or take it back.
+import avatar { Avatar }
+import calls { Seen }
+import icons { Icon }
+import locale
+import time { Date }
+import widgets/dialog
+import ../../share/wording { time_left }
+import ../../src/board { Board, Holder }
+import ../../src/day { Slot }
+import ../../src/marks
+import ../../src/suggestions { Available }
+import ../../src/turns
+import ./board_grid { hours_text }
+import ./consent { save_with_consent }
+import ./strain_gauges { RatingChips, StrainSummary }
+
+pub view TurnDialog(shown: Board, slot: Slot, on.close) {
+  row = shown.rows.first_where(it => it.id == slot.station_id) else return
+  heading = shown.rounds.get(slot.round) else return
+
+  <dialog.Dialog class="turn-dialog" aria-label="Turn" on.close={on.close()}>
+    <div class="stack">
+      <div class="row top">
+        <hgroup>
+          <h2>"{row.name}, round {slot.round + 1}"</h2>
+          <p>
+            "{locale.date(shown.date, :month_and_day)}, {hours_text(heading.hours)} "
+            <RatingChips ratings={row.ratings}/>
+          </p>
+        </hgroup>
+        <button class="ghost icon end" aria-label="Close" on.click={on.close()}>
+          <Icon name={icons.x}/>
+        </button>
+      </div>
+      match row.cells[slot.round] {
+        :held(holder) => <HolderRow
+          holder={holder}
+          has_started={heading.phase is not :upcoming}
+          on.mark={on.close()}
+        />
+        :assignable(suggestion) => <ChoiceList
+          date={shown.date}
+          slot={slot}
+          suggested_id={suggestion?.assignment.operator_id}
+          on.book={on.close()}
+        />
+        else => <p>"This turn can't be booked now."</p>
+      }
+    </div>
+  </dialog.Dialog>
+}
+
+view HolderRow(holder: Holder, has_started: Bool, on.mark) {
+  <div class="row">
+    <span class="person"><Avatar name={holder.name}/>{holder.name}</span>
+    <MarkButtons holder={holder} has_started={has_started} on.mark={on.mark()}/>
+  </div>
+}
+
+pub view MarkButtons(holder: Holder, has_started: Bool, on.mark) {
+  live decision = calls.deciding_on(holder.booking)
+  live as_list: List<turns.Booking> = [holder.booking]
+  live marking = calls.deciding_on(@as_list)
+
+  <div class="row end">
+    if holder.booking.is_worked {
+      <button
+        on.click={
+          _ = await save_with_consent(
+            may_reopen => await Server.marks.unmark(may_reopen, @decision.seen)
+          )
+        }
+      >
+        "Take back the mark"
+      </button>
+    } else if has_started {
+      <button
+        class="ghost"
+        aria-label="{holder.name} didn't work it"
+        on.click={await Server.turns.release(@decision.seen)}
+      >
+        "Not worked"
+      </button>
+      <button
+        aria-label="{holder.name} worked it"
+        on.click={
+          await Server.marks.mark_worked(holder.booking.date, @marking.seen)
+          await on.mark()
+        }
+      >
+        <Icon name={icons.check}/>"Worked"
+      </button>
+    } else {
+      <button on.click={await Server.turns.release(@decision.seen)}>"Take off this turn"</button>
+    }
+  </div>
+}
+
+view ChoiceList(date: Date, slot: Slot, suggested_id: Text?, on.book) {
+  live choices = Server.suggestions.for_turn(date, slot)
+
+  if @choices is some(choices) {
+    if choices.available.is_empty() {
+      <p class="empty">"Nobody who is qualified can take this turn."</p>
+    } else {
+      <p class="muted">"Best fit first. The bars show each day with this turn added."</p>
+    }
+    <ul class="choices">
+      for person in choices.available key person.workload.id {
+        <Choice
+          person={person}
+          is_suggested={person.workload.id == suggested_id}
+          on.pick={
+            await Server.turns.assign(date, slot, person.workload.id)
+            await on.book()
+          }
+        />
+      }
+    </ul>
+    if not choices.unavailable.is_empty() {
+      <h3>"Can't take it"</h3>
+      <ul class="unavailable">
+        for person in choices.unavailable {
+          <li>"{person.name} " <span class="muted">{person.reason}</span></li>
+        }
+      </ul>
+    }
+  } else {
+    <p class="skeleton">"Loading"</p>
+  }
+}
+
+view Choice(person: Available, is_suggested: Bool, on.pick) {
+  <li class.suggested={is_suggested}>
+    <div class="row">
+      <span class="person"><Avatar name={person.workload.name}/><b>{person.workload.name}</b></span>
+      if person.lapses_in is some(days_left) {
+        <span class="badge warning">{time_left(days_left)}</span>
+      }
+      if is_suggested { <span class="badge primary">"Suggested"</span> }
+      <button
+        class="end"
+        class.primary={is_suggested}
+        aria-label="Book {person.workload.name}"
+        on.click={await on.pick()}
+      >
+        "Book"
+      </button>
+    </div>
+    <StrainSummary workload={person.workload}/>
+  </li>
+}
