@@ -30,3 +30,8 @@ footer > .aside { margin-inline-end: auto }
 .sign-in-again > .row { order: -1 }
 .sign-in-again::backdrop { background: var(--background) }
 fieldset[name=code] { display: contents }
+
+@media (width < 48rem) {
+  nav a:has(.nav-count) { position: relative }
+  .nav-count { position: absolute; top: 0; inset-inline-start: 58% }
+}

@@ -3,9 +3,49 @@ import calls { Seen }
 import time { Date }
 import server/backend { Now, Staff }
 import ../share/strain { BodyPart }
+import ./access
+import ./board { Holder }
 import ./reopening
+import ./schedule { Hours }
 import ./state { State }
 import ./turns { Booking }
+
+pub data UnmarkedTurn { station: Text, holder: Holder }
+pub data UnmarkedRound { date: Date, index: Size, hours: Hours, turns: List<UnmarkedTurn> }
+
+// The rounds that have started and still have turns to mark, oldest first.
+export query waiting(staff: Staff, db: State, now: Now) -> List<UnmarkedRound> {
+  user = access.as_user(staff)
+  var rounds = List<UnmarkedRound>()
+  for date in dates_with_unmarked_turns(db) {
+    day = db.day(date)
+    for index, round in day.rounds {
+      unmarked = day.turns.filter(turn => turn.slot.round == index and not turn.is_worked())
+      if unmarked.is_empty() or not day.has_started(index, now) { continue }
+      listed = unmarked.sorted_by(turn => turn.slot.station_id).map(turn => UnmarkedTurn {
+        station: db.station_name(turn.slot.station_id),
+        holder: board.holder(db, user, now, date, day, turn),
+      })
+
+      rounds.push(UnmarkedRound { date, index, hours: round.hours, turns: listed })
+    }
+  }
+
+  rounds
+}
+
+export query waiting_count(_staff: Staff, db: State, now: Now) -> Int {
+  dates_with_unmarked_turns(db).sum(date => {
+    day = db.day(date)
+    day.turns.count(turn => not turn.is_worked() and day.has_started(turn.slot.round, now))
+  })
+}
+
+fn dates_with_unmarked_turns(db: State) -> List<Date> {
+  var dates = db.days.all_by(it => it.unmarked).keys().sorted()
+  dates.dedup()
+  dates
+}
 
 // Marks one turn, or several from the same day. If any has changed since it was seen, none is
 // marked.

@@ -1,4 +1,4 @@
-import test_tabs
+import test_tabs { css }
 import server/scenarios { wait }
 import ./main { play }
 import ./sample { assigning, booking, claiming, marking, refusal, set_up_line }
@@ -84,5 +84,25 @@ test "a supervisor records that someone stood in, and only they are renewed"
     tab.click("Press, round 1: Ann")
     tab.click("Take back the mark")
     expect line.skill(line.ann_id, line.press)?.through == march(31)
+  })
+}
+
+test "a supervisor works through the rounds that wait to be marked" with scenarios, test_tabs {
+  play(() => {
+    line = set_up_line()
+    for (day, round) in [(1, 4), (2, 1), (2, 3)] { line.ann.send(claiming(day, round, line.weld)) }
+    line.bo.send(claiming(2, 1, line.press))
+    wait(24h)
+    tab = line.sam.open_tab("/marking")
+    expect tab.texts(css("h2")) == ["Mar 1, round 4", "Mar 2, round 1"]
+    expect tab.texts(css(".who")) == ["Ann Weld", "Bo Press", "Ann Weld"]
+    expect tab.texts(css(".nav-count")) == ["3"] and tab.count(css("li .badge")) == 1
+
+    tab.click("All worked on Mar 2, round 1")
+    expect tab.texts(css(".nav-count")) == ["1"]
+    expect line.skill(line.bo_id, line.press)?.through == Date.of(2027, 4, 1)
+    expect line.skill(line.ann_id, line.weld)?.through == Date.of(2027, 4, 1)
+    tab.click("Ann didn't work it")
+    expect tab.is_visible("Every turn that has started is marked.") and line.held(1) == []
   })
 }

@@ -7,6 +7,7 @@ import widgets/menus
 import widgets/toasts
 import widgets/tooltips
 import ../../src/account
+import ../../src/marks
 import ./sign_in { SignInAgain }
 
 // Goes around every screen.
@@ -35,6 +36,7 @@ pub view Shell(children: view()) in Layout {
       <a class="brand" href="/"><Icon name={icons.refresh_cw}/>"Station Rotation"</a>
       <nav>
         <NavLink href="/" section="" icon={icons.layout_grid} label="Board"/>
+        if @me.is_supervisor { <MarkingLink/> }
         <NavLink
           href="/qualifications"
           section="qualifications"
@@ -52,10 +54,23 @@ pub view Shell(children: view()) in Layout {
   </div>
 }
 
-view NavLink(section: Str, icon: icons.Drawing, label: Str, ...a) {
+view MarkingLink() {
+  live waiting = Server.marks.waiting_count()
+
+  <NavLink
+    href="/marking"
+    section="marking"
+    icon={icons.list_checks}
+    label="To mark"
+    count={@waiting else 0}
+  />
+}
+
+view NavLink(section: Str, icon: icons.Drawing, label: Str, count: Int = 0, ...a) {
   <a aria-current={if (router.segments().first() else "") == section { "page" }} ...>
     <Icon name={icon}/>
     {label}
+    if count > 0 { <span class="badge warning nav-count">"{count}"</span> }
   </a>
 }
 

@@ -1,0 +1,56 @@
+// The turns that have started and wait for a supervisor's mark, a round at a time.
+import avatar { Avatar }
+import calls
+import icons { Icon }
+import locale
+import ../../src/marks { UnmarkedRound }
+import ./board_grid { hours_text }
+import ./layout { Shell }
+import ./turn_dialog { MarkButtons }
+
+view MarkingScreen() at "/marking" in Shell {
+  live rounds = await Server.marks.waiting()
+
+  <title>"To mark"</title>
+  <header>
+    <hgroup>
+      <h1>"To mark"</h1><p>"A turn renews a qualification only once you mark it as worked."</p>
+    </hgroup>
+  </header>
+  if @rounds.is_empty() {
+    <p class="empty">"Every turn that has started is marked."</p>
+  }
+  for round in @rounds key (round.date, round.index) { <RoundToMark round={round}/> }
+}
+
+view RoundToMark(round: UnmarkedRound) {
+  live decision = calls.deciding_on(round.turns.map(turn => turn.holder.booking))
+  live title = "{locale.date(round.date, :month_and_day)}, round {round.index + 1}"
+
+  <section>
+    <header>
+      <hgroup>
+        <h2>{@title}</h2><p>"{locale.date(round.date, :weekday)}, {hours_text(round.hours)}"</p>
+      </hgroup>
+      <button
+        aria-label="All worked on {@title}"
+        on.click={await Server.marks.mark_worked(round.date, @decision.seen)}
+      >
+        <Icon name={icons.check_check}/>
+        "All worked"
+      </button>
+    </header>
+    <ul class="list">
+      for turn in round.turns key turn.holder.booking.slot.station_id {
+        <li>
+          <Avatar name={turn.holder.name}/>
+          <div class="who">{turn.holder.name}<small>{turn.station}</small></div>
+          if turn.holder.lapses_in is not none {
+            <span class="badge warning">"Needs this to stay qualified"</span>
+          }
+          <MarkButtons holder={turn.holder} has_started on.mark={}/>
+        </li>
+      }
+    </ul>
+  </section>
+}
