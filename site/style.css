@@ -11,7 +11,9 @@
 
 #board td { padding: .25rem }
 #board td:first-child { padding-inline: .75rem }
-.person { display: inline-flex; align-items: center; gap: .5rem; font-weight: 500; color: inherit; text-decoration: none }
+.person { display: inline-flex; align-items: center; gap: .5rem; font-weight: 500; color: inherit; text-decoration: none; max-width: 100%; vertical-align: middle }
+.person > :last-child { overflow: hidden; text-overflow: ellipsis }
+a.person:hover > :last-child { text-decoration: underline }
 footer > .aside { margin-inline-end: auto }
 .short-form { max-width: 28rem }
 .body-parts { display: grid; grid-template-columns: repeat(3, minmax(0, 1fr)); gap: .75rem }

@@ -69,7 +69,7 @@ const only_for_admins = """
 const only_for_supervisors = """
   /_calls/* except /_calls/account/* /_calls/reset/* /_calls/session /_calls/sign_out
   /_calls/stations/list /_calls/skills/matrix /_calls/turns/claim_turn /_calls/turns/release
-  /_calls/board/* /_calls/workloads/of_day
+  /_calls/board/* /_calls/workloads/of_day /_calls/agenda/of_person
   """
 
 const only_for_the_crew = """

@@ -3,6 +3,7 @@ import server/backend
 import server/http
 import ./account
 import ./account_mail
+import ./agenda
 import ./board
 import ./light_duty
 import ./line
@@ -26,6 +27,7 @@ pub fn config() -> http.Config {
 // A file's add_routes serves its queries and mutations.
 pub fn add(edit router: backend.Router) {
   account.add_routes(edit router)
+  agenda.add_routes(edit router)
   board.add_routes(edit router)
   light_duty.add_routes(edit router)
   line.add_routes(edit router)

@@ -3,6 +3,7 @@
 import calls { CallError }
 import site
 import ./account_screen
+import ./agenda_screen
 import ./board_screen
 import ./layout { Entrance, Layout }
 import ./marking_screen

@@ -36,7 +36,11 @@ pub view Shell(children: view()) in Layout {
       <a class="brand" href="/"><Icon name={icons.refresh_cw}/>"Station Rotation"</a>
       <nav>
         <NavLink href="/" section="" icon={icons.layout_grid} label="Board"/>
-        if @me.is_supervisor { <MarkingLink/> }
+        if @me.is_supervisor {
+          <MarkingLink/>
+        } else {
+          <NavLink href="/me" section="me" icon={icons.hard_hat} label="My turns"/>
+        }
         <NavLink
           href="/qualifications"
           section="qualifications"
@@ -79,7 +83,10 @@ view AccountMenu(me: account.Me) {
     view label() {
       <Avatar name={me.name}/><span class="wide-only">{me.name}</span>
     }
-    if me.is_supervisor { <menus.MenuLink href="/people">"People"</menus.MenuLink> }
+    if me.is_supervisor {
+      <menus.MenuLink href="/people">"People"</menus.MenuLink>
+      <menus.MenuLink href="/me">"My turns"</menus.MenuLink>
+    }
     <menus.MenuLink href="/account">"Your account"</menus.MenuLink>
     <menus.MenuItem on.click={Server.sign_out("/")}>"Sign out"</menus.MenuItem>
   </menus.Menu>

@@ -1,5 +1,4 @@
 // The matrix of who is qualified for what.
-import avatar { Avatar }
 import icons { Icon }
 import locale
 import extra/data_table
@@ -7,6 +6,7 @@ import ../../src/account
 import ../../src/skills { Matrix, SkillRow }
 import ../../src/stations { RatedStation }
 import ./layout { Shell }
+import ./person_link { PersonLink }
 import ./skill_dialog { SkillDialog }
 import ./standing { StandingBadge }
 
@@ -41,7 +41,7 @@ view SkillsScreen() at "/qualifications" in Shell {
           on.open={@opened = (person.id, station)}
         />
       } else {
-        <span class="person"><Avatar name={person.name}/>{person.name}</span>
+        <PersonLink id={person.id} name={person.name}/>
       }
     }
   </data_table.Table>

@@ -1,8 +1,8 @@
 // Bars that show a day's strain against its limits.
-import avatar { Avatar }
 import extra/data_table
 import ../../share/strain { BodyPart, Ratings }
 import ../../src/workloads { Gauge, Workload }
+import ./person_link { PersonLink }
 
 // A gauge turns amber at this share of its limit.
 const nearly_full_percent = 85
@@ -70,7 +70,7 @@ pub view StrainTable(workloads: List<Workload>) {
         } else if field == "turns" {
           "{workload.turns}"
         } else {
-          <span class="person"><Avatar name={workload.name}/><span>{workload.name}</span></span>
+          <PersonLink id={workload.id} name={workload.name}/>
         }
       }
     </data_table.Table>

@@ -1,0 +1,135 @@
+// One person's page: where they go next, and what they need to work to stay qualified.
+import calls
+import locale
+import time { Date }
+import ../../src/agenda { Agenda, OwnSkill, PlannedTurn }
+import ../../src/turns
+import ./board_grid { hours_text }
+import ./layout { Shell }
+import ./standing { StandingBadge }
+import ./strain_gauges { RatingChips, StrainSummary }
+
+view MyTurnsScreen() at "/me" in Shell {
+  live shown = await Server.agenda.of_person(none)
+
+  <PersonPage shown={@shown}/>
+}
+
+view CrewMemberScreen(id: Text) at "/crew/{id}" in Shell {
+  live shown = await Server.agenda.of_person(id)
+
+  <PersonPage shown={@shown}/>
+}
+
+fn short_date(date: Date) -> Text {
+  "{locale.date(date, :short_weekday)}, {locale.date(date, :month_and_day)}"
+}
+
+view PersonPage(shown: Agenda) {
+  live title: Text = if shown.is_own { "My turns" } else { shown.workload.name }
+
+  <title>{@title}</title>
+  <header><h1>{@title}</h1></header>
+  <div class="whereabouts">
+    <Whereabouts
+      label="Now"
+      turn={shown.turns.first_where(turn => turn.phase is :under_way)}
+      today={shown.today}
+    />
+    <Whereabouts
+      label="Next"
+      turn={shown.turns.first_where(turn => turn.phase is :upcoming)}
+      today={shown.today}
+    />
+  </div>
+  <section><h2>"Strain today"</h2><StrainSummary workload={shown.workload}/></section>
+  <div class="columns">
+    <section id="turns">
+      <h2>"Turns"</h2>
+      if shown.turns.is_empty() {
+        <p class="empty">"No turns are booked. " <a href="/">"Go to the board"</a></p>
+      }
+      <ul class="list">
+        for turn in shown.turns key (turn.holder.booking.date, turn.holder.booking.slot.round) {
+          <TurnRow turn={turn}/>
+        }
+      </ul>
+    </section>
+    <section id="skills">
+      <h2>"Qualifications"</h2>
+      if shown.skills.is_empty() { <p class="empty">"A supervisor hasn't recorded any yet."</p> }
+      <ul class="list">
+        for own in shown.skills key own.skill.station_id { <SkillRow own={own}/> }
+      </ul>
+    </section>
+  </div>
+}
+
+view Whereabouts(label: Str, turn: PlannedTurn?, today: Date) {
+  <div class.current={turn?.phase == :under_way}>
+    <span>{label}</span>
+    if turn is some(planned) {
+      date = planned.holder.booking.date
+      <b>{planned.station}</b>
+      <span>
+        if date != today { "{short_date(date)}, " } {hours_text(planned.hours)}
+      </span>
+    } else {
+      <b class="muted">"No turn"</b>
+    }
+  </div>
+}
+
+view TurnRow(turn: PlannedTurn) {
+  live booking = turn.holder.booking
+  live decision = calls.deciding_on(@booking)
+  live verb = if turn.holder.is_own { "Give back" } else { "Take off" }
+
+  <li>
+    <div>
+      <span class="row"><b>{turn.station}</b><RatingChips ratings={turn.ratings}/></span>
+      <small>"{short_date(@booking.date)}, {hours_text(turn.hours)}"</small>
+    </div>
+    if @booking.is_worked {
+      <span class="badge success">"Worked"</span>
+    } else if turn.phase is not :upcoming {
+      <span class="badge">"Not marked yet"</span>
+    } else if turn.holder.may_release {
+      <button
+        class="small"
+        aria-label="{@verb} {short_date(@booking.date)}, round {@booking.slot.round + 1}"
+        on.click={await Server.turns.release(@decision.seen)}
+      >
+        {@verb}
+      </button>
+    }
+  </li>
+}
+
+view SkillRow(own: OwnSkill) {
+  <li>
+    <div>
+      <span class="row"><b>{own.station}</b><StandingBadge standing={own.skill.standing}/></span>
+      <small>{advice(own)}</small>
+    </div>
+    if own.rescue is some(:claimable(date, slot)) {
+      <button
+        class="primary small"
+        aria-label="Claim {own.station}"
+        on.click={await Server.turns.claim_turn(date, slot)}
+      >
+        "Claim it"
+      </button>
+    }
+  </li>
+}
+
+fn advice(own: OwnSkill) -> Text {
+  match own.rescue {
+    some(:booked(date)) => "The turn on {short_date(date)} renews it, once it's marked."
+    some(:claimable(date, slot)) => "Round {slot.round + 1} is open on {short_date(date)}."
+    some(:no_turn_fits) => "No open turn fits in time. Ask your supervisor."
+    none if own.skill.standing is :lapsed => "It needs a new sign-off from a supervisor."
+    none => "Good through {short_date(own.skill.through)}."
+  }
+}

@@ -1,0 +1,89 @@
+// One person's turns, strain and qualifications.
+import calls
+import time { Date }
+import server/backend { Now, User }
+import ../share/strain { Ratings }
+import ./access
+import ./board { Holder }
+import ./day { Slot }
+import ./obstacles { Operator }
+import ./qualification { Term }
+import ./schedule { Hours, Phase }
+import ./skills { Skill }
+import ./state { State }
+import ./stations
+import ./workloads { Workload }
+
+// `turns` are from today on, in order. `skills` have the soonest to lapse first.
+pub data Agenda {
+  today: Date,
+  is_own: Bool,
+  workload: Workload,
+  turns: List<PlannedTurn>,
+  skills: List<OwnSkill>,
+}
+
+pub data PlannedTurn { holder: Holder, station: Text, ratings: Ratings, hours: Hours, phase: Phase }
+
+// What can be done about a qualification that's about to lapse.
+pub type Rescue = booked(date: Date) | claimable(date: Date, slot: Slot) | no_turn_fits
+
+pub data OwnSkill { station: Text, skill: Skill, rescue: Rescue? }
+
+// With no id, it's the user's own.
+export query of_person(user: User, db: State, now: Now, chosen_id: Text?) -> Agenda {
+  id = chosen_id else user.id
+  if not db.crew.has(id) { fail calls.not_found("There's no such person.") }
+
+  today = db.schedule.today(now)
+  Agenda {
+    today,
+    is_own: id == user.id,
+    workload: Workload(db, db.day(today), id, access.limits(db, user, id, today)),
+    turns: db.days.all().from(today).keys().flat_map(date => turns_on(db, user, now, id, date)),
+    skills: skills.skills_of(db, id, today)
+      .sorted_by(skill => skill.through)
+      .map(skill => OwnSkill {
+        station: db.station_name(skill.station_id),
+        skill,
+        rescue: rescue(db, user, now, today, skill),
+      }),
+  }
+}
+
+fn turns_on(db: State, user: User, now: Moment, id: Str, date: Date) -> List<PlannedTurn> {
+  day = db.day(date)
+  day.turns.filter(turn => turn.operator_id == id).sorted_by(turn => turn.slot.round).map(turn => {
+    round = day.rounds[turn.slot.round]
+    PlannedTurn {
+      holder: board.holder(db, user, now, date, day, turn),
+      station: db.station_name(turn.slot.station_id),
+      ratings: turn.ratings,
+      hours: round.hours,
+      phase: round.phase(now),
+    }
+  })
+}
+
+fn rescue(db: State, user: User, now: Moment, today: Date, skill: Skill) -> Rescue? {
+  if skill.standing is not :lapsing(_) { return none }
+
+  term = Term { since: skill.since, through: skill.through }
+  if db.booked_renewal(skill.operator_id, skill.station_id, term) is some(date) {
+    return :booked(date)
+  }
+
+  if skill.operator_id != user.id { return none }
+
+  station = try stations.in_use(db).first_where(it => it.id == skill.station_id)
+  for date in today.through(term.through) {
+    (day, operator) = (db.day(date), Operator(db, user, user.id, date))
+    for round in 0..day.rounds.size {
+      if not day.has_started(round, now) and operator.obstacle(day, round, station) is none {
+        return :claimable(date, Slot { round, station_id: station.id })
+      }
+    }
+  }
+
+  :no_turn_fits
+}

@@ -1,0 +1,56 @@
+import test_tabs { css }
+import server/scenarios { wait }
+import ./main { play }
+import ./sample { claiming, set_up_line }
+
+test "an operator sees where they are now and next, and their turns in order"
+    with scenarios, test_tabs {
+  play(() => {
+    line = set_up_line()
+    for (day, round, station) in [
+      (3, 1, line.press),
+      (2, 4, line.pack),
+      (2, 2, line.weld),
+      (1, 2, line.pack),
+    ] {
+      line.ann.send(claiming(day, round, station))
+    }
+
+    line.bo.send(claiming(2, 3, line.press))
+    wait(25h)
+    tab = line.ann.open_tab("/me")
+    expect tab.texts(css(".whereabouts > div"))
+      == ["Now Weld 9:15 AM – 11:15 AM", "Next Pack 2:00 PM – 4:00 PM"]
+    expect tab.texts(css(".summary .figure")) == ["8 of 20", "11 of 20", "8 of 20"]
+    expect tab.texts(css("#turns b")) == ["Weld", "Pack", "Press"]
+      and tab.count(css("#turns button")) == 2
+    tab.click("Give back Tue, Mar 2, round 4")
+    expect tab.texts(css(".whereabouts > div"))[1] == "Next Press Wed, Mar 3, 7:00 AM – 9:00 AM"
+
+    tab.visit("/crew/{line.bo_id}")
+    expect tab.texts(css("#turns b")) == ["Press"] and tab.count(css("main button")) == 0
+  })
+}
+
+test "an operator is offered the first open turn that would save a qualification"
+    with scenarios, test_tabs {
+  play(() => {
+    line = set_up_line()
+    line.ann.send(claiming(1, 2, line.press))
+    tab = line.bo.open_tab("/me")
+    expect tab.texts(css("#skills small"))
+      == ["Round 3 is open on Mon, Mar 1.", "Good through Wed, Mar 31."]
+    tab.click("Claim Press")
+    expect line.held(1) == ["Ann: Press 2", "Bo: Press 3"]
+    expect tab.is_visible("The turn on Mon, Mar 1 renews it, once it's marked.")
+    expect tab.texts(css("#skills .badge")) == ["3 days left", "30 days left"]
+  })
+}
+
+test "an operator is told when no turn is left to save a qualification" with scenarios {
+  play(() => {
+    line = set_up_line()
+    wait(72h + 6h)
+    expect line.bo.send(Server.agenda.of_person(none)).skills[0].rescue == :no_turn_fits
+  })
+}
