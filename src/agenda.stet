@@ -6,6 +6,7 @@ import ../share/strain { Ratings }
 import ./access
 import ./board { Holder }
 import ./day { Slot }
+import ./light_duty
 import ./obstacles { Operator }
 import ./qualification { Term }
 import ./schedule { Hours, Phase }
@@ -21,6 +22,8 @@ pub data Agenda {
   workload: Workload,
   turns: List<PlannedTurn>,
   skills: List<OwnSkill>,
+  light_duty: light_duty.Terms?,
+  may_set_light_duty: Bool,
 }
 
 pub data PlannedTurn { holder: Holder, station: Text, ratings: Ratings, hours: Hours, phase: Phase }
@@ -39,6 +42,8 @@ export query of_person(user: User, db: State, now: Now, chosen_id: Text?) -> Age
   Agenda {
     today,
     is_own: id == user.id,
+    light_duty: light_duty.current(db, user, id, today),
+    may_set_light_duty: access.is_supervisor(user),
     workload: Workload(db, db.day(today), id, access.limits(db, user, id, today)),
     turns: db.days.all().from(today).keys().flat_map(date => turns_on(db, user, now, id, date)),
     skills: skills.skills_of(db, id, today)

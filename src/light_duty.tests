@@ -1,4 +1,5 @@
 import calls { ExportCall }
+import test_tabs { css }
 import server/scenarios { TestClient }
 import ./main { play }
 import ./sample { assigning, claiming, refusal, set_up_line }
@@ -42,5 +43,32 @@ test "light duty never raises a limit, and only its owner and the supervisors se
     expect limits_seen_by(line.ann, line.ann_id) == (8, 20)
     expect limits_seen_by(line.sam, line.ann_id) == (8, 20)
     expect limits_seen_by(line.bo, line.ann_id) == (20, 20)
+  })
+}
+
+test "a supervisor puts someone on light duty, and ends it" with scenarios, test_tabs {
+  play(() => {
+    line = set_up_line()
+    office = line.sam.open_tab("/crew/{line.ann_id}")
+    office.click("Give this person lower daily limits")
+    for (label, text) in [
+      ("Wrists", "9"), ("Shoulders", "10"), ("Back", "11"), ("Last day", "2027-02-28"),
+    ] {
+      office.type(label, text)
+    }
+
+    office.click("Save")
+    expect office.is_visible("That last day has already passed.")
+    office.type("Last day", "2027-03-05")
+    office.click("Save")
+
+    floor = line.ann.open_tab("/me")
+    expect floor.has_text(css(".alert"), "On light duty through Mar 5, 2027.")
+    expect floor.texts(css(".summary .figure")) == ["0 of 9", "0 of 10", "0 of 11"]
+    expect not floor.is_visible("Light duty")
+
+    office.click("Give this person lower daily limits")
+    office.click("Save")
+    expect limits_seen_by(line.ann, line.ann_id) == (20, 20)
   })
 }

@@ -6,6 +6,7 @@ import ../../src/agenda { Agenda, OwnSkill, PlannedTurn }
 import ../../src/turns
 import ./board_grid { hours_text }
 import ./layout { Shell }
+import ./light_duty_form { LightDutyForm, LightDutyNotice }
 import ./standing { StandingBadge }
 import ./strain_gauges { RatingChips, StrainSummary }
 
@@ -30,6 +31,7 @@ view PersonPage(shown: Agenda) {
 
   <title>{@title}</title>
   <header><h1>{@title}</h1></header>
+  if shown.light_duty is some(terms) { <LightDutyNotice terms={terms}/> }
   <div class="whereabouts">
     <Whereabouts
       label="Now"
@@ -63,6 +65,11 @@ view PersonPage(shown: Agenda) {
       </ul>
     </section>
   </div>
+  if shown.may_set_light_duty {
+    <section>
+      <h2>"Light duty"</h2><LightDutyForm operator_id={shown.workload.id} terms={shown.light_duty}/>
+    </section>
+  }
 }
 
 view Whereabouts(label: Str, turn: PlannedTurn?, today: Date) {

@@ -1,0 +1,54 @@
+// Light duty, as a supervisor sets it and as its owner sees it.
+import editing { Draft }
+import locale
+import widgets/toasts
+import ../../src/light_duty { Terms }
+import ./consent { agrees_to_reopen }
+import ./layout { Field }
+import ./settings_screen { LimitFields }
+
+pub view LightDutyNotice(terms: Terms) {
+  <p class="alert">
+    if terms.through is some(date) {
+      "On light duty through {locale.date(date)}. "
+    } else {
+      "On light duty until further notice. "
+    }
+    "Other operators can't see this, or the lower limits."
+  </p>
+}
+
+pub view LightDutyForm(operator_id: Text, terms: Terms?) {
+  var draft = Draft.of(terms)
+
+  <form
+    class="short-form"
+    data-never-store=""
+    edits={edit @draft}
+    key={operator_id}
+    on.submit={
+      await Server.light_duty.set(operator_id, false, form) catch error {
+        if not await agrees_to_reopen(error) { return }
+        await Server.light_duty.set(operator_id, true, form)
+      }
+      toasts.show("Saved.", kind: :success)
+    }
+  >
+    <label>
+      <input type="checkbox" role="switch" checked={edit @draft}/>
+      "Give this person lower daily limits"
+    </label>
+    if @draft.is_on() {
+      <LimitFields limits={edit @draft.limits}/>
+      <Field
+        label="Last day"
+        hint="Leave it blank if there's no end yet."
+        type="date"
+        value={edit @draft.through}
+      />
+    }
+    if @draft.is_on() or terms is not none {
+      <footer><button class="primary">"Save"</button></footer>
+    }
+  </form>
+}
