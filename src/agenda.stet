@@ -21,12 +21,15 @@ pub data Agenda {
   is_own: Bool,
   workload: Workload,
   turns: List<PlannedTurn>,
+  lost_turns: List<LostTurn>,
   skills: List<OwnSkill>,
   light_duty: light_duty.Terms?,
   may_set_light_duty: Bool,
 }
 
 pub data PlannedTurn { holder: Holder, station: Text, ratings: Ratings, hours: Hours, phase: Phase }
+
+pub data LostTurn { date: Date, round: Size, station: Text }
 
 // What can be done about a qualification that's about to lapse.
 pub type Rescue = booked(date: Date) | claimable(date: Date, slot: Slot) | no_turn_fits
@@ -39,13 +42,15 @@ export query of_person(user: User, db: State, now: Now, chosen_id: Text?) -> Age
   if not db.crew.has(id) { fail calls.not_found("There's no such person.") }
 
   today = db.schedule.today(now)
+  dates = db.days.all().from(today).keys()
   Agenda {
     today,
     is_own: id == user.id,
     light_duty: light_duty.current(db, user, id, today),
     may_set_light_duty: access.is_supervisor(user),
     workload: Workload(db, db.day(today), id, access.limits(db, user, id, today)),
-    turns: db.days.all().from(today).keys().flat_map(date => turns_on(db, user, now, id, date)),
+    turns: dates.flat_map(date => turns_on(db, user, now, id, date)),
+    lost_turns: if id == user.id { dates.flat_map(date => lost_on(db, id, date)) } else { [] },
     skills: skills.skills_of(db, id, today)
       .sorted_by(skill => skill.through)
       .map(skill => OwnSkill {
@@ -67,6 +72,15 @@ fn turns_on(db: State, user: User, now: Moment, id: Str, date: Date) -> List<Pla
       hours: round.hours,
       phase: round.phase(now),
     }
+  })
+}
+
+fn lost_on(db: State, id: Str, date: Date) -> List<LostTurn> {
+  lost = db.day(date).taken_back.filter(turn => turn.operator_id == id)
+  lost.map(turn => LostTurn {
+    date,
+    round: turn.slot.round,
+    station: db.station_name(turn.slot.station_id),
   })
 }
 

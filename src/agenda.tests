@@ -1,7 +1,9 @@
+import calls { Seen }
 import test_tabs { css }
 import server/scenarios { wait }
 import ./main { play }
-import ./sample { claiming, set_up_line }
+import ./sample { booking, claiming, set_up_line }
+import ./turns
 
 test "an operator sees where they are now and next, and their turns in order"
     with scenarios, test_tabs {
@@ -52,5 +54,28 @@ test "an operator is told when no turn is left to save a qualification" with sce
     line = set_up_line()
     wait(72h + 6h)
     expect line.bo.send(Server.agenda.of_person(none)).skills[0].rescue == :no_turn_fits
+  })
+}
+
+test "an operator is told of the turns that they lose, but not those they give back"
+    with scenarios, test_tabs {
+  play(() => {
+    line = set_up_line()
+    for (round, station) in [(1, line.press), (2, line.weld), (3, line.pack)] {
+      line.ann.send(claiming(2, round, station))
+    }
+
+    line.ann.send(Server.turns.release(Seen.of(booking(2, 1, line.press, line.ann_id))))
+    line.sam.send(Server.turns.release(Seen.of(booking(2, 2, line.weld, line.ann_id))))
+    line.sam.send(Server.stations.retire(line.pack, true))
+    tab = line.ann.open_tab("/me")
+    expect tab.has_text(
+      css(".alert"),
+      "off Weld (Tue, Mar 2, round 2) and Pack (Tue, Mar 2, round 3).",
+    )
+
+    line.ann.send(claiming(2, 2, line.weld))
+    tab.reload()
+    expect tab.has_text(css(".alert"), "off Pack (Tue, Mar 2, round 3).")
   })
 }

@@ -23,8 +23,9 @@ pub fn Turn.renews_through(self) -> Date? {
   }
 }
 
-// A day keeps its own rounds, for the same reason.
-pub data Day { rounds: List<Round>, turns: List<Turn> = [] }
+// A day keeps its own rounds, for the same reason. `taken_back` has the turns that people lost by
+// someone else's doing, so that they can be told.
+pub data Day { rounds: List<Round>, turns: List<Turn> = [], taken_back: List<Turn> = [] }
 
 // Why a turn can't be added to a day.
 pub type Clash =
@@ -139,6 +140,7 @@ pub fn Day.book(edit self, turn: Turn, limits: Limits) fails Clash {
 
   if @clash(turn, limits) is some(clash) { fail clash }
   @turns.push(turn)
+  @taken_back.retain(lost => lost.slot != turn.slot or lost.operator_id != turn.operator_id)
 }
 
 // This spells out each part of the body, so that it shares no helper with the code that it judges.

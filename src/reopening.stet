@@ -80,6 +80,7 @@ fn rebooked(db: State, user: User, date: Date, was: Day, now: Moment) -> Day {
     }
   }
 
+  day.taken_back += upcoming.filter(turn => not day.has_booking(turn))
   day
 }
 

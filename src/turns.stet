@@ -104,5 +104,6 @@ export mutation release(user: User, edit db: State, now: Now, seen: Seen<Booking
   turn = turn_as_seen(day, seen)
   if access.release_refusal(user, day, turn, now) is some(reason) { fail calls.forbidden(reason) }
   day.remove(turn)
+  if turn.operator_id != user.id { day.taken_back.push(turn) }
   db.days.put(seen.value.date, day)
 }

@@ -32,6 +32,7 @@ view PersonPage(shown: Agenda) {
   <title>{@title}</title>
   <header><h1>{@title}</h1></header>
   if shown.light_duty is some(terms) { <LightDutyNotice terms={terms}/> }
+  if not shown.lost_turns.is_empty() { <LostTurns lost={shown.lost_turns}/> }
   <div class="whereabouts">
     <Whereabouts
       label="Now"
@@ -70,6 +71,13 @@ view PersonPage(shown: Agenda) {
       <h2>"Light duty"</h2><LightDutyForm operator_id={shown.workload.id} terms={shown.light_duty}/>
     </section>
   }
+}
+
+view LostTurns(lost: [agenda.LostTurn]) {
+  live described =
+    lost.map(turn => Text("{turn.station} ({short_date(turn.date)}, round {turn.round + 1})"))
+
+  <p class="alert warning">"A supervisor has taken you off {locale.list(@described)}."</p>
 }
 
 view Whereabouts(label: Str, turn: PlannedTurn?, today: Date) {
