@@ -1,6 +1,7 @@
 import calls { Seen }
 import test_tabs { css }
 import server/scenarios { becomes_true, wait }
+import ./account { joined, signed_in }
 import ./main { play }
 import ./sample { assigning, booking, claiming, marking, refusal, set_up_line }
 
@@ -105,5 +106,22 @@ test "an open board notices that a round has started" with scenarios, test_tabs 
     expect tab.is_visible("Claim Pack, round 2") and not tab.is_visible("Now")
     wait(35s)
     expect not tab.is_visible("Claim Pack, round 2") and tab.has_text(css("th.now"), "Round 2")
+  })
+}
+
+test "a new line tells its supervisor where to begin, and keeps operators out of the setup"
+    with scenarios, test_tabs {
+  play(() => {
+    office = signed_in("admin").open_tab("/")
+    office.click("Add your stations")
+    expect office.address() == "/stations"
+
+    floor = joined("ann").open_tab("/")
+    expect floor.is_visible("There are no stations yet.")
+      and not floor.is_visible("Set up your line")
+    floor.click("My turns")
+    expect floor.is_visible("A supervisor hasn't recorded any yet.")
+    floor.visit("/settings")
+    expect floor.is_visible("Go to the board") and not floor.is_visible("Save limits")
   })
 }

@@ -8,6 +8,7 @@ import ../../src/day { Slot }
 import ../../src/turns
 import ../../src/workloads
 import ./board_grid { BoardGrid }
+import ./getting_started { GettingStarted }
 import ./layout { Shell }
 import ./strain_gauges { StrainSummary, StrainTable }
 import ./turn_dialog { TurnDialog }
@@ -29,6 +30,9 @@ view BoardScreen(date: Date? = none) at "/" in Shell {
     if @shown.date != @shown.today { <a class="button ghost" href="/">"Back to today"</a> }
     <BookSuggestionsButton shown={@shown}/>
   </header>
+  if @me.is_supervisor and @loads.is_empty() {
+    <GettingStarted has_stations={not @shown.rows.is_empty()}/>
+  }
   <WeekStrip week={@week} chosen={@shown.date} today={@shown.today}/>
   if @loads.first_where(load => load.id == @me.id) is some(own) {
     <StrainSummary workload={own} is_own/>
