@@ -2,6 +2,7 @@
 import calls { Seen }
 import time { Date }
 import server/backend { Now, Staff, User }
+import ../share/strain { BodyPart }
 import ./access
 import ./day { Day, Slot, Turn }
 import ./obstacles { Obstacle }
@@ -56,10 +57,25 @@ export mutation assign_all(
 
 // Changes are made one at a time, so the second of two claims finds the turn taken.
 fn book(edit db: State, user: User, now: Moment, date: Date, assignments: [Assignment]) {
+  require access.is_supervisor(user) or assignments.all(it => it.operator_id == user.id)
+
   if assignments.is_empty() { return }
 
   var day = db.day(date)
+  spec was = day
   for assignment in assignments {
+    invariant every turn in was.turns { day.turns.has(turn) }
+    invariant every turn in day.turns { was.turns.has(turn) or was.turn_at(turn.slot) is none }
+    invariant identical(day.rounds, was.rounds)
+    invariant access.is_supervisor(user) or every turn in day.turns {
+      was.turns.has(turn) or (turn.operator_id == user.id and was.is_upcoming(turn, now))
+    }
+
+    invariant every id: Text {
+      day.is_within(id, state.own_limits(db, id, date))
+        or every body_part: BodyPart { day.strain(id, body_part) == was.strain(id, body_part) }
+    }
+
     turn = allowed_turn(db, user, now, date, day, assignment)
     day.book(turn, access.limits(db, user, turn.operator_id, date)) catch clash {
       fail calls.invalid(Obstacle.clash(clash).explain(db))
