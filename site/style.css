@@ -9,8 +9,13 @@
   --track: color-mix(in oklab, var(--foreground) 10%, transparent);
 }
 
-#board td { padding: .25rem }
-#board td:first-child { padding-inline: .75rem }
+#board td { padding-block: .25rem; padding-inline: 0 }
+@media (width >= 48rem) {
+  #board td + td { padding-inline: .25rem }
+}
+
+.nav-count { background: var(--warning-soft); color: var(--warning); font-weight: 600 }
+
 .person { display: inline-flex; align-items: center; gap: .5rem; font-weight: 500; color: inherit; text-decoration: none; max-width: 100%; vertical-align: middle }
 .person > :last-child { overflow: hidden; text-overflow: ellipsis }
 a.person:hover > :last-child { text-decoration: underline }

@@ -71,6 +71,7 @@ test "a supervisor records that someone stood in, and only they are renewed"
     for label in [
       "Press, round 1: Bo",
       "Bo didn't work it",
+      "Take off",
       "Book Ann",
       "Press, round 1: Ann",
       "Ann worked it",
@@ -103,6 +104,7 @@ test "a supervisor works through the rounds that wait to be marked" with scenari
     expect line.skill(line.bo_id, line.press)?.through == Date.of(2027, 4, 1)
     expect line.skill(line.ann_id, line.weld)?.through == Date.of(2027, 4, 1)
     tab.click("Ann didn't work it")
+    tab.click("Take off")
     expect tab.is_visible("Every turn that has started is marked.") and line.held(1) == []
   })
 }

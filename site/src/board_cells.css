@@ -1,6 +1,6 @@
 .turn {
   display: flex; align-items: center; justify-content: start; gap: .5rem;
-  width: 100%; min-width: 0; min-height: 3rem; padding: .25rem .5rem;
+  flex: 1; min-width: 0; min-height: 3rem; padding: .25rem .5rem;
   border: 1px solid transparent; border-radius: var(--radius); text-align: start;
 }
 button.turn:hover { border-color: var(--ring) }

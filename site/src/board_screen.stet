@@ -35,7 +35,7 @@ view BoardScreen(date: Date? = none) at "/" in Shell {
   }
   <WeekStrip week={@week} chosen={@shown.date} today={@shown.today}/>
   if @loads.first_where(load => load.id == @me.id) is some(own) {
-    <StrainSummary workload={own} is_own/>
+    <div class="card own-strain"><StrainSummary workload={own} is_own/></div>
   }
   <BoardGrid
     shown={@shown}

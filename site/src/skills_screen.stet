@@ -28,7 +28,8 @@ view SkillsScreen() at "/qualifications" in Shell {
       <h1>"Qualifications"</h1>
       <p>"Each one lapses unless a turn at its station is marked as worked in time."</p>
     </hgroup>
-    <data_table.Search table={@table}/>
+    <div><data_table.Search table={@table}/></div>
+    if @me.is_supervisor { <a class="button" href="/people">"Invite people"</a> }
   </header>
   <Totals matrix={@matrix}/>
   <data_table.Table table={@table} label="Qualifications" class="pin-first" cards={false}>
@@ -52,9 +53,9 @@ view SkillsScreen() at "/qualifications" in Shell {
 }
 
 fn columns(matrix: Matrix) -> List<data_table.Column> {
-  var all: List<data_table.Column> = [data_table.column("name", "Person")]
+  var all: List<data_table.Column> = [data_table.column("name", "Person", width: 180)]
   for station in matrix.stations {
-    all.push(data_table.column(station.id, station.name, has_data: false))
+    all.push(data_table.column(station.id, station.name, width: 140, has_data: false))
   }
 
   all
@@ -70,7 +71,7 @@ view Totals(matrix: Matrix) {
   <dl class="stats">
     <div><dt>"Current"</dt><dd>"{@good.size}"</dd></div>
     <div>
-      <dt>"Lapsing within a week"</dt>
+      <dt>"About to lapse"</dt>
       <dd>"{@good.count(skill => skill.standing is :lapsing(_))}"</dd>
     </div>
     <div><dt>"Lapsed"</dt><dd>"{@all.size - @good.size}"</dd></div>

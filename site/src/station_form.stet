@@ -77,7 +77,7 @@ view StationFields(edit station: Draft<Details>) {
   </fieldset>
   <Field
     label="Days until a qualification lapses"
-    hint="Counted from a person's last worked turn here. A change applies from their next one."
+    hint="Counted from a person's last worked turn here. Time already earned is kept."
     type="number"
     value={edit @station.lapse_days}
     required

@@ -1,4 +1,4 @@
-.rating { display: inline-flex; align-items: center; gap: .5rem; --lit: var(--primary) }
+.rating { display: inline-flex; align-items: center; gap: .5rem; vertical-align: middle; --lit: var(--primary) }
 .rating.hard { --lit: var(--caution) }
 .rating b { min-width: 2ch; font-weight: 600 }
 .pips { display: flex; gap: 2px }

@@ -11,7 +11,7 @@
 .legend { display: flex; align-items: center; gap: .35rem }
 .legend i { width: 1.25rem; height: .65rem; margin-inline-start: .5rem; border-radius: 3px }
 
-.summary { display: grid; grid-template-columns: repeat(3, minmax(0, 1fr)); gap: 1.25rem; margin: 0 }
+.summary { display: grid; grid-template-columns: repeat(3, minmax(0, 1fr)); gap: 1.25rem }
 .summary > div { display: block }
 .summary dt { font-size: .8rem; color: var(--muted-foreground) }
 .summary dd { margin: 0 }

@@ -63,7 +63,7 @@ pub view MarkButtons(holder: Holder, has_started: Bool, on.mark) {
   live as_list: List<turns.Booking> = [holder.booking]
   live marking = calls.deciding_on(@as_list)
 
-  <div class="row end">
+  <div class="row end marks">
     if holder.booking.is_worked {
       <button
         on.click={
@@ -76,11 +76,12 @@ pub view MarkButtons(holder: Holder, has_started: Bool, on.mark) {
       </button>
     } else if has_started {
       <button
-        class="ghost"
         aria-label="{holder.name} didn't work it"
-        on.click={await Server.turns.release(@decision.seen)}
+        on.click={
+          if await confirms_absence(holder.name) { await Server.turns.release(@decision.seen) }
+        }
       >
-        "Not worked"
+        <Icon name={icons.x}/>"Not worked"
       </button>
       <button
         aria-label="{holder.name} worked it"
@@ -97,6 +98,14 @@ pub view MarkButtons(holder: Holder, has_started: Bool, on.mark) {
   </div>
 }
 
+fn confirms_absence(name: Str) -> Bool {
+  await dialog.confirm(
+    "Take {name} off this turn?",
+    detail: "It won't count toward their strain, or renew their qualification.",
+    accept: "Take off",
+  )
+}
+
 view ChoiceList(date: Date, slot: Slot, suggested_id: Text?, on.book) {
   live choices = Server.suggestions.for_turn(date, slot)
 
@@ -104,7 +113,7 @@ view ChoiceList(date: Date, slot: Slot, suggested_id: Text?, on.book) {
     if choices.available.is_empty() {
       <p class="empty">"Nobody who is qualified can take this turn."</p>
     } else {
-      <p class="muted">"Best fit first. The bars show each day with this turn added."</p>
+      <p class="muted">"Best fit first. The bars show their day with this turn added."</p>
     }
     <ul class="choices">
       for person in choices.available key person.workload.id {

@@ -1,0 +1,1 @@
+.own-strain { padding: .6rem .9rem; background: var(--muted); box-shadow: none }
