@@ -14,6 +14,10 @@
 .day[aria-current] .fill { background: color-mix(in oklab, currentColor 30%, transparent) }
 .day[aria-current] .fill i { background: currentColor }
 
+@media (width < 62rem) {
+  .day small { display: none }
+}
+
 @media (width < 48rem) {
   .week { gap: 2px }
   .week > .icon { width: 1.75rem; min-width: 0 }

@@ -19,7 +19,7 @@ pub view WeekStrip(week: [Coverage], chosen: Date, today: Date) {
           if day.date == today { "Today" } else { {locale.date(day.date, :short_weekday)} }
         </span>
         <b>"{day.date.day}"</b>
-        <small class="wide-only">"{day.filled}/{day.turns}"</small>
+        <small>"{day.filled}/{day.turns}"</small>
         <span class="fill"><i style.width="{day.filled * 100 / max(day.turns, 1)}%"></i></span>
       </a>
     }
