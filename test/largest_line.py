@@ -1,0 +1,113 @@
+#!/usr/bin/env python3
+"""Runs the largest line that the app allows on the built server, with two weeks fully booked.
+
+It adds up each person's strain by itself, and prints the slowest time for each kind of call.
+"""
+import collections, datetime, http.client, json, os, subprocess, time, uuid
+
+STATIONS, ROUNDS, PEOPLE, DAYS = 40, 12, 60, 14
+BODY_PARTS = ["wrists", "shoulders", "back"]
+ADMIN = {"email": "admin@example.com", "password": "a-long-test-password"}
+
+session = {}
+slowest = collections.defaultdict(float)
+
+
+def call(export, **arguments):
+    headers = {"Content-Type": "application/json", "Idempotency-Key": str(uuid.uuid4()), **session}
+    connection = http.client.HTTPConnection("127.0.0.1", int(os.environ["PORT"]), timeout=60)
+    began = time.monotonic()
+    connection.request("POST", f"/_calls/{export}", json.dumps(arguments), headers)
+    reply = connection.getresponse()
+    body = reply.read()
+    connection.close()
+    slowest[export] = max(slowest[export], time.monotonic() - began)
+    assert reply.status == 200, (export, reply.status, body)
+    if cookie := reply.getheader("Set-Cookie"):
+        session["Cookie"] = cookie.split(";")[0]
+    return json.loads(body)
+
+
+def sign_in():
+    for _ in range(300):
+        try:
+            return call("account/sign_in", **ADMIN)
+        except ConnectionError:
+            time.sleep(0.1)
+    raise SystemExit("The server didn't start.")
+
+
+def set_limits(limit):
+    change = {"was": call("line/current")["limits"], "now": dict.fromkeys(BODY_PARTS, limit)}
+    call("line/set_limits", may_reopen=True, change=change)
+
+
+def set_up(today):
+    rounds = [{"starts": f"{6 + i:02}:00:00", "ends": f"{6 + i:02}:50:00"} for i in range(ROUNDS)]
+    change = {"was": call("line/current")["schedule"], "now": {"time_zone": "UTC", "rounds": rounds}}
+    call("line/set_schedule", may_reopen=False, change=change)
+    set_limits(50)
+
+    stations = []
+    for i in range(STATIONS):
+        ratings = {"wrists": i % 10, "shoulders": i * 3 % 10, "back": i * 7 % 10}
+        details = {"name": f"Station {i}", "ratings": ratings, "lapse_days": 30}
+        stations.append(call("stations/add", details=details))
+
+    for i in range(PEOPLE - 1):
+        call("people/invite", name=f"Operator {i}", email=f"op{i}@example.com", role="operator")
+    for i, person in enumerate(call("people/list")):
+        for j, station in enumerate(stations[i % 4 :: 4]):
+            since = today - datetime.timedelta((i + j) % 16)
+            call("skills/sign_off", operator_id=person["id"], station_id=station, since=str(since))
+
+
+def cells(date, kind):
+    for row in call("board/of_day", chosen=date)["rows"]:
+        for cell in row["cells"]:
+            if isinstance(cell, dict) and cell.get(kind):
+                yield row, cell[kind]
+
+
+def check_day(date, limit, least_turns):
+    held = list(cells(date, "held"))
+    totals = collections.Counter()
+    for row, holder in held:
+        for part in BODY_PARTS:
+            totals[holder["name"], part] += row["ratings"][part]
+    assert len(held) >= least_turns, (date, len(held))
+    assert max(totals.values()) <= limit, (date, totals.most_common(1))
+
+
+def main():
+    sign_in()
+    today = datetime.date.fromisoformat(call("board/of_day", chosen=None)["today"])
+    set_up(today)
+    dates = [str(today + datetime.timedelta(i)) for i in range(1, DAYS + 1)]
+    for date in dates:
+        assignments = [suggestion["assignment"] for _, suggestion in cells(date, "assignable")]
+        call("turns/assign_all", date=date, assignments=assignments)
+        check_day(date, limit=50, least_turns=STATIONS * ROUNDS)
+
+    call("skills/matrix")
+    call("marks/waiting_count")
+    call("agenda/of_person", chosen_id=None)
+    call("workloads/of_day", chosen=dates[0])
+
+    # No rating is over 9, so everyone keeps at least three turns.
+    set_limits(27)
+    for date in dates:
+        check_day(date, limit=27, least_turns=PEOPLE * 3)
+
+    for export, seconds in slowest.items():
+        print(f"{export}: {seconds * 1000:.0f} ms")
+
+
+settings = {"ADMIN_EMAIL": ADMIN["email"], "ADMIN_PASSWORD": ADMIN["password"], "SMTP": "log"}
+with open("server.log", "w") as log:
+    server = subprocess.Popen([os.environ["PROGRAM"]], env=os.environ | settings, stdout=log, stderr=log)
+    try:
+        main()
+    finally:
+        server.terminate()
+        server.wait()
