@@ -5,6 +5,9 @@ import ./main { play }
 import ./people
 import ./reset
 import ./roles { Role }
+import ./sample
+import ./schedule
+import ./skills
 
 // Returns someone whom the admin has invited, and their account's id.
 pub fn invited(name: Str, role: Role = :operator) -> (TestClient, Text) {
@@ -60,5 +63,30 @@ test "an admin can disable another, even the first, but not themselves" with sce
     ann.send(Server.people.set_disabled(id_of(ann, "admin"), true))
     expect first.send(Server.people.list()) fails e and e.kind is :signed_out
     expect ann.send(Server.people.set_disabled(ann_id, true)) fails e and e.kind is :forbidden
+  })
+}
+
+test "inviting someone again doesn't put them back on the crew while they're disabled"
+    with scenarios {
+  play(() => {
+    (admin, inviting) =
+      (signed_in("admin"), Server.people.invite("Ann", "ann@example.com", :operator))
+    admin.send(inviting)
+    admin.send(Server.people.set_disabled(id_of(admin, "ann"), true))
+    _ = admin.post_call(inviting)
+    expect admin.send(Server.skills.matrix()).people.map(person => person.name) == ["Admin"]
+  })
+}
+
+test "withdrawing an invitation reopens the turns that were booked for that person" with scenarios {
+  play(() => {
+    line = sample.set_up_line()
+    line.sam.send(Server.people.invite("Cy", "cy@example.com", :operator))
+    id = id_of(line.sam, "cy")
+    line.sam.send(Server.skills.sign_off(id, line.pack, schedule.march(1)))
+    line.sam.send(sample.assigning(2, 1, line.pack, id))
+    expect line.sam.send(Server.people.withdraw(id, false)) fails e and e.code == "would_reopen"
+    line.sam.send(Server.people.withdraw(id, true))
+    expect line.held(2) == []
   })
 }
