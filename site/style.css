@@ -10,7 +10,9 @@
 }
 
 #board td { padding-block: .25rem; padding-inline: 0 }
-@media (width >= 48rem) {
+@media screen and (width >= 48rem) {
+  /* A long line scrolls under its header. */
+  #board { max-height: calc(100dvh - var(--look-bars) - 1rem) }
   #board td + td { padding-inline: .25rem }
 }
 
