@@ -66,6 +66,9 @@ test "the board shows who has each turn, and adds up each person's strain"
     expect tab.attribute(css(".summary div:first-child .worked"), "style") == "width: 40%;"
     expect tab.attribute(css(".summary div:first-child .booked"), "style") == "width: 35%;"
 
+    expect tab.texts(css("#strain td:nth-child(2)")) == ["2", "1"]
+    expect tab.texts(css(".chips")) == ["W 8 S 3 B 1", "W 7 S 9 B 2", "W 1 S 2 B 6"]
+
     tab.click("Give back Weld, round 2")
     expect tab.texts(css(".summary .figure")) == ["8 of 20", "3 of 20", "1 of 20"]
     tab.click(css(".day:nth-of-type(3)"))
@@ -123,5 +126,18 @@ test "a new line tells its supervisor where to begin, and keeps operators out of
     expect floor.is_visible("A supervisor hasn't recorded any yet.")
     floor.visit("/settings")
     expect floor.is_visible("Go to the board") and not floor.is_visible("Save limits")
+  })
+}
+
+test "the board steps a week at a time, and back to today" with scenarios, test_tabs {
+  play(() => {
+    tab = joined("ann").open_tab("/?date=2027-03-03")
+    tab.click("Next week")
+    expect tab.is_visible("Wednesday, Mar 10")
+    expect tab.texts(css(".day b")) == ["8", "9", "10", "11", "12", "13", "14"]
+    tab.click("Previous week")
+    expect tab.is_visible("Wednesday, Mar 3")
+    tab.click("Back to today")
+    expect tab.is_visible("Monday, Mar 1")
   })
 }

@@ -43,6 +43,9 @@ test "light duty never raises a limit, and only its owner and the supervisors se
     expect limits_seen_by(line.ann, line.ann_id) == (8, 20)
     expect limits_seen_by(line.sam, line.ann_id) == (8, 20)
     expect limits_seen_by(line.bo, line.ann_id) == (20, 20)
+
+    yesterday = line.sam.send(Server.workloads.of_day(schedule.days_after(march(1), -1)))
+    expect yesterday.all(load => load.wrists.limit == 20)
   })
 }
 

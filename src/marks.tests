@@ -4,6 +4,7 @@ import ./main { play }
 import ./sample { assigning, booking, claiming, marking, refusal, set_up_line }
 import ./schedule { march }
 import ./skills
+import ./stations
 
 test "a turn renews nothing until it's marked, and then counts from the day it was worked"
     with scenarios {
@@ -106,5 +107,22 @@ test "a supervisor works through the rounds that wait to be marked" with scenari
     tab.click("Ann didn't work it")
     tab.click("Take off")
     expect tab.is_visible("Every turn that has started is marked.") and line.held(1) == []
+  })
+}
+
+test "a station's new period applies to later renewals, and takes away no time" with scenarios {
+  play(() => {
+    line = set_up_line()
+    press = stations.rated("Press", 8, 3, 1)
+    change = calls.Edit.of(press, stations.Details { ..press, lapse_days: 10 })
+    _ = line.sam.send(Server.stations.update(line.press, false, change))
+    wait(1h)
+    for (round, id) in [(1, line.bo_id), (2, line.ann_id)] {
+      line.sam.send(assigning(1, round, line.press, id))
+      line.sam.send(marking(1, round, line.press, id))
+    }
+
+    expect line.skill(line.bo_id, line.press)?.through == march(11)
+    expect line.skill(line.ann_id, line.press)?.through == march(31)
   })
 }

@@ -41,6 +41,11 @@ pub fn lowered_by(usual: Limits, light_duty: LightDuty?, date: Date) -> Limits {
   claim result.wrists <= usual.wrists
     and result.shoulders <= usual.shoulders
     and result.back <= usual.back
+  claim if light_duty is some(own) and own.since <= date and (own.through else date) >= date {
+    result.wrists <= own.limits.wrists
+      and result.shoulders <= own.limits.shoulders
+      and result.back <= own.limits.back
+  }
 
   duty = light_duty else return usual
   if not (duty.since <= date <= (duty.through else date)) { return usual }
