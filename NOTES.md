@@ -29,4 +29,15 @@ A *round* is the time between two breaks. A *turn* is one station for one round 
 | An admin | The same | The same, and give out roles |
 
 ## Other rules
-- Nobody joins without an invitation.
+- A rating is from 0 to 10, and a limit from 0 to 120. A limit may be reached exactly. Booked and worked turns count alike.
+- A new line has limits of 20, four rounds from 7:00 to 16:00, and UTC for its zone. Every day has a board, weekends too.
+- A line has one shift, of up to 12 rounds of up to 8 hours each, and up to 40 stations in use. A night shift belongs to the day on which it began.
+- Turns open 14 days ahead. A supervisor can enter one up to 7 days late, and can mark one, or take a mark back, at any time.
+- A turn that's marked as not worked is removed, which frees its place and its strain.
+- A qualification is good through its station's period, counted from the day of the sign-off or the worked turn, and not the day of the mark. So a late mark can bring back one that showed as lapsed.
+- A station's new period applies to later marks and sign-offs, and takes away no time that someone already has. Worked turns still count if a qualification is withdrawn and then recorded again.
+- A qualification is about to lapse when it has 7 days left or fewer. It stops being favored once a turn in those days is booked to renew it. After that, suggestions favor whoever would be least near a limit.
+- New limits apply from today, and new ratings to the turns that haven't started. New rounds apply to each day on which no turn has started, and its turns keep their rounds' numbers.
+- When turns have to be reopened, a person's later ones go first. Their own page lists those that they've lost, from today on.
+- Light duty only ever lowers a limit. It runs from the day that it's saved, and no history of it is kept.
+- Someone can be signed off and booked before they accept their invitation. People who leave and stations that are retired stay on past boards.
