@@ -10,10 +10,12 @@ NOTES.md has the rules, and the questions that the brief left open.
 ## Starting it
 It's written in Stet. Its tests and `stet run --watch` need Node 22.15 or later, and the tests need Chromium and Python 3 too.
 
-    ADMIN_EMAIL=you@example.com ADMIN_PASSWORD=a-long-password stet run --watch
+    stet build
+    ADMIN_EMAIL=you@example.com ADMIN_PASSWORD=a-long-password tmp/main
 
-Open http://127.0.0.1:8081, sign in with those, and follow "Set up your line". Everyone else joins by invitation. Until mail is set up, each invitation's link is printed in the terminal. Admins give out roles, and can demote or disable each other.
+Open http://127.0.0.1:8080, sign in with those, and follow "Set up your line". Everyone else joins by invitation. Until mail is set up, each invitation's link is printed in the terminal. Admins give out roles, and can demote or disable each other.
 
+    stet run --watch                  # serves it on port 8081, and shows each change that you save
     stet prove --thorough             # proves the claims
     stet test --thorough --scripts    # runs every test
     stet accept                       # records the saved types, after they change
