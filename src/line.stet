@@ -1,6 +1,7 @@
 // The settings of the whole line: its daily limits and its rounds.
 import calls { Edit }
 import text_search
+import time { Date }
 import tzdata
 import server/backend { Now, Staff }
 import ../share/strain { Limits }
@@ -22,6 +23,13 @@ export mutation set_limits(
   may_reopen: Bool,
   change: Edit<Limits>,
 ) -> Limits {
+  // New limits apply from today on, and earlier days keep theirs.
+  claim if succeeds {
+    every date: Date {
+      db.limits_on(date) == if date < db.schedule.today(now) { (old db).limits_on(date) } else { result }
+    }
+  }
+
   today = db.schedule.today(now)
   limits = change.over(db.limits_on(today))
   db.set_limits(today, limits)

@@ -47,6 +47,15 @@ pub fn lowered_by(usual: Limits, light_duty: LightDuty?, date: Date) -> Limits {
       and result.back <= own.limits.back
   }
 
+  // It lowers them no further than that, and on no other day.
+  claim if light_duty is some(own) and own.since <= date and (own.through else date) >= date {
+    [usual.wrists, own.limits.wrists].has(result.wrists)
+      and [usual.shoulders, own.limits.shoulders].has(result.shoulders)
+      and [usual.back, own.limits.back].has(result.back)
+  } else {
+    result == usual
+  }
+
   duty = light_duty else return usual
   if not (duty.since <= date <= (duty.through else date)) { return usual }
   Limits {
@@ -104,12 +113,20 @@ pub fn State.unfinished_dates(self, now: Moment) -> List<Date> {
   @days.all().from(schedule.days_after(time.date(now), -2)).keys()
 }
 
+// The rules ask this too, so they wouldn't notice a slip in it. Its claim and that of `set_limits`
+// settle every answer between them, whatever limits have been set, and in whatever order.
 pub fn State.limits_on(self, date: Date) -> Limits {
+  claim if @limits.is_empty() { result == Limits { wrists: 20, shoulders: 20, back: 20 } }
+
   @limits.last_where(dated => dated.since <= date)?.limits
     else Limits { wrists: 20, shoulders: 20, back: 20 }
 }
 
 pub fn State.set_limits(edit self, since: Date, limits: Limits) {
+  claim every date: Date {
+    @limits_on(date) == if date < since { (old self).limits_on(date) } else { limits }
+  }
+
   @limits.retain(dated => dated.since < since)
   @limits.push(DatedLimits { since, limits })
 }

@@ -146,3 +146,17 @@ test "a limit isn't lowered under an upcoming turn" {
 
   expect broken_by("sam", db => put_on_light_duty(edit db, "ann")) == rule
 }
+
+fn all_at(limit: strain.Limit) -> Limits { Limits { wrists: limit, shoulders: limit, back: limit } }
+
+// A change of time zone can take today back by a day.
+test "the limits that were set last win, even if they're dated the same day or an earlier one" {
+  var db = State {}
+  for (day, limit) in [(2, 11), (4, 12), (4, 13), (7, 14), (6, 15)] {
+    db.set_limits(march(day), all_at(limit))
+  }
+
+  expect march(1).through(march(8)).map(date => Int(db.limits_on(date).back))
+    == [20, 11, 11, 13, 13, 15, 15, 15]
+  expect db.limits_on(Date.of(9999, 12, 31) else never) == all_at(15)
+}
