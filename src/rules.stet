@@ -150,11 +150,24 @@ fn marks_are_earned(before: State, after: State, now: Moment) -> Bool {
   all_changed_days(before, after, (date, was, day) => {
     day.turns.all(turn => {
       if not turn.is_worked() or was.turns.has(turn) { return true }
-      day.has_started(turn.slot.round, now)
-        and turn.renews_through() == before.renewal_for(turn, date)
+      day.has_started(turn.slot.round, now) and renews_for_period(before, turn, date)
     })
   })
 }
+
+// This counts the days for itself, so that a slip in `renewal_for` can't change the rule too.
+fn renews_for_period(db: State, turn: Turn, date: Date) -> Bool {
+  period =
+    db.stations.get(turn.slot.station_id)?.lapse_days else return turn.status == :worked(none)
+  if not db.is_qualified(turn.operator_id, turn.slot.station_id, date)
+      or time.days_between(date, end_of_calendar) < period {
+    return turn.status == :worked(none)
+  }
+
+  turn.status is :worked(some(through)) and time.days_between(date, through) == period
+}
+
+const end_of_calendar = Date { year: 9999, month: 12, day: 31 }
 
 fn replaces_only_lapsed_sign_offs(before: State, after: State, now: Moment) -> Bool {
   after.sign_offs.all_changes(before.sign_offs, (ids, _, sign_off) => {

@@ -36,7 +36,10 @@ fn edit_today(edit db: State, make_edit: fn(edit Day)) {
 
 // Returns the rule that `user_id` breaks with this edit, or "". Sam is the supervisor.
 fn broken_by(user_id: Str, make_edit: fn(edit State)) -> Text {
-  before = sample_state()
+  broken_in(sample_state(), user_id, make_edit)
+}
+
+fn broken_in(before: State, user_id: Str, make_edit: fn(edit State)) -> Text {
   role = if user_id == "sam" { Role.supervisor } else { Role.operator }
   var after = copy before, tx = saved_state.fake_tx(user_id, utc(1, "09:00"), role.rank())
   make_edit(edit after)
@@ -98,7 +101,7 @@ test "a person is in one place, and moves on at each break" {
   expect broken_by("sam", db => force(edit db, clashing)).starts_with("a turn has one person")
 }
 
-fn mark(edit db: State, index: Int, through: Date) {
+fn mark(edit db: State, index: Int, through: Date?) {
   edit_today(edit db, today => { today.turns[index].status = :worked(through) })
 }
 
@@ -108,6 +111,17 @@ test "only a supervisor marks a turn, after it starts, and for no more than the 
   expect broken_by("sam", db => mark(edit db, 1, march(31))) == rule
   expect broken_by("sam", db => mark(edit db, 0, schedule.days_after(march(31), 1))) == rule
   expect broken_by("ann", db => mark(edit db, 0, march(31))).starts_with("an operator only")
+}
+
+test "a mark renews for the whole period, unless there's no qualification to renew" {
+  rule = "a turn is marked only once it has started, and renews for its station's period"
+  expect broken_by("sam", db => mark(edit db, 0, march(30))) == rule
+  expect broken_by("sam", db => mark(edit db, 0, none)) == rule
+
+  var withdrawn = sample_state()
+  withdrawn.sign_offs.remove(("ann", "press"))
+  expect broken_in(withdrawn, "sam", db => mark(edit db, 0, march(31))) == rule
+  expect broken_in(withdrawn, "sam", db => mark(edit db, 0, none)) == ""
 }
 
 test "a sign-off doesn't renew a current qualification" {
