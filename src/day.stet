@@ -53,6 +53,13 @@ pub fn Day.remove(edit self, turn: Turn) { @turns.retain(other => other != turn)
 
 // Returns the last day of a qualification that ran through `last_day`, once this day's work counts.
 pub fn Day.renewed_through(self, operator_id: Str, station_id: Str, last_day: Date) -> Date {
+  claim result >= last_day
+  claim every turn in @turns {
+    if turn.operator_id == operator_id and turn.slot.station_id == station_id and turn.status is :worked(some(renewed)) {
+      result >= renewed
+    }
+  }
+
   var through = last_day
   for turn in @turns {
     if turn.operator_id != operator_id or turn.slot.station_id != station_id { continue }

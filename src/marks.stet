@@ -5,6 +5,7 @@ import server/backend { Now, Staff }
 import ../share/strain { BodyPart }
 import ./access
 import ./board { Holder }
+import ./day { Turn }
 import ./reopening
 import ./schedule { Hours }
 import ./state { State }
@@ -56,6 +57,21 @@ export mutation mark_worked(
   date: Date,
   seen: Seen<List<Booking>>,
 ) {
+  // Each turn that the supervisor chose ends up marked, and no other does.
+  claim if succeeds {
+    every booking in seen.value {
+      db.days.row(date) is some(day) and any turn in day.turns {
+        turn.slot == booking.slot and turn.operator_id == booking.operator_id and turn.is_worked()
+      }
+    }
+  }
+
+  claim if succeeds and (old db).days.row(date) is some(was) and db.days.row(date) is some(day) {
+    every turn in day.turns {
+      was.turns.has(turn) or any booking in seen.value { booking.slot == turn.slot }
+    }
+  }
+
   var day = db.day(date)
   chosen = seen.value.filter_map(booking => day.turn_at(booking.slot))
   seen.check_unchanged(chosen.map(turn => Booking(date, turn)))
@@ -64,11 +80,24 @@ export mutation mark_worked(
     fail calls.invalid("That round hasn't started yet.")
   }
 
+  prove every booking in seen.value {
+    any turn in day.turns { chosen.has(turn) and booking == Booking(date, turn) }
+  }
+
   spec unmarked = day
   for i in 0..day.turns.size {
     // Marking changes nobody's strain.
     invariant every id: Text {
       every body_part: BodyPart { day.strain(id, body_part) == unmarked.strain(id, body_part) }
+    }
+
+    invariant day.turns.size == unmarked.turns.size and every j in 0..day.turns.size {
+      (was, turn) = (unmarked.turns[j], day.turns[j])
+      if j < i and chosen.has(was) {
+        turn.is_worked() and turn == Turn { ..was, status: turn.status }
+      } else {
+        turn == was
+      }
     }
 
     turn = day.turns[i]

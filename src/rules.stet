@@ -46,6 +46,9 @@ pub State is saved_state.Stored {
     )
     proved require kept_marks
 
+    // This rests on the order of an index (renewal_spec.stet), so it's checked and not proved.
+    tx.guard_rule("a mark's renewal takes effect", renewals_take_effect(before, after))
+
     kept_sign_offs = tx.keeps_rule(
       "a sign-off doesn't renew a current qualification",
       replaces_only_lapsed_sign_offs(before, after, tx.now),
@@ -168,6 +171,15 @@ fn renews_for_period(db: State, turn: Turn, date: Date) -> Bool {
 }
 
 const end_of_calendar = Date { year: 9999, month: 12, day: 31 }
+
+fn renewals_take_effect(before: State, after: State) -> Bool {
+  all_changed_days(before, after, (_, was, day) => {
+    day.turns.all(turn => {
+      :worked(some(through)) = turn.status else return true
+      was.turns.has(turn) or after.is_qualified(turn.operator_id, turn.slot.station_id, through)
+    })
+  })
+}
 
 fn replaces_only_lapsed_sign_offs(before: State, after: State, now: Moment) -> Bool {
   after.sign_offs.all_changes(before.sign_offs, (ids, _, sign_off) => {

@@ -1,5 +1,6 @@
 // What the server saves. Rows are held in memory, and each change is synced to a log on disk before
 // the reply is sent. rules.stet has the rules that those changes follow.
+part renewal_spec
 part rules
 
 import time { Date }
@@ -75,6 +76,11 @@ pub data DayIndexes {
 
 pub DayIndexes is store.Indexes<Date, Day> {
   fn add_keys(edit self, _date: Date, day: Day) {
+    claim every key: (Text, Text, Date) {
+      @renewals.has(key)
+        == ((old @renewals).has(key) or has_renewal(day.turns, key.0, key.1, key.2))
+    }
+
     for turn in day.turns {
       if not turn.is_worked() { @unmarked.add((turn.operator_id, turn.slot.station_id)) }
       if turn.renews_through() is some(through) {
@@ -150,6 +156,23 @@ pub fn State.qualification(self, operator_id: Str, station_id: Str) -> Term? {
         turn.operator_id == operator_id
           and turn.slot.station_id == station_id
           and turn.status == :worked(term.through)
+      }
+    }
+  }
+
+  // It begins with its sign-off, and lasts at least as long.
+  claim if @sign_offs.get((operator_id, station_id)) is some(signed) {
+    result is some(term) and term.since == signed.since and term.through >= signed.through
+  }
+
+  // Every worked turn's renewal counts.
+  claim if result is some(term) and @keeps_renewals_in_order(operator_id, station_id) {
+    every date: Date {
+      every renewed: Date {
+        if @days.row(date) is some(day)
+            and has_renewal(day.turns, operator_id, station_id, renewed) {
+          term.through >= renewed
+        }
       }
     }
   }

@@ -124,6 +124,56 @@ test "a mark renews for the whole period, unless there's no qualification to ren
   expect broken_in(withdrawn, "sam", db => mark(edit db, 0, none)) == ""
 }
 
+test "a mark's renewal takes effect" {
+  broken = broken_by("sam", db => {
+    mark(edit db, 0, march(31))
+    edit_today(edit db, today => today.turns.truncate(1))
+    db.sign_offs.remove(("ann", "press"))
+  })
+
+  expect broken == "a mark's renewal takes effect"
+}
+
+// Few days, so that turns share one, and periods that differ, so that an older turn can renew
+// furthest.
+type FewDays = Int where 1 <= it <= 4
+data PastTurn { day: FewDays, is_anns: Bool, is_at_press: Bool, renews_for: LapseDays? }
+
+test "a qualification runs to the furthest renewal of that person at that station" (
+  history: List<PastTurn>,
+  unmarked_day: FewDays?,
+) {
+  var db = sample_state(), furthest = march(31)
+  for past in history {
+    through = past.renews_for.map(days => schedule.days_after(march(past.day), days))
+
+    // One id begins with the other, in case the index were searched by a prefix.
+    held = turn(
+      if past.is_anns { "ann" } else { "anna" },
+      0,
+      if past.is_at_press { "press" } else { "press2" },
+    )
+    var day = db.day(march(past.day))
+    day.turns.push(Turn { ..held, status: :worked(through) })
+    db.days.put(march(past.day), day)
+    if past.is_anns
+        and past.is_at_press
+        and unmarked_day != past.day
+        and through is some(date)
+        and date > furthest {
+      furthest = date
+    }
+  }
+
+  if unmarked_day is some(number) {
+    _ = db.days.update(march(number), day => {
+      for edit held in day.turns { held.status = :booked }
+    })
+  }
+
+  expect db.qualification("ann", "press") == Term { since: march(1), through: furthest }
+}
+
 test "a sign-off doesn't renew a current qualification" {
   longer = Term { since: march(1), through: schedule.days_after(march(31), 1) }
   expect broken_by("sam", db => db.sign_offs.put(("ann", "press"), longer))
