@@ -22,6 +22,18 @@ pub State is saved_state.Stored {
     )
     proved require kept_own_turns
 
+    kept_rounds = tx.keeps_rule(
+      "an operator doesn't change a day's rounds",
+      is_supervisor or leaves_rounds_alone(before, after),
+    )
+    proved require kept_rounds
+
+    kept_lost_turns = tx.keeps_rule(
+      "an operator only changes the list of lost turns by claiming their own again",
+      is_supervisor or clears_only_reclaimed_turns(before, after, tx.user_id),
+    )
+    proved require kept_lost_turns
+
     kept_limits =
       tx.keeps_rule("nobody is booked beyond a daily limit", books_within_limits(before, after))
     proved require kept_limits
@@ -94,6 +106,23 @@ fn changes_only_own_turns(before: State, after: State, user_id: Str, now: Moment
 fn adds_only_own_turns(smaller: Day, larger: Day, user_id: Str, now: Moment) -> Bool {
   larger.turns.all(turn => {
     smaller.turns.has(turn) or (turn.operator_id == user_id and larger.is_upcoming(turn, now))
+  })
+}
+
+// The first claim of a day saves it, with the line's rounds.
+fn leaves_rounds_alone(before: State, after: State) -> Bool {
+  after.days.all_changes(before.days, (date, was, day) => {
+    day is some(saved) and saved.rounds == (was?.rounds else before.schedule.rounds_on(date))
+  })
+}
+
+fn clears_only_reclaimed_turns(before: State, after: State, user_id: Str) -> Bool {
+  all_changed_days(before, after, (_, was, day) => {
+    day.taken_back.size <= was.taken_back.size
+      and day.taken_back.all(lost => was.taken_back.has(lost))
+      and was.taken_back.all(lost => {
+        day.taken_back.has(lost) or (lost.operator_id == user_id and day.has_booking(lost))
+      })
   })
 }
 

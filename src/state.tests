@@ -75,6 +75,41 @@ test "an operator only changes their own upcoming turns" {
   expect broken_by("ann", db => db.days.remove(march(1))) == rule
 }
 
+test "an operator doesn't move a round, or make up a new day's" {
+  rule = "an operator doesn't change a day's rounds"
+
+  // Ann could then give back the turn that she has worked, and be rid of its strain.
+  expect broken_by("ann", db => edit_today(edit db, today => { today.rounds[0].starts += 3h }))
+    == rule
+
+  (rounds, claimed) =
+    (schedule.usual_schedule().rounds_on(march(2)), turn("ann", 1, "weld", 8, 8, 8))
+  expect broken_by("ann", db => db.days.put(march(2), Day { rounds, turns: [claimed] })) == ""
+  expect broken_by("ann", db => db.days.put(march(3), Day { rounds, turns: [claimed] })) == rule
+}
+
+test "an operator clears a lost turn only by claiming it again, and adds none" {
+  rule = "an operator only changes the list of lost turns by claiming their own again"
+  lost = turn("bo", 1, "weld", 8, 8, 8)
+  var told = sample_state()
+  edit_today(edit told, today => today.taken_back.push(lost))
+  expect broken_by("bo", db => edit_today(edit db, today => today.taken_back.push(lost))) == rule
+  expect broken_in(told, "bo", db => edit_today(edit db, today => today.taken_back.push(lost)))
+    == rule
+  expect broken_in(
+    told,
+    each("ann", "bo"),
+    db => edit_today(edit db, today => today.taken_back.clear()),
+  ) == rule
+
+  reclaiming = broken_in(told, "bo", db => {
+    force(edit db, lost)
+    edit_today(edit db, today => today.taken_back.clear())
+  })
+
+  expect reclaiming == ""
+}
+
 test "nobody is booked beyond a daily limit" {
   expect broken_by("sam", db => force(edit db, turn("ann", 1, "weld", 4, 4, 4))) == ""
   too_hard = each(
