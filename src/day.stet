@@ -55,7 +55,9 @@ pub fn Day.remove(edit self, turn: Turn) { @turns.retain(other => other != turn)
 pub fn Day.renewed_through(self, operator_id: Str, station_id: Str, last_day: Date) -> Date {
   claim result >= last_day
   claim every turn in @turns {
-    if turn.operator_id == operator_id and turn.slot.station_id == station_id and turn.status is :worked(some(renewed)) {
+    if turn.operator_id == operator_id
+        and turn.slot.station_id == station_id
+        and turn.status is :worked(some(renewed)) {
       result >= renewed
     }
   }

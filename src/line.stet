@@ -26,7 +26,8 @@ export mutation set_limits(
   // New limits apply from today on, and earlier days keep theirs.
   claim if succeeds {
     every date: Date {
-      db.limits_on(date) == if date < db.schedule.today(now) { (old db).limits_on(date) } else { result }
+      db.limits_on(date)
+        == if date < db.schedule.today(now) { (old db).limits_on(date) } else { result }
     }
   }
 

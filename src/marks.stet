@@ -120,7 +120,9 @@ export mutation unmark(
   var day = db.day(seen.value.date)
   turn = turns.turn_as_seen(day, seen)
   index = day.turns.find(turn) else panic("it has just been found")
+  spec marked = day
   day.turns[index].status = :booked
+  prove day.is_orderly() or not marked.is_orderly()
   db.days.put(seen.value.date, day)
   reopening.settle(edit db, staff, now, may_reopen)
 }

@@ -18,6 +18,7 @@ const max_named_turns = 3
 // supervisor has agreed to that, it fails and names them, so that a typo can't empty the board.
 pub fn settle(edit db: State, staff: Staff, now: Moment, may_reopen: Bool) {
   claim if succeeds { state.upcoming_turns_fit(db, now) }
+  claim if succeeds { state.upcoming_turns_are_rated(db, now) }
   claim identical(db, State { ..old db, days: db.days })
   claim every date: Date {
     is_left_alone(old db, db, date) or is_settled(old db, db, date, now)
@@ -43,6 +44,7 @@ pub fn settle(edit db: State, staff: Staff, now: Moment, may_reopen: Bool) {
 
   prove every date in db.unfinished_dates(now) { dates.has(date) }
   prove every date in dates { state.day_fits(db, date, now) }
+  prove every date in dates { state.day_is_rated(db, date, now) }
 
   if not reopened.is_empty() and not may_reopen {
     fail calls.invalid(warning(db, reopened)).with_code(wording.would_reopen)
@@ -61,6 +63,7 @@ fn rebooked(db: State, user: User, date: Date, was: Day, now: Moment) -> Day {
   var day = Day { ..was, rounds, turns: started }
   for turn in upcoming.sorted_by(turn => turn.slot.round) {
     invariant identical(day.rounds, rounds) and adds_nothing(was, day)
+    invariant is_rated_afresh(db, was, day, now)
     invariant every id: Text {
       day.is_within(id, state.own_limits(db, id, date)) or is_spared(was, day, id, now)
     }

@@ -11,7 +11,7 @@ spec fn is_settled(before: State, after: State, date: Date, now: Moment) -> Bool
 }
 
 spec fn is_rebooking(db: State, date: Date, was: Day, day: Day, now: Moment) -> Bool {
-  adds_nothing(was, day) and every id: Text {
+  adds_nothing(was, day) and is_rated_afresh(db, was, day, now) and every id: Text {
     day.is_within(id, state.own_limits(db, id, date)) or is_spared(was, day, id, now)
   }
 }
@@ -27,4 +27,12 @@ spec fn adds_nothing(was: Day, day: Day) -> Bool {
 spec fn is_spared(was: Day, day: Day, id: Str, now: Moment) -> Bool {
   (every turn in day.turns { turn.operator_id != id or not day.is_upcoming(turn, now) })
     and every body_part: BodyPart { day.strain(id, body_part) <= was.strain(id, body_part) }
+}
+
+// Only a turn that's no longer to come may keep ratings that its station doesn't have.
+spec fn is_rated_afresh(db: State, was: Day, day: Day, now: Moment) -> Bool {
+  every turn in day.turns {
+    db.stations.row(turn.slot.station_id)?.ratings == turn.ratings
+      or (was.turns.has(turn) and not day.is_upcoming(turn, now))
+  }
 }

@@ -44,6 +44,18 @@ pub State is saved_state.Stored {
     )
     proved require kept_fit
 
+    kept_ratings = tx.keeps_rule(
+      "a turn gets its ratings from its station",
+      takes_ratings_from_stations(before, after),
+    )
+    proved require kept_ratings
+
+    kept_new_ratings = tx.keeps_rule(
+      "a new rating reaches every upcoming turn",
+      leaves_ratings_alone(before, after) or upcoming_turns_are_rated(after, tx.now),
+    )
+    proved require kept_new_ratings
+
     kept_qualified =
       tx.keeps_rule("only a qualified person is booked", books_only_qualified(before, after))
     proved require kept_qualified
@@ -161,6 +173,39 @@ pub fn day_fits(db: State, date: Date, now: Moment) -> Bool {
     not day.is_upcoming(turn, now)
       or day.is_within(turn.operator_id, own_limits(db, turn.operator_id, date))
   })
+}
+
+// The rules on limits add up the ratings that are saved in the turns, so those have to be real.
+fn takes_ratings_from_stations(before: State, after: State) -> Bool {
+  all_changed_days(before, after, (_, was, day) => {
+    day.turns.all(turn => has_station_ratings(after, turn) or holds_with_any_status(was, turn))
+  })
+}
+
+pub fn has_station_ratings(db: State, turn: Turn) -> Bool {
+  db.stations.get(turn.slot.station_id)?.ratings == turn.ratings
+}
+
+fn holds_with_any_status(day: Day, turn: Turn) -> Bool {
+  day.turns.any(held => {
+    held.slot == turn.slot and held.operator_id == turn.operator_id and held.ratings == turn.ratings
+  })
+}
+
+// A new station has no turns yet.
+fn leaves_ratings_alone(before: State, after: State) -> Bool {
+  after.stations.all_changes(before.stations, (_, was, station) => {
+    was is none or was?.ratings == station?.ratings
+  })
+}
+
+pub fn upcoming_turns_are_rated(db: State, now: Moment) -> Bool {
+  db.unfinished_dates(now).all(date => day_is_rated(db, date, now))
+}
+
+pub fn day_is_rated(db: State, date: Date, now: Moment) -> Bool {
+  day = db.days.get(date) else return true
+  day.turns.all(turn => not day.is_upcoming(turn, now) or has_station_ratings(db, turn))
 }
 
 fn books_only_qualified(before: State, after: State) -> Bool {

@@ -7,8 +7,9 @@ import ./schedule { march, utc }
 // first round, which is over, and for its third.
 fn sample_state() -> State {
   var sample = State {}
+  sample.stations.put("press", station(8))
+  sample.stations.put("weld", station(1))
   for station_id in ["press", "weld"] {
-    sample.stations.put(station_id, station())
     for id in ["ann", "bo"] {
       sample.sign_offs.put((id, station_id), Term { since: march(1), through: march(31) })
     }
@@ -19,8 +20,9 @@ fn sample_state() -> State {
   sample
 }
 
-fn station() -> Station {
-  Station { name: "Station", ratings: Ratings { wrists: 8, shoulders: 8, back: 8 }, lapse_days: 30 }
+fn station(rating: strain.Rating) -> Station {
+  ratings = Ratings { wrists: rating, shoulders: rating, back: rating }
+  Station { name: "Station", ratings, lapse_days: 30 }
 }
 
 // Adds a turn to today without any checks.
@@ -28,6 +30,12 @@ fn force(edit db: State, added: Turn) {
   var today = db.day(march(1))
   today.turns.push(added)
   db.days.put(march(1), today)
+}
+
+// The same, after rating the turn's station to match it.
+fn rate_and_force(edit db: State, added: Turn) {
+  _ = db.stations.update(added.slot.station_id, rated => { rated.ratings = added.ratings })
+  force(edit db, added)
 }
 
 fn edit_today(edit db: State, make_edit: fn(edit Day)) {
@@ -56,7 +64,7 @@ test "only a supervisor sets up the line" {
 
 fn change_setup(edit db: State, change: Int) {
   match change {
-    0 => db.stations.put("pack", station())
+    0 => db.stations.put("pack", station(8))
     1 => db.crew.put("bo", CrewMember { name: "Bo" })
     2 => db.set_limits(march(1), Limits { wrists: 99, shoulders: 99, back: 99 })
     3 => db.sign_offs.put(("ann", "pack"), Term { since: march(1), through: march(9) })
@@ -82,15 +90,14 @@ test "an operator doesn't move a round, or make up a new day's" {
   expect broken_by("ann", db => edit_today(edit db, today => { today.rounds[0].starts += 3h }))
     == rule
 
-  (rounds, claimed) =
-    (schedule.usual_schedule().rounds_on(march(2)), turn("ann", 1, "weld", 8, 8, 8))
+  (rounds, claimed) = (schedule.usual_schedule().rounds_on(march(2)), turn("ann", 1, "weld"))
   expect broken_by("ann", db => db.days.put(march(2), Day { rounds, turns: [claimed] })) == ""
   expect broken_by("ann", db => db.days.put(march(3), Day { rounds, turns: [claimed] })) == rule
 }
 
 test "an operator clears a lost turn only by claiming it again, and adds none" {
   rule = "an operator only changes the list of lost turns by claiming their own again"
-  lost = turn("bo", 1, "weld", 8, 8, 8)
+  lost = turn("bo", 1, "weld")
   var told = sample_state()
   edit_today(edit told, today => today.taken_back.push(lost))
   expect broken_by("bo", db => edit_today(edit db, today => today.taken_back.push(lost))) == rule
@@ -111,13 +118,40 @@ test "an operator clears a lost turn only by claiming it again, and adds none" {
 }
 
 test "nobody is booked beyond a daily limit" {
-  expect broken_by("sam", db => force(edit db, turn("ann", 1, "weld", 4, 4, 4))) == ""
+  expect broken_by("sam", db => rate_and_force(edit db, turn("ann", 1, "weld", 4, 4, 4))) == ""
   too_hard = each(
     turn("ann", 1, "weld", wrists: 5),
     turn("ann", 1, "weld", shoulders: 5),
     turn("ann", 1, "weld", back: 5),
   )
-  expect broken_by("sam", db => force(edit db, too_hard)) == "nobody is booked beyond a daily limit"
+  expect broken_by("sam", db => rate_and_force(edit db, too_hard))
+    == "nobody is booked beyond a daily limit"
+}
+
+test "a turn can't be saved with lighter ratings than its station's, or be given them later" {
+  rule = "a turn gets its ratings from its station"
+  expect broken_by("bo", db => force(edit db, turn("bo", 1, "press", 8, 8, 8))) == ""
+  light = each(turn("bo", 1, "press", 0, 0, 0), turn("bo", 1, "press", 8, 8, 7))
+  expect broken_by("bo", db => force(edit db, light)) == rule
+
+  index = each(0, 1)
+  lightened = broken_by("sam", db => {
+    edit_today(edit db, today => { today.turns[index].ratings = light.ratings })
+  })
+
+  expect lightened == rule
+}
+
+test "a station isn't rated anew without its upcoming turns" {
+  expect broken_by("sam", db => db.stations.put("press", station(9)))
+    == "a new rating reaches every upcoming turn"
+
+  with_its_turn = broken_by("sam", db => {
+    db.stations.put("press", station(9))
+    edit_today(edit db, today => { today.turns[1].ratings = station(9).ratings })
+  })
+
+  expect with_its_turn == ""
 }
 
 test "only a qualified person is booked" {
@@ -133,7 +167,10 @@ test "a turn can't be shared or taken over" {
 
 test "a person is in one place, and moves on at each break" {
   clashing = each(turn("ann", 2, "weld"), turn("ann", 3, "press"))
-  expect broken_by("sam", db => force(edit db, clashing)).starts_with("a turn has one person")
+  var light_work = sample_state()  // so that neither turn passes a limit
+  light_work.stations.put("press", station(1))
+  broken = broken_in(light_work, "sam", db => force(edit db, clashing))
+  expect broken.starts_with("a turn has one person")
 }
 
 fn mark(edit db: State, index: Int, through: Date?) {
@@ -223,7 +260,7 @@ fn put_on_light_duty(edit db: State, id: Str) {
 test "nobody is booked beyond their light duty" {
   broken = broken_by("sam", db => {
     put_on_light_duty(edit db, "bo")
-    force(edit db, turn("bo", 1, "weld", back: 6))
+    rate_and_force(edit db, turn("bo", 1, "weld", back: 6))
   })
 
   expect broken == "nobody is booked beyond a daily limit"
