@@ -64,6 +64,7 @@ fn rebooked(db: State, user: User, date: Date, was: Day, now: Moment) -> Day {
   for turn in upcoming.sorted_by(turn => turn.slot.round) {
     invariant identical(day.rounds, rounds) and adds_nothing(was, day)
     invariant is_rated_afresh(db, was, day, now)
+    invariant keeps_started(was, day, now)
     invariant every id: Text {
       day.is_within(id, state.own_limits(db, id, date)) or is_spared(was, day, id, now)
     }

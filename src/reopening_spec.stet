@@ -11,9 +11,12 @@ spec fn is_settled(before: State, after: State, date: Date, now: Moment) -> Bool
 }
 
 spec fn is_rebooking(db: State, date: Date, was: Day, day: Day, now: Moment) -> Bool {
-  adds_nothing(was, day) and is_rated_afresh(db, was, day, now) and every id: Text {
-    day.is_within(id, state.own_limits(db, id, date)) or is_spared(was, day, id, now)
-  }
+  adds_nothing(was, day)
+    and keeps_started(was, day, now)
+    and is_rated_afresh(db, was, day, now)
+    and every id: Text {
+      day.is_within(id, state.own_limits(db, id, date)) or is_spared(was, day, id, now)
+    }
 }
 
 // There's no new clash, booking or mark.
@@ -34,5 +37,11 @@ spec fn is_rated_afresh(db: State, was: Day, day: Day, now: Moment) -> Bool {
   every turn in day.turns {
     db.stations.row(turn.slot.station_id)?.ratings == turn.ratings
       or (was.turns.has(turn) and not day.is_upcoming(turn, now))
+  }
+}
+
+spec fn keeps_started(was: Day, day: Day, now: Moment) -> Bool {
+  every turn in was.turns {
+    was.is_upcoming(turn, now) or (day.turns.has(turn) and identical(day.rounds, was.rounds))
   }
 }

@@ -9,11 +9,9 @@ pub State is saved_state.Stored {
 
   fn rules(before: State, after: State, edit tx: saved_state.Tx) {
     is_supervisor = tx.role >= Role.supervisor.rank()
+    is_same_setup = leaves_setup_alone(before, after, tx.user_id)
 
-    kept_setup = tx.keeps_rule(
-      "only a supervisor sets up the line",
-      is_supervisor or leaves_setup_alone(before, after, tx.user_id),
-    )
+    kept_setup = tx.keeps_rule("only a supervisor sets up the line", is_supervisor or is_same_setup)
     proved require kept_setup
 
     kept_own_turns = tx.keeps_rule(
@@ -78,6 +76,16 @@ pub State is saved_state.Stored {
       replaces_only_lapsed_sign_offs(before, after, tx.now),
     )
     proved require kept_sign_offs
+
+    kept_started = tx.keeps_rule(
+      "a change of setup leaves started and worked turns as they were",
+      is_same_setup or keeps_started_turns(before, after, tx.now),
+    )
+    proved require kept_started
+
+    kept_worked =
+      tx.keeps_rule("a worked turn stays on the board", keeps_worked_turns(before, after, tx.now))
+    proved require kept_worked
   }
 
   fn invariants(before: State, after: State, edit checks: saved_state.Checks) {
@@ -206,6 +214,25 @@ pub fn upcoming_turns_are_rated(db: State, now: Moment) -> Bool {
 pub fn day_is_rated(db: State, date: Date, now: Moment) -> Bool {
   day = db.days.get(date) else return true
   day.turns.all(turn => not day.is_upcoming(turn, now) or has_station_ratings(db, turn))
+}
+
+fn keeps_started_turns(before: State, after: State, now: Moment) -> Bool {
+  all_changed_days(before, after, (_, was, day) => {
+    was.turns.all(turn => {
+      was.is_upcoming(turn, now) or (day.turns.has(turn) and day.rounds == was.rounds)
+    })
+  })
+}
+
+// Its mark can be taken back, though. If the clock has been set back too, it's then upcoming again.
+fn keeps_worked_turns(before: State, after: State, now: Moment) -> Bool {
+  all_changed_days(before, after, (_, was, day) => {
+    was.turns.all(turn => {
+      not turn.is_worked()
+        or not was.has_started(turn.slot.round, now)
+        or holds_with_any_status(day, turn)
+    })
+  })
 }
 
 fn books_only_qualified(before: State, after: State) -> Bool {

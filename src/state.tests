@@ -154,6 +154,32 @@ test "a station isn't rated anew without its upcoming turns" {
   expect with_its_turn == ""
 }
 
+test "a change of setup doesn't remove, rate, mark or move a turn that has started" {
+  harm = each(0..4)
+  broken = broken_by("sam", db => {
+    db.stations.put("press", station(7))
+    edit_today(edit db, today => {
+      today.turns[1].ratings = station(7).ratings
+      match harm {
+        0 => _ = today.turns.remove(0)
+        1 => today.turns[0].ratings = station(7).ratings
+        2 => today.turns[0].status = :worked(march(31))
+        else => today.rounds[0].starts += 1m
+      }
+    })
+  })
+
+  expect broken == "a change of setup leaves started and worked turns as they were"
+}
+
+test "a worked turn isn't removed, though its mark can be" {
+  var worked = sample_state()
+  mark(edit worked, 0, march(31))
+  expect broken_in(worked, "sam", db => db.days.remove(march(1)))
+    == "a worked turn stays on the board"
+  expect broken_in(worked, "sam", db => unmark(edit db, 0)) == ""
+}
+
 test "only a qualified person is booked" {
   expect broken_by("sam", db => force(edit db, turn("cy", 1, "weld")))
     == "only a qualified person is booked"
@@ -175,6 +201,10 @@ test "a person is in one place, and moves on at each break" {
 
 fn mark(edit db: State, index: Int, through: Date?) {
   edit_today(edit db, today => { today.turns[index].status = :worked(through) })
+}
+
+fn unmark(edit db: State, index: Int) {
+  edit_today(edit db, today => { today.turns[index].status = :booked })
 }
 
 test "only a supervisor marks a turn, after it starts, and for no more than the station's period" {
