@@ -49,12 +49,13 @@ export query matrix(_user: User, db: State, now: Now) -> Matrix {
 
 // `since` may be in the past, so that a line can bring over the records that it already has.
 export mutation sign_off(
-  _staff: Staff,
+  staff: Staff,
   edit db: State,
   now: Now,
   operator_id: Text,
   station_id: Text,
   since: Date,
+  may_reopen: Bool = false,
 ) {
   if not db.is_on_crew(operator_id) {
     fail calls.not_found("That person is no longer on the crew.")
@@ -80,7 +81,11 @@ export mutation sign_off(
     )
   }
 
+  is_replacing = db.sign_offs.has((operator_id, station_id))
   db.sign_offs.put((operator_id, station_id), Term { since, through })
+
+  // After a change of zone or rounds, a turn of yesterday's may be still to come under the old one.
+  if is_replacing { reopening.settle(edit db, staff, now, may_reopen) }
 }
 
 export mutation withdraw(

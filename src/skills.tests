@@ -71,6 +71,9 @@ test "a supervisor signs someone off from the matrix, and withdraws that"
     line = set_up_line()
     tab = line.sam.open_tab("/qualifications")
     tab.click("Bo at Pack")
+    tab.type("Trained on", "2027-03-02")
+    tab.click("Sign off")
+    expect tab.is_visible("That day hasn't come yet.")
     tab.type("Trained on", "2027-02-20")
     tab.click("Sign off")
     expect tab.has_text("Bo at Pack", "21 days left")

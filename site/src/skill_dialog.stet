@@ -5,7 +5,7 @@ import time { Date }
 import widgets/dialog
 import ../../src/skills { Skill, SkillRow }
 import ../../src/stations { RatedStation }
-import ./consent { save_with_consent }
+import ./consent { agrees_to_reopen, save_with_consent }
 import ./layout { Field }
 import ./standing { StandingBadge }
 
@@ -13,14 +13,18 @@ pub view SkillDialog(person: SkillRow, station: RatedStation, today: Date, on.cl
   live skill = person.skills.first_where(it => it.station_id == station.id)
   live needs_sign_off = (@skill?.standing else :lapsed) is :lapsed
 
+  fn sign_off(since: Date) {
+    await Server.skills.sign_off(person.id, station.id, since) catch error {
+      if not await agrees_to_reopen(error) { return }
+      await Server.skills.sign_off(person.id, station.id, since, true)
+    }
+
+    await on.close()
+  }
+
   <dialog.Dialog aria-label="Qualification" on.close={on.close()}>
     // allow(unchecked-edit): The date only suggests today, and replaces nothing that is shown.
-    <form
-      on.submit={
-        await Server.skills.sign_off(person.id, station.id, form)
-        on.close()
-      }
-    >
+    <form on.submit={await sign_off(form)}>
       <hgroup><h2>{person.name}</h2><p>{station.name}</p></hgroup>
       if @skill is some(skill) {
         <p class="row">
