@@ -1,5 +1,5 @@
 // What claims say about renewals and qualifications, straight from the saved rows. None of this
-// runs, and it shares no helper with the code that it judges.
+// runs, and none of it asks `State.qualification`, which it judges.
 part of state
 
 // Whether a turn of this day is marked as worked, and renews that person there through that date.
@@ -8,6 +8,32 @@ pub spec fn has_renewal(turns: [Turn], operator_id: Str, station_id: Str, throug
     turn.operator_id == operator_id
       and turn.slot.station_id == station_id
       and turn.status == :worked(through)
+  }
+}
+
+// The person was signed off by that date, and the sign-off or a worked turn lasts through it.
+pub spec fn is_covered(db: State, operator_id: Str, station_id: Str, date: Date) -> Bool {
+  signed = db.sign_offs.row((operator_id, station_id)) else return false
+  signed.since <= date and (date <= signed.through or is_renewed(db, operator_id, station_id, date))
+}
+
+pub spec fn is_renewed(db: State, operator_id: Str, station_id: Str, date: Date) -> Bool {
+  any worked_on: Date {
+    db.days.row(worked_on) is some(day) and any through: Date {
+      date <= through and has_renewal(day.turns, operator_id, station_id, through)
+    }
+  }
+}
+
+pub spec fn upcoming_turns_are_covered(db: State, now: Moment) -> Bool {
+  every date in db.unfinished_dates(now) {
+    if db.days.row(date) is some(day) { day_is_covered(db, date, day, now) }
+  }
+}
+
+pub spec fn day_is_covered(db: State, date: Date, day: Day, now: Moment) -> Bool {
+  every turn in day.turns {
+    if day.is_upcoming(turn, now) { is_covered(db, turn.operator_id, turn.slot.station_id, date) }
   }
 }
 

@@ -19,6 +19,7 @@ const max_named_turns = 3
 pub fn settle(edit db: State, staff: Staff, now: Moment, may_reopen: Bool) {
   claim if succeeds { state.upcoming_turns_fit(db, now) }
   claim if succeeds { state.upcoming_turns_are_rated(db, now) }
+  claim if succeeds { state.upcoming_turns_are_covered(db, now) }
   claim identical(db, State { ..old db, days: db.days })
   claim every date: Date {
     is_left_alone(old db, db, date) or is_settled(old db, db, date, now)
@@ -45,6 +46,11 @@ pub fn settle(edit db: State, staff: Staff, now: Moment, may_reopen: Bool) {
   prove every date in db.unfinished_dates(now) { dates.has(date) }
   prove every date in dates { state.day_fits(db, date, now) }
   prove every date in dates { state.day_is_rated(db, date, now) }
+  prove every date in dates {
+    if db.days.row(date) is some(day) { state.day_is_covered(db, date, day, now) }
+  } by {
+    settling_keeps_renewals(unsettled, db, date, now)
+  }
 
   if not reopened.is_empty() and not may_reopen {
     fail calls.invalid(warning(db, reopened)).with_code(wording.would_reopen)
@@ -65,6 +71,7 @@ fn rebooked(db: State, user: User, date: Date, was: Day, now: Moment) -> Day {
     invariant identical(day.rounds, rounds) and adds_nothing(was, day)
     invariant is_rated_afresh(db, was, day, now)
     invariant keeps_started(was, day, now)
+    invariant state.day_is_covered(db, date, day, now)
     invariant every id: Text {
       day.is_within(id, state.own_limits(db, id, date)) or is_spared(was, day, id, now)
     }

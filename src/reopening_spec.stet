@@ -13,6 +13,7 @@ spec fn is_settled(before: State, after: State, date: Date, now: Moment) -> Bool
 spec fn is_rebooking(db: State, date: Date, was: Day, day: Day, now: Moment) -> Bool {
   adds_nothing(was, day)
     and keeps_started(was, day, now)
+    and state.day_is_covered(db, date, day, now)
     and is_rated_afresh(db, was, day, now)
     and every id: Text {
       day.is_within(id, state.own_limits(db, id, date)) or is_spared(was, day, id, now)
@@ -43,5 +44,20 @@ spec fn is_rated_afresh(db: State, was: Day, day: Day, now: Moment) -> Bool {
 spec fn keeps_started(was: Day, day: Day, now: Moment) -> Bool {
   every turn in was.turns {
     was.is_upcoming(turn, now) or (day.turns.has(turn) and identical(day.rounds, was.rounds))
+  }
+}
+
+// Turns are checked against the board as it was. That's sound because no worked turn is lost.
+proof fn settling_keeps_renewals(before: State, after: State, date: Date, now: Moment) {
+  require every other: Date {
+    is_left_alone(before, after, other) or is_settled(before, after, other, now)
+  }
+
+  claim every operator_id: Text {
+    every station_id: Text {
+      if state.is_renewed(before, operator_id, station_id, date) {
+        state.is_renewed(after, operator_id, station_id, date)
+      }
+    }
   }
 }

@@ -58,6 +58,16 @@ pub State is saved_state.Stored {
       tx.keeps_rule("only a qualified person is booked", books_only_qualified(before, after))
     proved require kept_qualified
 
+    // The guard asks the index, as the code does. The proof goes by the rows themselves.
+    takes_none_away = takes_no_qualification_away(before, after)
+    tx.guard_rule(
+      "no upcoming turn outlives its qualification",
+      takes_none_away or upcoming_turns_are_qualified(after, tx.now),
+    )
+    if not tx.skips_proof {
+      proved require takes_none_away or upcoming_turns_are_covered(after, tx.now)
+    }
+
     kept_first_claim =
       tx.keeps_rule("only an open turn is booked", books_only_open_turns(before, after))
     proved require kept_first_claim
@@ -241,6 +251,24 @@ fn books_only_qualified(before: State, after: State) -> Bool {
       turn => was.has_booking(turn)
         or before.is_qualified(turn.operator_id, turn.slot.station_id, date)
     )
+  })
+}
+
+// No sign-off is edited or withdrawn, and no mark is taken back.
+fn takes_no_qualification_away(before: State, after: State) -> Bool {
+  after.sign_offs.all_old_rows(before.sign_offs, _ => false)
+    and all_changed_days(before, after, (_, was, day) => {
+      was.turns.all(turn => not turn.is_worked() or day.turns.has(turn))
+    })
+}
+
+fn upcoming_turns_are_qualified(db: State, now: Moment) -> Bool {
+  db.unfinished_dates(now).all(date => {
+    day = db.day(date)
+    day.turns.all(turn => {
+      not day.is_upcoming(turn, now)
+        or db.is_qualified(turn.operator_id, turn.slot.station_id, date)
+    })
   })
 }
 

@@ -200,6 +200,12 @@ pub fn State.renewal_for(self, turn: Turn, date: Date) -> Date? {
 }
 
 pub fn State.is_qualified(self, operator_id: Str, station_id: Str, date: Date) -> Bool {
+  claim if result { is_covered(self, operator_id, station_id, date) }
+  claim if is_covered(self, operator_id, station_id, date)
+      and @keeps_renewals_in_order(operator_id, station_id) {
+    result
+  }
+
   @qualification(operator_id, station_id) is some(term) and term.covers(date)
 }
 

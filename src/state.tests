@@ -185,6 +185,22 @@ test "only a qualified person is booked" {
     == "only a qualified person is booked"
 }
 
+test "a qualification isn't withdrawn from under an upcoming turn" {
+  expect broken_by("sam", db => db.sign_offs.remove(("ann", "weld"))) == ""
+  expect broken_by("sam", db => db.sign_offs.remove(("ann", "press")))
+    == "no upcoming turn outlives its qualification"
+}
+
+test "a mark isn't taken back from under an upcoming turn that rests on it" {
+  var renewed = sample_state()
+  renewed.sign_offs.put(("ann", "press"), Term { since: march(1), through: march(2) })
+  mark(edit renewed, 0, march(31))
+
+  (date, broken) = each((march(2), ""), (march(3), "no upcoming turn outlives its qualification"))
+  renewed.days.put(date, Day { ..renewed.day(date), turns: [turn("ann", 0, "press", 8, 8, 8)] })
+  expect broken_in(renewed, "sam", db => unmark(edit db, 0)) == broken
+}
+
 test "a turn can't be shared or taken over" {
   expect broken_by("sam", db => force(edit db, turn("bo", 2, "press"))) != ""
   expect broken_by("sam", db => edit_today(edit db, today => { today.turns[1].operator_id = "bo" }))
