@@ -85,7 +85,7 @@ pub fn Day.is_within(self, operator_id: Str, limits: Limits) -> Bool {
 }
 
 // Whether two turns can be on the same board.
-fn go_together(a: Turn, b: Turn) -> Bool {
+pub fn go_together(a: Turn, b: Turn) -> Bool {
   rounds_apart = (Int(a.slot.round) - b.slot.round).abs()
   is_same_station = a.slot.station_id == b.slot.station_id
   if a.operator_id == b.operator_id {

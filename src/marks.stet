@@ -122,7 +122,12 @@ export mutation unmark(
   index = day.turns.find(turn) else panic("it has just been found")
   spec marked = day
   day.turns[index].status = :booked
-  prove day.is_orderly() or not marked.is_orderly()
+  prove day.is_orderly() == marked.is_orderly()
+  prove every id: Text {
+    every body_part: BodyPart { day.strain(id, body_part) == marked.strain(id, body_part) }
+  }
+
+  prove every held in day.turns { state.holds_with_any_status(marked, held) }
   db.days.put(seen.value.date, day)
   reopening.settle(edit db, staff, now, may_reopen)
 }

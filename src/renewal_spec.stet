@@ -1,5 +1,5 @@
 // What claims say about renewals and qualifications, straight from the saved rows. None of this
-// runs, and none of it asks `State.qualification`, which it judges.
+// runs, and none of it asks `qualification` or `is_qualified`, which it judges.
 part of state
 
 // Whether a turn of this day is marked as worked, and renews that person there through that date.

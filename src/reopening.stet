@@ -8,7 +8,7 @@ import server/backend { Staff, User }
 import ../share/strain { BodyPart }
 import ../share/wording { month_and_day }
 import ./access
-import ./day { Day, Turn }
+import ./day { Day, Turn, go_together }
 import ./state { State }
 import ./turns { Booking }
 
@@ -25,6 +25,12 @@ pub fn settle(edit db: State, staff: Staff, now: Moment, may_reopen: Bool) {
     is_left_alone(old db, db, date) or is_settled(old db, db, date, now)
   }
 
+  claim every date: Date {
+    if (old db).days.row(date) is some(was) and db.days.row(date) is some(day) {
+      keeps_what_fits(db, date, was, day, now)
+    }
+  }
+
   (unsettled, user) = (copy db, access.as_user(staff))
   dates = db.unfinished_dates(now)
   var reopened = List<Booking>()
@@ -34,6 +40,13 @@ pub fn settle(edit db: State, staff: Staff, now: Moment, may_reopen: Bool) {
         is_settled(unsettled, db, other, now)
       } else {
         is_left_alone(unsettled, db, other)
+      }
+    }
+
+    invariant every other in dates[..done] {
+      if unsettled.days.row(other) is some(was) and db.days.row(other) is some(day) {
+        state.day_is_covered(unsettled, other, day, now)
+          and keeps_what_fits(unsettled, other, was, day, now)
       }
     }
 
@@ -52,6 +65,14 @@ pub fn settle(edit db: State, staff: Staff, now: Moment, may_reopen: Bool) {
     settling_keeps_renewals(unsettled, db, date, now)
   }
 
+  prove every date in dates {
+    if unsettled.days.row(date) is some(was) and db.days.row(date) is some(day) {
+      keeps_what_fits(db, date, was, day, now)
+    }
+  } by {
+    settling_keeps_renewals(unsettled, db, date, now)
+  }
+
   if not reopened.is_empty() and not may_reopen {
     fail calls.invalid(warning(db, reopened)).with_code(wording.would_reopen)
   }
@@ -62,12 +83,20 @@ pub fn settle(edit db: State, staff: Staff, now: Moment, may_reopen: Bool) {
 fn rebooked(db: State, user: User, date: Date, was: Day, now: Moment) -> Day {
   require access.is_supervisor(user)
   claim is_rebooking(db, date, was, result, now)
+  claim state.day_is_covered(db, date, result, now)
+  claim keeps_what_fits(db, date, was, result, now)
 
   started = was.turns.filter(turn => not was.is_upcoming(turn, now))
   upcoming = was.turns.filter(turn => was.is_upcoming(turn, now))
   rounds = if started.is_empty() { db.schedule.rounds_on(date) } else { was.rounds }
   var day = Day { ..was, rounds, turns: started }
-  for turn in upcoming.sorted_by(turn => turn.slot.round) {
+  in_order = upcoming.sorted_by(turn => turn.slot.round)
+  prove rounds.size >= min(was.rounds.size, db.schedule.rounds.size)
+  prove not was.is_orderly() or every i in 0..in_order.size {
+    every j in 0..i { go_together(in_order[j], in_order[i]) }
+  }
+
+  for done, turn in in_order {
     invariant identical(day.rounds, rounds) and adds_nothing(was, day)
     invariant is_rated_afresh(db, was, day, now)
     invariant keeps_started(was, day, now)
@@ -75,6 +104,18 @@ fn rebooked(db: State, user: User, date: Date, was: Day, now: Moment) -> Day {
     invariant every id: Text {
       day.is_within(id, state.own_limits(db, id, date)) or is_spared(was, day, id, now)
     }
+
+    invariant every i in done..in_order.size { comes_after(was, day, in_order[i], now) }
+    invariant not was.is_orderly() or every i in done..in_order.size {
+      every kept in day.turns { go_together(kept, in_order[i]) }
+    }
+
+    invariant not was.is_orderly() or every i in 0..done {
+      day.has_booking(in_order[i]) or is_unfit(db, date, was, day, in_order[i], now)
+    }
+
+    proof all_strain_comes_first(was, day, turn, now)
+    spec so_far = day
 
     Turn { slot, operator_id, .. } = turn
     station = db.stations.get(slot.station_id) else continue
@@ -87,8 +128,18 @@ fn rebooked(db: State, user: User, date: Date, was: Day, now: Moment) -> Day {
       Turn { ..turn, ratings: station.ratings },
       access.limits(db, user, operator_id, date),
     ) catch _ {
+      prove not was.is_orderly() or state.passes_a_limit(db, date, was, day.turns, turn, now)
       continue
     }
+
+    proof stays_over_limit(
+      db,
+      date,
+      was,
+      so_far.turns,
+      Turn { ..turn, ratings: station.ratings },
+      now,
+    )
   }
 
   day.taken_back += upcoming.filter(turn => not day.has_booking(turn))

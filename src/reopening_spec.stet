@@ -13,7 +13,6 @@ spec fn is_settled(before: State, after: State, date: Date, now: Moment) -> Bool
 spec fn is_rebooking(db: State, date: Date, was: Day, day: Day, now: Moment) -> Bool {
   adds_nothing(was, day)
     and keeps_started(was, day, now)
-    and state.day_is_covered(db, date, day, now)
     and is_rated_afresh(db, was, day, now)
     and every id: Text {
       day.is_within(id, state.own_limits(db, id, date)) or is_spared(was, day, id, now)
@@ -47,7 +46,46 @@ spec fn keeps_started(was: Day, day: Day, now: Moment) -> Bool {
   }
 }
 
-// Turns are checked against the board as it was. That's sound because no worked turn is lost.
+// A proof starts from any rows at all, even a day whose turns clash with each other.
+spec fn keeps_what_fits(db: State, date: Date, was: Day, day: Day, now: Moment) -> Bool {
+  not was.is_orderly() or every turn in was.turns {
+    day.has_booking(turn) or (day.taken_back.has(turn) and is_unfit(db, date, was, day, turn, now))
+  }
+}
+
+spec fn is_unfit(db: State, date: Date, was: Day, day: Day, turn: Turn, now: Moment) -> Bool {
+  state.has_lost_its_place(db, was, day.rounds.size, turn)
+    or state.passes_a_limit(db, date, was, day.turns, turn, now)
+    or not state.is_covered(db, turn.operator_id, turn.slot.station_id, date)
+}
+
+// All the turns that have been kept so far had started, or are no later than this one.
+spec fn comes_after(was: Day, day: Day, turn: Turn, now: Moment) -> Bool {
+  every kept in day.turns {
+    kept.slot.round <= turn.slot.round or not was.is_upcoming(kept, now)
+  }
+}
+
+proof fn all_strain_comes_first(was: Day, day: Day, turn: Turn, now: Moment) {
+  require comes_after(was, day, turn, now)
+  claim every body_part: BodyPart {
+    state.strain_before(was, day.turns, turn, now, body_part)
+      == day.strain(turn.operator_id, body_part)
+  }
+}
+
+// Keeping more turns makes no room for one that didn't fit.
+proof fn stays_over_limit(db: State, date: Date, was: Day, kept: [Turn], added: Turn, now: Moment) {
+  claim every turn: Turn {
+    every more: List<Turn> {
+      if more == kept + [added] and state.passes_a_limit(db, date, was, kept, turn, now) {
+        state.passes_a_limit(db, date, was, more, turn, now)
+      }
+    }
+  }
+}
+
+// Turns are checked against the board as it was. That's sound because no worked turn comes or goes.
 proof fn settling_keeps_renewals(before: State, after: State, date: Date, now: Moment) {
   require every other: Date {
     is_left_alone(before, after, other) or is_settled(before, after, other, now)
@@ -55,9 +93,8 @@ proof fn settling_keeps_renewals(before: State, after: State, date: Date, now: M
 
   claim every operator_id: Text {
     every station_id: Text {
-      if state.is_renewed(before, operator_id, station_id, date) {
-        state.is_renewed(after, operator_id, station_id, date)
-      }
+      state.is_renewed(after, operator_id, station_id, date)
+        == state.is_renewed(before, operator_id, station_id, date)
     }
   }
 }

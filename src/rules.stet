@@ -58,15 +58,12 @@ pub State is saved_state.Stored {
       tx.keeps_rule("only a qualified person is booked", books_only_qualified(before, after))
     proved require kept_qualified
 
-    // The guard asks the index, as the code does. The proof goes by the rows themselves.
     takes_none_away = takes_no_qualification_away(before, after)
-    tx.guard_rule(
+    kept_still_qualified = tx.keeps_rule(
       "no upcoming turn outlives its qualification",
       takes_none_away or upcoming_turns_are_qualified(after, tx.now),
     )
-    if not tx.skips_proof {
-      proved require takes_none_away or upcoming_turns_are_covered(after, tx.now)
-    }
+    proved require kept_still_qualified
 
     kept_first_claim =
       tx.keeps_rule("only an open turn is booked", books_only_open_turns(before, after))
@@ -96,6 +93,12 @@ pub State is saved_state.Stored {
     kept_worked =
       tx.keeps_rule("a worked turn stays on the board", keeps_worked_turns(before, after, tx.now))
     proved require kept_worked
+
+    kept_fitting = tx.keeps_rule(
+      "only a turn that no longer fits is reopened, and it's listed as lost",
+      (is_same_setup and takes_none_away) or reopens_only_unfit_turns(before, after, tx.now),
+    )
+    proved require kept_fitting
   }
 
   fn invariants(before: State, after: State, edit checks: saved_state.Checks) {
@@ -204,7 +207,7 @@ pub fn has_station_ratings(db: State, turn: Turn) -> Bool {
   db.stations.get(turn.slot.station_id)?.ratings == turn.ratings
 }
 
-fn holds_with_any_status(day: Day, turn: Turn) -> Bool {
+pub fn holds_with_any_status(day: Day, turn: Turn) -> Bool {
   day.turns.any(held => {
     held.slot == turn.slot and held.operator_id == turn.operator_id and held.ratings == turn.ratings
   })
@@ -305,7 +308,8 @@ fn renewals_take_effect(before: State, after: State) -> Bool {
   all_changed_days(before, after, (_, was, day) => {
     day.turns.all(turn => {
       :worked(some(through)) = turn.status else return true
-      was.turns.has(turn) or after.is_qualified(turn.operator_id, turn.slot.station_id, through)
+      was.turns.has(turn)
+        or after.qualification(turn.operator_id, turn.slot.station_id)?.covers(through) == true
     })
   })
 }
@@ -314,5 +318,53 @@ fn replaces_only_lapsed_sign_offs(before: State, after: State, now: Moment) -> B
   after.sign_offs.all_changes(before.sign_offs, (ids, _, sign_off) => {
     held = before.qualification(ids.0, ids.1) else return true
     sign_off is none or held.through < before.schedule.today(now)
+  })
+}
+
+fn reopens_only_unfit_turns(before: State, after: State, now: Moment) -> Bool {
+  all_changed_days(before, after, (date, was, day) => {
+    is_fair = was.turns.all(turn => {
+      if day.has_booking(turn) or turn.is_worked() { return true }
+      day.taken_back.has(turn)
+        and (has_lost_its_place(after, was, day.rounds.size, turn)
+          or passes_a_limit(after, date, was, day.turns, turn, now)
+          or not after.is_qualified(turn.operator_id, turn.slot.station_id, date))
+    })
+
+    // The invariant lets in no day whose turns clash with each other, but a proof starts from any.
+    is_fair or not was.is_orderly()
+  })
+}
+
+// Its station, its operator or its round has gone. A day can't drop a round that the line still
+// has.
+pub fn has_lost_its_place(db: State, was: Day, rounds_left: Size, turn: Turn) -> Bool {
+  db.stations.get(turn.slot.station_id)?.is_retired != false
+    or db.crew.get(turn.operator_id)?.has_left != false
+    or turn.slot.round >= max(rounds_left, min(was.rounds.size, db.schedule.rounds.size))
+}
+
+// Someone's later turns give way first, so those are no reason to reopen this one.
+pub fn passes_a_limit(
+  db: State,
+  date: Date,
+  was: Day,
+  kept: [Turn],
+  turn: Turn,
+  now: Moment,
+) -> Bool {
+  station = db.stations.get(turn.slot.station_id) else return false
+  limits = own_limits(db, turn.operator_id, date)
+  BodyPart.all.any(body_part => {
+    strain_before(was, kept, turn, now, body_part) + station.ratings.on(body_part)
+      > limits.on(body_part)
+  })
+}
+
+pub fn strain_before(was: Day, kept: [Turn], turn: Turn, now: Moment, body_part: BodyPart) -> Int {
+  kept.sum(other => {
+    comes_first = other.operator_id == turn.operator_id
+      and (other.slot.round <= turn.slot.round or not was.is_upcoming(other, now))
+    if comes_first { Int(other.ratings.on(body_part)) } else { 0 }
   })
 }

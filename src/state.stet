@@ -200,13 +200,44 @@ pub fn State.renewal_for(self, turn: Turn, date: Date) -> Date? {
 }
 
 pub fn State.is_qualified(self, operator_id: Str, station_id: Str, date: Date) -> Bool {
-  claim if result { is_covered(self, operator_id, station_id, date) }
-  claim if is_covered(self, operator_id, station_id, date)
-      and @keeps_renewals_in_order(operator_id, station_id) {
-    result
+  claim result == is_covered(self, operator_id, station_id, date)
+
+  term = @qualification(operator_id, station_id) else return false
+  if date <= term.through { return term.covers(date) }
+
+  // A no costs someone a turn or a renewal, and is rare, so it doesn't rest on the index's order.
+  worked = @days.all_by(it => it.renewals).under((operator_id, station_id)).keys()
+  prove every worked_on: Date {
+    every through: Date {
+      if @days.row(worked_on) is some(day)
+          and has_renewal(day.turns, operator_id, station_id, through) {
+        @is_indexed(worked_on, operator_id, station_id, through) and worked.has(worked_on)
+      }
+    }
   }
 
-  @qualification(operator_id, station_id) is some(term) and term.covers(date)
+  term.since <= date
+    and worked.any(worked_on => @day_renews(worked_on, operator_id, station_id, date))
+}
+
+fn State.day_renews(self, worked_on: Date, operator_id: Str, station_id: Str, date: Date) -> Bool {
+  claim if result { is_renewed(self, operator_id, station_id, date) }
+  claim every through: Date {
+    if date <= through
+        and @days.row(worked_on) is some(day)
+        and has_renewal(day.turns, operator_id, station_id, through) {
+      result
+    }
+  }
+
+  found = @days.read(worked_on, day => day.turns.any(turn => {
+    turn.operator_id == operator_id
+      and turn.slot.station_id == station_id
+      and turn.renews_through() is some(through)
+      and date <= through
+  }))
+
+  found == true
 }
 
 pub State is store.Tables

@@ -9,8 +9,9 @@ fn sample_state() -> State {
   var sample = State {}
   sample.stations.put("press", station(8))
   sample.stations.put("weld", station(1))
-  for station_id in ["press", "weld"] {
-    for id in ["ann", "bo"] {
+  for id in ["ann", "bo"] {
+    sample.crew.put(id, CrewMember { name: id })
+    for station_id in ["press", "weld"] {
       sample.sign_offs.put((id, station_id), Term { since: march(1), through: march(31) })
     }
   }
@@ -341,4 +342,40 @@ test "the limits that were set last win, even if they're dated the same day or a
   expect march(1).through(march(8)).map(date => Int(db.limits_on(date).back))
     == [20, 11, 11, 13, 13, 15, 15, 15]
   expect db.limits_on(Date.of(9999, 12, 31) else never) == all_at(15)
+}
+
+fn reopen(edit db: State, index: Int) {
+  edit_today(edit db, today => today.taken_back.push(today.turns.remove(index)))
+}
+
+test "reopening spares a turn that still fits, takes the later of two, and tells whoever lost it" {
+  rule = "only a turn that no longer fits is reopened, and it's listed as lost"
+  var busy = sample_state()
+  force(edit busy, turn("ann", 3, "weld"))  // Her three turns come to 17.
+
+  (limit, index, broken) = each((16, 2, ""), (17, 2, rule), (16, 1, rule), (15, 1, ""))
+  lowering = broken_in(busy, "sam", db => {
+    db.set_limits(march(1), all_at(limit))
+    reopen(edit db, index)
+  })
+
+  expect lowering == broken
+
+  untold = broken_in(busy, "sam", db => {
+    db.set_limits(march(1), all_at(16))
+    edit_today(edit db, today => today.turns.truncate(2))
+  })
+
+  expect untold == rule
+}
+
+test "taking a mark back spares a turn that didn't rest on it" {
+  var worked = sample_state()
+  mark(edit worked, 0, march(31))
+  broken = broken_in(worked, "sam", db => {
+    unmark(edit db, 0)
+    reopen(edit db, 1)
+  })
+
+  expect broken == "only a turn that no longer fits is reopened, and it's listed as lost"
 }

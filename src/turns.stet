@@ -67,6 +67,10 @@ fn book(edit db: State, user: User, now: Moment, date: Date, assignments: [Assig
     invariant every turn in was.turns { day.turns.has(turn) }
     invariant every turn in day.turns { was.turns.has(turn) or was.turn_at(turn.slot) is none }
     invariant every turn in day.turns { was.turns.has(turn) or state.has_station_ratings(db, turn) }
+    invariant every turn in day.turns {
+      was.turns.has(turn) or state.is_covered(db, turn.operator_id, turn.slot.station_id, date)
+    }
+
     invariant identical(day.rounds, was.rounds)
     invariant access.is_supervisor(user) or every turn in day.turns {
       was.turns.has(turn) or (turn.operator_id == user.id and was.is_upcoming(turn, now))
