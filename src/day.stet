@@ -109,6 +109,10 @@ pub fn Day.is_orderly(self) -> Bool {
 }
 
 pub fn Day.clash(self, turn: Turn, limits: Limits) -> Clash? {
+  claim (result is none)
+    == ((every other in @turns { go_together(other, turn) })
+      and fits_by_hand(@turns + [turn], turn.operator_id, limits))
+
   if @turn_at(turn.slot) is some(held) { return :taken(held.operator_id) }
 
   Turn { slot, operator_id, ratings, .. } = turn
@@ -153,7 +157,7 @@ pub fn Day.book(edit self, turn: Turn, limits: Limits) fails Clash {
 }
 
 // This spells out each part of the body, so that it shares no helper with the code that it judges.
-spec fn fits_by_hand(turns: [Turn], operator_id: Str, limits: Limits) -> Bool {
+pub spec fn fits_by_hand(turns: [Turn], operator_id: Str, limits: Limits) -> Bool {
   turns.sum(turn => if turn.operator_id == operator_id { Int(turn.ratings.wrists) } else { 0 })
       <= limits.wrists
     and turns.sum(turn => if turn.operator_id == operator_id {

@@ -1,6 +1,9 @@
 // Who to suggest for an open turn. This only proposes, and each booking is checked when it's made.
+part ranking_spec
+
+import time
 import ../share/strain { BodyPart }
-import ./day { Day, Turn }
+import ./day { Day, Slot, Turn, fits_by_hand, go_together }
 import ./obstacles { Operator }
 import ./stations { RatedStation }
 
@@ -18,6 +21,24 @@ pub fn ranked(day: Day, round: Size, station: RatedStation, crew: [Operator]) ->
     }
   }
 
+  // That would hold of an empty list, so these say who is listed, and who counts as about to lapse.
+  claim result.size == crew.count(operator => could_take(day, round, station, operator))
+  claim every operator in crew {
+    if could_take(day, round, station, operator) {
+      any listed in result { offers(listed, day, round, station, operator) }
+    }
+  }
+
+  claim every listed in result {
+    any operator in crew {
+      could_take(day, round, station, operator) and offers(listed, day, round, station, operator)
+    }
+  }
+
+  prove every operator in crew {
+    (operator.obstacle(day, round, station) is none) == could_take(day, round, station, operator)
+  }
+
   crew
     .filter(operator => operator.obstacle(day, round, station) is none)
     .map(operator => candidate(day, round, station, operator))
@@ -25,6 +46,8 @@ pub fn ranked(day: Day, round: Size, station: RatedStation, crew: [Operator]) ->
 }
 
 fn candidate(day: Day, round: Size, station: RatedStation, operator: Operator) -> Candidate {
+  claim if operator.qualifications.has(station.id) { offers(result, day, round, station, operator) }
+
   percents = BodyPart.all.map(body_part => {
     total = day.strain(operator.id, body_part) + station.ratings.on(body_part)
     total * 100 / max(operator.limits.on(body_part), 1)

@@ -37,6 +37,14 @@ test "those about to lapse come first, and then the least strained" {
     == [("sooner", 100), ("soon", 50), ("fresh", 50), ("tired", 75)]
 }
 
+test "of two who lapse on the same day, the less strained comes first, and a full tie keeps its order" {
+  crew = ["tired", "zed", "abe"].map(id => operator(id, [("press", 12)]))
+  day = Day { rounds: [], turns: [turn("tired", 0, "a", 3)] }
+  expect ranked(day, 1, station("press", 6), crew).map(it => it.turn.operator_id)
+    == ["zed", "abe", "tired"]
+  expect ranked(day, 1, station("press", 6), []).is_empty()
+}
+
 test "a plan keeps back the strain that a renewal needs, and favors it only once" {
   crew = [
     operator("ann", [("weld", 31), ("press", 12)]),
