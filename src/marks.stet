@@ -128,6 +128,9 @@ export mutation unmark(
   }
 
   prove every held in day.turns { state.holds_with_any_status(marked, held) }
+  prove every held in day.turns { marked.turns.has(held) or not held.is_worked() }
+  prove every held in marked.turns { day.turns.has(held) or held == turn }
+  prove day.turns.has(Turn { ..turn, status: :booked })
   db.days.put(seen.value.date, day)
   reopening.settle(edit db, staff, now, may_reopen)
 }

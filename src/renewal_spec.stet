@@ -40,7 +40,7 @@ pub spec fn day_is_covered(db: State, date: Date, day: Day, now: Moment) -> Bool
 // The store walks an index in the order of its keys, so the last entry has the furthest renewal.
 // The prover doesn't know that of this index, so a claim has to suppose it, and state.tests tries
 // it.
-spec fn State.keeps_renewals_in_order(self, operator_id: Str, station_id: Str) -> Bool {
+pub spec fn State.keeps_renewals_in_order(self, operator_id: Str, station_id: Str) -> Bool {
   last = @days.all_by(it => it.renewals).under((operator_id, station_id)).reversed().limit(1).keys()
   every date: Date {
     every through: Date {

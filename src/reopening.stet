@@ -31,6 +31,11 @@ pub fn settle(edit db: State, staff: Staff, now: Moment, may_reopen: Bool) {
     }
   }
 
+  // Nobody loses a turn unless the supervisor has agreed.
+  claim if succeeds and not may_reopen {
+    every date: Date { keeps_bookings(old db, db, date) }
+  }
+
   (unsettled, user) = (copy db, access.as_user(staff))
   dates = db.unfinished_dates(now)
   var reopened = List<Booking>()
@@ -49,6 +54,8 @@ pub fn settle(edit db: State, staff: Staff, now: Moment, may_reopen: Bool) {
           and keeps_what_fits(unsettled, other, was, day, now)
       }
     }
+
+    invariant not reopened.is_empty() or every other: Date { keeps_bookings(unsettled, db, other) }
 
     was = unsettled.days.get(date) else continue
     day = rebooked(unsettled, user, date, was, now)

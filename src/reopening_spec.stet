@@ -10,6 +10,13 @@ spec fn is_settled(before: State, after: State, date: Date, now: Moment) -> Bool
   after.days.row(date) is some(day) and is_rebooking(before, date, was, day, now)
 }
 
+spec fn keeps_bookings(before: State, after: State, date: Date) -> Bool {
+  opaque
+
+  was = before.days.row(date) else return true
+  after.days.row(date) is some(day) and every turn in was.turns { day.has_booking(turn) }
+}
+
 spec fn is_rebooking(db: State, date: Date, was: Day, day: Day, now: Moment) -> Bool {
   adds_nothing(was, day)
     and keeps_started(was, day, now)

@@ -4,7 +4,7 @@ import time { Date }
 import server/backend { Now, Staff, User }
 import ../share/strain { BodyPart }
 import ./access
-import ./day { Day, Slot, Turn }
+import ./day { Day, Slot, Turn, fits_by_hand, go_together }
 import ./obstacles { Obstacle }
 import ./state { State }
 import ./stations
@@ -24,7 +24,34 @@ pub fn turn_as_seen(day: Day, seen: Seen<Booking>) -> Turn {
 }
 
 export mutation claim_turn(user: User, edit db: State, now: Now, date: Date, slot: Slot) {
+  // A server that refused every claim would keep all the rules.
+  claim if is_fair_claim(old db, user, now, date, slot)
+      and (old db).keeps_renewals_in_order(user.id, slot.station_id) {
+    succeeds
+  }
+
+  claim if succeeds {
+    db.days.row(date) is some(day) and any turn in day.turns {
+      turn.slot == slot and turn.operator_id == user.id and turn.status is :booked
+    }
+  }
+
   book(edit db, user, now, date, [Assignment { slot, operator_id: user.id }])
+}
+
+spec fn is_fair_claim(db: State, user: User, now: Moment, date: Date, slot: Slot) -> Bool {
+  day = db.day(date)
+  round = day.rounds.get(slot.round) else return false
+  station = db.stations.row(slot.station_id) else return false
+  turn = Turn { slot, operator_id: user.id, ratings: station.ratings }
+
+  -7 <= time.days_between(db.schedule.today(now), date) <= 14
+    and (now < round.starts or access.is_supervisor(user))
+    and db.crew.row(user.id)?.has_left == false
+    and not station.is_retired
+    and state.is_covered(db, user.id, slot.station_id, date)
+    and fits_by_hand(day.turns + [turn], user.id, state.own_limits(db, user.id, date))
+    and every other in day.turns { go_together(other, turn) }
 }
 
 export mutation assign(
