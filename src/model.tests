@@ -1,0 +1,323 @@
+// Runs generated steps on the real server, and on a plain model that's written from NOTES.md and
+// calls none of the server's code. It covers what the proofs take as given, such as the clock and
+// the index, and what they can't see: the arguments that a route passes on, and its replies.
+import calls { Edit, ExportCall, Seen }
+import time { Date }
+import server/scenarios { kill, start, wait }
+import ../share/strain { Limits, Ratings }
+import ./agenda
+import ./board
+import ./light_duty { Terms }
+import ./line
+import ./main { play }
+import ./marks
+import ./sample { Line, refusal, set_up_line, slot }
+import ./schedule { march }
+import ./skills
+import ./stations { Details }
+import ./turns { Booking }
+import ./workloads
+
+type Person = ann | bo
+type Place = press | weld | pack
+type RoundNumber = Int where 1 <= it <= 4
+type FewDays = Int where 1 <= it <= 3
+type NearDay = Int where -1 <= it <= 2
+type TightLimit = Int where 6 <= it <= 20
+data TightLimits { wrists: TightLimit, shoulders: TightLimit, back: TightLimit }
+
+// `pick` chooses among the turns on the board, so that most steps find one.
+type Step =
+  | book(person: Person, days_ahead: NearDay, round: RoundNumber, place: Place, by_sam: Bool)
+  | release(pick: u8, by_sam: Bool)
+  | mark(pick: u8)
+  | unmark(pick: u8)
+  | rate(place: Place, ratings: Ratings, period: FewDays)
+  | set_limits(TightLimits)
+  | spare(person: Person, limits: TightLimits, days: FewDays)
+  | withdraw(Person, Place)
+  | sign_off(Person, Place)
+  | wait_three_hours
+  | wait_a_day
+  | restart
+
+// Each step has whether the supervisor agrees to reopen turns.
+type Steps = List<(Step, Bool)> where it.size <= 20
+
+// Days count from March 1, which is day 1. Points are for wrists, shoulders and back.
+type Points = [Int; 3]
+
+data Held {
+  person: Person,
+  day: Int,
+  round: RoundNumber,
+  place: Place,
+  points: Points,
+  is_worked: Bool = false,
+  renews_through: Int = 0,
+}
+
+data Span { since: Int, through: Int }
+
+// It begins as sample.tests does.
+data Model {
+  hour: Int = 9,
+  ratings: [Points; 3] = [[8, 3, 1], [7, 9, 2], [1, 2, 6]],
+  periods: [Int; 3] = [30, 30, 30],
+  limits_by_day: List<Points> = List.filled(32, [20, 20, 20]),
+  duties: Map<Person, (Span, Points)> = Map(),
+  sign_offs: Map<(Person, Place), Span> = first_sign_offs(),
+  held: List<Held> = [],
+  lost: List<Held> = [],
+}
+
+fn first_sign_offs() -> Map<(Person, Place), Span> {
+  var spans = Map.of(Place.all, place => ((Person.ann, place), Span { since: 1, through: 31 }))
+  spans[(:bo, :press)] = Span { since: -26, through: 4 }
+  spans[(:bo, :weld)] = Span { since: 1, through: 31 }
+  spans
+}
+
+fn Model.today(self) -> Int { 1 + @hour / 24 }
+
+fn Model.has_started(self, turn: Held) -> Bool {
+  (turn.day - 1) * 1440 + [420, 555, 705, 840][turn.round - 1] <= @hour * 60  // in minutes
+}
+
+fn Model.last_day(self, person: Person, place: Place) -> Int? {
+  signed = try @sign_offs.get((person, place))
+  own = @held.filter(turn => turn.person == person and turn.place == place)
+  max(signed.through, own.map(turn => turn.renews_through).max() else 0)
+}
+
+fn Model.is_qualified(self, turn: Held) -> Bool {
+  signed = @sign_offs.get((turn.person, turn.place)) else return false
+  @last_day(turn.person, turn.place) is some(last) and signed.since <= turn.day <= last
+}
+
+fn Model.limit(self, person: Person, day: Int, body_part: Int) -> Int {
+  usual = @limits_by_day[day][body_part]
+  (span, points) = @duties.get(person) else return usual
+  if span.since <= day <= span.through { min(usual, points[body_part]) } else { usual }
+}
+
+fn Model.strain(self, person: Person, day: Int, body_part: Int) -> Int {
+  @held
+    .filter(turn => turn.person == person and turn.day == day)
+    .sum(turn => turn.points[body_part])
+}
+
+// Returns false if the turn doesn't fit.
+fn Model.book(edit self, turn: Held) -> Bool {
+  if not @is_qualified(turn) { return false }
+  for other in @held.filter(it => it.day == turn.day) {
+    (is_own, is_here) = (other.person == turn.person, other.place == turn.place)
+    if other.round == turn.round and (is_own or is_here) { return false }
+    if (other.round - turn.round).abs() == 1 and is_own and is_here { return false }
+  }
+
+  points = @ratings[Int(turn.place)]
+  for body_part in 0..3 {
+    total = @strain(turn.person, turn.day, body_part) + points[body_part]
+    if total > @limit(turn.person, turn.day, body_part) { return false }
+  }
+
+  @held.push(Held { ..turn, points })
+  @lost.retain(it => it != Held { ..turn, points: it.points })
+  true
+}
+
+// Returns false if it would reopen a turn without consent.
+fn Model.settle(edit self, agrees: Bool) -> Bool {
+  upcoming = @held.filter(turn => not @has_started(turn)).sorted_by(turn => turn.round)
+  @held = @held.filter(turn => @has_started(turn))
+  for turn in upcoming {
+    if @book(turn) { continue }
+    if not agrees { return false }
+    @lost.push(turn)
+  }
+
+  true
+}
+
+fn date(day: Int) -> Date { march(1).plus_days(day - 1) else panic("that isn't a date") }
+
+fn id_of(line: Line, person: Person) -> Text { [line.ann_id, line.bo_id][Int(person)] }
+
+fn station_id(line: Line, place: Place) -> Text { [line.press, line.weld, line.pack][Int(place)] }
+
+fn as_booking(line: Line, turn: Held) -> Booking {
+  Booking {
+    date: date(turn.day),
+    slot: slot(turn.round, station_id(line, turn.place)),
+    operator_id: id_of(line, turn.person),
+    is_worked: turn.is_worked,
+  }
+}
+
+// With no person, it's Sam who calls.
+fn accepts<T: Owned>(line: Line, call: ExportCall<T>, person: Person? = none) -> Bool {
+  match person {
+    none => refusal(line.sam, call) is none
+    some(:ann) => refusal(line.ann, call) is none
+    some(:bo) => refusal(line.bo, call) is none
+  }
+}
+
+fn picked(held: [Held], pick: u8) -> Held? { held.get(pick % max(held.size, 1)) }
+
+// Takes the step on both sides, and returns whether the server accepted it and whether the model
+// did. Returns none if the step has nothing to accept.
+fn take_step(line: Line, edit model: Model, step: Step, agrees: Bool) -> (Bool, Bool)? {
+  today = model.today()
+  match step {
+    :book(person, days_ahead, round, place, by_sam) => {
+      turn = Held { person, day: today + days_ahead, round, place, points: [0, 0, 0] }
+      wanted = as_booking(line, turn)
+      is_saved = if by_sam {
+        accepts(line, Server.turns.assign(wanted.date, wanted.slot, wanted.operator_id))
+      } else {
+        accepts(line, Server.turns.claim_turn(wanted.date, wanted.slot), person)
+      }
+
+      (is_saved, (by_sam or not model.has_started(turn)) and model.book(turn))
+    }
+    :release(pick, by_sam) => {
+      turn = try picked(model.held, pick)
+      model.held.retain(it => it != turn)
+      if by_sam { model.lost.push(turn) }
+      call = Server.turns.release(Seen.of(as_booking(line, turn)))
+      is_saved = accepts(line, call, if by_sam { none } else { turn.person })
+      (is_saved, not turn.is_worked and (by_sam or not model.has_started(turn)))
+    }
+    :mark(pick) => {
+      turn = try picked(model.held.filter(it => not it.is_worked and it.day <= today), pick)
+      through = if model.is_qualified(turn) { turn.day + model.periods[Int(turn.place)] } else { 0 }
+      model.held.retain(it => it != turn)
+      model.held.push(Held { ..turn, is_worked: true, renews_through: through })
+      call = Server.marks.mark_worked(date(turn.day), Seen.of([as_booking(line, turn)]))
+      (accepts(line, call), model.has_started(turn))
+    }
+    :unmark(pick) => {
+      turn = try picked(model.held.filter(it => it.is_worked), pick)
+      model.held.retain(it => it != turn)
+      model.held.push(Held { ..turn, is_worked: false, renews_through: 0 })
+      call = Server.marks.unmark(agrees, Seen.of(as_booking(line, turn)))
+      (accepts(line, call), model.settle(agrees))
+    }
+    :rate(place, ratings, period) => {
+      model.ratings[Int(place)] = [ratings.wrists, ratings.shoulders, ratings.back]
+      model.periods[Int(place)] = period
+      was = line.sam.send(Server.stations.list())[Int(place)]
+      change = Edit.of(was.details, Details { name: was.details.name, ratings, lapse_days: period })
+      (accepts(line, Server.stations.update(was.id, agrees, change)), model.settle(agrees))
+    }
+    :set_limits(TightLimits { wrists, shoulders, back }) => {
+      for day in today..32 { model.limits_by_day[day] = [wrists, shoulders, back] }
+      was = line.sam.send(Server.line.current()).limits
+      change = Edit.of(was, Limits { wrists, shoulders, back })
+      (accepts(line, Server.line.set_limits(agrees, change)), model.settle(agrees))
+    }
+    :spare(person, TightLimits { wrists, shoulders, back }, days) => {
+      (id, through) = (id_of(line, person), today + days - 1)
+      model.duties[person] = (Span { since: today, through }, [wrists, shoulders, back])
+      terms = Terms { limits: Limits { wrists, shoulders, back }, through: date(through) }
+      change = Edit.of(line.sam.send(Server.agenda.of_person(id)).light_duty, some(terms))
+      (accepts(line, Server.light_duty.set(id, agrees, change)), model.settle(agrees))
+    }
+    :withdraw(person, place) => {
+      skill = try line.skill(id_of(line, person), station_id(line, place))
+      _ = model.sign_offs.swap_remove((person, place))
+      (accepts(line, Server.skills.withdraw(agrees, Seen.of(skill))), model.settle(agrees))
+    }
+    :sign_off(person, place) => {
+      is_needed = (model.last_day(person, place) else 0) < today
+      through = today + model.periods[Int(place)]
+      model.sign_offs[(person, place)] = Span { since: today, through }
+      call = Server.skills.sign_off(id_of(line, person), station_id(line, place), date(today))
+      (accepts(line, call), is_needed)
+    }
+    :wait_three_hours | :wait_a_day => {
+      hours = if step is :wait_a_day { 24 } else { 3 }
+      model.hour += hours
+      wait(1h * hours)
+      none
+    }
+    :restart => {
+      kill()
+      start([])
+      none
+    }
+  }
+}
+
+fn expect_same_day(line: Line, model: Model, day: Int) {
+  cells = line.ann.send(Server.board.of_day(date(day))).rows.flat_map(row => row.cells)
+  shown = cells.filter_map(cell => if cell is :held(holder) { holder.booking } else { none })
+  held = model.held.filter(turn => turn.day == day).sorted_by(turn => (Int(turn.place), turn.round))
+  expect shown == held.map(turn => as_booking(line, turn))
+
+  for load in line.sam.send(Server.workloads.of_day(date(day))) {
+    person = if load.id == line.ann_id { Person.ann } else { Person.bo }
+    for body_part, gauge in [load.wrists, load.shoulders, load.back] {
+      expect gauge.total == model.strain(person, day, body_part)
+      expect gauge.limit == model.limit(person, day, body_part)
+    }
+  }
+}
+
+fn expect_same_person(line: Line, model: Model, person: Person) {
+  own = [line.ann, line.bo][Int(person)].send(Server.agenda.of_person(none))
+  for place in Place.all {
+    shown = own.skills.first_where(it => it.skill.station_id == station_id(line, place))
+    expect shown?.skill.through == model.last_day(person, place).map(day => date(day))
+  }
+
+  lost = model.lost.filter(turn => turn.person == person and turn.day >= model.today())
+  expect own.lost_turns.map(it => "{it.date} {it.round + 1} {it.station.lower_ascii()}").sorted()
+    == lost.map(it => "{date(it.day)} {it.round} {it.place.name}").sorted()
+}
+
+// Random steps seldom fill a board, so each run begins with a busy one. It's March 3, and Bo's turn
+// at the press on March 5 rests on the one that he has just worked.
+const opening: List<Step> = [
+  :wait_a_day,
+  :wait_a_day,
+  :book(:bo, 0, 1, :press, true),
+  :mark(0),
+  :book(:bo, 0, 3, :weld, false),
+  :book(:bo, 2, 2, :press, false),
+  :book(:ann, 0, 1, :weld, true),
+  :book(:ann, 0, 4, :pack, false),
+  :book(:ann, 0, 2, :press, false),
+  :book(:ann, 1, 3, :weld, false),
+  :book(:ann, 1, 1, :weld, false),
+  :book(:ann, 1, 2, :pack, false),
+]
+
+// A step that's refused changes nothing.
+fn agree_on(line: Line, edit model: Model, step: Step, agrees: Bool) {
+  var changed = copy model
+  if take_step(line, edit changed, step, agrees) is some((is_saved, is_allowed)) {
+    expect is_saved == is_allowed
+    if not is_allowed { return }
+  }
+
+  model = changed
+}
+
+test "the server agrees with a plain model of the line" (steps: Steps) with scenarios {
+  set_time_limit(5m)
+  play(() => {
+    line = set_up_line()
+    var model = Model {}
+    for step in opening { agree_on(line, edit model, step, false) }
+    expect model.held.size == 9
+
+    for (step, agrees) in steps {
+      agree_on(line, edit model, step, agrees)
+      for day in model.today() - 1..=model.today() + 2 { expect_same_day(line, model, day) }
+      for person in Person.all { expect_same_person(line, model, person) }
+    }
+  })
+}
