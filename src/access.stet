@@ -64,6 +64,8 @@ pub fn light_duty(db: State, user: User, operator_id: Str) -> LightDuty? {
 pub fn limits(db: State, user: User, operator_id: Str, date: Date) -> Limits {
   claim if user.id == operator_id or is_supervisor(user) {
     identical(result, state.own_limits(db, operator_id, date))
+  } else {
+    identical(result, db.limits_on(date))
   }
 
   state.lowered_by(db.limits_on(date), light_duty(db, user, operator_id), date)
