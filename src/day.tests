@@ -35,3 +35,10 @@ test "a turn has one person, who is in one place, and moves on at each break" {
   expect day.clash(turn("ann", 3, "press"), limits) is none
   expect day.clash(turn("bo", 2, "press"), limits) is none
 }
+
+test "a turn is upcoming until the very moment that its round starts" {
+  day = Day { rounds: schedule.usual_schedule().rounds_on(schedule.march(1)) }
+  (second, starts) = (turn("ann", 1, "press"), schedule.utc(1, "09:15"))
+  expect day.is_upcoming(second, starts - 1ms) and not day.is_upcoming(second, starts)
+  expect not day.is_upcoming(Turn { ..second, status: :worked(none) }, starts - 1ms)
+}

@@ -379,3 +379,18 @@ test "taking a mark back spares a turn that didn't rest on it" {
 
   expect broken == "only a turn that no longer fits is reopened, and it's listed as lost"
 }
+
+// The rules about upcoming turns look only at these days.
+test "a day counts as unfinished until its last round starts, in the furthest zones too" {
+  time_zone = each("Etc/GMT+12", "UTC", "Pacific/Kiritimati")
+  rounds = each(
+    [schedule.hours("23:58", "23:59"), schedule.hours("23:56", "23:57")],
+    [schedule.hours("00:00", "00:01"), schedule.hours("00:01", "00:02")],
+  )
+
+  var db = State { schedule: Schedule { time_zone, rounds } }
+  expect db.schedule.problem() is none
+  dates = [march(2), march(16), Date.of(2028, 1, 1) else never]
+  for date in dates { db.days.put(date, db.day(date)) }
+  expect db.unfinished_dates(db.day(march(2)).rounds[1].starts) == dates
+}
