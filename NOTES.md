@@ -20,6 +20,8 @@ A *round* is the time between two breaks. A *turn* is one station for one round 
 5. Nobody is booked at a station unless they're qualified for it on that day.
 6. Nobody is at two stations at once, or at the same one on both sides of a break.
 7. Nobody learns of someone's light duty but that person and the supervisors.
+8. A turn carries its station's ratings until it starts.
+9. A change of setup leaves started and worked turns alone, and reopens only those that no longer fit.
 
 | Who | May see | May do |
 |-|-|-|
@@ -38,6 +40,7 @@ A *round* is the time between two breaks. A *turn* is one station for one round 
 - A station's new period applies to later marks and sign-offs, and takes away no time that someone already has. Worked turns still count if a qualification is withdrawn and then recorded again.
 - A qualification is about to lapse when it has 7 days left or fewer. It stops being favored once a turn in those days is booked to renew it. After that, suggestions favor whoever would be least near a limit.
 - New limits apply from today, and new ratings to the turns that haven't started. New rounds apply to each day on which no turn has started, and its turns keep their rounds' numbers.
+- After a change of time zone or rounds, a turn of yesterday's may be still to come. A new sign-off that begins after that day reopens it, if the supervisor agrees.
 - When turns have to be reopened, a person's later ones go first. Their own page lists those that they've lost, from today on.
 - Light duty only ever lowers a limit. It runs from the day that it's saved, and no history of it is kept.
 - Someone can be signed off and booked before they accept their invitation. People who leave and stations that are retired stay on past boards.

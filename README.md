@@ -21,31 +21,48 @@ Open http://127.0.0.1:8080, sign in with those, and follow "Set up your line". E
     stet accept                       # records the saved types, after they change
 
 ## What's proved
-These are proved of every change that the server can make, and checked again as each is saved (src/rules.stet).
+These are proved of every change that the server can make, and checked again as each is saved (src/rules.stet). *Setup* is the crew, stations, limits, light duty, sign-offs and rounds.
 
 - No booking or new rating takes anyone over a daily limit, and a new limit leaves no upcoming turn over it.
+- A turn is booked with its station's ratings and is never given any others. A new rating reaches every upcoming turn.
 - A turn has one person, and only an open turn is booked. Nobody is at two stations at once, or at one for two rounds in a row.
-- Only someone who is qualified on the day is booked.
-- Only a supervisor marks a turn as worked, and only once it has started. A current qualification can't be signed off again without being withdrawn.
-- An operator can only claim or give back their own upcoming turns, and can't change the line's setup.
+- Only someone who is qualified on the day is booked. Every upcoming turn is still qualified after a sign-off is withdrawn or replaced, or a mark is taken back.
+- Only a supervisor marks a turn as worked, and only once it has started. The mark renews for exactly the station's period if the person was qualified that day, and otherwise not at all. A current qualification can't be signed off again without being withdrawn.
+- A change of setup leaves started and worked turns as they were, and their day's rounds too. No change removes a turn that has started and is marked as worked.
+- A change of setup, or taking a mark back, reopens a turn only if it has lost its station, person, round or qualification, or would pass a limit on top of that person's earlier turns. Each is listed as lost.
+- An operator can only claim or give back their own upcoming turns. They can't change the setup or a day's rounds, and can only clear a lost turn by claiming their own again.
 
 These are proved of the functions that decide them.
 
-- A qualification outlasts its sign-off only through a turn that's marked as worked, by that person at that station.
-- A day accepts a turn exactly when it clashes with none and fits all three limits.
-- Among the people who are listed for a turn, those about to lapse come first, soonest first.
+- A line's limits begin at 20. New ones apply from today on, and earlier days keep theirs. Light duty gives the lower of each two limits, on its own days alone.
+- In the rules above, someone is qualified on a day exactly when they were signed off by then, and that sign-off or a turn of theirs there that's marked as worked lasts through it.
+- The last day that's shown for a qualification outlasts its sign-off only through such a turn. It counts every such turn.\*
+- A day accepts a turn exactly when it clashes with none and fits all three limits. A claim that breaks no rule is accepted,\* and an accepted claim is on the board.
+- Marking marks the turns that were chosen, and no others.
+- Mending the board after a change takes nobody's turn unless the supervisor has agreed.
+- Of the people that ranking is given, it lists exactly those who could take the turn. Those with 7 days or fewer left, and no turn to renew with, come first, soonest first.
+- Asked for a coworker's light duty or limits, src/access.stet gives an operator no light duty and the line's limits. No other code but the rules can look inside one.
 
-The proofs take Stet's store on trust.
+Where the proofs stop:
+- The two with a \* suppose that the store's index of renewals is in order, which the prover can't show.
+- They take on trust Stet's store, who is signed in, which day is today, when a round starts, and which days may still have a turn to come.
+- They cover this build's changes, and not rows that another build saved. Only the rule against clashes is checked on those, at a start.
+- They say nothing of a call that panics, which saves nothing.
+
+## What's checked as it runs
+- After each mark that renews, the last day that's shown for that qualification is no earlier than the renewal's. Otherwise nothing is saved.
 
 ## What's only tested
-- What the proved rules are given: which limits apply on a date, which days are still to come, when a round starts, and how many days a qualification has left.
-- That a worked turn does renew, that a fair claim is saved, and that reopening spares the turns that still fit.
-- Who is listed for a turn, and the plan for a whole day. That plan is greedy, so it can leave open a turn that another would fill.
-- Who may see what. Light duty is in private rows, and a test compares a coworker's replies with it and without it. A coworker can still see that turns were reopened.
+- The index's order, the clock and the time zones.
+- That a retired station, a person who has left and a round that was dropped keep no upcoming turn.
+- That the other routes save what they're asked to, and that replies show what's saved. src/model.tests compares bookings, marks, ratings, limits and sign-offs with a plain model, on generated steps.
+- What ranking is given, such as who already has a turn to renew with on another day, and its order among people who are equally near a lapse.
+- The plan for a whole day. That plan is greedy, so it can leave open a turn that another would fill.
+- Who may see what. A test compares a coworker's replies with someone's light duty and without it. A coworker can still see that turns were reopened.
 - Races, lost replies, crashes and restarts, and all that the page shows.
 
 ## Reading the code
-src/ is the server. Start with day.stet, state.stet and rules.stet, and then access.stet, which says who may do what. ranking.stet makes the suggestions, and reopening.stet mends the board after a change. site/ is the page, and share/ is what both use. src/sample.tests sets up the line that most tests start from.
+src/ is the server. Start with day.stet, state.stet and rules.stet, and then access.stet, which says who may do what. ranking.stet makes the suggestions, and reopening.stet mends the board after a change. Each *_spec.stet has the definitions that claims use. site/ is the page, and share/ is what both use. src/sample.tests sets up the line that most tests start from.
 
 The page uses Stet's look, data tables, dialogs, menus, toasts, tooltips, combobox, avatars and icons. It leaves these out:
 - extra/sortable, since a turn is a fixed place that the server has to agree to, and not a position in a list.

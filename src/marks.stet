@@ -122,6 +122,8 @@ export mutation unmark(
   index = day.turns.find(turn) else panic("it has just been found")
   spec marked = day
   day.turns[index].status = :booked
+
+  // The proofs of the rules need to know that only the mark has changed.
   prove day.is_orderly() == marked.is_orderly()
   prove every id: Text {
     every body_part: BodyPart { day.strain(id, body_part) == marked.strain(id, body_part) }

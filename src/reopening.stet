@@ -112,6 +112,7 @@ fn rebooked(db: State, user: User, date: Date, was: Day, now: Moment) -> Day {
       day.is_within(id, state.own_limits(db, id, date)) or is_spared(was, day, id, now)
     }
 
+    // These show that a turn is only left out for a reason, which later bookings don't take away.
     invariant every i in done..in_order.size { comes_after(was, day, in_order[i], now) }
     invariant not was.is_orderly() or every i in done..in_order.size {
       every kept in day.turns { go_together(kept, in_order[i]) }
