@@ -103,6 +103,12 @@ fn book(edit db: State, user: User, now: Moment, date: Date, assignments: [Assig
       was.turns.has(turn) or (turn.operator_id == user.id and was.is_upcoming(turn, now))
     }
 
+    invariant day.taken_back.size <= was.taken_back.size
+    invariant every lost in day.taken_back { was.taken_back.has(lost) }
+    invariant access.is_supervisor(user) or every lost in was.taken_back {
+      day.taken_back.has(lost) or (lost.operator_id == user.id and day.has_booking(lost))
+    }
+
     invariant every id: Text {
       day.is_within(id, state.own_limits(db, id, date))
         or every body_part: BodyPart { day.strain(id, body_part) == was.strain(id, body_part) }
