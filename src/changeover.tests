@@ -1,0 +1,63 @@
+// A change of rounds or of time zone can change which day it is, even in the middle of a shift.
+import calls { Edit }
+import server/scenarios { wait }
+import ../share/strain { Limit, Limits }
+import ./agenda
+import ./board
+import ./light_duty { sparing_wrists }
+import ./line
+import ./main { play }
+import ./sample { Line, claiming, refusal, set_up_line }
+import ./schedule { Schedule, hours, march, usual_schedule }
+
+// Returns what Sam is told, or none if it's saved.
+fn change_to(line: Line, wanted: Schedule) -> Text? {
+  was = line.sam.send(Server.line.current()).schedule
+  refusal(line.sam, Server.line.set_schedule(true, Edit.of(was, wanted)))
+}
+
+fn limit_wrists(line: Line, wrists: Limit) {
+  was = line.sam.send(Server.line.current()).limits
+  _ = line.sam.send(Server.line.set_limits(true, Edit.of(was, Limits { ..was, wrists })))
+}
+
+fn nights(ends: Literal) -> Schedule {
+  Schedule { time_zone: "UTC", rounds: [hours("22:00", "02:00"), hours("02:30", ends)] }
+}
+
+test "limits and light duty still hold when a new time zone takes today back" with scenarios {
+  play(() => {
+    line = set_up_line()
+    wait(16h)  // It's March 2 by UTC, and 5 p.m. on March 1 at the factory.
+    limit_wrists(line, 12)
+    _ = line.sam.send(sparing_wrists(line.ann_id))
+    rounds = [hours("18:00", "20:00"), hours("20:15", "22:00")]
+    expect change_to(line, Schedule { time_zone: "America/Los_Angeles", rounds }) is none
+
+    expect line.sam.send(Server.line.current()).limits.wrists == 12
+    line.ann.send(claiming(1, 1, line.press))
+    line.bo.send(claiming(1, 1, line.weld))
+    expect refusal(line.ann, claiming(1, 2, line.pack))
+      == "Wrists would reach 9, and the daily limit is 8."
+    expect refusal(line.bo, claiming(1, 2, line.press))
+      == "Wrists would reach 15, and the daily limit is 12."
+  })
+}
+
+test "a night shift that's under way is still today after a change to days" with scenarios {
+  play(() => {
+    line = set_up_line()
+    expect change_to(line, nights("06:00")) is none
+    line.ann.send(claiming(1, 1, line.press))
+    line.ann.send(claiming(1, 2, line.weld))
+    wait(16h)  // It's 1 a.m.
+    expect change_to(line, usual_schedule()) is none
+
+    _ = line.sam.send(sparing_wrists(line.ann_id))
+    expect line.held(1) == ["Ann: Press 1"]
+    expect line.ann.send(Server.agenda.of_person(none)).turns.map(it => it.station) == ["Press"]
+    expect line.ann.send(Server.board.of_day(none)).date == march(1)
+    wait(5h)
+    expect line.ann.send(Server.board.of_day(none)).date == march(2)
+  })
+}
