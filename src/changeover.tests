@@ -1,14 +1,16 @@
 // A change of rounds or of time zone can change which day it is, even in the middle of a shift.
 import calls { Edit }
+import time { TimeOfDay }
 import server/scenarios { wait }
 import ../share/strain { Limit, Limits }
 import ./agenda
-import ./board
-import ./light_duty { sparing_wrists }
+import ./board { Board }
+import ./light_duty { Terms, sparing_wrists }
 import ./line
 import ./main { play }
-import ./sample { Line, claiming, refusal, set_up_line }
-import ./schedule { Schedule, hours, march, usual_schedule }
+import ./sample { Line, assigning, claiming, refusal, set_up_line }
+import ./schedule { Hours, Schedule, hours, march, usual_schedule }
+import ./workloads
 
 // Returns what Sam is told, or none if it's saved.
 fn change_to(line: Line, wanted: Schedule) -> Text? {
@@ -59,5 +61,72 @@ test "a night shift that's under way is still today after a change to days" with
     expect line.ann.send(Server.board.of_day(none)).date == march(1)
     wait(5h)
     expect line.ann.send(Server.board.of_day(none)).date == march(2)
+  })
+}
+
+// ## Any changeover
+
+table Zone | id: Literal {
+  far_west | "Etc/GMT+12"
+  utc      | "UTC"
+  far_east | "Pacific/Kiritimati"
+}
+
+type Hour = Int where 0 <= it <= 23
+
+// Three rounds of four hours each.
+data Shift { zone: Zone, starts: Hour }
+
+fn Shift.schedule(self) -> Schedule {
+  rounds = [0, 4, 8].map(offset => Hours {
+    starts: o_clock(@starts + offset),
+    ends: o_clock(@starts + offset + 4),
+  })
+
+  Schedule { time_zone: @zone.id, rounds }
+}
+
+fn o_clock(hour: Int) -> TimeOfDay {
+  TimeOfDay.parse("{(hour % 24).zero_pad(2)}:00") else panic("that isn't a time")
+}
+
+fn nearby_boards(line: Line) -> List<Board> {
+  march(1).through(march(5)).map(date => line.sam.send(Server.board.of_day(date)))
+}
+
+// A day keeps its rounds once one of its turns has started.
+fn book_first_rounds(line: Line) {
+  for day in 1..=5 { line.sam.send(assigning(day, 1, line.pack, line.ann_id)) }
+}
+
+fn tighten(line: Line) {
+  limit_wrists(line, 12)
+  terms = Terms { limits: Limits { wrists: 8, shoulders: 20, back: 20 } }
+  _ = line.sam.send(Server.light_duty.set(line.ann_id, true, Edit.of(none, some(terms))))
+}
+
+test "whatever the changeover, work that isn't over has the latest limits, and isn't in the past" (
+  from: Shift,
+  to: Shift,
+  hour: Hour,
+  is_booked: Bool,
+  tightens_first: Bool,
+) with scenarios {
+  set_time_limit(5m)
+  play(() => {
+    line = set_up_line()
+    expect change_to(line, from.schedule()) is none
+    if is_booked { book_first_rounds(line) }
+    wait(39h + 1h * hour)  // It's March 3 by UTC.
+    if tightens_first { tighten(line) }
+    expect change_to(line, to.schedule()) is none
+    if not tightens_first { tighten(line) }
+
+    for shown in nearby_boards(line) {
+      if shown.rounds.all(round => round.phase is :over) { continue }
+      expect shown.today <= shown.date
+      loads = line.sam.send(Server.workloads.of_day(shown.date))
+      expect loads.map(load => (load.name, load.wrists.limit)) == [("Ann", 8), ("Bo", 12)]
+    }
   })
 }
