@@ -41,7 +41,7 @@ export query of_person(user: User, db: State, now: Now, chosen_id: Text?) -> Age
   id = chosen_id else user.id
   if not db.crew.has(id) { fail calls.not_found("There's no such person.") }
 
-  today = db.schedule.today(now)
+  today = db.today(now)
   dates = db.days.all().from(today).keys()
   Agenda {
     today,

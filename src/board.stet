@@ -46,7 +46,7 @@ data Outlook {
 }
 
 export query of_day(user: User, db: State, now: Now, chosen: Date?) -> Board {
-  today = db.schedule.today(now)
+  today = db.today(now)
   date = chosen else today
   day = db.day(date)
   outlook = Outlook {
@@ -109,7 +109,7 @@ pub data Coverage { key date: Date, filled: Int, turns: Int }
 
 // How full each day is, from Monday to Sunday.
 export query week(_user: User, db: State, now: Now, chosen: Date?) -> List<Coverage> {
-  date = chosen else db.schedule.today(now)
+  date = chosen else db.today(now)
   monday = date.monday()
   monday.through(monday.plus_days(6) else date).map(each_date => {
     day = db.day(each_date)

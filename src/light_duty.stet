@@ -33,7 +33,7 @@ export mutation set(
     fail calls.not_found("That person is no longer on the crew.")
   }
 
-  today = db.schedule.today(now)
+  today = db.today(now)
   changed = change.over(current(db, access.as_user(staff), operator_id, today))
   if changed is some(Terms { limits, through }) {
     if (through else today) < today { fail calls.invalid("That last day has already passed.") }
@@ -48,4 +48,13 @@ export mutation set(
 
   reopening.settle(edit db, staff, now, may_reopen)
   changed
+}
+
+// Any light duty that would start after `today` starts then instead.
+pub fn start_all_by(edit db: State, staff: Staff, today: Date) {
+  for id in db.light_duties.all().keys() {
+    if access.light_duty(db, access.as_user(staff), id) is some(duty) and today < duty.since {
+      db.light_duties.put(id, Private(id, LightDuty { ..duty, since: today }))
+    }
+  }
 }

@@ -5,6 +5,7 @@ import time { Date }
 import tzdata
 import server/backend { Now, Staff }
 import ../share/strain { Limits }
+import ./light_duty
 import ./reopening
 import ./schedule { Schedule }
 import ./state { State }
@@ -12,7 +13,7 @@ import ./state { State }
 pub data Settings { limits: Limits, schedule: Schedule }
 
 export query current(_staff: Staff, db: State, now: Now) -> Settings {
-  Settings { limits: db.limits_on(db.schedule.today(now)), schedule: db.schedule }
+  Settings { limits: db.limits_on(db.today(now)), schedule: db.schedule }
 }
 
 // allow(mass-assignment): Every field is the supervisor's to set.
@@ -27,11 +28,11 @@ export mutation set_limits(
   claim if succeeds {
     every date: Date {
       db.limits_on(date)
-        == if date < db.schedule.today(now) { (old db).limits_on(date) } else { result }
+        == if date < (old db).today(now) { (old db).limits_on(date) } else { result }
     }
   }
 
-  today = db.schedule.today(now)
+  today = db.today(now)
   limits = change.over(db.limits_on(today))
   db.set_limits(today, limits)
   reopening.settle(edit db, staff, now, may_reopen)
@@ -48,7 +49,16 @@ export mutation set_schedule(
 ) -> Schedule {
   changed = change.over(db.schedule)
   if changed.problem() is some(problem) { fail calls.invalid(problem) }
+  was_today = db.today(now)
   db.schedule = changed
+
+  // If that takes today back, the limits that are in force have to go back with it.
+  today = db.today(now)
+  if today < was_today {
+    db.set_limits(today, db.limits_on(was_today))
+    light_duty.start_all_by(edit db, staff, today)
+  }
+
   reopening.settle(edit db, staff, now, may_reopen)
   changed
 }

@@ -15,10 +15,14 @@ import server/saved_state
 import ./access
 import ./people
 import ./routes
+import ./schedule
 import ./state { database }
 
 // Only these can look inside someone's light duty.
 claim never uses private_rows.read_as except [access.light_duty, state.State.rules]
+
+// The schedule alone doesn't know which day it is.
+claim never uses schedule.Schedule.today except [state.State.today]
 
 fn main() {
   system.private_file_modes()  // so that this machine's other users can't read what it saves

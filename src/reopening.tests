@@ -78,28 +78,27 @@ test "withdrawing a qualification reopens that person's upcoming turns there" wi
   })
 }
 
-test "a new sign-off reopens an upcoming turn that only the old one covered"
+test "a new time zone doesn't end a qualification under a turn that's still to come"
     with scenarios, test_tabs {
   play(() => {
     line = set_up_line()
     for round in [1, 4] { line.bo.send(claiming(4, round, line.press)) }
     wait(74h)
 
-    // It's March 5 in the new zone, so Bo has lapsed. March 4 has begun, and so keeps its rounds.
+    // It's March 5 in the new zone, but March 4 has begun, and so keeps its rounds.
     usual = schedule.usual_schedule()
     moved = schedule.Schedule { ..usual, time_zone: "Pacific/Kiritimati" }
     _ = line.sam.send(Server.line.set_schedule(false, Edit.of(usual, moved)))
+    expect refusal(line.sam, Server.skills.sign_off(line.bo_id, line.press, march(5)))
+      == "Bo is already qualified. Only a worked turn renews that."
 
+    wait(5h)
+    expect line.skill(line.bo_id, line.press)?.standing == :lapsed
     tab = line.sam.open_tab("/qualifications")
     tab.click("Bo at Press")
     tab.click("Sign off")
-    expect tab.is_visible("1 booked turn would no longer fit: Bo at Press on Mar 4, round 4.")
-    tab.click("Go back")
-    expect line.skill(line.bo_id, line.press)?.standing == :lapsed
-    tab.click("Sign off")
-    tab.click("Save and reopen")
     expect line.skill(line.bo_id, line.press)?.since == march(5) and not tab.is_visible("Close")
-    expect line.held(4) == ["Bo: Press 1"]
+    expect line.held(4) == ["Bo: Press 1", "Bo: Press 4"]
   })
 }
 

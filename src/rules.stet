@@ -317,7 +317,7 @@ fn renewals_take_effect(before: State, after: State) -> Bool {
 fn replaces_only_lapsed_sign_offs(before: State, after: State, now: Moment) -> Bool {
   after.sign_offs.all_changes(before.sign_offs, (ids, _, sign_off) => {
     held = before.qualification(ids.0, ids.1) else return true
-    sign_off is none or held.through < before.schedule.today(now)
+    sign_off is none or held.through < before.today(now)
   })
 }
 

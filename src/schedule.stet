@@ -87,7 +87,8 @@ fn Schedule.moment_at(self, local: zone.Zone, date: Date, clock_time: TimeOfDay)
   }
 }
 
-// The working day, which is still yesterday until a night shift has ended.
+// It's still yesterday until a night shift has ended. This knows nothing of a day that has kept
+// older rounds, so ask `State.today`.
 pub fn Schedule.today(self, now: Moment) -> Date {
   date = @local_zone().to_local(now).date
   yesterday = days_after(date, -1)

@@ -41,7 +41,7 @@ pub fn skills_of(db: State, operator_id: Str, today: Date) -> List<Skill> {
 }
 
 export query matrix(_user: User, db: State, now: Now) -> Matrix {
-  today = db.schedule.today(now)
+  today = db.today(now)
   people =
     db.crew_ids().map(id => SkillRow { id, name: db.name_of(id), skills: skills_of(db, id, today) })
   Matrix { today, stations: stations.in_use(db), people }
@@ -55,14 +55,13 @@ export mutation sign_off(
   operator_id: Text,
   station_id: Text,
   since: Date,
-  may_reopen: Bool = false,
 ) {
   if not db.is_on_crew(operator_id) {
     fail calls.not_found("That person is no longer on the crew.")
   }
 
   station = stations.get_in_use(db, station_id)
-  today = db.schedule.today(now)
+  today = db.today(now)
   if db.qualification(operator_id, station_id) is some(held) and today <= held.through {
     fail calls.invalid(
       "{db.name_of(operator_id)} is already qualified. Only a worked turn renews that."
@@ -84,8 +83,9 @@ export mutation sign_off(
   is_replacing = db.sign_offs.has((operator_id, station_id))
   db.sign_offs.put((operator_id, station_id), Term { since, through })
 
-  // After a change of zone or rounds, a turn of yesterday's may be still to come under the old one.
-  if is_replacing { reopening.settle(edit db, staff, now, may_reopen) }
+  // The rules ask that every upcoming turn is still qualified once a sign-off has been replaced.
+  // None rests on one that has lapsed, so there's no consent to ask for.
+  if is_replacing { reopening.settle(edit db, staff, now, false) }
 }
 
 export mutation withdraw(
@@ -96,7 +96,7 @@ export mutation withdraw(
   seen: Seen<Skill>,
 ) {
   Skill { operator_id, station_id, .. } = seen.value
-  saved = skill(db, operator_id, station_id, db.schedule.today(now)) else return
+  saved = skill(db, operator_id, station_id, db.today(now)) else return
   seen.check_unchanged(saved)
   db.sign_offs.remove((operator_id, station_id))
   reopening.settle(edit db, staff, now, may_reopen)

@@ -119,6 +119,16 @@ pub fn State.unfinished_dates(self, now: Moment) -> List<Date> {
   @days.all().from(schedule.days_after(time.date(now), -2)).keys()
 }
 
+// The working day. A shift that has begun keeps its rounds, so it can outlast a new schedule's day.
+pub fn State.today(self, now: Moment) -> Date {
+  scheduled = @schedule.today(now)
+  still_running = @unfinished_dates(now).first_where(date => {
+    date < scheduled and @days.read(date, day => day.rounds.any(round => now < round.ends)) == true
+  })
+
+  still_running else scheduled
+}
+
 // The rules ask this too, so they wouldn't notice a slip in it. Its claim and that of `set_limits`
 // settle every answer between them, whatever limits have been set, and in whatever order.
 pub fn State.limits_on(self, date: Date) -> Limits {

@@ -18,7 +18,7 @@ fn crew_on(db: State, user: User, date: Date) -> List<Operator> {
 
 // One person for each open turn that's still to come, where anyone fits.
 pub fn for_day(db: State, user: User, now: Moment, date: Date) -> List<Suggestion> {
-  if not access.may_plan(user, time.days_between(db.schedule.today(now), date)) { return [] }
+  if not access.may_plan(user, time.days_between(db.today(now), date)) { return [] }
 
   day = db.day(date)
   rounds = List

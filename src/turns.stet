@@ -45,7 +45,7 @@ spec fn is_fair_claim(db: State, user: User, now: Moment, date: Date, slot: Slot
   station = db.stations.row(slot.station_id) else return false
   turn = Turn { slot, operator_id: user.id, ratings: station.ratings }
 
-  -7 <= time.days_between(db.schedule.today(now), date) <= 14
+  -7 <= time.days_between(db.today(now), date) <= 14
     and (now < round.starts or access.is_supervisor(user))
     and db.crew.row(user.id)?.has_left == false
     and not station.is_retired
@@ -135,7 +135,7 @@ fn allowed_turn(
   Assignment { slot, operator_id } = assignment
   if slot.round >= day.rounds.size { fail calls.not_found("That day has no such round.") }
 
-  days_ahead = time.days_between(db.schedule.today(now), date)
+  days_ahead = time.days_between(db.today(now), date)
   if access.booking_refusal(user, days_ahead, day.has_started(slot.round, now)) is some(reason) {
     fail calls.invalid(reason)
   }

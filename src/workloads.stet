@@ -44,7 +44,7 @@ fn gauge(day: Day, id: Str, limits: Limits, body_part: BodyPart) -> Gauge {
 
 // Lists whoever has a turn that day, and anyone else on the crew who has been signed off for one.
 export query of_day(user: User, db: State, now: Now, chosen: Date?) -> List<Workload> {
-  date = chosen else db.schedule.today(now)
+  date = chosen else db.today(now)
   day = db.day(date)
   ids = db.crew.all().keys().filter(id => {
     day.turns.any(turn => turn.operator_id == id)

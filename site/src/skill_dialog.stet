@@ -5,7 +5,7 @@ import time { Date }
 import widgets/dialog
 import ../../src/skills { Skill, SkillRow }
 import ../../src/stations { RatedStation }
-import ./consent { agrees_to_reopen, save_with_consent }
+import ./consent { save_with_consent }
 import ./layout { Field }
 import ./standing { StandingBadge }
 
@@ -14,11 +14,7 @@ pub view SkillDialog(person: SkillRow, station: RatedStation, today: Date, on.cl
   live needs_sign_off = (@skill?.standing else :lapsed) is :lapsed
 
   fn sign_off(since: Date) {
-    await Server.skills.sign_off(person.id, station.id, since) catch error {
-      if not await agrees_to_reopen(error) { return }
-      await Server.skills.sign_off(person.id, station.id, since, true)
-    }
-
+    await Server.skills.sign_off(person.id, station.id, since)
     await on.close()
   }
 
