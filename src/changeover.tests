@@ -1,5 +1,5 @@
 // A change of rounds or of time zone can change which day it is, even in the middle of a shift.
-import calls { Edit }
+import calls { Edit, Seen }
 import time { TimeOfDay }
 import server/scenarios { wait }
 import ../share/strain { Limit, Limits }
@@ -8,8 +8,9 @@ import ./board { Board }
 import ./light_duty { Terms, sparing_wrists }
 import ./line
 import ./main { play }
-import ./sample { Line, assigning, claiming, refusal, set_up_line }
+import ./sample { Line, assigning, booking, claiming, refusal, set_up_line }
 import ./schedule { Hours, Schedule, hours, march, usual_schedule }
+import ./turns
 import ./workloads
 
 // Returns what Sam is told, or none if it's saved.
@@ -61,6 +62,34 @@ test "a night shift that's under way is still today after a change to days" with
     expect line.ann.send(Server.board.of_day(none)).date == march(1)
     wait(5h)
     expect line.ann.send(Server.board.of_day(none)).date == march(2)
+  })
+}
+
+test "new rounds can't start the next shift before the one that's under way has ended"
+    with scenarios {
+  play(() => {
+    line = set_up_line()
+    expect change_to(line, nights("07:30")) is none
+    line.ann.send(claiming(1, 2, line.weld))
+    line.ann.send(claiming(2, 1, line.pack))
+    wait(18h)  // It's 3 a.m., and the usual day starts at 7.
+    expect change_to(line, usual_schedule())
+      == "The shifts of Mar 1 and Mar 2 would overlap, since one that has begun keeps its rounds."
+    expect change_to(line, Schedule { time_zone: "UTC", rounds: [hours("07:30", "09:00")] }) is none
+  })
+}
+
+test "a day that has kept its rounds isn't given new ones by some other change" with scenarios {
+  play(() => {
+    line = set_up_line()
+    line.sam.send(assigning(1, 1, line.weld, line.bo_id))
+    line.ann.send(claiming(1, 2, line.pack))
+    expect change_to(line, nights("06:00")) is none
+
+    // Bo didn't come, so today has no turn that has started.
+    line.sam.send(Server.turns.release(Seen.of(booking(1, 1, line.weld, line.bo_id))))
+    limit_wrists(line, 21)
+    expect line.ann.send(Server.agenda.of_person(none)).turns[0].hours == hours("09:15", "11:15")
   })
 }
 
