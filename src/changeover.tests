@@ -95,10 +95,10 @@ test "a day that has kept its rounds isn't given new ones by some other change" 
 
 // ## Any changeover
 
-table Zone | id: Literal {
-  far_west | "Etc/GMT+12"
-  utc      | "UTC"
-  far_east | "Pacific/Kiritimati"
+table Zone | id: Literal          | hours_ahead: Int {
+  far_west | "Etc/GMT+12"         | -12
+  utc      | "UTC"                | 0
+  far_east | "Pacific/Kiritimati" | 14
 }
 
 type Hour = Int where 0 <= it <= 23
@@ -119,6 +119,19 @@ fn o_clock(hour: Int) -> TimeOfDay {
   TimeOfDay.parse("{(hour % 24).zero_pad(2)}:00") else panic("that isn't a time")
 }
 
+// Days and hours count from the start of March 3, by UTC.
+fn Shift.start_on(self, day: Int) -> Int { day * 24 + @starts - @zone.hours_ahead }
+
+// Whether a shift is under way, and a later day's new one would share some of its remaining hours.
+fn would_overlap(from: Shift, to: Shift, hour: Int) -> Bool {
+  day = (hour - from.start_on(0)).floor_div(24)
+  for left in hour..from.start_on(day) + 12 {
+    if [1, 2, 3].any(ahead => 0 <= left - to.start_on(day + ahead) < 12) { return true }
+  }
+
+  false
+}
+
 fn nearby_boards(line: Line) -> List<Board> {
   march(1).through(march(5)).map(date => line.sam.send(Server.board.of_day(date)))
 }
@@ -134,7 +147,7 @@ fn tighten(line: Line) {
   _ = line.sam.send(Server.light_duty.set(line.ann_id, true, Edit.of(none, some(terms))))
 }
 
-test "whatever the changeover, work that isn't over has the latest limits, and isn't in the past" (
+test "in any changeover, shifts don't overlap, and one that isn't over has the latest limits" (
   from: Shift,
   to: Shift,
   hour: Hour,
@@ -148,7 +161,8 @@ test "whatever the changeover, work that isn't over has the latest limits, and i
     if is_booked { book_first_rounds(line) }
     wait(39h + 1h * hour)  // It's March 3 by UTC.
     if tightens_first { tighten(line) }
-    expect change_to(line, to.schedule()) is none
+    is_refused = change_to(line, to.schedule()) is not none
+    expect is_refused == (is_booked and would_overlap(from, to, hour))
     if not tightens_first { tighten(line) }
 
     for shown in nearby_boards(line) {

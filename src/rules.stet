@@ -99,6 +99,12 @@ pub State is saved_state.Stored {
       (is_same_setup and takes_none_away) or reopens_only_unfit_turns(before, after, tx.now),
     )
     proved require kept_fitting
+
+    kept_times = tx.keeps_rule(
+      "only a new schedule changes a day's rounds",
+      after.schedule != before.schedule or leaves_rounds_alone(before, after),
+    )
+    proved require kept_times
   }
 
   fn invariants(before: State, after: State, edit checks: saved_state.Checks) {

@@ -96,6 +96,19 @@ test "an operator doesn't move a round, or make up a new day's" {
   expect broken_by("ann", db => db.days.put(march(3), Day { rounds, turns: [claimed] })) == rule
 }
 
+test "a supervisor moves a round only by changing the schedule" {
+  (time_zone, broken) =
+    each(("UTC", "only a new schedule changes a day's rounds"), ("Asia/Tokyo", ""))
+  var planned = sample_state()
+  planned.days.put(march(2), planned.day(march(2)))
+  moving = broken_in(planned, "sam", db => {
+    db.schedule.time_zone = time_zone
+    _ = db.days.update(march(2), day => { day.rounds[0].starts -= 9h })
+  })
+
+  expect moving == broken
+}
+
 test "an operator clears a lost turn only by claiming it again, and adds none" {
   rule = "an operator only changes the list of lost turns by claiming their own again"
   lost = turn("bo", 1, "weld")
