@@ -5,9 +5,10 @@ import time { Date }
 import tzdata
 import server/backend { Now, Staff }
 import ../share/strain { Limits }
+import ../share/wording { month_and_day }
 import ./light_duty
 import ./reopening
-import ./schedule { Schedule }
+import ./schedule { Schedule, days_after }
 import ./state { State }
 
 pub data Settings { limits: Limits, schedule: Schedule }
@@ -49,8 +50,11 @@ export mutation set_schedule(
 ) -> Schedule {
   changed = change.over(db.schedule)
   if changed.problem() is some(problem) { fail calls.invalid(problem) }
+  if changed == db.schedule { return changed }
+
   was_today = db.today(now)
   db.schedule = changed
+  check_shifts_are_apart(db, now)
 
   // If that takes today back, the limits that are in force have to go back with it.
   today = db.today(now)
@@ -59,8 +63,25 @@ export mutation set_schedule(
     light_duty.start_all_by(edit db, staff, today)
   }
 
-  reopening.settle(edit db, staff, now, may_reopen)
+  reopening.settle(edit db, staff, now, may_reopen, has_new_rounds: true)
   changed
+}
+
+// Each day's turns are checked by themselves, so someone could be booked in both of two shifts.
+fn check_shifts_are_apart(db: State, now: Moment) {
+  for date in db.unfinished_dates(now) {
+    day = db.day(date)
+    if not day.has_begun(now) { continue }
+
+    // No two time zones are far enough apart for any other day to reach this one.
+    for other in days_after(date, -3).through(days_after(date, 3)) {
+      if db.day(other).has_begun(now) { continue }
+      if schedule.will_overlap(day.rounds, db.schedule.rounds_on(other), now) {
+        shifts = "The shifts of {month_and_day(date)} and {month_and_day(other)}"
+        fail calls.invalid("{shifts} would overlap, since one that has begun keeps its rounds.")
+      }
+    }
+  }
 }
 
 const max_zones_offered = 12

@@ -16,7 +16,7 @@ const max_named_turns = 3
 
 // A mutation calls this after its own edit. It reopens the turns that no longer fit. Unless the
 // supervisor has agreed to that, it fails and names them, so that a typo can't empty the board.
-pub fn settle(edit db: State, staff: Staff, now: Moment, may_reopen: Bool) {
+pub fn settle(edit db: State, staff: Staff, now: Moment, may_reopen: Bool, has_new_rounds: Bool = false) {
   claim if succeeds { state.upcoming_turns_fit(db, now) }
   claim if succeeds { state.upcoming_turns_are_rated(db, now) }
   claim if succeeds { state.upcoming_turns_are_covered(db, now) }
@@ -30,6 +30,8 @@ pub fn settle(edit db: State, staff: Staff, now: Moment, may_reopen: Bool) {
       keeps_what_fits(db, date, was, day, now)
     }
   }
+
+  claim has_new_rounds or every date: Date { keeps_rounds(old db, db, date) }
 
   // Nobody loses a turn unless the supervisor has agreed.
   claim if succeeds and not may_reopen {
@@ -55,10 +57,11 @@ pub fn settle(edit db: State, staff: Staff, now: Moment, may_reopen: Bool) {
       }
     }
 
+    invariant has_new_rounds or every other: Date { keeps_rounds(unsettled, db, other) }
     invariant not reopened.is_empty() or every other: Date { keeps_bookings(unsettled, db, other) }
 
     was = unsettled.days.get(date) else continue
-    day = rebooked(unsettled, user, date, was, now)
+    day = rebooked(unsettled, user, date, was, now, has_new_rounds)
     reopened += was.turns.filter(turn => not day.has_booking(turn)).map(turn => Booking(date, turn))
     db.days.put(date, day)
   }
@@ -87,15 +90,16 @@ pub fn settle(edit db: State, staff: Staff, now: Moment, may_reopen: Bool) {
 
 // Turns that have started stay as they are. The rest are booked again from the earliest on, so it's
 // someone's later turns that give way.
-fn rebooked(db: State, user: User, date: Date, was: Day, now: Moment) -> Day {
+fn rebooked(db: State, user: User, date: Date, was: Day, now: Moment, has_new_rounds: Bool) -> Day {
   require access.is_supervisor(user)
   claim is_rebooking(db, date, was, result, now)
   claim state.day_is_covered(db, date, result, now)
   claim keeps_what_fits(db, date, was, result, now)
+  claim has_new_rounds or identical(result.rounds, was.rounds)
 
   started = was.turns.filter(turn => not was.is_upcoming(turn, now))
   upcoming = was.turns.filter(turn => was.is_upcoming(turn, now))
-  rounds = if started.is_empty() { db.schedule.rounds_on(date) } else { was.rounds }
+  rounds = if has_new_rounds and started.is_empty() { db.schedule.rounds_on(date) } else { was.rounds }
   var day = Day { ..was, rounds, turns: started }
   in_order = upcoming.sorted_by(turn => turn.slot.round)
   prove rounds.size >= min(was.rounds.size, db.schedule.rounds.size)

@@ -17,6 +17,11 @@ spec fn keeps_bookings(before: State, after: State, date: Date) -> Bool {
   after.days.row(date) is some(day) and every turn in was.turns { day.has_booking(turn) }
 }
 
+spec fn keeps_rounds(before: State, after: State, date: Date) -> Bool {
+  was = before.days.row(date) else return true
+  after.days.row(date) is some(day) and identical(day.rounds, was.rounds)
+}
+
 spec fn is_rebooking(db: State, date: Date, was: Day, day: Day, now: Moment) -> Bool {
   adds_nothing(was, day)
     and keeps_started(was, day, now)

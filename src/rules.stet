@@ -249,6 +249,7 @@ fn keeps_worked_turns(before: State, after: State, now: Moment) -> Bool {
     was.turns.all(turn => {
       not turn.is_worked()
         or not was.has_started(turn.slot.round, now)
+        or day.turns.has(turn)  // The next test covers this, but most proofs need no more.
         or holds_with_any_status(day, turn)
     })
   })

@@ -21,6 +21,13 @@ pub fn Round.phase(self, now: Moment) -> Phase {
   if now < @starts { :upcoming } else if now < @ends { :under_way } else { :over }
 }
 
+// Whether two shifts, breaks and all, share any time from now on.
+pub fn will_overlap(shift: [Round], other: [Round], now: Moment) -> Bool {
+  both_started = max(shift[0].starts, other[0].starts)
+  one_ended = min(shift[shift.size - 1].ends, other[other.size - 1].ends)
+  max(both_started, now) < one_ended
+}
+
 // A shift may run past midnight. All its rounds belong to the day on which it began.
 pub data Schedule { time_zone: Text, rounds: List<Hours> }
 
