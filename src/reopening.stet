@@ -16,7 +16,13 @@ const max_named_turns = 3
 
 // A mutation calls this after its own edit. It reopens the turns that no longer fit. Unless the
 // supervisor has agreed to that, it fails and names them, so that a typo can't empty the board.
-pub fn settle(edit db: State, staff: Staff, now: Moment, may_reopen: Bool, has_new_rounds: Bool = false) {
+pub fn settle(
+  edit db: State,
+  staff: Staff,
+  now: Moment,
+  may_reopen: Bool,
+  has_new_rounds: Bool = false,
+) {
   claim if succeeds { state.upcoming_turns_fit(db, now) }
   claim if succeeds { state.upcoming_turns_are_rated(db, now) }
   claim if succeeds { state.upcoming_turns_are_covered(db, now) }
@@ -99,7 +105,12 @@ fn rebooked(db: State, user: User, date: Date, was: Day, now: Moment, has_new_ro
 
   started = was.turns.filter(turn => not was.is_upcoming(turn, now))
   upcoming = was.turns.filter(turn => was.is_upcoming(turn, now))
-  rounds = if has_new_rounds and started.is_empty() { db.schedule.rounds_on(date) } else { was.rounds }
+  rounds = if has_new_rounds and started.is_empty() {
+    db.schedule.rounds_on(date)
+  } else {
+    was.rounds
+  }
+
   var day = Day { ..was, rounds, turns: started }
   in_order = upcoming.sorted_by(turn => turn.slot.round)
   prove rounds.size >= min(was.rounds.size, db.schedule.rounds.size)

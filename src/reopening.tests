@@ -34,6 +34,25 @@ test "a harder rating reopens the later turns that it pushes over, if the superv
   })
 }
 
+test "a supervisor is asked again if a turn is claimed while they decide"
+    with scenarios, test_tabs {
+  play(() => {
+    line = set_up_line()
+    line.ann.send(claiming(2, 2, line.weld))
+    tab = line.sam.open_tab("/settings")
+    tab.type("Shoulders", "8")
+    tab.click("Save limits")
+    expect tab.is_visible("1 booked turn would no longer fit: Ann at Weld on Mar 2, round 2.")
+
+    line.bo.send(claiming(2, 3, line.weld))
+    tab.click("Save and reopen")
+    expect line.held(2) == ["Ann: Weld 2", "Bo: Weld 3"]
+    expect tab.has_text(css("dialog"), "round 2; Bo at Weld on Mar 2, round 3.")
+    tab.click("Save and reopen")
+    expect line.held(2) == [] and tab.is_visible("The limits apply from today.")
+  })
+}
+
 test "a new rating leaves alone the turns that have started" with scenarios {
   play(() => {
     line = set_up_line()
