@@ -8,6 +8,3 @@ pub fn month_and_day(date: Date) -> Text {
 pub fn time_left(days_left: Int) -> Text {
   if days_left == 0 { "Last day" } else { "{days_left.with_noun("day", "days")} left" }
 }
-
-// The code of the refusal that asks a supervisor whether to reopen booked turns.
-pub const would_reopen = "would_reopen"

@@ -67,7 +67,7 @@ test "an operator is told of the turns that they lose, but not those they give b
 
     line.ann.send(Server.turns.release(Seen.of(booking(2, 1, line.press, line.ann_id))))
     line.sam.send(Server.turns.release(Seen.of(booking(2, 2, line.weld, line.ann_id))))
-    line.sam.send(Server.stations.retire(line.pack, true))
+    line.agree_to(consent => Server.stations.retire(line.pack, consent))
     tab = line.ann.open_tab("/me")
     expect tab.has_text(
       css(".alert"),

@@ -16,12 +16,21 @@ import ./workloads
 // Returns what Sam is told, or none if it's saved.
 fn change_to(line: Line, wanted: Schedule) -> Text? {
   was = line.sam.send(Server.line.current()).schedule
-  refusal(line.sam, Server.line.set_schedule(true, Edit.of(was, wanted)))
+  _ = line.agree_to(
+    consent => Server.line.set_schedule(consent, Edit.of(was, wanted))
+  ) catch error {
+    return error.message
+  }
+
+  none
 }
 
 fn limit_wrists(line: Line, wrists: Limit) {
   was = line.sam.send(Server.line.current()).limits
-  _ = line.sam.send(Server.line.set_limits(true, Edit.of(was, Limits { ..was, wrists })))
+  _ = line.agree_to(consent => Server.line.set_limits(consent, Edit.of(was, Limits {
+    ..was,
+    wrists,
+  })))
 }
 
 fn nights(ends: Literal) -> Schedule {
@@ -56,7 +65,7 @@ test "a night shift that's under way is still today after a change to days" with
     wait(16h)  // It's 1 a.m.
     expect change_to(line, usual_schedule()) is none
 
-    _ = line.sam.send(sparing_wrists(line.ann_id))
+    _ = line.agree_to(consent => sparing_wrists(line.ann_id, consent: consent))
     expect line.held(1) == ["Ann: Press 1"]
     expect line.ann.send(Server.agenda.of_person(none)).turns.map(it => it.station) == ["Press"]
     expect line.ann.send(Server.board.of_day(none)).date == march(1)
@@ -144,7 +153,9 @@ fn book_first_rounds(line: Line) {
 fn tighten(line: Line) {
   limit_wrists(line, 12)
   terms = Terms { limits: Limits { wrists: 8, shoulders: 20, back: 20 } }
-  _ = line.sam.send(Server.light_duty.set(line.ann_id, true, Edit.of(none, some(terms))))
+  _ = line.agree_to(
+    consent => Server.light_duty.set(line.ann_id, consent, Edit.of(none, some(terms)))
+  )
 }
 
 test "in any changeover, shifts don't overlap, and one that isn't over has the latest limits" (

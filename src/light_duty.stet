@@ -3,6 +3,7 @@ import calls { Edit, Seen }
 import time { Date }
 import server/backend { Now, Staff, User }
 import server/private_rows { Private }
+import ../share/consent { Consent }
 import ../share/strain { Limits }
 import ./access
 import ./reopening
@@ -26,7 +27,7 @@ export mutation set(
   edit db: State,
   now: Now,
   operator_id: Text,
-  may_reopen: Bool,
+  consent: Consent?,
   change: Edit<Terms?>,
 ) -> Terms? {
   if not db.is_on_crew(operator_id) {
@@ -46,7 +47,7 @@ export mutation set(
     db.light_duties.remove(operator_id)
   }
 
-  reopening.settle(edit db, staff, now, may_reopen)
+  reopening.settle(edit db, staff, now, consent)
   changed
 }
 

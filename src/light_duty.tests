@@ -7,9 +7,9 @@ import ./schedule { march }
 import ./workloads
 
 // Through March 3, with a limit for the shoulders that's above the line's.
-pub fn sparing_wrists(operator_id: Str) -> ExportCall<Terms?> {
+pub fn sparing_wrists(operator_id: Str, consent: Consent? = none) -> ExportCall<Terms?> {
   terms = Terms { limits: Limits { wrists: 8, shoulders: 99, back: 20 }, through: march(3) }
-  Server.light_duty.set(operator_id, true, Edit.of(none, some(terms)))
+  Server.light_duty.set(operator_id, consent, Edit.of(none, some(terms)))
 }
 
 fn limits_seen_by(viewer: TestClient, operator_id: Str) -> (Int, Int) {
@@ -25,7 +25,7 @@ test "light duty lowers one person's limits until its last day" with scenarios {
       for round in [1, 3] { line.ann.send(claiming(day, round, line.press)) }
     }
 
-    _ = line.sam.send(sparing_wrists(line.ann_id))
+    _ = line.agree_to(consent => sparing_wrists(line.ann_id, consent: consent))
     expect line.held(3) == ["Ann: Press 1"] and line.held(4) == ["Ann: Press 1", "Ann: Press 3"]
     too_much = "Wrists would reach 9, and the daily limit is 8."
     expect refusal(line.ann, claiming(3, 2, line.pack)) == too_much

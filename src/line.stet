@@ -4,6 +4,7 @@ import text_search
 import time { Date }
 import tzdata
 import server/backend { Now, Staff }
+import ../share/consent { Consent }
 import ../share/strain { Limits }
 import ../share/wording { month_and_day }
 import ./light_duty
@@ -22,7 +23,7 @@ export mutation set_limits(
   staff: Staff,
   edit db: State,
   now: Now,
-  may_reopen: Bool,
+  consent: Consent?,
   change: Edit<Limits>,
 ) -> Limits {
   // New limits apply from today on, and earlier days keep theirs.
@@ -36,7 +37,7 @@ export mutation set_limits(
   today = db.today(now)
   limits = change.over(db.limits_on(today))
   db.set_limits(today, limits)
-  reopening.settle(edit db, staff, now, may_reopen)
+  reopening.settle(edit db, staff, now, consent)
   limits
 }
 
@@ -45,7 +46,7 @@ export mutation set_schedule(
   staff: Staff,
   edit db: State,
   now: Now,
-  may_reopen: Bool,
+  consent: Consent?,
   change: Edit<Schedule>,
 ) -> Schedule {
   changed = change.over(db.schedule)
@@ -63,7 +64,7 @@ export mutation set_schedule(
     light_duty.start_all_by(edit db, staff, today)
   }
 
-  reopening.settle(edit db, staff, now, may_reopen, has_new_rounds: true)
+  reopening.settle(edit db, staff, now, consent, has_new_rounds: true)
   changed
 }
 

@@ -31,7 +31,7 @@ test "a limit that's lowered below what's been worked stops further turns, and s
     line.ann.send(claiming(2, 1, line.press))
     line.ann.send(claiming(2, 2, line.pack))
     wait(24h)
-    _ = line.sam.send(Server.line.set_limits(true, Edit.of(usual, Limits {
+    _ = line.agree_to(consent => Server.line.set_limits(consent, Edit.of(usual, Limits {
       wrists: 5,
       shoulders: 18,
       back: 19,
@@ -57,7 +57,9 @@ test "new rounds apply to the days whose work hasn't begun" with scenarios {
       rounds: [hours("06:00", "09:00"), hours("09:30", "12:00")],
     }
 
-    _ = line.sam.send(Server.line.set_schedule(true, Edit.of(usual_schedule(), shorter)))
+    _ = line.agree_to(
+      consent => Server.line.set_schedule(consent, Edit.of(usual_schedule(), shorter))
+    )
     expect line.held(1) == ["Ann: Pack 1", "Ann: Pack 4"] and line.held(2) == ["Ann: Pack 1"]
     expect line.ann.send(Server.board.of_day(march(2))).rounds.map(it => it.hours) == shorter.rounds
   })

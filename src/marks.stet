@@ -2,6 +2,7 @@
 import calls { Seen }
 import time { Date }
 import server/backend { Now, Staff }
+import ../share/consent { Consent }
 import ../share/strain { BodyPart }
 import ./access
 import ./board { Holder }
@@ -114,7 +115,7 @@ export mutation unmark(
   staff: Staff,
   edit db: State,
   now: Now,
-  may_reopen: Bool,
+  consent: Consent?,
   seen: Seen<Booking>,
 ) {
   var day = db.day(seen.value.date)
@@ -134,5 +135,5 @@ export mutation unmark(
   prove every held in marked.turns { day.turns.has(held) or held == turn }
   prove day.turns.has(Turn { ..turn, status: :booked })
   db.days.put(seen.value.date, day)
-  reopening.settle(edit db, staff, now, may_reopen)
+  reopening.settle(edit db, staff, now, consent)
 }

@@ -55,7 +55,7 @@ test "marking a turn doesn't bring back a qualification that was withdrawn" with
     line = set_up_line()
     line.sam.send(assigning(1, 1, line.press, line.bo_id))
     line.sam.send(
-      Server.skills.withdraw(false, Seen.of(line.skill(line.bo_id, line.press) else never))
+      Server.skills.withdraw(none, Seen.of(line.skill(line.bo_id, line.press) else never))
     )
     line.sam.send(marking(1, 1, line.press, line.bo_id))
     expect line.skill(line.bo_id, line.press) is none
@@ -115,7 +115,7 @@ test "a station's new period applies to later renewals, and takes away no time" 
     line = set_up_line()
     press = stations.rated("Press", 8, 3, 1)
     change = calls.Edit.of(press, stations.Details { ..press, lapse_days: 10 })
-    _ = line.sam.send(Server.stations.update(line.press, false, change))
+    _ = line.sam.send(Server.stations.update(line.press, none, change))
     wait(1h)
     for (round, id) in [(1, line.bo_id), (2, line.ann_id)] {
       line.sam.send(assigning(1, round, line.press, id))

@@ -4,6 +4,7 @@
 import calls { Edit, ExportCall, Seen }
 import time { Date }
 import server/scenarios { kill, start, wait }
+import ../share/consent { Consent }
 import ../share/strain { Limits, Ratings }
 import ./agenda
 import ./board
@@ -164,6 +165,16 @@ fn accepts<T: Owned>(line: Line, call: ExportCall<T>, person: Person? = none) ->
   }
 }
 
+fn accepts_change<T: Owned>(
+  line: Line,
+  agrees: Bool,
+  change: fn(Consent?) -> ExportCall<T>,
+) -> Bool {
+  if not agrees { return accepts(line, change(none)) }
+  _ = line.agree_to(change) catch _ { return false }
+  true
+}
+
 fn picked(held: [Held], pick: u8) -> Held? { held.get(pick % max(held.size, 1)) }
 
 // Takes the step on both sides, and returns whether the server accepted it and whether the model
@@ -202,33 +213,48 @@ fn take_step(line: Line, edit model: Model, step: Step, agrees: Bool) -> (Bool, 
       turn = try picked(model.held.filter(it => it.is_worked), pick)
       model.held.retain(it => it != turn)
       model.held.push(Held { ..turn, is_worked: false, renews_through: 0 })
-      call = Server.marks.unmark(agrees, Seen.of(as_booking(line, turn)))
-      (accepts(line, call), model.settle(agrees))
+      seen = Seen.of(as_booking(line, turn))
+      (
+        accepts_change(line, agrees, consent => Server.marks.unmark(consent, seen)),
+        model.settle(agrees),
+      )
     }
     :rate(place, ratings, period) => {
       model.ratings[Int(place)] = [ratings.wrists, ratings.shoulders, ratings.back]
       model.periods[Int(place)] = period
       was = line.sam.send(Server.stations.list())[Int(place)]
       change = Edit.of(was.details, Details { name: was.details.name, ratings, lapse_days: period })
-      (accepts(line, Server.stations.update(was.id, agrees, change)), model.settle(agrees))
+      (
+        accepts_change(line, agrees, consent => Server.stations.update(was.id, consent, change)),
+        model.settle(agrees),
+      )
     }
     :set_limits(TightLimits { wrists, shoulders, back }) => {
       for day in today..32 { model.limits_by_day[day] = [wrists, shoulders, back] }
       was = line.sam.send(Server.line.current()).limits
       change = Edit.of(was, Limits { wrists, shoulders, back })
-      (accepts(line, Server.line.set_limits(agrees, change)), model.settle(agrees))
+      (
+        accepts_change(line, agrees, consent => Server.line.set_limits(consent, change)),
+        model.settle(agrees),
+      )
     }
     :spare(person, TightLimits { wrists, shoulders, back }, days) => {
       (id, through) = (id_of(line, person), today + days - 1)
       model.duties[person] = (Span { since: today, through }, [wrists, shoulders, back])
       terms = Terms { limits: Limits { wrists, shoulders, back }, through: date(through) }
       change = Edit.of(line.sam.send(Server.agenda.of_person(id)).light_duty, some(terms))
-      (accepts(line, Server.light_duty.set(id, agrees, change)), model.settle(agrees))
+      (
+        accepts_change(line, agrees, consent => Server.light_duty.set(id, consent, change)),
+        model.settle(agrees),
+      )
     }
     :withdraw(person, place) => {
       skill = try line.skill(id_of(line, person), station_id(line, place))
       _ = model.sign_offs.swap_remove((person, place))
-      (accepts(line, Server.skills.withdraw(agrees, Seen.of(skill))), model.settle(agrees))
+      (
+        accepts_change(line, agrees, consent => Server.skills.withdraw(consent, Seen.of(skill))),
+        model.settle(agrees),
+      )
     }
     :sign_off(person, place) => {
       is_needed = (model.last_day(person, place) else 0) < today

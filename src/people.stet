@@ -8,6 +8,7 @@ import fields
 import server/backend { After, Now, Staff, Tx }
 import server/members
 import server/password_reset
+import ../share/consent { Consent }
 import ./account
 import ./account { UserName }
 import ./account_mail
@@ -81,11 +82,11 @@ export mutation withdraw(
   edit tx: Tx,
   now: Now,
   id: Text,
-  may_reopen: Bool = false,
+  consent: Consent? = none,
 ) {
   members.withdraw_invitation(edit tx, id, members.as_staff(staff), database)
   set_has_left(edit db, id, true)
-  reopening.settle(edit db, staff, now, may_reopen)
+  reopening.settle(edit db, staff, now, consent)
 }
 
 export mutation set_role(staff: Staff, edit _db: State, edit tx: Tx, id: Text, role: Role) {
@@ -101,7 +102,7 @@ export mutation set_disabled(
   now: Now,
   id: Text,
   is_disabled: Bool,
-  may_reopen: Bool = false,
+  consent: Consent? = none,
 ) {
   if is_disabled {
     members.disable(edit tx, id, members.as_staff(staff), database)
@@ -110,7 +111,7 @@ export mutation set_disabled(
   }
 
   set_has_left(edit db, id, is_disabled)
-  reopening.settle(edit db, staff, now, may_reopen)
+  reopening.settle(edit db, staff, now, consent)
 }
 
 fn set_has_left(edit db: State, id: Str, has_left: Bool) {

@@ -1,5 +1,6 @@
 import test_tabs { open_tab }
 import server/scenarios { TestClient, anonymous, checkpoint }
+import ../share/consent { asked_by }
 import ./account { mailed_code, signed_in }
 import ./main { play }
 import ./people
@@ -85,8 +86,8 @@ test "withdrawing an invitation reopens the turns that were booked for that pers
     id = id_of(line.sam, "cy")
     line.sam.send(Server.skills.sign_off(id, line.pack, schedule.march(1)))
     line.sam.send(sample.assigning(2, 1, line.pack, id))
-    expect line.sam.send(Server.people.withdraw(id, false)) fails e and e.code == "would_reopen"
-    line.sam.send(Server.people.withdraw(id, true))
+    expect line.sam.send(Server.people.withdraw(id, none)) fails e and asked_by(e) is not none
+    line.agree_to(consent => Server.people.withdraw(id, consent))
     expect line.held(2) == []
   })
 }

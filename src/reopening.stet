@@ -4,7 +4,9 @@ part reopening_spec
 
 import calls
 import time { Date }
+import xxh
 import server/backend { Staff, User }
+import ../share/consent { Consent, code_prefix }
 import ../share/strain { BodyPart }
 import ../share/wording { month_and_day }
 import ./access
@@ -20,7 +22,7 @@ pub fn settle(
   edit db: State,
   staff: Staff,
   now: Moment,
-  may_reopen: Bool,
+  consent: Consent?,
   has_new_rounds: Bool = false,
 ) {
   claim if succeeds { state.upcoming_turns_fit(db, now) }
@@ -39,9 +41,10 @@ pub fn settle(
 
   claim has_new_rounds or every date: Date { keeps_rounds(old db, db, date) }
 
-  // Nobody loses a turn unless the supervisor has agreed.
-  claim if succeeds and not may_reopen {
-    every date: Date { keeps_bookings(old db, db, date) }
+  // Nobody loses a turn unless it's in the list that the supervisor agreed to.
+  claim fails or any listed: List<Booking> {
+    (listed.is_empty() or consent == consent_to(listed))
+      and every date: Date { loses_only(listed, old db, db, date) }
   }
 
   (unsettled, user) = (copy db, access.as_user(staff))
@@ -64,7 +67,7 @@ pub fn settle(
     }
 
     invariant has_new_rounds or every other: Date { keeps_rounds(unsettled, db, other) }
-    invariant not reopened.is_empty() or every other: Date { keeps_bookings(unsettled, db, other) }
+    invariant every other: Date { loses_only(reopened, unsettled, db, other) }
 
     was = unsettled.days.get(date) else continue
     day = rebooked(unsettled, user, date, was, now, has_new_rounds)
@@ -89,8 +92,8 @@ pub fn settle(
     settling_keeps_renewals(unsettled, db, date, now)
   }
 
-  if not reopened.is_empty() and not may_reopen {
-    fail calls.invalid(warning(db, reopened)).with_code(wording.would_reopen)
+  if not reopened.is_empty() and consent is none {
+    fail calls.invalid(warning(db, reopened)).with_code(consent_to(reopened).code)
   }
 }
 
@@ -167,6 +170,14 @@ fn rebooked(db: State, user: User, date: Date, was: Day, now: Moment, has_new_ro
 
   day.taken_back += upcoming.filter(turn => not day.has_booking(turn))
   day
+}
+
+// This guards against a board that has changed, and not against a forger, since only a supervisor
+// can send it.
+fn consent_to(reopened: [Booking]) -> Consent {
+  listed =
+    reopened.map(it => Text("{it.date} {it.slot.round} {it.slot.station_id} {it.operator_id}"))
+  Consent { code: "{code_prefix}{xxh.xxh64(listed.join(","))}" }
 }
 
 fn warning(db: State, reopened: [Booking]) -> Text {

@@ -58,7 +58,7 @@ test "a new rating leaves alone the turns that have started" with scenarios {
     line = set_up_line()
     for round in [1, 3] { line.sam.send(assigning(1, round, line.press, line.ann_id)) }
     change = Edit.of(rated("Press", 8, 3, 1), rated("Press", 2, 3, 1))
-    _ = line.sam.send(Server.stations.update(line.press, false, change))
+    _ = line.sam.send(Server.stations.update(line.press, none, change))
     expect line.strain(1, line.ann_id) == (10, 6, 2)
   })
 }
@@ -71,10 +71,10 @@ test "taking a mark back takes back its renewal, and the turns that rested on th
     for day in [4, 5] { line.bo.send(claiming(day, 1, line.press)) }
 
     worked = Seen.of(booking(1, 1, line.press, line.bo_id, is_worked: true))
-    expect line.bo.send(Server.marks.unmark(true, worked)) fails e and e.kind is :forbidden
-    expect refusal(line.sam, Server.marks.unmark(false, worked))
+    expect line.bo.send(Server.marks.unmark(none, worked)) fails e and e.kind is :forbidden
+    expect refusal(line.sam, Server.marks.unmark(none, worked))
       == "1 booked turn would no longer fit: Bo at Press on Mar 5, round 1."
-    line.sam.send(Server.marks.unmark(true, worked))
+    line.agree_to(consent => Server.marks.unmark(consent, worked))
     expect line.skill(line.bo_id, line.press)?.through == march(4)
     expect line.held(1) == ["Bo: Press 1"]
       and line.held(4) == ["Bo: Press 1"]
@@ -89,10 +89,10 @@ test "withdrawing a qualification reopens that person's upcoming turns there" wi
     line.bo.send(claiming(2, 1, line.press))
     wait(1h)
     seen = Seen.of(line.skill(line.bo_id, line.weld) else never)
-    expect (refusal(line.sam, Server.skills.withdraw(false, seen)) else "").ends_with(
+    expect (refusal(line.sam, Server.skills.withdraw(none, seen)) else "").ends_with(
       "Mar 4, round 2; and 2 more."
     )
-    line.sam.send(Server.skills.withdraw(true, seen))
+    line.agree_to(consent => Server.skills.withdraw(consent, seen))
     expect line.held(1) == ["Bo: Weld 2"] and line.held(2) == ["Bo: Press 1"]
   })
 }
@@ -107,7 +107,7 @@ test "a new time zone doesn't end a qualification under a turn that's still to c
     // It's March 5 in the new zone, but March 4 has begun, and so keeps its rounds.
     usual = schedule.usual_schedule()
     moved = schedule.Schedule { ..usual, time_zone: "Pacific/Kiritimati" }
-    _ = line.sam.send(Server.line.set_schedule(false, Edit.of(usual, moved)))
+    _ = line.sam.send(Server.line.set_schedule(none, Edit.of(usual, moved)))
     expect refusal(line.sam, Server.skills.sign_off(line.bo_id, line.press, march(5)))
       == "Bo is already qualified. Only a worked turn renews that."
 
@@ -126,7 +126,7 @@ test "someone who leaves keeps their past turns, loses the rest, and can't be bo
   play(() => {
     line = set_up_line()
     for round in [1, 3] { line.sam.send(assigning(1, round, line.weld, line.bo_id)) }
-    line.sam.send(Server.people.set_disabled(line.bo_id, true, true))
+    line.agree_to(consent => Server.people.set_disabled(line.bo_id, true, consent))
     expect line.held(1) == ["Bo: Weld 1"]
     expect refusal(line.sam, assigning(1, 3, line.weld, line.bo_id))
       == "That person is no longer on the crew."

@@ -10,11 +10,12 @@ spec fn is_settled(before: State, after: State, date: Date, now: Moment) -> Bool
   after.days.row(date) is some(day) and is_rebooking(before, date, was, day, now)
 }
 
-spec fn keeps_bookings(before: State, after: State, date: Date) -> Bool {
+spec fn loses_only(listed: [Booking], before: State, after: State, date: Date) -> Bool {
   opaque
 
   was = before.days.row(date) else return true
-  after.days.row(date) is some(day) and every turn in was.turns { day.has_booking(turn) }
+  after.days.row(date) is some(day)
+    and every turn in was.turns { day.has_booking(turn) or listed.has(Booking(date, turn)) }
 }
 
 spec fn keeps_rounds(before: State, after: State, date: Date) -> Bool {

@@ -2,6 +2,7 @@
 // round is over, and its other three are still to come. Each daily limit is 20.
 import calls { ExportCall, Seen }
 import server/scenarios { TestClient }
+import ../share/consent { Consent, asked_by }
 import ./day { Slot }
 import ./marks
 import ./people { invited }
@@ -82,6 +83,11 @@ pub fn marking(day: Int, round_number: Int, station_id: Str, operator_id: Str) -
 pub fn refusal<T: Owned>(client: TestClient, call: ExportCall<T>) -> Text? {
   _ = client.send(call) catch error { return error.message }
   none
+}
+
+// Sam makes a change, and agrees to reopen any turns that he's asked about.
+pub fn Line.agree_to<T: Owned>(self, change: fn(Consent?) -> ExportCall<T>) -> T {
+  @sam.send(change(none)) catch error { @sam.send(change(asked_by(error) else fail error)) }
 }
 
 // The turns that someone has on a day of March, in the board's order.

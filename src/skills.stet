@@ -3,6 +3,7 @@ import calls { Seen }
 import fields
 import time { Date }
 import server/backend { Now, Staff, User }
+import ../share/consent { Consent }
 import ../share/wording { month_and_day }
 import ./qualification { Standing, Term }
 import ./reopening
@@ -85,19 +86,19 @@ export mutation sign_off(
 
   // The rules ask that every upcoming turn is still qualified once a sign-off has been replaced.
   // None rests on one that has lapsed, so there's no consent to ask for.
-  if is_replacing { reopening.settle(edit db, staff, now, false) }
+  if is_replacing { reopening.settle(edit db, staff, now, none) }
 }
 
 export mutation withdraw(
   staff: Staff,
   edit db: State,
   now: Now,
-  may_reopen: Bool,
+  consent: Consent?,
   seen: Seen<Skill>,
 ) {
   Skill { operator_id, station_id, .. } = seen.value
   saved = skill(db, operator_id, station_id, db.today(now)) else return
   seen.check_unchanged(saved)
   db.sign_offs.remove((operator_id, station_id))
-  reopening.settle(edit db, staff, now, may_reopen)
+  reopening.settle(edit db, staff, now, consent)
 }

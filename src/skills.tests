@@ -38,8 +38,7 @@ test "a sign-off needs a supervisor, a real person and station, and a recent day
 test "only a supervisor withdraws a qualification" with scenarios {
   play(() => {
     line = set_up_line()
-    withdrawal =
-      Server.skills.withdraw(false, Seen.of(line.skill(line.bo_id, line.weld) else never))
+    withdrawal = Server.skills.withdraw(none, Seen.of(line.skill(line.bo_id, line.weld) else never))
     expect line.ann.send(withdrawal) fails e and e.kind is :forbidden
     line.sam.send(withdrawal)
     expect line.skill(line.bo_id, line.weld) is none

@@ -3,6 +3,7 @@ import calls { Edit }
 import fields
 import unicode
 import server/backend { Now, Staff, Tx, User }
+import ../share/consent { Consent }
 import ../share/strain
 import ./reopening
 import ./state { State, Station }
@@ -65,7 +66,7 @@ export mutation update(
   edit db: State,
   now: Now,
   id: Text,
-  may_reopen: Bool,
+  consent: Consent?,
   change: Edit<Details>,
 ) -> Details {
   saved = get_in_use(db, id)
@@ -73,13 +74,13 @@ export mutation update(
   Details { name, ratings, lapse_days } = details
   check_name_is_free(db, id, name)
   db.stations.put(id, Station { name, ratings, lapse_days })
-  reopening.settle(edit db, staff, now, may_reopen)
+  reopening.settle(edit db, staff, now, consent)
   details
 }
 
-export mutation retire(staff: Staff, edit db: State, now: Now, id: Text, may_reopen: Bool) {
+export mutation retire(staff: Staff, edit db: State, now: Now, id: Text, consent: Consent?) {
   db.stations.put(id, Station { ..get_in_use(db, id), is_retired: true })
-  reopening.settle(edit db, staff, now, may_reopen)
+  reopening.settle(edit db, staff, now, consent)
 }
 
 export mutation restore(_staff: Staff, edit db: State, id: Text) {

@@ -46,9 +46,9 @@ test "an edit from a screen that's out of date doesn't undo a newer rating" with
   play(() => {
     (admin, first) = (signed_in("admin"), rated("Press", 8, 3, 1))
     id = admin.send(Server.stations.add(first))
-    _ = admin.send(Server.stations.update(id, false, Edit.of(first, rated("Press", 9, 3, 1))))
+    _ = admin.send(Server.stations.update(id, none, Edit.of(first, rated("Press", 9, 3, 1))))
     expect admin.send(
-      Server.stations.update(id, false, Edit.of(first, rated("Press", 2, 3, 1)))
+      Server.stations.update(id, none, Edit.of(first, rated("Press", 2, 3, 1)))
     ) fails _
     expect admin.send(Server.stations.list())[0].details.ratings.wrists == 9
   })

@@ -13,6 +13,10 @@ session = {}
 slowest = collections.defaultdict(float)
 
 
+class Refused(Exception):
+    pass
+
+
 def call(export, **arguments):
     headers = {"Content-Type": "application/json", "Idempotency-Key": str(uuid.uuid4()), **session}
     connection = http.client.HTTPConnection("127.0.0.1", int(os.environ["PORT"]), timeout=60)
@@ -22,6 +26,8 @@ def call(export, **arguments):
     body = reply.read()
     connection.close()
     slowest[export] = max(slowest[export], time.monotonic() - began)
+    if reply.status == 400:
+        raise Refused(json.loads(body))
     assert reply.status == 200, (export, reply.status, body)
     if cookie := reply.getheader("Set-Cookie"):
         session["Cookie"] = cookie.split(";")[0]
@@ -39,13 +45,16 @@ def sign_in():
 
 def set_limits(limit):
     change = {"was": call("line/current")["limits"], "now": dict.fromkeys(BODY_PARTS, limit)}
-    call("line/set_limits", may_reopen=True, change=change)
+    try:
+        call("line/set_limits", consent=None, change=change)
+    except Refused as refusal:
+        call("line/set_limits", consent={"code": refusal.args[0]["code"]}, change=change)
 
 
 def set_up(today):
     rounds = [{"starts": f"{6 + i:02}:00:00", "ends": f"{6 + i:02}:50:00"} for i in range(ROUNDS)]
     change = {"was": call("line/current")["schedule"], "now": {"time_zone": "UTC", "rounds": rounds}}
-    call("line/set_schedule", may_reopen=False, change=change)
+    call("line/set_schedule", consent=None, change=change)
     set_limits(50)
 
     stations = []

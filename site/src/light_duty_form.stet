@@ -2,8 +2,9 @@
 import editing { Draft }
 import locale
 import widgets/toasts
+import ../../share/consent { Consent }
 import ../../src/light_duty { Terms }
-import ./consent { agrees_to_reopen }
+import ./consent_dialog { ask_consent }
 import ./layout { Field }
 import ./settings_screen { LimitFields }
 
@@ -27,9 +28,14 @@ pub view LightDutyForm(operator_id: Text, terms: Terms?) {
     edits={edit @draft}
     key={operator_id}
     on.submit={
-      await Server.light_duty.set(operator_id, false, form) catch error {
-        if not await agrees_to_reopen(error) { return }
-        await Server.light_duty.set(operator_id, true, form)
+      var given: Consent? = none
+      loop {
+        await Server.light_duty.set(operator_id, given, form) catch error {
+          given = await ask_consent(error) else return
+          continue
+        }
+
+        break
       }
       toasts.show("Saved.", kind: :success)
     }

@@ -7,7 +7,7 @@ import widgets/toasts
 import ../../src/account
 import ../../src/people { Person }
 import ../../src/roles { Role }
-import ./consent { save_with_consent }
+import ./consent_dialog { save_with_consent }
 import ./layout { Field, Shell }
 
 view PeopleScreen() at "/people" in Shell {
@@ -60,11 +60,7 @@ view PersonMenu(person: Person, is_admin: Bool) {
     <menus.MenuItem
       on.click={
         _ = await save_with_consent(
-          may_reopen => await Server.people.set_disabled(
-            person.id,
-            not person.is_disabled,
-            may_reopen,
-          )
+          consent => await Server.people.set_disabled(person.id, not person.is_disabled, consent)
         )
       }
     >
@@ -73,9 +69,7 @@ view PersonMenu(person: Person, is_admin: Bool) {
     if person.is_invited {
       <menus.MenuItem
         on.click={
-          _ = await save_with_consent(
-            may_reopen => await Server.people.withdraw(person.id, may_reopen)
-          )
+          _ = await save_with_consent(consent => await Server.people.withdraw(person.id, consent))
         }
       >
         "Withdraw the invitation"

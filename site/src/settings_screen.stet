@@ -2,10 +2,11 @@
 import editing { Draft }
 import widgets/combobox
 import widgets/toasts
+import ../../share/consent { Consent }
 import ../../share/strain { Limits }
 import ../../src/line
 import ../../src/schedule { Schedule }
-import ./consent { agrees_to_reopen }
+import ./consent_dialog { ask_consent }
 import ./layout { Field, Shell }
 
 view SettingsScreen() at "/settings" in Shell {
@@ -26,9 +27,14 @@ view LimitsForm(limits: Limits) {
     edits={edit @draft}
     key={"limits"}
     on.submit={
-      await Server.line.set_limits(false, form) catch error {
-        if not await agrees_to_reopen(error) { return }
-        await Server.line.set_limits(true, form)
+      var given: Consent? = none
+      loop {
+        await Server.line.set_limits(given, form) catch error {
+          given = await ask_consent(error) else return
+          continue
+        }
+
+        break
       }
       toasts.show("The limits apply from today.", kind: :success)
     }
@@ -56,9 +62,14 @@ view ScheduleForm(saved: Schedule) {
     edits={edit @draft}
     key={"schedule"}
     on.submit={
-      await Server.line.set_schedule(false, form) catch error {
-        if not await agrees_to_reopen(error) { return }
-        await Server.line.set_schedule(true, form)
+      var given: Consent? = none
+      loop {
+        await Server.line.set_schedule(given, form) catch error {
+          given = await ask_consent(error) else return
+          continue
+        }
+
+        break
       }
       toasts.show("The rounds are saved.", kind: :success)
     }

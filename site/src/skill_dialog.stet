@@ -5,7 +5,7 @@ import time { Date }
 import widgets/dialog
 import ../../src/skills { Skill, SkillRow }
 import ../../src/stations { RatedStation }
-import ./consent { save_with_consent }
+import ./consent_dialog { save_with_consent }
 import ./layout { Field }
 import ./standing { StandingBadge }
 
@@ -54,9 +54,7 @@ view WithdrawButton(skill: Skill, on.done) {
     type="button"
     class="danger"
     on.click={
-      if await save_with_consent(
-        may_reopen => await Server.skills.withdraw(may_reopen, @decision.seen)
-      ) {
+      if await save_with_consent(consent => await Server.skills.withdraw(consent, @decision.seen)) {
         await on.done()
       }
     }

@@ -1,8 +1,9 @@
 // The dialogs that add a station and edit one.
 import editing { Draft }
 import widgets/dialog
+import ../../share/consent { Consent }
 import ../../src/stations { Details, ListedStation }
-import ./consent { agrees_to_reopen, save_with_consent }
+import ./consent_dialog { ask_consent, save_with_consent }
 import ./layout { Field }
 
 pub view NewStationDialog(on.close) {
@@ -35,9 +36,14 @@ pub view EditStationDialog(station: ListedStation, on.close) {
       edits={edit @draft}
       key={station.id}
       on.submit={
-        await Server.stations.update(station.id, false, form) catch error {
-          if not await agrees_to_reopen(error) { return }
-          await Server.stations.update(station.id, true, form)
+        var given: Consent? = none
+        loop {
+          await Server.stations.update(station.id, given, form) catch error {
+            given = await ask_consent(error) else return
+            continue
+          }
+
+          break
         }
         on.close()
       }
@@ -50,7 +56,7 @@ pub view EditStationDialog(station: ListedStation, on.close) {
           class="ghost aside"
           on.click={
             if await save_with_consent(
-              may_reopen => await Server.stations.retire(station.id, may_reopen)
+              consent => await Server.stations.retire(station.id, consent)
             ) {
               on.close()
             }

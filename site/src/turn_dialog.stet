@@ -12,7 +12,7 @@ import ../../src/marks
 import ../../src/suggestions { Available }
 import ../../src/turns
 import ./board_grid { hours_text }
-import ./consent { save_with_consent }
+import ./consent_dialog { save_with_consent }
 import ./strain_gauges { RatingChips, StrainSummary }
 
 pub view TurnDialog(shown: Board, slot: Slot, on.close) {
@@ -67,9 +67,7 @@ pub view MarkButtons(holder: Holder, has_started: Bool, on.mark) {
     if holder.booking.is_worked {
       <button
         on.click={
-          _ = await save_with_consent(
-            may_reopen => await Server.marks.unmark(may_reopen, @decision.seen)
-          )
+          _ = await save_with_consent(consent => await Server.marks.unmark(consent, @decision.seen))
         }
       >
         "Take back the mark"
