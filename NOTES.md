@@ -41,6 +41,7 @@ A *round* is the time between two breaks. A *turn* is one station for one round 
 - A qualification is about to lapse when it has 7 days left or fewer. It stops being favored once a turn in those days is booked to renew it. After that, suggestions favor whoever would be least near a limit.
 - New limits apply from today, and new ratings to the turns that haven't started. New rounds apply to each day on which no turn has started when they're saved, and its turns keep their rounds' numbers. They're refused if another day's shift would overlap what's left of one that has begun.
 - A shift that has begun is today until it ends, even after a change of time zone or rounds. If such a change takes today back, the limits and light duty that are in force go back with it. A sign-off keeps the date that it was given.
+- If the turns to reopen have changed by the time that a supervisor agrees, they're asked again.
 - When turns have to be reopened, a person's later ones go first. Their own page lists those that they've lost, from today on.
 - Light duty only ever lowers a limit. It runs from the day that it's saved, and no history of it is kept.
 - Someone can be signed off and booked before they accept their invitation. People who leave and stations that are retired stay on past boards.

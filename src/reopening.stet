@@ -42,10 +42,7 @@ pub fn settle(
   claim has_new_rounds or every date: Date { keeps_rounds(old db, db, date) }
 
   // Nobody loses a turn unless it's in the list that the supervisor agreed to.
-  claim fails or any listed: List<Booking> {
-    (listed.is_empty() or consent == consent_to(listed))
-      and every date: Date { loses_only(listed, old db, db, date) }
-  }
+  claim if succeeds { loses_only_agreed_turns(old db, db, consent) }
 
   (unsettled, user) = (copy db, access.as_user(staff))
   dates = db.unfinished_dates(now)
@@ -92,7 +89,7 @@ pub fn settle(
     settling_keeps_renewals(unsettled, db, date, now)
   }
 
-  if not reopened.is_empty() and consent is none {
+  if not reopened.is_empty() and consent != consent_to(reopened) {
     fail calls.invalid(warning(db, reopened)).with_code(consent_to(reopened).code)
   }
 }

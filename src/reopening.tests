@@ -53,6 +53,20 @@ test "a supervisor is asked again if a turn is claimed while they decide"
   })
 }
 
+// The claim on `settle` would hold even if every list had the same consent.
+test "consent to one list of turns isn't consent to another" {
+  agreed = booking(2, 1, "press", "ann")
+  other = each(
+    booking(3, 1, "press", "ann"),
+    booking(2, 2, "press", "ann"),
+    booking(2, 1, "weld", "ann"),
+    booking(2, 1, "press", "bo"),
+  )
+
+  expect consent_to([agreed]) != consent_to([other])
+  expect consent_to([agreed]) != consent_to([agreed, other])
+}
+
 test "a new rating leaves alone the turns that have started" with scenarios {
   play(() => {
     line = set_up_line()

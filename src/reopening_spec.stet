@@ -10,6 +10,15 @@ spec fn is_settled(before: State, after: State, date: Date, now: Moment) -> Bool
   after.days.row(date) is some(day) and is_rebooking(before, date, was, day, now)
 }
 
+spec fn loses_only_agreed_turns(before: State, after: State, consent: Consent?) -> Bool {
+  opaque
+
+  any listed: List<Booking> {
+    (listed.is_empty() or consent == consent_to(listed))
+      and every date: Date { loses_only(listed, before, after, date) }
+  }
+}
+
 spec fn loses_only(listed: [Booking], before: State, after: State, date: Date) -> Bool {
   opaque
 
