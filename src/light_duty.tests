@@ -1,6 +1,6 @@
 import calls { ExportCall }
 import test_tabs { css }
-import server/scenarios { TestClient }
+import server/scenarios { TestClient, wait }
 import ./main { play }
 import ./sample { assigning, claiming, refusal, set_up_line }
 import ./schedule { march }
@@ -46,6 +46,19 @@ test "light duty never raises a limit, and only its owner and the supervisors se
 
     yesterday = line.sam.send(Server.workloads.of_day(schedule.days_after(march(1), -1)))
     expect yesterday.all(load => load.wrists.limit == 20)
+  })
+}
+
+test "a past day keeps its light duty when that's extended or ended" with scenarios {
+  play(() => {
+    line = set_up_line()
+    was = line.sam.send(sparing_wrists(line.ann_id)) else never
+    line.ann.send(claiming(1, 2, line.press))
+    wait(24h)
+    changed = each(some(Terms { ..was, through: march(9) }), none)
+    _ = line.sam.send(Server.light_duty.set(line.ann_id, none, Edit.of(some(was), changed)))
+    expect refusal(line.sam, assigning(1, 3, line.weld, line.ann_id))
+      == "Wrists would reach 15, and the daily limit is 8."
   })
 }
 
