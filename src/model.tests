@@ -36,6 +36,7 @@ type Step =
   | rate(place: Place, ratings: Ratings, period: FewDays)
   | set_limits(TightLimits)
   | spare(person: Person, limits: TightLimits, days: FewDays)
+  | end_duty(Person)
   | withdraw(Person, Place)
   | sign_off(Person, Place)
   | wait_three_hours
@@ -66,7 +67,7 @@ data Model {
   ratings: [Points; 3] = [[8, 3, 1], [7, 9, 2], [1, 2, 6]],
   periods: [Int; 3] = [30, 30, 30],
   limits_by_day: List<Points> = List.filled(32, [20, 20, 20]),
-  duties: Map<Person, (Span, Points)> = Map(),
+  duties_by_day: Map<(Person, Int), Points> = Map(),
   sign_offs: Map<(Person, Place), Span> = first_sign_offs(),
   held: List<Held> = [],
   lost: List<Held> = [],
@@ -98,8 +99,13 @@ fn Model.is_qualified(self, turn: Held) -> Bool {
 
 fn Model.limit(self, person: Person, day: Int, body_part: Int) -> Int {
   usual = @limits_by_day[day][body_part]
-  (span, points) = @duties.get(person) else return usual
-  if span.since <= day <= span.through { min(usual, points[body_part]) } else { usual }
+  points = @duties_by_day.get((person, day)) else return usual
+  min(usual, points[body_part])
+}
+
+fn Model.end_duty(edit self, person: Person) {
+  today = @today()
+  @duties_by_day.retain((whose, _) => whose.0 != person or whose.1 < today)
 }
 
 fn Model.strain(self, person: Person, day: Int, body_part: Int) -> Int {
@@ -240,13 +246,23 @@ fn take_step(line: Line, edit model: Model, step: Step, agrees: Bool) -> (Bool, 
     }
     :spare(person, TightLimits { wrists, shoulders, back }, days) => {
       (id, through) = (id_of(line, person), today + days - 1)
-      model.duties[person] = (Span { since: today, through }, [wrists, shoulders, back])
+      model.end_duty(person)
+      for day in today..=through {
+        model.duties_by_day[(person, day)] = [wrists, shoulders, back]
+      }
+
       terms = Terms { limits: Limits { wrists, shoulders, back }, through: date(through) }
       change = Edit.of(line.sam.send(Server.agenda.of_person(id)).light_duty, some(terms))
       (
         accepts_change(line, agrees, consent => Server.light_duty.set(id, consent, change)),
         model.settle(agrees),
       )
+    }
+    :end_duty(person) => {
+      model.end_duty(person)
+      id = id_of(line, person)
+      change = Edit.of(line.sam.send(Server.agenda.of_person(id)).light_duty, none)
+      (accepts(line, Server.light_duty.set(id, none, change)), true)
     }
     :withdraw(person, place) => {
       skill = try line.skill(id_of(line, person), station_id(line, place))
@@ -305,8 +321,10 @@ fn expect_same_person(line: Line, model: Model, person: Person) {
 }
 
 // Random steps seldom fill a board, so each run begins with a busy one. It's March 3, and Bo's turn
-// at the press on March 5 rests on the one that he has just worked.
+// at the press on March 5 rests on the one that he has just worked. He was on light duty until
+// today.
 const opening: List<Step> = [
+  :spare(:bo, TightLimits { wrists: 8, shoulders: 9, back: 10 }, 2),
   :wait_a_day,
   :wait_a_day,
   :book(:bo, 0, 1, :press, true),
