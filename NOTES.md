@@ -43,5 +43,5 @@ A *round* is the time between two breaks. A *turn* is one station for one round 
 - A shift that has begun is today until it ends, even after a change of time zone or rounds. If such a change takes today back, the limits and light duty that are in force go back with it. A sign-off keeps the date that it was given.
 - If the turns to reopen have changed by the time that a supervisor agrees, they're asked again.
 - When turns have to be reopened, a person's later ones go first. Their own page lists those that they've lost, from today on.
-- Light duty only ever lowers a limit. It runs from the day that it's saved, and no history of it is kept.
+- Light duty only ever lowers a limit. Setting, changing or ending it applies from today, and earlier days keep theirs.
 - Someone can be signed off and booked before they accept their invitation. People who leave and stations that are retired stay on past boards.

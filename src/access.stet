@@ -5,8 +5,9 @@ import server/backend { Staff, User }
 import server/private_rows
 import ../share/strain { Limits }
 import ./day { Day, Turn }
+import ./duty_periods { LightDuty }
 import ./roles { Role }
-import ./state { LightDuty, State }
+import ./state { State }
 
 pub fn is_supervisor(user: User) -> Bool { user.role >= Role.supervisor.rank() }
 

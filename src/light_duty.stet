@@ -6,8 +6,9 @@ import server/private_rows { Private }
 import ../share/consent { Consent }
 import ../share/strain { Limits }
 import ./access
+import ./duty_periods { LightDuty, Period }
 import ./reopening
-import ./state { LightDuty, State }
+import ./state { State }
 
 pub data Terms { limits: Limits, through: Date? = none }
 
@@ -34,15 +35,15 @@ export mutation set(
     fail calls.not_found("That person is no longer on the crew.")
   }
 
-  today = db.today(now)
-  changed = change.over(current(db, access.as_user(staff), operator_id, today))
+  (user, today) = (access.as_user(staff), db.today(now))
+  was = access.light_duty(db, user, operator_id)
+  changed = change.over(current(db, user, operator_id, today))
   if changed is some(Terms { limits, through }) {
     if (through else today) < today { fail calls.invalid("That last day has already passed.") }
-    db.light_duties.put(operator_id, Private(operator_id, LightDuty {
-      limits,
-      since: today,
-      through,
-    }))
+    duty = duty_periods.begun(was, Period { limits, since: today, through })
+    db.light_duties.put(operator_id, Private(operator_id, duty))
+  } else if duty_periods.ended(was, today) is some(past) {
+    db.light_duties.put(operator_id, Private(operator_id, past))
   } else {
     db.light_duties.remove(operator_id)
   }

@@ -10,6 +10,7 @@ import server/saved_state
 import server/store
 import ../share/strain { BodyPart, Limits, Ratings }
 import ./day { Day, Turn }
+import ./duty_periods { LightDuty }
 import ./qualification { Term }
 import ./roles { Role }
 import ./schedule { Schedule }
@@ -36,33 +37,29 @@ pub data Station {
 }
 
 pub data DatedLimits { since: Date, limits: Limits }
-pub data LightDuty { limits: Limits, since: Date, through: Date? }
 
 pub fn lowered_by(usual: Limits, light_duty: LightDuty?, date: Date) -> Limits {
   claim result.wrists <= usual.wrists
     and result.shoulders <= usual.shoulders
     and result.back <= usual.back
-  claim if light_duty is some(own) and own.since <= date and (own.through else date) >= date {
-    result.wrists <= own.limits.wrists
-      and result.shoulders <= own.limits.shoulders
-      and result.back <= own.limits.back
+  claim if duty_periods.limits_on(light_duty, date) is some(own) {
+    result.wrists <= own.wrists and result.shoulders <= own.shoulders and result.back <= own.back
   }
 
   // It lowers them no further than that, and on no other day.
-  claim if light_duty is some(own) and own.since <= date and (own.through else date) >= date {
-    [usual.wrists, own.limits.wrists].has(result.wrists)
-      and [usual.shoulders, own.limits.shoulders].has(result.shoulders)
-      and [usual.back, own.limits.back].has(result.back)
+  claim if duty_periods.limits_on(light_duty, date) is some(own) {
+    [usual.wrists, own.wrists].has(result.wrists)
+      and [usual.shoulders, own.shoulders].has(result.shoulders)
+      and [usual.back, own.back].has(result.back)
   } else {
     result == usual
   }
 
-  duty = light_duty else return usual
-  if not (duty.since <= date <= (duty.through else date)) { return usual }
+  lighter = duty_periods.limits_on(light_duty, date) else return usual
   Limits {
-    wrists: min(usual.wrists, duty.limits.wrists),
-    shoulders: min(usual.shoulders, duty.limits.shoulders),
-    back: min(usual.back, duty.limits.back),
+    wrists: min(usual.wrists, lighter.wrists),
+    shoulders: min(usual.shoulders, lighter.shoulders),
+    back: min(usual.back, lighter.back),
   }
 }
 
