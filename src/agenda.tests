@@ -1,8 +1,9 @@
-import calls { Seen }
+import calls { Edit, Seen }
 import test_tabs { css }
 import server/scenarios { wait }
 import ./main { play }
-import ./sample { booking, claiming, set_up_line }
+import ./sample { Line, assigning, booking, claiming, marking, set_up_line, slot }
+import ./schedule { march }
 import ./turns
 
 test "an operator sees where they are now and next, and their turns in order"
@@ -46,6 +47,23 @@ test "an operator is offered the first open turn that would save a qualification
     expect line.held(1) == ["Ann: Press 2", "Bo: Press 3"]
     expect tab.is_visible("The turn on Mon, Mar 1 renews it, once it's marked.")
     expect tab.texts(css("#skills .badge")) == ["3 days left", "30 days left"]
+  })
+}
+
+fn set_period_of_press(line: Line, lapse_days: state.LapseDays) {
+  was = line.sam.send(Server.stations.list())[0].details
+  change = Edit.of(was, stations.Details { ..was, lapse_days })
+  _ = line.sam.send(Server.stations.update(line.press, none, change))
+}
+
+test "an operator isn't pointed to a turn that would add no time" with scenarios {
+  play(() => {
+    line = set_up_line()
+    set_period_of_press(line, 7)
+    line.sam.send(assigning(1, 1, line.press, line.bo_id))
+    line.sam.send(marking(1, 1, line.press, line.bo_id))
+    expect line.bo.send(Server.agenda.of_person(none)).skills[0].rescue
+      == :claimable(march(2), slot(1, line.press))
   })
 }
 
