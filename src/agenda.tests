@@ -4,6 +4,7 @@ import server/scenarios { wait }
 import ./main { play }
 import ./sample { Line, assigning, booking, claiming, marking, set_up_line, slot }
 import ./schedule { march }
+import ./suggestions
 import ./turns
 
 test "an operator sees where they are now and next, and their turns in order"
@@ -64,6 +65,33 @@ test "an operator isn't pointed to a turn that would add no time" with scenarios
     line.sam.send(marking(1, 1, line.press, line.bo_id))
     expect line.bo.send(Server.agenda.of_person(none)).skills[0].rescue
       == :claimable(march(2), slot(1, line.press))
+  })
+}
+
+// Bo's last day at the press is March 4, so these are all the ways that a turn can fall around it.
+test "a turn is said to renew, on every screen, exactly when working it adds time" with scenarios {
+  (period, day) = (each(1..=4), each(1..=4))
+  play(() => {
+    line = set_up_line()
+    set_period_of_press(line, period)
+    cell = line.bo.send(Server.board.of_day(march(day))).rows[0].cells[1]
+    choices = line.sam.send(Server.suggestions.for_turn(march(day), slot(2, line.press)))
+    var promises: List<Bool> = [
+      cell is :claimable(some(_)),
+      choices.available.any(it => it.lapses_in is not none),
+    ]
+
+    line.bo.send(claiming(day, 2, line.press))
+    own = line.bo.send(Server.agenda.of_person(none))
+    last_chance = line.bo.send(Server.board.of_day(march(4))).rows[0].cells[3]
+    promises.push(own.turns[0].holder.lapses_in is not none)
+    promises.push(own.skills[0].rescue is some(:booked(_)))
+    promises.push(last_chance is :claimable(none))
+
+    wait(24h * day)
+    line.sam.send(marking(day, 2, line.press, line.bo_id))
+    adds_time = line.skill(line.bo_id, line.press)?.through != march(4)
+    expect promises == List.filled(5, adds_time)
   })
 }
 
