@@ -38,7 +38,7 @@ A *round* is the time between two breaks. A *turn* is one station for one round 
 - A turn that's marked as not worked is removed, which frees its place and its strain.
 - A qualification is good through its station's period, counted from the day of the sign-off or the worked turn, and not the day of the mark. So a late mark can bring back one that showed as lapsed.
 - A station's new period applies to later marks and sign-offs, and takes away no time that someone already has. Worked turns still count if a qualification is withdrawn and then recorded again.
-- A qualification is about to lapse when it has 7 days left or fewer. It stops being favored once a turn in those days is booked to renew it. After that, suggestions favor whoever would be least near a limit.
+- A qualification is about to lapse when it has 7 days left or fewer. It's favored for the turns that would add time to it, until one of those is booked. After that, suggestions favor whoever would be least near a limit.
 - New limits apply from today, and new ratings to the turns that haven't started. New rounds apply to each day on which no turn has started when they're saved, and its turns keep their rounds' numbers. They're refused if another day's shift would overlap what's left of one that has begun.
 - A shift that has begun is today until it ends, even after a change of time zone or rounds. If such a change takes today back, the limits and light duty that are in force go back with it. A sign-off keeps the date that it was given.
 - If the turns to reopen have changed by the time that a supervisor agrees, they're asked again.

@@ -96,6 +96,7 @@ fn rescue(db: State, user: User, now: Moment, today: Date, skill: Skill) -> Resc
 
   station = try stations.in_use(db).first_where(it => it.id == skill.station_id)
   for date in today.through(term.through) {
+    if db.days_left_to_renew(station.id, term, date) is none { continue }
     (day, operator) = (db.day(date), Operator(db, user, user.id, date))
     for round in 0..day.rounds.size {
       if not day.has_started(round, now) and operator.obstacle(day, round, station) is none {

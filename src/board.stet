@@ -101,7 +101,11 @@ pub fn holder(db: State, user: User, now: Moment, date: Date, day: Day, turn: Tu
     name: db.name_of(turn.operator_id),
     is_own: turn.operator_id == user.id,
     may_release: access.release_refusal(user, day, turn, now) is none,
-    lapses_in: if turn.is_worked() { none } else { qualification?.lapses_in(date) },
+    lapses_in: if qualification is some(term) and not turn.is_worked() {
+      db.days_left_to_renew(turn.slot.station_id, term, date)
+    } else {
+      none
+    },
   }
 }
 

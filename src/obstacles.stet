@@ -28,7 +28,9 @@ pub data Operator {
   date: Date,
   limits: Limits,
   qualifications: Map<Text, Term> = Map(),  // by station id
-  booked_to_renew: Set<Text> = Set(),       // the ids of stations
+
+  // The stations where a turn would save nothing, as when they already have one to renew with.
+  nothing_to_save: Set<Text> = Set(),
 }
 
 pub fn Operator.new(db: State, user: User, id: Str, date: Date) -> Operator {
@@ -36,8 +38,9 @@ pub fn Operator.new(db: State, user: User, id: Str, date: Date) -> Operator {
   for (_, station_id) in db.sign_offs.all().under(id).keys() {
     term = db.qualification(id, station_id) else continue
     operator.qualifications[station_id] = term
-    if db.booked_renewal(id, station_id, term) is not none {
-      operator.booked_to_renew.add(station_id)
+    if db.days_left_to_renew(station_id, term, date) is none
+        or db.booked_renewal(id, station_id, term) is not none {
+      operator.nothing_to_save.add(station_id)
     }
   }
 
@@ -56,13 +59,12 @@ pub fn Operator.obstacle(self, day: Day, round: Size, station: RatedStation) -> 
   :clash(try day.clash(@turn_at(round, station), @limits))
 }
 
-// The days left of a qualification that's about to lapse, unless they already have a turn to renew
-// it.
+// The days left of a qualification that's about to lapse, if another turn would help to save it.
 pub fn Operator.lapses_in(self, day: Day, station_id: Str) -> Int? {
   days_left = try @qualifications.get(station_id)?.lapses_in(@date)
-  has_turn = @booked_to_renew.has(station_id)
+  needs_none = @nothing_to_save.has(station_id)
     or day.turns.any(turn => turn.operator_id == @id and turn.slot.station_id == station_id)
-  if has_turn { none } else { days_left }
+  if needs_none { none } else { days_left }
 }
 
 // This has to fit in one of the board's cells.

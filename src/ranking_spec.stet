@@ -26,12 +26,12 @@ spec fn offers(
 ) -> Bool {
   term = operator.qualifications.get(station.id) else return false
   days_left = time.days_between(operator.date, term.through)
-  has_turn_there = operator.booked_to_renew.has(station.id) or any turn in day.turns {
+  needs_no_turn = operator.nothing_to_save.has(station.id) or any turn in day.turns {
     turn.operator_id == operator.id and turn.slot.station_id == station.id
   }
 
   listed.turn == turn_for(round, station, operator)
-    and if 0 <= days_left <= 7 and not has_turn_there {
+    and if 0 <= days_left <= 7 and not needs_no_turn {
       listed.lapses_in == days_left
     } else {
       listed.lapses_in is none

@@ -193,10 +193,18 @@ pub fn State.qualification(self, operator_id: Str, station_id: Str) -> Term? {
   Term { since: sign_off.since, through: through else sign_off.through }
 }
 
-// The first day, in a term's last week, on which its holder is booked at the station.
+// The days left of a term that's about to lapse, but only if a turn on that date would add to them.
+// With a short period, one that's early in the last week wouldn't.
+pub fn State.days_left_to_renew(self, station_id: Str, term: Term, date: Date) -> Int? {
+  days_left = try term.lapses_in(date)
+  station = try @stations.get(station_id)
+  if term.covers(date) and days_left < station.lapse_days { days_left } else { none }
+}
+
+// The first day on which a term's holder is booked for a turn that would save it.
 pub fn State.booked_renewal(self, operator_id: Str, station_id: Str, term: Term) -> Date? {
   booked = @days.all_with_key(it => it.unmarked, (operator_id, station_id)).keys()
-  booked.first_where(date => term.covers(date) and term.lapses_in(date) is not none)
+  booked.first_where(date => @days_left_to_renew(station_id, term, date) is not none)
 }
 
 // What marking this turn as worked would renew its operator through.
