@@ -103,6 +103,15 @@ test "an operator is told when no turn is left to save a qualification" with sce
   })
 }
 
+test "an operator can read when a qualification lapsed" with scenarios, test_tabs {
+  play(() => {
+    line = set_up_line()
+    wait(96h)
+    expect line.bo.open_tab("/me").texts(css("#skills small"))[0]
+      == "Its last day was Thu, Mar 4. It needs a new sign-off from a supervisor."
+  })
+}
+
 test "an operator is told of the turns that they lose, but not those they give back"
     with scenarios, test_tabs {
   play(() => {
