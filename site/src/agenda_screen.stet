@@ -144,7 +144,8 @@ fn advice(own: OwnSkill) -> Text {
     some(:booked(date)) => "The turn on {short_date(date)} renews it, once it's marked."
     some(:claimable(date, slot)) => "Round {slot.round + 1} is open on {short_date(date)}."
     some(:no_turn_fits) => "No open turn fits in time. Ask your supervisor."
-    none if own.skill.standing is :lapsed => "It needs a new sign-off from a supervisor."
+    none if own.skill.standing is :lapsed =>
+      "Its last day was {short_date(own.skill.through)}. It needs a new sign-off from a supervisor."
     none => "Good through {short_date(own.skill.through)}."
   }
 }
