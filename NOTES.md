@@ -5,10 +5,16 @@ The brief leaves these open. Each says what the app does today.
 
 - **What if a limit is lowered, or a rating raised, under people who are already booked?** The supervisor is told which upcoming turns would no longer fit, and the change is saved only if they agree to reopen those. Turns that have started are facts, and stay. So a limit that's lowered at noon can be below what someone has already done. They're then shown as over it, and get no more turns that day.
 - **Is changing stations at each break a rule or a habit?** It's a rule here, even if that leaves a turn open.
-- **Can a lapsed qualification come back?** Yes, when a supervisor signs the person off again, as after retraining. A supervisor could also withdraw a current qualification and record it afresh. That's trusted to them.
+- **Can a lapsed qualification come back?** Yes, when a supervisor signs the person off again, as after retraining. A supervisor can also withdraw a current qualification and record it afresh, which gives a whole new period with no turn worked. That's trusted to them. The alternative is to keep its old last day.
 - **Should a longer round count for more strain?** It doesn't. A rating is for one turn, however long.
 - **May a supervisor mark their own turn as worked?** Yes, since a line may have only one supervisor.
 - **Can work that broke a rule be recorded afterward?** No. A late entry has to fit like any other booking.
+- **Which rating should a late entry get?** The station's present one, as if any change had been a correction. So after a station is made easier, a late entry can understate a day that was over a limit. The alternative is to keep ratings by date, as limits are.
+- **Should there be a rest between shifts?** None is asked for, since each day's board is judged by itself. On a line that runs round the clock, someone can take one day's last round and the next day's first, at the same station, and two days' strain without a pause.
+- **What if new rounds move a booked turn into the past?** It counts as started, with no warning. That's right if the old times were a mistake. Otherwise it waits to be marked though nobody worked it. The alternative is to reopen it.
+- **Should the plan for a day save as many qualifications as it can?** It gives each the first round that fits, soonest to lapse first. So it can save just one of two that are on their last day, where swapping rounds would save both.
+- **How long should past light duty be kept?** It's kept for good, so that past boards and late entries have the right limits. It's about someone's health, and could be erased after the 7 days for late entries.
+- **May coworkers guess at light duty?** They aren't told of it, but they can see that someone's hard turns were reopened. Hiding that would mean hiding the board.
 
 ## Rules that always hold
 A *round* is the time between two breaks. A *turn* is one station for one round of one day.
@@ -18,10 +24,11 @@ A *round* is the time between two breaks. A *turn* is one station for one round 
 3. Only a turn that a supervisor marks as worked renews a qualification. Claiming one doesn't, and taking a mark back takes its renewal back.
 4. A turn can't be marked as worked before it starts.
 5. Nobody is booked at a station unless they're qualified for it on that day.
-6. Nobody is at two stations at once, or at the same one on both sides of a break.
-7. Nobody learns of someone's light duty but that person and the supervisors.
+6. On a day's board, nobody is at two stations at once, or at the same one on both sides of a break.
+7. Nobody is told of someone's light duty but that person and the supervisors.
 8. A turn carries its station's ratings until it starts.
-9. A change of setup leaves started and worked turns alone, and reopens only those that no longer fit.
+9. A change of setup leaves started and worked turns alone, and reopens only those that no longer fit and that the supervisor was asked about.
+10. Only a new schedule changes a day's rounds.
 
 | Who | May see | May do |
 |-|-|-|

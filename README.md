@@ -25,22 +25,22 @@ These are proved of every change that the server can make, and checked again as 
 
 - No booking or new rating takes anyone over a daily limit, and a new limit leaves no upcoming turn over it.
 - A turn is booked with its station's ratings and is never given any others. A new rating reaches every upcoming turn.
-- A turn has one person, and only an open turn is booked. Nobody is at two stations at once, or at one for two rounds in a row.
+- A turn has one person, and only an open turn is booked. On a day's board, nobody is at two stations in one round, or at one for two rounds in a row.
 - Only someone who is qualified on the day is booked. Every upcoming turn is still qualified after a sign-off is withdrawn or replaced, or a mark is taken back.
 - Only a supervisor marks a turn as worked, and only once it has started. The mark renews for exactly the station's period if the person was qualified that day, and otherwise not at all. A current qualification can't be signed off again without being withdrawn.
-- A change of setup leaves started and worked turns as they were, and their day's rounds too. No change removes a turn that has started and is marked as worked.
+- A change of setup leaves started and worked turns as they were, and their day's rounds too. Only a new schedule changes any day's rounds. No change removes a turn that has started and is marked as worked.
 - A change of setup, or taking a mark back, reopens a turn only if it has lost its station, person, round or qualification, or would pass a limit on top of that person's earlier turns. Each is listed as lost.
 - An operator can only claim or give back their own upcoming turns. They can't change the setup or a day's rounds, and can only clear a lost turn by claiming their own again.
 
 These are proved of the functions that decide them.
 
-- A line's limits begin at 20. New ones apply from today on, and earlier days keep theirs. Light duty gives the lower of each two limits, on its own days alone.
+- A line's limits begin at 20. New ones apply from today on, and earlier days keep theirs. Light duty gives the lower of each two limits, on its own days alone. Beginning or ending it leaves earlier days as they were.
 - In the rules above, someone is qualified on a day exactly when they were signed off by then, and that sign-off or a turn of theirs there that's marked as worked lasts through it.
 - The last day that's shown for a qualification outlasts its sign-off only through such a turn. It counts every such turn.\*
 - A day accepts a turn exactly when it clashes with none and fits all three limits. A claim that breaks no rule is accepted,\* and an accepted claim is on the board.
 - Marking marks the turns that were chosen, and no others.
-- Mending the board after a change takes nobody's turn unless the supervisor has agreed.
-- Of the people that ranking is given, it lists exactly those who could take the turn. Those with 7 days or fewer left, and no turn to renew with, come first, soonest first.
+- Mending the board after a change takes nobody's turn unless it's in a list that the supervisor has agreed to. A list is known by its hash, and that different lists get different ones is only tested.
+- Of the people that ranking is given, it lists exactly those who could take the turn. Those with 7 days or fewer left come first, soonest first, unless they have a turn there that day or ranking is told that this one would save nothing.
 - Asked for a coworker's light duty or limits, src/access.stet gives an operator no light duty and the line's limits. No other code but the rules can look inside one.
 
 Where the proofs stop:
@@ -54,9 +54,10 @@ Where the proofs stop:
 
 ## What's only tested
 - The index's order, the clock and the time zones.
+- That after a change of rounds or time zone, every shift that isn't over has the latest limits and light duty, and none overlaps another from then on (src/changeover.tests).
 - That a retired station, a person who has left and a round that was dropped keep no upcoming turn.
-- That the other routes save what they're asked to, and that replies show what's saved. src/model.tests compares bookings, marks, ratings, limits and sign-offs with a plain model, on generated steps.
-- What ranking is given, such as who already has a turn to renew with on another day, and its order among people who are equally near a lapse.
+- That the other routes save what they're asked to, and that replies show what's saved. src/model.tests compares bookings, marks, ratings, limits, light duty and sign-offs with a plain model, on generated steps.
+- What ranking is given, such as who already has a turn to renew with on another day and whether a turn would add any time, and its order among people who are equally near a lapse.
 - The plan for a whole day. That plan is greedy, so it can leave open a turn that another would fill.
 - Who may see what. A test compares a coworker's replies with someone's light duty and without it. A coworker can still see that turns were reopened.
 - Races, lost replies, crashes and restarts, and all that the page shows.
