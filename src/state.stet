@@ -136,6 +136,7 @@ pub fn State.limits_on(self, date: Date) -> Limits {
 }
 
 pub fn State.set_limits(edit self, since: Date, limits: Limits) {
+  claim identical(self, State { ..old self, limits: @limits })
   claim every date: Date {
     @limits_on(date) == if date < since { (old self).limits_on(date) } else { limits }
   }
