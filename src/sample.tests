@@ -1,6 +1,6 @@
 // A small line for scenes to start from. It's just after 9:00 on Monday, March 1, so today's first
 // round is over, and its other three are still to come. Each daily limit is 20.
-import calls { ExportCall, Seen }
+import calls { Edit, ExportCall, Seen }
 import server/scenarios { TestClient }
 import ../share/consent { Consent, asked_by }
 import ./day { Slot }
@@ -8,7 +8,7 @@ import ./marks
 import ./people { invited }
 import ./schedule { march }
 import ./skills
-import ./stations { rated }
+import ./stations { Details, rated }
 import ./turns { Booking }
 import ./board
 import ./workloads
@@ -88,6 +88,18 @@ pub fn refusal<T: Owned>(client: TestClient, call: ExportCall<T>) -> Text? {
 // Sam makes a change, and agrees to reopen any turns that he's asked about.
 pub fn Line.agree_to<T: Owned>(self, change: fn(Consent?) -> ExportCall<T>) -> T {
   @sam.send(change(none)) catch error { @sam.send(change(asked_by(error) else fail error)) }
+}
+
+pub fn Line.withdraw(self, operator_id: Str, station_id: Str) {
+  skill = @skill(operator_id, station_id) else panic("there's nothing to withdraw")
+  @agree_to(consent => Server.skills.withdraw(consent, Seen.of(skill)))
+}
+
+pub fn Line.edit_station(self, id: Str, make_edit: fn(edit Details)) {
+  was = @sam.send(Server.stations.list()).first_where(it => it.id == id) else panic("not listed")
+  var details = copy was.details
+  make_edit(edit details)
+  _ = @agree_to(consent => Server.stations.update(id, consent, Edit.of(was.details, details)))
 }
 
 // The turns that someone has on a day of March, in the board's order.

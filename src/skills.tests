@@ -1,7 +1,8 @@
 import test_tabs { css }
-import server/scenarios { wait }
+import server/scenarios { kill, start, wait }
 import ./main { play }
-import ./sample { set_up_line }
+import ./marks
+import ./sample { assigning, booking, claiming, marking, refusal, set_up_line }
 import ./schedule { march }
 
 test "a qualification lapses by itself, and only then can it be signed off again" with scenarios {
@@ -42,6 +43,70 @@ test "only a supervisor withdraws a qualification" with scenarios {
     expect line.ann.send(withdrawal) fails e and e.kind is :forbidden
     line.sam.send(withdrawal)
     expect line.skill(line.bo_id, line.weld) is none
+  })
+}
+
+test "a withdrawn qualification that's recorded again keeps its last day, and Sam is told"
+    with scenarios, test_tabs {
+  play(() => {
+    line = set_up_line()
+    tab = line.sam.open_tab("/qualifications")
+    for label in ["Bo at Press", "Withdraw", "Bo at Press", "Sign off"] { tab.click(label) }
+    expect tab.has_text("Bo at Press", "3 days left")
+    expect tab.is_visible(
+      "Bo is qualified only through Mar 4, the last day of the qualification that was withdrawn. "
+        + "Only a worked turn renews it."
+    )
+    expect refusal(line.bo, claiming(5, 1, line.press)) == "Only qualified through Mar 4."
+    tab.close()
+
+    line.withdraw(line.bo_id, line.press)
+    line.edit_station(line.press, press => { press.lapse_days = 60 })
+    kill()
+    start([])
+    line.sam.send(Server.skills.sign_off(line.bo_id, line.press, march(1)))
+    expect line.skill(line.bo_id, line.press)?.through == march(4)
+  })
+}
+
+test "a sign-off gives a whole period only once the withdrawn one's last day has passed"
+    with scenarios {
+  (day, through) = each((4, march(4)), (5, days_after(march(31), 4)))
+  play(() => {
+    line = set_up_line()
+    line.withdraw(line.bo_id, line.press)
+    wait(24h * (day - 1))
+    line.sam.send(Server.skills.sign_off(line.bo_id, line.press, march(day)))
+    expect line.skill(line.bo_id, line.press)?.through == through
+  })
+}
+
+test "a worked turn outlasts a withdrawal, until its mark is taken back" with scenarios {
+  day = each(1, 10)  // By March 10, the qualification rests on that turn alone.
+  play(() => {
+    line = set_up_line()
+    line.sam.send(assigning(1, 1, line.press, line.bo_id))
+    line.sam.send(marking(1, 1, line.press, line.bo_id))
+    line.withdraw(line.bo_id, line.press)
+    wait(24h * (day - 1))
+    line.sam.send(Server.skills.sign_off(line.bo_id, line.press, march(day)))
+    expect line.skill(line.bo_id, line.press)?.through == march(31)
+
+    worked = Seen.of(booking(1, 1, line.press, line.bo_id, is_worked: true))
+    line.sam.send(Server.marks.unmark(none, worked))
+    expect line.skill(line.bo_id, line.press)?.through == march(4)
+  })
+}
+
+test "an earlier date shortens a qualification, and a later one doesn't give the time back"
+    with scenarios {
+  play(() => {
+    line = set_up_line()
+    for since in [days_after(march(1), -20), march(1)] {
+      line.withdraw(line.ann_id, line.press)
+      line.sam.send(Server.skills.sign_off(line.ann_id, line.press, since))
+      expect line.skill(line.ann_id, line.press)?.through == march(11)
+    }
   })
 }
 
