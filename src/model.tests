@@ -23,6 +23,7 @@ type Person = ann | bo
 type Place = press | weld | pack
 type RoundNumber = Int where 1 <= it <= 4
 type FewDays = Int where 1 <= it <= 3
+type DaysAgo = Int where 0 <= it <= 2
 type NearDay = Int where -1 <= it <= 2
 type TightLimit = Int where 6 <= it <= 20
 data TightLimits { wrists: TightLimit, shoulders: TightLimit, back: TightLimit }
@@ -38,7 +39,7 @@ type Step =
   | spare(person: Person, limits: TightLimits, days: FewDays)
   | end_duty(Person)
   | withdraw(Person, Place)
-  | sign_off(Person, Place)
+  | sign_off(person: Person, place: Place, days_ago: DaysAgo)
   | wait_three_hours
   | wait_a_day
   | restart
@@ -69,6 +70,7 @@ data Model {
   limits_by_day: List<Points> = List.filled(32, [20, 20, 20]),
   duties_by_day: Map<(Person, Int), Points> = Map(),
   sign_offs: Map<(Person, Place), Span> = first_sign_offs(),
+  withdrawn: Set<(Person, Place)> = Set(),
   held: List<Held> = [],
   lost: List<Held> = [],
 }
@@ -87,6 +89,10 @@ fn Model.has_started(self, turn: Held) -> Bool {
 }
 
 fn Model.last_day(self, person: Person, place: Place) -> Int? {
+  if @withdrawn.has((person, place)) { none } else { @last_day_if_kept(person, place) }
+}
+
+fn Model.last_day_if_kept(self, person: Person, place: Place) -> Int? {
   signed = try @sign_offs.get((person, place))
   own = @held.filter(turn => turn.person == person and turn.place == place)
   max(signed.through, own.map(turn => turn.renews_through).max() else 0)
@@ -266,18 +272,27 @@ fn take_step(line: Line, edit model: Model, step: Step, agrees: Bool) -> (Bool, 
     }
     :withdraw(person, place) => {
       skill = try line.skill(id_of(line, person), station_id(line, place))
-      _ = model.sign_offs.swap_remove((person, place))
+      _ = model.withdrawn.add((person, place))
       (
         accepts_change(line, agrees, consent => Server.skills.withdraw(consent, Seen.of(skill))),
         model.settle(agrees),
       )
     }
-    :sign_off(person, place) => {
+    :sign_off(person, place, days_ago) => {
       is_needed = (model.last_day(person, place) else 0) < today
-      through = today + model.periods[Int(place)]
-      model.sign_offs[(person, place)] = Span { since: today, through }
-      call = Server.skills.sign_off(id_of(line, person), station_id(line, place), date(today))
-      (accepts(line, call), is_needed)
+      since = today - days_ago
+      whole = since + model.periods[Int(place)]
+      has_lapsed = (model.last_day_if_kept(person, place) else 0) < today
+      through = if has_lapsed {
+        whole
+      } else {
+        min(whole, model.sign_offs[(person, place)].through)
+      }
+
+      model.sign_offs[(person, place)] = Span { since, through }
+      _ = model.withdrawn.swap_remove((person, place))
+      call = Server.skills.sign_off(id_of(line, person), station_id(line, place), date(since))
+      (accepts(line, call), is_needed and today <= whole)
     }
     :wait_three_hours | :wait_a_day => {
       hours = if step is :wait_a_day { 24 } else { 3 }
@@ -362,6 +377,38 @@ test "the server agrees with a plain model of the line" (steps: Steps) with scen
       agree_on(line, edit model, step, agrees)
       for day in model.today() - 1..=model.today() + 2 { expect_same_day(line, model, day) }
       for person in Person.all { expect_same_person(line, model, person) }
+    }
+  })
+}
+
+// The steps above seldom come back to one qualification, so these are all about Bo's at the press.
+type SkillStep = withdraw | record_again(DaysAgo) | set_period(FewDays) | work | unmark(u8) | wait
+type SkillSteps = List<SkillStep> where it.size <= 12
+
+table spelled_out(step: SkillStep) -> List<Step> {
+  :withdraw               => [:withdraw(:bo, :press)]
+  :record_again(days_ago) => [:withdraw(:bo, :press), :sign_off(:bo, :press, days_ago)]
+  :set_period(days)       => [:rate(:press, Ratings { wrists: 8, shoulders: 3, back: 1 }, days)]
+  :work                   => [:book(:bo, 0, 1, :press, true), :mark(0)]
+  :unmark(pick)           => [:unmark(pick)]
+  :wait                   => [:wait_a_day]
+}
+
+test "until a qualification has lapsed, only a mark makes it last longer" (steps: SkillSteps)
+    with scenarios {
+  set_time_limit(5m)
+  play(() => {
+    line = set_up_line()
+    var model = Model {}, last_shown = march(4)
+    for step in (steps + [:record_again(0)]).flat_map(it => spelled_out(it)) {
+      would_last = model.last_day_if_kept(:bo, :press) else never
+      agree_on(line, edit model, step, true)
+      if line.skill(line.bo_id, line.press) is some(shown) {
+        expect shown.through <= last_shown or step is :mark(_) or would_last < model.today()
+        last_shown = shown.through
+      }
+
+      expect_same_person(line, model, :bo)
     }
   })
 }
