@@ -5,7 +5,6 @@ The brief leaves these open. Each says what the app does today.
 
 - **What if a limit is lowered, or a rating raised, under people who are already booked?** The supervisor is told which upcoming turns would no longer fit, and the change is saved only if they agree to reopen those. Turns that have started are facts, and stay. So a limit that's lowered at noon can be below what someone has already done. They're then shown as over it, and get no more turns that day.
 - **Is changing stations at each break a rule or a habit?** It's a rule here, even if that leaves a turn open.
-- **Can a lapsed qualification come back?** Yes, when a supervisor signs the person off again, as after retraining. A supervisor can also withdraw a current qualification and record it afresh, which gives a whole new period with no turn worked. That's trusted to them. The alternative is to keep its old last day.
 - **Should a longer round count for more strain?** It doesn't. A rating is for one turn, however long.
 - **May a supervisor mark their own turn as worked?** Yes, since a line may have only one supervisor.
 - **Can work that broke a rule be recorded afterward?** No. A late entry has to fit like any other booking.
@@ -21,7 +20,7 @@ A *round* is the time between two breaks. A *turn* is one station for one round 
 
 1. Nobody is booked beyond their daily limit for wrists, shoulders or back.
 2. When two people claim the same turn, just one gets it, and the other is told.
-3. Only a turn that a supervisor marks as worked renews a qualification. Claiming one doesn't, and taking a mark back takes its renewal back.
+3. Only a turn that a supervisor marks as worked renews a qualification. Claiming one doesn't, and taking a mark back takes its renewal back. Until a qualification has lapsed, nothing else makes it last longer, even if it's withdrawn in between.
 4. A turn can't be marked as worked before it starts.
 5. Nobody is booked at a station unless they're qualified for it on that day.
 6. On a day's board, nobody is at two stations at once, or at the same one on both sides of a break.
@@ -45,6 +44,7 @@ A *round* is the time between two breaks. A *turn* is one station for one round 
 - A turn that's marked as not worked is removed, which frees its place and its strain.
 - A qualification is good through its station's period, counted from the day of the sign-off or the worked turn, and not the day of the mark. So a late mark can bring back one that showed as lapsed.
 - A station's new period applies to later marks and sign-offs, and takes away no time that someone already has. Worked turns still count if a qualification is withdrawn and then recorded again.
+- A qualification that has lapsed, or would have if it hadn't been withdrawn, can be signed off again for a whole period, as after retraining. Before that, recording it again gives no later last day than it had, and the supervisor is told if that's less than a whole period.
 - A qualification is about to lapse when it has 7 days left or fewer. It's favored for the turns that would add time to it, until one of those is booked. After that, suggestions favor whoever would be least near a limit.
 - New limits apply from today, and new ratings to the turns that haven't started. New rounds apply to each day on which no turn has started when they're saved, and its turns keep their rounds' numbers. They're refused if another day's shift would overlap what's left of one that has begun.
 - A shift that has begun is today until it ends, even after a change of time zone or rounds. If such a change takes today back, the limits and light duty that are in force go back with it. A sign-off keeps the date that it was given.

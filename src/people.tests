@@ -84,7 +84,7 @@ test "withdrawing an invitation reopens the turns that were booked for that pers
     line = sample.set_up_line()
     line.sam.send(Server.people.invite("Cy", "cy@example.com", :operator))
     id = id_of(line.sam, "cy")
-    line.sam.send(Server.skills.sign_off(id, line.pack, schedule.march(1)))
+    _ = line.sam.send(Server.skills.sign_off(id, line.pack, schedule.march(1)))
     line.sam.send(sample.assigning(2, 1, line.pack, id))
     expect line.sam.send(Server.people.withdraw(id, none)) fails e and asked_by(e) is not none
     line.agree_to(consent => Server.people.withdraw(id, consent))

@@ -84,6 +84,12 @@ pub State is saved_state.Stored {
     )
     proved require kept_sign_offs
 
+    kept_last_days = tx.keeps_rule(
+      "a sign-off is remembered and isn't lengthened until it lapses, even if it's withdrawn",
+      lengthens_only_lapsed_sign_offs(before, after, tx.now),
+    )
+    proved require kept_last_days
+
     kept_started = tx.keeps_rule(
       "a change of setup leaves started and worked turns as they were",
       is_same_setup or keeps_started_turns(before, after, tx.now),
@@ -126,13 +132,14 @@ fn all_changed_days(before: State, after: State, rule: fn(Date, Day, Day) -> Boo
 
 fn leaves_setup_alone(before: State, after: State, user_id: Str) -> Bool {
   // A new table won't compile until it's listed here.
-  State { crew, stations, schedule, limits, light_duties, sign_offs, days: _ } = after
+  State { crew, stations, schedule, limits, light_duties, sign_offs, withdrawn, days: _ } = after
 
   crew.all_changes(before.crew, (id, was, _) => id == user_id and was is none)
     and stations.all_changes(before.stations, (_, _, _) => false)
     and limits == before.limits
     and light_duties.all_changes(before.light_duties, (_, _, _) => false)
     and sign_offs.all_changes(before.sign_offs, (_, _, _) => false)
+    and withdrawn.all_changes(before.withdrawn, (_, _, _) => false)
     and schedule == before.schedule
 }
 
@@ -326,6 +333,24 @@ fn replaces_only_lapsed_sign_offs(before: State, after: State, now: Moment) -> B
     held = before.qualification(ids.0, ids.1) else return true
     sign_off is none or held.through < before.today(now)
   })
+}
+
+fn lengthens_only_lapsed_sign_offs(before: State, after: State, now: Moment) -> Bool {
+  after.sign_offs.all_changes(
+    before.sign_offs,
+    (ids, _, _) => adds_no_time(before, after, ids, now),
+  )
+    and after.withdrawn.all_changes(
+      before.withdrawn,
+      (ids, _, _) => adds_no_time(before, after, ids, now),
+    )
+}
+
+fn adds_no_time(before: State, after: State, ids: (Text, Text), now: Moment) -> Bool {
+  was = before.latest_sign_off(ids.0, ids.1) else return true
+  today = before.today(now)
+  has_lapsed = was.through < today and not before.is_renewed_through(ids.0, ids.1, today)
+  has_lapsed or (after.latest_sign_off(ids.0, ids.1) is some(kept) and kept.through <= was.through)
 }
 
 fn reopens_only_unfit_turns(before: State, after: State, now: Moment) -> Bool {

@@ -36,10 +36,12 @@ pub fn set_up_line() -> Line {
   press = sam.send(Server.stations.add(rated("Press", 8, 3, 1)))
   weld = sam.send(Server.stations.add(rated("Weld", 7, 9, 2)))
   pack = sam.send(Server.stations.add(rated("Pack", 1, 2, 6)))
-  for station in [press, weld, pack] { sam.send(Server.skills.sign_off(ann_id, station, march(1))) }
+  for station in [press, weld, pack] {
+    _ = sam.send(Server.skills.sign_off(ann_id, station, march(1)))
+  }
 
-  sam.send(Server.skills.sign_off(bo_id, press, schedule.days_after(march(4), -30)))
-  sam.send(Server.skills.sign_off(bo_id, weld, march(1)))
+  _ = sam.send(Server.skills.sign_off(bo_id, press, schedule.days_after(march(4), -30)))
+  _ = sam.send(Server.skills.sign_off(bo_id, weld, march(1)))
   Line { sam, ann, bo, ann_id, bo_id, press, weld, pack }
 }
 

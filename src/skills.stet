@@ -49,6 +49,7 @@ export query matrix(_user: User, db: State, now: Now) -> Matrix {
 }
 
 // `since` may be in the past, so that a line can bring over the records that it already has.
+// Returns what to tell the supervisor, if the qualification gets less than a whole period.
 export mutation sign_off(
   staff: Staff,
   edit db: State,
@@ -56,7 +57,7 @@ export mutation sign_off(
   operator_id: Text,
   station_id: Text,
   since: Date,
-) {
+) -> Text? {
   if not db.is_on_crew(operator_id) {
     fail calls.not_found("That person is no longer on the crew.")
   }
@@ -73,20 +74,34 @@ export mutation sign_off(
     fail calls.invalid("That day hasn't come yet.", field: "since")
   }
 
-  through = days_after(since, station.lapse_days)
-  if through < today {
+  period_ends = days_after(since, station.lapse_days)
+  if period_ends < today {
     fail calls.invalid(
-      "That would already have lapsed, after {month_and_day(through)}.",
+      "That would already have lapsed, after {month_and_day(period_ends)}.",
       field: "since",
     )
   }
 
+  // It's held to the earlier sign-off's own last day. Renewals stay with their turns, so that
+  // taking a mark back still takes one away.
+  var through = period_ends
+  if db.latest_sign_off(operator_id, station_id) is some(earlier)
+      and (today <= earlier.through or db.is_renewed_through(operator_id, station_id, today)) {
+    through = min(period_ends, earlier.through)
+  }
+
   is_replacing = db.sign_offs.has((operator_id, station_id))
   db.sign_offs.put((operator_id, station_id), Term { since, through })
+  db.withdrawn.remove((operator_id, station_id))
 
   // The rules ask that every upcoming turn is still qualified once a sign-off has been replaced.
   // None rests on one that has lapsed, so there's no consent to ask for.
   if is_replacing { reopening.settle(edit db, staff, now, none) }
+
+  term = db.qualification(operator_id, station_id) else panic("it has just been signed off")
+  if term.through >= period_ends { return none }
+  "{db.name_of(operator_id)} is qualified only through {month_and_day(term.through)}, the last day of "
+    + "the qualification that was withdrawn. Only a worked turn renews it."
 }
 
 export mutation withdraw(
@@ -99,6 +114,8 @@ export mutation withdraw(
   Skill { operator_id, station_id, .. } = seen.value
   saved = skill(db, operator_id, station_id, db.today(now)) else return
   seen.check_unchanged(saved)
+  signed = db.sign_offs.get((operator_id, station_id)) else panic("a skill has a sign-off")
+  db.withdrawn.put((operator_id, station_id), signed)
   db.sign_offs.remove((operator_id, station_id))
   reopening.settle(edit db, staff, now, consent)
 }

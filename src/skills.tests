@@ -14,7 +14,7 @@ test "a qualification lapses by itself, and only then can it be signed off again
       and e.message == "Bo is already qualified. Only a worked turn renews that."
     wait(24h)
     expect line.skill(line.bo_id, line.press)?.standing == :lapsed
-    line.sam.send(Server.skills.sign_off(line.bo_id, line.press, march(5)))
+    _ = line.sam.send(Server.skills.sign_off(line.bo_id, line.press, march(5)))
     expect line.skill(line.bo_id, line.press)?.standing == :current(30)
   })
 }
@@ -64,33 +64,36 @@ test "a withdrawn qualification that's recorded again keeps its last day, and Sa
     line.edit_station(line.press, press => { press.lapse_days = 60 })
     kill()
     start([])
-    line.sam.send(Server.skills.sign_off(line.bo_id, line.press, march(1)))
+    _ = line.sam.send(Server.skills.sign_off(line.bo_id, line.press, march(1)))
     expect line.skill(line.bo_id, line.press)?.through == march(4)
   })
 }
 
 test "a sign-off gives a whole period only once the withdrawn one's last day has passed"
     with scenarios {
-  (day, through) = each((4, march(4)), (5, days_after(march(31), 4)))
+  (day, through, is_told) = each((4, march(4), true), (5, days_after(march(31), 4), false))
   play(() => {
     line = set_up_line()
     line.withdraw(line.bo_id, line.press)
     wait(24h * (day - 1))
-    line.sam.send(Server.skills.sign_off(line.bo_id, line.press, march(day)))
+    notice = line.sam.send(Server.skills.sign_off(line.bo_id, line.press, march(day)))
     expect line.skill(line.bo_id, line.press)?.through == through
+    expect (notice is not none) == is_told
   })
 }
 
 test "a worked turn outlasts a withdrawal, until its mark is taken back" with scenarios {
-  day = each(1, 10)  // By March 10, the qualification rests on that turn alone.
+  // By March 10, the qualification rests on that turn alone.
+  (day, is_told) = each((1, false), (10, true))
   play(() => {
     line = set_up_line()
     line.sam.send(assigning(1, 1, line.press, line.bo_id))
     line.sam.send(marking(1, 1, line.press, line.bo_id))
     line.withdraw(line.bo_id, line.press)
     wait(24h * (day - 1))
-    line.sam.send(Server.skills.sign_off(line.bo_id, line.press, march(day)))
+    notice = line.sam.send(Server.skills.sign_off(line.bo_id, line.press, march(day)))
     expect line.skill(line.bo_id, line.press)?.through == march(31)
+    expect (notice else "").contains("only through Mar 31") == is_told
 
     worked = Seen.of(booking(1, 1, line.press, line.bo_id, is_worked: true))
     line.sam.send(Server.marks.unmark(none, worked))
@@ -104,7 +107,7 @@ test "an earlier date shortens a qualification, and a later one doesn't give the
     line = set_up_line()
     for since in [days_after(march(1), -20), march(1)] {
       line.withdraw(line.ann_id, line.press)
-      line.sam.send(Server.skills.sign_off(line.ann_id, line.press, since))
+      _ = line.sam.send(Server.skills.sign_off(line.ann_id, line.press, since))
       expect line.skill(line.ann_id, line.press)?.through == march(11)
     }
   })

@@ -95,6 +95,9 @@ pub type State {
   // The term that a supervisor gave, by operator id and station id.
   pub sign_offs: store.Table<(Text, Text), Term> = store.Table(),
 
+  // A sign-off moves here when it's withdrawn, until the person is signed off there again.
+  pub withdrawn: store.Table<(Text, Text), Term> = store.Table(),
+
   // Oldest first, so that a past day keeps the limits that it had. They change too seldom to need a
   // table.
   pub limits: List<DatedLimits> = [],
@@ -194,6 +197,11 @@ pub fn State.qualification(self, operator_id: Str, station_id: Str) -> Term? {
   Term { since: sign_off.since, through: through else sign_off.through }
 }
 
+pub fn State.latest_sign_off(self, operator_id: Str, station_id: Str) -> Term? {
+  ids = (operator_id, station_id)
+  if @sign_offs.has(ids) { @sign_offs.get(ids) } else { @withdrawn.get(ids) }
+}
+
 // The days left of a term that's about to lapse, but only if a turn on that date would add to them.
 // With a short period, one that's early in the last week wouldn't.
 pub fn State.days_left_to_renew(self, station_id: Str, term: Term, date: Date) -> Int? {
@@ -222,6 +230,13 @@ pub fn State.is_qualified(self, operator_id: Str, station_id: Str, date: Date) -
   if date <= term.through { return term.covers(date) }
 
   // A no costs someone a turn or a renewal, and is rare, so it doesn't rest on the index's order.
+  term.since <= date and @is_renewed_through(operator_id, station_id, date)
+}
+
+// Whether a worked turn's renewal lasts through that date, whatever became of the sign-off.
+pub fn State.is_renewed_through(self, operator_id: Str, station_id: Str, date: Date) -> Bool {
+  claim result == is_renewed(self, operator_id, station_id, date)
+
   worked = @days.all_by(it => it.renewals).under((operator_id, station_id)).keys()
   prove every worked_on: Date {
     every through: Date {
@@ -232,8 +247,7 @@ pub fn State.is_qualified(self, operator_id: Str, station_id: Str, date: Date) -
     }
   }
 
-  term.since <= date
-    and worked.any(worked_on => @day_renews(worked_on, operator_id, station_id, date))
+  worked.any(worked_on => @day_renews(worked_on, operator_id, station_id, date))
 }
 
 fn State.day_renews(self, worked_on: Date, operator_id: Str, station_id: Str, date: Date) -> Bool {

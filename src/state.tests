@@ -57,7 +57,7 @@ fn broken_in(before: State, user_id: Str, make_edit: fn(edit State)) -> Text {
 }
 
 test "only a supervisor sets up the line" {
-  change = each(0..6)
+  change = each(0..7)
   expect broken_by("ann", db => change_setup(edit db, change))
     == "only a supervisor sets up the line"
   expect broken_by("sam", db => change_setup(edit db, change)) == ""
@@ -70,6 +70,7 @@ fn change_setup(edit db: State, change: Int) {
     2 => db.set_limits(march(1), Limits { wrists: 99, shoulders: 99, back: 99 })
     3 => db.sign_offs.put(("ann", "pack"), Term { since: march(1), through: march(9) })
     4 => put_on_light_duty(edit db, "bo")
+    5 => db.withdrawn.put(("ann", "pack"), Term { since: march(1), through: march(9) })
     else => db.schedule.time_zone = "Europe/Berlin"
   }
 }
@@ -199,9 +200,14 @@ test "only a qualified person is booked" {
     == "only a qualified person is booked"
 }
 
+fn withdraw(edit db: State, station_id: Str) {
+  db.withdrawn.put(("ann", station_id), db.sign_offs.get(("ann", station_id)) else never)
+  db.sign_offs.remove(("ann", station_id))
+}
+
 test "a qualification isn't withdrawn from under an upcoming turn" {
-  expect broken_by("sam", db => db.sign_offs.remove(("ann", "weld"))) == ""
-  expect broken_by("sam", db => db.sign_offs.remove(("ann", "press")))
+  expect broken_by("sam", db => withdraw(edit db, "weld")) == ""
+  expect broken_by("sam", db => withdraw(edit db, "press"))
     == "no upcoming turn outlives its qualification"
 }
 
@@ -310,6 +316,41 @@ test "a sign-off doesn't renew a current qualification" {
   longer = Term { since: march(1), through: schedule.days_after(march(31), 1) }
   expect broken_by("sam", db => db.sign_offs.put(("ann", "press"), longer))
     == "a sign-off doesn't renew a current qualification"
+}
+
+const no_added_time =
+  "a sign-off is remembered and isn't lengthened until it lapses, even if it's withdrawn"
+
+test "a withdrawn sign-off isn't forgotten or lengthened" {
+  expect broken_by("sam", db => db.sign_offs.remove(("ann", "weld"))) == no_added_time
+
+  var withdrawn = sample_state()
+  withdraw(edit withdrawn, "weld")
+  longer = Term { since: march(1), through: schedule.days_after(march(31), 1) }
+  expect broken_in(withdrawn, "sam", db => db.withdrawn.remove(("ann", "weld"))) == no_added_time
+  expect broken_in(withdrawn, "sam", db => db.withdrawn.put(("ann", "weld"), longer))
+    == no_added_time
+}
+
+test "a withdrawn sign-off is recorded again for longer only if it would have lapsed" {
+  february = Term {
+    since: schedule.days_after(march(1), -28),
+    through: schedule.days_after(march(1), -1),
+  }
+
+  (was_through, renewed_through, through, broken) = each<(Date, Date?, Date, Text)>(
+    (march(1), none, march(1), ""),
+    (march(1), none, march(2), no_added_time),
+    (february.through, none, march(31), ""),
+    (february.through, some(march(31)), march(31), no_added_time),
+  )
+
+  var withdrawn = sample_state()
+  withdrawn.sign_offs.put(("ann", "press"), Term { ..february, through: was_through })
+  mark(edit withdrawn, 0, renewed_through)
+  withdraw(edit withdrawn, "press")
+  again = Term { since: march(1), through }
+  expect broken_in(withdrawn, "sam", db => db.sign_offs.put(("ann", "press"), again)) == broken
 }
 
 fn put_on_light_duty(edit db: State, id: Str) {

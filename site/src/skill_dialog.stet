@@ -3,6 +3,7 @@ import calls
 import locale
 import time { Date }
 import widgets/dialog
+import widgets/toasts
 import ../../src/skills { Skill, SkillRow }
 import ../../src/stations { RatedStation }
 import ./consent_dialog { save_with_consent }
@@ -14,7 +15,10 @@ pub view SkillDialog(person: SkillRow, station: RatedStation, today: Date, on.cl
   live needs_sign_off = (@skill?.standing else :lapsed) is :lapsed
 
   fn sign_off(since: Date) {
-    await Server.skills.sign_off(person.id, station.id, since)
+    if await Server.skills.sign_off(person.id, station.id, since) is some(notice) {
+      toasts.show(notice, kind: :warning, duration: 0s)
+    }
+
     await on.close()
   }
 
