@@ -16,6 +16,7 @@ import ./sample { Line, refusal, set_up_line, slot }
 import ./schedule { march }
 import ./skills
 import ./stations { Details }
+import ./suggestions
 import ./turns { Booking }
 import ./workloads
 
@@ -65,7 +66,7 @@ data Span { since: Int, through: Int }
 // It begins as sample.tests does.
 data Model {
   hour: Int = 9,
-  ratings: [Points; 3] = [[8, 3, 1], [7, 9, 2], [1, 2, 6]],
+  ratings_by_round: List<[Points; 3]> = List.filled(32 * 4, [[8, 3, 1], [7, 9, 2], [1, 2, 6]]),
   periods: [Int; 3] = [30, 30, 30],
   limits_by_day: List<Points> = List.filled(32, [20, 20, 20]),
   duties_by_day: Map<(Person, Int), Points> = Map(),
@@ -84,9 +85,14 @@ fn first_sign_offs() -> Map<(Person, Place), Span> {
 
 fn Model.today(self) -> Int { 1 + @hour / 24 }
 
-fn Model.has_started(self, turn: Held) -> Bool {
-  (turn.day - 1) * 1440 + [420, 555, 705, 840][turn.round - 1] <= @hour * 60  // in minutes
+// Rounds are counted through all the days, from the first of day 0.
+fn Held.round_index(self) -> Int { @day * 4 + @round - 1 }
+
+fn Model.round_has_started(self, index: Int) -> Bool {
+  (index / 4 - 1) * 1440 + [420, 555, 705, 840][index % 4] <= @hour * 60  // in minutes
 }
+
+fn Model.has_started(self, turn: Held) -> Bool { @round_has_started(turn.round_index()) }
 
 fn Model.last_day(self, person: Person, place: Place) -> Int? {
   if @withdrawn.has((person, place)) { none } else { @last_day_if_kept(person, place) }
@@ -129,7 +135,7 @@ fn Model.book(edit self, turn: Held) -> Bool {
     if (other.round - turn.round).abs() == 1 and is_own and is_here { return false }
   }
 
-  points = @ratings[Int(turn.place)]
+  points = @ratings_by_round[turn.round_index()][Int(turn.place)]
   for body_part in 0..3 {
     total = @strain(turn.person, turn.day, body_part) + points[body_part]
     if total > @limit(turn.person, turn.day, body_part) { return false }
@@ -196,6 +202,7 @@ fn take_step(line: Line, edit model: Model, step: Step, agrees: Bool) -> (Bool, 
   match step {
     :book(person, days_ahead, round, place, by_sam) => {
       turn = Held { person, day: today + days_ahead, round, place, points: [0, 0, 0] }
+      expect_same_offer(line, model, turn)
       wanted = as_booking(line, turn)
       is_saved = if by_sam {
         accepts(line, Server.turns.assign(wanted.date, wanted.slot, wanted.operator_id))
@@ -232,7 +239,15 @@ fn take_step(line: Line, edit model: Model, step: Step, agrees: Bool) -> (Bool, 
       )
     }
     :rate(place, ratings, period) => {
-      model.ratings[Int(place)] = [ratings.wrists, ratings.shoulders, ratings.back]
+      for index in 0..32 * 4 {
+        if model.round_has_started(index) { continue }
+        model.ratings_by_round[index][Int(place)] = [
+          ratings.wrists,
+          ratings.shoulders,
+          ratings.back,
+        ]
+      }
+
       model.periods[Int(place)] = period
       was = line.sam.send(Server.stations.list())[Int(place)]
       change = Edit.of(was.details, Details { name: was.details.name, ratings, lapse_days: period })
@@ -305,6 +320,20 @@ fn take_step(line: Line, edit model: Model, step: Step, agrees: Bool) -> (Bool, 
       start([])
       none
     }
+  }
+}
+
+// Someone is offered for a turn exactly when it fits, beside the strain that they'd then have.
+fn expect_same_offer(line: Line, model: Model, turn: Held) {
+  wanted = as_booking(line, turn)
+  choices = line.sam.send(Server.suggestions.for_turn(wanted.date, wanted.slot))
+  offer = choices.available.first_where(it => it.workload.id == wanted.operator_id)
+  var booked = copy model
+  expect (offer is not none) == booked.book(turn)
+
+  load = offer?.workload else return
+  for body_part, gauge in [load.wrists, load.shoulders, load.back] {
+    expect gauge.total == booked.strain(turn.person, turn.day, body_part)
   }
 }
 
@@ -409,6 +438,34 @@ test "until a qualification has lapsed, only a mark makes it last longer" (steps
       }
 
       expect_same_person(line, model, :bo)
+    }
+  })
+}
+
+// A station is rated anew, three hours pass, and a turn there is entered for yesterday or today.
+data Entry {
+  place: Place,
+  ratings: Ratings,
+  person: Person,
+  is_yesterday: Bool,
+  round: RoundNumber,
+}
+
+test "a turn counts for the ratings at its round's start, whenever it's entered" (
+  entries: [Entry; 8],
+) with scenarios {
+  set_time_limit(5m)
+  play(() => {
+    line = set_up_line()
+    var model = Model {}
+    agree_on(line, edit model, :wait_a_day, true)
+    for Entry { place, ratings, person, is_yesterday, round } in entries {
+      booking = Step.book(person, if is_yesterday { -1 } else { 0 }, round, place, true)
+      for step in [Step.rate(place, ratings, 3), :wait_three_hours, booking] {
+        agree_on(line, edit model, step, true)
+      }
+
+      for day in 1..=model.today() { expect_same_day(line, model, day) }
     }
   })
 }
