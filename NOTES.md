@@ -8,7 +8,6 @@ The brief leaves these open. Each says what the app does today.
 - **Should a longer round count for more strain?** It doesn't. A rating is for one turn, however long.
 - **May a supervisor mark their own turn as worked?** Yes, since a line may have only one supervisor.
 - **Can work that broke a rule be recorded afterward?** No. A late entry has to fit like any other booking.
-- **Which rating should a late entry get?** The station's present one, as if any change had been a correction. So after a station is made easier, a late entry can understate a day that was over a limit. The alternative is to keep ratings by date, as limits are.
 - **Should there be a rest between shifts?** None is asked for, since each day's board is judged by itself. On a line that runs round the clock, someone can take one day's last round and the next day's first, at the same station, and two days' strain without a pause.
 - **What if new rounds move a booked turn into the past?** It counts as started, with no warning. That's right if the old times were a mistake. Otherwise it waits to be marked though nobody worked it. The alternative is to reopen it.
 - **Should the plan for a day save as many qualifications as it can?** It gives each the first round that fits, soonest to lapse first. So it can save just one of two that are on their last day, where swapping rounds would save both.
@@ -25,7 +24,7 @@ A *round* is the time between two breaks. A *turn* is one station for one round 
 5. Nobody is booked at a station unless they're qualified for it on that day.
 6. On a day's board, nobody is at two stations at once, or at the same one on both sides of a break.
 7. Nobody is told of someone's light duty but that person and the supervisors.
-8. A turn carries its station's ratings until it starts.
+8. A turn counts for its station's ratings at the start of its round, whenever it's entered.
 9. A change of setup leaves started and worked turns alone, and reopens only those that no longer fit and that the supervisor was asked about.
 10. Only a new schedule changes a day's rounds.
 
@@ -41,6 +40,7 @@ A *round* is the time between two breaks. A *turn* is one station for one round 
 - A new line has limits of 20, four rounds from 7:00 to 16:00, and UTC for its zone. Every day has a board, weekends too.
 - A line has one shift, of up to 12 rounds of up to 8 hours each, and up to 40 stations in use. A night shift belongs to the day on which it began.
 - Turns open 14 days ahead. A supervisor can enter one up to 7 days late, and can mark one, or take a mark back, at any time.
+- For a late entry, the limits, the people offered and the strain shown all go by the ratings at its round's start. A round from before the earliest ratings that were kept gets those earliest ones. A saved turn that has started keeps the ratings that it has.
 - A turn that's marked as not worked is removed, which frees its place and its strain.
 - A qualification is good through its station's period, counted from the day of the sign-off or the worked turn, and not the day of the mark. So a late mark can bring back one that showed as lapsed.
 - A station's new period applies to later marks and sign-offs, and takes away no time that someone already has. Worked turns still count if a qualification is withdrawn and then recorded again.

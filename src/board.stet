@@ -16,8 +16,15 @@ pub data Board { date: Date, today: Date, rounds: List<RoundHeading>, rows: List
 
 pub data RoundHeading { hours: Hours, phase: Phase }
 
-// There's a cell for each round.
-pub data StationRow { key id: Text, name: Text, ratings: Ratings, cells: List<Cell> }
+// There's a cell for each round. `turn_ratings` has what each one's turn counts for, which isn't
+// `ratings` if the station has been rated anew since it started.
+pub data StationRow {
+  key id: Text,
+  name: Text,
+  ratings: Ratings,
+  cells: List<Cell>,
+  turn_ratings: List<Ratings>,
+}
 
 pub StationRow is fields.Fields
 
@@ -72,6 +79,10 @@ export query of_day(user: User, db: State, now: Now, chosen: Date?) -> Board {
       name: station.name,
       ratings: station.ratings,
       cells: List.filled_by(day.rounds.size, round => outlook.cell(db, round, station)),
+      turn_ratings: List.filled_by(day.rounds.size, round => {
+        slot = Slot { round, station_id: station.id }
+        day.turn_at(slot)?.ratings else stations.ratings_for(db, day, slot, now)
+      }),
     }),
   }
 }

@@ -54,10 +54,12 @@ spec fn is_spared(was: Day, day: Day, id: Str, now: Moment) -> Bool {
     and every body_part: BodyPart { day.strain(id, body_part) <= was.strain(id, body_part) }
 }
 
-// Only a turn that's no longer to come may keep ratings that its station doesn't have.
+// A turn that hadn't started gets its station's ratings, and only one that's no longer to come may
+// keep others.
 spec fn is_rated_afresh(db: State, was: Day, day: Day, now: Moment) -> Bool {
   every turn in day.turns {
-    db.stations.row(turn.slot.station_id)?.ratings == turn.ratings
+    (db.stations.row(turn.slot.station_id)?.ratings == turn.ratings
+        and not was.has_started(turn.slot.round, now))
       or (was.turns.has(turn) and not day.is_upcoming(turn, now))
   }
 }

@@ -44,9 +44,15 @@ pub State is saved_state.Stored {
 
     kept_ratings = tx.keeps_rule(
       "a turn gets its ratings from its station",
-      takes_ratings_from_stations(before, after),
+      takes_ratings_from_stations(before, after, tx.now),
     )
     proved require kept_ratings
+
+    kept_past_ratings = tx.keeps_rule(
+      "a station's past ratings stay as they were",
+      keeps_past_ratings(before, after, tx.now),
+    )
+    proved require kept_past_ratings
 
     kept_new_ratings = tx.keeps_rule(
       "a new rating reaches every upcoming turn",
@@ -210,9 +216,31 @@ pub fn day_fits(db: State, date: Date, now: Moment) -> Bool {
 }
 
 // The rules on limits add up the ratings that are saved in the turns, so those have to be real.
-fn takes_ratings_from_stations(before: State, after: State) -> Bool {
+fn takes_ratings_from_stations(before: State, after: State, now: Moment) -> Bool {
   all_changed_days(before, after, (_, was, day) => {
-    day.turns.all(turn => has_station_ratings(after, turn) or holds_with_any_status(was, turn))
+    day.turns.all(turn => {
+      if not was.has_booking(turn) { return has_ratings_of_its_round(after, day, turn, now) }
+      holds_with_any_status(was, turn)
+        or (not was.has_started(turn.slot.round, now) and has_station_ratings(after, turn))
+    })
+  })
+}
+
+// This doesn't ask `ratings_for`, so that a slip there can't change the rule too.
+pub fn has_ratings_of_its_round(db: State, day: Day, turn: Turn, now: Moment) -> Bool {
+  station = db.stations.get(turn.slot.station_id) else return false
+  round = day.rounds.get(turn.slot.round) else return false
+  turn.ratings
+    == if now < round.starts { station.ratings } else { station.ratings_at(round.starts) }
+}
+
+// Ratings change only at the moments that are listed, so it's enough to compare those.
+fn keeps_past_ratings(before: State, after: State, now: Moment) -> Bool {
+  after.stations.all_changes(before.stations, (_, old_station, new_station) => {
+    was = old_station else return true
+    station = new_station else return false
+    moments = (was.earlier_ratings + station.earlier_ratings).map(it => it.until) + [now]
+    moments.all(moment => now < moment or station.ratings_at(moment) == was.ratings_at(moment))
   })
 }
 

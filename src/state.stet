@@ -27,6 +27,9 @@ pub type LapseDays = Int where 1 <= it <= 730, "Enter from 1 to 730 days."
 // Someone who has left keeps their row, so that past boards still have their name.
 pub data CrewMember { name: UserName, has_left: Bool = false }
 
+// `until` is when they were replaced. A round that started at that very moment still has them.
+pub data EarlierRatings { ratings: Ratings, until: Moment }
+
 // A qualification lasts for `lapse_days` after the day on which the station was last worked. A
 // station is retired and never removed, so that past boards still have it.
 pub data Station {
@@ -34,6 +37,34 @@ pub data Station {
   ratings: Ratings,
   lapse_days: LapseDays,
   is_retired: Bool = false,
+  earlier_ratings: List<EarlierRatings> = [],  // oldest first, since a turn can be entered late
+}
+
+// The first ratings reach back without end. This claim and that of `rate` settle every answer.
+pub fn Station.ratings_at(self, moment: Moment) -> Ratings {
+  claim if @earlier_ratings.is_empty() { result == @ratings }
+
+  @earlier_ratings.first_where(it => moment <= it.until)?.ratings else @ratings
+}
+
+pub fn Station.rate(edit self, ratings: Ratings, now: Moment) {
+  claim identical(self, Station { ..old self, ratings, earlier_ratings: @earlier_ratings })
+  claim every moment: Moment {
+    @ratings_at(moment) == if moment <= now { (old self).ratings_at(moment) } else { ratings }
+  }
+
+  // The clock may have been set back since they were replaced.
+  @earlier_ratings = @earlier_ratings.map(it => EarlierRatings { ..it, until: min(it.until, now) })
+  if ratings != @ratings {
+    @earlier_ratings.push(EarlierRatings { ratings: @ratings, until: now })
+  }
+
+  @ratings = ratings
+}
+
+// What a turn that's booked now for that round counts for.
+pub fn Station.ratings_for(self, day: Day, round: Size, now: Moment) -> Ratings {
+  if day.has_started(round, now) { @ratings_at(day.rounds[round].starts) } else { @ratings }
 }
 
 pub data DatedLimits { since: Date, limits: Limits }

@@ -33,9 +33,13 @@ fn force(edit db: State, added: Turn) {
   db.days.put(march(1), today)
 }
 
-// The same, after rating the turn's station to match it.
+fn rate(edit db: State, station_id: Str, ratings: Ratings) {
+  _ = db.stations.update(station_id, rated => rated.rate(ratings, utc(1, "09:00")))
+}
+
+// The same as `force`, after rating the turn's station to match it.
 fn rate_and_force(edit db: State, added: Turn) {
-  _ = db.stations.update(added.slot.station_id, rated => { rated.ratings = added.ratings })
+  rate(edit db, added.slot.station_id, added.ratings)
   force(edit db, added)
 }
 
@@ -157,12 +161,45 @@ test "a turn can't be saved with lighter ratings than its station's, or be given
   expect lightened == rule
 }
 
+test "a turn that has started isn't given ratings from after its start" {
+  rule = "a turn gets its ratings from its station"
+  var harder = sample_state()
+  force(edit harder, turn("bo", 0, "weld"))
+  rate(edit harder, "weld", station(2).ratings)
+  expect broken_in(harder, "sam", db => {
+    edit_today(edit db, today => { today.turns[2].ratings = station(2).ratings })
+  }) == rule
+
+  edit_today(edit harder, today => today.turns.truncate(2))
+  (round, rating, broken) = each((0, 1, ""), (0, 2, rule), (1, 1, rule), (1, 2, ""))
+  entered = turn("bo", round, "weld", rating, rating, rating)
+  expect broken_in(harder, "sam", db => force(edit db, entered)) == broken
+}
+
+test "a station's past ratings aren't rewritten or dropped" {
+  rule = "a station's past ratings stay as they were"
+  expect broken_by("sam", db => db.stations.put("weld", station(2))) == rule
+
+  var harder = sample_state()
+  _ = harder.stations.update("weld", weld => weld.rate(station(2).ratings, utc(1, "08:00")))
+  expect broken_in(harder, "sam", db => db.stations.put("weld", station(2))) == rule
+  expect broken_in(harder, "sam", db => rate(edit db, "weld", station(3).ratings)) == ""
+}
+
+test "a round that starts just as its station is rated anew has the old ratings, as its turn does" {
+  (day, starts) = (sample_state().day(march(1)), utc(1, "09:15"))
+  (rated_at, wrists) = each((starts - 1ms, 2), (starts, 8))
+  var press = station(8)
+  press.rate(station(2).ratings, rated_at)
+  expect press.ratings_for(day, 1, starts + 1h).wrists == wrists
+}
+
 test "a station isn't rated anew without its upcoming turns" {
-  expect broken_by("sam", db => db.stations.put("press", station(9)))
+  expect broken_by("sam", db => rate(edit db, "press", station(9).ratings))
     == "a new rating reaches every upcoming turn"
 
   with_its_turn = broken_by("sam", db => {
-    db.stations.put("press", station(9))
+    rate(edit db, "press", station(9).ratings)
     edit_today(edit db, today => { today.turns[1].ratings = station(9).ratings })
   })
 
@@ -172,7 +209,7 @@ test "a station isn't rated anew without its upcoming turns" {
 test "a change of setup doesn't remove, rate, mark or move a turn that has started" {
   harm = each(0..4)
   broken = broken_by("sam", db => {
-    db.stations.put("press", station(7))
+    rate(edit db, "press", station(7).ratings)
     edit_today(edit db, today => {
       today.turns[1].ratings = station(7).ratings
       match harm {
@@ -184,7 +221,13 @@ test "a change of setup doesn't remove, rate, mark or move a turn that has start
     })
   })
 
-  expect broken == "a change of setup leaves started and worked turns as they were"
+  // Only the first rule that's broken is named.
+  expect broken
+    == if harm == 1 {
+      "a turn gets its ratings from its station"
+    } else {
+      "a change of setup leaves started and worked turns as they were"
+    }
 }
 
 test "a worked turn isn't removed, though its mark can be" {

@@ -5,6 +5,7 @@ import unicode
 import server/backend { Now, Staff, Tx, User }
 import ../share/consent { Consent }
 import ../share/strain
+import ./day { Day, Slot }
 import ./reopening
 import ./state { State, Station }
 
@@ -40,6 +41,11 @@ pub fn get_in_use(db: State, id: Str) -> Station {
   fail calls.not_found("That station isn't in use.")
 }
 
+pub fn ratings_for(db: State, day: Day, slot: Slot, now: Moment) -> strain.Ratings {
+  station = db.stations.get(slot.station_id) else panic("a station is never removed")
+  station.ratings_for(day, slot.round, now)
+}
+
 fn Details.new(station: Station) -> Details {
   Details { name: station.name, ratings: station.ratings, lapse_days: station.lapse_days }
 }
@@ -73,7 +79,9 @@ export mutation update(
   details = change.over(Details(saved))
   Details { name, ratings, lapse_days } = details
   check_name_is_free(db, id, name)
-  db.stations.put(id, Station { name, ratings, lapse_days })
+  var station = Station { ..saved, name, lapse_days }
+  station.rate(ratings, now)
+  db.stations.put(id, station)
   reopening.settle(edit db, staff, now, consent)
   details
 }

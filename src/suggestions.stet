@@ -1,12 +1,12 @@
 // Suggestions for open turns. They take light duty into account, so only supervisors see them.
 import time { Date }
-import server/backend { Staff, User }
+import server/backend { Now, Staff, User }
 import ./access
 import ./day { Day, Slot }
 import ./obstacles { Operator }
 import ./ranking
 import ./state { State }
-import ./stations
+import ./stations { RatedStation }
 import ./turns { Assignment }
 import ./workloads { Workload }
 
@@ -38,9 +38,10 @@ pub data Unavailable { key id: Text, name: Text, reason: Text }
 // `available` is best first. Those who were never signed off for the station aren't listed.
 pub data Choices { available: List<Available> = [], unavailable: List<Unavailable> = [] }
 
-export query for_turn(staff: Staff, db: State, date: Date, slot: Slot) -> Choices {
-  station = stations.in_use(db).first_where(it => it.id == slot.station_id) else return Choices {}
+export query for_turn(staff: Staff, db: State, now: Now, date: Date, slot: Slot) -> Choices {
+  in_use = stations.in_use(db).first_where(it => it.id == slot.station_id) else return Choices {}
   (user, day) = (access.as_user(staff), db.day(date))
+  station = RatedStation { ..in_use, ratings: stations.ratings_for(db, day, slot, now) }
   crew = crew_on(db, user, date)
 
   available = ranking.ranked(day, slot.round, station, crew).map(candidate => {

@@ -43,7 +43,8 @@ spec fn is_fair_claim(db: State, user: User, now: Moment, date: Date, slot: Slot
   day = db.day(date)
   round = day.rounds.get(slot.round) else return false
   station = db.stations.row(slot.station_id) else return false
-  turn = Turn { slot, operator_id: user.id, ratings: station.ratings }
+  ratings = if now < round.starts { station.ratings } else { station.ratings_at(round.starts) }
+  turn = Turn { slot, operator_id: user.id, ratings }
 
   -7 <= time.days_between(db.today(now), date) <= 14
     and (now < round.starts or access.is_supervisor(user))
@@ -93,7 +94,10 @@ fn book(edit db: State, user: User, now: Moment, date: Date, assignments: [Assig
   for assignment in assignments {
     invariant every turn in was.turns { day.turns.has(turn) }
     invariant every turn in day.turns { was.turns.has(turn) or was.turn_at(turn.slot) is none }
-    invariant every turn in day.turns { was.turns.has(turn) or state.has_station_ratings(db, turn) }
+    invariant every turn in day.turns {
+      was.turns.has(turn) or state.has_ratings_of_its_round(db, was, turn, now)
+    }
+
     invariant every turn in day.turns {
       was.turns.has(turn) or state.is_covered(db, turn.operator_id, turn.slot.station_id, date)
     }
@@ -150,7 +154,7 @@ fn allowed_turn(
     fail calls.invalid(obstacle.explain(db))
   }
 
-  Turn { slot, operator_id, ratings: station.ratings }
+  Turn { slot, operator_id, ratings: station.ratings_for(day, slot.round, now) }
 }
 
 export mutation release(user: User, edit db: State, now: Now, seen: Seen<Booking>) {

@@ -26,7 +26,7 @@ pub view TurnDialog(shown: Board, slot: Slot, on.close) {
           <h2>"{row.name}, round {slot.round + 1}"</h2>
           <p>
             "{locale.date(shown.date, :month_and_day)}, {hours_text(heading.hours)} "
-            <RatingChips ratings={row.ratings}/>
+            <RatingChips ratings={row.turn_ratings[slot.round]}/>
           </p>
         </hgroup>
         <button class="ghost icon end" aria-label="Close" on.click={on.close()}>
