@@ -3,8 +3,10 @@ import server/scenarios
 import ./board
 import ./light_duty { sparing_wrists }
 import ./main { play }
-import ./sample { Line, claiming, refusal, set_up_line, slot }
-import ./schedule { march }
+import ./people { invited }
+import ./sample { Line, assigning, claiming, refusal, set_up_line, slot }
+import ./schedule { days_after, march }
+import ./skills
 
 fn offered(line: Line, day: Int, station_id: Str) -> List<(Text, Int?)> {
   choices = line.sam.send(Server.suggestions.for_turn(march(day), slot(2, station_id)))
@@ -47,6 +49,56 @@ test "if a claim overtakes the suggestions, none of them is booked" with scenari
     expect refusal(line.sam, Server.turns.assign_all(march(1), assignments.reversed()))
       == "The board has just changed, so nothing was booked. Check the new suggestions."
     expect line.held(1) == ["Ann: Press 2"]
+  })
+}
+
+fn qualify_through(line: Line, operator_id: Str, station_id: Str, day: Int) {
+  if line.skill(operator_id, station_id) is not none { line.withdraw(operator_id, station_id) }
+  _ = line.sam.send(Server.skills.sign_off(operator_id, station_id, days_after(march(day), -30)))
+  expect line.skill(operator_id, station_id)?.through == march(day)
+}
+
+// Books the whole plan for March 2, and returns its turns that save a qualification on its last
+// day.
+fn book_plan(line: Line) -> List<Text> {
+  var assignments = List<Assignment>(), saving = List<Text>()
+  for row in line.sam.send(Server.board.of_day(march(2))).rows {
+    for round, cell in row.cells {
+      :assignable(some(pick)) = cell else continue
+      assignments.push(pick.assignment)
+      if pick.lapses_in == 0 { saving.push("{pick.name}: {row.name} {round + 1}") }
+    }
+  }
+
+  line.sam.send(Server.turns.assign_all(march(2), assignments))
+  expect saving.all(it => line.held(2).has(it))
+  saving
+}
+
+test "of two on their last day at a station, the one with one free round gets that" with scenarios {
+  play(() => {
+    line = set_up_line()
+    for id in [line.ann_id, line.bo_id] { qualify_through(line, id, line.press, 2) }
+    qualify_through(line, line.bo_id, line.pack, 31)
+    for (round, station) in [(2, line.pack), (3, line.weld), (4, line.pack)] {
+      line.sam.send(assigning(2, round, station, line.bo_id))
+    }
+
+    expect book_plan(line) == ["Bo: Press 1", "Ann: Press 2"]
+  })
+}
+
+test "someone on their last day at two stations gets the one's only open round" with scenarios {
+  play(() => {
+    line = set_up_line()
+    (_, cy_id) = invited("Cy")
+    qualify_through(line, cy_id, line.weld, 31)
+    for station in [line.press, line.weld] { qualify_through(line, line.ann_id, station, 2) }
+    for (round, id) in [(2, line.bo_id), (3, cy_id), (4, line.bo_id)] {
+      line.sam.send(assigning(2, round, line.weld, id))
+    }
+
+    expect book_plan(line) == ["Ann: Press 2", "Ann: Weld 1"]
   })
 }
 
