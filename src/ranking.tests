@@ -1,3 +1,4 @@
+import random
 import ../share/strain { Limits, Rating, Ratings }
 import ./day { turn }
 import ./qualification { Term }
@@ -82,4 +83,85 @@ test "any plan can be booked whole, and leaves open only what nobody could still
   for round in 0..4 {
     expect line.all(it => ranked(day, round, it, crew).is_empty())
   }
+}
+
+// ## Part-claimed boards, with many qualifications on their last day
+
+data Floor { day: Day, rounds: List<Size>, stations: List<RatedStation>, crew: List<Operator> }
+
+// Generated lists are too short and too alike to crowd a board, so this draws one from a seed.
+fn drawn_floor(seed: u32) -> Floor {
+  var rng = random.new(seed)
+  round_count = 2 + rng.below(4)
+  stations = List.filled_by(2 + rng.below(5), i => station("s{i}", Rating(rng.below(7))))
+  crew = List.filled_by(2 + rng.below(7), i => {
+    last_days = stations.map(it => (it.id, Int([9, 10, 10, 11, 31][rng.below(5)])))
+    operator("o{i}", last_days)
+  })
+
+  var day = Day { rounds: [] }
+  for _ in 0..rng.below(round_count * stations.size) {
+    (claimer, place) = (crew[rng.below(crew.size)], stations[rng.below(stations.size)])
+    day.book(claimer.turn_at(Size(rng.below(round_count)), place), limits) catch _ { continue }
+  }
+
+  rounds = List.filled_by(round_count, round => Size(round))
+  Floor { day, rounds: rounds[rng.below(2)..], stations, crew }
+}
+
+fn can_book(day: Day, turns: [Turn]) -> Bool {
+  var booked = copy day
+  for added in turns {
+    booked.book(added, limits) catch _ { return false }
+  }
+
+  true
+}
+
+// The turns as they are, and with each one of them in each other round.
+fn with_one_moved(turns: [Turn], rounds: [Size]) -> List<List<Turn>> {
+  var choices: List<List<Turn>> = [turns]
+  for index in 0..turns.size {
+    for round in rounds {
+      var moved: List<Turn> = turns
+      moved[index].slot.round = round
+      choices.push(moved)
+    }
+  }
+
+  choices
+}
+
+fn expect_no_needless_lapse(floor: Floor) {
+  Floor { day, rounds, stations, crew } = floor
+  picks = plan(day, rounds, stations, crew)
+  planned = picks.map(it => it.turn)
+  expect can_book(day, planned) and planned.all(it => rounds.has(it.slot.round))
+
+  saving = picks.filter(it => it.lapses_in == 0).map(it => it.turn)
+  choices = with_one_moved(saving, rounds).filter(turns => can_book(day, turns))
+  for person in crew {
+    for place in stations {
+      last_day = person.qualifications[place.id].through
+      (booked, suggested, saves) = (
+        day.turns.count(it => it.operator_id == person.id and it.slot.station_id == place.id),
+        planned.count(it => it.operator_id == person.id and it.slot.station_id == place.id),
+        saving.count(it => it.operator_id == person.id and it.slot.station_id == place.id),
+      )
+
+      expect suggested == 0 or last_day >= march(10)
+      is_at_stake = last_day == march(10) and booked == 0
+      expect saves == if is_at_stake { min(suggested, 1) } else { 0 }
+      if not is_at_stake or saves == 1 { continue }
+      for turns in choices {
+        expect rounds.all(round => not can_book(day, turns + [person.turn_at(round, place)]))
+      }
+    }
+  }
+}
+
+test "a plan can be booked whole, and lets nothing lapse that moving one suggestion would save" (
+  seed: u32,
+) {
+  expect_no_needless_lapse(drawn_floor(seed))
 }
