@@ -10,7 +10,6 @@ The brief leaves these open. Each says what the app does today.
 - **Can work that broke a rule be recorded afterward?** No. A late entry has to fit like any other booking.
 - **Should there be a rest between shifts?** None is asked for, since each day's board is judged by itself. On a line that runs round the clock, someone can take one day's last round and the next day's first, at the same station, and two days' strain without a pause.
 - **What if new rounds move a booked turn into the past?** It counts as started, with no warning. That's right if the old times were a mistake. Otherwise it waits to be marked though nobody worked it. The alternative is to reopen it.
-- **Should the plan for a day save as many qualifications as it can?** It gives each the first round that fits, soonest to lapse first. So it can save just one of two that are on their last day, where swapping rounds would save both.
 - **How long should past light duty be kept?** It's kept for good, so that past boards and late entries have the right limits. It's about someone's health, and could be erased after the 7 days for late entries.
 - **May coworkers guess at light duty?** They aren't told of it, but they can see that someone's hard turns were reopened. Hiding that would mean hiding the board.
 
@@ -27,6 +26,7 @@ A *round* is the time between two breaks. A *turn* is one station for one round 
 8. A turn counts for its station's ratings at the start of its round, whenever it's entered.
 9. A change of setup leaves started and worked turns alone, and reopens only those that no longer fit and that the supervisor was asked about.
 10. Only a new schedule changes a day's rounds.
+11. Everything that the day's plan suggests can be booked together, and it never moves a booked turn.
 
 | Who | May see | May do |
 |-|-|-|

@@ -62,7 +62,8 @@ fn candidate(day: Day, round: Size, station: RatedStation, operator: Operator) -
 
 // Suggests people for as many of the open turns in `rounds` as it can, so that they can all be
 // booked together. It doesn't search for the best plan, and so may leave open a turn that another
-// would fill.
+// would fill. It leaves out a qualification that's on its last day only if that wouldn't fit beside
+// the others that are, even with one of those in another round.
 pub fn plan(
   day: Day,
   rounds: [Size],
@@ -82,6 +83,17 @@ fn Draft.add(edit self, pick: Candidate) {
   @picks.push(pick)
 }
 
+// A qualification that's about to lapse, and that a turn on this day would save.
+data Need { operator: read Operator, station: read RatedStation, days_left: Int }
+
+// Gives it the first of those rounds that fits. Returns false if none does.
+fn Draft.fit_in(edit self, need: Need, rounds: [Size]) -> Bool {
+  round = rounds.first_where(it => need.operator.obstacle(@day, it, need.station) is none)
+    else return false
+  @add(candidate(@day, round, need.station, need.operator))
+  true
+}
+
 // This goes first, so that other turns don't use up the strain that a renewal needs.
 fn Draft.save_qualifications(
   edit self,
@@ -89,19 +101,54 @@ fn Draft.save_qualifications(
   stations: [RatedStation],
   crew: [Operator],
 ) {
-  var at_risk = List<(Int, Operator, RatedStation)>()
+  var needs = List<Need>()
   for operator in crew {
     for station in stations {
       if operator.lapses_in(@day, station.id) is some(days_left) {
-        at_risk.push((days_left, operator, station))
+        needs.push(Need { operator, station, days_left })
       }
     }
   }
 
-  for (_, operator, station) in at_risk.sorted_by(it => it.0) {
-    round = rounds.first_where(it => operator.obstacle(@day, it, station) is none) else continue
-    @add(candidate(@day, round, station, operator))
+  @save_last_days(needs.filter(it => it.days_left == 0), rounds)
+  for need in needs.filter(it => it.days_left > 0).sorted_by(it => it.days_left) {
+    _ = @fit_in(need, rounds)
   }
+}
+
+// One move can open the way for another, so this goes on until no move saves anything more.
+fn Draft.save_last_days(edit self, needs: [Need], rounds: [Size]) {
+  var waiting = List<Need>()
+  for need in needs {
+    if not @fit_in(need, rounds) { waiting.push(need) }
+  }
+
+  while not waiting.is_empty() {
+    were_waiting = waiting.size
+    for need in needs { @make_way(need, rounds, edit waiting) }
+    if waiting.size == were_waiting { break }
+  }
+}
+
+// Moves a need's pick to another round, if that lets in one that's waiting. A move changes nobody's
+// strain, and frees only its person and its station in the round that it leaves. So it doesn't
+// matter which round it goes to.
+fn Draft.make_way(edit self, mover: Need, rounds: [Size], edit waiting: List<Need>) {
+  pick = @picks.first_where(it => {
+    it.turn.operator_id == mover.operator.id and it.turn.slot.station_id == mover.station.id
+  }) else return
+
+  var moved = copy self
+  moved.day.remove(pick.turn)
+  moved.picks.retain(it => it != pick)
+  if not moved.fit_in(mover, rounds.filter(it => it != pick.turn.slot.round)) { return }
+
+  waiting.retain(need => {
+    is_freed = need.operator.id == mover.operator.id or need.station.id == mover.station.id
+    not (is_freed and moved.fit_in(need, [pick.turn.slot.round]))
+  })
+
+  if moved.picks.size > @picks.size { self = moved }
 }
 
 // The stations that the fewest people could take choose first, and among those the hardest.

@@ -61,6 +61,28 @@ test "when there's one turn for two who are lapsing, the sooner gets it" {
   expect describe(plan(Day { rounds: [] }, [3], [station("press", 6)], crew)) == ["bo press 3"]
 }
 
+// Drawn boards seldom need this. Ann can leave the press to Bo only once she has left the welder to
+// Cy.
+test "one move can open the way for another" {
+  crew = [
+    operator("ann", [("press", 10), ("weld", 10)]),
+    operator("bo", [("press", 10)]),
+    operator("cy", [("weld", 10)]),
+  ]
+  booked = [
+    turn("bo", 1, "a"), turn("bo", 2, "b"), turn("cy", 0, "b"), turn("cy", 2, "c"),
+    turn("di", 2, "press"),
+  ]
+  picks = plan(
+    Day { rounds: [], turns: booked },
+    [0, 1, 2],
+    [station("press", 1), station("weld", 1)],
+    crew,
+  )
+  expect describe(picks.filter(it => it.lapses_in == 0))
+    == ["ann press 1", "ann weld 2", "bo press 0", "cy weld 1"]
+}
+
 test "a plan saves the only welder for the welding" {
   crew = [operator("ann", [("press", 31), ("weld", 31)]), operator("bo", [("press", 31)])]
   picks = plan(Day { rounds: [] }, [0], [station("press", 6), station("weld", 1)], crew)

@@ -88,6 +88,25 @@ def check_day(date, limit, least_turns):
     assert max(totals.values()) <= limit, (date, totals.most_common(1))
 
 
+def plan_a_last_day(date):
+    """Gives everyone all the other stations, with this part-booked day as their last."""
+    set_limits(50)
+    since = str(datetime.date.fromisoformat(date) - datetime.timedelta(30))
+    matrix = call("skills/matrix")
+    for person in matrix["people"]:
+        held = {skill["station_id"] for skill in person["skills"]}
+        for station in matrix["stations"]:
+            if station["id"] not in held:
+                call("skills/sign_off", operator_id=person["id"], station_id=station["id"], since=since)
+
+    picks = [suggestion for _, suggestion in cells(date, "assignable")]
+    call("turns/assign_all", date=date, assignments=[pick["assignment"] for pick in picks])
+    check_day(date, limit=50, least_turns=PEOPLE * 5)
+
+    # Everyone has at least 23 points to spare, which is two turns.
+    assert sum(pick.get("lapses_in") == 0 for pick in picks) >= PEOPLE * 2
+
+
 def main():
     sign_in()
     today = datetime.date.fromisoformat(call("board/of_day", chosen=None)["today"])
@@ -107,6 +126,8 @@ def main():
     set_limits(27)
     for date in dates:
         check_day(date, limit=27, least_turns=PEOPLE * 3)
+
+    plan_a_last_day(dates[-1])
 
     for export, seconds in slowest.items():
         print(f"{export}: {seconds * 1000:.0f} ms")
