@@ -101,10 +101,8 @@ def plan_a_last_day(date):
 
     picks = [suggestion for _, suggestion in cells(date, "assignable")]
     call("turns/assign_all", date=date, assignments=[pick["assignment"] for pick in picks])
-    check_day(date, limit=50, least_turns=PEOPLE * 5)
-
-    # Everyone has at least 23 points to spare, which is two turns.
-    assert sum(pick.get("lapses_in") == 0 for pick in picks) >= PEOPLE * 2
+    check_day(date, limit=50, least_turns=STATIONS * ROUNDS)
+    assert picks and all(pick.get("lapses_in") == 0 for pick in picks)
 
 
 def main():
