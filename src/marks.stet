@@ -136,4 +136,12 @@ export mutation unmark(
   prove day.turns.has(Turn { ..turn, status: :booked })
   db.days.put(seen.value.date, day)
   reopening.settle(edit db, staff, now, consent)
+  prove if db.days.row(seen.value.date) is some(settled) {
+    every held in settled.turns {
+      state.holds_with_any_status(marked, held)
+        or (marked.has_booking(held)
+          and not marked.has_started(held.slot.round, now)
+          and state.has_station_ratings(db, held))
+    }
+  }
 }

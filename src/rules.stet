@@ -219,9 +219,12 @@ pub fn day_fits(db: State, date: Date, now: Moment) -> Bool {
 fn takes_ratings_from_stations(before: State, after: State, now: Moment) -> Bool {
   all_changed_days(before, after, (_, was, day) => {
     day.turns.all(turn => {
-      if not was.has_booking(turn) { return has_ratings_of_its_round(after, day, turn, now) }
       holds_with_any_status(was, turn)
-        or (not was.has_started(turn.slot.round, now) and has_station_ratings(after, turn))
+        or if was.has_booking(turn) {
+          not was.has_started(turn.slot.round, now) and has_station_ratings(after, turn)
+        } else {
+          has_ratings_of_its_round(after, day, turn, now)
+        }
     })
   })
 }

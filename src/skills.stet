@@ -82,23 +82,34 @@ export mutation sign_off(
     )
   }
 
-  // It's held to the earlier sign-off's own last day. Renewals stay with their turns, so that
-  // taking a mark back still takes one away.
-  var through = period_ends
-  if db.latest_sign_off(operator_id, station_id) is some(earlier)
-      and (today <= earlier.through or db.is_renewed_through(operator_id, station_id, today)) {
-    through = min(period_ends, earlier.through)
-  }
-
   is_replacing = db.sign_offs.has((operator_id, station_id))
+  through = last_day_allowed(db, operator_id, station_id, today, period_ends)
   db.sign_offs.put((operator_id, station_id), Term { since, through })
   db.withdrawn.remove((operator_id, station_id))
+  notice = cut_short_notice(db, operator_id, station_id, period_ends)
 
   // The rules ask that every upcoming turn is still qualified once a sign-off has been replaced.
   // None rests on one that has lapsed, so there's no consent to ask for.
   if is_replacing { reopening.settle(edit db, staff, now, none) }
+  notice
+}
 
-  term = db.qualification(operator_id, station_id) else panic("it has just been signed off")
+// Until a qualification would have lapsed, a sign-off is held to the earlier one's own last day.
+// Renewals stay with their turns, so that taking a mark back still takes one away.
+fn last_day_allowed(
+  db: State,
+  operator_id: Str,
+  station_id: Str,
+  today: Date,
+  period_ends: Date,
+) -> Date {
+  earlier = db.latest_sign_off(operator_id, station_id) else return period_ends
+  still_runs = today <= earlier.through or db.is_renewed_through(operator_id, station_id, today)
+  if still_runs { min(period_ends, earlier.through) } else { period_ends }
+}
+
+fn cut_short_notice(db: State, operator_id: Str, station_id: Str, period_ends: Date) -> Text? {
+  term = try db.qualification(operator_id, station_id)
   if term.through >= period_ends { return none }
   "{db.name_of(operator_id)} is qualified only through {month_and_day(term.through)}, the last day of "
     + "the qualification that was withdrawn. Only a worked turn renews it."
