@@ -1,11 +1,14 @@
 // A turn that's entered late counts for the ratings that its station had when its round started.
+import calls { Edit }
 import test_tabs { css }
 import server/scenarios { kill, start, wait }
 import ../share/strain { Rating }
+import ./line
 import ./main { play }
+import ./marks
 import ./people { invited }
-import ./sample { Line, assigning, refusal, set_up_line, slot }
-import ./schedule { march }
+import ./sample { Line, assigning, claiming, refusal, set_up_line, slot }
+import ./schedule { Schedule, march, usual_schedule }
 import ./skills
 import ./suggestions
 
@@ -58,6 +61,28 @@ test "a round from before a station was added gets its first ratings" with scena
     rate_press(line, 5)
     line.sam.send(assigning(1, 1, line.press, line.ann_id))
     expect line.strain(1, line.ann_id) == (8, 3, 1)
+  })
+}
+
+test "a turn that new rounds move into the past gets the ratings of its new start" with scenarios {
+  play(() => {
+    line = set_up_line()
+    for (round, station) in [(2, line.press), (3, line.weld)] {
+      line.ann.send(claiming(1, round, station))
+    }
+
+    line.bo.send(claiming(1, 4, line.weld))
+    rate_press(line, 2)
+    line.ann.send(claiming(1, 4, line.press))
+    expect line.strain(1, line.ann_id).0 == 11
+
+    // It's 6 p.m. in Tokyo, so all of those rounds were over before the press was made easier.
+    change = Edit.of(usual_schedule(), Schedule { ..usual_schedule(), time_zone: "Asia/Tokyo" })
+    expect refusal(line.sam, Server.line.set_schedule(none, change))
+      == "1 booked turn would no longer fit: Ann at Press on Mar 1, round 4."
+    _ = line.agree_to(consent => Server.line.set_schedule(consent, change))
+    expect line.strain(1, line.ann_id).0 == 15
+    expect line.sam.send(Server.marks.waiting_count()) == 3
   })
 }
 
