@@ -117,6 +117,12 @@ pub State is saved_state.Stored {
       after.schedule != before.schedule or leaves_rounds_alone(before, after),
     )
     proved require kept_times
+
+    kept_moved = tx.keeps_rule(
+      "a turn whose round is moved gets the ratings of its new start",
+      after.schedule == before.schedule or rates_moved_turns(before, after, tx.now),
+    )
+    proved require kept_moved
   }
 
   fn invariants(before: State, after: State, edit checks: saved_state.Checks) {
@@ -235,6 +241,13 @@ pub fn has_ratings_of_its_round(db: State, day: Day, turn: Turn, now: Moment) ->
   round = day.rounds.get(turn.slot.round) else return false
   turn.ratings
     == if now < round.starts { station.ratings } else { station.ratings_at(round.starts) }
+}
+
+fn rates_moved_turns(before: State, after: State, now: Moment) -> Bool {
+  all_changed_days(before, after, (_, was, day) => {
+    day.rounds == was.rounds
+      or day.turns.all(turn => has_ratings_of_its_round(after, day, turn, now))
+  })
 }
 
 // Ratings change only at the moments that are listed, so it's enough to compare those.

@@ -176,6 +176,24 @@ test "a turn that has started isn't given ratings from after its start" {
   expect broken_in(harder, "sam", db => force(edit db, entered)) == broken
 }
 
+test "a round isn't moved without rating its turns for the new start" {
+  var planned = sample_state()
+  rate(edit planned, "weld", station(2).ratings)
+  planned.days.put(march(2), Day {
+    ..planned.day(march(2)),
+    turns: [turn("bo", 0, "weld", 2, 2, 2)],
+  })
+
+  (earlier_by, broken) =
+    each((9h, ""), (23h, "a turn whose round is moved gets the ratings of its new start"))
+  moving = broken_in(planned, "sam", db => {
+    db.schedule.time_zone = "Asia/Tokyo"
+    _ = db.days.update(march(2), day => { day.rounds[0].starts -= earlier_by })
+  })
+
+  expect moving == broken
+}
+
 test "a station's past ratings aren't rewritten or dropped" {
   rule = "a station's past ratings stay as they were"
   expect broken_by("sam", db => db.stations.put("weld", station(2))) == rule
