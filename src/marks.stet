@@ -131,17 +131,10 @@ export mutation unmark(
   }
 
   prove every held in day.turns { state.holds_with_any_status(marked, held) }
+  prove every held: Turn { day.has_booking(held) == marked.has_booking(held) }
   prove every held in day.turns { marked.turns.has(held) or not held.is_worked() }
   prove every held in marked.turns { day.turns.has(held) or held == turn }
   prove day.turns.has(Turn { ..turn, status: :booked })
   db.days.put(seen.value.date, day)
   reopening.settle(edit db, staff, now, consent)
-  prove if db.days.row(seen.value.date) is some(settled) {
-    every held in settled.turns {
-      state.holds_with_any_status(marked, held)
-        or (marked.has_booking(held)
-          and not marked.has_started(held.slot.round, now)
-          and state.has_station_ratings(db, held))
-    }
-  }
 }

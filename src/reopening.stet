@@ -11,6 +11,7 @@ import ../share/strain { BodyPart }
 import ../share/wording { month_and_day }
 import ./access
 import ./day { Day, Turn, go_together }
+import ./schedule { Round }
 import ./state { State }
 import ./turns { Booking }
 
@@ -39,6 +40,12 @@ pub fn settle(
     }
   }
 
+  claim every date: Date {
+    if (old db).days.row(date) is some(was) and db.days.row(date) is some(day) {
+      is_rated_afresh(db, was, day, now)
+    }
+  }
+
   claim has_new_rounds or every date: Date { keeps_rounds(old db, db, date) }
 
   // Nobody loses a turn unless it's in the list that the supervisor agreed to.
@@ -60,6 +67,12 @@ pub fn settle(
       if unsettled.days.row(other) is some(was) and db.days.row(other) is some(day) {
         state.day_is_covered(unsettled, other, day, now)
           and keeps_what_fits(unsettled, other, was, day, now)
+      }
+    }
+
+    invariant every other in dates[..done] {
+      if unsettled.days.row(other) is some(was) and db.days.row(other) is some(day) {
+        is_rated_afresh(unsettled, was, day, now) and state.upcoming_are_rated(unsettled, day, now)
       }
     }
 
@@ -99,6 +112,7 @@ pub fn settle(
 fn rebooked(db: State, user: User, date: Date, was: Day, now: Moment, has_new_rounds: Bool) -> Day {
   require access.is_supervisor(user)
   claim is_rebooking(db, date, was, result, now)
+  claim is_rated_afresh(db, was, result, now) and state.upcoming_are_rated(db, result, now)
   claim state.day_is_covered(db, date, result, now)
   claim keeps_what_fits(db, date, was, result, now)
   claim has_new_rounds or identical(result.rounds, was.rounds)
@@ -120,7 +134,7 @@ fn rebooked(db: State, user: User, date: Date, was: Day, now: Moment, has_new_ro
 
   for done, turn in in_order {
     invariant identical(day.rounds, rounds) and adds_nothing(was, day)
-    invariant is_rated_afresh(db, was, day, now)
+    invariant is_rated_afresh(db, was, day, now) and state.upcoming_are_rated(db, day, now)
     invariant keeps_started(was, day, now)
     invariant state.day_is_covered(db, date, day, now)
     invariant every id: Text {
@@ -147,22 +161,16 @@ fn rebooked(db: State, user: User, date: Date, was: Day, now: Moment, has_new_ro
     }
 
     if not db.is_qualified(operator_id, slot.station_id, date) { continue }
-    day.book(
-      Turn { ..turn, ratings: station.ratings },
-      access.limits(db, user, operator_id, date),
-    ) catch _ {
-      prove not was.is_orderly() or state.passes_a_limit(db, date, was, day.turns, turn, now)
+
+    // New rounds may have moved it into the past.
+    rated = Turn { ..turn, ratings: station.ratings_for(day, slot.round, now) }
+    day.book(rated, access.limits(db, user, operator_id, date)) catch _ {
+      prove not was.is_orderly()
+        or state.passes_a_limit(db, date, was, rounds, day.turns, turn, now)
       continue
     }
 
-    proof stays_over_limit(
-      db,
-      date,
-      was,
-      so_far.turns,
-      Turn { ..turn, ratings: station.ratings },
-      now,
-    )
+    proof stays_over_limit(db, date, was, rounds, so_far.turns, rated, now)
   }
 
   day.taken_back += upcoming.filter(turn => not day.has_booking(turn))

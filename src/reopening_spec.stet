@@ -33,12 +33,9 @@ spec fn keeps_rounds(before: State, after: State, date: Date) -> Bool {
 }
 
 spec fn is_rebooking(db: State, date: Date, was: Day, day: Day, now: Moment) -> Bool {
-  adds_nothing(was, day)
-    and keeps_started(was, day, now)
-    and is_rated_afresh(db, was, day, now)
-    and every id: Text {
-      day.is_within(id, state.own_limits(db, id, date)) or is_spared(was, day, id, now)
-    }
+  adds_nothing(was, day) and keeps_started(was, day, now) and every id: Text {
+    day.is_within(id, state.own_limits(db, id, date)) or is_spared(was, day, id, now)
+  }
 }
 
 // There's no new clash, booking or mark.
@@ -54,13 +51,12 @@ spec fn is_spared(was: Day, day: Day, id: Str, now: Moment) -> Bool {
     and every body_part: BodyPart { day.strain(id, body_part) <= was.strain(id, body_part) }
 }
 
-// A turn that hadn't started gets its station's ratings, and only one that's no longer to come may
-// keep others.
+// A turn that hadn't started gets its round's ratings, or else it and its round stay as they were.
 spec fn is_rated_afresh(db: State, was: Day, day: Day, now: Moment) -> Bool {
   every turn in day.turns {
-    (db.stations.row(turn.slot.station_id)?.ratings == turn.ratings
+    (state.has_ratings_of_its_round(db, day, turn, now)
         and not was.has_started(turn.slot.round, now))
-      or (was.turns.has(turn) and not day.is_upcoming(turn, now))
+      or (was.turns.has(turn) and identical(day.rounds, was.rounds))
   }
 }
 
@@ -79,7 +75,7 @@ spec fn keeps_what_fits(db: State, date: Date, was: Day, day: Day, now: Moment) 
 
 spec fn is_unfit(db: State, date: Date, was: Day, day: Day, turn: Turn, now: Moment) -> Bool {
   state.has_lost_its_place(db, was, day.rounds.size, turn)
-    or state.passes_a_limit(db, date, was, day.turns, turn, now)
+    or state.passes_a_limit(db, date, was, day.rounds, day.turns, turn, now)
     or not state.is_covered(db, turn.operator_id, turn.slot.station_id, date)
 }
 
@@ -99,11 +95,19 @@ proof fn all_strain_comes_first(was: Day, day: Day, turn: Turn, now: Moment) {
 }
 
 // Keeping more turns makes no room for one that didn't fit.
-proof fn stays_over_limit(db: State, date: Date, was: Day, kept: [Turn], added: Turn, now: Moment) {
+proof fn stays_over_limit(
+  db: State,
+  date: Date,
+  was: Day,
+  rounds: [Round],
+  kept: [Turn],
+  added: Turn,
+  now: Moment,
+) {
   claim every turn: Turn {
     every more: List<Turn> {
-      if more == kept + [added] and state.passes_a_limit(db, date, was, kept, turn, now) {
-        state.passes_a_limit(db, date, was, more, turn, now)
+      if more == kept + [added] and state.passes_a_limit(db, date, was, rounds, kept, turn, now) {
+        state.passes_a_limit(db, date, was, rounds, more, turn, now)
       }
     }
   }

@@ -226,21 +226,21 @@ fn takes_ratings_from_stations(before: State, after: State, now: Moment) -> Bool
   all_changed_days(before, after, (_, was, day) => {
     day.turns.all(turn => {
       holds_with_any_status(was, turn)
-        or if was.has_booking(turn) {
-          not was.has_started(turn.slot.round, now) and has_station_ratings(after, turn)
-        } else {
-          has_ratings_of_its_round(after, day, turn, now)
-        }
+        or (has_ratings_of_its_round(after, day, turn, now)
+          and not (was.has_booking(turn) and was.has_started(turn.slot.round, now)))
     })
   })
 }
 
-// This doesn't ask `ratings_for`, so that a slip there can't change the rule too.
 pub fn has_ratings_of_its_round(db: State, day: Day, turn: Turn, now: Moment) -> Bool {
-  station = db.stations.get(turn.slot.station_id) else return false
-  round = day.rounds.get(turn.slot.round) else return false
-  turn.ratings
-    == if now < round.starts { station.ratings } else { station.ratings_at(round.starts) }
+  ratings_of_round(db, day.rounds, turn.slot, now) == turn.ratings
+}
+
+// This doesn't ask `ratings_for`, so that a slip there can't change the rules too.
+fn ratings_of_round(db: State, rounds: [Round], slot: Slot, now: Moment) -> Ratings? {
+  station = try db.stations.get(slot.station_id)
+  round = try rounds.get(slot.round)
+  if now < round.starts { station.ratings } else { station.ratings_at(round.starts) }
 }
 
 fn rates_moved_turns(before: State, after: State, now: Moment) -> Bool {
@@ -260,7 +260,7 @@ fn keeps_past_ratings(before: State, after: State, now: Moment) -> Bool {
   })
 }
 
-pub fn has_station_ratings(db: State, turn: Turn) -> Bool {
+fn has_station_ratings(db: State, turn: Turn) -> Bool {
   db.stations.get(turn.slot.station_id)?.ratings == turn.ratings
 }
 
@@ -283,6 +283,10 @@ pub fn upcoming_turns_are_rated(db: State, now: Moment) -> Bool {
 
 pub fn day_is_rated(db: State, date: Date, now: Moment) -> Bool {
   day = db.days.get(date) else return true
+  upcoming_are_rated(db, day, now)
+}
+
+pub fn upcoming_are_rated(db: State, day: Day, now: Moment) -> Bool {
   day.turns.all(turn => not day.is_upcoming(turn, now) or has_station_ratings(db, turn))
 }
 
@@ -403,7 +407,7 @@ fn reopens_only_unfit_turns(before: State, after: State, now: Moment) -> Bool {
       if day.has_booking(turn) or turn.is_worked() { return true }
       day.taken_back.has(turn)
         and (has_lost_its_place(after, was, day.rounds.size, turn)
-          or passes_a_limit(after, date, was, day.turns, turn, now)
+          or passes_a_limit(after, date, was, day.rounds, day.turns, turn, now)
           or not after.is_qualified(turn.operator_id, turn.slot.station_id, date))
     })
 
@@ -425,15 +429,15 @@ pub fn passes_a_limit(
   db: State,
   date: Date,
   was: Day,
+  rounds: [Round],
   kept: [Turn],
   turn: Turn,
   now: Moment,
 ) -> Bool {
-  station = db.stations.get(turn.slot.station_id) else return false
+  ratings = ratings_of_round(db, rounds, turn.slot, now) else return false
   limits = own_limits(db, turn.operator_id, date)
   BodyPart.all.any(body_part => {
-    strain_before(was, kept, turn, now, body_part) + station.ratings.on(body_part)
-      > limits.on(body_part)
+    strain_before(was, kept, turn, now, body_part) + ratings.on(body_part) > limits.on(body_part)
   })
 }
 

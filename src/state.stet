@@ -9,11 +9,11 @@ import server/private_rows { Private }
 import server/saved_state
 import server/store
 import ../share/strain { BodyPart, Limits, Ratings }
-import ./day { Day, Turn }
+import ./day { Day, Slot, Turn }
 import ./duty_periods { LightDuty }
 import ./qualification { Term }
 import ./roles { Role }
-import ./schedule { Schedule }
+import ./schedule { Round, Schedule }
 
 // A form shows the message that follows each `where`.
 pub type UserName = Text
