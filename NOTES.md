@@ -1,17 +1,10 @@
 # Notes
 
 ## Open questions
-The brief leaves these open. Each says what the app does today.
+Each says what the app does today.
 
-- **What if a limit is lowered, or a rating raised, under people who are already booked?** The supervisor is told which upcoming turns would no longer fit, and the change is saved only if they agree to reopen those. Turns that have started are facts, and stay. So a limit that's lowered at noon can be below what someone has already done. They're then shown as over it, and get no more turns that day.
-- **Is changing stations at each break a rule or a habit?** It's a rule here, even if that leaves a turn open.
-- **Should a longer round count for more strain?** It doesn't. A rating is for one turn, however long.
-- **May a supervisor mark their own turn as worked?** Yes, since a line may have only one supervisor.
-- **Can work that broke a rule be recorded afterward?** No. A late entry has to fit like any other booking.
-- **Should there be a rest between shifts?** None is asked for, since each day's board is judged by itself. On a line that runs round the clock, someone can take one day's last round and the next day's first, at the same station, and two days' strain without a pause.
-- **What if new rounds move a booked turn into the past?** It counts as started, with no warning. That's right if the old times were a mistake. Otherwise it waits to be marked though nobody worked it. The alternative is to reopen it.
-- **How long should past light duty be kept?** It's kept for good, so that past boards and late entries have the right limits. It's about someone's health, and could be erased after the 7 days for late entries.
-- **May coworkers guess at light duty?** They aren't told of it, but they can see that someone's hard turns were reopened. Hiding that would mean hiding the board.
+- **Should a booked turn that new rounds move into the past keep its ratings?** It gets those of its new start, as rule 8 asks. That differs only if the station was rated anew between that start and now, and the turn may then have to be reopened to keep rule 1. The alternative is to leave it alone, which can understate the day.
+- **Should a turn that's marked across a withdrawal renew?** Not if it's marked while the qualification is withdrawn, or was worked before the date of the new sign-off, since the person isn't qualified for that day. Signing off again no longer makes up for that, so the supervisor has to date the sign-off on or before the turn's day, and mark the turn afterward. The alternative is to count it as if there had been no withdrawal.
 
 ## Rules that always hold
 A *round* is the time between two breaks. A *turn* is one station for one round of one day.
@@ -36,20 +29,24 @@ A *round* is the time between two breaks. A *turn* is one station for one round 
 | An admin | The same | The same, and give out roles |
 
 ## Other rules
-- A rating is from 0 to 10, and a limit from 0 to 120. A limit may be reached exactly. Booked and worked turns count alike.
+- A rating is from 0 to 10, and a limit from 0 to 120. A limit may be reached exactly. Booked and worked turns count alike. A rating is for one turn, however long its round is.
+- Each day is judged alone, so no rest is asked for between one day's board and the next.
+- Changing stations at each break is a rule, even if that leaves a turn open.
 - A new line has limits of 20, four rounds from 7:00 to 16:00, and UTC for its zone. Every day has a board, weekends too.
 - A line has one shift, of up to 12 rounds of up to 8 hours each, and up to 40 stations in use. A night shift belongs to the day on which it began.
-- Turns open 14 days ahead. A supervisor can enter one up to 7 days late, and can mark one, or take a mark back, at any time.
+- Turns open 14 days ahead. A supervisor can enter one up to 7 days late, and can mark one, or take a mark back, at any time. They may mark their own.
+- Work that broke a rule can't be entered afterward. A late entry has to fit like any other booking.
 - A booked turn that new rounds move into the past counts as started, and waits to be marked. It gets the ratings of its new start, and is reopened, with the supervisor's consent, only if those pass a limit.
 - For a late entry, the limits, the people offered and the strain shown all go by the ratings at its round's start. A round from before the earliest ratings that were kept gets those earliest ones. A saved turn that has started keeps the ratings that it has.
 - A turn that's marked as not worked is removed, which frees its place and its strain.
 - A qualification is good through its station's period, counted from the day of the sign-off or the worked turn, and not the day of the mark. So a late mark can bring back one that showed as lapsed.
 - A station's new period applies to later marks and sign-offs, and takes away no time that someone already has. Worked turns still count if a qualification is withdrawn and then recorded again.
-- A qualification that has lapsed, or would have if it hadn't been withdrawn, can be signed off again for a whole period, as after retraining. Before that, recording it again gives no later last day than it had, and the supervisor is told if that's less than a whole period.
+- A qualification that has lapsed, or would have if it hadn't been withdrawn, can be signed off again for a whole period, as after retraining. Before that, recording it again gives no later last day than it had, and the supervisor is told if that's less than a whole period. An earlier date can shorten it, and the shorter last day is then the one that counts.
 - A qualification is about to lapse when it has 7 days left or fewer. It's favored for the turns that would add time to it, until one of those is booked. After that, suggestions favor whoever would be least near a limit.
 - New limits apply from today, and new ratings to the turns that haven't started. New rounds apply to each day on which no turn has started when they're saved, and its turns keep their rounds' numbers. They're refused if another day's shift would overlap what's left of one that has begun.
 - A shift that has begun is today until it ends, even after a change of time zone or rounds. If such a change takes today back, the limits and light duty that are in force go back with it. A sign-off keeps the date that it was given.
+- If a limit is lowered or a rating raised, the supervisor is told which upcoming turns would no longer fit, and it's saved only if they agree to reopen those. Turns that have started stay, so someone can be shown as over a limit that was lowered at noon. They then get no more turns that day.
 - If the turns to reopen have changed by the time that a supervisor agrees, they're asked again.
 - When turns have to be reopened, a person's later ones go first. Their own page lists those that they've lost, from today on.
-- Light duty only ever lowers a limit. Setting, changing or ending it applies from today, and earlier days keep theirs.
+- Light duty only ever lowers a limit. Setting, changing or ending it applies from today, and earlier days keep theirs. Past light duty is kept for good. Coworkers aren't told of it, but may see that turns were reopened.
 - Someone can be signed off and booked before they accept their invitation. People who leave and stations that are retired stay on past boards.

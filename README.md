@@ -5,7 +5,13 @@ A rotation board for one assembly line. It spreads the strain on wrists, shoulde
 - **Operators** claim turns on a live board, see their strain against the limits, and are pointed to the turn that would save a qualification.
 - **Supervisors** rate the stations, set the limits and record who is qualified. They fill a day from suggestions, mark what was worked, and can put someone on light duty, with lower limits that coworkers can't see.
 
-NOTES.md has the rules, and the questions that the brief left open.
+NOTES.md has the rules, and the questions that are still open.
+
+## What it doesn't do
+- **It doesn't suit a line where people work straight on from one day's board into the next.** Each day is judged alone, so they could stay at one station, and take two days' strain without a pause.
+- **A sign-off's date that was typed too early can't be corrected to give more time.** Withdrawing it and recording it again gives no later last day. Only a worked turn does, or a new sign-off once that day has passed.
+- **The day's plan doesn't try every arrangement.** It leaves a qualification that's on its last day without a turn only if none would fit, even after dropping the suggestions that save no last-day qualification, and moving any one of the others to another round. So it can miss one that would take two moves, and it never moves a booked turn. It can also leave open a turn that another plan would fill.
+- **It can't recall what an older build didn't keep.** A qualification that such a build withdrew is signed off for a whole period, and a station's earliest known ratings stand for all the time before them.
 
 ## Starting it
 It's written in Stet. Its tests and `stet run --watch` need Node 22.15 or later, and the tests need Chromium and Python 3 too.
@@ -24,10 +30,11 @@ Open http://127.0.0.1:8080, sign in with those, and follow "Set up your line". E
 These are proved of every change that the server can make, and checked again as each is saved (src/rules.stet). *Setup* is the crew, stations, limits, light duty, sign-offs and rounds.
 
 - No booking or new rating takes anyone over a daily limit, and a new limit leaves no upcoming turn over it.
-- A turn is booked with its station's ratings and is never given any others. A new rating reaches every upcoming turn.
+- A turn is booked with the ratings that its station had when its round started, or with the present ones if that's still to come. A new rating reaches every upcoming turn, and a turn whose round is moved gets the ratings of its new start. One that has started is given no others, and no change rewrites a station's past ratings.
 - A turn has one person, and only an open turn is booked. On a day's board, nobody is at two stations in one round, or at one for two rounds in a row.
 - Only someone who is qualified on the day is booked. Every upcoming turn is still qualified after a sign-off is withdrawn or replaced, or a mark is taken back.
-- Only a supervisor marks a turn as worked, and only once it has started. The mark renews for exactly the station's period if the person was qualified that day, and otherwise not at all. A current qualification can't be signed off again without being withdrawn.
+- Only a supervisor marks a turn as worked, and only once it has started. The mark renews for exactly the station's period if the person was qualified that day, and otherwise not at all.
+- A current qualification can't be signed off again without being withdrawn. Until it would have lapsed, its sign-off is remembered, and no new one runs any later.
 - A change of setup leaves started and worked turns as they were, and their day's rounds too. Only a new schedule changes any day's rounds. No change removes a turn that has started and is marked as worked.
 - A change of setup, or taking a mark back, reopens a turn only if it has lost its station, person, round or qualification, or would pass a limit on top of that person's earlier turns. Each is listed as lost.
 - An operator can only claim or give back their own upcoming turns. They can't change the setup or a day's rounds, and can only clear a lost turn by claiming their own again.
@@ -35,6 +42,7 @@ These are proved of every change that the server can make, and checked again as 
 These are proved of the functions that decide them.
 
 - A line's limits begin at 20. New ones apply from today on, and earlier days keep theirs. Light duty gives the lower of each two limits, on its own days alone. Beginning or ending it leaves earlier days as they were.
+- A station's first ratings reach back without end. New ones apply after the moment that they're saved, and earlier moments keep theirs.
 - In the rules above, someone is qualified on a day exactly when they were signed off by then, and that sign-off or a turn of theirs there that's marked as worked lasts through it.
 - The last day that's shown for a qualification outlasts its sign-off only through such a turn. It counts every such turn.\*
 - A day accepts a turn exactly when it clashes with none and fits all three limits. A claim that breaks no rule is accepted,\* and an accepted claim is on the board.
@@ -57,8 +65,9 @@ Where the proofs stop:
 - That after a change of rounds or time zone, every shift that isn't over has the latest limits and light duty, and none overlaps another from then on (src/changeover.tests).
 - That a retired station, a person who has left and a round that was dropped keep no upcoming turn.
 - That the other routes save what they're asked to, and that replies show what's saved. src/model.tests compares bookings, marks, ratings, limits, light duty and sign-offs with a plain model, on generated steps.
-- What ranking is given, such as who already has a turn to renew with on another day and whether a turn would add any time, and its order among people who are equally near a lapse.
-- The plan for a whole day. That plan is greedy, so it can leave open a turn that another would fill.
+- That a qualification that's recorded again gets all the time that it may, and what the supervisor is told if it's cut short.
+- What ranking is given, such as the ratings of a round that has started, who already has a turn to renew with on another day and whether a turn would add any time, and its order among people who are equally near a lapse.
+- The plan for a whole day. On generated boards, src/ranking.tests books all of it, and tries every single move for each last-day qualification that it leaves out.
 - Who may see what. A test compares a coworker's replies with someone's light duty and without it. A coworker can still see that turns were reopened.
 - Races, lost replies, crashes and restarts, and all that the page shows.
 
