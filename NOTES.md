@@ -36,7 +36,7 @@ A *round* is the time between two breaks. A *turn* is one station for one round 
 - A line has one shift, of up to 12 rounds of up to 8 hours each, and up to 40 stations in use. A night shift belongs to the day on which it began.
 - Turns open 14 days ahead. A supervisor can enter one up to 7 days late, and can mark one, or take a mark back, at any time. They may mark their own.
 - Work that broke a rule can't be entered afterward. A late entry has to fit like any other booking.
-- A booked turn that new rounds move into the past counts as started, and waits to be marked. It gets the ratings of its new start, and is reopened, with the supervisor's consent, only if those pass a limit.
+- A booked turn that new rounds move into the past counts as started, and waits to be marked. It gets the ratings of its new start. If those take its operator over a limit, the supervisor is asked to reopen what no longer fits.
 - For a late entry, the limits, the people offered and the strain shown all go by the ratings at its round's start. A round from before the earliest ratings that were kept gets those earliest ones. A saved turn that has started keeps the ratings that it has.
 - A turn that's marked as not worked is removed, which frees its place and its strain.
 - A qualification is good through its station's period, counted from the day of the sign-off or the worked turn, and not the day of the mark. So a late mark can bring back one that showed as lapsed.
