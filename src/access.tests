@@ -2,7 +2,9 @@ import calls { Seen }
 import server/access_test { Customer }
 import server/scenarios { anonymous }
 import server/two_worlds
+import ./absences { days }
 import ./account { joined, signed_in }
+import ./attendance { Absence }
 import ./light_duty { sparing_wrists }
 import ./main { play }
 import ./marks
@@ -58,6 +60,10 @@ fn have_bo_try_the_rest(line: Line) {
     Server.suggestions.for_turn(seen.value.date, sample.slot(4, line.weld))
   ) fails _
   line.bo.send(Server.turns.release(seen))
+
+  absence = Seen.of(Absence { id: "any", span: days(2, 3) })
+  expect line.bo.send(Server.absences.change(line.ann_id, absence, days(2, 4))) fails _
+  expect line.bo.send(Server.absences.remove(line.ann_id, absence)) fails _
 }
 
 // List what a lower role may use after `except`, so that a route that's added later is refused too.

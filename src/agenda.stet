@@ -4,6 +4,7 @@ import time { Date }
 import server/backend { Now, User }
 import ../share/strain { Ratings }
 import ./access
+import ./attendance { Absence }
 import ./board { Holder }
 import ./day { Slot }
 import ./light_duty
@@ -15,7 +16,8 @@ import ./state { State }
 import ./stations
 import ./workloads { Workload }
 
-// `turns` are from today on, in order. `skills` have the soonest to lapse first.
+// `turns` are from today on, in order. `skills` have the soonest to lapse first, and `absences` the
+// latest.
 pub data Agenda {
   today: Date,
   is_own: Bool,
@@ -23,6 +25,7 @@ pub data Agenda {
   turns: List<PlannedTurn>,
   lost_turns: List<LostTurn>,
   skills: List<OwnSkill>,
+  absences: List<Absence>,
   light_duty: light_duty.Terms?,
   may_set_light_duty: Bool,
 }
@@ -51,6 +54,7 @@ export query of_person(user: User, db: State, now: Now, chosen_id: Text?) -> Age
     workload: Workload(db, db.day(today), id, access.limits(db, user, id, today)),
     turns: dates.flat_map(date => turns_on(db, user, now, id, date)),
     lost_turns: if id == user.id { dates.flat_map(date => lost_on(db, id, date)) } else { [] },
+    absences: db.absences_of(id).sorted_by(it => it.span.first_day).reversed(),
     skills: skills.skills_of(db, id, today)
       .sorted_by(skill => skill.through)
       .map(skill => OwnSkill {

@@ -144,7 +144,17 @@ fn all_changed_days(before: State, after: State, rule: fn(Date, Day, Day) -> Boo
 
 fn leaves_setup_alone(before: State, after: State, user_id: Str) -> Bool {
   // A new table won't compile until it's listed here.
-  State { crew, stations, schedule, limits, light_duties, sign_offs, withdrawn, days: _ } = after
+  State {
+    crew,
+    stations,
+    schedule,
+    limits,
+    light_duties,
+    sign_offs,
+    withdrawn,
+    absences,
+    days: _,
+  } = after
 
   crew.all_changes(before.crew, (id, was, _) => id == user_id and was is none)
     and stations.all_changes(before.stations, (_, _, _) => false)
@@ -153,6 +163,7 @@ fn leaves_setup_alone(before: State, after: State, user_id: Str) -> Bool {
     and sign_offs.all_changes(before.sign_offs, (_, _, _) => false)
     and withdrawn.all_changes(before.withdrawn, (_, _, _) => false)
     and schedule == before.schedule
+    and absences.all_changes(before.absences, (_, _, _) => false)
 }
 
 fn changes_only_own_turns(before: State, after: State, user_id: Str, now: Moment) -> Bool {

@@ -30,18 +30,26 @@ pub data Line {
 //     Press     8        3        1     31   4
 //     Weld      7        9        2     31  31
 //     Pack      1        2        6     31   -
-pub fn set_up_line() -> Line {
+pub fn set_up_line() -> Line { set_up([31, 31, 31], [4, 31]) }
+
+// The same line, with both qualified for everything through March 31, unless it says otherwise.
+pub fn set_up_trained_line(ann_at_press: Int = 31, bo_at_press: Int = 31) -> Line {
+  set_up([ann_at_press, 31, 31], [bo_at_press, 31, 31])
+}
+
+fn set_up(ann_through: [Int], bo_through: [Int]) -> Line {
   ((sam, _), (ann, ann_id), (bo, bo_id)) =
     (invited("Sam", :supervisor), invited("Ann"), invited("Bo"))
   press = sam.send(Server.stations.add(rated("Press", 8, 3, 1)))
   weld = sam.send(Server.stations.add(rated("Weld", 7, 9, 2)))
   pack = sam.send(Server.stations.add(rated("Pack", 1, 2, 6)))
-  for station in [press, weld, pack] {
-    _ = sam.send(Server.skills.sign_off(ann_id, station, march(1)))
+  for (id, last_days) in [(ann_id, ann_through), (bo_id, bo_through)] {
+    for index, last_day in last_days {
+      since = schedule.days_after(march(last_day), -30)
+      _ = sam.send(Server.skills.sign_off(id, [press, weld, pack][index], since))
+    }
   }
 
-  _ = sam.send(Server.skills.sign_off(bo_id, press, schedule.days_after(march(4), -30)))
-  _ = sam.send(Server.skills.sign_off(bo_id, weld, march(1)))
   Line { sam, ann, bo, ann_id, bo_id, press, weld, pack }
 }
 

@@ -9,6 +9,7 @@ import server/private_rows { Private }
 import server/saved_state
 import server/store
 import ../share/strain { BodyPart, Limits, Ratings }
+import ./attendance { Absence }
 import ./day { Day, Slot, Turn }
 import ./duty_periods { LightDuty }
 import ./qualification { Term }
@@ -136,12 +137,23 @@ pub type State {
   // By operator id. It says something of a person's health, so it's private.
   pub light_duties: store.Table<Text, Private<LightDuty>> = store.Table(),
 
+  pub absences: store.Table<Text, List<Absence>> = store.Table(),  // by operator id
+
   // A day is saved when its first turn is booked.
   pub days: store.Table<Date, Day, store.InMemory, DayIndexes> = store.Table(),
 }
 
 pub fn State.day(self, date: Date) -> Day {
   @days.get(date) else Day { rounds: @schedule.rounds_on(date) }
+}
+
+// This saves copying the day, or working out its times.
+pub fn State.round_count(self, date: Date) -> Size {
+  @days.read(date, day => day.rounds.size) else @schedule.rounds.size
+}
+
+pub fn State.absences_of(self, operator_id: Str) -> List<Absence> {
+  @absences.get(operator_id) else []
 }
 
 // The saved days that may still have a round to come. A night shift in the last time zone ends two

@@ -1,5 +1,6 @@
 // These tests break each rule in rules.stet on purpose. The mutations never do, so nothing else
 // would notice if a rule were weakened or removed.
+import ./attendance { Span }
 import ./day { turn }
 import ./schedule { march, utc }
 
@@ -61,7 +62,7 @@ fn broken_in(before: State, user_id: Str, make_edit: fn(edit State)) -> Text {
 }
 
 test "only a supervisor sets up the line" {
-  change = each(0..7)
+  change = each(0..8)
   expect broken_by("ann", db => change_setup(edit db, change))
     == "only a supervisor sets up the line"
   expect broken_by("sam", db => change_setup(edit db, change)) == ""
@@ -75,6 +76,7 @@ fn change_setup(edit db: State, change: Int) {
     3 => db.sign_offs.put(("ann", "pack"), Term { since: march(1), through: march(9) })
     4 => put_on_light_duty(edit db, "bo")
     5 => db.withdrawn.put(("ann", "pack"), Term { since: march(1), through: march(9) })
+    6 => put_away(edit db, "bo", Span { first_day: march(1), last_day: march(9) })
     else => db.schedule.time_zone = "Europe/Berlin"
   }
 }
@@ -412,6 +414,10 @@ test "a withdrawn sign-off is recorded again for longer only if it would have la
   withdraw(edit withdrawn, "press")
   again = Term { since: march(1), through }
   expect broken_in(withdrawn, "sam", db => db.sign_offs.put(("ann", "press"), again)) == broken
+}
+
+fn put_away(edit db: State, id: Str, span: Span) {
+  db.absences.put(id, [Absence { id: "a", span }])
 }
 
 fn put_on_light_duty(edit db: State, id: Str) {

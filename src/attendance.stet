@@ -1,0 +1,36 @@
+// When people are away. Nothing here knows about accounts, the store or the clock.
+import json { Json }
+import time { Date }
+
+// Rounds are numbered from 1 here, as people type them.
+pub type RoundNumber = Int where 1 <= it, "Rounds are numbered from 1."
+
+// Both ends are included. An end that has no round takes its whole day, whatever rounds that has.
+pub data Span {
+  first_day: Date,
+  first_round: RoundNumber? = none,
+  last_day: Date,
+  last_round: RoundNumber? = none,
+}
+
+pub data Absence { key id: Text, span: Span }
+
+// No reason is kept, so the whole crew may see all of it.
+pub Span is Json
+pub Absence is Json
+
+pub fn Span.touches(self, date: Date) -> Bool { @first_day <= date <= @last_day }
+
+pub fn Span.is_backward(self) -> Bool {
+  if @first_day != @last_day { return @last_day < @first_day }
+  @first_round is some(first) and @last_round is some(last) and last < first
+}
+
+const max_days_back = 7
+const max_days_ahead = 365
+
+// Returns why a date can't be newly entered, or none if it can.
+pub fn date_refusal(date: Date, today: Date) -> Text? {
+  if -max_days_back <= time.days_between(today, date) <= max_days_ahead { return none }
+  "Choose a day from {max_days_back} days back to {max_days_ahead} days ahead."
+}
