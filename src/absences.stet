@@ -2,38 +2,44 @@
 import calls { Seen }
 import time { Date }
 import server/backend { Now, Staff, Tx }
+import ../share/consent { Consent }
 import ../share/wording { month_and_day }
 import ./attendance { Absence, RoundNumber, Span }
+import ./reopening
 import ./skills
 import ./state { State }
 
 // This and `change` return what to tell the supervisor, if any qualification ends in that time.
 export mutation record(
-  _staff: Staff,
+  staff: Staff,
   edit db: State,
   edit tx: Tx,
   now: Now,
   operator_id: Text,
+  consent: Consent?,
   span: Span,
 ) -> Text? {
   if not db.crew.has(operator_id) { fail calls.not_found("There's no such person.") }
   check_span(db, now, span, none)
   save(edit db, operator_id, Absence { id: tx.new_id(), span })
+  reopening.settle(edit db, staff, now, consent)
   last_days_notice(db, now, operator_id, span)
 }
 
 // allow(mass-assignment): What was seen is only compared.
 export mutation change(
-  _staff: Staff,
+  staff: Staff,
   edit db: State,
   now: Now,
   operator_id: Text,
+  consent: Consent?,
   seen: Seen<Absence>,
   span: Span,
 ) -> Text? {
   was = absence_as_seen(db, operator_id, seen)
   check_span(db, now, span, was.span)
   save(edit db, operator_id, Absence { id: was.id, span })
+  reopening.settle(edit db, staff, now, consent)
   last_days_notice(db, now, operator_id, span)
 }
 
@@ -53,6 +59,8 @@ fn absence_as_seen(db: State, operator_id: Str, seen: Seen<Absence>) -> Absence 
 fn save(edit db: State, operator_id: Str, absence: Absence) {
   others = db.absences_of(operator_id).filter(it => it.id != absence.id)
   db.absences.put(operator_id, others + [absence])
+  Span { first_day, last_day, .. } = absence.span
+  reopening.check_spares_work(db, db.days.all().from(first_day).through(last_day).keys())
 }
 
 // Only what's newly entered is checked, so an absence that began long ago can still be changed.

@@ -1,17 +1,24 @@
-import calls { ExportCall }
+import calls { Edit, ExportCall }
+import tasks
 import server/scenarios { kill, start, wait }
+import ../share/consent { asked_by }
 import ./agenda
+import ./board
 import ./main { play }
-import ./sample { Line, refusal, set_up_line, set_up_trained_line }
-import ./schedule { days_after, march }
+import ./sample {
+  Line, assigning, claiming, marking, refusal, set_up_line, set_up_trained_line, slot,
+}
+import ./schedule { days_after, hours, march }
+import ./suggestions
+import ./turns
 
 // Days count from March 1, so April 4 is day 35.
 pub fn days(first: Int, last: Int) -> Span {
   Span { first_day: days_after(march(1), first - 1), last_day: days_after(march(1), last - 1) }
 }
 
-pub fn away(operator_id: Str, span: Span) -> ExportCall<Text?> {
-  Server.absences.record(operator_id, span)
+pub fn away(operator_id: Str, span: Span, consent: Consent? = none) -> ExportCall<Text?> {
+  Server.absences.record(operator_id, consent, span)
 }
 
 fn listed(line: Line, operator_id: Str) -> List<Absence> {
@@ -20,7 +27,7 @@ fn listed(line: Line, operator_id: Str) -> List<Absence> {
 
 // These two act on the absence that begins last.
 pub fn changing(line: Line, operator_id: Str, span: Span) -> ExportCall<Text?> {
-  Server.absences.change(operator_id, Seen.of(listed(line, operator_id)[0]), span)
+  Server.absences.change(operator_id, none, Seen.of(listed(line, operator_id)[0]), span)
 }
 
 pub fn removing(line: Line, operator_id: Str) -> ExportCall<()> {
@@ -104,5 +111,135 @@ test "the supervisor is told which qualifications have their last day within an 
       == "{told}, Weld (Mar 31), Pack (Mar 31)."
     expect line.sam.send(changing(line, line.bo_id, days(21, 30))) is none
     expect line.sam.send(away(line.ann_id, days(8, 26))) is none
+  })
+}
+
+// ## Turns
+
+const is_away = "Away for this round."
+
+test "an absence reopens upcoming turns if the supervisor agrees, and leaves a started one"
+    with scenarios {
+  play(() => {
+    line = set_up_trained_line()
+    for (day, round, station) in [
+      (1, 1, line.press),
+      (1, 2, line.pack),
+      (2, 1, line.weld),
+      (3, 1, line.weld),
+    ] {
+      line.sam.send(assigning(day, round, station, line.ann_id))
+    }
+
+    expect refusal(line.sam, away(line.ann_id, days(1, 2)))
+      == "2 booked turns would no longer fit: Ann at Pack on Mar 1, round 2; Ann at Weld on Mar 2, round 1."
+    expect listed(line, line.ann_id) == [] and line.held(2) == ["Ann: Weld 1"]
+
+    _ = line.agree_to(consent => away(line.ann_id, days(1, 2), consent: consent))
+    left = [1, 2, 3].flat_map(day => line.held(day))
+    expect left == ["Ann: Press 1", "Ann: Weld 1"] and line.held(2) == []
+    expect line.strain(1, line.ann_id) == (8, 3, 1)
+    expect line.ann.send(Server.agenda.of_person(none)).lost_turns.map(it => (it.date, it.station))
+      == [(march(1), "Pack"), (march(2), "Weld")]
+
+    planned = line.plan(2)
+    expect not planned.is_empty() and planned.all(it => it.operator_id == line.bo_id)
+    choices = line.sam.send(Server.suggestions.for_turn(march(2), slot(1, line.weld)))
+    expect choices.unavailable.map(it => (it.name, it.reason)) == [("Ann", is_away)]
+
+    line.sam.send(removing(line, line.ann_id))
+    expect [1, 2, 3].flat_map(day => line.held(day)) == left
+    line.ann.send(claiming(2, 1, line.weld))
+  })
+}
+
+test "an absence that begins and ends at a round rules out just those between" with scenarios {
+  play(() => {
+    line = set_up_trained_line()
+    _ = line.sam.send(away(line.bo_id, Span { ..days(2, 3), first_round: 3, last_round: 1 }))
+    kill()
+    start([])
+    for (day, round) in [(2, 3), (2, 4), (3, 1)] {
+      expect refusal(line.bo, claiming(day, round, line.weld)) == is_away
+      expect refusal(line.sam, assigning(day, round, line.weld, line.bo_id)) == is_away
+      expect line.bo.send(Server.board.of_day(march(day))).rows[1].cells[round - 1]
+        == :blocked("You're away", is_away)
+    }
+
+    for day in [2, 3] { line.bo.send(claiming(day, 2, line.pack)) }
+    wait(72h)
+    expect refusal(line.sam, assigning(2, 4, line.weld, line.bo_id)) == is_away
+  })
+}
+
+test "with new rounds an absence keeps its numbers, and a whole day stays whole" with scenarios {
+  play(() => {
+    line = set_up_trained_line()
+    _ = line.sam.send(away(line.ann_id, days(2, 2)))
+    _ = line.sam.send(away(line.bo_id, Span { ..days(2, 2), last_round: 4 }))
+    line.set_rounds(schedule.usual_schedule().rounds + [hours("16:15", "18:00")])
+    expect refusal(line.ann, claiming(2, 5, line.weld)) == is_away
+    expect refusal(line.bo, claiming(2, 4, line.pack)) == is_away
+    line.bo.send(claiming(2, 5, line.weld))
+
+    // It can still be changed once its last round has gone.
+    line.set_rounds([hours("07:00", "09:00")])
+    _ = line.sam.send(changing(line, line.bo_id, Span { ..days(1, 2), last_round: 4 }))
+  })
+}
+
+test "a night shift's round after midnight goes by the day on which it began" with scenarios {
+  play(() => {
+    line = set_up_trained_line()
+    line.set_rounds([hours("22:00", "01:00"), hours("01:30", "06:00")])
+    _ = line.sam.send(away(line.bo_id, days(2, 2)))
+    line.bo.send(claiming(1, 2, line.weld))
+    expect refusal(line.bo, claiming(2, 2, line.weld)) == is_away
+  })
+}
+
+test "an absence can't take in a turn that's marked as worked, however long ago" with scenarios {
+  play(() => {
+    line = set_up_trained_line()
+    line.sam.send(assigning(1, 1, line.weld, line.bo_id))
+    line.sam.send(marking(1, 1, line.weld, line.bo_id))
+    told = "That would rule out what's marked as worked: Bo at Weld on Mar 1, round 1."
+    expect refusal(line.sam, away(line.bo_id, days(1, 1))) == told
+    _ = line.sam.send(away(line.ann_id, days(1, 1)))
+    _ = line.sam.send(away(line.bo_id, Span { ..days(1, 1), first_round: 2 }))
+    wait(24h * 20)
+    expect refusal(line.sam, changing(line, line.bo_id, days(1, 1))) == told
+  })
+}
+
+test "a supervisor whose plan is overtaken by an absence is told why" with scenarios {
+  play(() => {
+    line = set_up_trained_line()
+    planned = line.plan(2)
+    _ = line.sam.send(away(line.bo_id, days(2, 2)))
+    expect refusal(line.sam, Server.turns.assign_all(march(2), planned))
+      == "Bo is away for round 1, so nothing was booked. Check the new suggestions."
+    expect line.held(2) == []
+  })
+}
+
+test "of a claim and an absence that race, one is refused, or the supervisor is asked"
+    with scenarios {
+  play(() => {
+    line = set_up_trained_line()
+    simulate(only: [], () => {
+      told = tasks.map_index(2, i => if i == 0 {
+        refusal(line.ann, claiming(3, 1, line.pack))
+      } else {
+        refusal(line.sam, away(line.ann_id, days(3, 3)))
+      })
+
+      if told[0] is none {
+        expect told[1] == "1 booked turn would no longer fit: Ann at Pack on Mar 3, round 1."
+        expect line.held(3) == ["Ann: Pack 1"] and listed(line, line.ann_id) == []
+      } else {
+        expect told[0] == is_away and told[1] is none and line.held(3) == []
+      }
+    })
   })
 }

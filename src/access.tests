@@ -10,6 +10,7 @@ import ./main { play }
 import ./marks
 import ./people { invited }
 import ./sample { Line, booking, claiming, marking, set_up_line }
+import ./schedule { march }
 import ./turns
 import ./suggestions
 
@@ -62,7 +63,7 @@ fn have_bo_try_the_rest(line: Line) {
   line.bo.send(Server.turns.release(seen))
 
   absence = Seen.of(Absence { id: "any", span: days(2, 3) })
-  expect line.bo.send(Server.absences.change(line.ann_id, absence, days(2, 4))) fails _
+  expect line.bo.send(Server.absences.change(line.ann_id, none, absence, days(2, 4))) fails _
   expect line.bo.send(Server.absences.remove(line.ann_id, absence)) fails _
 }
 
@@ -91,6 +92,7 @@ fn set_up_users(name: Str) -> Customer {
   ((supervisor, _), (leaver, leaver_id)) =
     (invited("supervisor-{name}", :supervisor), invited("left-{name}", :supervisor))
   _ = admin.send(sparing_wrists(user.send(Server.account.me()).id))
+  admin.send(Server.turns.assign_all(march(2), []))
   admin.send(Server.people.set_disabled(leaver_id, true))
   Customer {
     people: [admin, copy supervisor, copy user],

@@ -21,10 +21,21 @@ pub Absence is Json
 
 pub fn Span.touches(self, date: Date) -> Bool { @first_day <= date <= @last_day }
 
+// `round` counts from 0, as a slot's does.
+pub fn Span.covers(self, date: Date, round: Size) -> Bool {
+  has_begun = @first_day < date or (@first_day == date and (@first_round else 1) <= round + 1)
+  has_ended =
+    @last_day < date or (@last_day == date and @last_round is some(last) and last <= round)
+  has_begun and not has_ended
+}
+
 pub fn Span.is_backward(self) -> Bool {
   if @first_day != @last_day { return @last_day < @first_day }
   @first_round is some(first) and @last_round is some(last) and last < first
 }
+
+// Why someone can't be at work in a round.
+pub type RuledOut = away
 
 const max_days_back = 7
 const max_days_ahead = 365

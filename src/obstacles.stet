@@ -4,12 +4,13 @@ import server/backend { User }
 import ../share/strain { Limits }
 import ../share/wording { month_and_day }
 import ./access
+import ./attendance { RuledOut, Span }
 import ./day { Clash, Day, Slot, Turn }
 import ./qualification { Term }
 import ./state { State }
 import ./stations { RatedStation }
 
-pub type Obstacle = not_qualified | lapsed(last_day: Date) | clash(Clash)
+pub type Obstacle = ruled_out(RuledOut) | not_qualified | lapsed(last_day: Date) | clash(Clash)
 
 pub fn from_qualification(qualification: Term?, date: Date) -> Obstacle? {
   term = qualification else return :not_qualified
@@ -28,6 +29,7 @@ pub data Operator {
   date: Date,
   limits: Limits,
   qualifications: Map<Text, Term> = Map(),  // by station id
+  absences: List<Span> = [],
 
   // The stations where a turn would save nothing, as when they already have one to renew with.
   nothing_to_save: Set<Text> = Set(),
@@ -35,6 +37,7 @@ pub data Operator {
 
 pub fn Operator.new(db: State, user: User, id: Str, date: Date) -> Operator {
   var operator = Operator { id, date, limits: access.limits(db, user, id, date) }
+  operator.absences = db.absences_of(id).map(it => it.span).filter(span => span.touches(date))
   for (_, station_id) in db.sign_offs.all().under(id).keys() {
     term = db.qualification(id, station_id) else continue
     operator.qualifications[station_id] = term
@@ -52,6 +55,7 @@ pub fn Operator.turn_at(self, round: Size, station: RatedStation) -> Turn {
 }
 
 pub fn Operator.obstacle(self, day: Day, round: Size, station: RatedStation) -> Obstacle? {
+  if @absences.any(span => span.covers(@date, round)) { return :ruled_out(:away) }
   if from_qualification(@qualifications.get(station.id), @date) is some(obstacle) {
     return obstacle
   }
@@ -70,6 +74,7 @@ pub fn Operator.lapses_in(self, day: Day, station_id: Str) -> Int? {
 // This has to fit in one of the board's cells.
 pub fn Obstacle.summary(self) -> Text {
   match self {
+    :ruled_out(:away) => "You're away"
     :not_qualified => "Not qualified"
     :lapsed(_) => "Lapsed"
     :clash(:taken(_)) => "Taken"
@@ -82,6 +87,7 @@ pub fn Obstacle.summary(self) -> Text {
 // The words suit both an operator who is claiming and a supervisor who is booking someone else.
 pub fn Obstacle.explain(self, db: State) -> Text {
   match self {
+    :ruled_out(:away) => "Away for this round."
     :not_qualified => "Not qualified for this station."
     :lapsed(last_day) => "Only qualified through {month_and_day(last_day)}."
     :clash(:taken(operator_id)) => "{db.name_of(operator_id)} already has this turn."
@@ -89,5 +95,12 @@ pub fn Obstacle.explain(self, db: State) -> Text {
     :clash(:no_change_of_station) => "That would be two rounds in a row at this station."
     :clash(:over_limit(body_part, total, limit)) =>
       "{body_part.label} would reach {total}, and the daily limit is {limit}."
+  }
+}
+
+// The start of a sentence about one of several turns, or none if that turn isn't ruled out.
+pub fn why_ruled_out(db: State, operator_id: Str, date: Date, round: Size) -> Text? {
+  match try db.ruled_out(operator_id, date, round) {
+    :away => "{db.name_of(operator_id)} is away for round {round + 1}"
   }
 }

@@ -1,5 +1,5 @@
 // Keeps the upcoming turns right when something that they were booked under changes, such as a
-// rating, a limit or a qualification.
+// rating, a limit, a qualification or who is at work.
 part reopening_spec
 
 import calls
@@ -161,6 +161,7 @@ fn rebooked(db: State, user: User, date: Date, was: Day, now: Moment, has_new_ro
     }
 
     if not db.is_qualified(operator_id, slot.station_id, date) { continue }
+    if db.rules_out(date, turn) { continue }
 
     // New rounds may have moved it into the past.
     rated = Turn { ..turn, ratings: station.ratings_for(day, slot.round, now) }
@@ -185,10 +186,27 @@ fn consent_to(reopened: [Booking]) -> Consent {
   Consent { code: "{code_prefix}{xxh.xxh64(listed.join(","))}" }
 }
 
+// A mutation that may rule out turns on these days calls this before `settle`, since no consent can
+// make up for it.
+pub fn check_spares_work(db: State, dates: [Date]) {
+  worked = dates.flat_map(date => {
+    ruled_out = db.day(date).turns.filter(turn => turn.is_worked() and db.rules_out(date, turn))
+    ruled_out.map(turn => Booking(date, turn))
+  })
+
+  if not worked.is_empty() {
+    fail calls.invalid("That would rule out what's marked as worked: {named(db, worked)}.")
+  }
+}
+
 fn warning(db: State, reopened: [Booking]) -> Text {
-  var named = reopened[..min(reopened.size, max_named_turns)].map(booking => describe(db, booking))
-  if reopened.size > max_named_turns { named.push("and {reopened.size - max_named_turns} more") }
-  "{reopened.size.with_noun("booked turn", "booked turns")} would no longer fit: {named.join("; ")}."
+  "{reopened.size.with_noun("booked turn", "booked turns")} would no longer fit: {named(db, reopened)}."
+}
+
+fn named(db: State, bookings: [Booking]) -> Text {
+  var names = bookings[..min(bookings.size, max_named_turns)].map(booking => describe(db, booking))
+  if bookings.size > max_named_turns { names.push("and {bookings.size - max_named_turns} more") }
+  names.join("; ")
 }
 
 fn describe(db: State, booking: Booking) -> Text {

@@ -77,6 +77,7 @@ spec fn is_unfit(db: State, date: Date, was: Day, day: Day, turn: Turn, now: Mom
   state.has_lost_its_place(db, was, day.rounds.size, turn)
     or state.passes_a_limit(db, date, was, day.rounds, day.turns, turn, now)
     or not state.is_covered(db, turn.operator_id, turn.slot.station_id, date)
+    or db.rules_out(date, turn)
 }
 
 // All the turns that have been kept so far had started, or are no later than this one.

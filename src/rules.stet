@@ -419,7 +419,8 @@ fn reopens_only_unfit_turns(before: State, after: State, now: Moment) -> Bool {
       day.taken_back.has(turn)
         and (has_lost_its_place(after, was, day.rounds.size, turn)
           or passes_a_limit(after, date, was, day.rounds, day.turns, turn, now)
-          or not after.is_qualified(turn.operator_id, turn.slot.station_id, date))
+          or not after.is_qualified(turn.operator_id, turn.slot.station_id, date)
+          or after.rules_out(date, turn))
     })
 
     // The invariant lets in no day whose turns clash with each other, but a proof starts from any.

@@ -4,12 +4,13 @@ import calls { Edit, ExportCall, Seen }
 import server/scenarios { TestClient }
 import ../share/consent { Consent, asked_by }
 import ./day { Slot }
+import ./line
 import ./marks
 import ./people { invited }
-import ./schedule { march }
+import ./schedule { Hours, Schedule, march }
 import ./skills
 import ./stations { Details, rated }
-import ./turns { Booking }
+import ./turns { Assignment, Booking }
 import ./board
 import ./workloads
 
@@ -110,6 +111,18 @@ pub fn Line.edit_station(self, id: Str, make_edit: fn(edit Details)) {
   var details = copy was.details
   make_edit(edit details)
   _ = @agree_to(consent => Server.stations.update(id, consent, Edit.of(was.details, details)))
+}
+
+pub fn Line.set_rounds(self, rounds: [Hours]) {
+  was = @sam.send(Server.line.current()).schedule
+  change = Edit.of(was, Schedule { ..was, rounds })
+  _ = @agree_to(consent => Server.line.set_schedule(consent, change))
+}
+
+// What's suggested for a day of March, in the board's order.
+pub fn Line.plan(self, day: Int) -> List<Assignment> {
+  cells = @sam.send(Server.board.of_day(march(day))).rows.flat_map(row => row.cells)
+  cells.filter_map(cell => if cell is :assignable(pick) { pick?.assignment } else { none })
 }
 
 // The turns that someone has on a day of March, in the board's order.

@@ -9,7 +9,7 @@ import server/private_rows { Private }
 import server/saved_state
 import server/store
 import ../share/strain { BodyPart, Limits, Ratings }
-import ./attendance { Absence }
+import ./attendance { Absence, RuledOut }
 import ./day { Day, Slot, Turn }
 import ./duty_periods { LightDuty }
 import ./qualification { Term }
@@ -154,6 +154,18 @@ pub fn State.round_count(self, date: Date) -> Size {
 
 pub fn State.absences_of(self, operator_id: Str) -> List<Absence> {
   @absences.get(operator_id) else []
+}
+
+pub fn State.is_away(self, operator_id: Str, date: Date, round: Size) -> Bool {
+  @absences.read(operator_id, own => own.any(it => it.span.covers(date, round))) == true
+}
+
+pub fn State.ruled_out(self, operator_id: Str, date: Date, round: Size) -> RuledOut? {
+  if @is_away(operator_id, date, round) { :away } else { none }
+}
+
+pub fn State.rules_out(self, date: Date, turn: Turn) -> Bool {
+  @ruled_out(turn.operator_id, date, turn.slot.round) is not none
 }
 
 // The saved days that may still have a round to come. A night shift in the last time zone ends two

@@ -13,15 +13,6 @@ fn offered(line: Line, day: Int, station_id: Str) -> List<(Text, Int?)> {
   choices.available.map(it => (it.workload.name, it.lapses_in))
 }
 
-fn suggested(line: Line) -> List<Assignment> {
-  cells = line.sam.send(Server.board.of_day(none)).rows.flat_map(row => row.cells)
-  cells.filter_map(cell => if cell is :assignable(suggestion) {
-    suggestion?.assignment
-  } else {
-    none
-  })
-}
-
 test "a lapsing qualification is favored until a turn is booked to renew it" with scenarios {
   play(() => {
     line = set_up_line()
@@ -36,7 +27,7 @@ test "nobody is suggested past their light duty" with scenarios {
   play(() => {
     line = set_up_line()
     _ = line.sam.send(sparing_wrists(line.ann_id))
-    line.sam.send(Server.turns.assign_all(march(1), suggested(line)))
+    line.sam.send(Server.turns.assign_all(march(1), line.plan(1)))
     expect line.strain(1, line.ann_id) == (8, 11, 8)
   })
 }
@@ -44,7 +35,7 @@ test "nobody is suggested past their light duty" with scenarios {
 test "if a claim overtakes the suggestions, none of them is booked" with scenarios {
   play(() => {
     line = set_up_line()
-    assignments = suggested(line)
+    assignments = line.plan(1)
     line.ann.send(claiming(1, 2, line.press))
     expect refusal(line.sam, Server.turns.assign_all(march(1), assignments.reversed()))
       == "The board has just changed, so nothing was booked. Check the new suggestions."

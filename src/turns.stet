@@ -50,6 +50,7 @@ spec fn is_fair_claim(db: State, user: User, now: Moment, date: Date, slot: Slot
     and (now < round.starts or access.is_supervisor(user))
     and db.crew.row(user.id)?.has_left == false
     and not station.is_retired
+    and not db.rules_out(date, turn)
     and state.is_covered(db, user.id, slot.station_id, date)
     and fits_by_hand(day.turns + [turn], user.id, state.own_limits(db, user.id, date))
     and every other in day.turns { go_together(other, turn) }
@@ -77,9 +78,10 @@ export mutation assign_all(
   assignments: List<Assignment>,
 ) {
   book(edit db, access.as_user(staff), now, date, assignments) catch _ {
-    fail calls.invalid(
-      "The board has just changed, so nothing was booked. Check the new suggestions."
-    )
+    reasons =
+      assignments.filter_map(it => obstacles.why_ruled_out(db, it.operator_id, date, it.slot.round))
+    reason = reasons.first() else "The board has just changed"
+    fail calls.invalid("{reason}, so nothing was booked. Check the new suggestions.")
   }
 }
 
@@ -146,6 +148,10 @@ fn allowed_turn(
 
   if not db.is_on_crew(operator_id) {
     fail calls.not_found("That person is no longer on the crew.")
+  }
+
+  if db.ruled_out(operator_id, date, slot.round) is some(reason) {
+    fail calls.invalid(Obstacle.ruled_out(reason).explain(db))
   }
 
   station = stations.get_in_use(db, slot.station_id)
