@@ -5,8 +5,10 @@ import ../share/consent { asked_by }
 import ./agenda
 import ./board
 import ./main { play }
+import ./marks
+import ./people
 import ./sample {
-  Line, assigning, claiming, marking, refusal, set_up_line, set_up_trained_line, slot,
+  Line, assigning, booking, claiming, marking, refusal, set_up_line, set_up_trained_line, slot,
 }
 import ./schedule { days_after, hours, march }
 import ./suggestions
@@ -209,6 +211,52 @@ test "an absence can't take in a turn that's marked as worked, however long ago"
     _ = line.sam.send(away(line.bo_id, Span { ..days(1, 1), first_round: 2 }))
     wait(24h * 20)
     expect refusal(line.sam, changing(line, line.bo_id, days(1, 1))) == told
+  })
+}
+
+test "a started turn that's ruled out is flagged, and can't be marked until it no longer is"
+    with scenarios {
+  play(() => {
+    line = set_up_trained_line(ann_at_press: 4)
+    line.sam.send(assigning(1, 1, line.press, line.ann_id))
+    line.sam.send(assigning(1, 1, line.weld, line.bo_id))
+    _ = line.sam.send(away(line.ann_id, days(1, 1)))
+    expect line.bo.send(Server.board.of_day(none)).rows[0].cells[0] is :held(holder)
+      and holder.ruled_out == :away
+      and holder.lapses_in is none
+    expect refusal(line.sam, marking(1, 1, line.press, line.ann_id))
+      == "Ann is away for round 1, so that can't be marked as worked."
+
+    whole_round = [booking(1, 1, line.press, line.ann_id), booking(1, 1, line.weld, line.bo_id)]
+    line.sam.send(Server.marks.mark_worked(march(1), Seen.of(whole_round)))
+    left = line.sam.send(Server.marks.waiting()).flat_map(round => round.turns)
+    expect left.map(it => (it.holder.name, it.holder.ruled_out)) == [("Ann", some(:away))]
+    expect line.skill(line.ann_id, line.press)?.through == march(4)
+
+    _ = line.sam.send(changing(line, line.ann_id, Span { ..days(1, 1), first_round: 2 }))
+    line.sam.send(marking(1, 1, line.press, line.ann_id))
+    expect line.skill(line.ann_id, line.press)?.through == march(31)
+  })
+}
+
+fn shown_away(line: Line, day: Int) -> List<(Text, List<RoundNumber>)> {
+  line.ann.send(Server.board.of_day(march(day))).away.map(it => (it.name, it.rounds))
+}
+
+test "a day's board lists who is away for which rounds, and leavers only on past days"
+    with scenarios {
+  play(() => {
+    line = set_up_trained_line()
+    _ = line.sam.send(away(line.bo_id, Span { ..days(2, 3), first_round: 3, last_round: 1 }))
+    _ = line.sam.send(away(line.bo_id, Span { ..days(3, 3), first_round: 4 }))
+    _ = line.sam.send(away(line.ann_id, days(3, 3)))
+    expect shown_away(line, 1) == [] and shown_away(line, 2) == [("Bo", [3, 4])]
+    expect shown_away(line, 3) == [("Ann", [1, 2, 3, 4]), ("Bo", [1, 4])]
+
+    wait(48h)
+    line.sam.send(Server.people.set_disabled(line.bo_id, true))
+    expect shown_away(line, 2) == [("Bo", [3, 4])]
+      and shown_away(line, 3) == [("Ann", [1, 2, 3, 4])]
   })
 }
 

@@ -1,6 +1,6 @@
 import calls { Seen }
 import server/access_test { Customer }
-import server/scenarios { anonymous }
+import server/scenarios { TestClient, anonymous }
 import server/two_worlds
 import ./absences { days }
 import ./account { joined, signed_in }
@@ -11,7 +11,9 @@ import ./marks
 import ./people { invited }
 import ./sample { Line, booking, claiming, marking, set_up_line }
 import ./schedule { march }
-import ./turns
+import ./skills
+import ./stations { rated }
+import ./turns { Assignment }
 import ./suggestions
 
 // The whole crew works on one board, so this tests the roles. It finds each export by itself, and
@@ -92,7 +94,7 @@ fn set_up_users(name: Str) -> Customer {
   ((supervisor, _), (leaver, leaver_id)) =
     (invited("supervisor-{name}", :supervisor), invited("left-{name}", :supervisor))
   _ = admin.send(sparing_wrists(user.send(Server.account.me()).id))
-  admin.send(Server.turns.assign_all(march(2), []))
+  book_turns(name, admin, user)
   admin.send(Server.people.set_disabled(leaver_id, true))
   Customer {
     people: [admin, copy supervisor, copy user],
@@ -103,4 +105,15 @@ fn set_up_users(name: Str) -> Customer {
       (supervisor, only_for_admins),
     ],
   }
+}
+
+// The test's own search records absences, which rule out most of the turns that it then tries.
+fn book_turns(name: Str, admin: TestClient, user: TestClient) {
+  operator_id = user.send(Server.account.me()).id
+  station = admin.send(Server.stations.add(rated("Station of {name}", 1, 1, 1)))
+  _ = admin.send(Server.skills.sign_off(operator_id, station, march(1)))
+  user.send(claiming(2, 1, station))
+  admin.send(sample.assigning(3, 1, station, operator_id))
+  both = [1, 3].map(round => Assignment { slot: sample.slot(round, station), operator_id })
+  admin.send(Server.turns.assign_all(march(4), both))
 }

@@ -4,6 +4,7 @@ import time { Date }
 import server/backend { Now, User }
 import ../share/strain { Ratings }
 import ./access
+import ./attendance { RoundNumber, RuledOut, Span }
 import ./day { Day, Slot, Turn }
 import ./obstacles { Operator }
 import ./schedule { Hours, Phase }
@@ -12,7 +13,16 @@ import ./stations { RatedStation }
 import ./suggestions { Suggestion }
 import ./turns { Booking }
 
-pub data Board { date: Date, today: Date, rounds: List<RoundHeading>, rows: List<StationRow> }
+pub data Board {
+  date: Date,
+  today: Date,
+  rounds: List<RoundHeading>,
+  rows: List<StationRow>,
+  away: List<Away>,
+}
+
+// `rounds` are those of this day that they miss, and `spans` the absences that take them.
+pub data Away { key id: Text, name: Text, rounds: List<RoundNumber>, spans: List<Span> }
 
 pub data RoundHeading { hours: Hours, phase: Phase }
 
@@ -28,8 +38,16 @@ pub data StationRow {
 
 pub StationRow is fields.Fields
 
-// `lapses_in` is set if working the turn would save a qualification that's about to lapse.
-pub data Holder { booking: Booking, name: Text, is_own: Bool, may_release: Bool, lapses_in: Int? }
+// `lapses_in` is set if working the turn would save a qualification that's about to lapse. Only a
+// turn that has started can be `ruled_out`, since the others are reopened.
+pub data Holder {
+  booking: Booking,
+  name: Text,
+  is_own: Bool,
+  may_release: Bool,
+  lapses_in: Int?,
+  ruled_out: RuledOut?,
+}
 
 // An open turn is `assignable` for a supervisor, and `claimable` or `blocked` for an operator. It's
 // `closed` if it's too early or too late for them to book it.
@@ -84,7 +102,22 @@ export query of_day(user: User, db: State, now: Now, chosen: Date?) -> Board {
         day.turn_at(slot)?.ratings else stations.ratings_for(db, day, slot, now)
       }),
     }),
+    away: db.absences.all().keys().filter_map(id => outlook.away(db, id)).sorted_by(it => it.name),
   }
+}
+
+fn Outlook.away(self, db: State, id: Str) -> Away? {
+  if @days_ahead >= 0 and not db.is_on_crew(id) { return none }
+
+  missed = List
+    .filled_by(@day.rounds.size, round => Size(round))
+    .filter(round => db.is_away(id, @date, round))
+  if missed.is_empty() { return none }
+
+  spans = db.absences_of(id)
+    .map(it => it.span)
+    .filter(span => missed.any(round => span.covers(@date, round)))
+  Away { id, name: db.name_of(id), rounds: missed.map(round => RoundNumber(round + 1)), spans }
 }
 
 fn Outlook.cell(self, db: State, round: Size, station: RatedStation) -> Cell {
@@ -107,16 +140,18 @@ fn Outlook.cell(self, db: State, round: Size, station: RatedStation) -> Cell {
 
 pub fn holder(db: State, user: User, now: Moment, date: Date, day: Day, turn: Turn) -> Holder {
   qualification = db.qualification(turn.operator_id, turn.slot.station_id)
+  ruled_out = db.ruled_out(turn.operator_id, date, turn.slot.round)
   Holder {
     booking: Booking(date, turn),
     name: db.name_of(turn.operator_id),
     is_own: turn.operator_id == user.id,
     may_release: access.release_refusal(user, day, turn, now) is none,
-    lapses_in: if qualification is some(term) and not turn.is_worked() {
+    lapses_in: if qualification is some(term) and not turn.is_worked() and ruled_out is none {
       db.days_left_to_renew(turn.slot.station_id, term, date)
     } else {
       none
     },
+    ruled_out,
   }
 }
 

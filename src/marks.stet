@@ -7,6 +7,7 @@ import ../share/strain { BodyPart }
 import ./access
 import ./board { Holder }
 import ./day { Turn }
+import ./obstacles
 import ./reopening
 import ./schedule { Hours }
 import ./state { State }
@@ -50,7 +51,7 @@ fn dates_with_unmarked_turns(db: State) -> List<Date> {
 }
 
 // Marks one turn, or several from the same day. If any has changed since it was seen, none is
-// marked.
+// marked. Those that are ruled out are skipped, and it's refused if that leaves none.
 export mutation mark_worked(
   _staff: Staff,
   edit db: State,
@@ -58,11 +59,13 @@ export mutation mark_worked(
   date: Date,
   seen: Seen<List<Booking>>,
 ) {
-  // Each turn that the supervisor chose ends up marked, and no other does.
+  // Each turn that the supervisor chose ends up marked unless it's ruled out, and no other does.
   claim if succeeds {
     every booking in seen.value {
       db.days.row(date) is some(day) and any turn in day.turns {
-        turn.slot == booking.slot and turn.operator_id == booking.operator_id and turn.is_worked()
+        turn.slot == booking.slot
+          and turn.operator_id == booking.operator_id
+          and (turn.is_worked() or db.rules_out(date, turn))
       }
     }
   }
@@ -81,6 +84,12 @@ export mutation mark_worked(
     fail calls.invalid("That round hasn't started yet.")
   }
 
+  reasons =
+    chosen.filter_map(turn => obstacles.why_ruled_out(db, turn.operator_id, date, turn.slot.round))
+  if reasons.size == chosen.size {
+    fail calls.invalid("{reasons[0]}, so that can't be marked as worked.")
+  }
+
   prove every booking in seen.value {
     any turn in day.turns { chosen.has(turn) and booking == Booking(date, turn) }
   }
@@ -94,7 +103,7 @@ export mutation mark_worked(
 
     invariant day.turns.size == unmarked.turns.size and every j in 0..day.turns.size {
       (was, turn) = (unmarked.turns[j], day.turns[j])
-      if j < i and chosen.has(was) {
+      if j < i and chosen.has(was) and not db.rules_out(date, was) {
         turn.is_worked() and turn == Turn { ..was, status: turn.status }
       } else {
         turn == was
@@ -102,7 +111,7 @@ export mutation mark_worked(
     }
 
     turn = day.turns[i]
-    if chosen.has(turn) and not turn.is_worked() {
+    if chosen.has(turn) and not turn.is_worked() and not db.rules_out(date, turn) {
       day.turns[i].status = :worked(db.renewal_for(turn, date))
     }
   }
