@@ -4,6 +4,7 @@ import server/scenarios { kill, start, wait }
 import ../share/consent { asked_by }
 import ./agenda
 import ./board
+import ./closed_days { setting }
 import ./main { play }
 import ./marks
 import ./people
@@ -207,6 +208,7 @@ test "an absence can't take in a turn that's marked as worked, however long ago"
     line.sam.send(marking(1, 1, line.weld, line.bo_id))
     told = "That would rule out what's marked as worked: Bo at Weld on Mar 1, round 1."
     expect refusal(line.sam, away(line.bo_id, days(1, 1))) == told
+    expect refusal(line.sam, setting(1, :closed)) == told
     _ = line.sam.send(away(line.ann_id, days(1, 1)))
     _ = line.sam.send(away(line.bo_id, Span { ..days(1, 1), first_round: 2 }))
     wait(24h * 20)

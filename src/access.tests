@@ -5,6 +5,7 @@ import server/two_worlds
 import ./absences { days }
 import ./account { joined, signed_in }
 import ./attendance { Absence }
+import ./closed_days { setting }
 import ./light_duty { sparing_wrists }
 import ./main { play }
 import ./marks
@@ -95,6 +96,7 @@ fn set_up_users(name: Str) -> Customer {
     (invited("supervisor-{name}", :supervisor), invited("left-{name}", :supervisor))
   _ = admin.send(sparing_wrists(user.send(Server.account.me()).id))
   book_turns(name, admin, user)
+  admin.send(setting(20, :closed))
   admin.send(Server.people.set_disabled(leaver_id, true))
   Customer {
     people: [admin, copy supervisor, copy user],

@@ -1,4 +1,5 @@
-// When people are away. Nothing here knows about accounts, the store or the clock.
+// When people are away, and when the line runs. Nothing here knows about accounts, the store or the
+// clock.
 import json { Json }
 import time { Date }
 
@@ -34,8 +35,24 @@ pub fn Span.is_backward(self) -> Bool {
   @first_round is some(first) and @last_round is some(last) and last < first
 }
 
+pub table Weekday | label: Str {
+  monday          | "Monday"
+  tuesday         | "Tuesday"
+  wednesday       | "Wednesday"
+  thursday        | "Thursday"
+  friday          | "Friday"
+  saturday        | "Saturday"
+  sunday          | "Sunday"
+}
+
+pub fn weekday_of(date: Date) -> Weekday { Weekday.all[date.weekday() - 1] }
+
+pub type Weekdays = List<Weekday> where not it.is_empty(), "Choose at least one day."
+
+pub type Opening = open | closed
+
 // Why someone can't be at work in a round.
-pub type RuledOut = away
+pub type RuledOut = line_closed | away
 
 const max_days_back = 7
 const max_days_ahead = 365

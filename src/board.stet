@@ -16,6 +16,7 @@ import ./turns { Booking }
 pub data Board {
   date: Date,
   today: Date,
+  is_closed: Bool,
   rounds: List<RoundHeading>,
   rows: List<StationRow>,
   away: List<Away>,
@@ -57,6 +58,7 @@ pub type Cell =
   | claimable(lapses_in: Int?)
   | blocked(summary: Text, explanation: Text)
   | closed
+  | line_closed
   | retired
 
 // Who is looking, and at which day.
@@ -91,6 +93,7 @@ export query of_day(user: User, db: State, now: Now, chosen: Date?) -> Board {
   Board {
     date,
     today,
+    is_closed: not db.is_open(date),
     rounds: day.rounds.map(round => RoundHeading { hours: round.hours, phase: round.phase(now) }),
     rows: shown.map(station => StationRow {
       id: station.id,
@@ -124,6 +127,7 @@ fn Outlook.cell(self, db: State, round: Size, station: RatedStation) -> Cell {
   slot = Slot { round, station_id: station.id }
   if @day.turn_at(slot) is some(turn) { return :held(holder(db, @user, @now, @date, @day, turn)) }
   if not stations.is_in_use(db, station.id) { return :retired }
+  if not @viewer.is_line_open { return :line_closed }
   if access.booking_refusal(@user, @days_ahead, @day.has_started(round, @now)) is not none {
     return :closed
   }
@@ -155,7 +159,7 @@ pub fn holder(db: State, user: User, now: Moment, date: Date, day: Day, turn: Tu
   }
 }
 
-pub data Coverage { key date: Date, filled: Int, turns: Int }
+pub data Coverage { key date: Date, filled: Int, turns: Int, is_closed: Bool }
 
 // How full each day is, from Monday to Sunday.
 export query week(_user: User, db: State, now: Now, chosen: Date?) -> List<Coverage> {
@@ -168,6 +172,7 @@ export query week(_user: User, db: State, now: Now, chosen: Date?) -> List<Cover
       date: each_date,
       filled: day.turns.size,
       turns: day.rounds.size * stations.in_use(db).size + at_retired,
+      is_closed: not db.is_open(each_date),
     }
   })
 }

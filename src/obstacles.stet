@@ -29,6 +29,7 @@ pub data Operator {
   date: Date,
   limits: Limits,
   qualifications: Map<Text, Term> = Map(),  // by station id
+  is_line_open: Bool = true,
   absences: List<Span> = [],
 
   // The stations where a turn would save nothing, as when they already have one to renew with.
@@ -37,6 +38,7 @@ pub data Operator {
 
 pub fn Operator.new(db: State, user: User, id: Str, date: Date) -> Operator {
   var operator = Operator { id, date, limits: access.limits(db, user, id, date) }
+  operator.is_line_open = db.is_open(date)
   operator.absences = db.absences_of(id).map(it => it.span).filter(span => span.touches(date))
   for (_, station_id) in db.sign_offs.all().under(id).keys() {
     term = db.qualification(id, station_id) else continue
@@ -55,6 +57,7 @@ pub fn Operator.turn_at(self, round: Size, station: RatedStation) -> Turn {
 }
 
 pub fn Operator.obstacle(self, day: Day, round: Size, station: RatedStation) -> Obstacle? {
+  if not @is_line_open { return :ruled_out(:line_closed) }
   if @absences.any(span => span.covers(@date, round)) { return :ruled_out(:away) }
   if from_qualification(@qualifications.get(station.id), @date) is some(obstacle) {
     return obstacle
@@ -74,6 +77,7 @@ pub fn Operator.lapses_in(self, day: Day, station_id: Str) -> Int? {
 // This has to fit in one of the board's cells.
 pub fn Obstacle.summary(self) -> Text {
   match self {
+    :ruled_out(:line_closed) => "Closed"
     :ruled_out(:away) => "You're away"
     :not_qualified => "Not qualified"
     :lapsed(_) => "Lapsed"
@@ -87,6 +91,7 @@ pub fn Obstacle.summary(self) -> Text {
 // The words suit both an operator who is claiming and a supervisor who is booking someone else.
 pub fn Obstacle.explain(self, db: State) -> Text {
   match self {
+    :ruled_out(:line_closed) => "The line is closed that day."
     :ruled_out(:away) => "Away for this round."
     :not_qualified => "Not qualified for this station."
     :lapsed(last_day) => "Only qualified through {month_and_day(last_day)}."
@@ -101,6 +106,7 @@ pub fn Obstacle.explain(self, db: State) -> Text {
 // The start of a sentence about one of several turns, or none if that turn isn't ruled out.
 pub fn why_ruled_out(db: State, operator_id: Str, date: Date, round: Size) -> Text? {
   match try db.ruled_out(operator_id, date, round) {
+    :line_closed => "The line is closed that day"
     :away => "{db.name_of(operator_id)} is away for round {round + 1}"
   }
 }

@@ -5,6 +5,7 @@ spec fn could_take(day: Day, round: Size, station: RatedStation, operator: Opera
   turn = turn_for(round, station, operator)
   operator.qualifications.get(station.id) is some(term)
     and term.since <= operator.date <= term.through
+    and operator.is_line_open
     and (every span in operator.absences { not span.covers(operator.date, round) })
     and fits_by_hand(day.turns + [turn], operator.id, operator.limits)
     and every other in day.turns { go_together(other, turn) }

@@ -6,6 +6,7 @@ import ./account
 import ./account_mail
 import ./agenda
 import ./board
+import ./closed_days
 import ./light_duty
 import ./line
 import ./marks
@@ -31,6 +32,7 @@ pub fn add(edit router: backend.Router) {
   account.add_routes(edit router)
   agenda.add_routes(edit router)
   board.add_routes(edit router)
+  closed_days.add_routes(edit router)
   light_duty.add_routes(edit router)
   line.add_routes(edit router)
   marks.add_routes(edit router)

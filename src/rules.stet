@@ -153,6 +153,8 @@ fn leaves_setup_alone(before: State, after: State, user_id: Str) -> Bool {
     sign_offs,
     withdrawn,
     absences,
+    weekdays,
+    single_dates,
     days: _,
   } = after
 
@@ -164,6 +166,8 @@ fn leaves_setup_alone(before: State, after: State, user_id: Str) -> Bool {
     and withdrawn.all_changes(before.withdrawn, (_, _, _) => false)
     and schedule == before.schedule
     and absences.all_changes(before.absences, (_, _, _) => false)
+    and weekdays == before.weekdays
+    and single_dates.all_changes(before.single_dates, (_, _, _) => false)
 }
 
 fn changes_only_own_turns(before: State, after: State, user_id: Str, now: Moment) -> Bool {

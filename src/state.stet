@@ -9,7 +9,7 @@ import server/private_rows { Private }
 import server/saved_state
 import server/store
 import ../share/strain { BodyPart, Limits, Ratings }
-import ./attendance { Absence, RuledOut }
+import ./attendance { Absence, Opening, RuledOut, Weekdays }
 import ./day { Day, Slot, Turn }
 import ./duty_periods { LightDuty }
 import ./qualification { Term }
@@ -69,6 +69,8 @@ pub fn Station.ratings_for(self, day: Day, round: Size, now: Moment) -> Ratings 
 }
 
 pub data DatedLimits { since: Date, limits: Limits }
+
+pub data DatedWeekdays { since: Date, running: Weekdays }
 
 pub fn lowered_by(usual: Limits, light_duty: LightDuty?, date: Date) -> Limits {
   claim result.wrists <= usual.wrists
@@ -139,6 +141,12 @@ pub type State {
 
   pub absences: store.Table<Text, List<Absence>> = store.Table(),  // by operator id
 
+  // Oldest first, like the limits.
+  pub weekdays: List<DatedWeekdays> = [],
+
+  // Each of these overrides its weekday.
+  pub single_dates: store.Table<Date, Opening> = store.Table(),
+
   // A day is saved when its first turn is booked.
   pub days: store.Table<Date, Day, store.InMemory, DayIndexes> = store.Table(),
 }
@@ -152,6 +160,34 @@ pub fn State.round_count(self, date: Date) -> Size {
   @days.read(date, day => day.rounds.size) else @schedule.rounds.size
 }
 
+// This claim and that of `set_weekdays` settle every answer between them.
+pub fn State.runs_on_weekday(self, date: Date) -> Bool {
+  claim if @weekdays.is_empty() { result }
+
+  dated = @weekdays.last_where(it => it.since <= date) else return true
+  dated.running.has(attendance.weekday_of(date))
+}
+
+pub fn State.set_weekdays(edit self, since: Date, running: Weekdays) {
+  claim identical(self, State { ..old self, weekdays: @weekdays })
+  claim every date: Date {
+    @runs_on_weekday(date)
+      == if date < since {
+        (old self).runs_on_weekday(date)
+      } else {
+        running.has(attendance.weekday_of(date))
+      }
+  }
+
+  @weekdays.retain(dated => dated.since < since)
+  @weekdays.push(DatedWeekdays { since, running })
+}
+
+pub fn State.is_open(self, date: Date) -> Bool {
+  opening = @single_dates.get(date) else return @runs_on_weekday(date)
+  opening is :open
+}
+
 pub fn State.absences_of(self, operator_id: Str) -> List<Absence> {
   @absences.get(operator_id) else []
 }
@@ -161,6 +197,7 @@ pub fn State.is_away(self, operator_id: Str, date: Date, round: Size) -> Bool {
 }
 
 pub fn State.ruled_out(self, operator_id: Str, date: Date, round: Size) -> RuledOut? {
+  if not @is_open(date) { return :line_closed }
   if @is_away(operator_id, date, round) { :away } else { none }
 }
 

@@ -62,7 +62,7 @@ fn broken_in(before: State, user_id: Str, make_edit: fn(edit State)) -> Text {
 }
 
 test "only a supervisor sets up the line" {
-  change = each(0..8)
+  change = each(0..10)
   expect broken_by("ann", db => change_setup(edit db, change))
     == "only a supervisor sets up the line"
   expect broken_by("sam", db => change_setup(edit db, change)) == ""
@@ -77,6 +77,8 @@ fn change_setup(edit db: State, change: Int) {
     4 => put_on_light_duty(edit db, "bo")
     5 => db.withdrawn.put(("ann", "pack"), Term { since: march(1), through: march(9) })
     6 => put_away(edit db, "bo", Span { first_day: march(1), last_day: march(9) })
+    7 => db.set_weekdays(march(2), [:monday])
+    8 => db.single_dates.put(march(2), :closed)
     else => db.schedule.time_zone = "Europe/Berlin"
   }
 }
