@@ -9,7 +9,7 @@ import server/private_rows { Private }
 import server/saved_state
 import server/store
 import ../share/strain { BodyPart, Limits, Ratings }
-import ./attendance { Absence, Opening, RuledOut, Weekdays }
+import ./attendance { Absence, Opening, RuledOut, Span, Weekdays }
 import ./day { Day, Slot, Turn }
 import ./duty_periods { LightDuty }
 import ./qualification { Term }

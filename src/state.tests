@@ -1,6 +1,5 @@
 // These tests break each rule in rules.stet on purpose. The mutations never do, so nothing else
 // would notice if a rule were weakened or removed.
-import ./attendance { Span }
 import ./day { turn }
 import ./schedule { march, utc }
 
@@ -501,6 +500,72 @@ test "taking a mark back spares a turn that didn't rest on it" {
   })
 
   expect broken == "only a turn that no longer fits is reopened, and it's listed as lost"
+}
+
+// These are the ways to rule out one of today's rounds for someone.
+type Cause = absence | weekday | single_date
+
+fn rule_out(edit db: State, cause: Cause, id: Str, round_number: Int) {
+  match cause {
+    :absence => put_away(edit db, id, Span {
+      first_day: march(1),
+      first_round: round_number,
+      last_day: march(1),
+      last_round: round_number,
+    })
+    :weekday => db.set_weekdays(march(1), [:tuesday])
+    :single_date => db.single_dates.put(march(1), :closed)
+  }
+}
+
+test "a turn that's ruled out isn't claimed, entered late or marked" {
+  rule = "a turn that's ruled out isn't booked or marked as worked"
+  cause = each(Cause.all)
+  var upcoming = sample_state(), started = sample_state()
+  rule_out(edit upcoming, cause, "bo", 2)
+  expect broken_in(upcoming, "bo", db => force(edit db, turn("bo", 1, "weld"))) == rule
+
+  for id in ["ann", "bo"] { rule_out(edit started, cause, id, 1) }
+  expect broken_in(started, "sam", db => force(edit db, turn("bo", 0, "weld"))) == rule
+  expect broken_in(started, "sam", db => mark(edit db, 0, march(31))) == rule
+  expect broken_in(started, "sam", db => reopen(edit db, 0)) == ""
+}
+
+test "an upcoming turn is reopened if it's ruled out, and not otherwise" {
+  cause = each(Cause.all)
+  expect broken_by("sam", db => rule_out(edit db, cause, "ann", 3))
+    == "an absence or a closed day leaves no upcoming turn ruled out"
+  expect broken_by("sam", db => {
+    rule_out(edit db, cause, "ann", 3)
+    reopen(edit db, 1)
+  }) == ""
+
+  expect broken_by("sam", db => {
+    rule_out(edit db, :absence, "ann", 4)
+    reopen(edit db, 1)
+  }) == "only a turn that no longer fits is reopened, and it's listed as lost"
+}
+
+test "a worked turn isn't ruled out" {
+  var worked = sample_state()
+  mark(edit worked, 0, march(31))
+  reopen(edit worked, 1)
+  cause = each(Cause.all)
+  expect broken_in(worked, "sam", db => rule_out(edit db, cause, "ann", 1))
+    == "an absence or a closed day rules out no worked turn"
+  (id, round_number) = each(("ann", 2), ("bo", 1))
+  expect broken_in(worked, "sam", db => rule_out(edit db, :absence, id, round_number)) == ""
+}
+
+test "an absence or a closed day doesn't change a qualification" {
+  cause = each(Cause.all)
+  broken = broken_by("sam", db => {
+    rule_out(edit db, cause, "ann", 3)
+    reopen(edit db, 1)
+    withdraw(edit db, "weld")
+  })
+
+  expect broken == "an absence or a closed day changes no qualification"
 }
 
 // The rules about upcoming turns look only at these days.
