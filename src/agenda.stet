@@ -89,18 +89,18 @@ fn lost_on(db: State, id: Str, date: Date) -> List<LostTurn> {
 }
 
 fn rescue(db: State, user: User, now: Moment, today: Date, skill: Skill) -> Rescue? {
-  if skill.standing is not :lapsing(_) { return none }
+  if skill.standing is :current(_) | :lapsed { return none }
 
   term = Term { since: skill.since, through: skill.through }
   if db.booked_renewal(skill.operator_id, skill.station_id, term) is some(date) {
     return :booked(date)
   }
 
-  if skill.operator_id != user.id { return none }
+  if skill.operator_id != user.id or skill.standing is :no_chance_left { return none }
 
   station = try stations.in_use(db).first_where(it => it.id == skill.station_id)
-  for date in today.through(term.through) {
-    if db.days_left_to_renew(station.id, term, date) is none { continue }
+  for date in today.through(try skill.last_chance) {
+    if db.days_left_to_renew(user.id, station.id, term, date) is none { continue }
     (day, operator) = (db.day(date), Operator(db, user, user.id, date))
     for round in 0..day.rounds.size {
       if not day.has_started(round, now) and operator.obstacle(day, round, station) is none {

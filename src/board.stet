@@ -151,7 +151,7 @@ pub fn holder(db: State, user: User, now: Moment, date: Date, day: Day, turn: Tu
     is_own: turn.operator_id == user.id,
     may_release: access.release_refusal(user, day, turn, now) is none,
     lapses_in: if qualification is some(term) and not turn.is_worked() and ruled_out is none {
-      db.days_left_to_renew(turn.slot.station_id, term, date)
+      db.days_left_to_renew(turn.operator_id, turn.slot.station_id, term, date)
     } else {
       none
     },

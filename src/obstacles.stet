@@ -12,8 +12,8 @@ import ./stations { RatedStation }
 
 pub type Obstacle = ruled_out(RuledOut) | not_qualified | lapsed(last_day: Date) | clash(Clash)
 
-pub fn from_qualification(qualification: Term?, date: Date) -> Obstacle? {
-  term = qualification else return :not_qualified
+pub fn from_qualification(held: Term?, date: Date) -> Obstacle? {
+  term = held else return :not_qualified
   if date < term.since {
     :not_qualified
   } else if date > term.through {
@@ -32,8 +32,9 @@ pub data Operator {
   is_line_open: Bool = true,
   absences: List<Span> = [],
 
-  // The stations where a turn would save nothing, as when they already have one to renew with.
-  nothing_to_save: Set<Text> = Set(),
+  // By station id. It leaves out the stations where a turn would save nothing, as when they already
+  // have one to renew with.
+  last_chances: Map<Text, Date> = Map(),
 }
 
 pub fn Operator.new(db: State, user: User, id: Str, date: Date) -> Operator {
@@ -43,9 +44,10 @@ pub fn Operator.new(db: State, user: User, id: Str, date: Date) -> Operator {
   for (_, station_id) in db.sign_offs.all().under(id).keys() {
     term = db.qualification(id, station_id) else continue
     operator.qualifications[station_id] = term
-    if db.days_left_to_renew(station_id, term, date) is none
-        or db.booked_renewal(id, station_id, term) is not none {
-      operator.nothing_to_save.add(station_id)
+    if db.days_left_to_renew(id, station_id, term, date) is not none
+        and db.booked_renewal(id, station_id, term) is none
+        and db.last_chance(id, term) is some(last_chance) {
+      operator.last_chances[station_id] = last_chance
     }
   }
 
@@ -56,9 +58,13 @@ pub fn Operator.turn_at(self, round: Size, station: RatedStation) -> Turn {
   Turn { slot: Slot { round, station_id: station.id }, operator_id: @id, ratings: station.ratings }
 }
 
+fn Operator.ruled_out(self, round: Size) -> RuledOut? {
+  if not @is_line_open { return :line_closed }
+  if @absences.any(span => span.covers(@date, round)) { :away } else { none }
+}
+
 pub fn Operator.obstacle(self, day: Day, round: Size, station: RatedStation) -> Obstacle? {
-  if not @is_line_open { return :ruled_out(:line_closed) }
-  if @absences.any(span => span.covers(@date, round)) { return :ruled_out(:away) }
+  if @ruled_out(round) is some(reason) { return :ruled_out(reason) }
   if from_qualification(@qualifications.get(station.id), @date) is some(obstacle) {
     return obstacle
   }
@@ -68,9 +74,12 @@ pub fn Operator.obstacle(self, day: Day, round: Size, station: RatedStation) -> 
 
 // The days left of a qualification that's about to lapse, if another turn would help to save it.
 pub fn Operator.lapses_in(self, day: Day, station_id: Str) -> Int? {
-  days_left = try @qualifications.get(station_id)?.lapses_in(@date)
-  needs_none = @nothing_to_save.has(station_id)
-    or day.turns.any(turn => turn.operator_id == @id and turn.slot.station_id == station_id)
+  days_left = try qualification.lapses_in(try @last_chances.get(station_id), @date)
+  needs_none = day.turns.any(
+    turn => turn.operator_id == @id
+      and turn.slot.station_id == station_id
+      and @ruled_out(turn.slot.round) is none
+  )
   if needs_none { none } else { days_left }
 }
 

@@ -46,7 +46,7 @@ pub fn ranked(day: Day, round: Size, station: RatedStation, crew: [Operator]) ->
 }
 
 fn candidate(day: Day, round: Size, station: RatedStation, operator: Operator) -> Candidate {
-  claim if operator.qualifications.has(station.id) { offers(result, day, round, station, operator) }
+  claim offers(result, day, round, station, operator)
 
   percents = BodyPart.all.map(body_part => {
     total = day.strain(operator.id, body_part) + station.ratings.on(body_part)
@@ -62,8 +62,8 @@ fn candidate(day: Day, round: Size, station: RatedStation, operator: Operator) -
 
 // Suggests people for as many of the open turns in `rounds` as it can, so that they can all be
 // booked together. It doesn't search for the best plan, and so may leave open a turn that another
-// would fill. It leaves out a qualification that's on its last day only if that wouldn't fit beside
-// the others that are, even with one of those in another round.
+// would fill. It leaves out a qualification that's on its last chance only if that wouldn't fit
+// beside the others that are, even with one of those in another round.
 pub fn plan(
   day: Day,
   rounds: [Size],

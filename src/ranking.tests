@@ -13,7 +13,8 @@ fn station(id: Str, wrists: Rating) -> RatedStation {
 // It's March 10. Each qualification is a station and its last day.
 fn operator(id: Str, qualifications: [(Text, Int)]) -> Operator {
   terms = Map.of(qualifications, it => (it.0, Term { since: march(1), through: march(it.1) }))
-  Operator { id, date: march(10), limits, qualifications: terms }
+  last_chances = Map.of(qualifications, it => (it.0, march(it.1)))
+  Operator { id, date: march(10), limits, qualifications: terms, last_chances }
 }
 
 fn describe(picks: [Candidate]) -> List<Text> {

@@ -5,8 +5,7 @@ spec fn could_take(day: Day, round: Size, station: RatedStation, operator: Opera
   turn = turn_for(round, station, operator)
   operator.qualifications.get(station.id) is some(term)
     and term.since <= operator.date <= term.through
-    and operator.is_line_open
-    and (every span in operator.absences { not span.covers(operator.date, round) })
+    and is_at_work(operator, round)
     and fits_by_hand(day.turns + [turn], operator.id, operator.limits)
     and every other in day.turns { go_together(other, turn) }
 }
@@ -26,16 +25,23 @@ spec fn offers(
   station: RatedStation,
   operator: Operator,
 ) -> Bool {
-  term = operator.qualifications.get(station.id) else return false
-  days_left = time.days_between(operator.date, term.through)
-  needs_no_turn = operator.nothing_to_save.has(station.id) or any turn in day.turns {
-    turn.operator_id == operator.id and turn.slot.station_id == station.id
+  has_a_turn = any turn in day.turns {
+    turn.operator_id == operator.id
+      and turn.slot.station_id == station.id
+      and is_at_work(operator, turn.slot.round)
   }
 
   listed.turn == turn_for(round, station, operator)
-    and if 0 <= days_left <= 7 and not needs_no_turn {
-      listed.lapses_in == days_left
-    } else {
-      listed.lapses_in is none
-    }
+    and if operator.last_chances.get(station.id) is some(last_chance)
+        and 0 <= time.days_between(operator.date, last_chance) <= 7
+        and not has_a_turn {
+          listed.lapses_in == time.days_between(operator.date, last_chance)
+        } else {
+          listed.lapses_in is none
+        }
+}
+
+spec fn is_at_work(operator: Operator, round: Size) -> Bool {
+  operator.is_line_open
+    and every span in operator.absences { not span.covers(operator.date, round) }
 }

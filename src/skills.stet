@@ -16,6 +16,7 @@ pub data Skill {
   station_id: Text,
   since: Date,
   through: Date,
+  last_chance: Date?,
   standing: Standing,
 }
 
@@ -28,12 +29,14 @@ pub data Matrix { today: Date, stations: List<RatedStation>, people: List<SkillR
 
 fn skill(db: State, operator_id: Str, station_id: Str, today: Date) -> Skill? {
   term = try db.qualification(operator_id, station_id)
+  last_chance = db.last_chance(operator_id, term)
   Skill {
     operator_id,
     station_id,
     since: term.since,
     through: term.through,
-    standing: term.standing(today),
+    last_chance,
+    standing: term.standing(last_chance, today),
   }
 }
 

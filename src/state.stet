@@ -294,18 +294,72 @@ pub fn State.latest_sign_off(self, operator_id: Str, station_id: Str) -> Term? {
   if @sign_offs.has(ids) { @sign_offs.get(ids) } else { @withdrawn.get(ids) }
 }
 
-// The days left of a term that's about to lapse, but only if a turn on that date would add to them.
-// With a short period, one that's early in the last week wouldn't.
-pub fn State.days_left_to_renew(self, station_id: Str, term: Term, date: Date) -> Int? {
-  days_left = try term.lapses_in(date)
+// Whether the line is open that day, and the person isn't away for every round.
+fn State.is_at_work(self, operator_id: Str, date: Date) -> Bool {
+  if not @is_open(date) { return false }
+  for round in 0..@round_count(date) {
+    if not @is_away(operator_id, date, round) { return true }
+  }
+
+  false
+}
+
+// The latest day of a term on which its holder is at work, or none if there's no such day.
+pub fn State.last_chance(self, operator_id: Str, term: Term) -> Date? {
+  var date = term.through
+  while term.since <= date {
+    if @is_at_work(operator_id, date) { return date }
+
+    // The days between an absence's ends are whole, so months are passed in one step.
+    around =
+      @absences_of(operator_id).first_where(it => it.span.first_day < date < it.span.last_day)
+    date = if around is some(absence) { absence.span.first_day } else { try date.plus_days(-1) }
+  }
+
+  none
+}
+
+// The days left to the last chance of a term that's about to lapse, but only if a turn on that date
+// would give it a later one. It wouldn't if the time that it adds is all absence or closed days, or
+// if the period is so short that it adds none.
+pub fn State.days_left_to_renew(
+  self,
+  operator_id: Str,
+  station_id: Str,
+  term: Term,
+  date: Date,
+) -> Int? {
+  if not term.covers(date) { return none }
+
+  last_chance = try @last_chance(operator_id, term)
+  days_left = try qualification.lapses_in(last_chance, date)
   station = try @stations.get(station_id)
-  if term.covers(date) and days_left < station.lapse_days { days_left } else { none }
+  renewed = Term { ..term, through: try date.plus_days(station.lapse_days) }
+  if @last_chance(operator_id, renewed) is some(later) and later > last_chance {
+    days_left
+  } else {
+    none
+  }
 }
 
 // The first day on which a term's holder is booked for a turn that would save it.
 pub fn State.booked_renewal(self, operator_id: Str, station_id: Str, term: Term) -> Date? {
   booked = @days.all_with_key(it => it.unmarked, (operator_id, station_id)).keys()
-  booked.first_where(date => @days_left_to_renew(station_id, term, date) is not none)
+  booked.first_where(date => {
+    @days_left_to_renew(operator_id, station_id, term, date) is not none
+      and @has_turn_to_mark(operator_id, station_id, date)
+  })
+}
+
+fn State.has_turn_to_mark(self, operator_id: Str, station_id: Str, date: Date) -> Bool {
+  found = @days.read(date, day => day.turns.any(turn => {
+    turn.operator_id == operator_id
+      and turn.slot.station_id == station_id
+      and not turn.is_worked()
+      and not @rules_out(date, turn)
+  }))
+
+  found == true
 }
 
 // What marking this turn as worked would renew its operator through.
