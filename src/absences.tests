@@ -1,5 +1,6 @@
 import calls { Edit, ExportCall }
 import tasks
+import test_tabs { css }
 import server/scenarios { kill, start, wait }
 import ../share/consent { asked_by }
 import ./agenda
@@ -291,5 +292,94 @@ test "of a claim and an absence that race, one is refused, or the supervisor is 
         expect told[0] == is_away and told[1] is none and line.held(3) == []
       }
     })
+  })
+}
+
+// ## Through the page
+
+test "a supervisor records an absence, is asked about its turns, and changes and removes it"
+    with scenarios, test_tabs {
+  play(() => {
+    line = set_up_trained_line(ann_at_press: 2)
+    line.sam.send(assigning(1, 1, line.press, line.ann_id))
+    line.ann.send(claiming(2, 1, line.weld))
+    tab = line.sam.open_tab("/crew/{line.ann_id}")
+    expect tab.is_visible("None are recorded.")
+    tab.click("Record an absence")
+    for (last_day, told) in [
+      ("2027-02-28", "That ends before it begins."),
+      ("2028-03-01", too_far),
+    ] {
+      tab.type("Last day", last_day)
+      tab.click("Save absence")
+      expect tab.is_visible(told)
+    }
+
+    tab.type("Last day", "2027-03-02")
+    tab.click("Save absence")
+    expect tab.is_visible("1 booked turn would no longer fit: Ann at Weld on Mar 2, round 1.")
+    tab.click("Go back")
+    expect listed(line, line.ann_id) == [] and tab.value("Last day") == "2027-03-02"
+    tab.click("Save absence")
+    tab.click("Save and reopen")
+    expect tab.is_visible("Qualifications whose last day is within this absence: Press (Mar 2).")
+    expect tab.texts(css("#turns .badge")) == ["Ruled out: away"] and not tab.is_visible("Cancel")
+
+    tab.click("Change Mar 1, 2027 – Mar 2, 2027")
+    tab.type("From round", "2")
+    tab.type("Through round", "3")
+    tab.click("Save absence")
+    expect listed(line, line.ann_id)[0].span == Span { ..days(1, 2), first_round: 2, last_round: 3 }
+    expect tab.texts(css("#turns .badge")) == ["Not marked yet"]
+
+    tab.click("Remove Mar 1, 2027 from round 2 – Mar 2, 2027 through round 3")
+    tab.click(css("dialog button", text: "Remove"))
+    expect tab.is_visible("None are recorded.") and line.held(2) == []
+  })
+}
+
+test "a coworker reads when someone is away, on the board and on their page"
+    with scenarios, test_tabs {
+  play(() => {
+    line = set_up_trained_line()
+    _ = line.sam.send(away(line.bo_id, Span { ..days(2, 3), first_round: 3, last_round: 1 }))
+    _ = line.sam.send(away(line.ann_id, days(3, 3)))
+    whole = "Mar 2, 2027 from round 3 – Mar 3, 2027 through round 1"
+    tab = line.ann.open_tab("/")
+    expect tab.count(css("#away")) == 0
+    tab.visit("/?date=2027-03-02")
+    expect tab.texts(css("#away .when")) == ["Rounds 3 and 4 {whole}"]
+    tab.visit("/?date=2027-03-03")
+    expect tab.texts(css("#away .person > :last-child")) == ["Ann", "Bo"]
+    expect tab.texts(css("#away .when")) == ["All day Mar 3, 2027", "Round 1 {whole}"]
+    expect tab.texts(css("#board .words")) == List.filled(12, Text("Open You're away"))
+
+    tab.visit("/crew/{line.bo_id}")
+    expect tab.texts(css("#absences li")) == [whole] and tab.count(css("main button")) == 0
+  })
+}
+
+test "a flagged turn is skipped when its round is marked, and can be taken off"
+    with scenarios, test_tabs {
+  play(() => {
+    line = set_up_trained_line()
+    line.ann.send(claiming(1, 2, line.press))
+    line.bo.send(claiming(1, 2, line.weld))
+    wait(1h)
+    _ = line.sam.send(away(line.ann_id, days(1, 1)))
+    tab = line.sam.open_tab("/crew/{line.ann_id}")
+    expect tab.texts(css(".whereabouts > div"))[0] == "Now No turn"
+    tab.visit("/")
+    expect tab.texts(css(".held .words")) == ["Ann Ruled out: away", "Bo To be marked"]
+
+    tab.visit("/marking")
+    expect tab.texts(css("li .badge")) == ["Ruled out: away"] and tab.is_disabled("Ann worked it")
+    tab.click("All worked on Mar 1, round 2")
+    expect tab.texts(css(".who")) == ["Ann Press"]
+      and tab.is_disabled("All worked on Mar 1, round 2")
+    tab.click("Ann didn't work it")
+    tab.click("Take off")
+    expect line.held(1) == ["Bo: Weld 2"]
+      and tab.is_visible("Every turn that has started is marked.")
   })
 }

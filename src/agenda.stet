@@ -28,6 +28,7 @@ pub data Agenda {
   absences: List<Absence>,
   light_duty: light_duty.Terms?,
   may_set_light_duty: Bool,
+  may_change_absences: Bool,
 }
 
 pub data PlannedTurn { holder: Holder, station: Text, ratings: Ratings, hours: Hours, phase: Phase }
@@ -51,6 +52,7 @@ export query of_person(user: User, db: State, now: Now, chosen_id: Text?) -> Age
     is_own: id == user.id,
     light_duty: light_duty.current(db, user, id, today),
     may_set_light_duty: access.is_supervisor(user),
+    may_change_absences: access.is_supervisor(user),
     workload: Workload(db, db.day(today), id, access.limits(db, user, id, today)),
     turns: dates.flat_map(date => turns_on(db, user, now, id, date)),
     lost_turns: if id == user.id { dates.flat_map(date => lost_on(db, id, date)) } else { [] },

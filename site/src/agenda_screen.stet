@@ -4,6 +4,7 @@ import locale
 import time { Date }
 import ../../src/agenda { Agenda, OwnSkill, PlannedTurn }
 import ../../src/turns
+import ./absence_lists { OwnAbsences, flag_text }
 import ./board_grid { hours_text }
 import ./layout { Shell }
 import ./light_duty_form { LightDutyForm, LightDutyNotice }
@@ -36,7 +37,9 @@ view PersonPage(shown: Agenda) {
   <div class="whereabouts">
     <Whereabouts
       label="Now"
-      turn={shown.turns.first_where(turn => turn.phase is :under_way)}
+      turn={shown.turns.first_where(
+        turn => turn.phase is :under_way and turn.holder.ruled_out is none
+      )}
       today={shown.today}
     />
     <Whereabouts
@@ -66,6 +69,12 @@ view PersonPage(shown: Agenda) {
       </ul>
     </section>
   </div>
+  <OwnAbsences
+    operator_id={shown.workload.id}
+    own={shown.absences}
+    today={shown.today}
+    may_change={shown.may_change_absences}
+  />
   if shown.may_set_light_duty {
     <section>
       <h2>"Light duty"</h2><LightDutyForm operator_id={shown.workload.id} terms={shown.light_duty}/>
@@ -107,6 +116,8 @@ view TurnRow(turn: PlannedTurn) {
     </div>
     if @booking.is_worked {
       <span class="badge success">"Worked"</span>
+    } else if turn.holder.ruled_out is some(reason) {
+      <span class="badge danger">{flag_text(reason)}</span>
     } else if turn.phase is not :upcoming {
       <span class="badge">"Not marked yet"</span>
     } else if turn.holder.may_release {

@@ -7,6 +7,7 @@ import ../../share/wording { time_left }
 import ../../src/board { Cell, Holder }
 import ../../src/day { Slot }
 import ../../src/turns
+import ./absence_lists { flag_text }
 
 pub view SupervisorCell(cell: Cell, place: Str, has_started: Bool, on.open) {
   match cell {
@@ -103,6 +104,8 @@ view HolderName(holder: Holder, needs_mark: Bool = false) {
     <b>{holder.name}</b>
     if holder.booking.is_worked {
       <small class="success">"✓ Worked"</small>
+    } else if holder.ruled_out is some(reason) {
+      <small class="danger">{flag_text(reason)}</small>
     } else if needs_mark {
       <small class="primary">"To be marked"</small>
     } else if holder.lapses_in is not none {

@@ -7,6 +7,7 @@ import ../../src/board { Board }
 import ../../src/day { Slot }
 import ../../src/turns
 import ../../src/workloads
+import ./absence_lists { AwayList }
 import ./board_grid { BoardGrid }
 import ./getting_started { GettingStarted }
 import ./layout { Shell }
@@ -44,6 +45,9 @@ view BoardScreen(date: Date? = none) at "/" in Shell {
   />
   if @opened is some((opened_on, slot)) and opened_on == @shown.date {
     <TurnDialog shown={@shown} slot={slot} on.close={@opened = none}/>
+  }
+  if not @shown.away.is_empty() {
+    <AwayList away={@shown.away} round_count={@shown.rounds.size}/>
   }
   <StrainTable workloads={@loads}/>
 }

@@ -4,6 +4,7 @@ import calls
 import icons { Icon }
 import locale
 import ../../src/marks { UnmarkedRound }
+import ./absence_lists { flag_text }
 import ./board_grid { hours_text }
 import ./layout { Shell }
 import ./turn_dialog { MarkButtons }
@@ -24,7 +25,8 @@ view MarkingScreen() at "/marking" in Shell {
 }
 
 view RoundToMark(round: UnmarkedRound) {
-  live decision = calls.deciding_on(round.turns.map(turn => turn.holder.booking))
+  live markable = round.turns.filter(turn => turn.holder.ruled_out is none)
+  live decision = calls.deciding_on(@markable.map(turn => turn.holder.booking))
   live title = "{locale.date(round.date, :month_and_day)}, round {round.index + 1}"
 
   <section>
@@ -34,6 +36,7 @@ view RoundToMark(round: UnmarkedRound) {
       </hgroup>
       <button
         aria-label="All worked on {@title}"
+        disabled={@markable.is_empty()}
         on.click={await Server.marks.mark_worked(round.date, @decision.seen)}
       >
         <Icon name={icons.check_check}/>
@@ -45,7 +48,9 @@ view RoundToMark(round: UnmarkedRound) {
         <li>
           <Avatar name={turn.holder.name}/>
           <div class="who">{turn.holder.name}<small>{turn.station}</small></div>
-          if turn.holder.lapses_in is not none {
+          if turn.holder.ruled_out is some(reason) {
+            <span class="badge danger">{flag_text(reason)}</span>
+          } else if turn.holder.lapses_in is not none {
             <span class="badge warning">"Needs this to stay qualified"</span>
           }
           <MarkButtons holder={turn.holder} has_started on.mark={}/>

@@ -11,6 +11,7 @@ import ../../src/day { Slot }
 import ../../src/marks
 import ../../src/suggestions { Available }
 import ../../src/turns
+import ./absence_lists { flag_text }
 import ./board_grid { hours_text }
 import ./consent_dialog { save_with_consent }
 import ./strain_gauges { RatingChips, StrainSummary }
@@ -54,6 +55,7 @@ pub view TurnDialog(shown: Board, slot: Slot, on.close) {
 view HolderRow(holder: Holder, has_started: Bool, on.mark) {
   <div class="row">
     <span class="person"><Avatar name={holder.name}/>{holder.name}</span>
+    if holder.ruled_out is some(reason) { <span class="badge danger">{flag_text(reason)}</span> }
     <MarkButtons holder={holder} has_started={has_started} on.mark={on.mark()}/>
   </div>
 }
@@ -83,6 +85,7 @@ pub view MarkButtons(holder: Holder, has_started: Bool, on.mark) {
       </button>
       <button
         aria-label="{holder.name} worked it"
+        disabled={holder.ruled_out is not none}
         on.click={
           await Server.marks.mark_worked(holder.booking.date, @marking.seen)
           await on.mark()
