@@ -1,4 +1,5 @@
 import calls { ExportCall }
+import test_tabs { css }
 import server/scenarios { kill, start, wait }
 import ./board
 import ./main { play }
@@ -163,5 +164,55 @@ test "only a supervisor closes days, within a week back and a year ahead, and ne
     }
 
     expect Weekdays.of([]) is none
+  })
+}
+
+// ## Through the page
+
+test "a supervisor closes the weekends, and everyone's board and week show it"
+    with scenarios, test_tabs {
+  play(() => {
+    line = set_up_trained_line()
+    line.ann.send(claiming(6, 1, line.press))
+    office = line.sam.open_tab("/days")
+    for weekday in Weekday.all { office.click(weekday.label) }
+    office.click("Save weekdays")
+    expect office.has_text(css("form", showing: "The line runs on"), "Choose at least one day.")
+      and closed(line) == []
+
+    for weekday in monday_to_friday { office.click(weekday.label) }
+    office.click("Save weekdays")
+    expect office.is_visible("1 booked turn would no longer fit: Ann at Press on Mar 6, round 1.")
+    office.click("Save and reopen")
+    expect office.is_visible("The weekdays apply from tomorrow.")
+
+    floor = line.ann.open_tab("/?date=2027-03-06")
+    expect floor.texts(css(".day small"))
+      == ["0/12", "0/12", "0/12", "0/12", "0/12", "Closed", "Closed"]
+    expect floor.texts(css("#board .words")) == List.filled(12, Text("Closed"))
+    expect floor.texts(css(".alert")) == ["The line is closed on this day."]
+  })
+}
+
+test "a supervisor opens one date and closes another, and undoes that" with scenarios, test_tabs {
+  play(() => {
+    line = set_up_trained_line()
+    _ = line.sam.send(running_on(line, monday_to_friday))
+    line.ann.send(claiming(3, 1, line.press))
+    tab = line.sam.open_tab("/?date=2027-03-06")
+    tab.click("Change that")
+    expect tab.is_visible("Every date goes by its weekday.")
+    tab.click("Open this date")
+    tab.type("Date", "2027-02-21")
+    tab.click("Close this date")
+    expect tab.is_visible("Choose a day from 7 days back to 365 days ahead.")
+    tab.type("Date", "2027-03-03")
+    tab.click("Close this date")
+    tab.click("Save and reopen")
+    expect tab.texts(css("#dates .row")) == ["Sat, Mar 6, 2027 Open", "Wed, Mar 3, 2027 Closed"]
+    expect closed(line) == [3, 7, 13, 14]
+
+    tab.click("Undo Wed, Mar 3, 2027")
+    expect closed(line) == [7, 13, 14] and line.held(3) == []
   })
 }

@@ -5,6 +5,7 @@ import site
 import ./account_screen
 import ./agenda_screen
 import ./board_screen
+import ./closed_days_screen
 import ./layout { Entrance, Layout }
 import ./marking_screen
 import ./people_screen

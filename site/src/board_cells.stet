@@ -117,7 +117,11 @@ view HolderName(holder: Holder, needs_mark: Bool = false) {
 view IdleCell(cell: Cell) {
   <div class="turn idle">
     <span class="words">
-      if cell is :retired { "Retired" } else { "Unfilled" }
+      match cell {
+        :retired => "Retired"
+        :line_closed => "Closed"
+        else => "Unfilled"
+      }
     </span>
   </div>
 }

@@ -35,6 +35,12 @@ view BoardScreen(date: Date? = none) at "/" in Shell {
     <GettingStarted has_stations={not @shown.rows.is_empty()}/>
   }
   <WeekStrip week={@week} chosen={@shown.date} today={@shown.today}/>
+  if @shown.is_closed {
+    <p class="alert">
+      "The line is closed on this day. "
+      if @me.is_supervisor { <a href="/days?date={@shown.date}">"Change that"</a> }
+    </p>
+  }
   if @loads.first_where(load => load.id == @me.id) is some(own) {
     <div class="card own-strain"><StrainSummary workload={own} is_own/></div>
   }
@@ -66,6 +72,8 @@ view BookSuggestionsButton(shown: Board) {
 }
 
 fn coverage(shown: Board) -> Text {
+  if shown.is_closed { return "Closed" }
+
   cells = shown.rows.flat_map(row => row.cells).filter(cell => cell is not :retired)
   filled = cells.count(cell => cell is :held(_))
   worked = cells.count(cell => cell is :held(holder) and holder.booking.is_worked)

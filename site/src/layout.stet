@@ -50,6 +50,7 @@ pub view Shell(children: view()) in Layout {
         <NavLink href="/stations" section="stations" icon={icons.factory} label="Stations"/>
         if @me.is_supervisor {
           <NavLink href="/settings" section="settings" icon={icons.gauge} label="Limits"/>
+          <NavLink href="/days" section="days" icon={icons.calendar_off} label="Days"/>
         }
       </nav>
       <div class="row"><AccountMenu me={@me}/></div>

@@ -7,6 +7,8 @@
 }
 .day:hover { background: var(--muted) }
 .day small { margin-inline-start: auto; color: inherit; opacity: .8 }
+.day.closed { align-self: stretch; align-content: start; border-style: dashed }
+.day.closed:not([aria-current]) { color: var(--muted-foreground) }
 .fill { flex-basis: 100%; height: 4px; border-radius: 2px; overflow: hidden; background: var(--track) }
 .fill i { display: block; height: 100%; background: var(--primary) }
 
@@ -15,7 +17,7 @@
 .day[aria-current] .fill i { background: currentColor }
 
 @media (width < 62rem) {
-  .day small { display: none }
+  .day:not(.closed) small { display: none }
 }
 
 @media (width < 48rem) {
@@ -23,4 +25,5 @@
   .week > .icon { width: 1.75rem; min-width: 0 }
   .day { display: grid; gap: 0; padding: .3rem 2px; text-align: center; font-size: .75rem; border-color: transparent }
   .day b { font-size: 1rem }
+  .day small { margin: 0; font-size: .6rem }
 }

@@ -14,13 +14,22 @@ pub view WeekStrip(week: [Coverage], chosen: Date, today: Date) {
       <Icon name={icons.chevron_left}/>
     </a>
     for day in week {
-      <a class="day" href="/?date={day.date}" aria-current={if day.date == chosen { "date" }}>
+      <a
+        class="day"
+        class.closed={day.is_closed}
+        href="/?date={day.date}"
+        aria-current={if day.date == chosen { "date" }}
+      >
         <span>
           if day.date == today { "Today" } else { {locale.date(day.date, :short_weekday)} }
         </span>
         <b>"{day.date.day}"</b>
-        <small>"{day.filled}/{day.turns}"</small>
-        <span class="fill"><i style.width="{day.filled * 100 / max(day.turns, 1)}%"></i></span>
+        if day.is_closed {
+          <small>"Closed"</small>
+        } else {
+          <small>"{day.filled}/{day.turns}"</small>
+          <span class="fill"><i style.width="{day.filled * 100 / max(day.turns, 1)}%"></i></span>
+        }
       </a>
     }
     <a
