@@ -1,5 +1,6 @@
 // A qualification keeps running while its holder is away or the line is closed, so its last chance
 // can come before its last day.
+import test_tabs { css }
 import server/scenarios { wait }
 import ./absences { away, days }
 import ./agenda { Rescue }
@@ -144,5 +145,28 @@ test "a day is a chance until absences take all of its rounds between them" with
 
     _ = line.sam.send(away(line.ann_id, days(1, 31)))
     expect line.skill(line.ann_id, line.press)?.standing == :no_chance_left
+  })
+}
+
+test "the pages give both dates where they differ, and say when no chance is left"
+    with scenarios, test_tabs {
+  both = "Last chance Mar 5. Last day Mar 20."
+  (day, badge, totals) = each<(Int, Text, List<Text>)>(
+    (1, "4 days left", ["6", "1", "0"]),
+    (5, "Last chance", ["6", "1", "0"]),
+    (8, "No chance left", ["6", "1", "0"]),
+    (21, "Lapsed", ["5", "0", "1"]),
+  )
+  play(() => {
+    line = set_up_leave()
+    wait(24h * (day - 1))
+    dates: List<Text> = if day == 21 { [] } else { [both] }
+    tab = line.bo.open_tab("/qualifications")
+    expect tab.texts(css("tbody .badge"))[3] == badge and tab.texts(css(".stats dd")) == totals
+    expect tab.texts(css(".both-dates")) == dates
+
+    tab.visit("/me")
+    expect tab.texts(css("#skills .badge"))[0] == badge and tab.texts(css(".both-dates")) == dates
+    expect tab.is_visible("Claim Press") == (day <= 5)
   })
 }

@@ -8,7 +8,7 @@ import ./absence_lists { OwnAbsences, flag_text }
 import ./board_grid { hours_text }
 import ./layout { Shell }
 import ./light_duty_form { LightDutyForm, LightDutyNotice }
-import ./standing { StandingBadge }
+import ./standing { BothDates, StandingBadge, has_earlier_chance }
 import ./strain_gauges { RatingChips, StrainSummary }
 
 view MyTurnsScreen() at "/me" in Shell {
@@ -135,8 +135,9 @@ view TurnRow(turn: PlannedTurn) {
 view SkillRow(own: OwnSkill) {
   <li>
     <div>
-      <span class="row"><b>{own.station}</b><StandingBadge standing={own.skill.standing}/></span>
-      <small>{advice(own)}</small>
+      <span class="row"><b>{own.station}</b><StandingBadge skill={own.skill}/></span>
+      <BothDates skill={own.skill}/>
+      if advice(own) is some(text) { <small>{text}</small> }
     </div>
     if own.rescue is some(:claimable(date, slot)) {
       <button
@@ -150,13 +151,14 @@ view SkillRow(own: OwnSkill) {
   </li>
 }
 
-fn advice(own: OwnSkill) -> Text {
+fn advice(own: OwnSkill) -> Text? {
   match own.rescue {
     some(:booked(date)) => "The turn on {short_date(date)} renews it, once it's marked."
     some(:claimable(date, slot)) => "Round {slot.round + 1} is open on {short_date(date)}."
     some(:no_turn_fits) => "No open turn fits in time. Ask your supervisor."
     none if own.skill.standing is :lapsed =>
       "Its last day was {short_date(own.skill.through)}. It needs a new sign-off from a supervisor."
+    none if has_earlier_chance(own.skill) => none
     none => "Good through {short_date(own.skill.through)}."
   }
 }

@@ -8,7 +8,7 @@ import ../../src/skills { Skill, SkillRow }
 import ../../src/stations { RatedStation }
 import ./consent_dialog { save_with_consent }
 import ./layout { Field }
-import ./standing { StandingBadge }
+import ./standing { StandingBadge, has_earlier_chance }
 
 pub view SkillDialog(person: SkillRow, station: RatedStation, today: Date, on.close) {
   live skill = person.skills.first_where(it => it.station_id == station.id)
@@ -28,8 +28,11 @@ pub view SkillDialog(person: SkillRow, station: RatedStation, today: Date, on.cl
       <hgroup><h2>{person.name}</h2><p>{station.name}</p></hgroup>
       if @skill is some(skill) {
         <p class="row">
-          <StandingBadge standing={skill.standing}/>
+          <StandingBadge skill={skill}/>
           "Signed off {locale.date(skill.since)}. Last day: {locale.date(skill.through)}."
+          if has_earlier_chance(skill) and skill.last_chance is some(date) {
+            " Last chance: {locale.date(date)}."
+          }
         </p>
       }
       if @needs_sign_off {

@@ -8,7 +8,7 @@ import ../../src/stations { RatedStation }
 import ./layout { Shell }
 import ./person_link { PersonLink }
 import ./skill_dialog { SkillDialog }
-import ./standing { StandingBadge }
+import ./standing { BothDates, StandingBadge }
 
 view SkillsScreen() at "/qualifications" in Shell {
   live matrix = await Server.skills.matrix()
@@ -72,7 +72,7 @@ view Totals(matrix: Matrix) {
     <div><dt>"Current"</dt><dd>"{@good.size}"</dd></div>
     <div>
       <dt>"About to lapse"</dt>
-      <dd>"{@good.count(skill => skill.standing is :lapsing(_))}"</dd>
+      <dd>"{@good.count(skill => skill.standing is :lapsing(_) | :no_chance_left)}"</dd>
     </div>
     <div><dt>"Lapsed"</dt><dd>"{@all.size - @good.size}"</dd></div>
   </dl>
@@ -94,14 +94,15 @@ view SkillCell(person: SkillRow, station: RatedStation, may_change: Bool, on.ope
       on.click={on.open()}
     >
       if @skill is some(skill) {
-        <StandingBadge standing={skill.standing}/>
+        <StandingBadge skill={skill}/>
       } else {
         <Icon name={icons.plus}/>
       }
     </button>
   } else if @skill is some(skill) {
-    <StandingBadge standing={skill.standing}/>
+    <StandingBadge skill={skill}/>
   } else {
     <span class="muted">"–"</span>
   }
+  if @skill is some(skill) { <BothDates skill={skill}/> }
 }
