@@ -6,8 +6,11 @@ import time { Date }
 import server/scenarios { kill, start, wait }
 import ../share/consent { Consent }
 import ../share/strain { Limits, Ratings }
+import ./absences
 import ./agenda
+import ./attendance { Opening, Weekday }
 import ./board
+import ./closed_days { running_on, setting }
 import ./light_duty { Terms }
 import ./line
 import ./main { play }
@@ -27,6 +30,7 @@ type FewDays = Int where 1 <= it <= 3
 type DaysAgo = Int where 0 <= it <= 2
 type NearDay = Int where -1 <= it <= 2
 type TightLimit = Int where 6 <= it <= 20
+type Length = Int where 0 <= it <= 6
 data TightLimits { wrists: TightLimit, shoulders: TightLimit, back: TightLimit }
 
 // `pick` chooses among the turns on the board, so that most steps find one.
@@ -41,9 +45,20 @@ type Step =
   | end_duty(Person)
   | withdraw(Person, Place)
   | sign_off(person: Person, place: Place, days_ago: DaysAgo)
+  | attend(Attendance)
   | wait_three_hours
   | wait_a_day
   | restart
+
+// `go_away` changes the absence that `pick` finds, if it's given.
+type Attendance =
+  | go_away(person: Person, pick: u8?, leave: Leave)
+  | come_back(person: Person, pick: u8)
+  | set_weekdays([Bool; 7])
+  | set_date(days_ahead: NearDay, opening: Opening)
+  | undo_date(pick: u8)
+
+data Leave { days_ahead: NearDay, from: RoundNumber?, days_more: Length, through: RoundNumber? }
 
 // Each step has whether the supervisor agrees to reopen turns.
 type Steps = List<(Step, Bool)> where it.size <= 20
@@ -63,6 +78,9 @@ data Held {
 
 data Span { since: Int, through: Int }
 
+// The first and last rounds that someone misses, as `round_index` counts them.
+data Away { person: Person, id: Text, first: Int, last: Int }
+
 // It begins as sample.tests does.
 data Model {
   hour: Int = 9,
@@ -74,6 +92,9 @@ data Model {
   withdrawn: Set<(Person, Place)> = Set(),
   held: List<Held> = [],
   lost: List<Held> = [],
+  away: List<Away> = [],
+  runs_by_day: List<Bool> = List.filled(64, true),
+  single_dates: Map<Int, Opening> = Map(),
 }
 
 fn first_sign_offs() -> Map<(Person, Place), Span> {
@@ -109,6 +130,44 @@ fn Model.is_qualified(self, turn: Held) -> Bool {
   @last_day(turn.person, turn.place) is some(last) and signed.since <= turn.day <= last
 }
 
+fn Model.is_open(self, day: Int) -> Bool {
+  chosen = @single_dates.get(day) else return day < 0 or @runs_by_day[day]
+  chosen is :open
+}
+
+fn Model.is_away(self, person: Person, index: Int) -> Bool {
+  @away.any(it => it.person == person and it.first <= index <= it.last)
+}
+
+fn Model.is_ruled_out(self, turn: Held) -> Bool {
+  not @is_open(turn.day) or @is_away(turn.person, turn.round_index())
+}
+
+// Every day before March is one, so there's always an answer.
+fn Model.last_chance(self, person: Person, last_day: Int) -> Int {
+  var day = last_day
+  while not @is_open(day) or [0, 1, 2, 3].all(round => @is_away(person, day * 4 + round)) {
+    day -= 1
+  }
+
+  day
+}
+
+// The days left to the last chance, if that's near and the turn would give a later one.
+fn Model.saves(self, turn: Held) -> Int? {
+  if turn.is_worked or @is_ruled_out(turn) or not @is_qualified(turn) { return none }
+  chance = @last_chance(turn.person, try @last_day(turn.person, turn.place))
+  renewed = @last_chance(turn.person, turn.day + @periods[Int(turn.place)])
+  if chance - turn.day <= 7 and renewed > chance { chance - turn.day } else { none }
+}
+
+fn Model.favors(self, turn: Held) -> Int? {
+  own = @held.filter(
+    it => it.person == turn.person and it.place == turn.place and not @is_ruled_out(it)
+  )
+  if own.any(it => it.day == turn.day or @saves(it) is not none) { none } else { @saves(turn) }
+}
+
 fn Model.limit(self, person: Person, day: Int, body_part: Int) -> Int {
   usual = @limits_by_day[day][body_part]
   points = @duties_by_day.get((person, day)) else return usual
@@ -128,7 +187,7 @@ fn Model.strain(self, person: Person, day: Int, body_part: Int) -> Int {
 
 // Returns false if the turn doesn't fit.
 fn Model.book(edit self, turn: Held) -> Bool {
-  if not @is_qualified(turn) { return false }
+  if not @is_qualified(turn) or @is_ruled_out(turn) { return false }
   for other in @held.filter(it => it.day == turn.day) {
     (is_own, is_here) = (other.person == turn.person, other.place == turn.place)
     if other.round == turn.round and (is_own or is_here) { return false }
@@ -146,8 +205,10 @@ fn Model.book(edit self, turn: Held) -> Bool {
   true
 }
 
-// Returns false if it would reopen a turn without consent.
+// Returns false if it would reopen a turn without consent, or if a worked one is ruled out.
 fn Model.settle(edit self, agrees: Bool) -> Bool {
+  if @held.any(turn => turn.is_worked and @is_ruled_out(turn)) { return false }
+
   upcoming = @held.filter(turn => not @has_started(turn)).sorted_by(turn => turn.round)
   @held = @held.filter(turn => @has_started(turn))
   for turn in upcoming {
@@ -193,7 +254,7 @@ fn accepts_change<T: Owned>(
   true
 }
 
-fn picked(held: [Held], pick: u8) -> Held? { held.get(pick % max(held.size, 1)) }
+fn picked<T: Copy + Owned>(all: [T], pick: u8) -> T? { all.get(pick % max(all.size, 1)) }
 
 // Takes the step on both sides, and returns whether the server accepted it and whether the model
 // did. Returns none if the step has nothing to accept.
@@ -226,7 +287,7 @@ fn take_step(line: Line, edit model: Model, step: Step, agrees: Bool) -> (Bool, 
       model.held.retain(it => it != turn)
       model.held.push(Held { ..turn, is_worked: true, renews_through: through })
       call = Server.marks.mark_worked(date(turn.day), Seen.of([as_booking(line, turn)]))
-      (accepts(line, call), model.has_started(turn))
+      (accepts(line, call), model.has_started(turn) and not model.is_ruled_out(turn))
     }
     :unmark(pick) => {
       turn = try picked(model.held.filter(it => it.is_worked), pick)
@@ -309,6 +370,10 @@ fn take_step(line: Line, edit model: Model, step: Step, agrees: Bool) -> (Bool, 
       call = Server.skills.sign_off(id_of(line, person), station_id(line, place), date(since))
       (accepts(line, call), is_needed and today <= whole)
     }
+    :attend(change) => {
+      (is_saved, is_valid) = try change_attendance(line, edit model, change, agrees)
+      (is_saved, is_valid and model.settle(agrees))
+    }
     :wait_three_hours | :wait_a_day => {
       hours = if step is :wait_a_day { 24 } else { 3 }
       model.hour += hours
@@ -323,6 +388,72 @@ fn take_step(line: Line, edit model: Model, step: Step, agrees: Bool) -> (Bool, 
   }
 }
 
+fn absences_shown(line: Line, person: Person) -> List<attendance.Absence> {
+  line.sam.send(Server.agenda.of_person(id_of(line, person))).absences
+}
+
+// Returns whether the server accepted it, and whether it's valid apart from the turns that it hits.
+fn change_attendance(
+  line: Line,
+  edit model: Model,
+  change: Attendance,
+  agrees: Bool,
+) -> (Bool, Bool)? {
+  today = model.today()
+  match change {
+    :go_away(person, pick, Leave { days_ahead, from, days_more, through }) => {
+      (id, first_day, last_day) =
+        (id_of(line, person), today + days_ahead, today + days_ahead + days_more)
+      span = attendance.Span {
+        first_day: date(first_day),
+        first_round: from.map(it => attendance.RoundNumber(it)),
+        last_day: date(last_day),
+        last_round: through.map(it => attendance.RoundNumber(it)),
+      }
+
+      was = if pick is some(index) { picked(absences_shown(line, person), index) } else { none }
+      is_saved = accepts_change(line, agrees, consent => match was {
+        some(old_one) => Server.absences.change(id, consent, Seen.of(old_one), span)
+        none => Server.absences.record(id, consent, span)
+      })
+
+      model.away.retain(it => it.id != was?.id)
+      saved = absences_shown(line, person)
+        .first_where(it => not model.away.any(known => known.id == it.id))
+      (first, last) = (first_day * 4 + (from else 1) - 1, last_day * 4 + (through else 4) - 1)
+      model.away.push(Away { person, id: saved?.id else "", first, last })
+      (is_saved, first <= last)
+    }
+    :come_back(person, pick) => {
+      was = try picked(absences_shown(line, person), pick)
+      model.away.retain(it => it.id != was.id)
+      (accepts(line, Server.absences.remove(id_of(line, person), Seen.of(was))), true)
+    }
+    :set_weekdays(runs) => {
+      chosen = try attendance.Weekdays.of(Weekday.all.filter(weekday => runs[Int(weekday)]))
+      for day in today + 1..64 { model.runs_by_day[day] = runs[(day - 1) % 7] }
+      (accepts_change(line, agrees, consent => running_on(line, chosen, consent: consent)), true)
+    }
+    :set_date(days_ahead, chosen) => {
+      model.single_dates[today + days_ahead] = chosen
+      (
+        accepts_change(
+          line,
+          agrees,
+          consent => setting(today + days_ahead, chosen, consent: consent),
+        ),
+        true,
+      )
+    }
+    :undo_date(pick) => {
+      day = try picked(model.single_dates.keys(), pick)
+      chosen = try model.single_dates.swap_remove(day)
+      seen = Seen.of(closed_days.SingleDate { date: date(day), opening: chosen })
+      (accepts_change(line, agrees, consent => Server.closed_days.undo_date(consent, seen)), true)
+    }
+  }
+}
+
 // Someone is offered for a turn exactly when it fits, beside the strain that they'd then have.
 fn expect_same_offer(line: Line, model: Model, turn: Held) {
   wanted = as_booking(line, turn)
@@ -332,16 +463,26 @@ fn expect_same_offer(line: Line, model: Model, turn: Held) {
   expect (offer is not none) == booked.book(turn)
 
   load = offer?.workload else return
+  expect offer?.lapses_in == model.favors(turn)
   for body_part, gauge in [load.wrists, load.shoulders, load.back] {
     expect gauge.total == booked.strain(turn.person, turn.day, body_part)
   }
 }
 
 fn expect_same_day(line: Line, model: Model, day: Int) {
-  cells = line.ann.send(Server.board.of_day(date(day))).rows.flat_map(row => row.cells)
-  shown = cells.filter_map(cell => if cell is :held(holder) { holder.booking } else { none })
+  page = line.ann.send(Server.board.of_day(date(day)))
+  cells = page.rows.flat_map(row => row.cells)
+  shown = cells.filter_map(cell => if cell is :held(holder) { holder } else { none })
   held = model.held.filter(turn => turn.day == day).sorted_by(turn => (Int(turn.place), turn.round))
-  expect shown == held.map(turn => as_booking(line, turn))
+  expect shown.map(it => it.booking) == held.map(turn => as_booking(line, turn))
+  expect shown.map(it => it.ruled_out is not none) == held.map(turn => model.is_ruled_out(turn))
+  expect shown.map(it => it.lapses_in) == held.map(turn => model.saves(turn))
+  expect page.is_closed != model.is_open(day)
+  for person in Person.all {
+    missed = page.away.first_where(it => it.id == id_of(line, person))?.rounds else []
+    expect missed.map(it => Int(it))
+      == [1, 2, 3, 4].filter(round => model.is_away(person, day * 4 + round - 1))
+  }
 
   for load in line.sam.send(Server.workloads.of_day(date(day))) {
     person = if load.id == line.ann_id { Person.ann } else { Person.bo }
@@ -357,6 +498,10 @@ fn expect_same_person(line: Line, model: Model, person: Person) {
   for place in Place.all {
     shown = own.skills.first_where(it => it.skill.station_id == station_id(line, place))
     expect shown?.skill.through == model.last_day(person, place).map(day => date(day))
+
+    chance = model.last_chance(person, model.last_day(person, place) else continue)
+    is_usable = chance >= model.sign_offs[(person, place)].since
+    expect shown?.skill.last_chance == if is_usable { date(chance) } else { none }
   }
 
   lost = model.lost.filter(turn => turn.person == person and turn.day >= model.today())
@@ -440,6 +585,48 @@ test "until a qualification has lapsed, only a mark makes it last longer" (steps
       expect_same_person(line, model, :bo)
     }
   })
+}
+
+// Each change of who is at work is followed by some other step, and then the whole plan is booked.
+test "nobody is booked, suggested or marked when they aren't at work, and no last day moves" (
+  steps: [(Attendance, Step); 5],
+) with scenarios {
+  set_time_limit(5m)
+  play(() => {
+    line = set_up_line()
+    var model = Model {}
+    for step in opening { agree_on(line, edit model, step, false) }
+    for (change, other) in steps {
+      were = last_days(line)
+      agree_on(line, edit model, :attend(change), true)
+      expect last_days(line) == were
+
+      agree_on(line, edit model, other, true)
+      for day in model.today() - 1..=model.today() + 2 { expect_same_day(line, model, day) }
+      for person in Person.all { expect_same_person(line, model, person) }
+      for place in Place.all {
+        for day in model.today()..=model.today() + 1 {
+          for person in Person.all {
+            expect_same_offer(line, model, Held { person, day, round: 4, place, points: [0, 0, 0] })
+          }
+        }
+      }
+    }
+
+    for day in model.today()..=model.today() + 2 {
+      planned = line.plan(day)
+      for it in planned {
+        person = if it.operator_id == line.ann_id { Person.ann } else { Person.bo }
+        expect model.is_open(day) and not model.is_away(person, day * 4 + it.slot.round)
+      }
+
+      line.sam.send(Server.turns.assign_all(date(day), planned))
+    }
+  })
+}
+
+fn last_days(line: Line) -> List<Date> {
+  line.sam.send(Server.skills.matrix()).people.flat_map(row => row.skills.map(it => it.through))
 }
 
 // A station is rated anew, three hours pass, and a turn there is entered for yesterday or today.
