@@ -43,12 +43,16 @@ def sign_in():
     raise SystemExit("The server didn't start.")
 
 
+def agree_to(export, **arguments):
+    try:
+        call(export, consent=None, **arguments)
+    except Refused as refusal:
+        call(export, consent={"code": refusal.args[0]["code"]}, **arguments)
+
+
 def set_limits(limit):
     change = {"was": call("line/current")["limits"], "now": dict.fromkeys(BODY_PARTS, limit)}
-    try:
-        call("line/set_limits", consent=None, change=change)
-    except Refused as refusal:
-        call("line/set_limits", consent={"code": refusal.args[0]["code"]}, change=change)
+    agree_to("line/set_limits", change=change)
 
 
 def set_up(today):
@@ -105,6 +109,34 @@ def plan_a_last_day(date):
     assert picks and all(pick.get("lapses_in") == 0 for pick in picks)
 
 
+def plan_around_absences(today, dates):
+    """Closes the weekends, and sends a fifth of the crew away for months, a few days apart."""
+    was = call("closed_days/current")["weekdays"]
+    agree_to("closed_days/set_weekdays", change={"was": was, "now": was[:5]})
+    first_days = {}
+    for i, person in enumerate(call("people/list")[::5]):
+        first_days[person["id"]] = str(today + datetime.timedelta(i))
+        span = {"first_day": first_days[person["id"]], "last_day": str(today + datetime.timedelta(365 - 25 * i))}
+        agree_to("absences/record", operator_id=person["id"], span=span)
+
+    for date in dates:
+        assignments = [suggestion["assignment"] for _, suggestion in cells(date, "assignable")]
+        call("turns/assign_all", date=date, assignments=assignments)
+        at_work = {holder["booking"]["operator_id"] for _, holder in cells(date, "held")}
+        assert all(date < first_days[id] for id in at_work & first_days.keys()), date
+        if datetime.date.fromisoformat(date).weekday() < 5:
+            check_day(date, limit=50, least_turns=PEOPLE * 4)
+        else:
+            assert not at_work, date
+    call("skills/matrix")
+
+
+def print_times():
+    for export, seconds in slowest.items():
+        print(f"{export}: {seconds * 1000:.0f} ms")
+    slowest.clear()
+
+
 def main():
     sign_in()
     today = datetime.date.fromisoformat(call("board/of_day", chosen=None)["today"])
@@ -126,9 +158,11 @@ def main():
         check_day(date, limit=27, least_turns=PEOPLE * 3)
 
     plan_a_last_day(dates[-1])
+    print_times()
 
-    for export, seconds in slowest.items():
-        print(f"{export}: {seconds * 1000:.0f} ms")
+    print("With absences and closed days:")
+    plan_around_absences(today, dates)
+    print_times()
 
 
 settings = {"ADMIN_EMAIL": ADMIN["email"], "ADMIN_PASSWORD": ADMIN["password"], "SMTP": "log"}
