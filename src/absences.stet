@@ -6,8 +6,8 @@ import ../share/consent { Consent }
 import ../share/wording { month_and_day }
 import ./attendance { Absence, RoundNumber, Span }
 import ./reopening
-import ./skills
 import ./state { State }
+import ./stations
 
 // This and `change` return what to tell the supervisor, if any qualification ends in that time.
 export mutation record(
@@ -23,7 +23,7 @@ export mutation record(
   check_span(db, now, span, none)
   save(edit db, operator_id, Absence { id: tx.new_id(), span })
   reopening.settle(edit db, staff, now, consent)
-  last_days_notice(db, now, operator_id, span)
+  last_days_notice(db, operator_id, span)
 }
 
 // allow(mass-assignment): What was seen is only compared.
@@ -40,7 +40,7 @@ export mutation change(
   check_span(db, now, span, was.span)
   save(edit db, operator_id, Absence { id: was.id, span })
   reopening.settle(edit db, staff, now, consent)
-  last_days_notice(db, now, operator_id, span)
+  last_days_notice(db, operator_id, span)
 }
 
 // allow(mass-assignment): What was seen is only compared.
@@ -57,6 +57,13 @@ fn absence_as_seen(db: State, operator_id: Str, seen: Seen<Absence>) -> Absence 
 }
 
 fn save(edit db: State, operator_id: Str, absence: Absence) {
+  claim if succeeds { state.spares_work(old db, operator_id, absence.span) }
+  claim identical(db, State { ..old db, absences: db.absences })
+  claim db.absences.differs_only_at(old db.absences, operator_id)
+  claim db.absences_of(operator_id).has(absence) and every kept in db.absences_of(operator_id) {
+    kept == absence or (old db).absences_of(operator_id).has(kept)
+  }
+
   others = db.absences_of(operator_id).filter(it => it.id != absence.id)
   db.absences.put(operator_id, others + [absence])
   Span { first_day, last_day, .. } = absence.span
@@ -90,11 +97,12 @@ fn check_round(db: State, date: Date, round: RoundNumber?, field: Str) {
   }
 }
 
-fn last_days_notice(db: State, now: Moment, operator_id: Str, span: Span) -> Text? {
-  ending = skills.skills_of(db, operator_id, db.today(now))
-    .filter(skill => span.touches(skill.through))
-    .sorted_by(skill => skill.through)
-    .map(skill => Text("{db.station_name(skill.station_id)} ({month_and_day(skill.through)})"))
+fn last_days_notice(db: State, operator_id: Str, span: Span) -> Text? {
+  ending = stations.in_use(db).filter_map(station => {
+    last_day = try db.qualification(operator_id, station.id)?.through
+    if span.touches(last_day) { Text("{station.name} ({month_and_day(last_day)})") } else { none }
+  })
+
   if ending.is_empty() { return none }
   "Qualifications whose last day is within this absence: {ending.join(", ")}."
 }

@@ -24,6 +24,11 @@ pub fn Span.touches(self, date: Date) -> Bool { @first_day <= date <= @last_day 
 
 // `round` counts from 0, as a slot's does.
 pub fn Span.covers(self, date: Date, round: Size) -> Bool {
+  claim result
+    == (@touches(date)
+      and (if date == @first_day and @first_round is some(first) { first <= round + 1 })
+      and (if date == @last_day and @last_round is some(last) { round + 1 <= last }))
+
   has_begun = @first_day < date or (@first_day == date and (@first_round else 1) <= round + 1)
   has_ended =
     @last_day < date or (@last_day == date and @last_round is some(last) and last <= round)

@@ -29,6 +29,7 @@ pub fn settle(
   claim if succeeds { state.upcoming_turns_fit(db, now) }
   claim if succeeds { state.upcoming_turns_are_rated(db, now) }
   claim if succeeds { state.upcoming_turns_are_covered(db, now) }
+  claim if succeeds { state.upcoming_turns_are_at_work(db, now) }
   claim identical(db, State { ..old db, days: db.days })
   claim every date: Date {
     is_left_alone(old db, db, date) or is_settled(old db, db, date, now)
@@ -36,7 +37,7 @@ pub fn settle(
 
   claim every date: Date {
     if (old db).days.row(date) is some(was) and db.days.row(date) is some(day) {
-      keeps_what_fits(db, date, was, day, now)
+      keeps_what_fits(db, date, was, day, now) and state.reopens_fairly(db, date, was, day, now)
     }
   }
 
@@ -74,6 +75,10 @@ pub fn settle(
       if unsettled.days.row(other) is some(was) and db.days.row(other) is some(day) {
         is_rated_afresh(unsettled, was, day, now) and state.upcoming_are_rated(unsettled, day, now)
       }
+    }
+
+    invariant every other in dates[..done] {
+      if db.days.row(other) is some(day) { state.upcoming_are_at_work(unsettled, other, day, now) }
     }
 
     invariant has_new_rounds or every other: Date { keeps_rounds(unsettled, db, other) }
@@ -114,6 +119,7 @@ fn rebooked(db: State, user: User, date: Date, was: Day, now: Moment, has_new_ro
   claim is_rebooking(db, date, was, result, now)
   claim is_rated_afresh(db, was, result, now) and state.upcoming_are_rated(db, result, now)
   claim state.day_is_covered(db, date, result, now)
+  claim state.upcoming_are_at_work(db, date, result, now)
   claim keeps_what_fits(db, date, was, result, now)
   claim has_new_rounds or identical(result.rounds, was.rounds)
 
@@ -137,6 +143,7 @@ fn rebooked(db: State, user: User, date: Date, was: Day, now: Moment, has_new_ro
     invariant is_rated_afresh(db, was, day, now) and state.upcoming_are_rated(db, day, now)
     invariant keeps_started(was, day, now)
     invariant state.day_is_covered(db, date, day, now)
+    invariant state.upcoming_are_at_work(db, date, day, now)
     invariant every id: Text {
       day.is_within(id, state.own_limits(db, id, date)) or is_spared(was, day, id, now)
     }
@@ -189,6 +196,12 @@ fn consent_to(reopened: [Booking]) -> Consent {
 // A mutation that may rule out turns on these days calls this before `settle`, since no consent can
 // make up for it.
 pub fn check_spares_work(db: State, dates: [Date]) {
+  claim succeeds == every date in dates {
+    if db.days.row(date) is some(day) {
+      every turn in day.turns { not (turn.is_worked() and db.rules_out(date, turn)) }
+    }
+  }
+
   worked = dates.flat_map(date => {
     ruled_out = db.day(date).turns.filter(turn => turn.is_worked() and db.rules_out(date, turn))
     ruled_out.map(turn => Booking(date, turn))

@@ -130,23 +130,23 @@ pub State is saved_state.Stored {
     )
     proved require kept_attendance
 
-    is_same_attendance = leaves_attendance_alone(before, after)
+    rules_out_no_more = adds_no_absence(before, after) and leaves_calendar_alone(before, after)
     kept_upcoming = tx.keeps_rule(
       "an absence or a closed day leaves no upcoming turn ruled out",
-      is_same_attendance or upcoming_turns_are_at_work(after, tx.now),
+      rules_out_no_more or upcoming_turns_are_at_work(after, tx.now),
     )
     proved require kept_upcoming
 
     kept_work = tx.keeps_rule(
       "an absence or a closed day rules out no worked turn",
-      is_same_attendance
+      rules_out_no_more
         or (absences_spare_work(before, after) and closes_no_worked_day(before, after)),
     )
     proved require kept_work
 
     kept_terms = tx.keeps_rule(
       "an absence or a closed day changes no qualification",
-      is_same_attendance or leaves_qualifications_alone(before, after),
+      leaves_attendance_alone(before, after) or leaves_qualifications_alone(before, after),
     )
     proved require kept_terms
   }
@@ -196,7 +196,11 @@ fn leaves_setup_alone(before: State, after: State, user_id: Str) -> Bool {
 
 fn leaves_attendance_alone(before: State, after: State) -> Bool {
   after.absences.all_changes(before.absences, (_, _, _) => false)
-    and after.weekdays == before.weekdays
+    and leaves_calendar_alone(before, after)
+}
+
+fn leaves_calendar_alone(before: State, after: State) -> Bool {
+  after.weekdays == before.weekdays
     and after.single_dates.all_changes(before.single_dates, (_, _, _) => false)
 }
 
@@ -447,19 +451,22 @@ fn adds_no_time(before: State, after: State, ids: (Text, Text), now: Moment) -> 
 }
 
 fn reopens_only_unfit_turns(before: State, after: State, now: Moment) -> Bool {
-  all_changed_days(before, after, (date, was, day) => {
-    is_fair = was.turns.all(turn => {
-      if day.has_booking(turn) or turn.is_worked() { return true }
-      day.taken_back.has(turn)
-        and (has_lost_its_place(after, was, day.rounds.size, turn)
-          or passes_a_limit(after, date, was, day.rounds, day.turns, turn, now)
-          or not after.is_qualified(turn.operator_id, turn.slot.station_id, date)
-          or after.rules_out(date, turn))
-    })
+  all_changed_days(before, after, (date, was, day) => reopens_fairly(after, date, was, day, now))
+}
 
-    // The invariant lets in no day whose turns clash with each other, but a proof starts from any.
-    is_fair or not was.is_orderly()
+// `settle` claims this very function, which saves each route's proof from looking inside it.
+pub fn reopens_fairly(db: State, date: Date, was: Day, day: Day, now: Moment) -> Bool {
+  is_fair = was.turns.all(turn => {
+    if day.has_booking(turn) or turn.is_worked() { return true }
+    day.taken_back.has(turn)
+      and (has_lost_its_place(db, was, day.rounds.size, turn)
+        or passes_a_limit(db, date, was, day.rounds, day.turns, turn, now)
+        or not db.is_qualified(turn.operator_id, turn.slot.station_id, date)
+        or db.rules_out(date, turn))
   })
+
+  // The invariant lets in no day whose turns clash with each other, but a proof starts from any.
+  is_fair or not was.is_orderly()
 }
 
 // Its station, its operator or its round has gone. A day can't drop a round that the line still
@@ -504,6 +511,13 @@ fn books_and_marks_only_at_work(before: State, after: State) -> Bool {
   })
 }
 
+fn adds_no_absence(before: State, after: State) -> Bool {
+  after.absences.all_changes(before.absences, (id, _, _) => {
+    were = before.absences_of(id)
+    after.absences_of(id).all(absence => were.has(absence))
+  })
+}
+
 pub fn upcoming_turns_are_at_work(db: State, now: Moment) -> Bool {
   db.unfinished_dates(now).all(date => {
     day = db.days.get(date) else return true
@@ -519,11 +533,11 @@ pub fn upcoming_are_at_work(db: State, date: Date, day: Day, now: Moment) -> Boo
 fn absences_spare_work(before: State, after: State) -> Bool {
   after.absences.all_changes(before.absences, (id, _, _) => {
     were = before.absences_of(id)
-    after.absences_of(id).all(absence => were.has(absence) or spares_work(after, id, absence.span))
+    after.absences_of(id).all(absence => were.has(absence) or spares_work(before, id, absence.span))
   })
 }
 
-fn spares_work(db: State, operator_id: Str, span: Span) -> Bool {
+pub fn spares_work(db: State, operator_id: Str, span: Span) -> Bool {
   db.days.all().from(span.first_day).through(span.last_day).keys().all(date => {
     day = db.days.get(date) else return true
     day.turns.all(turn => {
@@ -535,9 +549,9 @@ fn spares_work(db: State, operator_id: Str, span: Span) -> Bool {
 }
 
 fn closes_no_worked_day(before: State, after: State) -> Bool {
-  after.days.all().keys().all(date => {
+  before.days.all().keys().all(date => {
     if after.is_open(date) or not before.is_open(date) { return true }
-    day = after.days.get(date) else return true
+    day = before.days.get(date) else return true
     day.turns.all(turn => not turn.is_worked())
   })
 }

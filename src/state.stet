@@ -1,5 +1,6 @@
 // What the server saves. Rows are held in memory, and each change is synced to a log on disk before
 // the reply is sent. rules.stet has the rules that those changes follow.
+part attendance_spec
 part renewal_spec
 part rules
 
@@ -170,20 +171,19 @@ pub fn State.runs_on_weekday(self, date: Date) -> Bool {
 
 pub fn State.set_weekdays(edit self, since: Date, running: Weekdays) {
   claim identical(self, State { ..old self, weekdays: @weekdays })
-  claim every date: Date {
-    @runs_on_weekday(date)
-      == if date < since {
-        (old self).runs_on_weekday(date)
-      } else {
-        running.has(attendance.weekday_of(date))
-      }
-  }
+  claim has_new_weekdays(old self, self, since, running)
 
   @weekdays.retain(dated => dated.since < since)
   @weekdays.push(DatedWeekdays { since, running })
 }
 
 pub fn State.is_open(self, date: Date) -> Bool {
+  claim result == match @single_dates.row(date) {
+    some(:open) => true
+    some(:closed) => false
+    none => @runs_on_weekday(date)
+  }
+
   opening = @single_dates.get(date) else return @runs_on_weekday(date)
   opening is :open
 }
@@ -193,6 +193,8 @@ pub fn State.absences_of(self, operator_id: Str) -> List<Absence> {
 }
 
 pub fn State.is_away(self, operator_id: Str, date: Date, round: Size) -> Bool {
+  claim result == has_absence(self, operator_id, date, round)
+
   @absences.read(operator_id, own => own.any(it => it.span.covers(date, round))) == true
 }
 
@@ -202,6 +204,8 @@ pub fn State.ruled_out(self, operator_id: Str, date: Date, round: Size) -> Ruled
 }
 
 pub fn State.rules_out(self, date: Date, turn: Turn) -> Bool {
+  claim result == (not @is_open(date) or has_absence(self, turn.operator_id, date, turn.slot.round))
+
   @ruled_out(turn.operator_id, date, turn.slot.round) is not none
 }
 
@@ -296,6 +300,8 @@ pub fn State.latest_sign_off(self, operator_id: Str, station_id: Str) -> Term? {
 
 // Whether the line is open that day, and the person isn't away for every round.
 fn State.is_at_work(self, operator_id: Str, date: Date) -> Bool {
+  claim result == is_chance(self, operator_id, date)
+
   if not @is_open(date) { return false }
   for round in 0..@round_count(date) {
     if not @is_away(operator_id, date, round) { return true }
@@ -306,14 +312,27 @@ fn State.is_at_work(self, operator_id: Str, date: Date) -> Bool {
 
 // The latest day of a term on which its holder is at work, or none if there's no such day.
 pub fn State.last_chance(self, operator_id: Str, term: Term) -> Date? {
+  claim match result {
+    some(date) => is_last_chance(self, operator_id, term, date)
+    none => every date: Date {
+      if term.covers(date) { not is_chance(self, operator_id, date) }
+    }
+  }
+
   var date = term.through
   while term.since <= date {
+    invariant date <= term.through and every later: Date {
+      if date < later <= term.through { not is_chance(self, operator_id, later) }
+    }
+
     if @is_at_work(operator_id, date) { return date }
 
     // The days between an absence's ends are whole, so months are passed in one step.
-    around =
-      @absences_of(operator_id).first_where(it => it.span.first_day < date < it.span.last_day)
-    date = if around is some(absence) { absence.span.first_day } else { try date.plus_days(-1) }
+    day_before = try date.plus_days(-1)
+    date = @absences.read(operator_id, own => {
+      own.first_where(it => it.span.first_day < date < it.span.last_day)?.span.first_day
+        else day_before
+    }) else day_before
   }
 
   none
@@ -329,6 +348,23 @@ pub fn State.days_left_to_renew(
   term: Term,
   date: Date,
 ) -> Int? {
+  // A turn that's said to save a qualification gains it a day on which its holder is at work.
+  claim if result is not none {
+    @stations.row(station_id) is some(station) and any gained: Date {
+      term.through < gained
+        and time.days_between(date, gained) <= station.lapse_days
+        and is_chance(self, operator_id, gained)
+    }
+  }
+
+  claim if result is some(days_left) {
+    any last: Date {
+      is_last_chance(self, operator_id, term, last)
+        and days_left == time.days_between(date, last)
+        and 0 <= days_left <= 7
+    }
+  }
+
   if not term.covers(date) { return none }
 
   last_chance = try @last_chance(operator_id, term)

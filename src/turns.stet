@@ -104,6 +104,7 @@ fn book(edit db: State, user: User, now: Moment, date: Date, assignments: [Assig
       was.turns.has(turn) or state.is_covered(db, turn.operator_id, turn.slot.station_id, date)
     }
 
+    invariant every turn in day.turns { was.turns.has(turn) or not db.rules_out(date, turn) }
     invariant identical(day.rounds, was.rounds)
     invariant access.is_supervisor(user) or every turn in day.turns {
       was.turns.has(turn) or (turn.operator_id == user.id and was.is_upcoming(turn, now))
