@@ -31,3 +31,24 @@ spec fn is_last_chance(db: State, operator_id: Str, term: Term, date: Date) -> B
     if date < later <= term.through { not is_chance(db, operator_id, later) }
   }
 }
+
+spec fn is_about_to_lapse(db: State, operator_id: Str, term: Term, date: Date) -> Bool {
+  any last: Date {
+    is_last_chance(db, operator_id, term, last) and 0 <= time.days_between(date, last) <= 7
+  }
+}
+
+// Among the days that a turn on that date would add, there's one on which the person is at work.
+spec fn gains_a_chance(
+  db: State,
+  operator_id: Str,
+  station_id: Str,
+  term: Term,
+  date: Date,
+) -> Bool {
+  station = db.stations.row(station_id) else return false
+  renewed_through = date.plus_days(station.lapse_days) else return false
+  any gained: Date {
+    term.through < gained <= renewed_through and is_chance(db, operator_id, gained)
+  }
+}

@@ -348,20 +348,13 @@ pub fn State.days_left_to_renew(
   term: Term,
   date: Date,
 ) -> Int? {
-  // A turn that's said to save a qualification gains it a day on which its holder is at work.
-  claim if result is not none {
-    @stations.row(station_id) is some(station) and any gained: Date {
-      term.through < gained
-        and time.days_between(date, gained) <= station.lapse_days
-        and is_chance(self, operator_id, gained)
-    }
-  }
-
+  claim (result is not none)
+    == (term.covers(date)
+      and is_about_to_lapse(self, operator_id, term, date)
+      and gains_a_chance(self, operator_id, station_id, term, date))
   claim if result is some(days_left) {
     any last: Date {
-      is_last_chance(self, operator_id, term, last)
-        and days_left == time.days_between(date, last)
-        and 0 <= days_left <= 7
+      is_last_chance(self, operator_id, term, last) and days_left == time.days_between(date, last)
     }
   }
 
