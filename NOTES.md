@@ -1,7 +1,9 @@
 # Notes
 
 ## Open questions
-There are none.
+It says what the app does today.
+
+- **Should a turn that's booked more than 7 days before a last chance stop that qualification from being favored?** It doesn't until it's marked, even if it would give a later last chance. The app already worked that way with a last day, and every answer has to stay the same where there are no absences or closed days. The alternative is to count any such turn, which would favor fewer people.
 
 ## Rules that always hold
 A *round* is the time between two breaks. A *turn* is one station for one round of one day. It's *ruled out* if its day is closed, or its person is away for that round. A qualification's *last chance* is the latest day, up to its last day, on which the line is open and the person isn't away for every round.

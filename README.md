@@ -3,14 +3,16 @@
 A rotation board for one assembly line. It spreads the strain on wrists, shoulders and back across the day, and keeps operators' qualifications from lapsing.
 
 - **Operators** claim turns on a live board, see their strain against the limits, and are pointed to the turn that would save a qualification.
-- **Supervisors** rate the stations, set the limits and record who is qualified. They fill a day from suggestions, mark what was worked, and can put someone on light duty, with lower limits that coworkers can't see.
+- **Supervisors** rate the stations, set the limits and record who is qualified. They fill a day from suggestions, mark what was worked, and can put someone on light duty, with lower limits that coworkers can't see. They record absences on a person's page, and close days under Days.
+
+A turn is *ruled out* if its day is closed or its person is away. A qualification keeps running meanwhile, so warnings and suggestions count to its *last chance*, the last of its days on which that person is at work.
 
 NOTES.md has the rules, and the questions that are still open.
 
 ## What it doesn't do
 - **It doesn't suit a line where people work straight on from one day's board into the next.** Each day is judged alone, so they could stay at one station, and take two days' strain without a pause.
 - **A sign-off's date that was typed too early can't be corrected to give more time.** Withdrawing it and recording it again gives no later last day. Only a worked turn does, or a new sign-off once that day has passed.
-- **The day's plan doesn't try every arrangement.** It leaves a qualification that's on its last day without a turn only if none would fit, even after dropping the suggestions that save no last-day qualification, and moving any one of the others to another round. So it can miss one that would take two moves, and it never moves a booked turn. It can also leave open a turn that another plan would fill.
+- **The day's plan doesn't try every arrangement.** It leaves a qualification that's on its last chance without a turn only if none would fit, even after dropping the suggestions that save no such qualification, and moving any one of the others to another round. So it can miss one that would take two moves, and it never moves a booked turn. It can also leave open a turn that another plan would fill.
 - **It can't recall what an older build didn't keep.** A qualification that such a build withdrew is signed off for a whole period, and a station's earliest known ratings stand for all the time before them.
 
 ## Starting it
@@ -27,33 +29,38 @@ Open http://127.0.0.1:8080, sign in with those, and follow "Set up your line". E
     stet accept                       # records the saved types, after they change
 
 ## What's proved
-These are proved of every change that the server can make, and checked again as each is saved (src/rules.stet). *Setup* is the crew, stations, limits, light duty, sign-offs and rounds.
+These are proved of every change that the server can make, and checked again as each is saved (src/rules.stet). *Setup* is the crew, stations, limits, light duty, sign-offs, rounds, absences and closed days.
 
 - No booking or new rating takes anyone over a daily limit, and a new limit leaves no upcoming turn over it.
 - A turn is booked with the ratings that its station had when its round started, or with the present ones if that's still to come. A new rating reaches every upcoming turn, and a turn whose round is moved gets the ratings of its new start. One that has started is given no others, and no change rewrites a station's past ratings.
 - A turn has one person, and only an open turn is booked. On a day's board, nobody is at two stations in one round, or at one for two rounds in a row.
 - Only someone who is qualified on the day is booked. Every upcoming turn is still qualified after a sign-off is withdrawn or replaced, or a mark is taken back.
+- A turn that's ruled out is never booked, entered late or marked as worked. A new or changed absence, and a change of weekdays or of a single date, leave no upcoming turn ruled out, and rule out none that's marked as worked.
+- No change to absences or closed days touches a sign-off or a worked turn, which are all that a qualification's last day comes from.
 - Only a supervisor marks a turn as worked, and only once it has started. The mark renews for exactly the station's period if the person was qualified that day, and otherwise not at all.
 - A current qualification can't be signed off again without being withdrawn. Until it would have lapsed, its sign-off is remembered, and no new one runs any later.
 - A change of setup leaves started and worked turns as they were, and their day's rounds too. Only a new schedule changes any day's rounds. No change removes a turn that has started and is marked as worked.
-- A change of setup, or taking a mark back, reopens a turn only if it has lost its station, person, round or qualification, or would pass a limit on top of that person's earlier turns. Each is listed as lost.
+- A change of setup, or taking a mark back, reopens a turn only if it has lost its station, person, round or qualification, is ruled out, or would pass a limit on top of that person's earlier turns. Each is listed as lost.
 - An operator can only claim or give back their own upcoming turns. They can't change the setup or a day's rounds, and can only clear a lost turn by claiming their own again.
 
 These are proved of the functions that decide them.
 
 - A line's limits begin at 20. New ones apply from today on, and earlier days keep theirs. Light duty gives the lower of each two limits, on its own days alone. Beginning or ending it leaves earlier days as they were.
 - A station's first ratings reach back without end. New ones apply after the moment that they're saved, and earlier moments keep theirs.
+- In the rules above, a turn is ruled out exactly when its day is closed, or its round is between the ends of one of that person's absences. A single date overrides its weekday. A line begins with all seven, and new weekdays leave the days before their first as they were.
+- A last chance is the latest day, from the sign-off through the last day, on which the line is open and the person isn't away for every round. There's none only if there's no such day.
+- A turn on a day when someone is qualified counts as saving that qualification exactly when its last chance is from 0 to 7 days off, and the turn would add a day on which they're at work.
 - In the rules above, someone is qualified on a day exactly when they were signed off by then, and that sign-off or a turn of theirs there that's marked as worked lasts through it.
 - The last day that's shown for a qualification outlasts its sign-off only through such a turn. It counts every such turn.\*
 - A day accepts a turn exactly when it clashes with none and fits all three limits. A claim that breaks no rule is accepted,\* and an accepted claim is on the board.
-- Marking marks the turns that were chosen, and no others.
+- Marking marks the turns that were chosen, apart from any that are ruled out, and no others.
 - Mending the board after a change takes nobody's turn unless it's in a list that the supervisor has agreed to. A list is known by its hash, and that different lists get different ones is only tested.
-- Of the people that ranking is given, it lists exactly those who could take the turn. Those with 7 days or fewer left come first, soonest first, unless they have a turn there that day or ranking is told that this one would save nothing.
+- Of the people that ranking is given, it lists exactly those who could take the turn. Those with 7 days or fewer to their last chance come first, soonest first, unless they have a turn there that day that isn't ruled out, or ranking is told that this one would save nothing.
 - Asked for a coworker's light duty or limits, src/access.stet gives an operator no light duty and the line's limits. No other code but the rules can look inside one.
 
 Where the proofs stop:
 - The two with a \* suppose that the store's index of renewals is in order, which the prover can't show.
-- They take on trust Stet's store, who is signed in, which day is today, when a round starts, and which days may still have a turn to come.
+- They take on trust Stet's store, who is signed in, which day is today, which weekday a date is, when a round starts, and which days may still have a turn to come.
 - They cover this build's changes, and not rows that another build saved. Only the rule against clashes is checked on those, at a start.
 - They say nothing of a call that panics, which saves nothing.
 
@@ -64,21 +71,22 @@ Where the proofs stop:
 - The index's order, the clock and the time zones.
 - That after a change of rounds or time zone, every shift that isn't over has the latest limits and light duty, and none overlaps another from then on (src/changeover.tests).
 - That a retired station, a person who has left and a round that was dropped keep no upcoming turn.
-- That the other routes save what they're asked to, and that replies show what's saved. src/model.tests compares bookings, marks, ratings, limits, light duty and sign-offs with a plain model, on generated steps.
+- That the other routes save what they're asked to, and that replies show what's saved. src/model.tests compares bookings, marks, ratings, limits, light duty, sign-offs, absences, closed days and last chances with a plain model, on generated steps.
+- That new weekdays begin tomorrow, which dates and rounds may be entered, and what the supervisor is told on saving an absence.
 - That a qualification that's recorded again gets all the time that it may, and what the supervisor is told if it's cut short.
-- What ranking is given, such as the ratings of a round that has started, who already has a turn to renew with on another day and whether a turn would add any time, and its order among people who are equally near a lapse.
-- The plan for a whole day. On generated boards, src/ranking.tests books all of it, and tries every single move for each last-day qualification that it leaves out.
+- What ranking is given, such as the ratings of a round that has started, who is away, their last chances and who already has a turn to renew with on another day, and its order among people who are equally near a lapse.
+- The plan for a whole day. On generated boards, src/ranking.tests books all of it, and tries every single move for each last-chance qualification that it leaves out.
 - Who may see what. A test compares a coworker's replies with someone's light duty and without it. A coworker can still see that turns were reopened.
 - Races, lost replies, crashes and restarts, and all that the page shows.
 
 ## Reading the code
-src/ is the server. Start with day.stet, state.stet and rules.stet, and then access.stet, which says who may do what. ranking.stet makes the suggestions, and reopening.stet mends the board after a change. Each *_spec.stet has the definitions that claims use. site/ is the page, and share/ is what both use. src/sample.tests sets up the line that most tests start from.
+src/ is the server. Start with day.stet, state.stet and rules.stet, and then access.stet, which says who may do what. ranking.stet makes the suggestions, and reopening.stet mends the board after a change. attendance.stet has what absences and closed days are, and absences.stet and closed_days.stet change them. Each *_spec.stet has the definitions that claims use. site/ is the page, and share/ is what both use. src/sample.tests sets up the line that most tests start from.
 
 The page uses Stet's look, data tables, dialogs, menus, toasts, tooltips, combobox, avatars and icons. It leaves these out:
 - extra/sortable, since a turn is a fixed place that the server has to agree to, and not a position in a list.
 - Tabs, since each day is a link with an address of its own.
 - Shortcuts, since a factory floor mostly uses touch screens.
-- MultiSelect, since each qualification needs a date of its own.
+- MultiSelect, since each qualification needs a date of its own, and seven weekdays are quicker to tick as checkboxes.
 
 ## Putting it online
 Stet's pages are experimental, and `stet doc KNOWN.pages` lists their known bugs.
