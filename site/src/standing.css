@@ -1,3 +1,2 @@
 .both-dates { display: flex; flex-wrap: wrap; column-gap: .3em; color: var(--muted-foreground) }
 .both-dates span { white-space: nowrap }
-td .both-dates { font-size: .75rem }
