@@ -1,9 +1,7 @@
 # Notes
 
 ## Open questions
-It says what the app does today.
-
-- **Should a turn that's booked more than 7 days before a last chance stop that qualification from being favored?** It doesn't until it's marked, even if it would give a later last chance. The app already worked that way with a last day, and every answer has to stay the same where there are no absences or closed days. The alternative is to count any such turn, which would favor fewer people.
+There are none.
 
 ## Rules that always hold
 A *round* is the time between two breaks. A *turn* is one station for one round of one day. It's *ruled out* if its day is closed, or its person is away for that round. A qualification's *last chance* is the latest day, up to its last day, on which the line is open and the person isn't away for every round.
@@ -22,12 +20,14 @@ A *round* is the time between two breaks. A *turn* is one station for one round 
 12. Nobody has an upcoming turn, is entered late, or is marked as having worked, in a round when they're away or the line is closed.
 13. No absence or closed day changes a qualification's last day.
 14. Where there are no absences or closed days, a last chance is the last day, and no turn is ruled out.
+15. Looking at who could cover a turn changes nothing, and the turn stays with its holder.
+16. An operator gets that list only for an upcoming turn of their own.
 
 | Who | May see | May do |
 |-|-|-|
 | A visitor | The sign-in form | Sign in, accept an invitation, or reset their password |
-| An operator | The board, the stations, the closed days, everyone's strain, qualifications and absences, and their own light duty | Claim a turn for themselves, and give it back, until it starts |
-| A supervisor | All that, and the suggestions, everyone's light duty and their email addresses | Rate stations, set limits and rounds, close and open days, record qualifications and absences, book and unbook anyone, mark turns, and invite or disable operators |
+| An operator | The board, the stations, the closed days, everyone's strain, qualifications and absences, their own light duty, and who could cover their own upcoming turns | Claim a turn for themselves, and give it back, until it starts |
+| A supervisor | All that, and the suggestions, who could cover anyone's upcoming turn, everyone's light duty and their email addresses | Rate stations, set limits and rounds, close and open days, record qualifications and absences, book and unbook anyone, mark turns, and invite or disable operators |
 | An admin | The same | The same, and give out roles |
 
 ## Other rules
@@ -47,6 +47,7 @@ A *round* is the time between two breaks. A *turn* is one station for one round 
 - A qualification that has lapsed, or would have if it hadn't been withdrawn, can be signed off again for a whole period, as after retraining. Before that, recording it again gives no later last day than it had, and the supervisor is told if that's less than a whole period. An earlier date can shorten it, and the shorter last day is then the one that counts.
 - The days that a qualification has left count to its last chance, which the plan treats as its last day. It's about to lapse when that's 7 days off or fewer, and still counts as that once no chance is left.
 - A qualification is favored for the turns in those last days that would give it a later last chance, until one of those is booked and isn't ruled out. Only those are pointed out as saving it. After that, suggestions favor whoever would be least near a limit.
+- A turn that's booked more than 7 days before a last chance doesn't stop that qualification from being favored until it's marked, even if it would give a later last chance.
 - Where a last chance isn't the last day, the qualifications page and the person's page give both. Once it has passed, they say that none is left.
 - New limits apply from today, and new ratings to the turns that haven't started. New rounds apply to each day on which no turn has started when they're saved, and its turns keep their rounds' numbers. They're refused if another day's shift would overlap what's left of one that has begun.
 - A shift that has begun is today until it ends, even after a change of time zone or rounds. If such a change takes today back, the limits and light duty that are in force go back with it. A sign-off, an absence and a change of weekdays keep the dates that they were given.
@@ -63,3 +64,6 @@ A *round* is the time between two breaks. A *turn* is one station for one round 
 - A turn that's ruled out can't be claimed, booked, entered late or suggested, and whoever tries is told why.
 - Ruling out upcoming turns reopens them once the supervisor agrees, and undoing the change doesn't bring them back. A change that would rule out a turn that's marked as worked is refused, and names it.
 - A turn that has started and isn't marked stays when it's ruled out, with its strain, and is flagged. It can be removed, but not marked as worked, and marking its whole round skips it.
+- "Who could cover?" is the list that a supervisor gets for an open turn, as if the holder had given this one back. It leaves out the holder, and anyone who has left or isn't signed off for the station. It reserves nothing, tells nobody, and has no button to book.
+- An operator's list goes by the line's limits for everyone, in who is offered, their order, their bars and the reasons, because of rule 7. So it can offer a coworker on light duty whose claim is then refused. A supervisor's list goes by each person's own limits.
+- The list is refused for a turn that's open or has started. If the turn starts, is reopened or changes hands while the list is open, it says which in place of the names. They come back if the same person gets the turn again.
