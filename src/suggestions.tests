@@ -1,10 +1,12 @@
 import test_tabs { css }
-import server/scenarios
+import server/scenarios { wait }
 import ./board
 import ./light_duty { sparing_wrists }
 import ./main { play }
 import ./people { invited }
-import ./sample { Line, assigning, claiming, refusal, set_up_line, slot }
+import ./sample {
+  Line, assigning, claiming, marking, refusal, set_up_line, set_up_trained_line, slot,
+}
 import ./schedule { days_after, march }
 import ./skills
 
@@ -20,6 +22,17 @@ test "a lapsing qualification is favored until a turn is booked to renew it" wit
     expect offered(line, 5, line.press) == [("Ann", none)]
     line.bo.send(claiming(3, 1, line.press))
     expect offered(line, 2, line.press) == [("Ann", none), ("Bo", none)]
+  })
+}
+
+test "a turn over 7 days before a last chance ends the favor only once it's marked" with scenarios {
+  play(() => {
+    line = set_up_trained_line(bo_at_press: 10)
+    line.bo.send(claiming(2, 1, line.press))
+    wait(24h)
+    expect offered(line, 6, line.press) == [("Bo", some(4)), ("Ann", none)]
+    line.sam.send(marking(2, 1, line.press, line.bo_id))
+    expect offered(line, 6, line.press) == [("Ann", none), ("Bo", none)]
   })
 }
 
