@@ -4,7 +4,7 @@ import time { Date }
 import server/backend { Staff, User }
 import server/private_rows
 import ../share/strain { Limits }
-import ./day { Day, Turn }
+import ./day { Day, Slot, Turn }
 import ./duty_periods { LightDuty }
 import ./roles { Role }
 import ./state { State }
@@ -48,6 +48,18 @@ pub fn release_refusal(user: User, day: Day, turn: Turn, now: Moment) -> Text? {
   if turn.operator_id != user.id { return "That isn't your turn." }
   if day.has_started(turn.slot.round, now) { return "That round has started. Ask your supervisor." }
   none
+}
+
+// Returns why `user` may not see who could cover `holder_id`'s turn, or none if they may. A list
+// that's open shows this in place of the names, so it says what has become of the turn.
+pub fn cover_refusal(user: User, day: Day, slot: Slot, holder_id: Str, now: Moment) -> Text? {
+  is_own = holder_id == user.id
+  if not is_own and not is_supervisor(user) { return "That isn't your turn." }
+
+  lost = if is_own { "is no longer yours. It " } else { "" }
+  turn = day.turn_at(slot) else return "This turn {lost}has been reopened."
+  if turn.operator_id != holder_id { return "This turn {lost}has changed hands." }
+  if day.is_upcoming(turn, now) { none } else { "This turn has started." }
 }
 
 // Returns none if there's none, and also if `user` may not know.

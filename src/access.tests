@@ -6,6 +6,7 @@ import ./absences { days }
 import ./account { joined, signed_in }
 import ./attendance { Absence }
 import ./closed_days { setting }
+import ./cover { covering }
 import ./light_duty { sparing_wrists }
 import ./main { play }
 import ./marks
@@ -50,6 +51,13 @@ test "a coworker can't tell that someone is on light duty" with scenarios {
       outsiders: [line.bo, anonymous()],
       () => line.sam.post_call(sparing_wrists(line.ann_id)),
     )
+
+    // Ann could cover either of these by the line's limits, and only the second by her own.
+    for day in [1, 2] {
+      line.bo.send(claiming(day, 4, line.weld))
+      _ = line.bo.send(covering(day, 4, line.weld, line.bo_id))
+    }
+
     have_bo_try_the_rest(line)
   })
 }
@@ -63,6 +71,7 @@ fn have_bo_try_the_rest(line: Line) {
   expect line.bo.send(
     Server.suggestions.for_turn(seen.value.date, sample.slot(4, line.weld))
   ) fails _
+  _ = line.bo.send(covering(1, 2, line.press, line.bo_id))
   line.bo.send(Server.turns.release(seen))
 
   absence = Seen.of(Absence { id: "any", span: days(2, 3) })
@@ -79,7 +88,7 @@ const only_for_admins = """
 const only_for_supervisors = """
   /_calls/* except /_calls/account/* /_calls/reset/* /_calls/session /_calls/sign_out
   /_calls/stations/list /_calls/skills/matrix /_calls/turns/claim_turn /_calls/turns/release
-  /_calls/board/* /_calls/workloads/of_day /_calls/agenda/of_person
+  /_calls/board/* /_calls/workloads/of_day /_calls/agenda/of_person /_calls/cover/of_turn
   """
 
 const only_for_the_crew = """
@@ -115,6 +124,7 @@ fn book_turns(name: Str, admin: TestClient, user: TestClient) {
   station = admin.send(Server.stations.add(rated("Station of {name}", 1, 1, 1)))
   _ = admin.send(Server.skills.sign_off(operator_id, station, march(1)))
   user.send(claiming(2, 1, station))
+  _ = user.send(covering(2, 1, station, operator_id))
   admin.send(sample.assigning(3, 1, station, operator_id))
   both = [1, 3].map(round => Assignment { slot: sample.slot(round, station), operator_id })
   admin.send(Server.turns.assign_all(march(4), both))

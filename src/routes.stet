@@ -7,6 +7,7 @@ import ./account_mail
 import ./agenda
 import ./board
 import ./closed_days
+import ./cover
 import ./light_duty
 import ./line
 import ./marks
@@ -33,6 +34,7 @@ pub fn add(edit router: backend.Router) {
   agenda.add_routes(edit router)
   board.add_routes(edit router)
   closed_days.add_routes(edit router)
+  cover.add_routes(edit router)
   light_duty.add_routes(edit router)
   line.add_routes(edit router)
   marks.add_routes(edit router)

@@ -1,4 +1,5 @@
-// Suggestions for open turns. They take light duty into account, so only supervisors see them.
+// Suggestions for open turns. They take light duty into account, so only supervisors can ask for
+// them. cover.stet gives an operator the choices for a turn of their own, without light duty.
 import time { Date }
 import server/backend { Now, Staff, User }
 import ./access
@@ -12,7 +13,7 @@ import ./workloads { Workload }
 
 pub data Suggestion { assignment: Assignment, name: Text, lapses_in: Int? }
 
-fn crew_on(db: State, user: User, date: Date) -> List<Operator> {
+pub fn crew_on(db: State, user: User, date: Date) -> List<Operator> {
   db.crew_ids().map(id => Operator(db, user, id, date))
 }
 
@@ -39,10 +40,21 @@ pub data Unavailable { key id: Text, name: Text, reason: Text }
 pub data Choices { available: List<Available> = [], unavailable: List<Unavailable> = [] }
 
 export query for_turn(staff: Staff, db: State, now: Now, date: Date, slot: Slot) -> Choices {
+  user = access.as_user(staff)
+  choices(db, user, now, date, db.day(date), slot, crew_on(db, user, date))
+}
+
+pub fn choices(
+  db: State,
+  user: User,
+  now: Moment,
+  date: Date,
+  day: Day,
+  slot: Slot,
+  crew: [Operator],
+) -> Choices {
   in_use = stations.in_use(db).first_where(it => it.id == slot.station_id) else return Choices {}
-  (user, day) = (access.as_user(staff), db.day(date))
   station = RatedStation { ..in_use, ratings: stations.ratings_for(db, day, slot, now) }
-  crew = crew_on(db, user, date)
 
   available = ranking.ranked(day, slot.round, station, crew).map(candidate => {
     id = candidate.turn.operator_id

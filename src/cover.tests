@@ -1,0 +1,201 @@
+import calls { Edit, ExportCall, Seen }
+import tasks
+import server/scenarios { TestClient, anonymous, wait }
+import ../share/strain { Limits }
+import ./absences { away, days }
+import ./board
+import ./light_duty { sparing_wrists }
+import ./line
+import ./main { play }
+import ./people { invited }
+import ./sample { Line, assigning, booking, claiming, refusal, set_up_trained_line, slot }
+import ./schedule { days_after, march }
+import ./skills
+import ./turns
+
+pub fn covering(day: Int, round_number: Int, station_id: Str, holder_id: Str) -> ExportCall<Cover> {
+  Server.cover.of_turn(march(day), slot(round_number, station_id), holder_id)
+}
+
+// Ann has the press in round 3 of March 2. She, Bo and Cy are qualified for everything.
+fn set_up(bo_at_press: Int = 31) -> (Line, TestClient) {
+  line = set_up_trained_line(bo_at_press: bo_at_press)
+  line.ann.send(claiming(2, 3, line.press))
+  (cy, _) = trained(line, "Cy", [line.press, line.weld, line.pack])
+  (line, cy)
+}
+
+fn trained(line: Line, name: Str, station_ids: [Text], through: Int = 31) -> (TestClient, Text) {
+  (client, id) = invited(name)
+  for station_id in station_ids {
+    _ = line.sam.send(Server.skills.sign_off(id, station_id, days_after(march(through), -30)))
+  }
+
+  (client, id)
+}
+
+fn anns_turn(line: Line) -> ExportCall<Cover> { covering(2, 3, line.press, line.ann_id) }
+
+fn releasing(line: Line) -> ExportCall<()> {
+  Server.turns.release(Seen.of(booking(2, 3, line.press, line.ann_id)))
+}
+
+// The list for Ann's turn, with a line for each person.
+fn listed(line: Line, viewer: TestClient) -> List<Text> {
+  choices = viewer.send(anns_turn(line)).choices
+  offered = choices.available.map(it => {
+    load = it.workload
+    left = if it.lapses_in is some(days_left) { Text(", {days_left} days left") } else { "" }
+    Text("{load.name} at {load.wrists.total}, {load.shoulders.total}, {load.back.total}{left}")
+  })
+
+  offered + choices.unavailable.map(it => Text("{it.name} can't. {it.reason}"))
+}
+
+fn book_first_round(line: Line, cy: TestClient) {
+  line.bo.send(claiming(2, 1, line.weld))
+  cy.send(claiming(2, 1, line.pack))
+}
+
+test "the list has the best fit first, and the turn stays with its holder" with scenarios {
+  play(() => {
+    (line, cy) = set_up()
+    book_first_round(line, cy)
+    was = line.sam.send(Server.board.of_day(march(2)))
+    expect listed(line, line.ann) == ["Cy at 9, 5, 7", "Bo at 15, 12, 3"]
+    expect line.sam.send(Server.board.of_day(march(2))) == was
+    expect refusal(cy, claiming(2, 3, line.press)) == "Ann already has this turn."
+    line.ann.send(releasing(line))
+    expect refusal(cy, claiming(2, 3, line.press)) is none
+  })
+}
+
+test "someone whose qualification it would save comes first" with scenarios {
+  play(() => {
+    (line, cy) = set_up(bo_at_press: 4)
+    book_first_round(line, cy)
+    expect listed(line, line.ann) == ["Bo at 15, 12, 3, 2 days left", "Cy at 9, 5, 7"]
+  })
+}
+
+fn leave_nobody_free(line: Line, cy: TestClient) {
+  line.bo.send(claiming(2, 3, line.weld))
+  cy.send(claiming(2, 2, line.press))
+  (_, di_id) = trained(line, "Di", [line.press])
+  _ = line.sam.send(away(di_id, days(2, 2)))
+  _ = trained(line, "Ed", [line.press], through: 1)
+  _ = trained(line, "Flo", [line.weld, line.pack])
+}
+
+test "each coworker who is signed off and can't take it has a reason" with scenarios {
+  play(() => {
+    (line, cy) = set_up()
+    leave_nobody_free(line, cy)
+    expect listed(line, line.ann).sorted() == [
+      "Bo can't. Already at Weld in this round.",
+      "Cy can't. That would be two rounds in a row at this station.",
+      "Di can't. Away for this round.",
+      "Ed can't. Only qualified through Mar 1.",
+    ]
+  })
+}
+
+test "someone who has left, or whose sign-off was withdrawn, isn't listed" with scenarios {
+  play(() => {
+    (line, _) = set_up()
+    (_, di_id) = trained(line, "Di", [line.press])
+    line.sam.send(Server.people.set_disabled(di_id, true))
+    line.withdraw(line.bo_id, line.press)
+    expect listed(line, line.ann) == ["Cy at 8, 3, 1"]
+  })
+}
+
+fn raise_wrists_to_23(line: Line) {
+  was = line.sam.send(Server.line.current()).limits
+  _ = line.sam.send(Server.line.set_limits(none, Edit.of(was, Limits { ..was, wrists: 23 })))
+}
+
+test "someone who would pass a limit is offered once that's raised" with scenarios {
+  play(() => {
+    (line, _) = set_up()
+    for (round, station) in [(1, line.press), (2, line.weld)] {
+      line.bo.send(claiming(2, round, station))
+    }
+
+    expect listed(line, line.ann)
+      == ["Cy at 8, 3, 1", "Bo can't. Wrists would reach 23, and the daily limit is 20."]
+    raise_wrists_to_23(line)
+    expect listed(line, line.ann) == ["Cy at 8, 3, 1", "Bo at 23, 15, 4"]
+  })
+}
+
+test "only its holder and a supervisor get the list, and only for an upcoming turn" with scenarios {
+  play(() => {
+    (line, cy) = set_up()
+    book_first_round(line, cy)
+    expect listed(line, line.sam) == ["Cy at 9, 5, 7", "Bo at 15, 12, 3"]
+    expect refusal(line.bo, anns_turn(line)) == "That isn't your turn."
+    expect line.bo.send(covering(2, 3, line.press, line.bo_id)) fails e and e.kind is :forbidden
+    expect anonymous().send(anns_turn(line)) fails e and e.kind is :signed_out
+
+    line.sam.send(assigning(1, 1, line.weld, line.ann_id))
+    for viewer in [line.ann, line.sam] {
+      expect refusal(viewer, covering(1, 1, line.weld, line.ann_id)) == "This turn has started."
+      for (round, station) in [(4, line.pack), (99, line.press), (3, "nowhere")] {
+        expect viewer.send(covering(2, round, station, line.ann_id)) fails e
+          and e.kind is :forbidden
+      }
+    }
+  })
+}
+
+test "a list that's refused says what has become of the turn" with scenarios {
+  play(() => {
+    (line, cy) = set_up()
+    line.sam.send(releasing(line))
+    expect refusal(line.ann, anns_turn(line))
+      == "This turn is no longer yours. It has been reopened."
+    expect refusal(line.sam, anns_turn(line)) == "This turn has been reopened."
+    cy.send(claiming(2, 3, line.press))
+    expect refusal(line.ann, anns_turn(line))
+      == "This turn is no longer yours. It has changed hands."
+    expect refusal(line.sam, anns_turn(line)) == "This turn has changed hands."
+  })
+}
+
+// With Pack, Bo's light duty would keep him off the list. Without, it would put him after Cy.
+test "a coworker's light duty shows in a supervisor's list, and not in an operator's"
+    with scenarios {
+  has_pack = each(false, true)
+  play(() => {
+    (line, cy) = set_up()
+    cy.send(claiming(2, 1, line.weld))
+    if has_pack { line.bo.send(claiming(2, 1, line.pack)) }
+    was = line.ann.send(anns_turn(line))
+    expect was.choices.available.map(it => it.workload.name) == ["Bo", "Cy"]
+
+    _ = line.sam.send(sparing_wrists(line.bo_id))
+    expect line.ann.send(anns_turn(line)) == was
+
+    too_much = "Wrists would reach 9, and the daily limit is 8."
+    for_bo: Text = if has_pack { "Bo can't. {too_much}" } else { "Bo at 8, 3, 1" }
+    expect listed(line, line.sam) == ["Cy at 15, 12, 3", for_bo]
+    line.ann.send(releasing(line))
+    expect refusal(line.bo, claiming(2, 3, line.press)) == if has_pack { too_much } else { none }
+  })
+}
+
+test "looking while a coworker claims never leaves the turn open" with scenarios {
+  play(() => {
+    (line, cy) = set_up()
+    simulate(only: [], () => {
+      statuses = tasks.map_index(3, i => match i {
+        0 => line.ann.post_call(anns_turn(line)).status()
+        1 => line.sam.post_call(anns_turn(line)).status()
+        else => cy.post_call(claiming(2, 3, line.press)).status()
+      })
+
+      expect statuses == [200, 200, 400] and line.held(2) == ["Ann: Press 3"]
+    })
+  })
+}
