@@ -11,6 +11,7 @@ import ./agenda
 import ./attendance { Opening, Weekday }
 import ./board
 import ./closed_days { running_on, setting }
+import ./cover
 import ./light_duty { Terms }
 import ./line
 import ./main { play }
@@ -458,7 +459,11 @@ fn change_attendance(
 fn expect_same_offer(line: Line, model: Model, turn: Held) {
   wanted = as_booking(line, turn)
   choices = line.sam.send(Server.suggestions.for_turn(wanted.date, wanted.slot))
-  offer = choices.available.first_where(it => it.workload.id == wanted.operator_id)
+  expect_offer_in(line, model, turn, choices)
+}
+
+fn expect_offer_in(line: Line, model: Model, turn: Held, choices: suggestions.Choices) {
+  offer = choices.available.first_where(it => it.workload.id == id_of(line, turn.person))
   var booked = copy model
   expect (offer is not none) == booked.book(turn)
 
@@ -466,7 +471,35 @@ fn expect_same_offer(line: Line, model: Model, turn: Held) {
   expect offer?.lapses_in == model.favors(turn)
   for body_part, gauge in [load.wrists, load.shoulders, load.back] {
     expect gauge.total == booked.strain(turn.person, turn.day, body_part)
+    expect gauge.limit == model.limit(turn.person, turn.day, body_part)
   }
+}
+
+// Only its holder and Sam get an upcoming turn's list. It's as if the turn had been given back, and
+// the holder's knows of no light duty.
+fn expect_same_cover(line: Line, model: Model, turn: Held) {
+  held = as_booking(line, turn)
+  call = Server.cover.of_turn(held.date, held.slot, held.operator_id)
+  coworker = if turn.person is :ann { Person.bo } else { Person.ann }
+  expect not accepts(line, call, coworker)
+  if model.has_started(turn) {
+    expect not accepts(line, call) and not accepts(line, call, turn.person)
+    return
+  }
+
+  var given_back = Model { ..model, held: model.held.filter(it => it != turn) }
+  wanted = Held { ..turn, person: coworker }
+  expect_only_coworker(line, given_back, wanted, line.sam.send(call).choices)
+  given_back.duties_by_day = Map()
+  holder = [line.ann, line.bo][Int(turn.person)]
+  expect_only_coworker(line, given_back, wanted, holder.send(call).choices)
+}
+
+fn expect_only_coworker(line: Line, model: Model, turn: Held, choices: suggestions.Choices) {
+  listed = choices.available.map(it => it.workload.id) + choices.unavailable.map(it => it.id)
+  is_signed_off = model.last_day(turn.person, turn.place) is not none
+  expect listed == if is_signed_off { [id_of(line, turn.person)] } else { [] }
+  expect_offer_in(line, model, turn, choices)
 }
 
 fn expect_same_day(line: Line, model: Model, day: Int) {
@@ -478,6 +511,7 @@ fn expect_same_day(line: Line, model: Model, day: Int) {
   expect shown.map(it => it.ruled_out is not none) == held.map(turn => model.is_ruled_out(turn))
   expect shown.map(it => it.lapses_in) == held.map(turn => model.saves(turn))
   expect page.is_closed != model.is_open(day)
+  for turn in held { expect_same_cover(line, model, turn) }
   for person in Person.all {
     missed = page.away.first_where(it => it.id == id_of(line, person))?.rounds else []
     expect missed.map(it => Int(it))
