@@ -5,16 +5,16 @@ import icons { Icon }
 import locale
 import time { Date }
 import widgets/dialog
-import ../../share/wording { time_left }
 import ../../src/board { Board, Holder }
 import ../../src/day { Slot }
 import ../../src/marks
-import ../../src/suggestions { Available }
+import ../../src/suggestions
 import ../../src/turns
 import ./absence_lists { flag_text }
 import ./board_grid { hours_text }
+import ./choice_list { ChoiceList }
 import ./consent_dialog { save_with_consent }
-import ./strain_gauges { RatingChips, StrainSummary }
+import ./strain_gauges { RatingChips }
 
 pub view TurnDialog(shown: Board, slot: Slot, on.close) {
   row = shown.rows.first_where(it => it.id == slot.station_id) else return
@@ -40,7 +40,7 @@ pub view TurnDialog(shown: Board, slot: Slot, on.close) {
           has_started={heading.phase is not :upcoming}
           on.mark={on.close()}
         />
-        :assignable(suggestion) => <ChoiceList
+        :assignable(suggestion) => <BookingList
           date={shown.date}
           slot={slot}
           suggested_id={suggestion?.assignment.operator_id}
@@ -107,57 +107,26 @@ fn confirms_absence(name: Str) -> Bool {
   )
 }
 
-view ChoiceList(date: Date, slot: Slot, suggested_id: Text?, on.book) {
+view BookingList(date: Date, slot: Slot, suggested_id: Text?, on.book) {
   live choices = Server.suggestions.for_turn(date, slot)
 
   if @choices is some(choices) {
-    if choices.available.is_empty() {
-      <p class="empty">"Nobody who is qualified can take this turn."</p>
-    } else {
-      <p class="muted">"Best fit first. The bars show their day with this turn added."</p>
-    }
-    <ul class="choices">
-      for person in choices.available key person.workload.id {
-        <Choice
-          person={person}
-          is_suggested={person.workload.id == suggested_id}
-          on.pick={
-            await Server.turns.assign(date, slot, person.workload.id)
+    <ChoiceList choices={choices} suggested_id={suggested_id}>
+      view button(workload) {
+        <button
+          class="end"
+          class.primary={workload.id == suggested_id}
+          aria-label="Book {workload.name}"
+          on.click={
+            await Server.turns.assign(date, slot, workload.id)
             await on.book()
           }
-        />
+        >
+          "Book"
+        </button>
       }
-    </ul>
-    if not choices.unavailable.is_empty() {
-      <h3>"Can't take it"</h3>
-      <ul class="unavailable">
-        for person in choices.unavailable {
-          <li>"{person.name} " <span class="muted">{person.reason}</span></li>
-        }
-      </ul>
-    }
+    </ChoiceList>
   } else {
     <p class="skeleton">"Loading"</p>
   }
-}
-
-view Choice(person: Available, is_suggested: Bool, on.pick) {
-  <li class.suggested={is_suggested}>
-    <div class="row">
-      <span class="person"><Avatar name={person.workload.name}/><b>{person.workload.name}</b></span>
-      if person.lapses_in is some(days_left) {
-        <span class="badge warning">{time_left(days_left)}</span>
-      }
-      if is_suggested { <span class="badge primary">"Suggested"</span> }
-      <button
-        class="end"
-        class.primary={is_suggested}
-        aria-label="Book {person.workload.name}"
-        on.click={await on.pick()}
-      >
-        "Book"
-      </button>
-    </div>
-    <StrainSummary workload={person.workload}/>
-  </li>
 }
