@@ -1,6 +1,7 @@
 import calls { Edit, ExportCall, Seen }
 import tasks
-import server/scenarios { TestClient, anonymous, wait }
+import test_tabs { BrowserTab, css }
+import server/scenarios { TestClient, anonymous, becomes_true, wait }
 import ../share/strain { Limits }
 import ./absences { away, days }
 import ./board
@@ -197,5 +198,124 @@ test "looking while a coworker claims never leaves the turn open" with scenarios
 
       expect statuses == [200, 200, 400] and line.held(2) == ["Ann: Press 3"]
     })
+  })
+}
+
+// ## Through the page
+
+fn opened_by_ann(line: Line) -> BrowserTab {
+  tab = line.ann.open_tab("/?date=2027-03-02")
+  tab.click("Who could cover? Press, round 3")
+  tab
+}
+
+fn opened_by_sam(line: Line) -> BrowserTab {
+  tab = line.sam.open_tab("/?date=2027-03-02")
+  tab.click("Press, round 3: Ann")
+  tab.click("Who could cover?")
+  tab
+}
+
+fn offered(tab: BrowserTab) -> List<Text> { tab.texts(css("dialog .choices .person b")) }
+
+fn says_only(tab: BrowserTab, message: Str) -> Bool {
+  tab.texts(css("dialog p")) == [message] and tab.count(css("dialog li")) == 0
+}
+
+test "the board leads to a list with no button to book, and one tap still gives the turn back"
+    with scenarios, test_tabs {
+  play(() => {
+    (line, cy) = set_up(bo_at_press: 4)
+    book_first_round(line, cy)
+    (office, floor) = (opened_by_sam(line), opened_by_ann(line))
+    for tab in [office, floor] {
+      expect tab.texts(css("dialog hgroup p")) == ["Press, round 3 Mar 2, 11:45 AM – 1:45 PM"]
+      expect offered(tab) == ["Bo", "Cy"] and tab.texts(css("dialog .badge")) == ["2 days left"]
+      expect tab.texts(css("dialog .figure"))
+        == ["15 of 20", "12 of 20", "3 of 20", "9 of 20", "5 of 20", "7 of 20"]
+      expect tab.count(css("dialog button")) == 1
+      tab.click("Close")
+      expect tab.count(css("dialog")) == 0
+    }
+
+    floor.click("Give back Press, round 3")
+    expect line.held(2) == ["Bo: Weld 1", "Cy: Pack 1"]
+  })
+}
+
+test "the list says when nobody could take the turn" with scenarios, test_tabs {
+  play(() => {
+    (line, cy) = set_up()
+    leave_nobody_free(line, cy)
+    tab = opened_by_ann(line)
+    expect tab.is_visible("Nobody who is qualified can take this turn.") and offered(tab) == []
+    expect tab.texts(css(".unavailable li")).sorted() == [
+      "Bo Already at Weld in this round.",
+      "Cy That would be two rounds in a row at this station.",
+      "Di Away for this round.",
+      "Ed Only qualified through Mar 1.",
+    ]
+  })
+}
+
+test "an open list follows a new limit" with scenarios, test_tabs {
+  play(() => {
+    (line, _) = set_up()
+    for (round, station) in [(1, line.press), (2, line.weld)] {
+      line.bo.send(claiming(2, round, station))
+    }
+
+    tab = opened_by_ann(line)
+    expect offered(tab) == ["Cy"]
+    raise_wrists_to_23(line)
+    expect becomes_true(3s, () => offered(tab) == ["Cy", "Bo"])
+    expect tab.texts(css("dialog .figure"))[3..] == ["23 of 23", "15 of 20", "4 of 20"]
+  })
+}
+
+test "an open list follows a claim, and says when the turn is reopened or changes hands"
+    with scenarios, test_tabs {
+  play(() => {
+    (line, cy) = set_up()
+    line.bo.send(claiming(2, 1, line.weld))
+    (office, floor) = (opened_by_sam(line), opened_by_ann(line))
+    expect offered(floor) == ["Cy", "Bo"]
+    cy.send(claiming(2, 3, line.pack))
+    expect becomes_true(3s, () => offered(floor) == ["Bo"])
+    expect floor.texts(css(".unavailable li")) == ["Cy Already at Pack in this round."]
+
+    line.sam.send(releasing(line))
+    wait(3s)
+    expect says_only(floor, "This turn is no longer yours. It has been reopened.")
+    expect says_only(office, "This turn has been reopened.")
+
+    line.bo.send(claiming(2, 3, line.press))
+    wait(3s)
+    expect says_only(floor, "This turn is no longer yours. It has changed hands.")
+    expect says_only(office, "This turn has changed hands.")
+
+    line.bo.send(Server.turns.release(Seen.of(booking(2, 3, line.press, line.bo_id))))
+    line.ann.send(claiming(2, 3, line.press))
+    expect becomes_true(3s, () => offered(floor) == ["Bo"] and offered(office) == ["Bo"])
+  })
+}
+
+test "an open list says when the turn starts, and the board no longer leads to it"
+    with scenarios, test_tabs {
+  play(() => {
+    (line, cy) = set_up()
+    book_first_round(line, cy)
+    wait(26h + 44m + 30s)
+    (office, floor) = (opened_by_sam(line), opened_by_ann(line))
+    expect offered(floor) == ["Cy", "Bo"] and floor.count(css("#board .cover")) == 1
+    wait(35s)
+    for tab in [office, floor] {
+      expect says_only(tab, "This turn has started.")
+      tab.click("Close")
+    }
+
+    expect floor.count(css("#board .cover")) == 0
+    office.click("Press, round 3: Ann")
+    expect office.is_visible("Ann worked it") and not office.is_visible("Who could cover?")
   })
 }

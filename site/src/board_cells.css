@@ -10,7 +10,8 @@ button.turn:hover { border-color: var(--ring) }
 .words small { font-size: .75rem }
 
 .held { background: var(--secondary) }
-.held.own { border-color: var(--ring); background: var(--selected) }
+.held.own { flex-wrap: wrap; row-gap: .25rem; border-color: var(--ring); background: var(--selected) }
+.cover { flex-basis: 100%; margin-block-end: .25rem; background: var(--background) }
 .held.worked { background: var(--success-soft) }
 .open { border: 1px dashed var(--input); color: var(--primary-text) }
 .open.renews { border-color: var(--caution); background: var(--warning-soft); color: var(--warning) }

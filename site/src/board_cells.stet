@@ -6,7 +6,7 @@ import time { Date }
 import ../../share/wording { time_left }
 import ../../src/board { Cell, Holder }
 import ../../src/day { Slot }
-import ../../src/turns
+import ../../src/turns { Booking }
 import ./absence_lists { flag_text }
 
 pub view SupervisorCell(cell: Cell, place: Str, has_started: Bool, on.open) {
@@ -52,9 +52,9 @@ pub view SupervisorCell(cell: Cell, place: Str, has_started: Bool, on.open) {
   }
 }
 
-pub view OperatorCell(cell: Cell, date: Date, slot: Slot, place: Str) {
+pub view OperatorCell(cell: Cell, date: Date, slot: Slot, place: Str, on.cover: Booking) {
   match cell {
-    :held(holder) => <HeldTurn holder={holder} place={place} key={date}/>
+    :held(holder) => <HeldTurn holder={holder} place={place} key={date} on.cover={on.cover(holder.booking)}/>
     :claimable(lapses_in) => {
       <button
         class="plain turn open"
@@ -80,7 +80,7 @@ pub view OperatorCell(cell: Cell, date: Date, slot: Slot, place: Str) {
   }
 }
 
-view HeldTurn(holder: Holder, place: Str) {
+view HeldTurn(holder: Holder, place: Str, on.cover) {
   live decision = calls.deciding_on(holder.booking)
 
   <div class="turn held" class.worked={holder.booking.is_worked} class.own={holder.is_own}>
@@ -93,6 +93,9 @@ view HeldTurn(holder: Holder, place: Str) {
         on.click={await Server.turns.release(@decision.seen)}
       >
         <Icon name={icons.x}/>
+      </button>
+      <button class="small cover" aria-label="Who could cover? {place}" on.click={on.cover()}>
+        "Who could cover?"
       </button>
     }
   </div>

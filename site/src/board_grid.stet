@@ -4,7 +4,7 @@ import extra/data_table
 import ../../src/board { Board, Cell, Holder, RoundHeading }
 import ../../src/day { Slot }
 import ../../src/schedule { Hours }
-import ../../src/turns
+import ../../src/turns { Booking }
 import ./board_cells { OperatorCell, SupervisorCell }
 import ./strain_gauges { RatingChips }
 
@@ -22,7 +22,7 @@ fn columns(rounds: Size) -> List<data_table.Column> {
   all
 }
 
-pub view BoardGrid(shown: Board, is_supervisor: Bool, on.open: Slot) {
+pub view BoardGrid(shown: Board, is_supervisor: Bool, on.open: Slot, on.cover: Booking) {
   live table =
     data_table.table(shown.rows, row => row.id, columns(shown.rounds.size), is_paged: false)
 
@@ -57,7 +57,7 @@ pub view BoardGrid(shown: Board, is_supervisor: Bool, on.open: Slot) {
               on.open={on.open(slot)}
             />
           } else {
-            <OperatorCell cell={content} date={shown.date} slot={slot} place={place}/>
+            <OperatorCell cell={content} date={shown.date} slot={slot} place={place} on.cover={on.cover(value)}/>
           }
         </div>
       } else {

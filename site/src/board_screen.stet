@@ -5,10 +5,11 @@ import time { Date }
 import ../../src/account
 import ../../src/board { Board }
 import ../../src/day { Slot }
-import ../../src/turns
+import ../../src/turns { Booking }
 import ../../src/workloads
 import ./absence_lists { AwayList }
 import ./board_grid { BoardGrid }
+import ./cover_dialog { CoverDialog }
 import ./getting_started { GettingStarted }
 import ./layout { Shell }
 import ./strain_gauges { StrainSummary, StrainTable }
@@ -21,6 +22,7 @@ view BoardScreen(date: Date? = none) at "/" in Shell {
   live week = await Server.board.week(date)
   live loads = await Server.workloads.of_day(date)
   var opened: (Date, Slot)? = none
+  var to_cover: Booking? = none
 
   <title>"Board"</title>
   <header>
@@ -48,10 +50,15 @@ view BoardScreen(date: Date? = none) at "/" in Shell {
     shown={@shown}
     is_supervisor={@me.is_supervisor}
     on.open={@opened = (@shown.date, value)}
+    on.cover={@to_cover = value}
   />
   if @opened is some((opened_on, slot)) and opened_on == @shown.date {
-    <TurnDialog shown={@shown} slot={slot} on.close={@opened = none}/>
+    <TurnDialog shown={@shown} slot={slot} on.cover={
+      @opened = none
+      @to_cover = value
+    } on.close={@opened = none}/>
   }
+  if @to_cover is some(booking) { <CoverDialog booking={booking} on.close={@to_cover = none}/> }
   if not @shown.away.is_empty() {
     <AwayList away={@shown.away} round_count={@shown.rounds.size}/>
   }

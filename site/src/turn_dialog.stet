@@ -9,14 +9,14 @@ import ../../src/board { Board, Holder }
 import ../../src/day { Slot }
 import ../../src/marks
 import ../../src/suggestions
-import ../../src/turns
+import ../../src/turns { Booking }
 import ./absence_lists { flag_text }
 import ./board_grid { hours_text }
 import ./choice_list { ChoiceList }
 import ./consent_dialog { save_with_consent }
 import ./strain_gauges { RatingChips }
 
-pub view TurnDialog(shown: Board, slot: Slot, on.close) {
+pub view TurnDialog(shown: Board, slot: Slot, on.cover: Booking, on.close) {
   row = shown.rows.first_where(it => it.id == slot.station_id) else return
   heading = shown.rounds.get(slot.round) else return
 
@@ -38,6 +38,7 @@ pub view TurnDialog(shown: Board, slot: Slot, on.close) {
         :held(holder) => <HolderRow
           holder={holder}
           has_started={heading.phase is not :upcoming}
+          on.cover={on.cover(holder.booking)}
           on.mark={on.close()}
         />
         :assignable(suggestion) => <BookingList
@@ -52,17 +53,22 @@ pub view TurnDialog(shown: Board, slot: Slot, on.close) {
   </dialog.Dialog>
 }
 
-view HolderRow(holder: Holder, has_started: Bool, on.mark) {
+view HolderRow(holder: Holder, has_started: Bool, on.cover, on.mark) {
   <div class="row">
     <span class="person"><Avatar name={holder.name}/>{holder.name}</span>
     if holder.ruled_out is some(reason) { <span class="badge danger">{flag_text(reason)}</span> }
-    <MarkButtons holder={holder} has_started={has_started} on.mark={on.mark()}/>
+    <div class="row end">
+      if holder.may_release and not has_started {
+        <button on.click={on.cover()}>"Who could cover?"</button>
+      }
+      <MarkButtons holder={holder} has_started={has_started} on.mark={on.mark()}/>
+    </div>
   </div>
 }
 
 pub view MarkButtons(holder: Holder, has_started: Bool, on.mark) {
   live decision = calls.deciding_on(holder.booking)
-  live as_list: List<turns.Booking> = [holder.booking]
+  live as_list: List<Booking> = [holder.booking]
   live marking = calls.deciding_on(@as_list)
 
   <div class="row end marks">
