@@ -27,7 +27,8 @@ test "an operator sees where they are now and next, and their turns in order"
       == ["Now Weld 9:15 AM – 11:15 AM", "Next Pack 2:00 PM – 4:00 PM"]
     expect tab.texts(css(".summary .figure")) == ["8 of 20", "11 of 20", "8 of 20"]
     expect tab.texts(css("#turns b")) == ["Weld", "Pack", "Press"]
-      and tab.count(css("#turns button")) == 2
+    expect tab.texts(css("#turns button"))
+      == ["Who could cover?", "Give back", "Who could cover?", "Give back"]
     tab.click("Give back Tue, Mar 2, round 4")
     expect tab.texts(css(".whereabouts > div"))[1] == "Next Press Wed, Mar 3, 7:00 AM – 9:00 AM"
 

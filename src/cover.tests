@@ -319,3 +319,28 @@ test "an open list says when the turn starts, and the board no longer leads to i
     expect office.is_visible("Ann worked it") and not office.is_visible("Who could cover?")
   })
 }
+
+test "the holder's page leads them and a supervisor to the list, which outlasts the turn's row"
+    with scenarios, test_tabs {
+  play(() => {
+    (line, cy) = set_up()
+    book_first_round(line, cy)
+    line.ann.send(claiming(2, 1, line.press))
+    expect line.bo.open_tab("/crew/{line.ann_id}").count(css("#turns button")) == 0
+
+    (office, floor) = (line.sam.open_tab("/crew/{line.ann_id}"), line.ann.open_tab("/me"))
+    for tab in [office, floor] {
+      tab.click("Who could cover? Tue, Mar 2, round 3")
+      expect offered(tab) == ["Cy", "Bo"]
+    }
+
+    line.sam.send(releasing(line))
+    wait(3s)
+    expect says_only(floor, "This turn is no longer yours. It has been reopened.")
+    expect says_only(office, "This turn has been reopened.")
+    floor.click("Close")
+    floor.click("Who could cover? Tue, Mar 2, round 1")
+    expect floor.texts(css(".unavailable li"))
+      == ["Bo Already at Weld in this round.", "Cy Already at Pack in this round."]
+  })
+}

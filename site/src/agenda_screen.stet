@@ -3,9 +3,10 @@ import calls
 import locale
 import time { Date }
 import ../../src/agenda { Agenda, OwnSkill, PlannedTurn }
-import ../../src/turns
+import ../../src/turns { Booking }
 import ./absence_lists { OwnAbsences, flag_text }
 import ./board_grid { hours_text }
+import ./cover_dialog { CoverDialog }
 import ./layout { Shell }
 import ./light_duty_form { LightDutyForm, LightDutyNotice }
 import ./standing { BothDates, StandingBadge, has_earlier_chance }
@@ -29,6 +30,7 @@ fn short_date(date: Date) -> Text {
 
 view PersonPage(shown: Agenda) {
   live title: Text = if shown.is_own { "My turns" } else { shown.workload.name }
+  var to_cover: Booking? = none
 
   <title>{@title}</title>
   <header><h1>{@title}</h1></header>
@@ -57,7 +59,7 @@ view PersonPage(shown: Agenda) {
       }
       <ul class="list">
         for turn in shown.turns key (turn.holder.booking.date, turn.holder.booking.slot.round) {
-          <TurnRow turn={turn}/>
+          <TurnRow turn={turn} on.cover={@to_cover = turn.holder.booking}/>
         }
       </ul>
     </section>
@@ -69,6 +71,7 @@ view PersonPage(shown: Agenda) {
       </ul>
     </section>
   </div>
+  if @to_cover is some(booking) { <CoverDialog booking={booking} on.close={@to_cover = none}/> }
   <OwnAbsences
     operator_id={shown.workload.id}
     own={shown.absences}
@@ -104,12 +107,12 @@ view Whereabouts(label: Str, turn: PlannedTurn?, today: Date) {
   </div>
 }
 
-view TurnRow(turn: PlannedTurn) {
+view TurnRow(turn: PlannedTurn, on.cover) {
   live booking = turn.holder.booking
   live decision = calls.deciding_on(@booking)
   live verb = if turn.holder.is_own { "Give back" } else { "Take off" }
 
-  <li>
+  <li class="turn">
     <div>
       <span class="row"><b>{turn.station}</b><RatingChips ratings={turn.ratings}/></span>
       <small>"{short_date(@booking.date)}, {hours_text(turn.hours)}"</small>
@@ -121,13 +124,19 @@ view TurnRow(turn: PlannedTurn) {
     } else if turn.phase is not :upcoming {
       <span class="badge">"Not marked yet"</span>
     } else if turn.holder.may_release {
-      <button
-        class="small"
-        aria-label="{@verb} {short_date(@booking.date)}, round {@booking.slot.round + 1}"
-        on.click={await Server.turns.release(@decision.seen)}
-      >
-        {@verb}
-      </button>
+      when = "{short_date(@booking.date)}, round {@booking.slot.round + 1}"
+      <span class="row end">
+        <button class="small" aria-label="Who could cover? {when}" on.click={on.cover()}>
+          "Who could cover?"
+        </button>
+        <button
+          class="small"
+          aria-label="{@verb} {when}"
+          on.click={await Server.turns.release(@decision.seen)}
+        >
+          {@verb}
+        </button>
+      </span>
     }
   </li>
 }
