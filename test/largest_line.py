@@ -92,6 +92,20 @@ def check_day(date, limit, least_turns):
     assert max(totals.values()) <= limit, (date, totals.most_common(1))
 
 
+def check_cover(date):
+    """Compares some turns' lists with those that they get once their holders are taken off."""
+    for _, holder in list(cells(date, "held"))[::60]:
+        booking = holder["booking"]
+        turn, holder_id = {"date": date, "slot": booking["slot"]}, booking["operator_id"]
+        cover = call("cover/of_turn", **turn, holder_id=holder_id)["choices"]
+        call("turns/release", seen=booking)
+        once_open = call("suggestions/for_turn", **turn)
+        call("turns/assign", **turn, operator_id=holder_id)
+        assert cover["available"] == [it for it in once_open["available"] if it["workload"]["id"] != holder_id]
+        assert cover["unavailable"] == once_open["unavailable"]
+        assert len(cover["available"]) + len(cover["unavailable"]) == PEOPLE - 1
+
+
 def plan_a_last_day(date):
     """Gives everyone all the other stations, with this part-booked day as their last."""
     set_limits(50)
@@ -158,6 +172,7 @@ def main():
         check_day(date, limit=27, least_turns=PEOPLE * 3)
 
     plan_a_last_day(dates[-1])
+    check_cover(dates[-1])
     print_times()
 
     print("With absences and closed days:")
