@@ -71,7 +71,9 @@ view PersonPage(shown: Agenda) {
       </ul>
     </section>
   </div>
-  if @to_cover is some(booking) { <CoverDialog booking={booking} on.close={@to_cover = none}/> }
+  if @to_cover is some(booking) {
+    <CoverDialog booking={booking} on.close={@to_cover = none}/>
+  }
   <OwnAbsences
     operator_id={shown.workload.id}
     own={shown.absences}

@@ -54,7 +54,12 @@ pub view SupervisorCell(cell: Cell, place: Str, has_started: Bool, on.open) {
 
 pub view OperatorCell(cell: Cell, date: Date, slot: Slot, place: Str, on.cover: Booking) {
   match cell {
-    :held(holder) => <HeldTurn holder={holder} place={place} key={date} on.cover={on.cover(holder.booking)}/>
+    :held(holder) => <HeldTurn
+      holder={holder}
+      place={place}
+      key={date}
+      on.cover={on.cover(holder.booking)}
+    />
     :claimable(lapses_in) => {
       <button
         class="plain turn open"

@@ -57,7 +57,13 @@ pub view BoardGrid(shown: Board, is_supervisor: Bool, on.open: Slot, on.cover: B
               on.open={on.open(slot)}
             />
           } else {
-            <OperatorCell cell={content} date={shown.date} slot={slot} place={place} on.cover={on.cover(value)}/>
+            <OperatorCell
+              cell={content}
+              date={shown.date}
+              slot={slot}
+              place={place}
+              on.cover={on.cover(value)}
+            />
           }
         </div>
       } else {

@@ -53,12 +53,19 @@ view BoardScreen(date: Date? = none) at "/" in Shell {
     on.cover={@to_cover = value}
   />
   if @opened is some((opened_on, slot)) and opened_on == @shown.date {
-    <TurnDialog shown={@shown} slot={slot} on.cover={
-      @opened = none
-      @to_cover = value
-    } on.close={@opened = none}/>
+    <TurnDialog
+      shown={@shown}
+      slot={slot}
+      on.cover={
+        @opened = none
+        @to_cover = value
+      }
+      on.close={@opened = none}
+    />
   }
-  if @to_cover is some(booking) { <CoverDialog booking={booking} on.close={@to_cover = none}/> }
+  if @to_cover is some(booking) {
+    <CoverDialog booking={booking} on.close={@to_cover = none}/>
+  }
   if not @shown.away.is_empty() {
     <AwayList away={@shown.away} round_count={@shown.rounds.size}/>
   }

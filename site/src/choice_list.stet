@@ -6,7 +6,11 @@ import ../../src/workloads { Workload }
 import ./strain_gauges { StrainSummary }
 
 // `button` is drawn beside each person who could.
-pub view ChoiceList(choices: Choices, suggested_id: Text? = none, button: view(Workload) = view(_) {}) {
+pub view ChoiceList(
+  choices: Choices,
+  suggested_id: Text? = none,
+  button: view(Workload) = view(_) {},
+) {
   if choices.available.is_empty() {
     <p class="empty">"Nobody who is qualified can take this turn."</p>
   } else {
