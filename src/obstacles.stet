@@ -38,10 +38,16 @@ pub data Operator {
 }
 
 pub fn Operator.new(db: State, user: User, id: Str, date: Date) -> Operator {
+  claim result.id == id
+  claim every station_id, _ in result.qualifications { db.sign_offs.has((id, station_id)) }
+
   var operator = Operator { id, date, limits: access.limits(db, user, id, date) }
   operator.is_line_open = db.is_open(date)
   operator.absences = db.absences_of(id).map(it => it.span).filter(span => span.touches(date))
   for (_, station_id) in db.sign_offs.all().under(id).keys() {
+    invariant operator.id == id
+    invariant every held, _ in operator.qualifications { db.sign_offs.has((id, held)) }
+
     term = db.qualification(id, station_id) else continue
     operator.qualifications[station_id] = term
     if db.days_left_to_renew(id, station_id, term, date) is not none

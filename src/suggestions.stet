@@ -14,6 +14,8 @@ import ./workloads { Workload }
 pub data Suggestion { assignment: Assignment, name: Text, lapses_in: Int? }
 
 pub fn crew_on(db: State, user: User, date: Date) -> List<Operator> {
+  claim every operator in result { db.is_on_crew(operator.id) }
+
   db.crew_ids().map(id => Operator(db, user, id, date))
 }
 
@@ -53,6 +55,9 @@ pub fn choices(
   slot: Slot,
   crew: [Operator],
 ) -> Choices {
+  claim every it in result.available { is_signed_off(crew, it.workload.id, slot) }
+  claim every it in result.unavailable { is_signed_off(crew, it.id, slot) }
+
   in_use = stations.in_use(db).first_where(it => it.id == slot.station_id) else return Choices {}
   station = RatedStation { ..in_use, ratings: stations.ratings_for(db, day, slot, now) }
 
@@ -74,4 +79,10 @@ pub fn choices(
     })
 
   Choices { available, unavailable }
+}
+
+spec fn is_signed_off(crew: [Operator], id: Str, slot: Slot) -> Bool {
+  any operator in crew {
+    operator.id == id and operator.qualifications.has(slot.station_id)
+  }
 }
