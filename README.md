@@ -2,17 +2,18 @@
 
 A rotation board for one assembly line. It spreads the strain on wrists, shoulders and back across the day, and keeps operators' qualifications from lapsing.
 
-- **Operators** claim turns on a live board, see their strain against the limits, and are pointed to the turn that would save a qualification.
+- **Operators** claim turns on a live board, see their strain against the limits, and are pointed to the turn that would save a qualification. Before giving a turn back, they can open its "Who could cover?" list from the board or their own page, as a supervisor can for anyone's.
 - **Supervisors** rate the stations, set the limits and record who is qualified. They fill a day from suggestions, mark what was worked, and can put someone on light duty, with lower limits that coworkers can't see. They record absences on a person's page, and close days under Days.
 
 A turn is *ruled out* if its day is closed or its person is away. A qualification keeps running meanwhile, so warnings and suggestions count to its *last chance*, the last of its days on which that person is at work.
 
-NOTES.md has the rules, and the questions that are still open.
+NOTES.md has the rules, and any questions that are still open.
 
 ## What it doesn't do
 - **It doesn't suit a line where people work straight on from one day's board into the next.** Each day is judged alone, so they could stay at one station, and take two days' strain without a pause.
 - **A sign-off's date that was typed too early can't be corrected to give more time.** Withdrawing it and recording it again gives no later last day. Only a worked turn does, or a new sign-off once that day has passed.
 - **The day's plan doesn't try every arrangement.** It leaves a qualification that's on its last chance without a turn only if none would fit, even after dropping the suggestions that save no such qualification, and moving any one of the others to another round. So it can miss one that would take two moves, and it never moves a booked turn. It can also leave open a turn that another plan would fill.
+- **An operator's "Who could cover?" list doesn't know about light duty,** since coworkers aren't told of that. So it can offer someone whose claim is then refused. A supervisor's list does know.
 - **It can't recall what an older build didn't keep.** A qualification that such a build withdrew is signed off for a whole period, and a station's earliest known ratings stand for all the time before them.
 
 ## Starting it
@@ -57,6 +58,7 @@ These are proved of the functions that decide them.
 - Mending the board after a change takes nobody's turn unless it's in a list that the supervisor has agreed to. A list is known by its hash, and that different lists get different ones is only tested.
 - Of the people that ranking is given, it lists exactly those who could take the turn. Those with 7 days or fewer to their last chance come first, soonest first, unless they have a turn there that day that isn't ruled out, or ranking is told that this one would save nothing.
 - Asked for a coworker's light duty or limits, src/access.stet gives an operator no light duty and the line's limits. No other code but the rules can look inside one.
+- "Who could cover?" is given exactly when the turn is booked, hasn't started and is still that holder's, and it's they or a supervisor who asks. It never lists the holder, or anyone who has left or isn't signed off for the station, and an operator's bars show the line's limits. It's a query, so it can't change anything.
 
 Where the proofs stop:
 - The two with a \* suppose that the store's index of renewals is in order, which the prover can't show.
@@ -76,11 +78,12 @@ Where the proofs stop:
 - That a qualification that's recorded again gets all the time that it may, and what the supervisor is told if it's cut short.
 - What ranking is given, such as the ratings of a round that has started, who is away, their last chances and who already has a turn to renew with on another day, and its order among people who are equally near a lapse.
 - The plan for a whole day. On generated boards, src/ranking.tests books all of it, and tries every single move for each last-chance qualification that it leaves out.
-- Who may see what. A test compares a coworker's replies with someone's light duty and without it. A coworker can still see that turns were reopened.
+- That "Who could cover?" lists everyone else, in the order and with the strain, days left and reasons of an open turn's list. The model checks it for a crew of two, and test/largest_line.py compares it with the list for the reopened turn.
+- Who may see what, including that light duty changes nothing else in an operator's "Who could cover?" list. A test compares a coworker's replies with someone's light duty and without it. A coworker can still see that turns were reopened.
 - Races, lost replies, crashes and restarts, and all that the page shows.
 
 ## Reading the code
-src/ is the server. Start with day.stet, state.stet and rules.stet, and then access.stet, which says who may do what. ranking.stet makes the suggestions, and reopening.stet mends the board after a change. attendance.stet has what absences and closed days are, and absences.stet and closed_days.stet change them. Each *_spec.stet has the definitions that claims use. site/ is the page, and share/ is what both use. src/sample.tests sets up the line that most tests start from.
+src/ is the server. Start with day.stet, state.stet and rules.stet, and then access.stet, which says who may do what. ranking.stet makes the suggestions, cover.stet asks for those of a booked turn, and reopening.stet mends the board after a change. attendance.stet has what absences and closed days are, and absences.stet and closed_days.stet change them. Each *_spec.stet has the definitions that claims use. site/ is the page, and share/ is what both use. src/sample.tests sets up the line that most tests start from.
 
 The page uses Stet's look, data tables, dialogs, menus, toasts, tooltips, combobox, avatars and icons. It leaves these out:
 - extra/sortable, since a turn is a fixed place that the server has to agree to, and not a position in a list.
