@@ -30,39 +30,41 @@ Open http://127.0.0.1:8080, sign in with those, and follow "Set up your line". E
     stet accept                       # records the saved types, after they change
 
 ## What's proved
-These are proved of every change that the server can make, and checked again as each is saved (src/rules.stet). *Setup* is the crew, stations, limits, light duty, sign-offs, rounds, absences and closed days.
+These are proved of every change that the server can make, and checked again as each is saved (src/rules.stet). *Setup* is the crew, stations, limits, light duty, sign-offs, rounds, absences and closed days. A turn is *upcoming* until its round starts, and is *reopened* when a change elsewhere takes it from its person.
 
 - No booking or new rating takes anyone over a daily limit, and a new limit leaves no upcoming turn over it.
-- A turn is booked with the ratings that its station had when its round started, or with the present ones if that's still to come. A new rating reaches every upcoming turn, and a turn whose round is moved gets the ratings of its new start. One that has started is given no others, and no change rewrites a station's past ratings.
+- An upcoming turn counts for its station's present ratings, and a late entry for those at its round's start. If a turn's round is moved, it gets the ratings of the new start. A turn that has started keeps its ratings, and a station's past ratings never change.
 - A turn has one person, and only an open turn is booked. On a day's board, nobody is at two stations in one round, or at one for two rounds in a row.
 - Only someone who is qualified on the day is booked. Every upcoming turn is still qualified after a sign-off is withdrawn or replaced, or a mark is taken back.
 - A turn that's ruled out is never booked, entered late or marked as worked. A new or changed absence, and a change of weekdays or of a single date, leave no upcoming turn ruled out, and rule out none that's marked as worked.
 - No change to absences or closed days touches a sign-off or a worked turn, which are all that a qualification's last day comes from.
 - Only a supervisor marks a turn as worked, and only once it has started. The mark renews for exactly the station's period if the person was qualified that day, and otherwise not at all.
-- A current qualification can't be signed off again without being withdrawn. Until it would have lapsed, its sign-off is remembered, and no new one runs any later.
+- A current qualification can't be signed off again without being withdrawn. If it's withdrawn, a new sign-off adds no time unless the old one would have lapsed by then.
 - A change of setup leaves started and worked turns as they were, and their day's rounds too. Only a new schedule changes any day's rounds. No change removes a turn that has started and is marked as worked.
-- A change of setup, or taking a mark back, reopens a turn only if it has lost its station, person, round or qualification, is ruled out, or would pass a limit on top of that person's earlier turns. Each is listed as lost.
-- An operator can only claim or give back their own upcoming turns. They can't change the setup or a day's rounds, and can only clear a lost turn by claiming their own again.
+- A change of setup, or taking a mark back, reopens a turn only if it no longer fits. That means that its station, person, round or qualification has gone, it's ruled out, or it would pass a limit on top of that person's earlier turns. Each is recorded as a turn that they lost.
+- An operator can only claim or give back their own upcoming turns. They can't change the setup or a day's rounds. They can clear the record of a lost turn only if it's theirs and they claim it again.
 
-These are proved of the functions that decide them.
+Each of these is proved of the function that decides it. What that function is given, and how the page shows its answer, are only tested.
 
 - A line's limits begin at 20. New ones apply from today on, and earlier days keep theirs. Light duty gives the lower of each two limits, on its own days alone. Beginning or ending it leaves earlier days as they were.
-- A station's first ratings reach back without end. New ones apply after the moment that they're saved, and earlier moments keep theirs.
-- In the rules above, a turn is ruled out exactly when its day is closed, or its round is between the ends of one of that person's absences. A single date overrides its weekday. A line begins with all seven, and new weekdays leave the days before their first as they were.
+- A station's first ratings also count for all the time before it was added. New ones apply only after they're saved.
+- In the rules above, a turn is ruled out exactly when its day is closed, or its round is between the ends of one of that person's absences. A single date overrides its weekday. A new line runs on all seven weekdays, and a change of weekdays leaves earlier days as they were.
 - A last chance is the latest day, from the sign-off through the last day, on which the line is open and the person isn't away for every round. There's none only if there's no such day.
-- A turn on a day when someone is qualified counts as saving that qualification exactly when its last chance is from 0 to 7 days off, and the turn would add a day on which they're at work.
+- A turn counts as saving a qualification exactly when the person is qualified that day, their last chance is from 0 to 7 days off, and renewing would add a day on which they're at work.
 - In the rules above, someone is qualified on a day exactly when they were signed off by then, and that sign-off or a turn of theirs there that's marked as worked lasts through it.
-- The last day that's shown for a qualification outlasts its sign-off only through such a turn. It counts every such turn.\*
+- Only a worked turn takes a qualification's last day past its sign-off's. Every worked turn's renewal is counted.\*
 - A day accepts a turn exactly when it clashes with none and fits all three limits. A claim that breaks no rule is accepted,\* and an accepted claim is on the board.
-- Marking marks the turns that were chosen, apart from any that are ruled out, and no others.
-- Mending the board after a change takes nobody's turn unless it's in a list that the supervisor has agreed to. A list is known by its hash, and that different lists get different ones is only tested.
-- Of the people that ranking is given, it lists exactly those who could take the turn. Those with 7 days or fewer to their last chance come first, soonest first, unless they have a turn there that day that isn't ruled out, or ranking is told that this one would save nothing.
-- Asked for a coworker's light duty or limits, src/access.stet gives an operator no light duty and the line's limits. No other code but the rules can look inside one.
-- "Who could cover?" is given exactly when the turn is booked, hasn't started and is still that holder's, and it's they or a supervisor who asks. It never lists the holder, or anyone who has left or isn't signed off for the station, and an operator's bars show the line's limits. It's a query, so it can't change anything.
+- When marks are saved, they go on the turns that the supervisor chose, apart from any that are ruled out, and on no others.
+- A change that would reopen turns is saved only with the supervisor's agreement. What they're told, which is the number of turns and just the first three, is only tested. So is that they're asked again if those turns have changed.
+- The ranking for an open turn lists exactly those who could take it. First come those whose qualification it would save, with the nearest last chance first. Someone who already has a turn there that day, which isn't ruled out, gets no such favor.
+- When a coworker's limits are looked up for an operator, the answer is the line's limits and no light duty (src/access.stet). Only that lookup and the rules can read a light duty. That no reply gives one away by other means is only tested.
+- A turn's holder and the supervisors get its "Who could cover?" list while it's upcoming, and nobody gets it otherwise. It never lists the holder, or anyone who has left or isn't signed off for the station. An operator's list has the line's limits in its bars. Looking at it changes nothing. Which coworkers it offers, and in what order, is only tested.
 
 Where the proofs stop:
+- They show that no wrong change is saved. That a right one goes through is proved only of claiming a turn. For the rest, such as marks, sign-offs and giving a turn back, it's only tested.
+- *Started* goes by the times that are saved for that day. New rounds or a new time zone can move those into the past, and a turn can then be marked before anyone has worked it.
 - The two with a \* suppose that the store's index of renewals is in order, which the prover can't show.
-- They take on trust Stet's store, who is signed in, which day is today, which weekday a date is, when a round starts, and which days may still have a turn to come.
+- They take on trust Stet's store, who is signed in, which day is today, which weekday a date is, when a round starts and ends, and which days may still have a turn to come. Two rounds can overlap on the night that the clocks go forward (REVIEWS.md).
 - They cover this build's changes, and not rows that another build saved. Only the rule against clashes is checked on those, at a start.
 - They say nothing of a call that panics, which saves nothing.
 
