@@ -1,0 +1,81 @@
+// Someone can be signed off and booked before they accept, so an invitation may have records.
+import calls { Edit }
+import test_tabs { BrowserTab, css }
+import server/scenarios { anonymous, checkpoint, wait }
+import ../share/strain { Limits }
+import ./account { mailed_code, signed_in }
+import ./agenda
+import ./light_duty { Terms }
+import ./main { play }
+import ./people { id_of }
+import ./reset
+import ./sample { Line, assigning, marking, set_up_trained_line }
+import ./schedule { march }
+import ./skills
+
+const spared = Limits { wrists: 8, shoulders: 20, back: 20 }
+
+// Cy is signed off for the press, has light duty, and has worked today's first round. Returns his
+// id, and the code in his link.
+fn invite_cy(line: Line) -> (Text, Text) {
+  since = checkpoint()
+  line.sam.send(Server.people.invite("Cy", "cy@example.com", :operator))
+  id = id_of(line.sam, "cy")
+  _ = line.sam.send(Server.skills.sign_off(id, line.press, march(1)))
+  _ = line.sam.send(Server.light_duty.set(id, none, Edit.of(none, some(Terms { limits: spared }))))
+  line.sam.send(assigning(1, 1, line.press, id))
+  line.sam.send(marking(1, 1, line.press, id))
+  (id, mailed_code("cy", since))
+}
+
+fn invite_by_form(tab: BrowserTab, name: Str, email: Str) {
+  tab.click("Invite someone")
+  tab.type("Their name", name)
+  tab.type("Their email", email)
+  tab.click("Invite")
+}
+
+// ## A second invitation
+
+test "a supervisor is asked before a second invitation renames someone, and backs out"
+    with scenarios, test_tabs {
+  play(() => {
+    line = set_up_trained_line()
+    (_, code) = invite_cy(line)
+    (tab, since) = (line.sam.open_tab("/people"), checkpoint())
+    invite_by_form(tab, "Di", "CY@example.com")
+    expect line.held(1) == ["Cy: Press 1"]
+    expect tab.is_visible(
+      "Cy is still invited at cy@example.com. Going on renames Cy to Di, and keeps their records. "
+        + "If Di is someone else, withdraw that invitation first."
+    )
+
+    tab.click("Go back")
+    wait(1m)
+    expect tab.value("Their name") == "Di"
+    expect since.outgoing_calls("MAIL cy@example.com").is_empty()
+    expect line.held(1) == ["Cy: Press 1"]
+    anonymous().send(Server.reset.set_password(code, "a-password"))
+    expect signed_in("cy").send(Server.account.me()).name == "Cy"
+  })
+}
+
+test "the same name gets a new link at once, and a corrected one keeps the records"
+    with scenarios, test_tabs {
+  play(() => {
+    line = set_up_trained_line()
+    (id, code) = invite_cy(line)
+    (tab, since) = (line.sam.open_tab("/people"), checkpoint())
+    invite_by_form(tab, "Cy", "cy@example.com")
+    expect tab.count(css("dialog")) == 0 and mailed_code("cy", since) != code
+
+    since_asked = checkpoint()
+    invite_by_form(tab, "Cyrus", "cy@example.com")
+    tab.click("Rename and invite")
+    expect tab.count(css("dialog")) == 0 and line.held(1) == ["Cyrus: Press 1"]
+    anonymous().send(Server.reset.set_password(mailed_code("cy", since_asked), "a-password"))
+    own = signed_in("cy").send(Server.agenda.of_person(none))
+    expect own.workload.id == id and own.skills.map(it => it.station) == ["Press"]
+    expect own.light_duty?.limits == spared and own.workload.wrists.worked == 8
+  })
+}
