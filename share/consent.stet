@@ -1,13 +1,24 @@
-// A supervisor's agreement to reopen booked turns.
+// A supervisor's agreement to a change that the server has asked about.
 import calls { CallError }
+import xxh
 
-// The code of the refusal that asked for it, which stands for one particular list of turns.
+// The code of the refusal that asked for it, which stands for one particular change.
 pub data Consent { code: Text }
 
-pub const code_prefix = "would_reopen_"
+pub type Question = reopen | rename
+
+// This guards against a subject that has changed, and not against a forger, since only a supervisor
+// can send it.
+pub fn Question.about(self, subject: Str) -> Consent {
+  Consent { code: "would_{@name}_{xxh.xxh64(subject)}" }
+}
+
+pub fn Consent.question(self) -> Question? {
+  Question.all.first_where(it => @code.starts_with("would_{it.name}_"))
+}
 
 // Returns none if the call was refused for some other reason.
 pub fn asked_by(error: CallError) -> Consent? {
-  code = try error.code
-  if code.starts_with(code_prefix) { Consent { code } } else { none }
+  wanted = Consent { code: try error.code }
+  if wanted.question() is none { none } else { wanted }
 }

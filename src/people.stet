@@ -8,7 +8,7 @@ import fields
 import server/backend { After, Now, Staff, Tx }
 import server/members
 import server/password_reset
-import ../share/consent { Consent }
+import ../share/consent { Consent, Question }
 import ./account
 import ./account { UserName }
 import ./account_mail
@@ -59,20 +59,38 @@ export query list(staff: Staff) -> List<Person> {
 // Adds a member, and mails them a link. Until they've used it, inviting them again sends a new one.
 // Checking the mail settings needs a port, which a transaction can't use. So this returns `After`,
 // and Invitation's `save` is the transaction.
-export mutation invite(_: Staff, name: UserName, email: Text, role: Role) -> After<Invitation, ()> {
+export mutation invite(
+  _: Staff,
+  name: UserName,
+  email: Text,
+  role: Role,
+  consent: Consent? = none,
+) -> After<Invitation, ()> {
   account_mail.check_can_send()
-  After(Invitation { name, email, role })
+  After(Invitation { name, email, role, consent })
 }
 
-data Invitation { name: UserName, email: Text, role: Role }
+data Invitation { name: UserName, email: Text, role: Role, consent: Consent? }
 
 Invitation is backend.Change {
   fn save(self, staff: Staff, edit db: State, edit tx: Tx) {
+    // Nobody's name changes, unless the supervisor has agreed to that person's getting that name.
+    claim every id: Text {
+      if succeeds and (old db).crew.row(id) is some(was) {
+        db.crew.row(id) is some(kept)
+          and (kept.name == was.name or @consent == consent_to_rename(id, was.name, kept.name))
+      }
+    }
+
     if @role is not :operator { roles.check_at_least(staff.role, :admin) }
     member = password_reset.invite(edit tx, @email, members.as_staff(staff), database)
     members.set_role(edit tx, member.id, @role.rank(), members.as_staff(staff), database)
     db.crew.put(member.id, CrewMember { name: @name })
   }
+}
+
+fn consent_to_rename(id: Str, old_name: Str, new_name: Str) -> Consent {
+  Question.rename.about("{id}\n{old_name}\n{new_name}")
 }
 
 // Removes someone who hasn't accepted, which ends their link and frees their address.

@@ -4,9 +4,8 @@ part reopening_spec
 
 import calls
 import time { Date }
-import xxh
 import server/backend { Staff, User }
-import ../share/consent { Consent, code_prefix }
+import ../share/consent { Consent, Question }
 import ../share/strain { BodyPart }
 import ../share/wording { month_and_day }
 import ./access
@@ -185,12 +184,10 @@ fn rebooked(db: State, user: User, date: Date, was: Day, now: Moment, has_new_ro
   day
 }
 
-// This guards against a board that has changed, and not against a forger, since only a supervisor
-// can send it.
 fn consent_to(reopened: [Booking]) -> Consent {
   listed =
     reopened.map(it => Text("{it.date} {it.slot.round} {it.slot.station_id} {it.operator_id}"))
-  Consent { code: "{code_prefix}{xxh.xxh64(listed.join(","))}" }
+  Question.reopen.about(listed.join(","))
 }
 
 // A mutation that may rule out turns on these days calls this before `settle`, since no consent can
