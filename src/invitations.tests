@@ -1,7 +1,9 @@
 // Someone can be signed off and booked before they accept, so an invitation may have records.
-import calls { Edit }
+import calls { CallError, Edit, ExportCall }
+import tasks
 import test_tabs { BrowserTab, css }
-import server/scenarios { anonymous, checkpoint, wait }
+import server/scenarios { TestClient, anonymous, checkpoint, wait }
+import ../share/consent { asked_by }
 import ../share/strain { Limits }
 import ./account { mailed_code, signed_in }
 import ./agenda
@@ -33,6 +35,16 @@ fn invite_by_form(tab: BrowserTab, name: Str, email: Str) {
   tab.type("Their name", name)
   tab.type("Their email", email)
   tab.click("Invite")
+}
+
+// Returns none if the call is saved without one.
+fn question(staff: TestClient, call: ExportCall<()>) -> CallError? {
+  staff.send(call) catch error {
+    expect asked_by(error) is not none
+    return error
+  }
+
+  none
 }
 
 // ## A second invitation
@@ -77,5 +89,24 @@ test "the same name gets a new link at once, and a corrected one keeps the recor
     own = signed_in("cy").send(Server.agenda.of_person(none))
     expect own.workload.id == id and own.skills.map(it => it.station) == ["Press"]
     expect own.light_duty?.limits == spared and own.workload.wrists.worked == 8
+  })
+}
+
+test "of two supervisors who agree to rename someone at once, the second is asked again"
+    with scenarios {
+  play(() => {
+    line = set_up_trained_line()
+    _ = invite_cy(line)
+    (staff, names) = ([line.sam, signed_in("admin")], ["cy", "Di"])
+    agreed = [0, 1].map(i => {
+      asked = question(staff[i], Server.people.invite(names[i], "cy@example.com", :operator))
+        else panic("it's saved without a question")
+      Server.people.invite(names[i], "cy@example.com", :operator, asked_by(asked))
+    })
+
+    told = tasks.map_index(2, i => sample.refusal(staff[i], agreed[i]))
+    first = told.find(none) else panic("one of them is saved")
+    expect line.held(1) == ["{names[first]}: Press 1"]
+    expect told[1 - first]?.starts_with("{names[first]} is still invited") == true
   })
 }

@@ -4,6 +4,7 @@
 //
 // Nothing here sets a password or an address, since whoever can do that can sign in as anyone, and
 // read what's private to them. People choose their own passwords, by a link that's mailed to them.
+import calls
 import fields
 import server/backend { After, Now, Staff, Tx }
 import server/members
@@ -85,8 +86,21 @@ Invitation is backend.Change {
     if @role is not :operator { roles.check_at_least(staff.role, :admin) }
     member = password_reset.invite(edit tx, @email, members.as_staff(staff), database)
     members.set_role(edit tx, member.id, @role.rank(), members.as_staff(staff), database)
+    if db.crew.get(member.id) is some(was) and was.name != @name {
+      wanted = consent_to_rename(member.id, was.name, @name)
+      if @consent != wanted {
+        fail calls.invalid(rename_warning(member.name, was.name, @name)).with_code(wanted.code)
+      }
+    }
+
     db.crew.put(member.id, CrewMember { name: @name })
   }
+}
+
+// Nothing can tell a corrected spelling from another person.
+fn rename_warning(email: Str, old_name: Str, new_name: Str) -> Text {
+  "{old_name} is still invited at {email}. Going on renames {old_name} to {new_name}, and keeps "
+    + "their records. If {new_name} is someone else, withdraw that invitation first."
 }
 
 fn consent_to_rename(id: Str, old_name: Str, new_name: Str) -> Consent {

@@ -1,17 +1,24 @@
-// The server refuses a change that would leave booked turns no longer fitting, until the supervisor
-// has seen which they are and agreed to reopen them.
+// The server refuses some changes, such as one that would reopen booked turns, until the supervisor
+// has seen what they'd do and agreed.
 import calls { CallError }
 import widgets/dialog
-import ../../share/consent { Consent, asked_by }
+import ../../share/consent { Consent, Question, asked_by }
+
+// The dialog's title, and the label of the button that agrees.
+table wording(question: Question) -> (Str, Str) {
+  :reopen => ("Reopen booked turns?", "Save and reopen")
+  :rename => ("Rename this person?", "Rename and invite")
+}
 
 // Asks, if that's why the call was refused, and returns none if the supervisor backs out. Any other
 // failure is passed on.
 pub fn ask_consent(error: CallError) -> Consent? {
   wanted = asked_by(error) else fail error
+  (title, accept) = wording(wanted.question() else fail error)
   agrees = await dialog.confirm(
-    "Reopen booked turns?",
+    title,
     detail: error.message,
-    accept: "Save and reopen",
+    accept: accept,
     decline: "Go back",
     is_destructive: true,
   )
@@ -19,7 +26,7 @@ pub fn ask_consent(error: CallError) -> Consent? {
   if agrees { wanted } else { none }
 }
 
-// Asks again if the turns have changed in the meantime. Returns false if the supervisor backs out.
+// Asks again if what they agreed to has changed in the meantime. Returns false if they back out.
 // A form has to spell this out, since `form` can't be used in a closure.
 pub fn save_with_consent(save: fn(Consent?) fails CallError) -> Bool {
   var given: Consent? = none

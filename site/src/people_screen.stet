@@ -4,10 +4,11 @@ import extra/data_table
 import widgets/dialog
 import widgets/menus
 import widgets/toasts
+import ../../share/consent { Consent }
 import ../../src/account
 import ../../src/people { Person }
 import ../../src/roles { Role }
-import ./consent_dialog { save_with_consent }
+import ./consent_dialog { ask_consent, save_with_consent }
 import ./layout { Field, Shell }
 
 view PeopleScreen() at "/people" in Shell {
@@ -82,7 +83,15 @@ view InviteDialog(is_admin: Bool, on.close) {
   <dialog.Dialog aria-label="New invitation" on.close={on.close()}>
     <form
       on.submit={
-        await Server.people.invite(form)
+        var given: Consent? = none
+        loop {
+          await Server.people.invite(consent: given, form) catch error {
+            given = await ask_consent(error) else return
+            continue
+          }
+
+          break
+        }
         toasts.show("The invitation is on its way.", kind: :success)
         on.close()
       }
