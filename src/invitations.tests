@@ -110,3 +110,44 @@ test "of two supervisors who agree to rename someone at once, the second is aske
     expect told[1 - first]?.starts_with("{names[first]} is still invited") == true
   })
 }
+
+// ## Withdrawing one
+
+fn withdraw_by_menu(tab: BrowserTab) {
+  tab.click("Change cy@example.com")
+  tab.click("Withdraw the invitation")
+}
+
+fn invited_names(line: Line) -> List<Text> {
+  line.sam.send(Server.people.list()).filter(it => it.is_invited).map(it => it.name)
+}
+
+test "a supervisor is told what a withdrawal leaves behind, if there's anything"
+    with scenarios, test_tabs {
+  play(() => {
+    line = set_up_trained_line()
+    (id, _) = invite_cy(line)
+    (tab, was) = (line.sam.open_tab("/people"), line.sam.send(Server.agenda.of_person(id)))
+    withdraw_by_menu(tab)
+    expect invited_names(line) == ["Cy"]
+    expect tab.is_visible(
+      "Cy has 1 qualification (Press), light duty and 1 turn. "
+        + "The light duty's limits are 8 for wrists, 20 for shoulders and 20 for back. "
+        + "Today's strain is 8 for wrists, 3 for shoulders and 1 for back. "
+        + "A new invitation starts without these records."
+    )
+
+    tab.click("Go back")
+    expect invited_names(line) == ["Cy"] and line.sam.send(Server.agenda.of_person(id)) == was
+    withdraw_by_menu(tab)
+    tab.click("Withdraw")
+    expect invited_names(line) == [] and line.held(1) == ["Cy: Press 1"]
+
+    invite_by_form(tab, "Di", "cy@example.com")
+    di = line.sam.send(Server.agenda.of_person(id_of(line.sam, "cy")))
+    expect di.workload.name == "Di" and di.skills.is_empty() and di.light_duty is none
+    expect di.workload.turns == 0 and di.workload.wrists.total == 0
+    withdraw_by_menu(tab)
+    expect invited_names(line) == [] and tab.count(css("dialog")) == 0
+  })
+}
