@@ -1,19 +1,21 @@
 // Someone can be signed off and booked before they accept, so an invitation may have records.
-import calls { CallError, Edit, ExportCall }
+import calls { CallError, Edit, ExportCall, Seen }
 import tasks
 import test_tabs { BrowserTab, css }
 import server/scenarios { TestClient, anonymous, checkpoint, wait }
 import ../share/consent { asked_by }
 import ../share/strain { Limits }
+import ./absences { away, days, removing }
 import ./account { mailed_code, signed_in }
 import ./agenda
 import ./light_duty { Terms }
 import ./main { play }
 import ./people { id_of }
 import ./reset
-import ./sample { Line, assigning, marking, set_up_trained_line }
-import ./schedule { march }
+import ./sample { Line, assigning, booking, marking, refusal, set_up_trained_line }
+import ./schedule { days_after, march }
 import ./skills
+import ./turns
 
 const spared = Limits { wrists: 8, shoulders: 20, back: 20 }
 
@@ -104,7 +106,7 @@ test "of two supervisors who agree to rename someone at once, the second is aske
       Server.people.invite(names[i], "cy@example.com", :operator, asked_by(asked))
     })
 
-    told = tasks.map_index(2, i => sample.refusal(staff[i], agreed[i]))
+    told = tasks.map_index(2, i => refusal(staff[i], agreed[i]))
     first = told.find(none) else panic("one of them is saved")
     expect line.held(1) == ["{names[first]}: Press 1"]
     expect told[1 - first]?.starts_with("{names[first]} is still invited") == true
@@ -149,5 +151,79 @@ test "a supervisor is told what a withdrawal leaves behind, if there's anything"
     expect di.workload.turns == 0 and di.workload.wrists.total == 0
     withdraw_by_menu(tab)
     expect invited_names(line) == [] and tab.count(css("dialog")) == 0
+  })
+}
+
+// Each step gives Cy a record, or takes it away if he has it. A sign-off lasts through the next
+// day.
+type Step = qualification | light_duty | absence | turn_today | turn_tomorrow | next_day
+type Steps = List<Step> where it.size <= 10
+
+fn take_step(line: Line, id: Str, step: Step) {
+  own = line.sam.send(Server.agenda.of_person(id))
+  today = own.today.day
+  match step {
+    :qualification if own.skills.is_empty() => {
+      _ = line.sam.send(Server.skills.sign_off(id, line.pack, days_after(own.today, -29)))
+    }
+    :qualification => line.withdraw(id, line.pack)
+    :light_duty => {
+      terms = if own.light_duty is none { some(Terms { limits: spared }) } else { none }
+      _ = line.sam.send(Server.light_duty.set(id, none, Edit.of(own.light_duty, terms)))
+    }
+    :absence if own.absences.is_empty() => _ = line.sam.send(away(id, days(20, 21)))
+    :absence => line.sam.send(removing(line, id))
+    :turn_today | :turn_tomorrow => {
+      day = if step is :turn_today { today } else { today + 1 }
+      if line.held(day).is_empty() {
+        _ = refusal(line.sam, assigning(day, 1, line.pack, id))  // He may not be qualified.
+      } else {
+        line.sam.send(Server.turns.release(Seen.of(booking(day, 1, line.pack, id))))
+      }
+    }
+    :next_day => wait(24h)
+  }
+}
+
+test "whatever records someone has, a withdrawal names just those, and waits for agreement" (
+  is_booked: Bool,
+  steps: Steps,
+) with scenarios {
+  set_time_limit(5m)
+  play(() => {
+    line = set_up_trained_line()
+    line.sam.send(Server.people.invite("Cy", "cy@example.com", :operator))
+    id = id_of(line.sam, "cy")
+    if is_booked {
+      for step in [Step.qualification, :turn_today] { take_step(line, id, step) }
+    }
+
+    var has_past_duty = false
+    for step in steps {
+      is_on_duty = line.sam.send(Server.agenda.of_person(id)).light_duty is not none
+      if step is :next_day and is_on_duty { has_past_duty = true }
+      take_step(line, id, step)
+    }
+
+    own = line.sam.send(Server.agenda.of_person(id))
+    booked_days = List.filled_by(12, i => i + 1).filter(day => not line.held(day).is_empty())
+    facts = [
+      ("qualification (Pack)", not own.skills.is_empty()),
+      ("light duty", has_past_duty or own.light_duty is not none),
+      ("limits are 8 for wrists", own.light_duty is not none),
+      ("1 absence", not own.absences.is_empty()),
+      (" turn", not booked_days.is_empty()),
+      ("strain is 1 for wrists, 2 for shoulders and 6 for back", booked_days.has(own.today.day)),
+      ("would no longer fit", booked_days.has(own.today.day + 1)),
+    ]
+
+    asked = question(line.sam, Server.people.withdraw(id))
+    for (words, is_so) in facts { expect (asked?.message.contains(words) == true) == is_so }
+    if asked is some(error) {
+      expect invited_names(line) == ["Cy"] and line.sam.send(Server.agenda.of_person(id)) == own
+      line.sam.send(Server.people.withdraw(id, asked_by(error)))
+    }
+
+    expect invited_names(line) == [] and line.held(own.today.day + 1) == []
   })
 }

@@ -10,6 +10,7 @@ import server/compression
 import server/config
 import server/earlier_pages
 import server/http
+import server/members
 import server/password_reset
 import server/private_rows
 import server/saved_state
@@ -25,8 +26,9 @@ claim never uses private_rows.read_as except [access.light_duty, state.State.rul
 // The schedule alone doesn't know which day it is.
 claim never uses schedule.Schedule.today except [state.State.today]
 
-// An invitation may find someone's records at its address, and only this asks about them.
+// Someone who is only invited may already have records, and only these two ask about them.
 claim never uses password_reset.invite except [people.Invitation.save]
+claim never uses members.withdraw_invitation except [people.withdraw]
 
 fn main() {
   system.private_file_modes()  // so that this machine's other users can't read what it saves

@@ -6,6 +6,7 @@
 // read what's private to them. People choose their own passwords, by a link that's mailed to them.
 import calls
 import fields
+import time { Date }
 import server/backend { After, Now, Staff, Tx }
 import server/members
 import server/password_reset
@@ -116,9 +117,21 @@ export mutation withdraw(
   id: Text,
   consent: Consent? = none,
 ) {
+  // Nobody's records are left behind unless the supervisor has agreed.
+  claim if succeeds and has_records(old db, id) { consent is not none }
+
   members.withdraw_invitation(edit tx, id, members.as_staff(staff), database)
   set_has_left(edit db, id, true)
   reopening.settle(edit db, staff, now, consent)
+}
+
+spec fn has_records(db: State, id: Str) -> Bool {
+  (any station_id: Text { db.sign_offs.row((id, station_id)) is not none })
+    or db.light_duties.row(id) is not none
+    or (db.absences.row(id) is some(own) and not own.is_empty())
+    or any date: Date {
+      db.days.row(date) is some(day) and any turn in day.turns { turn.operator_id == id }
+    }
 }
 
 export mutation set_role(staff: Staff, edit _db: State, edit tx: Tx, id: Text, role: Role) {
