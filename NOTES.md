@@ -22,7 +22,7 @@ A *round* is the time between two breaks. A *turn* is one station for one round 
 14. Where there are no absences or closed days, a last chance is the last day, and no turn is ruled out.
 15. Looking at who could cover a turn changes nothing, and the turn stays with its holder.
 16. An operator gets that list only for an upcoming turn of their own.
-17. No invitation renames a person until a supervisor has been told and has agreed.
+17. No invitation renames a person, and no withdrawal leaves their records behind, until a supervisor has been told and has agreed.
 
 | Who | May see | May do |
 |-|-|-|
@@ -58,6 +58,7 @@ A *round* is the time between two breaks. A *turn* is one station for one round 
 - Light duty only ever lowers a limit. Setting, changing or ending it applies from today, and earlier days keep theirs. Past light duty is kept for good. Coworkers aren't told of it, but may see that turns were reopened.
 - Someone can be signed off and booked before they accept their invitation. People who leave and stations that are retired stay on past boards.
 - Inviting an address that's still invited sends a new link, at once if the name is exactly the same. Otherwise the supervisor is told whose it is, that going on renames that person and keeps their records, and to withdraw that invitation first for someone else. Nothing is saved or mailed until they agree.
+- A supervisor is asked before withdrawing the invitation of anyone who has a qualification, light duty, an absence or a turn. Past and lapsed ones count, and a withdrawn qualification doesn't. They're told which, with any present light duty's limits, today's strain if there's a turn today, and that a new invitation starts without them. The same question covers any turns to reopen, and is asked again if any of it has changed.
 - An absence runs from a first day through a last day, and may begin or end at a round that the day has. If the rounds change, it keeps those numbers, and whole days stay whole. Absences may overlap, and one that ends before it begins is refused. No reason is kept.
 - A day's board shows who is away for any of its rounds, and when. Someone who has left is shown only on past days. A person's page lists all their absences, latest first.
 - On saving an absence, the supervisor is told which of that person's qualifications have their last day within it, even if it takes only part of that day.

@@ -12,6 +12,7 @@ NOTES.md has the rules, and any questions that are still open.
 ## What it doesn't do
 - **It doesn't suit a line where people work straight on from one day's board into the next.** Each day is judged alone, so they could stay at one station, and take two days' strain without a pause.
 - **A sign-off's date that was typed too early can't be corrected to give more time.** Withdrawing it and recording it again gives no later last day. Only a worked turn does, or a new sign-off once that day has passed.
+- **An email address can't be edited.** A mistyped one is corrected by withdrawing the invitation and sending a new one, which starts without that person's qualifications, light duty, absences and turns. The supervisor is told what stays behind, and has to enter it again. Turns that have started stay on the board under the old invitation, so their strain doesn't count toward the new one's limits.
 - **The day's plan doesn't try every arrangement.** It leaves a qualification that's on its last chance without a turn only if none would fit, even after dropping the suggestions that save no such qualification, and moving any one of the others to another round. So it can miss one that would take two moves, and it never moves a booked turn. It can also leave open a turn that another plan would fill.
 - **An operator's "Who could cover?" list doesn't know about light duty,** since coworkers aren't told of that. So it can offer someone whose claim is then refused. A supervisor's list does know.
 - **It can't recall what an older build didn't keep.** A qualification that such a build withdrew is signed off for a whole period, and a station's earliest known ratings stand for all the time before them.

@@ -5,7 +5,7 @@ import xxh
 // The code of the refusal that asked for it, which stands for one particular change.
 pub data Consent { code: Text }
 
-pub type Question = reopen | rename
+pub type Question = reopen | rename | withdraw
 
 // This guards against a subject that has changed, and not against a forger, since only a supervisor
 // can send it.

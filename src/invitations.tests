@@ -154,6 +154,34 @@ test "a supervisor is told what a withdrawal leaves behind, if there's anything"
   })
 }
 
+test "a supervisor is asked again if the records or the turns to reopen have changed"
+    with scenarios {
+  play(() => {
+    line = set_up_trained_line()
+    (id, _) = invite_cy(line)
+    line.sam.send(assigning(2, 1, line.press, id))
+    asked =
+      question(line.sam, Server.people.withdraw(id)) else panic("it's saved without a question")
+    expect asked.message.ends_with(
+      "Withdrawing also reopens their upcoming turns. "
+        + "1 booked turn would no longer fit: Cy at Press on Mar 2, round 1."
+    )
+
+    if each(true, false) {
+      _ = line.sam.send(away(id, days(20, 21)))
+    } else {
+      line.sam.send(Server.turns.release(Seen.of(booking(2, 1, line.press, id))))
+      line.sam.send(assigning(2, 2, line.press, id))
+    }
+
+    again = question(line.sam, Server.people.withdraw(id, asked_by(asked)))
+      else panic("it's saved without a question")
+    expect again.message != asked.message and line.held(2).size == 1
+    line.sam.send(Server.people.withdraw(id, asked_by(again)))
+    expect invited_names(line) == [] and line.held(2) == []
+  })
+}
+
 // Each step gives Cy a record, or takes it away if he has it. A sign-off lasts through the next
 // day.
 type Step = qualification | light_duty | absence | turn_today | turn_tomorrow | next_day

@@ -6,14 +6,15 @@
 // read what's private to them. People choose their own passwords, by a link that's mailed to them.
 import calls
 import fields
-import time { Date }
 import server/backend { After, Now, Staff, Tx }
 import server/members
 import server/password_reset
 import ../share/consent { Consent, Question }
+import ./access
 import ./account
 import ./account { UserName }
 import ./account_mail
+import ./records
 import ./reopening
 import ./roles
 import ./roles { Role }
@@ -118,20 +119,22 @@ export mutation withdraw(
   consent: Consent? = none,
 ) {
   // Nobody's records are left behind unless the supervisor has agreed.
-  claim if succeeds and has_records(old db, id) { consent is not none }
+  claim if succeeds and records.has_any(old db, id) { consent is not none }
 
   members.withdraw_invitation(edit tx, id, members.as_staff(staff), database)
+  warning = records.warning(db, access.as_user(staff), id, db.today(now))
   set_has_left(edit db, id, true)
-  reopening.settle(edit db, staff, now, consent)
-}
+  told = warning else return reopening.settle(edit db, staff, now, consent)
 
-spec fn has_records(db: State, id: Str) -> Bool {
-  (any station_id: Text { db.sign_offs.row((id, station_id)) is not none })
-    or db.light_duties.row(id) is not none
-    or (db.absences.row(id) is some(own) and not own.is_empty())
-    or any date: Date {
-      db.days.row(date) is some(day) and any turn in day.turns { turn.operator_id == id }
-    }
+  // One question covers the records and any turns to reopen, so its code is the two codes joined.
+  records_code = Question.withdraw.about("{id}\n{told}").code
+  rest = consent?.code.strip_prefix(records_code).map(code => Consent { code })
+  reopening.settle(edit db, staff, now, rest) catch asked {
+    both = "{told} Withdrawing also reopens their upcoming turns. {asked.message}"
+    fail calls.invalid(both).with_code(records_code + (asked.code else fail asked))
+  }
+
+  if rest is none { fail calls.invalid(told).with_code(records_code) }
 }
 
 export mutation set_role(staff: Staff, edit _db: State, edit tx: Tx, id: Text, role: Role) {

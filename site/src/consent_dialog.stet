@@ -8,6 +8,7 @@ import ../../share/consent { Consent, Question, asked_by }
 table wording(question: Question) -> (Str, Str) {
   :reopen => ("Reopen booked turns?", "Save and reopen")
   :rename => ("Rename this person?", "Rename and invite")
+  :withdraw => ("Withdraw this invitation?", "Withdraw")
 }
 
 // Asks, if that's why the call was refused, and returns none if the supervisor backs out. Any other
