@@ -1,6 +1,6 @@
 // A change of rounds or of time zone can change which day it is, even in the middle of a shift.
 import calls { Edit, Seen }
-import time { TimeOfDay }
+import time { Date, TimeOfDay }
 import server/scenarios { wait }
 import ../share/strain { Limit, Limits }
 import ./agenda
@@ -8,7 +8,7 @@ import ./board { Board }
 import ./light_duty { Terms, sparing_wrists }
 import ./line
 import ./main { play }
-import ./sample { Line, assigning, booking, claiming, refusal, set_up_line }
+import ./sample { Line, assigning, booking, claiming, refusal, set_up_line, set_up_trained_line }
 import ./schedule { Hours, Schedule, hours, march, usual_schedule }
 import ./turns
 import ./workloads
@@ -99,6 +99,92 @@ test "a day that has kept its rounds isn't given new ones by some other change" 
     line.sam.send(Server.turns.release(Seen.of(booking(1, 1, line.weld, line.bo_id))))
     limit_wrists(line, 21)
     expect line.ann.send(Server.agenda.of_person(none)).turns[0].hours == hours("09:15", "11:15")
+  })
+}
+
+// ## A day whose work has begun
+
+// The day that the board opens on, and the numbers of the rounds that it shows as "Now".
+fn opens_on(line: Line) -> (Date, List<Int>) {
+  shown = line.ann.send(Server.board.of_day(none))
+  numbers = List.filled_by(shown.rounds.size, index => index + 1)
+  (shown.date, numbers.filter(number => shown.rounds[number - 1].phase is :under_way))
+}
+
+fn anns_strain_today(line: Line) -> (Int, Int, Int) {
+  load = line.ann.send(Server.agenda.of_person(none)).workload
+  (load.wrists.total, load.shoulders.total, load.back.total)
+}
+
+fn wrist_limit(line: Line, day: Int, operator_id: Str) -> Int? {
+  loads = line.sam.send(Server.workloads.of_day(march(day)))
+  loads.first_where(it => it.id == operator_id)?.wrists.limit
+}
+
+test "a change to nights in the middle of a shift doesn't make yesterday today" with scenarios {
+  play(() => {
+    line = set_up_trained_line()
+    line.set_rounds([hours("06:00", "08:00"), hours("08:15", "10:15"), hours("10:45", "12:45")])
+    for (day, round, station) in [(1, 3, line.pack), (2, 1, line.press), (2, 2, line.weld)] {
+      line.ann.send(claiming(day, round, station))
+    }
+
+    wait(21h + 15m)  // It's 6:15 on March 2.
+    line.set_rounds([hours("23:00", "03:00"), hours("03:30", "07:00")])
+    expect opens_on(line) == (march(2), [1]) and anns_strain_today(line) == (15, 12, 3)
+    _ = line.sam.send(sparing_wrists(line.bo_id))
+    expect wrist_limit(line, 2, line.bo_id) == 8 and wrist_limit(line, 1, line.bo_id) == 20
+  })
+}
+
+test "nor does a new time zone, even if the turn is then marked as not worked" with scenarios {
+  play(() => {
+    line = set_up_trained_line()
+    line.ann.send(claiming(1, 2, line.press))
+    wait(20m)
+    expect change_to(line, Schedule { ..usual_schedule(), time_zone: "Pacific/Honolulu" }) is none
+    expect opens_on(line) == (march(1), [2]) and anns_strain_today(line) == (8, 3, 1)
+    line.sam.send(Server.turns.release(Seen.of(booking(1, 2, line.press, line.ann_id))))
+    expect opens_on(line) == (march(1), [2])
+  })
+}
+
+fn in_los_angeles(round: Hours) -> Schedule {
+  Schedule { time_zone: "America/Los_Angeles", rounds: [round] }
+}
+
+test "once a turn has started, an earlier day can't be given a round that isn't over"
+    with scenarios {
+  play(() => {
+    line = set_up_trained_line()
+    line.set_rounds([hours("00:30", "04:00")])
+    line.ann.send(claiming(2, 1, line.pack))
+    wait(16h)  // It's 1:00 on March 2.
+    expect change_to(line, in_los_angeles(hours("21:00", "23:00")))
+      == "That would give Mar 1 a round that isn't over, and work on Mar 2 has already begun."
+    expect change_to(line, in_los_angeles(hours("07:00", "09:00"))) is none
+    expect opens_on(line) == (march(2), [1]) and anns_strain_today(line) == (1, 2, 6)
+    wait(4h)
+    expect opens_on(line) == (march(2), []) and anns_strain_today(line) == (1, 2, 6)
+  })
+}
+
+test "today still goes back from a day with no started turn, and the limits go with it"
+    with scenarios {
+  play(() => {
+    line = set_up_trained_line()
+    line.set_rounds([hours("00:30", "04:00")])
+    was_booked = each(false, true)
+    if was_booked { line.ann.send(claiming(2, 1, line.pack)) }
+    wait(16h)
+    if was_booked {
+      line.sam.send(Server.turns.release(Seen.of(booking(2, 1, line.pack, line.ann_id))))
+    }
+
+    tighten(line)
+    expect change_to(line, in_los_angeles(hours("21:00", "23:00"))) is none
+    expect opens_on(line) == (march(1), [])
+    expect wrist_limit(line, 1, line.ann_id) == 8 and wrist_limit(line, 1, line.bo_id) == 12
   })
 }
 
