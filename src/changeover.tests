@@ -8,9 +8,11 @@ import ./board { Board }
 import ./light_duty { Terms, sparing_wrists }
 import ./line
 import ./main { play }
-import ./sample { Line, assigning, booking, claiming, refusal, set_up_line, set_up_trained_line }
-import ./schedule { Hours, Schedule, hours, march, usual_schedule }
-import ./turns
+import ./sample {
+  Line, assigning, booking, claiming, refusal, set_up_line, set_up_trained_line, slot,
+}
+import ./schedule { Hours, Schedule, days_after, hours, march, usual_schedule }
+import ./turns { Booking }
 import ./workloads
 
 // Returns what Sam is told, or none if it's saved.
@@ -267,6 +269,86 @@ test "in any changeover, shifts don't overlap, and one that isn't over has the l
       expect shown.today <= shown.date
       loads = line.sam.send(Server.workloads.of_day(shown.date))
       expect loads.map(load => (load.name, load.wrists.limit)) == [("Ann", 8), ("Bo", 12)]
+    }
+  })
+}
+
+// ## Several changeovers
+
+type NearDay = Int where -1 <= it <= 1
+
+// Booking takes a day's first round, and `remove` takes the turn off again. Days count from today.
+type Event = change(Shift) | pass(Hour) | book(NearDay) | remove(NearDay)
+
+fn has_started_turn(line: Line, date: Date) -> Bool {
+  shown = line.sam.send(Server.board.of_day(date))
+  shown.rounds[0].phase is not :upcoming and shown.rows.any(row => row.cells[0] is :held(_))
+}
+
+// Whether one of the days before today would take the new shift, and still have some of it to come.
+fn would_reopen_a_day(line: Line, today: Date, to: Shift, hour: Int) -> Bool {
+  days_after(today, -3).through(days_after(today, -1)).any(date => {
+    hour < to.start_on(time.days_between(march(3), date)) + 12 and not has_started_turn(line, date)
+  })
+}
+
+fn limit_everyone_and_ann(line: Line, wrists: Limit) {
+  limit_wrists(line, wrists)
+  was = line.sam.send(Server.agenda.of_person(line.ann_id)).light_duty
+  terms = Terms { limits: Limits { wrists: wrists - 1, shoulders: 20, back: 20 } }
+  _ = line.sam.send(Server.light_duty.set(line.ann_id, none, Edit.of(was, some(terms))))
+}
+
+test "only a change on a day with no started turn takes today back, and the limits keep up" (
+  first: Shift,
+  first_hour: Hour,
+  second: Shift,
+  events: [Event; 6],
+) with scenarios {
+  set_time_limit(5m)
+  play(() => {
+    line = set_up_line()
+    expect change_to(line, first.schedule()) is none
+    wait(39h)  // It's the start of March 3, by UTC.
+    var hour = 0
+    opening: List<Event> = [:pass(first_hour), :book(0), :change(second)]
+    for done, event in opening + events {
+      wrists = 20 - done
+      limit_everyone_and_ann(line, wrists)
+      was_today = opens_on(line).0
+      has_begun = has_started_turn(line, was_today)
+      match event {
+        :change(to) => {
+          would_go_back = has_begun and would_reopen_a_day(line, was_today, to, hour)
+          told = change_to(line, to.schedule())
+          if told?.contains("would overlap") != true { expect (told is not none) == would_go_back }
+        }
+        :pass(hours_more) => {
+          wait(1h * hours_more)
+          hour += hours_more
+        }
+        :book(ahead) => {
+          date = days_after(was_today, ahead)
+          _ = refusal(line.sam, Server.turns.assign(date, slot(1, line.pack), line.ann_id))
+        }
+        :remove(ahead) => {
+          turn = Booking {
+            ..booking(1, 1, line.pack, line.ann_id),
+            date: days_after(was_today, ahead),
+          }
+
+          _ = refusal(line.sam, Server.turns.release(Seen.of(turn)))
+        }
+      }
+
+      today = opens_on(line).0
+      expect was_today <= today or (event is :change(_) and not has_begun)
+      for date in days_after(today, -2).through(days_after(today, 2)) {
+        shown = line.sam.send(Server.board.of_day(date))
+        if shown.rounds.all(round => round.phase is :over) { continue }
+        loads = line.sam.send(Server.workloads.of_day(date))
+        expect today <= date and loads.map(load => load.wrists.limit) == [wrists - 1, wrists]
+      }
     }
   })
 }

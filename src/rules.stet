@@ -118,6 +118,12 @@ pub State is saved_state.Stored {
     )
     proved require kept_times
 
+    // This rests on the time zones, so it's checked and not proved.
+    tx.guard_rule(
+      "only a new schedule takes today back, and never from a day whose work has begun",
+      keeps_today(before, after, tx.now),
+    )
+
     kept_moved = tx.keeps_rule(
       "a turn whose round is moved gets the ratings of its new start",
       after.schedule == before.schedule or rates_moved_turns(before, after, tx.now),
@@ -290,6 +296,12 @@ fn ratings_of_round(db: State, rounds: [Round], slot: Slot, now: Moment) -> Rati
   station = try db.stations.get(slot.station_id)
   round = try rounds.get(slot.round)
   if now < round.starts { station.ratings } else { station.ratings_at(round.starts) }
+}
+
+fn keeps_today(before: State, after: State, now: Moment) -> Bool {
+  was_today = before.today(now)
+  was_today <= after.today(now)
+    or (after.schedule != before.schedule and not before.day(was_today).has_begun(now))
 }
 
 fn rates_moved_turns(before: State, after: State, now: Moment) -> Bool {

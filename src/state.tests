@@ -117,6 +117,13 @@ test "a supervisor moves a round only by changing the schedule" {
   expect moving == broken
 }
 
+test "today doesn't go back from a day whose work has begun" {
+  rule = "only a new schedule takes today back, and never from a day whose work has begun"
+  evenings = Schedule { time_zone: "Etc/GMT+12", rounds: [schedule.hours("22:00", "23:00")] }
+  expect broken_by("sam", db => { db.schedule = evenings }) == rule
+  expect broken_in(State {}, "sam", db => { db.schedule = evenings }) == ""
+}
+
 test "an operator clears a lost turn only by claiming it again, and adds none" {
   rule = "an operator only changes the list of lost turns by claiming their own again"
   lost = turn("bo", 1, "weld")
