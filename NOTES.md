@@ -23,6 +23,7 @@ A *round* is the time between two breaks. A *turn* is one station for one round 
 15. Looking at who could cover a turn changes nothing, and the turn stays with its holder.
 16. An operator gets that list only for an upcoming turn of their own.
 17. No invitation renames a person, and no withdrawal leaves their records behind, until a supervisor has been told and has agreed.
+18. Today never goes back from a day whose work has begun, and every shift that isn't over has the latest limits and light duty.
 
 | Who | May see | May do |
 |-|-|-|
@@ -51,7 +52,8 @@ A *round* is the time between two breaks. A *turn* is one station for one round 
 - A turn that's booked more than 7 days before a last chance doesn't stop that qualification from being favored until it's marked, even if it would give a later last chance.
 - Where a last chance isn't the last day, the qualifications page and the person's page give both. Once it has passed, they say that none is left.
 - New limits apply from today, and new ratings to the turns that haven't started. New rounds apply to each day on which no turn has started when they're saved, and its turns keep their rounds' numbers. They're refused if another day's shift would overlap what's left of one that has begun.
-- A shift that has begun is today until it ends, even after a change of time zone or rounds. If such a change takes today back, the limits and light duty that are in force go back with it. A sign-off, an absence and a change of weekdays keep the dates that they were given.
+- A shift that has begun is today until it ends, even after a change of time zone or rounds, and today doesn't go back from it afterward. Once one of today's turns has started, such a change is refused if it would give an earlier day a new round that isn't over.
+- From a day with no started turn, such a change can take today back, and the limits and light duty that are in force go back with it. Light duty that has ended, a sign-off, an absence and a change of weekdays keep the dates that they were given. Removing a day's only started turn allows that again, but doesn't take today back by itself.
 - If a limit is lowered or a rating raised, the supervisor is told which upcoming turns would no longer fit, and it's saved only if they agree to reopen those. Turns that have started stay, so someone can be shown as over a limit that was lowered at noon. They then get no more turns that day.
 - If the turns to reopen have changed by the time that a supervisor agrees, they're asked again.
 - When turns have to be reopened, a person's later ones go first. Their own page lists those that they've lost, from today on.

@@ -57,15 +57,33 @@ export mutation set_schedule(
   db.schedule = changed
   check_shifts_are_apart(db, now)
 
-  // If that takes today back, the limits that are in force have to go back with it.
-  today = db.today(now)
+  today = today_once_settled(db, now)
   if today < was_today {
+    if db.day(was_today).has_begun(now) {
+      fail calls.invalid(
+        "That would give {month_and_day(today)} a round that isn't over, and work on "
+          + "{month_and_day(was_today)} has already begun."
+      )
+    }
+
+    // The limits that are in force have to go back with it.
     db.set_limits(today, db.limits_on(was_today))
     light_duty.start_all_by(edit db, staff, today)
   }
 
   reopening.settle(edit db, staff, now, consent, has_new_rounds: true)
   changed
+}
+
+// A day whose work hasn't begun is about to get the new rounds, as if it had never been saved.
+fn today_once_settled(db: State, now: Moment) -> Date {
+  var settled = copy db
+  for date in db.unfinished_dates(now) {
+    // allow(lost-edit): It's a dry run, since the limits have to be moved before `settle` reads them.
+    if not db.day(date).has_begun(now) { settled.days.remove(date) }
+  }
+
+  settled.today(now)
 }
 
 // Each day's turns are checked by themselves, so someone could be booked in both of two shifts.

@@ -215,14 +215,21 @@ pub fn State.unfinished_dates(self, now: Moment) -> List<Date> {
   @days.all().from(schedule.days_after(time.date(now), -2)).keys()
 }
 
-// The working day. A shift that has begun keeps its rounds, so it can outlast a new schedule's day.
+// The working day. A shift that has begun keeps its rounds, so it can be behind a new schedule's
+// day or ahead of it. This goes by rounds and not by turns, so removing a turn doesn't change it.
 pub fn State.today(self, now: Moment) -> Date {
-  scheduled = @schedule.today(now)
-  still_running = @unfinished_dates(now).first_where(date => {
-    date < scheduled and @days.read(date, day => day.rounds.any(round => now < round.ends)) == true
-  })
+  (scheduled, saved) = (@schedule.today(now), @unfinished_dates(now))
+  started = saved.last_where(date => @days.read(date, day => day.has_started(0, now)) == true)
+  latest = max(scheduled, started else scheduled)
 
-  still_running else scheduled
+  // No shift is left behind before it's over, since new limits wouldn't reach it.
+  passed = saved.filter(date => date < scheduled) + scheduled.through(latest)
+  passed.first_where(date => date < latest and not @is_over(date, now)) else latest
+}
+
+fn State.is_over(self, date: Date, now: Moment) -> Bool {
+  rounds = @days.read(date, day => copy day.rounds) else @schedule.rounds_on(date)
+  rounds.all(round => round.ends <= now)
 }
 
 // The rules ask this too, so they wouldn't notice a slip in it. Its claim and that of `set_limits`
