@@ -1,5 +1,7 @@
 // A change of rounds or of time zone can change which day it is, even in the middle of a shift.
+// The clocks can change in the middle of one too.
 import calls { Edit, Seen }
+import test_tabs { css }
 import time { Date, TimeOfDay }
 import server/scenarios { wait }
 import ../share/strain { Limit, Limits }
@@ -9,9 +11,9 @@ import ./light_duty { Terms, sparing_wrists }
 import ./line
 import ./main { play }
 import ./sample {
-  Line, assigning, booking, claiming, refusal, set_up_line, set_up_trained_line, slot,
+  Line, assigning, booking, claiming, marking, refusal, set_up_line, set_up_trained_line, slot,
 }
-import ./schedule { Hours, Schedule, days_after, hours, march, usual_schedule }
+import ./schedule { Hours, Schedule, days_after, hours, march, usual_schedule, utc }
 import ./turns { Booking }
 import ./workloads
 
@@ -187,6 +189,46 @@ test "today still goes back from a day with no started turn, and the limits go w
     expect change_to(line, in_los_angeles(hours("21:00", "23:00"))) is none
     expect opens_on(line) == (march(1), [])
     expect wrist_limit(line, 1, line.ann_id) == 8 and wrist_limit(line, 1, line.bo_id) == 12
+  })
+}
+
+// ## When the clocks change
+
+// The clocks there go from 2:00 to 3:00 at 7:00 UTC on March 14, in the shift of March 13.
+fn wait_for_the_clocks(line: Line, rounds: [Hours], anns_turns: [(Int, Text)]) {
+  expect change_to(line, Schedule { time_zone: "America/New_York", rounds }) is none
+  for (round, station) in anns_turns { line.ann.send(claiming(13, round, station)) }
+  wait(utc(14, "06:59") - Clock.now())
+}
+
+test "a round whose end the clocks skip is over when they jump" with scenarios, test_tabs {
+  play(() => {
+    line = set_up_trained_line()
+    rounds = [hours("22:00", "00:15"), hours("00:30", "02:30"), hours("03:00", "05:00")]
+    wait_for_the_clocks(line, rounds, [(2, line.pack), (3, line.press)])
+    expect opens_on(line) == (march(13), [2])
+    wait(11m)
+    expect opens_on(line) == (march(13), [3])
+
+    tab = line.ann.open_tab("/me")
+    expect tab.texts(css(".whereabouts b")) == ["Press", "No turn"]
+    expect tab.has_text(css("#turns"), "12:30 AM – 2:30 AM")
+  })
+}
+
+test "a round that the clocks skip has no length, and its turn can then be marked or removed"
+    with scenarios {
+  play(() => {
+    line = set_up_trained_line()
+    rounds = [hours("22:00", "01:50"), hours("02:10", "02:40"), hours("02:50", "05:00")]
+    wait_for_the_clocks(line, rounds, [(2, line.pack)])
+    mark = marking(13, 2, line.pack, line.ann_id)
+    expect opens_on(line) == (march(13), [])
+    expect refusal(line.sam, mark) == "That round hasn't started yet."
+    wait(2m)
+    expect opens_on(line) == (march(13), [3])
+    remove = Server.turns.release(Seen.of(booking(13, 2, line.pack, line.ann_id)))
+    expect refusal(line.sam, each(mark, remove)) is none
   })
 }
 

@@ -35,3 +35,10 @@ test "a night shift belongs to the day on which it began" {
   expect nights.today(utc(2, "05:59")) == march(1)
   expect nights.today(utc(2, "06:00")) == march(2)
 }
+
+test "a time that comes twice means the first" {
+  rounds = [hours("22:00", "01:50"), hours("02:10", "02:40"), hours("02:50", "05:00")]
+  new_york = Schedule { time_zone: "America/New_York", rounds }
+  expect new_york.rounds_on(Date { year: 2027, month: 11, day: 6 })[0].ends
+    == time.parse("2027-11-07T05:50:00Z")
+}
