@@ -42,3 +42,40 @@ test "a time that comes twice means the first" {
   expect new_york.rounds_on(Date { year: 2027, month: 11, day: 6 })[0].ends
     == time.parse("2027-11-07T05:50:00Z")
 }
+
+// Twelve rounds and their breaks, of ten minutes each.
+fn short_rounds(from: zone.LocalTime) -> List<(zone.LocalTime, zone.LocalTime)> {
+  List.filled_by(12, i => (from.plus(20m * i) else never, from.plus(20m * i + 10m) else never))
+}
+
+// This watches the clock on the wall, and doesn't ask the zone what a time means.
+fn first_showing(local: zone.Zone, wanted: zone.LocalTime, from: Moment) -> Moment {
+  var moment = from
+  loop {
+    shown = local.to_local(moment)
+    if (shown.date, shown.time) >= (wanted.date, wanted.time) { return moment }
+    moment += 10m
+  }
+}
+
+test "at any change of any clocks, a time is when they first reach it, so no rounds overlap" {
+  set_time_limit(2m)
+  lead = each(120m, 110m, 0m, -30m)
+  for time_zone in tzdata.names() {
+    local = tzdata.load(time_zone) else never
+    var change = utc(1, "00:00")
+    for _ in 0..2 {
+      change = local.next_change(change) else break
+      from = local.to_local(change - 10m).plus(10m - lead) else never
+      typed = short_rounds(from)
+      hours_typed = typed.map(((starts, ends)) => Hours { starts: starts.time, ends: ends.time })
+      var previous_end = change - 3h
+      for i, round in Schedule { time_zone, rounds: hours_typed }.rounds_on(from.date) {
+        expect previous_end <= round.starts <= round.ends and round.hours == hours_typed[i]
+        expect round.starts == first_showing(local, typed[i].0, change - 3h)
+        expect round.ends == first_showing(local, typed[i].1, change - 3h)
+        previous_end = round.ends
+      }
+    }
+  }
+}
