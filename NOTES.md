@@ -24,6 +24,7 @@ A *round* is the time between two breaks. A *turn* is one station for one round 
 16. An operator gets that list only for an upcoming turn of their own.
 17. No invitation renames a person, and no withdrawal leaves their records behind, until a supervisor has been told and has agreed.
 18. Today never goes back from a day whose work has begun, and every shift that isn't over has the latest limits and light duty.
+19. A day's rounds never overlap, in any time zone or on any date.
 
 | Who | May see | May do |
 |-|-|-|
@@ -38,6 +39,7 @@ A *round* is the time between two breaks. A *turn* is one station for one round 
 - Changing stations at each break is a rule, even if that leaves a turn open.
 - A new line has limits of 20, four rounds from 7:00 to 16:00, and UTC for its zone. It runs on all seven weekdays, as does one that was saved before days could be closed.
 - A line has one shift, of up to 12 rounds of up to 8 hours each, and up to 40 stations in use. A night shift belongs to the day on which it began.
+- A start or an end that the clocks skip counts as the moment when they jump, and a time that comes twice means the first. A round that's wholly skipped has no length, and its turns stay, to be marked or removed. The times shown stay as they were typed.
 - Turns open 14 days ahead. A supervisor can enter one up to 7 days late, and can mark one, or take a mark back, at any time. They may mark their own.
 - Work that broke a rule can't be entered afterward. A late entry has to fit like any other booking.
 - A booked turn that new rounds move into the past counts as started, and waits to be marked. It gets the ratings of its new start, even if the station has been rated anew since. If those take its operator over a limit, the supervisor is asked to reopen what no longer fits.

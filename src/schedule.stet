@@ -87,10 +87,12 @@ pub fn Schedule.rounds_on(self, date: Date) -> List<Round> {
   })
 }
 
+// When the clocks first reach that time, which keeps a day's times in order even if they jump.
 fn Schedule.moment_at(self, local: zone.Zone, date: Date, clock_time: TimeOfDay) -> Moment {
   calendar_date = if clock_time < @rounds[0].starts { days_after(date, 1) } else { date }
   match local.to_moment(zone.LocalTime { date: calendar_date, time: clock_time }) {
-    :unique(moment) | :ambiguous(moment, _) | :skipped(_, moment) => moment
+    :unique(moment) | :ambiguous(moment, _) => moment
+    :skipped(before_jump, _) => local.next_change(before_jump) else panic("a jump skipped it")
   }
 }
 
