@@ -16,6 +16,7 @@ NOTES.md has the rules, and any questions that are still open.
 - **The day's plan doesn't try every arrangement.** It leaves a qualification that's on its last chance without a turn only if none would fit, even after dropping the suggestions that save no such qualification, and moving any one of the others to another round. So it can miss one that would take two moves, and it never moves a booked turn. It can also leave open a turn that another plan would fill.
 - **An operator's "Who could cover?" list doesn't know about light duty,** since coworkers aren't told of that. So it can offer someone whose claim is then refused. A supervisor's list does know.
 - **It can't recall what an older build didn't keep.** A qualification that such a build withdrew is signed off for a whole period, and a station's earliest known ratings stand for all the time before them.
+- **It doesn't move the rounds of a day that an older build saved.** On such a day, a time that the clocks skip still counts as up to an hour after they jump, though a round is shown as over once a later one starts. Changing the rounds, and changing them back, puts that right for any day whose work hasn't begun.
 
 ## Starting it
 It's written in Stet. Its tests and `stet run --watch` need Node 22.15 or later, and the tests need Chromium and Python 3 too.

@@ -70,13 +70,12 @@ export query of_person(user: User, db: State, now: Now, chosen_id: Text?) -> Age
 fn turns_on(db: State, user: User, now: Moment, id: Str, date: Date) -> List<PlannedTurn> {
   day = db.day(date)
   day.turns.filter(turn => turn.operator_id == id).sorted_by(turn => turn.slot.round).map(turn => {
-    round = day.rounds[turn.slot.round]
     PlannedTurn {
       holder: board.holder(db, user, now, date, day, turn),
       station: db.station_name(turn.slot.station_id),
       ratings: turn.ratings,
-      hours: round.hours,
-      phase: round.phase(now),
+      hours: day.rounds[turn.slot.round].hours,
+      phase: day.phase(turn.slot.round, now),
     }
   })
 }

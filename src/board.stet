@@ -94,7 +94,10 @@ export query of_day(user: User, db: State, now: Now, chosen: Date?) -> Board {
     date,
     today,
     is_closed: not db.is_open(date),
-    rounds: day.rounds.map(round => RoundHeading { hours: round.hours, phase: round.phase(now) }),
+    rounds: List.filled_by(day.rounds.size, round => RoundHeading {
+      hours: day.rounds[round].hours,
+      phase: day.phase(round, now),
+    }),
     rows: shown.map(station => StationRow {
       id: station.id,
       name: station.name,

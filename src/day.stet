@@ -2,7 +2,7 @@
 // the store or the clock.
 import time { Date }
 import ../share/strain { BodyPart, Limits, Ratings }
-import ./schedule { Round }
+import ./schedule { Phase, Round }
 
 // A place on the board. Rounds count from 0.
 pub data Slot { round: Size, station_id: Text }
@@ -38,6 +38,19 @@ pub fn Day.turn_at(self, slot: Slot) -> Turn? { @turns.first_where(turn => turn.
 
 pub fn Day.has_started(self, round: Size, now: Moment) -> Bool {
   @rounds.get(round) is some(found) and found.starts <= now
+}
+
+pub fn Day.phase(self, round: Size, now: Moment) -> Phase {
+  // No two rounds are under way at once, whatever times were saved.
+  claim (result is :under_way)
+    == (@rounds[round].starts <= now < @rounds[round].ends
+      and every later in round + 1..@rounds.size { now < @rounds[later].starts })
+
+  if now < @rounds[round].starts { return :upcoming }
+
+  // Where the clocks go forward, an older build may have saved a round that runs into the next.
+  has_given_way = @rounds[round + 1..].any(later => later.starts <= now)
+  if now < @rounds[round].ends and not has_given_way { :under_way } else { :over }
 }
 
 pub fn Day.is_upcoming(self, turn: Turn, now: Moment) -> Bool {

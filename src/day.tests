@@ -42,3 +42,17 @@ test "a turn is upcoming until the very moment that its round starts" {
   expect day.is_upcoming(second, starts - 1ms) and not day.is_upcoming(second, starts)
   expect not day.is_upcoming(Turn { ..second, status: :worked(none) }, starts - 1ms)
 }
+
+test "a round that was saved running into the next is over once that one starts" {
+  jump = schedule.utc(14, "07:00")
+  day = Day {
+    rounds: [
+      Round { hours: schedule.hours("00:30", "02:30"), starts: jump - 90m, ends: jump + 30m },
+      Round { hours: schedule.hours("03:00", "05:00"), starts: jump, ends: jump + 2h },
+    ],
+  }
+
+  expect (day.phase(0, jump - 1ms), day.phase(1, jump - 1ms)) == (:under_way, :upcoming)
+  expect (day.phase(0, jump), day.phase(1, jump)) == (:over, :under_way)
+  expect day.phase(1, jump + 2h) == :over
+}

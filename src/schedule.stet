@@ -17,10 +17,6 @@ pub data Round { hours: Hours, starts: Moment, ends: Moment }
 
 pub type Phase = upcoming | under_way | over
 
-pub fn Round.phase(self, now: Moment) -> Phase {
-  if now < @starts { :upcoming } else if now < @ends { :under_way } else { :over }
-}
-
 // Whether two shifts, breaks and all, share any time from now on.
 pub fn will_overlap(shift: [Round], other: [Round], now: Moment) -> Bool {
   both_started = max(shift[0].starts, other[0].starts)
