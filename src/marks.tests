@@ -1,7 +1,10 @@
 import test_tabs { css }
 import server/scenarios { wait }
+import ./account { signed_in }
 import ./main { play }
-import ./sample { assigning, booking, claiming, marking, refusal, set_up_line }
+import ./sample {
+  Line, assigning, booking, claiming, marking, refusal, set_up_line, set_up_trained_line,
+}
 import ./schedule { march }
 import ./skills
 import ./stations
@@ -124,5 +127,60 @@ test "a station's new period applies to later renewals, and takes away no time" 
 
     expect line.skill(line.bo_id, line.press)?.through == march(11)
     expect line.skill(line.ann_id, line.press)?.through == march(31)
+  })
+}
+
+// ## "All worked"
+
+const all_worked = "All worked on Mar 1, round 1"
+
+// Ann has the press in today's first round, and Bo the welder.
+fn set_up_round() -> Line {
+  line = set_up_trained_line()
+  line.sam.send(assigning(1, 1, line.press, line.ann_id))
+  line.sam.send(assigning(1, 1, line.weld, line.bo_id))
+  line
+}
+
+fn worked_today(line: Line) -> List<Text> {
+  cells = line.sam.send(Server.board.of_day(march(1))).rows.flat_map(row => row.cells)
+  cells.filter_map(cell => {
+    if cell is :held(holder) and holder.booking.is_worked { copy holder.name } else { none }
+  })
+}
+
+test "a supervisor marks one turn, and then the rest of its round with one press"
+    with scenarios, test_tabs {
+  play(() => {
+    line = set_up_round()
+    tab = line.sam.open_tab("/marking")
+    tab.click("Ann worked it")
+    expect tab.texts(css(".who")) == ["Bo Weld"]
+    wait(each(5s, 0s))
+    tab.click(all_worked)
+    expect worked_today(line) == ["Ann", "Bo"] and not tab.screen().contains("has changed")
+  })
+}
+
+test "a turn that someone else has just entered isn't marked with its round"
+    with scenarios, test_tabs {
+  play(() => {
+    line = set_up_round()
+    tab = line.sam.open_tab("/marking")
+    is_shown = each(false, true)
+    if not is_shown { tab.set_network(:offline) }
+    admin = signed_in("admin")
+    admin_id = admin.send(Server.account.me()).id
+    _ = admin.send(Server.skills.sign_off(admin_id, line.pack, march(1)))
+    admin.send(assigning(1, 1, line.pack, admin_id))
+    wait(2s)
+    expect tab.count(css(".who")) == if is_shown { 3 } else { 2 }
+
+    // If it has appeared, the supervisor may not have noticed, so the first press is stopped.
+    tab.click(all_worked)
+    tab.set_network(:ok)
+    wait(20s)
+    expect worked_today(line) == if is_shown { [] } else { ["Ann", "Bo"] }
+    expect tab.screen().contains("has changed") == is_shown
   })
 }
