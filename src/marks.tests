@@ -1,4 +1,4 @@
-import test_tabs { css }
+import test_tabs { becomes_true, css }
 import server/scenarios { wait }
 import ./account { signed_in }
 import ./main { play }
@@ -182,5 +182,48 @@ test "a turn that someone else has just entered isn't marked with its round"
     wait(20s)
     expect worked_today(line) == if is_shown { [] } else { ["Ann", "Bo"] }
     expect tab.screen().contains("has changed") == is_shown
+  })
+}
+
+type Verdict = worked | not_worked | left_for_later
+type Network = fast | late_request | late_reply | lost_reply
+type Pause = no_pause | until_it_goes | five_seconds
+data Press { verdict: Verdict, network: Network, pause: Pause }
+
+test "after any marks and removals of one's own, however slow, one press marks the rest" (
+  presses: [Press; 2],
+) with scenarios, test_tabs {
+  set_time_limit(5m)
+  play(() => {
+    line = set_up_round()
+    sam_id = line.sam.send(Server.account.me()).id
+    _ = line.sam.send(Server.skills.sign_off(sam_id, line.pack, march(1)))
+    line.sam.send(assigning(1, 1, line.pack, sam_id))
+    tab = line.sam.open_tab("/marking")
+    var expected = List<Text>()
+    for i, name in ["Ann", "Bo"] {
+      Press { verdict, network, pause } = presses[i]
+      if verdict is not :not_worked { expected.push(name) }
+      if verdict is :left_for_later { continue }
+
+      if verdict is :not_worked { tab.click("{name} didn't work it") }
+      tab.set_network(match network {
+        :fast => :ok
+        :late_request => :late_request(3s)
+        :late_reply => :late_reply(3s)
+        :lost_reply => :lost_reply(1)
+      })
+
+      tab.click(if verdict is :worked { "{name} worked it" } else { "Take off" })
+      match pause {
+        :no_pause => {}
+        :until_it_goes => expect becomes_true(30s, () => not tab.is_visible("{name} worked it"))
+        :five_seconds => wait(5s)
+      }
+    }
+
+    tab.click(all_worked)
+    expect becomes_true(30s, () => tab.count(css(".who")) == 0)
+    expect worked_today(line) == expected + ["Sam"] and not tab.screen().contains("has changed")
   })
 }
