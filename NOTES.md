@@ -44,6 +44,7 @@ A *round* is the time between two breaks. A *turn* is one station for one round 
 - Work that broke a rule can't be entered afterward. A late entry has to fit like any other booking.
 - A booked turn that new rounds move into the past counts as started, and waits to be marked. It gets the ratings of its new start, even if the station has been rated anew since. If those take its operator over a limit, the supervisor is asked to reopen what no longer fits.
 - For a late entry, the limits, the people offered and the strain shown all go by the ratings at its round's start. A round from before the earliest ratings that were kept gets those earliest ones. A saved turn that has started keeps the ratings that it has.
+- "All worked" marks the rest of a round's turns that the screen shows, and no others. The supervisor's own marks and removals there don't stop it, even while they're being saved. Someone else's change to that round stops the first press.
 - A turn that's marked as not worked is removed, which frees its place and its strain.
 - A qualification is good through its station's period, counted from the day of the sign-off or the worked turn, and not the day of the mark. So a late mark can bring back one that showed as lapsed.
 - A station's new period applies to later marks and sign-offs, and takes away no time that someone already has. Worked turns still count if a qualification is withdrawn and then recorded again.

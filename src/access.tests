@@ -67,6 +67,7 @@ fn have_bo_try_the_rest(line: Line) {
   seen = Seen.of(booking(1, 2, line.press, line.bo_id))
   line.bo.send(claiming(1, 2, line.press))
   expect line.bo.send(marking(1, 2, line.press, line.bo_id)) fails _
+  expect line.bo.send(Server.marks.mark_one(seen)) fails _
   expect line.bo.send(Server.marks.unmark(none, seen)) fails _
   expect line.bo.send(
     Server.suggestions.for_turn(seen.value.date, sample.slot(4, line.weld))

@@ -119,6 +119,12 @@ export mutation mark_worked(
   db.days.put(date, day)
 }
 
+// A single turn's button can't send a list of one. The page would take that for another row than
+// its round's list, and so blame someone else for the change in the round.
+export mutation mark_one(staff: Staff, edit db: State, now: Now, seen: Seen<Booking>) {
+  mark_worked(staff, edit db, now, seen.value.date, Seen.of([seen.value]))
+}
+
 // For a mark that was a mistake. Its renewal goes with it.
 export mutation unmark(
   staff: Staff,

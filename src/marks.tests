@@ -224,6 +224,7 @@ test "after any marks and removals of one's own, however slow, one press marks t
 
     tab.click(all_worked)
     expect becomes_true(30s, () => tab.count(css(".who")) == 0)
+    wait(10s)  // A repeat may still be on its way.
     expect worked_today(line) == expected + ["Sam"] and not tab.screen().contains("has changed")
   })
 }

@@ -4,6 +4,7 @@ import calls
 import icons { Icon }
 import locale
 import ../../src/marks { UnmarkedRound }
+import ../../src/turns
 import ./absence_lists { flag_text }
 import ./board_grid { hours_text }
 import ./layout { Shell }
@@ -25,8 +26,14 @@ view MarkingScreen() at "/marking" in Shell {
 }
 
 view RoundToMark(round: UnmarkedRound) {
-  live markable = round.turns.filter(turn => turn.holder.ruled_out is none)
-  live decision = calls.deciding_on(@markable.map(turn => turn.holder.booking))
+  // A row stays until its own mark or removal is saved, but it's no longer one of the rest.
+  live being_saved = Server.marks.mark_one.pending.map(it => it.args.seen.value)
+    + Server.turns.release.pending.map(it => it.args.seen.value)
+  live markable = round.turns
+    .filter(turn => turn.holder.ruled_out is none)
+    .map(turn => turn.holder.booking)
+    .filter(booking => not @being_saved.has(booking))
+  live decision = calls.deciding_on(@markable)
   live title = "{locale.date(round.date, :month_and_day)}, round {round.index + 1}"
 
   <section>

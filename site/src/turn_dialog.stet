@@ -68,8 +68,6 @@ view HolderRow(holder: Holder, has_started: Bool, on.cover, on.mark) {
 
 pub view MarkButtons(holder: Holder, has_started: Bool, on.mark) {
   live decision = calls.deciding_on(holder.booking)
-  live as_list: List<Booking> = [holder.booking]
-  live marking = calls.deciding_on(@as_list)
 
   <div class="row end marks">
     if holder.booking.is_worked {
@@ -93,7 +91,7 @@ pub view MarkButtons(holder: Holder, has_started: Bool, on.mark) {
         aria-label="{holder.name} worked it"
         disabled={holder.ruled_out is not none}
         on.click={
-          await Server.marks.mark_worked(holder.booking.date, @marking.seen)
+          await Server.marks.mark_one(@decision.seen)
           await on.mark()
         }
       >
