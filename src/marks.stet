@@ -61,21 +61,40 @@ export mutation mark_worked(
 ) {
   // Each turn that the supervisor chose ends up marked unless it's ruled out, and no other does.
   claim if succeeds {
-    every booking in seen.value {
-      db.days.row(date) is some(day) and any turn in day.turns {
-        turn.slot == booking.slot
-          and turn.operator_id == booking.operator_id
-          and (turn.is_worked() or db.rules_out(date, turn))
-      }
-    }
+    every booking in seen.value { is_marked(db, date, booking) }
   }
 
-  claim if succeeds and (old db).days.row(date) is some(was) and db.days.row(date) is some(day) {
+  claim if succeeds { marks_no_others(old db, db, date, seen.value) }
+
+  mark(edit db, now, date, seen)
+}
+
+// A single turn's button can't send a list of one. The page would take that for another row than
+// its round's list, and so blame someone else for the change in the round.
+export mutation mark_one(_staff: Staff, edit db: State, now: Now, seen: Seen<Booking>) {
+  claim if succeeds { is_marked(db, seen.value.date, seen.value) }
+  claim if succeeds { marks_no_others(old db, db, seen.value.date, [seen.value]) }
+
+  mark(edit db, now, seen.value.date, Seen.of([seen.value]))
+}
+
+spec fn is_marked(db: State, date: Date, booking: Booking) -> Bool {
+  db.days.row(date) is some(day) and any turn in day.turns {
+    turn.slot == booking.slot
+      and turn.operator_id == booking.operator_id
+      and (turn.is_worked() or db.rules_out(date, turn))
+  }
+}
+
+spec fn marks_no_others(before: State, after: State, date: Date, chosen: [Booking]) -> Bool {
+  if before.days.row(date) is some(was) and after.days.row(date) is some(day) {
     every turn in day.turns {
-      was.turns.has(turn) or any booking in seen.value { booking.slot == turn.slot }
+      was.turns.has(turn) or any booking in chosen { booking.slot == turn.slot }
     }
   }
+}
 
+fn mark(edit db: State, now: Moment, date: Date, seen: Seen<List<Booking>>) {
   var day = db.day(date)
   chosen = seen.value.filter_map(booking => day.turn_at(booking.slot))
   seen.check_unchanged(chosen.map(turn => Booking(date, turn)))
@@ -116,13 +135,13 @@ export mutation mark_worked(
     }
   }
 
-  db.days.put(date, day)
-}
+  prove every turn in day.turns {
+    unmarked.turns.has(turn)
+      or (day.has_started(turn.slot.round, now)
+        and turn.status == :worked(db.renewal_for(turn, date)))
+  }
 
-// A single turn's button can't send a list of one. The page would take that for another row than
-// its round's list, and so blame someone else for the change in the round.
-export mutation mark_one(staff: Staff, edit db: State, now: Now, seen: Seen<Booking>) {
-  mark_worked(staff, edit db, now, seen.value.date, Seen.of([seen.value]))
+  db.days.put(date, day)
 }
 
 // For a mark that was a mistake. Its renewal goes with it.

@@ -118,12 +118,6 @@ pub State is saved_state.Stored {
     )
     proved require kept_times
 
-    // This rests on the time zones, so it's checked and not proved.
-    tx.guard_rule(
-      "only a new schedule takes today back, and never from a day whose work has begun",
-      keeps_today(before, after, tx.now),
-    )
-
     kept_moved = tx.keeps_rule(
       "a turn whose round is moved gets the ratings of its new start",
       after.schedule == before.schedule or rates_moved_turns(before, after, tx.now),
@@ -155,6 +149,12 @@ pub State is saved_state.Stored {
       leaves_attendance_alone(before, after) or leaves_qualifications_alone(before, after),
     )
     proved require kept_terms
+
+    // This rests on the time zones, so it's checked and not proved.
+    tx.guard_rule(
+      "only a new schedule takes today back, and never from a day whose work has begun",
+      keeps_today(before, after, tx.now),
+    )
   }
 
   fn invariants(before: State, after: State, edit checks: saved_state.Checks) {

@@ -219,12 +219,18 @@ pub fn State.unfinished_dates(self, now: Moment) -> List<Date> {
 // day or ahead of it. This goes by rounds and not by turns, so removing a turn doesn't change it.
 pub fn State.today(self, now: Moment) -> Date {
   (scheduled, saved) = (@schedule.today(now), @unfinished_dates(now))
-  started = saved.last_where(date => @days.read(date, day => day.has_started(0, now)) == true)
-  latest = max(scheduled, started else scheduled)
+  if saved.first_where(date => date < scheduled and not @is_over(date, now)) is some(running) {
+    return running
+  }
 
-  // No shift is left behind before it's over, since new limits wouldn't reach it.
-  passed = saved.filter(date => date < scheduled) + scheduled.through(latest)
-  passed.first_where(date => date < latest and not @is_over(date, now)) else latest
+  // No shift is passed before it's over, since new limits wouldn't reach it.
+  started = saved.last_where(date => @days.read(date, day => day.has_started(0, now)) == true)
+  var today = scheduled
+  while today < (started else today) and @is_over(today, now) {
+    today = schedule.days_after(today, 1)
+  }
+
+  today
 }
 
 fn State.is_over(self, date: Date, now: Moment) -> Bool {

@@ -6,8 +6,8 @@ import ../../share/consent { Consent, Question, asked_by }
 
 // The dialog's title, and the label of the button that agrees.
 table wording(question: Question) -> (Str, Str) {
-  :reopen => ("Reopen booked turns?", "Save and reopen")
-  :rename => ("Rename this person?", "Rename and invite")
+  :reopen   => ("Reopen booked turns?", "Save and reopen")
+  :rename   => ("Rename this person?", "Rename and invite")
   :withdraw => ("Withdraw this invitation?", "Withdraw")
 }
 
