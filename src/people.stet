@@ -118,8 +118,12 @@ export mutation withdraw(
   id: Text,
   consent: Consent? = none,
 ) {
-  // Nobody's records are left behind unless the supervisor has agreed.
-  claim if succeeds and records.has_any(old db, id) { consent is not none }
+  // Nobody's records are left behind unless the supervisor has agreed to the warning about them.
+  claim if succeeds and records.has_any(old db, id) {
+    records.warning(old db, access.as_user(staff), id, (old db).today(now)) is some(told)
+      and consent is some(given)
+      and given.code.starts_with(consent_to_withdraw(id, told).code)
+  }
 
   members.withdraw_invitation(edit tx, id, members.as_staff(staff), database)
   warning = records.warning(db, access.as_user(staff), id, db.today(now))
@@ -127,7 +131,7 @@ export mutation withdraw(
   told = warning else return reopening.settle(edit db, staff, now, consent)
 
   // One question covers the records and any turns to reopen, so its code is the two codes joined.
-  records_code = Question.withdraw.about("{id}\n{told}").code
+  records_code = consent_to_withdraw(id, told).code
   rest = consent?.code.strip_prefix(records_code).map(code => Consent { code })
   reopening.settle(edit db, staff, now, rest) catch asked {
     both = "{told} Withdrawing also reopens their upcoming turns. {asked.message}"
@@ -136,6 +140,8 @@ export mutation withdraw(
 
   if rest is none { fail calls.invalid(told).with_code(records_code) }
 }
+
+fn consent_to_withdraw(id: Str, told: Str) -> Consent { Question.withdraw.about("{id}\n{told}") }
 
 export mutation set_role(staff: Staff, edit _db: State, edit tx: Tx, id: Text, role: Role) {
   roles.check_at_least(staff.role, :admin)
