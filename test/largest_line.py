@@ -44,10 +44,12 @@ def sign_in():
 
 
 def agree_to(export, **arguments):
+    """Returns the question, if there was one."""
     try:
         call(export, consent=None, **arguments)
     except Refused as refusal:
         call(export, consent={"code": refusal.args[0]["code"]}, **arguments)
+        return refusal.args[0]["message"]
 
 
 def set_limits(limit):
@@ -145,6 +147,40 @@ def plan_around_absences(today, dates):
     call("skills/matrix")
 
 
+def replace_someone(dates):
+    """Renames someone who has turns and every qualification, and then withdraws them."""
+    date = next(date for date in dates if any(cells(date, "held")))
+    booked = {holder["booking"]["operator_id"] for _, holder in cells(date, "held")}
+    person = next(it for it in call("people/list") if it["is_invited"] and it["id"] in booked)
+    told = agree_to("people/invite", name="Di", email=person["email"], role="operator")
+    assert told.startswith(f"{person['name']} is still invited"), told
+    told = agree_to("people/withdraw", id=person["id"])
+    assert told.startswith(f"Di has {STATIONS} qualifications") and "would no longer fit" in told, told
+    assert all(holder["name"] != "Di" for _, holder in cells(date, "held"))
+
+
+def mark_a_round(date):
+    """Enters a whole round late, and marks one turn and then the rest."""
+    stations = call("stations/list")
+    stations.append(stations.pop(0))  # Each gets a station from plan_a_last_day, signed off long ago.
+    assignments = [
+        {"slot": {"round": 0, "station_id": station["id"]}, "operator_id": person["id"]}
+        for station, person in zip(stations, call("people/list"))
+    ]
+    call("turns/assign_all", date=date, assignments=assignments)
+    first, *rest = [turn["holder"]["booking"] for turn in call("marks/waiting")[0]["turns"]]
+    call("marks/mark_one", seen=first)
+    call("marks/mark_worked", date=date, seen=rest)
+    assert sum(holder["booking"]["is_worked"] for _, holder in cells(date, "held")) == STATIONS
+
+
+def shorten_the_rounds(date):
+    was, held = call("line/current")["schedule"], len(list(cells(date, "held")))
+    rounds = [{**it, "ends": it["ends"].replace(":50:", ":45:")} for it in was["rounds"]]
+    call("line/set_schedule", consent=None, change={"was": was, "now": {**was, "rounds": rounds}})
+    assert len(list(cells(date, "held"))) == held
+
+
 def print_times():
     for export, seconds in slowest.items():
         print(f"{export}: {seconds * 1000:.0f} ms")
@@ -177,6 +213,9 @@ def main():
 
     print("With absences and closed days:")
     plan_around_absences(today, dates)
+    mark_a_round(str(today - datetime.timedelta(1)))
+    shorten_the_rounds(dates[-1])
+    replace_someone(dates)
     print_times()
 
 
