@@ -139,6 +139,7 @@ test "a supervisor is told what a withdrawal leaves behind, if there's anything"
         + "A new invitation starts without these records."
     )
 
+    expect not tab.is_visible("Dismiss")  // It's a question, and isn't shown as an error too.
     tab.click("Go back")
     expect invited_names(line) == ["Cy"] and line.sam.send(Server.agenda.of_person(id)) == was
     withdraw_by_menu(tab)

@@ -51,6 +51,13 @@ view NameAndStatus(person: Person) {
 }
 
 view PersonMenu(person: Person, is_admin: Bool) {
+  // A menu's item goes when it's picked, so a question to its own call would show as an error too.
+  action withdraw() {
+    skip if running
+
+    _ = await save_with_consent(consent => await Server.people.withdraw(person.id, consent))
+  }
+
   <menus.Menu class="ghost icon small" aria-label="Change {person.email}">
     view label() { <Icon name={icons.ellipsis}/> }
     for role in Role.all.filter(it => is_admin and it != person.role) key role {
@@ -68,13 +75,7 @@ view PersonMenu(person: Person, is_admin: Bool) {
       if person.is_disabled { "Enable" } else { "Disable" }
     </menus.MenuItem>
     if person.is_invited {
-      <menus.MenuItem
-        on.click={
-          _ = await save_with_consent(consent => await Server.people.withdraw(person.id, consent))
-        }
-      >
-        "Withdraw the invitation"
-      </menus.MenuItem>
+      <menus.MenuItem on.click={withdraw()}>"Withdraw the invitation"</menus.MenuItem>
     }
   </menus.Menu>
 }
