@@ -1,7 +1,7 @@
 # Notes
 
 ## Open questions
-There are none.
+- If light duty is ended, and a new schedule then takes today back to a day that had it, should it apply there? It does for now, since what's saved can't tell that from light duty that ran through that day, and the lower limit is the safer one.
 
 ## Rules that always hold
 A *round* is the time between two breaks. A *turn* is one station for one round of one day. It's *ruled out* if its day is closed, or its person is away for that round. A qualification's *last chance* is the latest day, up to its last day, on which the line is open and the person isn't away for every round.

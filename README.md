@@ -58,6 +58,8 @@ Each of these is proved of the function that decides it. What that function is g
 - A day accepts a turn exactly when it clashes with none and fits all three limits. A claim that breaks no rule is accepted,\* and an accepted claim is on the board.
 - When marks are saved, they go on the turns that the supervisor chose, apart from any that are ruled out, and on no others.
 - A change that would reopen turns is saved only with the supervisor's agreement. What they're told, which is the number of turns and just the first three, is only tested. So is that they're asked again if those turns have changed.
+- An invitation changes nobody's name without the supervisor's agreement to that very change. A withdrawal is saved only with their agreement to its warning, if the person has a qualification, light duty, an absence or a turn, and there's a warning exactly then. No other code invites or withdraws. What the two questions say is only tested, and so is that nothing is mailed until they agree.
+- A round is shown as under way exactly between its start and its end, unless a later one of that day has started. So a day never has two rounds under way.
 - The ranking for an open turn lists exactly those who could take it. First come those whose qualification it would save, with the nearest last chance first. Someone who already has a turn there that day, which isn't ruled out, gets no such favor.
 - When a coworker's limits are looked up for an operator, the answer is the line's limits and no light duty (src/access.stet). Only that lookup and the rules can read a light duty. That no reply gives one away by other means is only tested.
 - A turn's holder and the supervisors get its "Who could cover?" list while it's upcoming, and nobody gets it otherwise. It never lists the holder, or anyone who has left or isn't signed off for the station. An operator's list has the line's limits in its bars. Looking at it changes nothing. Which coworkers it offers, and in what order, is only tested.
@@ -66,16 +68,17 @@ Where the proofs stop:
 - They show that no wrong change is saved. That a right one goes through is proved only of claiming a turn. For the rest, such as marks, sign-offs and giving a turn back, it's only tested.
 - *Started* goes by the times that are saved for that day. New rounds or a new time zone can move those into the past, and a turn can then be marked before anyone has worked it.
 - The two with a \* suppose that the store's index of renewals is in order, which the prover can't show.
-- They take on trust Stet's store, who is signed in, which day is today, which weekday a date is, when a round starts and ends, and which days may still have a turn to come. Two rounds can overlap on the night that the clocks go forward (REVIEWS.md).
+- They take on trust Stet's store, who is signed in, which day is today, which weekday a date is, when a round starts and ends, and which days may still have a turn to come.
 - They cover this build's changes, and not rows that another build saved. Only the rule against clashes is checked on those, at a start.
 - They say nothing of a call that panics, which saves nothing.
 
 ## What's checked as it runs
 - After each mark that renews, the last day that's shown for that qualification is no earlier than the renewal's. Otherwise nothing is saved.
+- No change takes today back, except for a new schedule on a day with no started turn.
 
 ## What's only tested
-- The index's order, the clock and the time zones.
-- That after a change of rounds or time zone, every shift that isn't over has the latest limits and light duty, and none overlaps another from then on (src/changeover.tests).
+- The index's order, the clock and the time zones. src/schedule.tests lays rounds across two clock changes in every zone that has them, and checks each start and end, and that none overlap.
+- That after a change of rounds or time zone, every shift that isn't over has the latest limits and light duty, and none overlaps another from then on. The same tests say which changes are refused, and which day is then today (src/changeover.tests).
 - That a retired station, a person who has left and a round that was dropped keep no upcoming turn.
 - That the other routes save what they're asked to, and that replies show what's saved. src/model.tests compares bookings, marks, ratings, limits, light duty, sign-offs, absences, closed days and last chances with a plain model, on generated steps.
 - That new weekdays begin tomorrow, which dates and rounds may be entered, and what the supervisor is told on saving an absence.
@@ -84,10 +87,10 @@ Where the proofs stop:
 - The plan for a whole day. On generated boards, src/ranking.tests books all of it, and tries every single move for each last-chance qualification that it leaves out.
 - That "Who could cover?" lists everyone else, in the order and with the strain, days left and reasons of an open turn's list. The model checks it for a crew of two, and test/largest_line.py compares it with the list for the reopened turn.
 - Who may see what, including that light duty changes nothing else in an operator's "Who could cover?" list. A test compares a coworker's replies with someone's light duty and without it. A coworker can still see that turns were reopened.
-- Races, lost replies, crashes and restarts, and all that the page shows.
+- Races, lost replies, crashes and restarts, and all that the page shows or sends, such as which turns "All worked" marks.
 
 ## Reading the code
-src/ is the server. Start with day.stet, state.stet and rules.stet, and then access.stet, which says who may do what. ranking.stet makes the suggestions, cover.stet asks for those of a booked turn, and reopening.stet mends the board after a change. attendance.stet has what absences and closed days are, and absences.stet and closed_days.stet change them. Each *_spec.stet has the definitions that claims use. site/ is the page, and share/ is what both use. src/sample.tests sets up the line that most tests start from.
+src/ is the server. Start with day.stet, state.stet and rules.stet, and then access.stet, which says who may do what. ranking.stet makes the suggestions, cover.stet asks for those of a booked turn, and reopening.stet mends the board after a change. people.stet invites and withdraws people, and records.stet says what a withdrawal leaves behind. attendance.stet has what absences and closed days are, and absences.stet and closed_days.stet change them. Each *_spec.stet has the definitions that claims use. site/ is the page, and share/ is what both use. src/sample.tests sets up the line that most tests start from.
 
 The page uses Stet's look, data tables, dialogs, menus, toasts, tooltips, combobox, avatars and icons. It leaves these out:
 - extra/sortable, since a turn is a fixed place that the server has to agree to, and not a position in a list.
