@@ -192,6 +192,21 @@ test "today still goes back from a day with no started turn, and the limits go w
   })
 }
 
+test "light duty that has been ended still applies if today goes back to a day that had it"
+    with scenarios {
+  play(() => {
+    line = set_up_trained_line()
+    line.set_rounds([hours("00:30", "04:00")])
+    terms = some(Terms { limits: Limits { wrists: 8, shoulders: 20, back: 20 } })
+    _ = line.sam.send(Server.light_duty.set(line.ann_id, none, Edit.of(none, terms)))
+    wait(16h)  // It's 1:00 on March 2.
+    _ = line.sam.send(Server.light_duty.set(line.ann_id, none, Edit.of(terms, none)))
+    expect change_to(line, in_los_angeles(hours("21:00", "23:00"))) is none
+    expect opens_on(line) == (march(1), [])
+    expect wrist_limit(line, 1, line.ann_id) == 8 and wrist_limit(line, 2, line.ann_id) == 20
+  })
+}
+
 // ## When the clocks change
 
 // The clocks there go from 2:00 to 3:00 at 7:00 UTC on March 14, in the shift of March 13.

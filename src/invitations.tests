@@ -183,6 +183,24 @@ test "a supervisor is asked again if the records or the turns to reopen have cha
   })
 }
 
+test "agreeing to a withdrawal and its turn still counts once that turn has started"
+    with scenarios {
+  play(() => {
+    line = set_up_trained_line()
+    line.sam.send(Server.people.invite("Cy", "cy@example.com", :operator))
+    id = id_of(line.sam, "cy")
+    _ = line.sam.send(Server.skills.sign_off(id, line.press, march(1)))
+    line.sam.send(assigning(1, 2, line.press, id))
+    asked =
+      question(line.sam, Server.people.withdraw(id)) else panic("it's saved without a question")
+    expect asked.message.ends_with("Cy at Press on Mar 1, round 2.")
+
+    wait(20m)
+    line.sam.send(Server.people.withdraw(id, asked_by(asked)))
+    expect invited_names(line) == [] and line.held(1) == ["Cy: Press 2"]
+  })
+}
+
 // Each step gives Cy a record, or takes it away if he has it. A sign-off lasts through the next
 // day.
 type Step = qualification | light_duty | absence | turn_today | turn_tomorrow | next_day

@@ -1,8 +1,9 @@
 import calls { ExportCall }
 import test_tabs { css }
 import server/scenarios { TestClient, wait }
+import ./agenda
 import ./main { play }
-import ./sample { assigning, claiming, refusal, set_up_line }
+import ./sample { assigning, claiming, refusal, set_up_line, set_up_trained_line }
 import ./schedule { march }
 import ./workloads
 
@@ -86,5 +87,31 @@ test "a supervisor puts someone on light duty, and ends it" with scenarios, test
     office.click("Give this person lower daily limits")
     office.click("Save")
     expect limits_seen_by(line.ann, line.ann_id) == (20, 20)
+  })
+}
+
+test "a supervisor backs out of light duty that would reopen a turn, and then agrees to it"
+    with scenarios, test_tabs {
+  play(() => {
+    line = set_up_trained_line()
+    for round in [1, 3] { line.ann.send(claiming(2, round, line.press)) }
+    tab = line.sam.open_tab("/crew/{line.ann_id}")
+    tab.click("Give this person lower daily limits")
+    for (label, limit) in [("Wrists", "8"), ("Shoulders", "20"), ("Back", "20")] {
+      tab.type(label, limit)
+    }
+
+    tab.click("Save")
+    expect tab.is_visible("Reopen booked turns?")
+    expect tab.is_visible("1 booked turn would no longer fit: Ann at Press on Mar 2, round 3.")
+    tab.click("Go back")
+    expect line.held(2) == ["Ann: Press 1", "Ann: Press 3"] and not tab.is_visible("Saved.")
+    expect line.ann.send(Server.agenda.of_person(none)).light_duty is none
+
+    tab.click("Save")
+    tab.click("Save and reopen")
+    expect line.held(2) == ["Ann: Press 1"] and tab.is_visible("Saved.")
+    expect line.ann.send(Server.agenda.of_person(none)).light_duty
+      == Terms { limits: Limits { wrists: 8, shoulders: 20, back: 20 } }
   })
 }

@@ -2,7 +2,7 @@ import test_tabs { css }
 import server/scenarios { wait }
 import ./board
 import ./main { play }
-import ./sample { assigning, claiming, refusal, set_up_line }
+import ./sample { assigning, claiming, refusal, set_up_line, set_up_trained_line }
 import ./schedule { hours, march, usual_schedule }
 import ./workloads
 
@@ -80,5 +80,27 @@ test "a supervisor adds a round and picks a zone, and is told of an overlap"
     tab.click("Save rounds")
     tab.click("Board")
     expect tab.is_visible("Sunday, Feb 28") and tab.count(css("th.round")) == 5
+  })
+}
+
+test "a supervisor backs out of removing a round that's booked, and then agrees to it"
+    with scenarios, test_tabs {
+  play(() => {
+    line = set_up_trained_line()
+    line.bo.send(claiming(2, 4, line.pack))
+    tab = line.sam.open_tab("/settings")
+    tab.click("Remove the last round")
+    tab.click("Save rounds")
+    expect tab.is_visible("1 booked turn would no longer fit: Bo at Pack on Mar 2, round 4.")
+    tab.click("Go back")
+    expect line.held(2) == ["Bo: Pack 4"] and not tab.is_visible("The rounds are saved.")
+    expect line.bo.send(Server.board.of_day(march(2))).rounds.size == 4
+
+    tab.click("Save rounds")
+    tab.click("Save and reopen")
+    expect line.held(2) == [] and tab.is_visible("The rounds are saved.")
+    for day in [1, 2] {
+      expect line.bo.send(Server.board.of_day(march(day))).rounds.size == 3
+    }
   })
 }

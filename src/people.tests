@@ -1,4 +1,4 @@
-import test_tabs { open_tab }
+import test_tabs { css, open_tab }
 import server/scenarios { TestClient, anonymous, checkpoint }
 import ../share/consent { asked_by }
 import ./account { mailed_code, signed_in }
@@ -89,5 +89,26 @@ test "withdrawing an invitation reopens the turns that were booked for that pers
     expect line.sam.send(Server.people.withdraw(id, none)) fails e and asked_by(e) is not none
     line.agree_to(consent => Server.people.withdraw(id, consent))
     expect line.held(2) == []
+  })
+}
+
+test "someone who is enabled again has their qualifications, but not the turn that they lost"
+    with scenarios, test_tabs {
+  play(() => {
+    line = sample.set_up_trained_line()
+    line.bo.send(sample.claiming(2, 1, line.press))
+    office = line.sam.open_tab("/people")
+    for label in ["Change bo@example.com", "Disable", "Save and reopen"] { office.click(label) }
+    expect office.is_visible("Disabled")
+    for label in ["Change bo@example.com", "Enable"] { office.click(label) }
+    expect line.skill(line.bo_id, line.press)?.through == schedule.march(31) and line.held(2) == []
+
+    floor = signed_in("bo").open_tab("/me")
+    notice = "A supervisor has taken you off Press (Tue, Mar 2, round 1)."
+    expect floor.is_visible(notice)
+    floor.visit("/?date=2027-03-02")
+    floor.click("Claim Press, round 1")
+    floor.click("My turns")
+    expect floor.texts(css("#turns b")) == ["Press"] and not floor.is_visible(notice)
   })
 }

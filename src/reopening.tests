@@ -1,6 +1,8 @@
 import calls { Edit, Seen }
 import test_tabs { css }
 import server/scenarios { wait }
+import ../share/strain { Limits }
+import ./account { signed_in }
 import ./main { play }
 import ./sample { assigning, booking, claiming, marking, refusal, set_up_line }
 import ./schedule { march }
@@ -50,6 +52,30 @@ test "a supervisor is asked again if a turn is claimed while they decide"
     expect tab.has_text(css("dialog"), "round 2; Bo at Weld on Mar 2, round 3.")
     tab.click("Save and reopen")
     expect line.held(2) == [] and tab.is_visible("The limits apply from today.")
+  })
+}
+
+test "agreeing doesn't undo a limit that someone else has saved meanwhile"
+    with scenarios, test_tabs {
+  play(() => {
+    line = set_up_line()
+    line.ann.send(claiming(2, 2, line.weld))
+    tab = line.sam.open_tab("/settings")
+    tab.type("Shoulders", "8")
+    tab.click("Save limits")
+
+    was = line.sam.send(Server.line.current()).limits
+    _ = signed_in("admin")
+      .send(Server.line.set_limits(none, Edit.of(was, Limits { ..was, back: 19 })))
+    wait(3s)
+    tab.click("Save and reopen")
+    expect tab.is_visible("This changed while you were editing.")
+      and line.held(2) == ["Ann: Weld 2"]
+
+    tab.click("Save limits")
+    tab.click("Save and reopen")
+    expect line.sam.send(Server.line.current()).limits
+      == Limits { wrists: 20, shoulders: 8, back: 19 }
   })
 }
 

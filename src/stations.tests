@@ -3,6 +3,7 @@ import server/scenarios { becomes_true }
 import ../share/strain { Rating, Ratings }
 import ./account { joined, signed_in }
 import ./main { play }
+import ./sample { refusal, set_up_trained_line }
 
 pub fn rated(name: state.StationName, wrists: Rating, shoulders: Rating, back: Rating) -> Details {
   Details { name, ratings: Ratings { wrists, shoulders, back } }
@@ -62,5 +63,24 @@ test "two stations can't share a name, and an operator can't add one" with scena
       and e.message == "There's already a station called Press."
     expect joined("ann").send(Server.stations.add(rated("Sofa", 0, 0, 0))) fails e
       and e.kind is :forbidden
+  })
+}
+
+test "a retired station frees its place among the 40, but not its name" with scenarios {
+  play(() => {
+    line = set_up_trained_line()
+    for number in 1..=37 {
+      _ = line.sam.send(Server.stations.add(rated("Bay {number}", 1, 1, 1)))
+    }
+
+    adding_trim = Server.stations.add(rated("Trim", 1, 1, 1))
+    too_many = "A line can have up to 40 stations in use."
+    expect refusal(line.sam, adding_trim) == too_many
+
+    line.sam.send(Server.stations.retire(line.pack, none))
+    expect refusal(line.sam, Server.stations.add(rated("pack", 1, 1, 1)))
+      == "There's already a station called Pack."
+    expect refusal(line.sam, adding_trim) is none
+    expect refusal(line.sam, Server.stations.restore(line.pack)) == too_many
   })
 }

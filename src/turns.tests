@@ -1,7 +1,8 @@
 import tasks
-import server/scenarios { anonymous, kill, start, wait }
+import test_tabs
+import server/scenarios { anonymous, becomes_true, kill, start, wait }
 import ./main { play }
-import ./sample { assigning, booking, claiming, refusal, set_up_line }
+import ./sample { assigning, booking, claiming, refusal, set_up_line, set_up_trained_line }
 
 test "neither an operator nor a supervisor can book past a limit, which is for one day"
     with scenarios {
@@ -90,6 +91,20 @@ test "an operator gives back only their own turn, and only until it starts" with
     // A screen that still shows Ann can't take Bo off.
     line.sam.send(assigning(1, 2, line.press, line.bo_id))
     expect line.sam.send(releasing) fails e and e.code == "changed_elsewhere"
+  })
+}
+
+test "an operator who gives back a turn that they've been taken off is told so"
+    with scenarios, test_tabs {
+  play(() => {
+    line = set_up_trained_line()
+    line.ann.send(claiming(2, 1, line.press))
+    tab = line.ann.open_tab("/me")
+    tab.set_network(:offline)  // so that it still shows the turn as hers
+    line.sam.send(Server.turns.release(Seen.of(booking(2, 1, line.press, line.ann_id))))
+    tab.click("Give back Tue, Mar 2, round 1")
+    tab.set_network(:ok)
+    expect becomes_true(20s, () => tab.screen().contains("Nobody has that turn any more."))
   })
 }
 
