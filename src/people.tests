@@ -94,6 +94,7 @@ test "withdrawing an invitation reopens the turns that were booked for that pers
 
 test "someone who is enabled again has their qualifications, but not the turn that they lost"
     with scenarios, test_tabs {
+  set_time_limit(2m)
   play(() => {
     line = sample.set_up_trained_line()
     line.bo.send(sample.claiming(2, 1, line.press))

@@ -8,7 +8,7 @@ import ../../share/consent { Consent }
 import ../../src/absences
 import ../../src/attendance { Absence, RuledOut, Span }
 import ../../src/board { Away }
-import ./consent_dialog { ask_consent }
+import ./consent_dialog { save_with_consent }
 import ./layout { Field }
 import ./person_link { PersonLink }
 
@@ -118,17 +118,7 @@ fn tell(notice: Text?) {
 
 view AbsenceDialog(initial: Span, on.save: (Consent?, Span), on.close) {
   fn save(span: Span) {
-    var given: Consent? = none
-    loop {
-      await on.save((given, span)) catch error {
-        given = await ask_consent(error) else return
-        continue
-      }
-
-      break
-    }
-
-    await on.close()
+    if await save_with_consent(consent => await on.save((consent, span))) { await on.close() }
   }
 
   <dialog.Dialog aria-label="Absence" on.close={on.close()}>

@@ -4,10 +4,9 @@ import editing { Draft }
 import locale
 import time { Date }
 import widgets/toasts
-import ../../share/consent { Consent }
 import ../../src/attendance { Opening, Weekday, Weekdays }
 import ../../src/closed_days { SingleDate }
-import ./consent_dialog { ask_consent, save_with_consent }
+import ./consent_dialog { Saving, save_with_consent }
 import ./layout { Field, Shell }
 
 // The board's link fills in `date`.
@@ -42,16 +41,15 @@ view WeekdaysForm(saved: Weekdays) {
     edits={edit @draft}
     key={"weekdays"}
     on.submit={
-      var given: Consent? = none
-      loop {
-        await Server.closed_days.set_weekdays(given, form) catch error {
-          given = await ask_consent(error) else return
-          continue
+      var saving = Saving()
+      while saving.needs_a_try() {
+        await Server.closed_days.set_weekdays(saving.consent, form) catch error {
+          await saving.ask(error)
         }
-
-        break
       }
-      toasts.show("The weekdays apply from tomorrow.", kind: :success)
+      if saving.has_saved() {
+        toasts.show("The weekdays apply from tomorrow.", kind: :success)
+      }
     }
   >
     <fieldset>

@@ -11,9 +11,33 @@ table wording(question: Question) -> (Str, Str) {
   :withdraw => ("Withdraw this invitation?", "Withdraw")
 }
 
-// Asks, if that's why the call was refused, and returns none if the supervisor backs out. Any other
-// failure is passed on.
-pub fn ask_consent(error: CallError) -> Consent? {
+// Saves, and asks whenever the server wants agreement, even again if what they agreed to has
+// changed in the meantime. Returns false if they back out.
+pub fn save_with_consent(save: fn(Consent?) fails CallError) -> Bool {
+  var saving = Saving()
+  while saving.needs_a_try() {
+    await save(saving.consent) catch error { await saving.ask(error) }
+  }
+
+  saving.has_saved()
+}
+
+// The same, a try at a time, for a form that edits a draft. Each of its tries has to read `form`,
+// to mark what someone else saved during the question, and a closure can't do that.
+pub type Saving { pub readonly consent: Consent? = none, stage: Stage = :to_send }
+
+type Stage = to_send | sent | backed_out
+
+pub fn Saving.new() -> Saving { Saving {} }
+
+pub fn Saving.needs_a_try(edit self) -> Bool {
+  if @stage is not :to_send { return false }
+  @stage = :sent
+  true
+}
+
+// Asks, if that's why the try was refused. Any other failure is passed on.
+pub fn Saving.ask(edit self, error: CallError) {
   wanted = asked_by(error) else fail error
   (title, accept) = wording(wanted.question() else fail error)
   agrees = await dialog.confirm(
@@ -24,19 +48,7 @@ pub fn ask_consent(error: CallError) -> Consent? {
     is_destructive: true,
   )
 
-  if agrees { wanted } else { none }
+  self = if agrees { Saving { consent: wanted } } else { Saving { stage: :backed_out } }
 }
 
-// Asks again if what they agreed to has changed in the meantime. Returns false if they back out.
-// A form has to spell this out, since `form` can't be used in a closure.
-pub fn save_with_consent(save: fn(Consent?) fails CallError) -> Bool {
-  var given: Consent? = none
-  loop {
-    await save(given) catch error {
-      given = await ask_consent(error) else return false
-      continue
-    }
-
-    return true
-  }
-}
+pub fn Saving.has_saved(self) -> Bool { @stage is :sent }

@@ -2,9 +2,8 @@
 import editing { Draft }
 import locale
 import widgets/toasts
-import ../../share/consent { Consent }
 import ../../src/light_duty { Terms }
-import ./consent_dialog { ask_consent }
+import ./consent_dialog { Saving }
 import ./layout { Field }
 import ./settings_screen { LimitFields }
 
@@ -28,16 +27,13 @@ pub view LightDutyForm(operator_id: Text, terms: Terms?) {
     edits={edit @draft}
     key={operator_id}
     on.submit={
-      var given: Consent? = none
-      loop {
-        await Server.light_duty.set(operator_id, given, form) catch error {
-          given = await ask_consent(error) else return
-          continue
+      var saving = Saving()
+      while saving.needs_a_try() {
+        await Server.light_duty.set(operator_id, saving.consent, form) catch error {
+          await saving.ask(error)
         }
-
-        break
       }
-      toasts.show("Saved.", kind: :success)
+      if saving.has_saved() { toasts.show("Saved.", kind: :success) }
     }
   >
     <label>

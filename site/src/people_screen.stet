@@ -4,11 +4,11 @@ import extra/data_table
 import widgets/dialog
 import widgets/menus
 import widgets/toasts
-import ../../share/consent { Consent }
 import ../../src/account
 import ../../src/people { Person }
 import ../../src/roles { Role }
-import ./consent_dialog { ask_consent, save_with_consent }
+import ../../src/state { UserName }
+import ./consent_dialog { save_with_consent }
 import ./layout { Field, Shell }
 
 view PeopleScreen() at "/people" in Shell {
@@ -81,22 +81,15 @@ view PersonMenu(person: Person, is_admin: Bool) {
 }
 
 view InviteDialog(is_admin: Bool, on.close) {
-  <dialog.Dialog aria-label="New invitation" on.close={on.close()}>
-    <form
-      on.submit={
-        var given: Consent? = none
-        loop {
-          await Server.people.invite(consent: given, form) catch error {
-            given = await ask_consent(error) else return
-            continue
-          }
+  fn save(name: UserName, email: Text, role: Role) {
+    if await save_with_consent(consent => await Server.people.invite(name, email, role, consent)) {
+      toasts.show("The invitation is on its way.", kind: :success)
+      on.close()
+    }
+  }
 
-          break
-        }
-        toasts.show("The invitation is on its way.", kind: :success)
-        on.close()
-      }
-    >
+  <dialog.Dialog aria-label="New invitation" on.close={on.close()}>
+    <form on.submit={await save(form)}>
       <h2>"New invitation"</h2>
       <Field label="Their name" name="name" required autocomplete="off"/>
       <Field label="Their email" name="email" type="email" required autocomplete="off"/>

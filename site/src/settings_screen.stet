@@ -2,11 +2,10 @@
 import editing { Draft }
 import widgets/combobox
 import widgets/toasts
-import ../../share/consent { Consent }
 import ../../share/strain { Limits }
 import ../../src/line
 import ../../src/schedule { Schedule }
-import ./consent_dialog { ask_consent }
+import ./consent_dialog { Saving }
 import ./layout { Field, Shell }
 
 view SettingsScreen() at "/settings" in Shell {
@@ -27,16 +26,11 @@ view LimitsForm(limits: Limits) {
     edits={edit @draft}
     key={"limits"}
     on.submit={
-      var given: Consent? = none
-      loop {
-        await Server.line.set_limits(given, form) catch error {
-          given = await ask_consent(error) else return
-          continue
-        }
-
-        break
+      var saving = Saving()
+      while saving.needs_a_try() {
+        await Server.line.set_limits(saving.consent, form) catch error { await saving.ask(error) }
       }
-      toasts.show("The limits apply from today.", kind: :success)
+      if saving.has_saved() { toasts.show("The limits apply from today.", kind: :success) }
     }
   >
     <p class="muted">
@@ -62,16 +56,11 @@ view ScheduleForm(saved: Schedule) {
     edits={edit @draft}
     key={"schedule"}
     on.submit={
-      var given: Consent? = none
-      loop {
-        await Server.line.set_schedule(given, form) catch error {
-          given = await ask_consent(error) else return
-          continue
-        }
-
-        break
+      var saving = Saving()
+      while saving.needs_a_try() {
+        await Server.line.set_schedule(saving.consent, form) catch error { await saving.ask(error) }
       }
-      toasts.show("The rounds are saved.", kind: :success)
+      if saving.has_saved() { toasts.show("The rounds are saved.", kind: :success) }
     }
   >
     <p class="muted">

@@ -1,9 +1,8 @@
 // The dialogs that add a station and edit one.
 import editing { Draft }
 import widgets/dialog
-import ../../share/consent { Consent }
 import ../../src/stations { Details, ListedStation }
-import ./consent_dialog { ask_consent, save_with_consent }
+import ./consent_dialog { Saving, save_with_consent }
 import ./layout { Field }
 
 pub view NewStationDialog(on.close) {
@@ -36,16 +35,13 @@ pub view EditStationDialog(station: ListedStation, on.close) {
       edits={edit @draft}
       key={station.id}
       on.submit={
-        var given: Consent? = none
-        loop {
-          await Server.stations.update(station.id, given, form) catch error {
-            given = await ask_consent(error) else return
-            continue
+        var saving = Saving()
+        while saving.needs_a_try() {
+          await Server.stations.update(station.id, saving.consent, form) catch error {
+            await saving.ask(error)
           }
-
-          break
         }
-        on.close()
+        if saving.has_saved() { on.close() }
       }
     >
       <h2>{station.details.name}</h2>
