@@ -17,6 +17,18 @@ pub fn Consent.question(self) -> Question? {
   Question.all.first_where(it => @code.starts_with("would_{it.name}_"))
 }
 
+// Agreeing to one question that's about both.
+pub fn Consent.and_also(self, other: Consent) -> Consent { Consent { code: @code + other.code } }
+
+// Whether this agrees to `first`, by itself or along with something else.
+pub fn Consent.includes(self, first: Consent) -> Bool { @code.starts_with(first.code) }
+
+// What a supervisor is told about a change, and the consent that lets it be saved.
+pub data Warning { message: Text, consent: Consent }
+
+// A mutation fails with this to ask.
+pub fn Warning.refusal(self) -> CallError { calls.invalid(@message).with_code(@consent.code) }
+
 // Returns none if the call was refused for some other reason.
 pub fn asked_by(error: CallError) -> Consent? {
   wanted = Consent { code: try error.code }

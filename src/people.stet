@@ -4,12 +4,11 @@
 //
 // Nothing here sets a password or an address, since whoever can do that can sign in as anyone, and
 // read what's private to them. People choose their own passwords, by a link that's mailed to them.
-import calls
 import fields
 import server/backend { After, Now, Staff, Tx }
 import server/members
 import server/password_reset
-import ../share/consent { Consent, Question }
+import ../share/consent { Consent, Question, Warning }
 import ./access
 import ./account
 import ./account { UserName }
@@ -89,10 +88,12 @@ Invitation is backend.Change {
     member = password_reset.invite(edit tx, @email, members.as_staff(staff), database)
     members.set_role(edit tx, member.id, @role.rank(), members.as_staff(staff), database)
     if db.crew.get(member.id) is some(was) and was.name != @name {
-      wanted = consent_to_rename(member.id, was.name, @name)
-      if @consent != wanted {
-        fail calls.invalid(rename_warning(member.name, was.name, @name)).with_code(wanted.code)
+      warning = Warning {
+        message: rename_warning(member.name, was.name, @name),
+        consent: consent_to_rename(member.id, was.name, @name),
       }
+
+      if @consent != warning.consent { fail warning.refusal() }
     }
 
     db.crew.put(member.id, CrewMember { name: @name })
@@ -126,19 +127,14 @@ export mutation withdraw(
   }
 
   members.withdraw_invitation(edit tx, id, members.as_staff(staff), database)
-  warning = records.warning(db, access.as_user(staff), id, db.today(now))
+  left_behind = records.warning(db, access.as_user(staff), id, db.today(now))
   set_has_left(edit db, id, true)
-  told = warning else return reopening.settle(edit db, staff, now, consent)
-
-  // One question covers the records and any turns to reopen, so its code is the two codes joined.
-  records_code = consent_to_withdraw(id, told).code
-  rest = consent?.code.strip_prefix(records_code).map(code => Consent { code })
-  reopening.settle(edit db, staff, now, rest) catch asked {
-    both = "{told} Withdrawing also reopens their upcoming turns. {asked.message}"
-    fail calls.invalid(both).with_code(records_code + (asked.code else fail asked))
+  if left_behind is some(told) {
+    warning = Warning { message: told, consent: consent_to_withdraw(id, told) }
+    reopening.settle_withdrawal(edit db, staff, now, consent, warning)
+  } else {
+    reopening.settle(edit db, staff, now, consent)
   }
-
-  if rest is none { fail calls.invalid(told).with_code(records_code) }
 }
 
 fn consent_to_withdraw(id: Str, told: Str) -> Consent { Question.withdraw.about("{id}\n{told}") }

@@ -5,7 +5,7 @@ part reopening_spec
 import calls
 import time { Date }
 import server/backend { Staff, User }
-import ../share/consent { Consent, Question }
+import ../share/consent { Consent, Question, Warning }
 import ../share/strain { BodyPart }
 import ../share/wording { month_and_day }
 import ./access
@@ -25,10 +25,49 @@ pub fn settle(
   consent: Consent?,
   has_new_rounds: Bool = false,
 ) {
-  claim if succeeds { state.upcoming_turns_fit(db, now) }
-  claim if succeeds { state.upcoming_turns_are_rated(db, now) }
-  claim if succeeds { state.upcoming_turns_are_covered(db, now) }
-  claim if succeeds { state.upcoming_turns_are_at_work(db, now) }
+  // Nobody loses a turn unless it's in the list that the supervisor agreed to.
+  claim if succeeds { loses_only_agreed_turns(old db, db, consent) }
+
+  about_turns = reopen_unfit_turns(edit db, staff, now, has_new_rounds) else return
+  if consent != about_turns.consent { fail about_turns.refusal() }
+}
+
+// The same, for a withdrawal that leaves records behind. That always needs agreement, and one
+// question covers the records and any turns.
+pub fn settle_withdrawal(
+  edit db: State,
+  staff: Staff,
+  now: Moment,
+  consent: Consent?,
+  about_records: Warning,
+) {
+  claim if succeeds {
+    loses_only_agreed_turns(old db, db, none) or any to_turns: Consent {
+      loses_only_agreed_turns(old db, db, to_turns)
+        and consent == about_records.consent.and_also(to_turns)
+    }
+  }
+
+  if reopen_unfit_turns(edit db, staff, now, false) is some(about_turns) {
+    about_both = Warning {
+      message: "{about_records.message} Withdrawing also reopens their upcoming turns. "
+        + about_turns.message,
+      consent: about_records.consent.and_also(about_turns.consent),
+    }
+
+    if consent != about_both.consent { fail about_both.refusal() }
+  } else {
+    // They may have agreed to some turns too, which have since started.
+    if consent?.includes(about_records.consent) != true { fail about_records.refusal() }
+  }
+}
+
+// Returns what the supervisor has to agree to, or none if every turn still fits.
+fn reopen_unfit_turns(edit db: State, staff: Staff, now: Moment, has_new_rounds: Bool) -> Warning? {
+  claim state.upcoming_turns_fit(db, now)
+  claim state.upcoming_turns_are_rated(db, now)
+  claim state.upcoming_turns_are_covered(db, now)
+  claim state.upcoming_turns_are_at_work(db, now)
   claim identical(db, State { ..old db, days: db.days })
   claim every date: Date {
     is_left_alone(old db, db, date) or is_settled(old db, db, date, now)
@@ -47,9 +86,7 @@ pub fn settle(
   }
 
   claim has_new_rounds or every date: Date { keeps_rounds(old db, db, date) }
-
-  // Nobody loses a turn unless it's in the list that the supervisor agreed to.
-  claim if succeeds { loses_only_agreed_turns(old db, db, consent) }
+  claim loses_only_agreed_turns(old db, db, result?.consent)
 
   (unsettled, user) = (copy db, access.as_user(staff))
   dates = db.unfinished_dates(now)
@@ -106,9 +143,7 @@ pub fn settle(
     settling_keeps_renewals(unsettled, db, date, now)
   }
 
-  if not reopened.is_empty() and consent != consent_to(reopened) {
-    fail calls.invalid(warning(db, reopened)).with_code(consent_to(reopened).code)
-  }
+  if reopened.is_empty() { none } else { warning(db, reopened) }
 }
 
 // Turns that have started stay as they are. The rest are booked again from the earliest on, so it's
@@ -184,6 +219,14 @@ fn rebooked(db: State, user: User, date: Date, was: Day, now: Moment, has_new_ro
   day
 }
 
+fn warning(db: State, reopened: [Booking]) -> Warning {
+  turns = reopened.size.with_noun("booked turn", "booked turns")
+  Warning {
+    message: "{turns} would no longer fit: {named(db, reopened)}.",
+    consent: consent_to(reopened),
+  }
+}
+
 fn consent_to(reopened: [Booking]) -> Consent {
   listed =
     reopened.map(it => Text("{it.date} {it.slot.round} {it.slot.station_id} {it.operator_id}"))
@@ -207,10 +250,6 @@ pub fn check_spares_work(db: State, dates: [Date]) {
   if not worked.is_empty() {
     fail calls.invalid("That would rule out what's marked as worked: {named(db, worked)}.")
   }
-}
-
-fn warning(db: State, reopened: [Booking]) -> Text {
-  "{reopened.size.with_noun("booked turn", "booked turns")} would no longer fit: {named(db, reopened)}."
 }
 
 fn named(db: State, bookings: [Booking]) -> Text {
