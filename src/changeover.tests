@@ -1,5 +1,4 @@
-// A change of rounds or of time zone can change which day it is, even in the middle of a shift.
-// The clocks can change in the middle of one too.
+// The schedule can change in the middle of a shift, and so can the clocks.
 import calls { Edit, Seen }
 import test_tabs { css }
 import time { Date, TimeOfDay }

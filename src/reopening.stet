@@ -17,18 +17,21 @@ import ./turns { Booking }
 const max_named_turns = 3
 
 // A mutation calls this after its own edit. It reopens the turns that no longer fit. Unless the
-// supervisor has agreed to that, it fails and names them, so that a typo can't empty the board.
+// supervisor has agreed to that, it fails and names them, so that a typo can't empty the board. The
+// days that are `rescheduled` get the schedule's rounds.
 pub fn settle(
   edit db: State,
   staff: Staff,
   now: Moment,
   consent: Consent?,
-  has_new_rounds: Bool = false,
+  rescheduled: [Date] = [],
 ) {
+  proved require have_no_started_turns(db, rescheduled, now)
+
   // Nobody loses a turn unless it's in the list that the supervisor agreed to.
   claim if succeeds { loses_only_agreed_turns(old db, db, consent) }
 
-  about_turns = reopen_unfit_turns(edit db, staff, now, has_new_rounds) else return
+  about_turns = reopen_unfit_turns(edit db, staff, now, rescheduled) else return
   if consent != about_turns.consent { fail about_turns.refusal() }
 }
 
@@ -48,7 +51,7 @@ pub fn settle_withdrawal(
     }
   }
 
-  if reopen_unfit_turns(edit db, staff, now, false) is some(about_turns) {
+  if reopen_unfit_turns(edit db, staff, now, []) is some(about_turns) {
     about_both = Warning {
       message: "{about_records.message} Withdrawing also reopens their upcoming turns. "
         + about_turns.message,
@@ -63,7 +66,8 @@ pub fn settle_withdrawal(
 }
 
 // Returns what the supervisor has to agree to, or none if every turn still fits.
-fn reopen_unfit_turns(edit db: State, staff: Staff, now: Moment, has_new_rounds: Bool) -> Warning? {
+fn reopen_unfit_turns(edit db: State, staff: Staff, now: Moment, rescheduled: [Date]) -> Warning? {
+  proved require have_no_started_turns(db, rescheduled, now)
   claim state.upcoming_turns_fit(db, now)
   claim state.upcoming_turns_are_rated(db, now)
   claim state.upcoming_turns_are_covered(db, now)
@@ -85,7 +89,7 @@ fn reopen_unfit_turns(edit db: State, staff: Staff, now: Moment, has_new_rounds:
     }
   }
 
-  claim has_new_rounds or every date: Date { keeps_rounds(old db, db, date) }
+  claim not rescheduled.is_empty() or every date: Date { keeps_rounds(old db, db, date) }
   claim loses_only_agreed_turns(old db, db, result?.consent)
 
   (unsettled, user) = (copy db, access.as_user(staff))
@@ -117,11 +121,11 @@ fn reopen_unfit_turns(edit db: State, staff: Staff, now: Moment, has_new_rounds:
       if db.days.row(other) is some(day) { state.upcoming_are_at_work(unsettled, other, day, now) }
     }
 
-    invariant has_new_rounds or every other: Date { keeps_rounds(unsettled, db, other) }
+    invariant not rescheduled.is_empty() or every other: Date { keeps_rounds(unsettled, db, other) }
     invariant every other: Date { loses_only(reopened, unsettled, db, other) }
 
     was = unsettled.days.get(date) else continue
-    day = rebooked(unsettled, user, date, was, now, has_new_rounds)
+    day = rebooked(unsettled, user, date, was, now, rescheduled.has(date))
     reopened += was.turns.filter(turn => not day.has_booking(turn)).map(turn => Booking(date, turn))
     db.days.put(date, day)
   }
@@ -150,6 +154,7 @@ fn reopen_unfit_turns(edit db: State, staff: Staff, now: Moment, has_new_rounds:
 // someone's later turns that give way.
 fn rebooked(db: State, user: User, date: Date, was: Day, now: Moment, has_new_rounds: Bool) -> Day {
   require access.is_supervisor(user)
+  proved require not (has_new_rounds and was.has_started_turn(now))
   claim is_rebooking(db, date, was, result, now)
   claim is_rated_afresh(db, was, result, now) and state.upcoming_are_rated(db, result, now)
   claim state.day_is_covered(db, date, result, now)
@@ -159,12 +164,7 @@ fn rebooked(db: State, user: User, date: Date, was: Day, now: Moment, has_new_ro
 
   started = was.turns.filter(turn => not was.is_upcoming(turn, now))
   upcoming = was.turns.filter(turn => was.is_upcoming(turn, now))
-  rounds = if has_new_rounds and started.is_empty() {
-    db.schedule.rounds_on(date)
-  } else {
-    was.rounds
-  }
-
+  rounds = if has_new_rounds { db.schedule.rounds_on(date) } else { was.rounds }
   var day = Day { ..was, rounds, turns: started }
   in_order = upcoming.sorted_by(turn => turn.slot.round)
   prove rounds.size >= min(was.rounds.size, db.schedule.rounds.size)

@@ -27,6 +27,12 @@ spec fn loses_only(listed: [Booking], before: State, after: State, date: Date) -
     and every turn in was.turns { day.has_booking(turn) or listed.has(Booking(date, turn)) }
 }
 
+spec fn have_no_started_turns(db: State, dates: [Date], now: Moment) -> Bool {
+  every date in dates {
+    if db.days.row(date) is some(day) { not day.has_started_turn(now) }
+  }
+}
+
 spec fn keeps_rounds(before: State, after: State, date: Date) -> Bool {
   was = before.days.row(date) else return true
   after.days.row(date) is some(day) and identical(day.rounds, was.rounds)

@@ -301,7 +301,7 @@ fn ratings_of_round(db: State, rounds: [Round], slot: Slot, now: Moment) -> Rati
 fn keeps_today(before: State, after: State, now: Moment) -> Bool {
   was_today = before.today(now)
   was_today <= after.today(now)
-    or (after.schedule != before.schedule and not before.day(was_today).has_begun(now))
+    or (after.schedule != before.schedule and not before.day(was_today).has_started_turn(now))
 }
 
 fn rates_moved_turns(before: State, after: State, now: Moment) -> Bool {

@@ -215,27 +215,30 @@ pub fn State.unfinished_dates(self, now: Moment) -> List<Date> {
   @days.all().from(schedule.days_after(time.date(now), -2)).keys()
 }
 
-// The working day. A shift that has begun keeps its rounds, so it can be behind a new schedule's
-// day or ahead of it. This goes by rounds and not by turns, so removing a turn doesn't change it.
-pub fn State.today(self, now: Moment) -> Date {
-  (scheduled, saved) = (@schedule.today(now), @unfinished_dates(now))
-  if saved.first_where(date => date < scheduled and not @is_over(date, now)) is some(running) {
-    return running
+// The working day. A saved day has rounds of its own, so it can be behind a new schedule's day or
+// ahead of it. This goes by rounds and not by turns, so removing a turn doesn't change it. Days
+// that are `rescheduled` are about to get the schedule's rounds, and already go by those.
+pub fn State.today(self, now: Moment, rescheduled: [Date] = []) -> Date {
+  scheduled = @schedule.today(now)
+  kept = @unfinished_dates(now).filter(date => not rescheduled.has(date))
+  if kept.first_where(date => date < scheduled and not @is_over(date, kept, now)) is some(behind) {
+    return behind
   }
 
-  // No shift is passed before it's over, since new limits wouldn't reach it.
-  started = saved.last_where(date => @days.read(date, day => day.has_started(0, now)) == true)
+  // A later day's first round may have started. But no shift is passed before it's over, since new
+  // limits wouldn't reach it.
+  ahead = kept.last_where(date => @days.read(date, day => day.has_started(0, now)) == true)
   var today = scheduled
-  while today < (started else today) and @is_over(today, now) {
+  while today < (ahead else today) and @is_over(today, kept, now) {
     today = schedule.days_after(today, 1)
   }
 
   today
 }
 
-fn State.is_over(self, date: Date, now: Moment) -> Bool {
-  rounds = @days.read(date, day => copy day.rounds) else @schedule.rounds_on(date)
-  rounds.all(round => round.ends <= now)
+fn State.is_over(self, date: Date, kept: [Date], now: Moment) -> Bool {
+  own_rounds = if kept.has(date) { @days.read(date, day => copy day.rounds) } else { none }
+  (own_rounds else @schedule.rounds_on(date)).all(round => round.ends <= now)
 }
 
 // The rules ask this too, so they wouldn't notice a slip in it. Its claim and that of `set_limits`
