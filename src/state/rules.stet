@@ -81,7 +81,8 @@ pub State is saved_state.Stored {
     )
     proved require kept_marks
 
-    // This rests on the order of an index (renewal_spec.stet), so it's checked and not proved.
+    // This rests on the order of an index (qualifications_spec.stet), so it's checked and not
+    // proved.
     tx.guard_rule("a mark's renewal takes effect", renewals_take_effect(before, after))
 
     kept_sign_offs = tx.keeps_rule(
