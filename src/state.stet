@@ -1,9 +1,11 @@
 // What the server saves. Rows are held in memory, and each change is synced to a log on disk before
-// the reply is sent. Each subject has a file in state/, which says how its rows are read.
+// the reply is sent. Each subject has a file in state/, with its lookups and its rules.
 part state/at_work, state/at_work_spec
+part state/bookings
 part state/calendar
 part state/last_chances
 part state/limits
+part state/permissions
 part state/qualifications, state/qualifications_spec
 part state/ratings
 part state/rules

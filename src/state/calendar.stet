@@ -41,3 +41,32 @@ fn State.is_over(self, date: Date, kept: [Date], now: Moment) -> Bool {
   own_rounds = if kept.has(date) { @days.read(date, day => copy day.rounds) } else { none }
   (own_rounds else @schedule.rounds_on(date)).all(round => round.ends <= now)
 }
+
+// ## Rules
+
+fn calendar_rules(before: State, after: State, edit tx: saved_state.Tx) {
+  kept_times = tx.keeps_rule(
+    "only a new schedule changes a day's rounds",
+    after.schedule != before.schedule or leaves_rounds_alone(before, after),
+  )
+  proved require kept_times
+
+  // This rests on the time zones, so it's checked and not proved.
+  tx.guard_rule(
+    "only a new schedule takes today back, and never from a day whose work has begun",
+    keeps_today(before, after, tx.now),
+  )
+}
+
+// The first claim of a day saves it, with the line's rounds.
+fn leaves_rounds_alone(before: State, after: State) -> Bool {
+  after.days.all_changes(before.days, (date, was, day) => {
+    day is some(saved) and saved.rounds == (was?.rounds else before.schedule.rounds_on(date))
+  })
+}
+
+fn keeps_today(before: State, after: State, now: Moment) -> Bool {
+  was_today = before.today(now)
+  was_today <= after.today(now)
+    or (after.schedule != before.schedule and not before.day(was_today).has_started_turn(now))
+}

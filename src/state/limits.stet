@@ -44,3 +44,54 @@ pub fn lowered_by(usual: Limits, light_duty: LightDuty?, date: Date) -> Limits {
     back: min(usual.back, lighter.back),
   }
 }
+
+// Other code only names this in claims, since main.stet limits who may read a light duty.
+pub fn own_limits(db: State, operator_id: Str, date: Date) -> Limits {
+  stored = db.light_duties.get(operator_id) else return db.limits_on(date)
+  lowered_by(db.limits_on(date), stored.read(private_rows.read_as(operator_id)), date)
+}
+
+// ## Rules
+
+fn limit_rules(before: State, after: State, edit tx: saved_state.Tx) {
+  kept_limits =
+    tx.keeps_rule("nobody is booked beyond a daily limit", books_within_limits(before, after))
+  proved require kept_limits
+
+  kept_fit = tx.keeps_rule(
+    "a new limit leaves no upcoming turn over it",
+    leaves_limits_alone(before, after) or upcoming_turns_fit(after, tx.now),
+  )
+  proved require kept_fit
+}
+
+// Strain that hasn't gone up is let through, since a limit may have been lowered below what someone
+// has already worked.
+fn books_within_limits(before: State, after: State) -> Bool {
+  all_changed_days(before, after, (date, was, day) => {
+    day.turns.all(turn => {
+      limits = own_limits(after, turn.operator_id, date)
+      BodyPart.all.all(body_part => {
+        total = day.strain(turn.operator_id, body_part)
+        total <= limits.on(body_part) or total <= was.strain(turn.operator_id, body_part)
+      })
+    })
+  })
+}
+
+fn leaves_limits_alone(before: State, after: State) -> Bool {
+  after.limits == before.limits
+    and after.light_duties.all_changes(before.light_duties, (_, _, _) => false)
+}
+
+pub fn upcoming_turns_fit(db: State, now: Moment) -> Bool {
+  db.unfinished_dates(now).all(date => day_fits(db, date, now))
+}
+
+pub fn day_fits(db: State, date: Date, now: Moment) -> Bool {
+  day = db.days.get(date) else return true
+  day.turns.all(turn => {
+    not day.is_upcoming(turn, now)
+      or day.is_within(turn.operator_id, own_limits(db, turn.operator_id, date))
+  })
+}
