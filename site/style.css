@@ -38,7 +38,6 @@ footer > .aside { margin-inline-end: auto }
 .sign-in-again[open] { display: grid; gap: 1rem }
 .sign-in-again > .row { order: -1 }
 .sign-in-again::backdrop { background: var(--background) }
-fieldset[name=code] { display: contents }
 
 @media (width < 48rem) {
   nav a:has(.nav-count) { position: relative }

@@ -57,7 +57,9 @@ pub fn Day.is_upcoming(self, turn: Turn, now: Moment) -> Bool {
   not turn.is_worked() and not @has_started(turn.slot.round, now)
 }
 
-pub fn Day.has_started_turn(self, now: Moment) -> Bool { @turns.any(turn => not @is_upcoming(turn, now)) }
+pub fn Day.has_started_turn(self, now: Moment) -> Bool {
+  @turns.any(turn => not @is_upcoming(turn, now))
+}
 
 // Whether this turn's operator has its slot, whatever its ratings and its status.
 pub fn Day.has_booking(self, turn: Turn) -> Bool {

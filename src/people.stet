@@ -10,14 +10,12 @@ import server/members
 import server/password_reset
 import ../share/consent { Consent, Question, Warning }
 import ./access
-import ./account
-import ./account { UserName }
 import ./account_mail
 import ./records
 import ./reopening
 import ./roles
 import ./roles { Role }
-import ./state { CrewMember, database, State }
+import ./state { CrewMember, database, State, UserName }
 
 // If the role went to whoever joined first, a stranger could take over a new server. If no admin
 // can sign in, a new ADMIN_EMAIL adds another, who can then disable the old ones.
