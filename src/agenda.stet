@@ -26,7 +26,7 @@ pub data Agenda {
   lost_turns: List<LostTurn>,
   skills: List<OwnSkill>,
   absences: List<Absence>,
-  light_duty: light_duty.Terms?,
+  light_duty: light_duty.Restriction?,
   may_set_light_duty: Bool,
   may_change_absences: Bool,
 }

@@ -59,6 +59,11 @@ pub type Opening = open | closed
 // Why someone can't be at work in a round.
 pub type RuledOut = line_closed | away
 
+pub fn ruled_out(is_line_open: Bool, absences: [Absence], date: Date, round: Size) -> RuledOut? {
+  if not is_line_open { return :line_closed }
+  if absences.any(it => it.span.covers(date, round)) { :away } else { none }
+}
+
 const max_days_back = 7
 const max_days_ahead = 365
 

@@ -6,7 +6,7 @@ import server/scenarios { wait }
 import ../share/strain { Limit, Limits }
 import ./agenda
 import ./board { Board }
-import ./light_duty { Terms, sparing_wrists }
+import ./light_duty { Restriction, sparing_wrists }
 import ./line
 import ./main { play }
 import ./sample {
@@ -196,10 +196,10 @@ test "light duty that has been ended still applies if today goes back to a day t
   play(() => {
     line = set_up_trained_line()
     line.set_rounds([hours("00:30", "04:00")])
-    terms = some(Terms { limits: Limits { wrists: 8, shoulders: 20, back: 20 } })
-    _ = line.sam.send(Server.light_duty.set(line.ann_id, none, Edit.of(none, terms)))
+    restriction = some(Restriction { limits: Limits { wrists: 8, shoulders: 20, back: 20 } })
+    _ = line.sam.send(Server.light_duty.set(line.ann_id, none, Edit.of(none, restriction)))
     wait(16h)  // It's 1:00 on March 2.
-    _ = line.sam.send(Server.light_duty.set(line.ann_id, none, Edit.of(terms, none)))
+    _ = line.sam.send(Server.light_duty.set(line.ann_id, none, Edit.of(restriction, none)))
     expect change_to(line, in_los_angeles(hours("21:00", "23:00"))) is none
     expect opens_on(line) == (march(1), [])
     expect wrist_limit(line, 1, line.ann_id) == 8 and wrist_limit(line, 2, line.ann_id) == 20
@@ -296,9 +296,9 @@ fn book_first_rounds(line: Line) {
 
 fn tighten(line: Line) {
   limit_wrists(line, 12)
-  terms = Terms { limits: Limits { wrists: 8, shoulders: 20, back: 20 } }
+  restriction = Restriction { limits: Limits { wrists: 8, shoulders: 20, back: 20 } }
   _ = line.agree_to(
-    consent => Server.light_duty.set(line.ann_id, consent, Edit.of(none, some(terms)))
+    consent => Server.light_duty.set(line.ann_id, consent, Edit.of(none, some(restriction)))
   )
 }
 
@@ -351,8 +351,8 @@ fn would_reopen_a_day(line: Line, today: Date, to: Shift, hour: Int) -> Bool {
 fn limit_everyone_and_ann(line: Line, wrists: Limit) {
   limit_wrists(line, wrists)
   was = line.sam.send(Server.agenda.of_person(line.ann_id)).light_duty
-  terms = Terms { limits: Limits { wrists: wrists - 1, shoulders: 20, back: 20 } }
-  _ = line.sam.send(Server.light_duty.set(line.ann_id, none, Edit.of(was, some(terms))))
+  restriction = Restriction { limits: Limits { wrists: wrists - 1, shoulders: 20, back: 20 } }
+  _ = line.sam.send(Server.light_duty.set(line.ann_id, none, Edit.of(was, some(restriction))))
 }
 
 test "only a change on a day with no started turn takes today back, and the limits keep up" (

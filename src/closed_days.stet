@@ -34,7 +34,8 @@ export mutation set_weekdays(
   chosen = change.over(latest_weekdays(db))
   running: Weekdays = Weekday.all.filter(weekday => chosen.has(weekday))
   db.set_weekdays(days_after(db.today(now), 1), running)
-  settle(edit db, staff, now, consent)
+  check_closed_days_spare_work(db)
+  reopening.settle(edit db, staff, now, consent)
   running
 }
 
@@ -51,7 +52,8 @@ export mutation set_date(
   }
 
   db.single_dates.put(date, opening)
-  settle(edit db, staff, now, consent)
+  check_closed_days_spare_work(db)
+  reopening.settle(edit db, staff, now, consent)
 }
 
 // The date goes by its weekday again, which may close it.
@@ -66,10 +68,10 @@ export mutation undo_date(
   opening = db.single_dates.get(date) else return
   seen.check_unchanged(SingleDate { date, opening })
   db.single_dates.remove(date)
-  settle(edit db, staff, now, consent)
+  check_closed_days_spare_work(db)
+  reopening.settle(edit db, staff, now, consent)
 }
 
-fn settle(edit db: State, staff: Staff, now: Moment, consent: Consent?) {
+fn check_closed_days_spare_work(db: State) {
   reopening.check_spares_work(db, db.days.all().keys().filter(date => not db.is_open(date)))
-  reopening.settle(edit db, staff, now, consent)
 }

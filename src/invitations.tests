@@ -8,7 +8,7 @@ import ../share/strain { Limits }
 import ./absences { away, days, removing }
 import ./account { mailed_code, signed_in }
 import ./agenda
-import ./light_duty { Terms }
+import ./light_duty { Restriction }
 import ./main { play }
 import ./people { id_of }
 import ./reset
@@ -26,7 +26,10 @@ fn invite_cy(line: Line) -> (Text, Text) {
   line.sam.send(Server.people.invite("Cy", "cy@example.com", :operator))
   id = id_of(line.sam, "cy")
   _ = line.sam.send(Server.skills.sign_off(id, line.press, march(1)))
-  _ = line.sam.send(Server.light_duty.set(id, none, Edit.of(none, some(Terms { limits: spared }))))
+  _ = line.sam.send(Server.light_duty.set(id, none, Edit.of(none, some(Restriction {
+    limits: spared,
+  }))))
+
   line.sam.send(assigning(1, 1, line.press, id))
   line.sam.send(marking(1, 1, line.press, id))
   (id, mailed_code("cy", since))
@@ -215,8 +218,8 @@ fn take_step(line: Line, id: Str, step: Step) {
     }
     :qualification => line.withdraw(id, line.pack)
     :light_duty => {
-      terms = if own.light_duty is none { some(Terms { limits: spared }) } else { none }
-      _ = line.sam.send(Server.light_duty.set(id, none, Edit.of(own.light_duty, terms)))
+      restriction = if own.light_duty is none { some(Restriction { limits: spared }) } else { none }
+      _ = line.sam.send(Server.light_duty.set(id, none, Edit.of(own.light_duty, restriction)))
     }
     :absence if own.absences.is_empty() => _ = line.sam.send(away(id, days(20, 21)))
     :absence => line.sam.send(removing(line, id))

@@ -10,13 +10,14 @@ import ./duty_periods { LightDuty, Period }
 import ./reopening
 import ./state { State }
 
-pub data Terms { limits: Limits, through: Date? = none }
+// What a supervisor enters. `through` is its last day, if it has one.
+pub data Restriction { limits: Limits, through: Date? = none }
 
 // Returns none if they have none that's still running, or if `user` may not know.
-pub fn current(db: State, user: User, operator_id: Str, today: Date) -> Terms? {
+pub fn current(db: State, user: User, operator_id: Str, today: Date) -> Restriction? {
   duty = try access.light_duty(db, user, operator_id)
   if today <= (duty.through else today) {
-    Terms { limits: duty.limits, through: duty.through }
+    Restriction { limits: duty.limits, through: duty.through }
   } else {
     none
   }
@@ -29,8 +30,8 @@ export mutation set(
   now: Now,
   operator_id: Text,
   consent: Consent?,
-  change: Edit<Terms?>,
-) -> Terms? {
+  change: Edit<Restriction?>,
+) -> Restriction? {
   if not db.is_on_crew(operator_id) {
     fail calls.not_found("That person is no longer on the crew.")
   }
@@ -38,7 +39,7 @@ export mutation set(
   (user, today) = (access.as_user(staff), db.today(now))
   was = access.light_duty(db, user, operator_id)
   changed = change.over(current(db, user, operator_id, today))
-  if changed is some(Terms { limits, through }) {
+  if changed is some(Restriction { limits, through }) {
     if (through else today) < today { fail calls.invalid("That last day has already passed.") }
     duty = duty_periods.begun(was, Period { limits, since: today, through })
     db.light_duties.put(operator_id, Private(operator_id, duty))

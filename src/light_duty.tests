@@ -8,9 +8,13 @@ import ./schedule { march }
 import ./workloads
 
 // Through March 3, with a limit for the shoulders that's above the line's.
-pub fn sparing_wrists(operator_id: Str, consent: Consent? = none) -> ExportCall<Terms?> {
-  terms = Terms { limits: Limits { wrists: 8, shoulders: 99, back: 20 }, through: march(3) }
-  Server.light_duty.set(operator_id, consent, Edit.of(none, some(terms)))
+pub fn sparing_wrists(operator_id: Str, consent: Consent? = none) -> ExportCall<Restriction?> {
+  restriction = Restriction {
+    limits: Limits { wrists: 8, shoulders: 99, back: 20 },
+    through: march(3),
+  }
+
+  Server.light_duty.set(operator_id, consent, Edit.of(none, some(restriction)))
 }
 
 fn limits_seen_by(viewer: TestClient, operator_id: Str) -> (Int, Int) {
@@ -56,7 +60,7 @@ test "a past day keeps its light duty when that's extended or ended" with scenar
     was = line.sam.send(sparing_wrists(line.ann_id)) else never
     line.ann.send(claiming(1, 2, line.press))
     wait(24h)
-    changed = each(some(Terms { ..was, through: march(9) }), none)
+    changed = each(some(Restriction { ..was, through: march(9) }), none)
     _ = line.sam.send(Server.light_duty.set(line.ann_id, none, Edit.of(some(was), changed)))
     expect refusal(line.sam, assigning(1, 3, line.weld, line.ann_id))
       == "Wrists would reach 15, and the daily limit is 8."
@@ -112,6 +116,6 @@ test "a supervisor backs out of light duty that would reopen a turn, and then ag
     tab.click("Save and reopen")
     expect line.held(2) == ["Ann: Press 1"] and tab.is_visible("Saved.")
     expect line.ann.send(Server.agenda.of_person(none)).light_duty
-      == Terms { limits: Limits { wrists: 8, shoulders: 20, back: 20 } }
+      == Restriction { limits: Limits { wrists: 8, shoulders: 20, back: 20 } }
   })
 }

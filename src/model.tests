@@ -12,7 +12,7 @@ import ./attendance { Opening, Weekday }
 import ./board
 import ./closed_days { running_on, setting }
 import ./cover
-import ./light_duty { Terms }
+import ./light_duty { Restriction }
 import ./line
 import ./main { play }
 import ./marks
@@ -334,8 +334,12 @@ fn take_step(line: Line, edit model: Model, step: Step, agrees: Bool) -> (Bool, 
         model.duties_by_day[(person, day)] = [wrists, shoulders, back]
       }
 
-      terms = Terms { limits: Limits { wrists, shoulders, back }, through: date(through) }
-      change = Edit.of(line.sam.send(Server.agenda.of_person(id)).light_duty, some(terms))
+      restriction = Restriction {
+        limits: Limits { wrists, shoulders, back },
+        through: date(through),
+      }
+
+      change = Edit.of(line.sam.send(Server.agenda.of_person(id)).light_duty, some(restriction))
       (
         accepts_change(line, agrees, consent => Server.light_duty.set(id, consent, change)),
         model.settle(agrees),

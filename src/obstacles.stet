@@ -4,7 +4,7 @@ import server/backend { User }
 import ../share/strain { Limits }
 import ../share/wording { month_and_day }
 import ./access
-import ./attendance { RuledOut, Span }
+import ./attendance { Absence, RuledOut }
 import ./day { Clash, Day, Slot, Turn }
 import ./qualification { Term }
 import ./state { State }
@@ -30,7 +30,7 @@ pub data Operator {
   limits: Limits,
   qualifications: Map<Text, Term> = Map(),  // by station id
   is_line_open: Bool = true,
-  absences: List<Span> = [],
+  absences: List<Absence> = [],
 
   // By station id. It leaves out the stations where a turn would save nothing, as when they already
   // have one to renew with.
@@ -43,7 +43,7 @@ pub fn Operator.new(db: State, user: User, id: Str, date: Date) -> Operator {
 
   var operator = Operator { id, date, limits: access.limits(db, user, id, date) }
   operator.is_line_open = db.is_open(date)
-  operator.absences = db.absences_of(id).map(it => it.span).filter(span => span.touches(date))
+  operator.absences = db.absences_of(id).filter(it => it.span.touches(date))
   for (_, station_id) in db.sign_offs.all().under(id).keys() {
     invariant operator.id == id
     invariant every held, _ in operator.qualifications { db.sign_offs.has((id, held)) }
@@ -65,8 +65,7 @@ pub fn Operator.turn_at(self, round: Size, station: RatedStation) -> Turn {
 }
 
 fn Operator.ruled_out(self, round: Size) -> RuledOut? {
-  if not @is_line_open { return :line_closed }
-  if @absences.any(span => span.covers(@date, round)) { :away } else { none }
+  attendance.ruled_out(@is_line_open, @absences, @date, round)
 }
 
 pub fn Operator.obstacle(self, day: Day, round: Size, station: RatedStation) -> Obstacle? {

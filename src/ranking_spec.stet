@@ -43,5 +43,5 @@ spec fn offers(
 
 spec fn is_at_work(operator: Operator, round: Size) -> Bool {
   operator.is_line_open
-    and every span in operator.absences { not span.covers(operator.date, round) }
+    and every absence in operator.absences { not absence.span.covers(operator.date, round) }
 }

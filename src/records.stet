@@ -27,8 +27,8 @@ pub fn warning(db: State, supervisor: User, id: Str, today: Date) -> Text? {
   others = kinds[..kinds.size - 1].join(", ")
   var told: Text =
     "{db.name_of(id)} has {others}{if others.is_empty() { "" } else { " and " }}{last}. "
-  if light_duty.current(db, supervisor, id, today) is some(terms) {
-    told += "The light duty's limits are {in_words(body_part => terms.limits.on(body_part))}. "
+  if light_duty.current(db, supervisor, id, today) is some(restriction) {
+    told += "The light duty's limits are {in_words(body_part => restriction.limits.on(body_part))}. "
   }
 
   day = db.day(today)

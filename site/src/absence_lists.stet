@@ -6,17 +6,11 @@ import widgets/dialog
 import widgets/toasts
 import ../../share/consent { Consent }
 import ../../src/absences
-import ../../src/attendance { Absence, RuledOut, Span }
+import ../../src/attendance { Absence, Span }
 import ../../src/board { Away }
 import ./consent_dialog { save_with_consent }
 import ./layout { Field }
 import ./person_link { PersonLink }
-
-// The flag on a turn that had started when it was ruled out.
-pub table flag_text(reason: RuledOut) -> Str {
-  :line_closed => "Ruled out: line closed"
-  :away        => "Ruled out: away"
-}
 
 fn span_text(span: Span) -> Text {
   var text = locale.date(span.first_day)

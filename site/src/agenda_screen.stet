@@ -4,13 +4,13 @@ import locale
 import time { Date }
 import ../../src/agenda { Agenda, OwnSkill, PlannedTurn }
 import ../../src/turns { Booking }
-import ./absence_lists { OwnAbsences, flag_text }
-import ./board_grid { hours_text }
+import ./absence_lists { OwnAbsences }
 import ./cover_dialog { CoverDialog }
 import ./layout { Shell }
 import ./light_duty_form { LightDutyForm, LightDutyNotice }
 import ./standing { BothDates, StandingBadge, has_earlier_chance }
 import ./strain_gauges { RatingChips, StrainSummary }
+import ./turn_labels { flag_text, hours_text }
 
 view MyTurnsScreen() at "/me" in Shell {
   live shown = await Server.agenda.of_person(none)
@@ -34,7 +34,7 @@ view PersonPage(shown: Agenda) {
 
   <title>{@title}</title>
   <header><h1>{@title}</h1></header>
-  if shown.light_duty is some(terms) { <LightDutyNotice terms={terms}/> }
+  if shown.light_duty is some(restriction) { <LightDutyNotice restriction={restriction}/> }
   if not shown.lost_turns.is_empty() { <LostTurns lost={shown.lost_turns}/> }
   <div class="whereabouts">
     <Whereabouts
@@ -82,7 +82,8 @@ view PersonPage(shown: Agenda) {
   />
   if shown.may_set_light_duty {
     <section>
-      <h2>"Light duty"</h2><LightDutyForm operator_id={shown.workload.id} terms={shown.light_duty}/>
+      <h2>"Light duty"</h2>
+      <LightDutyForm operator_id={shown.workload.id} restriction={shown.light_duty}/>
     </section>
   }
 }

@@ -7,7 +7,7 @@ import ../../share/wording { time_left }
 import ../../src/board { Cell, Holder }
 import ../../src/day { Slot }
 import ../../src/turns { Booking }
-import ./absence_lists { flag_text }
+import ./turn_labels { flag_text }
 
 pub view SupervisorCell(cell: Cell, place: Str, has_started: Bool, on.open) {
   match cell {

@@ -3,14 +3,10 @@ import locale
 import extra/data_table
 import ../../src/board { Board, Cell, Holder, RoundHeading }
 import ../../src/day { Slot }
-import ../../src/schedule { Hours }
 import ../../src/turns { Booking }
 import ./board_cells { OperatorCell, SupervisorCell }
 import ./strain_gauges { RatingChips }
-
-pub fn hours_text(hours: Hours) -> Text {
-  "{locale.time(hours.starts)} – {locale.time(hours.ends)}"
-}
+import ./turn_labels { hours_text }
 
 // A round's column has the round's index for its field.
 fn columns(rounds: Size) -> List<data_table.Column> {

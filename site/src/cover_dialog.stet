@@ -5,8 +5,8 @@ import locale
 import widgets/dialog
 import ../../src/cover
 import ../../src/turns { Booking }
-import ./board_grid { hours_text }
 import ./choice_list { ChoiceList }
+import ./turn_labels { hours_text }
 
 pub view CoverDialog(booking: Booking, on.close) {
   live shown = Server.cover.of_turn(booking.date, booking.slot, booking.operator_id)

@@ -2,14 +2,14 @@
 import editing { Draft }
 import locale
 import widgets/toasts
-import ../../src/light_duty { Terms }
+import ../../src/light_duty { Restriction }
 import ./consent_dialog { Saving }
 import ./layout { Field }
-import ./settings_screen { LimitFields }
+import ./limit_fields { LimitFields }
 
-pub view LightDutyNotice(terms: Terms) {
+pub view LightDutyNotice(restriction: Restriction) {
   <p class="alert">
-    if terms.through is some(date) {
+    if restriction.through is some(date) {
       "On light duty through {locale.date(date)}. "
     } else {
       "On light duty until further notice. "
@@ -18,8 +18,8 @@ pub view LightDutyNotice(terms: Terms) {
   </p>
 }
 
-pub view LightDutyForm(operator_id: Text, terms: Terms?) {
-  var draft = Draft.of(terms)
+pub view LightDutyForm(operator_id: Text, restriction: Restriction?) {
+  var draft = Draft.of(restriction)
 
   <form
     class="short-form"
@@ -49,7 +49,7 @@ pub view LightDutyForm(operator_id: Text, terms: Terms?) {
         value={edit @draft.through}
       />
     }
-    if @draft.is_on() or terms is not none {
+    if @draft.is_on() or restriction is not none {
       <footer><button class="primary">"Save"</button></footer>
     }
   </form>

@@ -5,10 +5,9 @@ import icons { Icon }
 import locale
 import ../../src/marks { UnmarkedRound }
 import ../../src/turns
-import ./absence_lists { flag_text }
-import ./board_grid { hours_text }
 import ./layout { Shell }
 import ./turn_dialog { MarkButtons }
+import ./turn_labels { flag_text, hours_text }
 
 view MarkingScreen() at "/marking" in Shell {
   live rounds = await Server.marks.waiting()

@@ -6,7 +6,8 @@ import ../../share/strain { Limits }
 import ../../src/line
 import ../../src/schedule { Schedule }
 import ./consent_dialog { Saving }
-import ./layout { Field, Shell }
+import ./layout { Shell }
+import ./limit_fields { LimitFields }
 
 view SettingsScreen() at "/settings" in Shell {
   live current = await Server.line.current()
@@ -39,14 +40,6 @@ view LimitsForm(limits: Limits) {
     <LimitFields limits={edit @draft}/>
     <footer><button class="primary">"Save limits"</button></footer>
   </form>
-}
-
-pub view LimitFields(edit limits: Draft<Limits>) {
-  <div class="body-parts">
-    <Field label="Wrists" type="number" value={edit @limits.wrists} required/>
-    <Field label="Shoulders" type="number" value={edit @limits.shoulders} required/>
-    <Field label="Back" type="number" value={edit @limits.back} required/>
-  </div>
 }
 
 view ScheduleForm(saved: Schedule) {

@@ -10,11 +10,10 @@ import ../../src/day { Slot }
 import ../../src/marks
 import ../../src/suggestions
 import ../../src/turns { Booking }
-import ./absence_lists { flag_text }
-import ./board_grid { hours_text }
 import ./choice_list { ChoiceList }
 import ./consent_dialog { save_with_consent }
 import ./strain_gauges { RatingChips }
+import ./turn_labels { flag_text, hours_text }
 
 pub view TurnDialog(shown: Board, slot: Slot, on.cover: Booking, on.close) {
   row = shown.rows.first_where(it => it.id == slot.station_id) else return
@@ -82,7 +81,7 @@ pub view MarkButtons(holder: Holder, has_started: Bool, on.mark) {
       <button
         aria-label="{holder.name} didn't work it"
         on.click={
-          if await confirms_absence(holder.name) { await Server.turns.release(@decision.seen) }
+          if await confirms_not_worked(holder.name) { await Server.turns.release(@decision.seen) }
         }
       >
         <Icon name={icons.x}/>"Not worked"
@@ -103,7 +102,7 @@ pub view MarkButtons(holder: Holder, has_started: Bool, on.mark) {
   </div>
 }
 
-fn confirms_absence(name: Str) -> Bool {
+fn confirms_not_worked(name: Str) -> Bool {
   await dialog.confirm(
     "Take {name} off this turn?",
     detail: "It won't count toward their strain, or renew their qualification.",

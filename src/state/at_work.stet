@@ -39,8 +39,9 @@ pub fn State.is_away(self, operator_id: Str, date: Date, round: Size) -> Bool {
 }
 
 pub fn State.ruled_out(self, operator_id: Str, date: Date, round: Size) -> RuledOut? {
-  if not @is_open(date) { return :line_closed }
-  if @is_away(operator_id, date, round) { :away } else { none }
+  is_open = @is_open(date)
+  @absences.read(operator_id, own => attendance.ruled_out(is_open, own, date, round))
+    else attendance.ruled_out(is_open, [], date, round)
 }
 
 pub fn State.rules_out(self, date: Date, turn: Turn) -> Bool {
