@@ -1,42 +1,17 @@
-import calls { Edit, ExportCall }
 import tasks
 import test_tabs { css }
 import server/scenarios { kill, start, wait }
-import ../share/consent { asked_by }
 import ./agenda
 import ./board
-import ./closed_days { setting }
+import ./helpers/requests { assigning, away, claiming, marking, refusal, setting }
+import ./helpers/sample { Line, set_up_line, set_up_trained_line }
+import ./helpers/values { booking, days, march, slot }
 import ./main { play }
 import ./marks
 import ./people
-import ./sample {
-  Line, assigning, booking, claiming, marking, refusal, set_up_line, set_up_trained_line, slot,
-}
-import ./schedule { days_after, hours, march }
+import ./schedule { hours }
 import ./suggestions
 import ./turns
-
-// Days count from March 1, so April 4 is day 35.
-pub fn days(first: Int, last: Int) -> Span {
-  Span { first_day: days_after(march(1), first - 1), last_day: days_after(march(1), last - 1) }
-}
-
-pub fn away(operator_id: Str, span: Span, consent: Consent? = none) -> ExportCall<Text?> {
-  Server.absences.record(operator_id, consent, span)
-}
-
-fn listed(line: Line, operator_id: Str) -> List<Absence> {
-  line.ann.send(Server.agenda.of_person(operator_id)).absences
-}
-
-// These two act on the absence that begins last.
-pub fn changing(line: Line, operator_id: Str, span: Span) -> ExportCall<Text?> {
-  Server.absences.change(operator_id, none, Seen.of(listed(line, operator_id)[0]), span)
-}
-
-pub fn removing(line: Line, operator_id: Str) -> ExportCall<()> {
-  Server.absences.remove(operator_id, Seen.of(listed(line, operator_id)[0]))
-}
 
 test "a supervisor records, changes and removes absences, which may overlap" with scenarios {
   play(() => {
@@ -44,16 +19,16 @@ test "a supervisor records, changes and removes absences, which may overlap" wit
     for span in [days(2, 9), days(8, 12)] { _ = line.sam.send(away(line.bo_id, span)) }
     kill()
     start([])
-    expect listed(line, line.bo_id).map(it => it.span) == [days(8, 12), days(2, 9)]
-    expect listed(line, line.ann_id) == []
+    expect line.absences_of(line.bo_id).map(it => it.span) == [days(8, 12), days(2, 9)]
+    expect line.absences_of(line.ann_id) == []
 
-    stale = removing(line, line.bo_id)
-    _ = line.sam.send(changing(line, line.bo_id, days(8, 10)))
-    expect listed(line, line.bo_id).map(it => it.span) == [days(8, 10), days(2, 9)]
+    stale = line.removing(line.bo_id)
+    _ = line.sam.send(line.changing(line.bo_id, days(8, 10)))
+    expect line.absences_of(line.bo_id).map(it => it.span) == [days(8, 10), days(2, 9)]
     expect line.sam.send(stale) fails e and e.code == "changed_elsewhere"
 
-    line.sam.send(removing(line, line.bo_id))
-    expect listed(line, line.bo_id).map(it => it.span) == [days(2, 9)]
+    line.sam.send(line.removing(line.bo_id))
+    expect line.absences_of(line.bo_id).map(it => it.span) == [days(2, 9)]
     expect refusal(line.sam, stale) == "That absence has been removed."
     expect refusal(line.sam, away("nobody", days(2, 2))) == "There's no such person."
   })
@@ -65,8 +40,8 @@ test "an operator can't record, change or remove an absence, even their own" wit
     _ = line.sam.send(away(line.bo_id, days(2, 3)))
     for operator in [line.ann, line.bo] {
       expect operator.send(away(line.bo_id, days(5, 5))) fails e and e.kind is :forbidden
-      expect operator.send(changing(line, line.bo_id, days(5, 5))) fails e and e.kind is :forbidden
-      expect operator.send(removing(line, line.bo_id)) fails e and e.kind is :forbidden
+      expect operator.send(line.changing(line.bo_id, days(5, 5))) fails e and e.kind is :forbidden
+      expect operator.send(line.removing(line.bo_id)) fails e and e.kind is :forbidden
     }
   })
 }
@@ -97,11 +72,11 @@ test "an absence that began long ago can be changed at its other end, or removed
     line = set_up_line()
     _ = line.sam.send(away(line.bo_id, days(2, 25)))
     wait(24h * 19)
-    expect refusal(line.sam, changing(line, line.bo_id, days(3, 25))) == too_far
-    expect refusal(line.sam, changing(line, line.bo_id, days(2, 12))) == too_far
-    _ = line.sam.send(changing(line, line.bo_id, days(2, 13)))
+    expect refusal(line.sam, line.changing(line.bo_id, days(3, 25))) == too_far
+    expect refusal(line.sam, line.changing(line.bo_id, days(2, 12))) == too_far
+    _ = line.sam.send(line.changing(line.bo_id, days(2, 13)))
     wait(24h)
-    line.sam.send(removing(line, line.bo_id))
+    line.sam.send(line.removing(line.bo_id))
   })
 }
 
@@ -111,9 +86,9 @@ test "the supervisor is told which qualifications have their last day within an 
     line = set_up_trained_line(bo_at_press: 20)
     told = "Qualifications whose last day is within this absence: Press (Mar 20)"
     expect line.sam.send(away(line.bo_id, days(8, 26))) == "{told}."
-    expect line.sam.send(changing(line, line.bo_id, days(20, 31)))
+    expect line.sam.send(line.changing(line.bo_id, days(20, 31)))
       == "{told}, Weld (Mar 31), Pack (Mar 31)."
-    expect line.sam.send(changing(line, line.bo_id, days(21, 30))) is none
+    expect line.sam.send(line.changing(line.bo_id, days(21, 30))) is none
     expect line.sam.send(away(line.ann_id, days(8, 26))) is none
   })
 }
@@ -137,7 +112,7 @@ test "an absence reopens upcoming turns if the supervisor agrees, and leaves a s
 
     expect refusal(line.sam, away(line.ann_id, days(1, 2)))
       == "2 booked turns would no longer fit: Ann at Pack on Mar 1, round 2; Ann at Weld on Mar 2, round 1."
-    expect listed(line, line.ann_id) == [] and line.held(2) == ["Ann: Weld 1"]
+    expect line.absences_of(line.ann_id) == [] and line.held(2) == ["Ann: Weld 1"]
 
     _ = line.agree_to(consent => away(line.ann_id, days(1, 2), consent: consent))
     left = [1, 2, 3].flat_map(day => line.held(day))
@@ -151,7 +126,7 @@ test "an absence reopens upcoming turns if the supervisor agrees, and leaves a s
     choices = line.sam.send(Server.suggestions.for_turn(march(2), slot(1, line.weld)))
     expect choices.unavailable.map(it => (it.name, it.reason)) == [("Ann", is_away)]
 
-    line.sam.send(removing(line, line.ann_id))
+    line.sam.send(line.removing(line.ann_id))
     expect [1, 2, 3].flat_map(day => line.held(day)) == left
     line.ann.send(claiming(2, 1, line.weld))
   })
@@ -188,7 +163,7 @@ test "with new rounds an absence keeps its numbers, and a whole day stays whole"
 
     // It can still be changed once its last round has gone.
     line.set_rounds([hours("07:00", "09:00")])
-    _ = line.sam.send(changing(line, line.bo_id, Span { ..days(1, 2), last_round: 4 }))
+    _ = line.sam.send(line.changing(line.bo_id, Span { ..days(1, 2), last_round: 4 }))
   })
 }
 
@@ -213,7 +188,7 @@ test "an absence can't take in a turn that's marked as worked, however long ago"
     _ = line.sam.send(away(line.ann_id, days(1, 1)))
     _ = line.sam.send(away(line.bo_id, Span { ..days(1, 1), first_round: 2 }))
     wait(24h * 20)
-    expect refusal(line.sam, changing(line, line.bo_id, days(1, 1))) == told
+    expect refusal(line.sam, line.changing(line.bo_id, days(1, 1))) == told
   })
 }
 
@@ -236,7 +211,7 @@ test "a started turn that's ruled out is flagged, and can't be marked until it n
     expect left.map(it => (it.holder.name, it.holder.ruled_out)) == [("Ann", some(:away))]
     expect line.skill(line.ann_id, line.press)?.through == march(4)
 
-    _ = line.sam.send(changing(line, line.ann_id, Span { ..days(1, 1), first_round: 2 }))
+    _ = line.sam.send(line.changing(line.ann_id, Span { ..days(1, 1), first_round: 2 }))
     line.sam.send(marking(1, 1, line.press, line.ann_id))
     expect line.skill(line.ann_id, line.press)?.through == march(31)
   })
@@ -287,7 +262,7 @@ test "of a claim and an absence that race, one is refused, or the supervisor is 
 
       if told[0] is none {
         expect told[1] == "1 booked turn would no longer fit: Ann at Pack on Mar 3, round 1."
-        expect line.held(3) == ["Ann: Pack 1"] and listed(line, line.ann_id) == []
+        expect line.held(3) == ["Ann: Pack 1"] and line.absences_of(line.ann_id) == []
       } else {
         expect told[0] == is_away and told[1] is none and line.held(3) == []
       }
@@ -319,7 +294,7 @@ test "a supervisor records an absence, is asked about its turns, and changes and
     tab.click("Save absence")
     expect tab.is_visible("1 booked turn would no longer fit: Ann at Weld on Mar 2, round 1.")
     tab.click("Go back")
-    expect listed(line, line.ann_id) == [] and tab.value("Last day") == "2027-03-02"
+    expect line.absences_of(line.ann_id) == [] and tab.value("Last day") == "2027-03-02"
     tab.click("Save absence")
     tab.click("Save and reopen")
     expect tab.is_visible("Qualifications whose last day is within this absence: Press (Mar 2).")
@@ -329,7 +304,8 @@ test "a supervisor records an absence, is asked about its turns, and changes and
     tab.type("From round", "2")
     tab.type("Through round", "3")
     tab.click("Save absence")
-    expect listed(line, line.ann_id)[0].span == Span { ..days(1, 2), first_round: 2, last_round: 3 }
+    expect line.absences_of(line.ann_id)[0].span
+      == Span { ..days(1, 2), first_round: 2, last_round: 3 }
     expect tab.texts(css("#turns .badge")) == ["Not marked yet"]
 
     tab.click("Remove Mar 1, 2027 from round 2 – Mar 2, 2027 through round 3")

@@ -2,21 +2,20 @@ import calls { Seen }
 import server/access_test { Customer }
 import server/scenarios { TestClient, anonymous }
 import server/two_worlds
-import ./absences { days }
-import ./account { joined, signed_in }
+import ./absences
+import ./account
 import ./attendance { Absence }
-import ./closed_days { setting }
-import ./cover { covering }
-import ./light_duty { sparing_wrists }
+import ./helpers/requests { assigning, claiming, covering, marking, setting, sparing_wrists }
+import ./helpers/sample { Line, set_up_line }
+import ./helpers/users { invited, joined, signed_in }
+import ./helpers/values { booking, days, march, rated, slot }
 import ./main { play }
 import ./marks
-import ./people { invited }
-import ./sample { Line, booking, claiming, marking, set_up_line }
-import ./schedule { march }
+import ./people
 import ./skills
-import ./stations { rated }
-import ./turns { Assignment }
+import ./stations
 import ./suggestions
+import ./turns { Assignment }
 
 // The whole crew works on one board, so this tests the roles. It finds each export by itself, and
 // fails if an operator can use one that isn't listed for them.
@@ -69,9 +68,7 @@ fn have_bo_try_the_rest(line: Line) {
   expect line.bo.send(marking(1, 2, line.press, line.bo_id)) fails _
   expect line.bo.send(Server.marks.mark_one(seen)) fails _
   expect line.bo.send(Server.marks.unmark(none, seen)) fails _
-  expect line.bo.send(
-    Server.suggestions.for_turn(seen.value.date, sample.slot(4, line.weld))
-  ) fails _
+  expect line.bo.send(Server.suggestions.for_turn(seen.value.date, slot(4, line.weld))) fails _
   _ = line.bo.send(covering(1, 2, line.press, line.bo_id))
   line.bo.send(Server.turns.release(seen))
 
@@ -126,7 +123,7 @@ fn book_turns(name: Str, admin: TestClient, user: TestClient) {
   _ = admin.send(Server.skills.sign_off(operator_id, station, march(1)))
   user.send(claiming(2, 1, station))
   _ = user.send(covering(2, 1, station, operator_id))
-  admin.send(sample.assigning(3, 1, station, operator_id))
-  both = [1, 3].map(round => Assignment { slot: sample.slot(round, station), operator_id })
+  admin.send(assigning(3, 1, station, operator_id))
+  both = [1, 3].map(round => Assignment { slot: slot(round, station), operator_id })
   admin.send(Server.turns.assign_all(march(4), both))
 }

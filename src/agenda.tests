@@ -1,9 +1,10 @@
 import calls { Edit, Seen }
 import test_tabs { css }
 import server/scenarios { wait }
+import ./helpers/requests { assigning, claiming, marking }
+import ./helpers/sample { Line, set_up_line }
+import ./helpers/values { booking, march, slot }
 import ./main { play }
-import ./sample { Line, assigning, booking, claiming, marking, set_up_line, slot }
-import ./schedule { march }
 import ./suggestions
 import ./turns
 

@@ -1,9 +1,11 @@
 import calls { Seen }
 import test_tabs { css }
 import server/scenarios { becomes_true, wait }
-import ./account { joined, signed_in }
+import ./helpers/requests { assigning, claiming, marking, refusal }
+import ./helpers/sample { set_up_line }
+import ./helpers/users { joined, signed_in }
+import ./helpers/values { booking, slot }
 import ./main { play }
-import ./sample { assigning, booking, claiming, marking, refusal, set_up_line }
 
 test "the board offers an operator just what the server allows them" with scenarios {
   play(() => {
@@ -34,7 +36,7 @@ test "the calendar's first and last days have an empty board, which can't be boo
     date = Date.parse(each("0000-01-01", "9999-12-31")) else never
     expect line.sam.send(Server.board.of_day(date)).rows[0].cells.all(cell => cell is :closed)
     expect line.sam.send(Server.board.week(date)).any(coverage => coverage.date == date)
-    expect line.sam.send(Server.turns.assign(date, sample.slot(1, line.weld), line.ann_id)) fails e
+    expect line.sam.send(Server.turns.assign(date, slot(1, line.weld), line.ann_id)) fails e
       and e.kind is :invalid
   })
 }

@@ -6,13 +6,13 @@ import server/scenarios { wait }
 import ../share/strain { Limit, Limits }
 import ./agenda
 import ./board { Board }
-import ./light_duty { Restriction, sparing_wrists }
+import ./helpers/requests { assigning, claiming, marking, refusal, sparing_wrists }
+import ./helpers/sample { Line, set_up_line, set_up_trained_line }
+import ./helpers/values { booking, march, slot, utc }
+import ./light_duty { Restriction }
 import ./line
 import ./main { play }
-import ./sample {
-  Line, assigning, booking, claiming, marking, refusal, set_up_line, set_up_trained_line, slot,
-}
-import ./schedule { Hours, Schedule, days_after, hours, march, usual_schedule, utc }
+import ./schedule { Hours, Schedule, days_after, hours, usual_schedule }
 import ./turns { Booking }
 import ./workloads
 

@@ -2,27 +2,13 @@ import calls { ExportCall }
 import test_tabs { css }
 import server/scenarios { kill, start, wait }
 import ./board
+import ./helpers/requests { assigning, claiming, marking, refusal, setting }
+import ./helpers/sample { Line, set_up_trained_line }
+import ./helpers/values { march, monday_to_friday, slot }
 import ./main { play }
-import ./sample { Line, assigning, claiming, marking, refusal, set_up_trained_line, slot }
-import ./schedule { hours, march }
+import ./schedule { hours }
 import ./suggestions
 import ./turns
-
-pub const monday_to_friday: List<Weekday> = [:monday, :tuesday, :wednesday, :thursday, :friday]
-
-pub fn running_on(
-  line: Line,
-  weekdays: Weekdays,
-  consent: Consent? = none,
-) -> ExportCall<Weekdays> {
-  was = line.sam.send(Server.closed_days.current()).weekdays
-  Server.closed_days.set_weekdays(consent, Edit.of(was, weekdays))
-}
-
-// Days count from March 1.
-pub fn setting(day: Int, opening: Opening, consent: Consent? = none) -> ExportCall<()> {
-  Server.closed_days.set_date(consent, days_after(march(1), day - 1), opening)
-}
 
 fn undoing(day: Int, opening: Opening, consent: Consent? = none) -> ExportCall<()> {
   Server.closed_days.undo_date(consent, Seen.of(SingleDate { date: march(day), opening }))
@@ -45,9 +31,9 @@ test "weekends are closed, and one date at a time is opened" with scenarios {
     line = set_up_trained_line()
     line.ann.send(claiming(6, 1, line.press))
     expect closed(line) == []
-    expect refusal(line.sam, running_on(line, monday_to_friday))
+    expect refusal(line.sam, line.running_on(monday_to_friday))
       == "1 booked turn would no longer fit: Ann at Press on Mar 6, round 1."
-    _ = line.agree_to(consent => running_on(line, monday_to_friday, consent: consent))
+    _ = line.agree_to(consent => line.running_on(monday_to_friday, consent: consent))
     expect closed(line) == [6, 7, 13, 14] and line.held(6) == []
     for day in [6, 7] {
       expect line.plan(day) == [] and refusal(line.ann, claiming(day, 1, line.press)) == is_closed
@@ -74,11 +60,11 @@ test "weekends are closed, and one date at a time is opened" with scenarios {
 test "new weekdays apply from tomorrow, and earlier days keep theirs" with scenarios {
   play(() => {
     line = set_up_trained_line()
-    _ = line.sam.send(running_on(line, [:wednesday]))
-    expect line.sam.send(running_on(line, [:friday, :thursday, :friday])) == [:thursday, :friday]
+    _ = line.sam.send(line.running_on([:wednesday]))
+    expect line.sam.send(line.running_on([:friday, :thursday, :friday])) == [:thursday, :friday]
     expect closed(line) == [2, 3, 6, 7, 8, 9, 10, 13, 14]
     wait(48h)
-    _ = line.sam.send(running_on(line, [:tuesday, :wednesday, :friday, :saturday]))
+    _ = line.sam.send(line.running_on([:tuesday, :wednesday, :friday, :saturday]))
     expect closed(line) == [2, 3, 4, 7, 8, 11, 14]
   })
 }
@@ -88,7 +74,7 @@ test "during a night shift, tomorrow is the day after the one on which it began"
     line = set_up_trained_line()
     line.set_rounds([hours("22:00", "01:00"), hours("01:30", "06:00")])
     wait(16h)  // It's 1 a.m. on Tuesday.
-    _ = line.sam.send(running_on(line, [:wednesday, :thursday, :friday, :saturday, :sunday]))
+    _ = line.sam.send(line.running_on([:wednesday, :thursday, :friday, :saturday, :sunday]))
     expect closed(line) == [2, 8, 9]
     line.bo.send(claiming(1, 2, line.weld))
   })
@@ -97,7 +83,7 @@ test "during a night shift, tomorrow is the day after the one on which it began"
 test "undoing a single date gives it back to its weekday, which may reopen turns" with scenarios {
   play(() => {
     line = set_up_trained_line()
-    _ = line.sam.send(running_on(line, monday_to_friday))
+    _ = line.sam.send(line.running_on(monday_to_friday))
     planned = line.plan(3)
     for call in [setting(3, :closed), setting(6, :open)] { line.sam.send(call) }
     expect refusal(line.sam, Server.turns.assign_all(march(3), planned))
@@ -137,7 +123,7 @@ test "a day with a worked turn can't be closed, and a turn that's only started i
 test "a date that was opened and then worked stays open" with scenarios {
   play(() => {
     line = set_up_trained_line()
-    _ = line.sam.send(running_on(line, monday_to_friday))
+    _ = line.sam.send(line.running_on(monday_to_friday))
     line.sam.send(setting(6, :open))
     line.bo.send(claiming(6, 1, line.weld))
     wait(24h * 20)
@@ -154,7 +140,7 @@ test "only a supervisor closes days, within a week back and a year ahead, and ne
     for operator in [line.ann, line.bo] {
       expect operator.send(setting(2, :closed)) fails e and e.kind is :forbidden
       expect operator.send(undoing(2, :closed)) fails e and e.kind is :forbidden
-      expect operator.send(running_on(line, [:monday])) fails e and e.kind is :forbidden
+      expect operator.send(line.running_on([:monday])) fails e and e.kind is :forbidden
     }
 
     for day in [-6, 366] { line.sam.send(setting(day, :closed)) }
@@ -197,7 +183,7 @@ test "a supervisor closes the weekends, and everyone's board and week show it"
 test "a supervisor opens one date and closes another, and undoes that" with scenarios, test_tabs {
   play(() => {
     line = set_up_trained_line()
-    _ = line.sam.send(running_on(line, monday_to_friday))
+    _ = line.sam.send(line.running_on(monday_to_friday))
     line.ann.send(claiming(3, 1, line.press))
     tab = line.sam.open_tab("/?date=2027-03-06")
     tab.click("Change that")

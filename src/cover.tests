@@ -3,20 +3,17 @@ import tasks
 import test_tabs { BrowserTab, css }
 import server/scenarios { TestClient, anonymous, becomes_true, wait }
 import ../share/strain { Limits }
-import ./absences { away, days }
 import ./board
-import ./light_duty { sparing_wrists }
+import ./helpers/requests { assigning, away, claiming, covering, refusal, sparing_wrists }
+import ./helpers/sample { Line, set_up_trained_line }
+import ./helpers/users { invited }
+import ./helpers/values { booking, days, march }
 import ./line
 import ./main { play }
-import ./people { invited }
-import ./sample { Line, assigning, booking, claiming, refusal, set_up_trained_line, slot }
-import ./schedule { days_after, march }
+import ./people
+import ./schedule { days_after }
 import ./skills
 import ./turns
-
-pub fn covering(day: Int, round_number: Int, station_id: Str, holder_id: Str) -> ExportCall<Cover> {
-  Server.cover.of_turn(march(day), slot(round_number, station_id), holder_id)
-}
 
 // Ann has the press in round 3 of March 2. She, Bo and Cy are qualified for everything.
 fn set_up(bo_at_press: Int = 31) -> (Line, TestClient) {

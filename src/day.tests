@@ -1,21 +1,6 @@
-import ../share/strain { Rating }
+import ./helpers/values { march, turn, utc }
 
 const limits = Limits { wrists: 10, shoulders: 11, back: 12 }
-
-pub fn turn(
-  operator_id: Str,
-  round: Size,
-  station_id: Str,
-  wrists: Rating = 1,
-  shoulders: Rating = 1,
-  back: Rating = 1,
-) -> Turn {
-  Turn {
-    slot: Slot { round, station_id },
-    operator_id,
-    ratings: Ratings { wrists, shoulders, back },
-  }
-}
 
 fn day_with(turns: [Turn]) -> Day { Day { rounds: [], turns } }
 
@@ -37,14 +22,14 @@ test "a turn has one person, who is in one place, and moves on at each break" {
 }
 
 test "a turn is upcoming until the very moment that its round starts" {
-  day = Day { rounds: schedule.usual_schedule().rounds_on(schedule.march(1)) }
-  (second, starts) = (turn("ann", 1, "press"), schedule.utc(1, "09:15"))
+  day = Day { rounds: schedule.usual_schedule().rounds_on(march(1)) }
+  (second, starts) = (turn("ann", 1, "press"), utc(1, "09:15"))
   expect day.is_upcoming(second, starts - 1ms) and not day.is_upcoming(second, starts)
   expect not day.is_upcoming(Turn { ..second, status: :worked(none) }, starts - 1ms)
 }
 
 test "a round that was saved running into the next is over once that one starts" {
-  jump = schedule.utc(14, "07:00")
+  jump = utc(14, "07:00")
   day = Day {
     rounds: [
       Round { hours: schedule.hours("00:30", "02:30"), starts: jump - 90m, ends: jump + 30m },

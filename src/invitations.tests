@@ -5,15 +5,17 @@ import test_tabs { BrowserTab, css }
 import server/scenarios { TestClient, anonymous, checkpoint, wait }
 import ../share/consent { asked_by }
 import ../share/strain { Limits }
-import ./absences { away, days, removing }
-import ./account { mailed_code, signed_in }
+import ./account
 import ./agenda
+import ./helpers/requests { assigning, away, marking, refusal }
+import ./helpers/sample { Line, set_up_trained_line }
+import ./helpers/users { id_of, mailed_code, signed_in }
+import ./helpers/values { booking, days, march }
 import ./light_duty { Restriction }
 import ./main { play }
-import ./people { id_of }
+import ./people
 import ./reset
-import ./sample { Line, assigning, booking, marking, refusal, set_up_trained_line }
-import ./schedule { days_after, march }
+import ./schedule { days_after }
 import ./skills
 import ./turns
 
@@ -222,7 +224,7 @@ fn take_step(line: Line, id: Str, step: Step) {
       _ = line.sam.send(Server.light_duty.set(id, none, Edit.of(own.light_duty, restriction)))
     }
     :absence if own.absences.is_empty() => _ = line.sam.send(away(id, days(20, 21)))
-    :absence => line.sam.send(removing(line, id))
+    :absence => line.sam.send(line.removing(id))
     :turn_today | :turn_tomorrow => {
       day = if step is :turn_today { today } else { today + 1 }
       if line.held(day).is_empty() {

@@ -2,14 +2,14 @@
 // can come before its last day.
 import test_tabs { css }
 import server/scenarios { wait }
-import ./absences { away, days }
 import ./agenda { Rescue }
 import ./attendance { Span }
 import ./board
-import ./closed_days { monday_to_friday, running_on, setting }
+import ./helpers/requests { assigning, away, claiming, marking, setting }
+import ./helpers/sample { Line, set_up_trained_line }
+import ./helpers/values { days, march, monday_to_friday, slot }
 import ./main { play }
-import ./sample { Line, assigning, claiming, marking, set_up_trained_line, slot }
-import ./schedule { days_after, hours, march }
+import ./schedule { days_after, hours }
 import ./skills { Skill }
 import ./suggestions
 import ./turns
@@ -28,7 +28,7 @@ fn advice_for_bo(line: Line) -> Rescue? {
 test "on Friday, the plan saves two qualifications that end on the weekend" with scenarios {
   play(() => {
     line = set_up_trained_line(ann_at_press: 6, bo_at_press: 7)
-    _ = line.sam.send(running_on(line, monday_to_friday))
+    _ = line.sam.send(line.running_on(monday_to_friday))
     for id in [line.ann_id, line.bo_id] {
       expect line.skill(id, line.press)?.last_chance == march(5)
     }
@@ -47,7 +47,7 @@ test "on Friday, the plan saves two qualifications that end on the weekend" with
 
 fn set_up_leave() -> Line {
   line = set_up_trained_line(bo_at_press: 20)
-  _ = line.sam.send(running_on(line, monday_to_friday))
+  _ = line.sam.send(line.running_on(monday_to_friday))
   line.bo.send(claiming(2, 1, line.weld))
   expect offered_at_press(line, 2) == [("Ann", none), ("Bo", none)]
   expect line.sam.send(away(line.bo_id, days(8, 26)))
@@ -124,7 +124,7 @@ test "a turn that's ruled out doesn't count as booked" with scenarios {
     expect line.held(1) == ["Bo: Press 1"]
 
     // That holds later the same day too.
-    _ = line.sam.send(absences.changing(line, line.bo_id, Span { ..days(1, 1), last_round: 1 }))
+    _ = line.sam.send(line.changing(line.bo_id, Span { ..days(1, 1), last_round: 1 }))
     expect offered_at_press(line, 1, round_number: 3) == [("Bo", some(3)), ("Ann", none)]
     expect advice_for_bo(line) == :claimable(march(1), slot(3, line.press))
   })

@@ -3,12 +3,14 @@ import calls { Edit }
 import test_tabs { css }
 import server/scenarios { kill, start, wait }
 import ../share/strain { Rating }
+import ./helpers/requests { assigning, claiming, refusal }
+import ./helpers/sample { Line, set_up_line }
+import ./helpers/users { invited }
+import ./helpers/values { march, slot }
 import ./line
 import ./main { play }
 import ./marks
-import ./people { invited }
-import ./sample { Line, assigning, claiming, refusal, set_up_line, slot }
-import ./schedule { Schedule, march, usual_schedule }
+import ./schedule { Schedule, usual_schedule }
 import ./skills
 import ./suggestions
 

@@ -1,21 +1,12 @@
-import calls { ExportCall }
 import test_tabs { css }
 import server/scenarios { TestClient, wait }
 import ./agenda
+import ./helpers/requests { assigning, claiming, refusal, sparing_wrists }
+import ./helpers/sample { set_up_line, set_up_trained_line }
+import ./helpers/values { march }
 import ./main { play }
-import ./sample { assigning, claiming, refusal, set_up_line, set_up_trained_line }
-import ./schedule { march }
+import ./schedule
 import ./workloads
-
-// Through March 3, with a limit for the shoulders that's above the line's.
-pub fn sparing_wrists(operator_id: Str, consent: Consent? = none) -> ExportCall<Restriction?> {
-  restriction = Restriction {
-    limits: Limits { wrists: 8, shoulders: 99, back: 20 },
-    through: march(3),
-  }
-
-  Server.light_duty.set(operator_id, consent, Edit.of(none, some(restriction)))
-}
 
 fn limits_seen_by(viewer: TestClient, operator_id: Str) -> (Int, Int) {
   load = viewer.send(Server.workloads.of_day(none)).first_where(it => it.id == operator_id)

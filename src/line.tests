@@ -1,9 +1,11 @@
 import test_tabs { css }
 import server/scenarios { wait }
 import ./board
+import ./helpers/requests { assigning, claiming, marking, refusal }
+import ./helpers/sample { set_up_line, set_up_trained_line }
+import ./helpers/values { march }
 import ./main { play }
-import ./sample { assigning, claiming, refusal, set_up_line, set_up_trained_line }
-import ./schedule { hours, march, usual_schedule }
+import ./schedule { hours, usual_schedule }
 import ./workloads
 
 const usual = Limits { wrists: 20, shoulders: 20, back: 20 }
@@ -43,7 +45,7 @@ test "a limit that's lowered below what's been worked stops further turns, and s
     tab = line.ann.open_tab("/")
     expect tab.texts(css(".summary .figure")) == ["8 of 5", "3 of 18", "1 of 19"]
     expect tab.count(css(".summary .over")) == 1
-    line.sam.send(sample.marking(2, 1, line.press, line.ann_id))
+    line.sam.send(marking(2, 1, line.press, line.ann_id))
   })
 }
 

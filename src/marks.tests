@@ -1,11 +1,11 @@
 import test_tabs { becomes_true, css }
 import server/scenarios { wait }
-import ./account { signed_in }
+import ./account
+import ./helpers/requests { assigning, claiming, marking, refusal }
+import ./helpers/sample { Line, set_up_line, set_up_trained_line }
+import ./helpers/users { signed_in }
+import ./helpers/values { booking, march, rated }
 import ./main { play }
-import ./sample {
-  Line, assigning, booking, claiming, marking, refusal, set_up_line, set_up_trained_line,
-}
-import ./schedule { march }
 import ./skills
 import ./stations
 
@@ -116,7 +116,7 @@ test "a supervisor works through the rounds that wait to be marked" with scenari
 test "a station's new period applies to later renewals, and takes away no time" with scenarios {
   play(() => {
     line = set_up_line()
-    press = stations.rated("Press", 8, 3, 1)
+    press = rated("Press", 8, 3, 1)
     change = calls.Edit.of(press, stations.Details { ..press, lapse_days: 10 })
     _ = line.sam.send(Server.stations.update(line.press, none, change))
     wait(1h)

@@ -10,14 +10,15 @@ import ./absences
 import ./agenda
 import ./attendance { Opening, Weekday }
 import ./board
-import ./closed_days { running_on, setting }
+import ./closed_days
 import ./cover
+import ./helpers/requests { refusal, setting }
+import ./helpers/sample { Line, set_up_line }
+import ./helpers/values { march, slot }
 import ./light_duty { Restriction }
 import ./line
 import ./main { play }
 import ./marks
-import ./sample { Line, refusal, set_up_line, slot }
-import ./schedule { march }
 import ./skills
 import ./stations { Details }
 import ./suggestions
@@ -82,7 +83,7 @@ data Span { since: Int, through: Int }
 // The first and last rounds that someone misses, as `round_index` counts them.
 data Away { person: Person, id: Text, first: Int, last: Int }
 
-// It begins as sample.tests does.
+// It begins as helpers/sample.tests does.
 data Model {
   hour: Int = 9,
   ratings_by_round: List<[Points; 3]> = List.filled(32 * 4, [[8, 3, 1], [7, 9, 2], [1, 2, 6]]),
@@ -437,7 +438,7 @@ fn change_attendance(
     :set_weekdays(runs) => {
       chosen = try attendance.Weekdays.of(Weekday.all.filter(weekday => runs[Int(weekday)]))
       for day in today + 1..64 { model.runs_by_day[day] = runs[(day - 1) % 7] }
-      (accepts_change(line, agrees, consent => running_on(line, chosen, consent: consent)), true)
+      (accepts_change(line, agrees, consent => line.running_on(chosen, consent: consent)), true)
     }
     :set_date(days_ahead, chosen) => {
       model.single_dates[today + days_ahead] = chosen

@@ -1,28 +1,13 @@
-import test_tabs { css, open_tab }
-import server/scenarios { TestClient, anonymous, checkpoint }
+import test_tabs { css }
+import server/scenarios { anonymous, checkpoint }
 import ../share/consent { asked_by }
-import ./account { mailed_code, signed_in }
+import ./helpers/requests { assigning, claiming }
+import ./helpers/sample { set_up_line, set_up_trained_line }
+import ./helpers/users { id_of, invited, mailed_code, signed_in }
+import ./helpers/values { march }
 import ./main { play }
-import ./people
 import ./reset
-import ./roles { Role }
-import ./sample
-import ./schedule
 import ./skills
-
-// Returns someone whom the admin has invited, and their account's id.
-pub fn invited(name: Str, role: Role = :operator) -> (TestClient, Text) {
-  (admin, since) = (signed_in("admin"), checkpoint())
-  admin.send(Server.people.invite(name, "{name.lower_ascii()}@example.com", role))
-  anonymous().send(Server.reset.set_password(mailed_code(name, since), "a-password"))
-  (signed_in(name), id_of(admin, name))
-}
-
-pub fn id_of(staff: TestClient, name: Str) -> Text {
-  everyone = staff.send(Server.people.list())
-  copy (everyone.first_where(it => it.email == "{name.lower_ascii()}@example.com")
-    else panic("not listed")).id
-}
 
 test "an admin invites a supervisor, demotes them, and disables them" with scenarios, test_tabs {
   play(() => {
@@ -81,11 +66,11 @@ test "inviting someone again doesn't put them back on the crew while they're dis
 
 test "withdrawing an invitation reopens the turns that were booked for that person" with scenarios {
   play(() => {
-    line = sample.set_up_line()
+    line = set_up_line()
     line.sam.send(Server.people.invite("Cy", "cy@example.com", :operator))
     id = id_of(line.sam, "cy")
-    _ = line.sam.send(Server.skills.sign_off(id, line.pack, schedule.march(1)))
-    line.sam.send(sample.assigning(2, 1, line.pack, id))
+    _ = line.sam.send(Server.skills.sign_off(id, line.pack, march(1)))
+    line.sam.send(assigning(2, 1, line.pack, id))
     expect line.sam.send(Server.people.withdraw(id, none)) fails e and asked_by(e) is not none
     line.agree_to(consent => Server.people.withdraw(id, consent))
     expect line.held(2) == []
@@ -96,13 +81,13 @@ test "someone who is enabled again has their qualifications, but not the turn th
     with scenarios, test_tabs {
   set_time_limit(2m)
   play(() => {
-    line = sample.set_up_trained_line()
-    line.bo.send(sample.claiming(2, 1, line.press))
+    line = set_up_trained_line()
+    line.bo.send(claiming(2, 1, line.press))
     office = line.sam.open_tab("/people")
     for label in ["Change bo@example.com", "Disable", "Save and reopen"] { office.click(label) }
     expect office.is_visible("Disabled")
     for label in ["Change bo@example.com", "Enable"] { office.click(label) }
-    expect line.skill(line.bo_id, line.press)?.through == schedule.march(31) and line.held(2) == []
+    expect line.skill(line.bo_id, line.press)?.through == march(31) and line.held(2) == []
 
     floor = signed_in("bo").open_tab("/me")
     notice = "A supervisor has taken you off Press (Tue, Mar 2, round 1)."

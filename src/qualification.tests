@@ -1,4 +1,4 @@
-import ./schedule { march }
+import ./helpers/values { march }
 
 test "a qualification is good on its last day, and is flagged for the week before" {
   term = Term { since: march(2), through: march(20) }

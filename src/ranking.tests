@@ -1,8 +1,7 @@
 import random
 import ../share/strain { Limits, Rating, Ratings }
-import ./day { turn }
+import ./helpers/values { march, turn }
 import ./qualification { Term }
-import ./schedule { march }
 
 const limits = Limits { wrists: 12, shoulders: 12, back: 12 }
 

@@ -2,16 +2,17 @@ import calls { Edit, Seen }
 import test_tabs { css }
 import server/scenarios { wait }
 import ../share/strain { Limits }
-import ./account { signed_in }
-import ./main { play }
-import ./sample { assigning, booking, claiming, marking, refusal, set_up_line }
-import ./schedule { march }
-import ./stations { rated }
-import ./marks
-import ./skills
-import ./people
 import ./board
+import ./helpers/requests { assigning, claiming, marking, refusal }
+import ./helpers/sample { set_up_line }
+import ./helpers/users { signed_in }
+import ./helpers/values { booking, march, rated }
 import ./line
+import ./main { play }
+import ./marks
+import ./people
+import ./skills
+import ./stations
 
 test "a harder rating reopens the later turns that it pushes over, if the supervisor agrees"
     with scenarios, test_tabs {

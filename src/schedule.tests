@@ -1,9 +1,4 @@
-// Scenes start on Monday, March 1, 2027.
-pub fn march(day: Int) -> Date { Date.of(2027, 3, day) else panic("March has no such day") }
-
-pub fn utc(day: Int, clock_time: Str) -> Moment {
-  march(day).at(TimeOfDay.parse(clock_time) else panic("that isn't a time"))
-}
+import ./helpers/values { march, utc }
 
 fn problem_with(rounds: [Hours]) -> Text? { Schedule { time_zone: "UTC", rounds }.problem() }
 

@@ -1,9 +1,10 @@
 import test_tabs { css }
 import server/scenarios { kill, start, wait }
+import ./helpers/requests { assigning, claiming, marking, refusal }
+import ./helpers/sample { set_up_line }
+import ./helpers/values { booking, march }
 import ./main { play }
 import ./marks
-import ./sample { assigning, booking, claiming, marking, refusal, set_up_line }
-import ./schedule { march }
 
 test "a qualification lapses by itself, and only then can it be signed off again" with scenarios {
   play(() => {

@@ -1,7 +1,6 @@
 // These tests break each rule in state/ on purpose. The mutations never do, so nothing else
 // would notice if a rule were weakened or removed.
-import ./day { turn }
-import ./schedule { march, utc }
+import ./helpers/values { march, turn, utc }
 
 // Ann and Bo are qualified for the press and the welder all March. Ann is on the press for today's
 // first round, which is over, and for its third.

@@ -1,13 +1,10 @@
 import test_tabs { css }
 import server/scenarios { becomes_true }
-import ../share/strain { Rating, Ratings }
-import ./account { joined, signed_in }
+import ./helpers/requests { refusal }
+import ./helpers/sample { set_up_trained_line }
+import ./helpers/users { joined, signed_in }
+import ./helpers/values { rated }
 import ./main { play }
-import ./sample { refusal, set_up_trained_line }
-
-pub fn rated(name: state.StationName, wrists: Rating, shoulders: Rating, back: Rating) -> Details {
-  Details { name, ratings: Ratings { wrists, shoulders, back } }
-}
 
 test "a supervisor adds a station and rates it anew, and an operator sees that"
     with scenarios, test_tabs {

@@ -1,13 +1,12 @@
 import test_tabs { css }
 import server/scenarios { wait }
 import ./board
-import ./light_duty { sparing_wrists }
+import ./helpers/requests { assigning, claiming, marking, refusal, sparing_wrists }
+import ./helpers/sample { Line, set_up_line, set_up_trained_line }
+import ./helpers/users { invited }
+import ./helpers/values { march, slot }
 import ./main { play }
-import ./people { invited }
-import ./sample {
-  Line, assigning, claiming, marking, refusal, set_up_line, set_up_trained_line, slot,
-}
-import ./schedule { days_after, march }
+import ./schedule { days_after }
 import ./skills
 
 fn offered(line: Line, day: Int, station_id: Str) -> List<(Text, Int?)> {

@@ -1,8 +1,10 @@
 import tasks
 import test_tabs
 import server/scenarios { anonymous, becomes_true, kill, start, wait }
+import ./helpers/requests { assigning, claiming, refusal }
+import ./helpers/sample { set_up_line, set_up_trained_line }
+import ./helpers/values { booking }
 import ./main { play }
-import ./sample { assigning, booking, claiming, refusal, set_up_line, set_up_trained_line }
 
 test "neither an operator nor a supervisor can book past a limit, which is for one day"
     with scenarios {

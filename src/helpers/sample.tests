@@ -2,17 +2,20 @@
 // round is over, and its other three are still to come. Each daily limit is 20.
 import calls { Edit, ExportCall, Seen }
 import server/scenarios { TestClient }
-import ../share/consent { Consent, asked_by }
-import ./day { Slot }
-import ./line
-import ./marks
-import ./people { invited }
-import ./schedule { Hours, Schedule, march }
-import ./skills
-import ./stations { Details, rated }
-import ./turns { Assignment, Booking }
-import ./board
-import ./workloads
+import ../../share/consent { Consent, asked_by }
+import ../absences
+import ../agenda
+import ../attendance { Absence, Span, Weekdays }
+import ../board
+import ../closed_days
+import ../line
+import ../schedule { Hours, Schedule }
+import ../skills
+import ../stations { Details }
+import ../turns { Assignment }
+import ../workloads
+import ./users { invited }
+import ./values { march, rated }
 
 pub data Line {
   sam: TestClient,
@@ -60,42 +63,6 @@ pub fn Line.skill(self, operator_id: Str, station_id: Str) -> skills.Skill? {
   all.first_where(it => it.operator_id == operator_id and it.station_id == station_id)
 }
 
-// Tests number the rounds from 1, as the page does.
-pub fn slot(round_number: Int, station_id: Str) -> Slot {
-  Slot { round: round_number - 1, station_id }
-}
-
-pub fn claiming(day: Int, round_number: Int, station_id: Str) -> ExportCall<()> {
-  Server.turns.claim_turn(march(day), slot(round_number, station_id))
-}
-
-pub fn assigning(day: Int, round_number: Int, station_id: Str, operator_id: Str) -> ExportCall<()> {
-  Server.turns.assign(march(day), slot(round_number, station_id), operator_id)
-}
-
-pub fn booking(
-  day: Int,
-  round_number: Int,
-  station_id: Str,
-  operator_id: Str,
-  is_worked: Bool = false,
-) -> Booking {
-  Booking { date: march(day), slot: slot(round_number, station_id), operator_id, is_worked }
-}
-
-pub fn marking(day: Int, round_number: Int, station_id: Str, operator_id: Str) -> ExportCall<()> {
-  Server.marks.mark_worked(
-    march(day),
-    Seen.of([booking(day, round_number, station_id, operator_id)]),
-  )
-}
-
-// Returns what the caller is told, or none if the call succeeds.
-pub fn refusal<T: Owned>(client: TestClient, call: ExportCall<T>) -> Text? {
-  _ = client.send(call) catch error { return error.message }
-  none
-}
-
 // Sam makes a change, and agrees to reopen any turns that he's asked about.
 pub fn Line.agree_to<T: Owned>(self, change: fn(Consent?) -> ExportCall<T>) -> T {
   @sam.send(change(none)) catch error { @sam.send(change(asked_by(error) else fail error)) }
@@ -117,6 +84,24 @@ pub fn Line.set_rounds(self, rounds: [Hours]) {
   was = @sam.send(Server.line.current()).schedule
   change = Edit.of(was, Schedule { ..was, rounds })
   _ = @agree_to(consent => Server.line.set_schedule(consent, change))
+}
+
+pub fn Line.running_on(self, weekdays: Weekdays, consent: Consent? = none) -> ExportCall<Weekdays> {
+  was = @sam.send(Server.closed_days.current()).weekdays
+  Server.closed_days.set_weekdays(consent, Edit.of(was, weekdays))
+}
+
+pub fn Line.absences_of(self, operator_id: Str) -> List<Absence> {
+  @ann.send(Server.agenda.of_person(operator_id)).absences
+}
+
+// These two act on the absence that begins last.
+pub fn Line.changing(self, operator_id: Str, span: Span) -> ExportCall<Text?> {
+  Server.absences.change(operator_id, none, Seen.of(@absences_of(operator_id)[0]), span)
+}
+
+pub fn Line.removing(self, operator_id: Str) -> ExportCall<()> {
+  Server.absences.remove(operator_id, Seen.of(@absences_of(operator_id)[0]))
 }
 
 // What's suggested for a day of March, in the board's order.
