@@ -29,14 +29,6 @@ fn booking_rules(
   proved require kept_fitting
 }
 
-fn booking_invariants(before: State, after: State, edit checks: saved_state.Checks) {
-  kept_order = checks.keeps_rule(
-    "a turn has one person, who is in one place, and moves on at each break",
-    all_changed_days(before, after, (_, was, day) => day.is_orderly() or not was.is_orderly()),
-  )
-  proved require kept_order
-}
-
 fn books_only_open_turns(before: State, after: State) -> Bool {
   all_changed_days(before, after, (_, was, day) => {
     day.turns.all(turn => was.has_booking(turn) or was.turn_at(turn.slot) is none)

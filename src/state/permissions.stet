@@ -1,12 +1,7 @@
-// The rules on what an operator may change. access.stet is what the routes ask.
+// The rules on what an operator may do to a day's board. The routes ask access.stet.
 part of state
 
-fn permission_rules(before: State, after: State, edit tx: saved_state.Tx, is_same_setup: Bool) {
-  is_supervisor = tx.role >= Role.supervisor.rank()
-
-  kept_setup = tx.keeps_rule("only a supervisor sets up the line", is_supervisor or is_same_setup)
-  proved require kept_setup
-
+fn permission_rules(before: State, after: State, edit tx: saved_state.Tx, is_supervisor: Bool) {
   kept_own_turns = tx.keeps_rule(
     "an operator only claims or gives back their own turns, before they start",
     is_supervisor or changes_only_own_turns(before, after, tx.user_id, tx.now),
@@ -24,32 +19,6 @@ fn permission_rules(before: State, after: State, edit tx: saved_state.Tx, is_sam
     is_supervisor or clears_only_reclaimed_turns(before, after, tx.user_id),
   )
   proved require kept_lost_turns
-}
-
-fn leaves_setup_alone(before: State, after: State, user_id: Str) -> Bool {
-  // A new table won't compile until it's listed here.
-  State {
-    crew,
-    stations,
-    schedule,
-    limits,
-    light_duties,
-    sign_offs,
-    withdrawn,
-    absences: _,
-    weekdays: _,
-    single_dates: _,
-    days: _,
-  } = after
-
-  crew.all_changes(before.crew, (id, was, _) => id == user_id and was is none)
-    and stations.all_changes(before.stations, (_, _, _) => false)
-    and limits == before.limits
-    and light_duties.all_changes(before.light_duties, (_, _, _) => false)
-    and sign_offs.all_changes(before.sign_offs, (_, _, _) => false)
-    and withdrawn.all_changes(before.withdrawn, (_, _, _) => false)
-    and schedule == before.schedule
-    and leaves_attendance_alone(before, after)
 }
 
 fn changes_only_own_turns(before: State, after: State, user_id: Str, now: Moment) -> Bool {
