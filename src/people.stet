@@ -125,14 +125,10 @@ export mutation withdraw(
   }
 
   members.withdraw_invitation(edit tx, id, members.as_staff(staff), database)
-  left_behind = records.warning(db, access.as_user(staff), id, db.today(now))
+  about_records = records.warning(db, access.as_user(staff), id, db.today(now))
+    .map(told => Warning { message: told, consent: consent_to_withdraw(id, told) })
   set_has_left(edit db, id, true)
-  if left_behind is some(told) {
-    warning = Warning { message: told, consent: consent_to_withdraw(id, told) }
-    reopening.settle_withdrawal(edit db, staff, now, consent, warning)
-  } else {
-    reopening.settle(edit db, staff, now, consent)
-  }
+  reopening.settle(edit db, staff, now, consent, about_records: about_records)
 }
 
 fn consent_to_withdraw(id: Str, told: Str) -> Consent { Question.withdraw.about("{id}\n{told}") }

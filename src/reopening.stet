@@ -17,61 +17,20 @@ import ./turns { Booking }
 const max_named_turns = 3
 
 // A mutation calls this after its own edit. It reopens the turns that no longer fit. Unless the
-// supervisor has agreed to that, it fails and names them, so that a typo can't empty the board. The
-// days that are `rescheduled` get the schedule's rounds.
+// supervisor has agreed to that, it fails and names them, so that a typo can't empty the board.
 pub fn settle(
   edit db: State,
   staff: Staff,
   now: Moment,
   consent: Consent?,
-  rescheduled: [Date] = [],
+  rescheduled: [Date] = [],  // the days that get the schedule's rounds
+  about_records: Warning? = none,  // what a withdrawal would leave behind
 ) {
   proved require have_no_started_turns(db, rescheduled, now)
-
-  // Nobody loses a turn unless it's in the list that the supervisor agreed to.
-  claim if succeeds { loses_only_agreed_turns(old db, db, consent) }
-
-  about_turns = reopen_unfit_turns(edit db, staff, now, rescheduled) else return
-  if consent != about_turns.consent { fail about_turns.refusal() }
-}
-
-// The same, for a withdrawal that leaves records behind. That always needs agreement, and one
-// question covers the records and any turns.
-pub fn settle_withdrawal(
-  edit db: State,
-  staff: Staff,
-  now: Moment,
-  consent: Consent?,
-  about_records: Warning,
-) {
-  claim if succeeds {
-    loses_only_agreed_turns(old db, db, none) or any to_turns: Consent {
-      loses_only_agreed_turns(old db, db, to_turns)
-        and consent == about_records.consent.and_also(to_turns)
-    }
-  }
-
-  if reopen_unfit_turns(edit db, staff, now, []) is some(about_turns) {
-    about_both = Warning {
-      message: "{about_records.message} Withdrawing also reopens their upcoming turns. "
-        + about_turns.message,
-      consent: about_records.consent.and_also(about_turns.consent),
-    }
-
-    if consent != about_both.consent { fail about_both.refusal() }
-  } else {
-    // They may have agreed to some turns too, which have since started.
-    if consent?.includes(about_records.consent) != true { fail about_records.refusal() }
-  }
-}
-
-// Returns what the supervisor has to agree to, or none if every turn still fits.
-fn reopen_unfit_turns(edit db: State, staff: Staff, now: Moment, rescheduled: [Date]) -> Warning? {
-  proved require have_no_started_turns(db, rescheduled, now)
-  claim state.upcoming_turns_fit(db, now)
-  claim state.upcoming_turns_are_rated(db, now)
-  claim state.upcoming_turns_are_covered(db, now)
-  claim state.upcoming_turns_are_at_work(db, now)
+  claim if succeeds { state.upcoming_turns_fit(db, now) }
+  claim if succeeds { state.upcoming_turns_are_rated(db, now) }
+  claim if succeeds { state.upcoming_turns_are_covered(db, now) }
+  claim if succeeds { state.upcoming_turns_are_at_work(db, now) }
   claim identical(db, State { ..old db, days: db.days })
   claim every date: Date {
     is_left_alone(old db, db, date) or is_settled(old db, db, date, now)
@@ -90,7 +49,10 @@ fn reopen_unfit_turns(edit db: State, staff: Staff, now: Moment, rescheduled: [D
   }
 
   claim not rescheduled.is_empty() or every date: Date { keeps_rounds(old db, db, date) }
-  claim loses_only_agreed_turns(old db, db, result?.consent)
+
+  // Nobody loses a turn unless it's in the list that the supervisor agreed to.
+  claim if succeeds { loses_only_agreed_turns(old db, db, consent, about_records) }
+  claim if succeeds and about_records is some(told) { consent?.includes(told.consent) == true }
 
   (unsettled, user) = (copy db, access.as_user(staff))
   dates = db.unfinished_dates(now)
@@ -147,7 +109,28 @@ fn reopen_unfit_turns(edit db: State, staff: Staff, now: Moment, rescheduled: [D
     settling_keeps_renewals(unsettled, db, date, now)
   }
 
-  if reopened.is_empty() { none } else { warning(db, reopened) }
+  if unanswered(consent, about_records, warning(db, reopened)) is some(question) {
+    fail question.refusal()
+  }
+}
+
+// What the supervisor still has to be asked, or none if the change can be saved.
+fn unanswered(consent: Consent?, about_records: Warning?, about_turns: Warning?) -> Warning? {
+  match (about_records, about_turns) {
+    (none, none) => none
+    (none, some(turns)) => if consent == turns.consent { none } else { turns }
+    (some(records), some(turns)) => {
+      both = Warning {
+        message: "{records.message} Withdrawing also reopens their upcoming turns. {turns.message}",
+        consent: records.consent.and_also(turns.consent),
+      }
+
+      if consent == both.consent { none } else { both }
+    }
+
+    // They may have agreed to some turns too, which have since started.
+    (some(records), none) => if consent?.includes(records.consent) == true { none } else { records }
+  }
 }
 
 // Turns that have started stay as they are. The rest are booked again from the earliest on, so it's
@@ -219,7 +202,9 @@ fn rebooked(db: State, user: User, date: Date, was: Day, now: Moment, has_new_ro
   day
 }
 
-fn warning(db: State, reopened: [Booking]) -> Warning {
+fn warning(db: State, reopened: [Booking]) -> Warning? {
+  if reopened.is_empty() { return none }
+
   turns = reopened.size.with_noun("booked turn", "booked turns")
   Warning {
     message: "{turns} would no longer fit: {named(db, reopened)}.",

@@ -10,11 +10,17 @@ spec fn is_settled(before: State, after: State, date: Date, now: Moment) -> Bool
   after.days.row(date) is some(day) and is_rebooking(before, date, was, day, now)
 }
 
-spec fn loses_only_agreed_turns(before: State, after: State, consent: Consent?) -> Bool {
+spec fn loses_only_agreed_turns(
+  before: State,
+  after: State,
+  consent: Consent?,
+  about_records: Warning?,
+) -> Bool {
   opaque
 
   any listed: List<Booking> {
-    (listed.is_empty() or consent == consent_to(listed))
+    wanted = about_records?.consent.and_also(consent_to(listed)) else consent_to(listed)
+    (listed.is_empty() or consent == wanted)
       and every date: Date { loses_only(listed, before, after, date) }
   }
 }
