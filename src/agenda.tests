@@ -1,12 +1,10 @@
-import calls { Edit, Seen }
 import test_tabs { css }
 import server/scenarios { wait }
-import ./helpers/requests { assigning, claiming, marking }
-import ./helpers/sample { Line, set_up_line }
-import ./helpers/values { booking, march, slot }
+import ./helpers/requests { assigning, claiming, marking, releasing }
+import ./helpers/sample { set_up_line }
+import ./helpers/values { march, slot }
 import ./main { play }
 import ./suggestions
-import ./turns
 
 test "an operator sees where they are now and next, and their turns in order"
     with scenarios, test_tabs {
@@ -53,16 +51,10 @@ test "an operator is offered the first open turn that would save a qualification
   })
 }
 
-fn set_period_of_press(line: Line, lapse_days: state.LapseDays) {
-  was = line.sam.send(Server.stations.list())[0].details
-  change = Edit.of(was, stations.Details { ..was, lapse_days })
-  _ = line.sam.send(Server.stations.update(line.press, none, change))
-}
-
 test "an operator isn't pointed to a turn that would add no time" with scenarios {
   play(() => {
     line = set_up_line()
-    set_period_of_press(line, 7)
+    line.edit_station(line.press, press => { press.lapse_days = 7 })
     line.sam.send(assigning(1, 1, line.press, line.bo_id))
     line.sam.send(marking(1, 1, line.press, line.bo_id))
     expect line.bo.send(Server.agenda.of_person(none)).skills[0].rescue
@@ -75,7 +67,7 @@ test "a turn is said to renew, on every screen, exactly when working it adds tim
   (period, day) = (each(1..=4), each(1..=4))
   play(() => {
     line = set_up_line()
-    set_period_of_press(line, period)
+    line.edit_station(line.press, press => { press.lapse_days = period })
     cell = line.bo.send(Server.board.of_day(march(day))).rows[0].cells[1]
     choices = line.sam.send(Server.suggestions.for_turn(march(day), slot(2, line.press)))
     var promises: List<Bool> = [
@@ -122,8 +114,8 @@ test "an operator is told of the turns that they lose, but not those they give b
       line.ann.send(claiming(2, round, station))
     }
 
-    line.ann.send(Server.turns.release(Seen.of(booking(2, 1, line.press, line.ann_id))))
-    line.sam.send(Server.turns.release(Seen.of(booking(2, 2, line.weld, line.ann_id))))
+    line.ann.send(releasing(2, 1, line.press, line.ann_id))
+    line.sam.send(releasing(2, 2, line.weld, line.ann_id))
     line.agree_to(consent => Server.stations.retire(line.pack, consent))
     tab = line.ann.open_tab("/me")
     expect tab.has_text(

@@ -1,10 +1,10 @@
 import calls { Seen }
 import test_tabs { css }
 import server/scenarios { becomes_true, wait }
-import ./helpers/requests { assigning, claiming, marking, refusal }
+import ./helpers/requests { assigning, claiming, marking, refusal, releasing }
 import ./helpers/sample { set_up_line }
 import ./helpers/users { joined, signed_in }
-import ./helpers/values { booking, slot }
+import ./helpers/values { slot }
 import ./main { play }
 
 test "the board offers an operator just what the server allows them" with scenarios {
@@ -16,9 +16,7 @@ test "the board offers an operator just what the server allows them" with scenar
       for round, cell in row.cells {
         is_claimed = refusal(line.bo, claiming(1, round + 1, row.id)) is none
         expect is_claimed == (cell is :claimable(_))
-        if is_claimed {
-          line.bo.send(Server.turns.release(Seen.of(booking(1, round + 1, row.id, line.bo_id))))
-        }
+        if is_claimed { line.bo.send(releasing(1, round + 1, row.id, line.bo_id)) }
 
         if cell is :held(holder) {
           expect holder.may_release

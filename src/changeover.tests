@@ -1,53 +1,37 @@
 // The schedule can change in the middle of a shift, and so can the clocks.
-import calls { Edit, Seen }
+import calls { Seen }
 import test_tabs { css }
 import time { Date, TimeOfDay }
 import server/scenarios { wait }
-import ../share/strain { Limit, Limits }
 import ./agenda
 import ./board { Board }
-import ./helpers/requests { assigning, claiming, marking, refusal, sparing_wrists }
+import ./helpers/requests { assigning, claiming, marking, refusal, releasing, sparing_wrists }
 import ./helpers/sample { Line, set_up_line, set_up_trained_line }
-import ./helpers/values { booking, march, slot, utc }
-import ./light_duty { Restriction }
+import ./helpers/values { booking, march, slot, utc, wrists_up_to }
 import ./line
 import ./main { play }
-import ./schedule { Hours, Schedule, days_after, hours, usual_schedule }
+import ./schedule { Hours, days_after, hours, usual_schedule }
 import ./turns { Booking }
 import ./workloads
 
-// Returns what Sam is told, or none if it's saved.
-fn change_to(line: Line, wanted: Schedule) -> Text? {
-  was = line.sam.send(Server.line.current()).schedule
-  _ = line.agree_to(
-    consent => Server.line.set_schedule(consent, Edit.of(was, wanted))
-  ) catch error {
-    return error.message
-  }
+const los_angeles = "America/Los_Angeles"
 
-  none
-}
+fn nights(ends: Literal) -> List<Hours> { [hours("22:00", "02:00"), hours("02:30", ends)] }
 
-fn limit_wrists(line: Line, wrists: Limit) {
-  was = line.sam.send(Server.line.current()).limits
-  _ = line.agree_to(consent => Server.line.set_limits(consent, Edit.of(was, Limits {
-    ..was,
-    wrists,
-  })))
-}
-
-fn nights(ends: Literal) -> Schedule {
-  Schedule { time_zone: "UTC", rounds: [hours("22:00", "02:00"), hours("02:30", ends)] }
+// The line's limit for wrists goes down to 12, and Ann's to 8.
+fn tighten(line: Line) {
+  _ = line.agree_to(consent => line.limiting_wrists(12, consent: consent))
+  _ = line.agree_to(consent => line.restricting(line.ann_id, wrists_up_to(8), consent: consent))
 }
 
 test "limits and light duty still hold when a new time zone takes today back" with scenarios {
   play(() => {
     line = set_up_line()
     wait(16h)  // It's March 2 by UTC, and 5 p.m. on March 1 at the factory.
-    limit_wrists(line, 12)
+    _ = line.sam.send(line.limiting_wrists(12))
     _ = line.sam.send(sparing_wrists(line.ann_id))
     rounds = [hours("18:00", "20:00"), hours("20:15", "22:00")]
-    expect change_to(line, Schedule { time_zone: "America/Los_Angeles", rounds }) is none
+    line.set_rounds(rounds, time_zone: los_angeles)
 
     expect line.sam.send(Server.line.current()).limits.wrists == 12
     line.ann.send(claiming(1, 1, line.press))
@@ -62,11 +46,11 @@ test "limits and light duty still hold when a new time zone takes today back" wi
 test "a night shift that's under way is still today after a change to days" with scenarios {
   play(() => {
     line = set_up_line()
-    expect change_to(line, nights("06:00")) is none
+    line.set_rounds(nights("06:00"))
     line.ann.send(claiming(1, 1, line.press))
     line.ann.send(claiming(1, 2, line.weld))
     wait(16h)  // It's 1 a.m.
-    expect change_to(line, usual_schedule()) is none
+    line.set_rounds(usual_schedule().rounds)
 
     _ = line.agree_to(consent => sparing_wrists(line.ann_id, consent: consent))
     expect line.held(1) == ["Ann: Press 1"]
@@ -81,13 +65,14 @@ test "new rounds can't start the next shift before the one that's under way has 
     with scenarios {
   play(() => {
     line = set_up_line()
-    expect change_to(line, nights("07:30")) is none
+    line.set_rounds(nights("07:30"))
     line.ann.send(claiming(1, 2, line.weld))
     line.ann.send(claiming(2, 1, line.pack))
     wait(18h)  // It's 3 a.m., and the usual day starts at 7.
-    expect change_to(line, usual_schedule())
-      == "The shifts of Mar 1 and Mar 2 would overlap, since one that has begun keeps its rounds."
-    expect change_to(line, Schedule { time_zone: "UTC", rounds: [hours("07:30", "09:00")] }) is none
+    expect line.set_rounds(usual_schedule().rounds) fails e
+      and e.message
+        == "The shifts of Mar 1 and Mar 2 would overlap, since one that has begun keeps its rounds."
+    line.set_rounds([hours("07:30", "09:00")])
   })
 }
 
@@ -96,11 +81,11 @@ test "a day that has kept its rounds isn't given new ones by some other change" 
     line = set_up_line()
     line.sam.send(assigning(1, 1, line.weld, line.bo_id))
     line.ann.send(claiming(1, 2, line.pack))
-    expect change_to(line, nights("06:00")) is none
+    line.set_rounds(nights("06:00"))
 
     // Bo didn't come, so today has no turn that has started.
-    line.sam.send(Server.turns.release(Seen.of(booking(1, 1, line.weld, line.bo_id))))
-    limit_wrists(line, 21)
+    line.sam.send(releasing(1, 1, line.weld, line.bo_id))
+    _ = line.sam.send(line.limiting_wrists(21))
     expect line.ann.send(Server.agenda.of_person(none)).turns[0].hours == hours("09:15", "11:15")
   })
 }
@@ -145,15 +130,11 @@ test "nor does a new time zone, even if the turn is then marked as not worked" w
     line = set_up_trained_line()
     line.ann.send(claiming(1, 2, line.press))
     wait(20m)
-    expect change_to(line, Schedule { ..usual_schedule(), time_zone: "Pacific/Honolulu" }) is none
+    line.set_rounds(usual_schedule().rounds, time_zone: "Pacific/Honolulu")
     expect opens_on(line) == (march(1), [2]) and anns_strain_today(line) == (8, 3, 1)
-    line.sam.send(Server.turns.release(Seen.of(booking(1, 2, line.press, line.ann_id))))
+    line.sam.send(releasing(1, 2, line.press, line.ann_id))
     expect opens_on(line) == (march(1), [2])
   })
-}
-
-fn in_los_angeles(round: Hours) -> Schedule {
-  Schedule { time_zone: "America/Los_Angeles", rounds: [round] }
 }
 
 test "once a turn has started, an earlier day can't be given a round that isn't over"
@@ -163,9 +144,10 @@ test "once a turn has started, an earlier day can't be given a round that isn't 
     line.set_rounds([hours("00:30", "04:00")])
     line.ann.send(claiming(2, 1, line.pack))
     wait(16h)  // It's 1:00 on March 2.
-    expect change_to(line, in_los_angeles(hours("21:00", "23:00")))
-      == "That would give Mar 1 a round that isn't over, and work on Mar 2 has already begun."
-    expect change_to(line, in_los_angeles(hours("07:00", "09:00"))) is none
+    expect line.set_rounds([hours("21:00", "23:00")], time_zone: los_angeles) fails e
+      and e.message
+        == "That would give Mar 1 a round that isn't over, and work on Mar 2 has already begun."
+    line.set_rounds([hours("07:00", "09:00")], time_zone: los_angeles)
     expect opens_on(line) == (march(2), [1]) and anns_strain_today(line) == (1, 2, 6)
     wait(4h)
     expect opens_on(line) == (march(2), []) and anns_strain_today(line) == (1, 2, 6)
@@ -180,12 +162,10 @@ test "today still goes back from a day with no started turn, and the limits go w
     was_booked = each(false, true)
     if was_booked { line.ann.send(claiming(2, 1, line.pack)) }
     wait(16h)
-    if was_booked {
-      line.sam.send(Server.turns.release(Seen.of(booking(2, 1, line.pack, line.ann_id))))
-    }
+    if was_booked { line.sam.send(releasing(2, 1, line.pack, line.ann_id)) }
 
     tighten(line)
-    expect change_to(line, in_los_angeles(hours("21:00", "23:00"))) is none
+    line.set_rounds([hours("21:00", "23:00")], time_zone: los_angeles)
     expect opens_on(line) == (march(1), [])
     expect wrist_limit(line, 1, line.ann_id) == 8 and wrist_limit(line, 1, line.bo_id) == 12
   })
@@ -196,11 +176,10 @@ test "light duty that has been ended still applies if today goes back to a day t
   play(() => {
     line = set_up_trained_line()
     line.set_rounds([hours("00:30", "04:00")])
-    restriction = some(Restriction { limits: Limits { wrists: 8, shoulders: 20, back: 20 } })
-    _ = line.sam.send(Server.light_duty.set(line.ann_id, none, Edit.of(none, restriction)))
+    _ = line.sam.send(line.restricting(line.ann_id, wrists_up_to(8)))
     wait(16h)  // It's 1:00 on March 2.
-    _ = line.sam.send(Server.light_duty.set(line.ann_id, none, Edit.of(restriction, none)))
-    expect change_to(line, in_los_angeles(hours("21:00", "23:00"))) is none
+    _ = line.sam.send(line.restricting(line.ann_id, none))
+    line.set_rounds([hours("21:00", "23:00")], time_zone: los_angeles)
     expect opens_on(line) == (march(1), [])
     expect wrist_limit(line, 1, line.ann_id) == 8 and wrist_limit(line, 2, line.ann_id) == 20
   })
@@ -210,7 +189,7 @@ test "light duty that has been ended still applies if today goes back to a day t
 
 // The clocks there go from 2:00 to 3:00 at 7:00 UTC on March 14, in the shift of March 13.
 fn wait_for_the_clocks(line: Line, rounds: [Hours], anns_turns: [(Int, Text)]) {
-  expect change_to(line, Schedule { time_zone: "America/New_York", rounds }) is none
+  line.set_rounds(rounds, time_zone: "America/New_York")
   for (round, station) in anns_turns { line.ann.send(claiming(13, round, station)) }
   wait(utc(14, "06:59") - Clock.now())
 }
@@ -241,7 +220,7 @@ test "a round that the clocks skip has no length, and its turn can then be marke
     expect refusal(line.sam, mark) == "That round hasn't started yet."
     wait(2m)
     expect opens_on(line) == (march(13), [3])
-    remove = Server.turns.release(Seen.of(booking(13, 2, line.pack, line.ann_id)))
+    remove = releasing(13, 2, line.pack, line.ann_id)
     expect refusal(line.sam, each(mark, remove)) is none
   })
 }
@@ -259,13 +238,15 @@ type Hour = Int where 0 <= it <= 23
 // Three rounds of four hours each.
 data Shift { zone: Zone, starts: Hour }
 
-fn Shift.schedule(self) -> Schedule {
+// Returns what Sam is told, or none if it's saved.
+fn Shift.set_on(self, line: Line) -> Text? {
   rounds = [0, 4, 8].map(offset => Hours {
     starts: o_clock(@starts + offset),
     ends: o_clock(@starts + offset + 4),
   })
 
-  Schedule { time_zone: @zone.id, rounds }
+  line.set_rounds(rounds, time_zone: @zone.id) catch error { return error.message }
+  none
 }
 
 fn o_clock(hour: Int) -> TimeOfDay {
@@ -294,14 +275,6 @@ fn book_first_rounds(line: Line) {
   for day in 1..=5 { line.sam.send(assigning(day, 1, line.pack, line.ann_id)) }
 }
 
-fn tighten(line: Line) {
-  limit_wrists(line, 12)
-  restriction = Restriction { limits: Limits { wrists: 8, shoulders: 20, back: 20 } }
-  _ = line.agree_to(
-    consent => Server.light_duty.set(line.ann_id, consent, Edit.of(none, some(restriction)))
-  )
-}
-
 test "in any changeover, shifts don't overlap, and one that isn't over has the latest limits" (
   from: Shift,
   to: Shift,
@@ -312,11 +285,11 @@ test "in any changeover, shifts don't overlap, and one that isn't over has the l
   set_time_limit(5m)
   play(() => {
     line = set_up_line()
-    expect change_to(line, from.schedule()) is none
+    expect from.set_on(line) is none
     if is_booked { book_first_rounds(line) }
     wait(39h + 1h * hour)  // It's March 3 by UTC.
     if tightens_first { tighten(line) }
-    is_refused = change_to(line, to.schedule()) is not none
+    is_refused = to.set_on(line) is not none
     expect is_refused == (is_booked and would_overlap(from, to, hour))
     if not tightens_first { tighten(line) }
 
@@ -348,13 +321,6 @@ fn would_reopen_a_day(line: Line, today: Date, to: Shift, hour: Int) -> Bool {
   })
 }
 
-fn limit_everyone_and_ann(line: Line, wrists: Limit) {
-  limit_wrists(line, wrists)
-  was = line.sam.send(Server.agenda.of_person(line.ann_id)).light_duty
-  restriction = Restriction { limits: Limits { wrists: wrists - 1, shoulders: 20, back: 20 } }
-  _ = line.sam.send(Server.light_duty.set(line.ann_id, none, Edit.of(was, some(restriction))))
-}
-
 test "only a change on a day with no started turn takes today back, and the limits keep up" (
   first: Shift,
   first_hour: Hour,
@@ -364,19 +330,20 @@ test "only a change on a day with no started turn takes today back, and the limi
   set_time_limit(5m)
   play(() => {
     line = set_up_line()
-    expect change_to(line, first.schedule()) is none
+    expect first.set_on(line) is none
     wait(39h)  // It's the start of March 3, by UTC.
     var hour = 0
     opening: List<Event> = [:pass(first_hour), :book(0), :change(second)]
     for done, event in opening + events {
       wrists = 20 - done
-      limit_everyone_and_ann(line, wrists)
+      _ = line.agree_to(consent => line.limiting_wrists(wrists, consent: consent))
+      _ = line.sam.send(line.restricting(line.ann_id, wrists_up_to(wrists - 1)))
       was_today = opens_on(line).0
       has_begun = has_started_turn(line, was_today)
       match event {
         :change(to) => {
           would_go_back = has_begun and would_reopen_a_day(line, was_today, to, hour)
-          told = change_to(line, to.schedule())
+          told = to.set_on(line)
           if told?.contains("would overlap") != true { expect (told is not none) == would_go_back }
         }
         :pass(hours_more) => {

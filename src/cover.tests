@@ -1,19 +1,18 @@
-import calls { Edit, ExportCall, Seen }
+import calls { ExportCall }
 import tasks
 import test_tabs { BrowserTab, css }
 import server/scenarios { TestClient, anonymous, becomes_true, wait }
-import ../share/strain { Limits }
 import ./board
-import ./helpers/requests { assigning, away, claiming, covering, refusal, sparing_wrists }
+import ./helpers/requests {
+  assigning, away, claiming, covering, refusal, releasing, sparing_wrists,
+}
 import ./helpers/sample { Line, set_up_trained_line }
 import ./helpers/users { invited }
-import ./helpers/values { booking, days, march }
-import ./line
+import ./helpers/values { days, march }
 import ./main { play }
 import ./people
 import ./schedule { days_after }
 import ./skills
-import ./turns
 
 // Ann has the press in round 3 of March 2. She, Bo and Cy are qualified for everything.
 fn set_up(bo_at_press: Int = 31) -> (Line, TestClient) {
@@ -34,9 +33,7 @@ fn trained(line: Line, name: Str, station_ids: [Text], through: Int = 31) -> (Te
 
 fn anns_turn(line: Line) -> ExportCall<Cover> { covering(2, 3, line.press, line.ann_id) }
 
-fn releasing(line: Line) -> ExportCall<()> {
-  Server.turns.release(Seen.of(booking(2, 3, line.press, line.ann_id)))
-}
+fn releasing_anns_turn(line: Line) -> ExportCall<()> { releasing(2, 3, line.press, line.ann_id) }
 
 // The list for Ann's turn, with a line for each person.
 fn listed(line: Line, viewer: TestClient) -> List<Text> {
@@ -63,7 +60,7 @@ test "the list has the best fit first, and the turn stays with its holder" with 
     expect listed(line, line.ann) == ["Cy at 9, 5, 7", "Bo at 15, 12, 3"]
     expect line.sam.send(Server.board.of_day(march(2))) == was
     expect refusal(cy, claiming(2, 3, line.press)) == "Ann already has this turn."
-    line.ann.send(releasing(line))
+    line.ann.send(releasing_anns_turn(line))
     expect refusal(cy, claiming(2, 3, line.press)) is none
   })
 }
@@ -108,11 +105,6 @@ test "someone who has left, or whose sign-off was withdrawn, isn't listed" with 
   })
 }
 
-fn raise_wrists_to_23(line: Line) {
-  was = line.sam.send(Server.line.current()).limits
-  _ = line.sam.send(Server.line.set_limits(none, Edit.of(was, Limits { ..was, wrists: 23 })))
-}
-
 test "someone who would pass a limit is offered once that's raised" with scenarios {
   play(() => {
     (line, _) = set_up()
@@ -122,7 +114,7 @@ test "someone who would pass a limit is offered once that's raised" with scenari
 
     expect listed(line, line.ann)
       == ["Cy at 8, 3, 1", "Bo can't. Wrists would reach 23, and the daily limit is 20."]
-    raise_wrists_to_23(line)
+    _ = line.sam.send(line.limiting_wrists(23))
     expect listed(line, line.ann) == ["Cy at 8, 3, 1", "Bo at 23, 15, 4"]
   })
 }
@@ -150,7 +142,7 @@ test "only its holder and a supervisor get the list, and only for an upcoming tu
 test "a list that's refused says what has become of the turn" with scenarios {
   play(() => {
     (line, cy) = set_up()
-    line.sam.send(releasing(line))
+    line.sam.send(releasing_anns_turn(line))
     expect refusal(line.ann, anns_turn(line))
       == "This turn is no longer yours. It has been reopened."
     expect refusal(line.sam, anns_turn(line)) == "This turn has been reopened."
@@ -178,7 +170,7 @@ test "a coworker's light duty shows in a supervisor's list, and not in an operat
     too_much = "Wrists would reach 9, and the daily limit is 8."
     for_bo: Text = if has_pack { "Bo can't. {too_much}" } else { "Bo at 8, 3, 1" }
     expect listed(line, line.sam) == ["Cy at 15, 12, 3", for_bo]
-    line.ann.send(releasing(line))
+    line.ann.send(releasing_anns_turn(line))
     expect refusal(line.bo, claiming(2, 3, line.press)) == if has_pack { too_much } else { none }
   })
 }
@@ -264,7 +256,7 @@ test "an open list follows a new limit" with scenarios, test_tabs {
 
     tab = opened_by_ann(line)
     expect offered(tab) == ["Cy"]
-    raise_wrists_to_23(line)
+    _ = line.sam.send(line.limiting_wrists(23))
     expect becomes_true(3s, () => offered(tab) == ["Cy", "Bo"])
     expect tab.texts(css("dialog .figure"))[3..] == ["23 of 23", "15 of 20", "4 of 20"]
   })
@@ -281,7 +273,7 @@ test "an open list follows a claim, and says when the turn is reopened or change
     expect becomes_true(3s, () => offered(floor) == ["Bo"])
     expect floor.texts(css(".unavailable li")) == ["Cy Already at Pack in this round."]
 
-    line.sam.send(releasing(line))
+    line.sam.send(releasing_anns_turn(line))
     wait(3s)
     expect says_only(floor, "This turn is no longer yours. It has been reopened.")
     expect says_only(office, "This turn has been reopened.")
@@ -291,7 +283,7 @@ test "an open list follows a claim, and says when the turn is reopened or change
     expect says_only(floor, "This turn is no longer yours. It has changed hands.")
     expect says_only(office, "This turn has changed hands.")
 
-    line.bo.send(Server.turns.release(Seen.of(booking(2, 3, line.press, line.bo_id))))
+    line.bo.send(releasing(2, 3, line.press, line.bo_id))
     line.ann.send(claiming(2, 3, line.press))
     expect becomes_true(3s, () => offered(floor) == ["Bo"] and offered(office) == ["Bo"])
   })
@@ -331,7 +323,7 @@ test "the holder's page leads them and a supervisor to the list, which outlasts 
       expect offered(tab) == ["Cy", "Bo"]
     }
 
-    line.sam.send(releasing(line))
+    line.sam.send(releasing_anns_turn(line))
     wait(3s)
     expect says_only(floor, "This turn is no longer yours. It has been reopened.")
     expect says_only(office, "This turn has been reopened.")

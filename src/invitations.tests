@@ -1,25 +1,20 @@
 // Someone can be signed off and booked before they accept, so an invitation may have records.
-import calls { CallError, Edit, ExportCall, Seen }
+import calls { CallError, ExportCall }
 import tasks
 import test_tabs { BrowserTab, css }
 import server/scenarios { TestClient, anonymous, checkpoint, wait }
 import ../share/consent { asked_by }
-import ../share/strain { Limits }
 import ./account
 import ./agenda
-import ./helpers/requests { assigning, away, marking, refusal }
+import ./helpers/requests { assigning, away, marking, refusal, releasing }
 import ./helpers/sample { Line, set_up_trained_line }
 import ./helpers/users { id_of, mailed_code, signed_in }
-import ./helpers/values { booking, days, march }
-import ./light_duty { Restriction }
+import ./helpers/values { days, march, wrists_up_to }
 import ./main { play }
 import ./people
 import ./reset
 import ./schedule { days_after }
 import ./skills
-import ./turns
-
-const spared = Limits { wrists: 8, shoulders: 20, back: 20 }
 
 // Cy is signed off for the press, has light duty, and has worked today's first round. Returns his
 // id, and the code in his link.
@@ -28,10 +23,7 @@ fn invite_cy(line: Line) -> (Text, Text) {
   line.sam.send(Server.people.invite("Cy", "cy@example.com", :operator))
   id = id_of(line.sam, "cy")
   _ = line.sam.send(Server.skills.sign_off(id, line.press, march(1)))
-  _ = line.sam.send(Server.light_duty.set(id, none, Edit.of(none, some(Restriction {
-    limits: spared,
-  }))))
-
+  _ = line.sam.send(line.restricting(id, wrists_up_to(8)))
   line.sam.send(assigning(1, 1, line.press, id))
   line.sam.send(marking(1, 1, line.press, id))
   (id, mailed_code("cy", since))
@@ -95,7 +87,7 @@ test "the same name gets a new link at once, and a corrected one keeps the recor
     anonymous().send(Server.reset.set_password(mailed_code("cy", since_asked), "a-password"))
     own = signed_in("cy").send(Server.agenda.of_person(none))
     expect own.workload.id == id and own.skills.map(it => it.station) == ["Press"]
-    expect own.light_duty?.limits == spared and own.workload.wrists.worked == 8
+    expect own.light_duty == wrists_up_to(8) and own.workload.wrists.worked == 8
   })
 }
 
@@ -176,7 +168,7 @@ test "a supervisor is asked again if the records or the turns to reopen have cha
     if each(true, false) {
       _ = line.sam.send(away(id, days(20, 21)))
     } else {
-      line.sam.send(Server.turns.release(Seen.of(booking(2, 1, line.press, id))))
+      line.sam.send(releasing(2, 1, line.press, id))
       line.sam.send(assigning(2, 2, line.press, id))
     }
 
@@ -220,8 +212,8 @@ fn take_step(line: Line, id: Str, step: Step) {
     }
     :qualification => line.withdraw(id, line.pack)
     :light_duty => {
-      restriction = if own.light_duty is none { some(Restriction { limits: spared }) } else { none }
-      _ = line.sam.send(Server.light_duty.set(id, none, Edit.of(own.light_duty, restriction)))
+      wanted = if own.light_duty is none { some(wrists_up_to(8)) } else { none }
+      _ = line.sam.send(line.restricting(id, wanted))
     }
     :absence if own.absences.is_empty() => _ = line.sam.send(away(id, days(20, 21)))
     :absence => line.sam.send(line.removing(id))
@@ -230,7 +222,7 @@ fn take_step(line: Line, id: Str, step: Step) {
       if line.held(day).is_empty() {
         _ = refusal(line.sam, assigning(day, 1, line.pack, id))  // He may not be qualified.
       } else {
-        line.sam.send(Server.turns.release(Seen.of(booking(day, 1, line.pack, id))))
+        line.sam.send(releasing(day, 1, line.pack, id))
       }
     }
     :next_day => wait(24h)

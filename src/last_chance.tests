@@ -11,13 +11,7 @@ import ./helpers/values { days, march, monday_to_friday, slot }
 import ./main { play }
 import ./schedule { days_after, hours }
 import ./skills { Skill }
-import ./suggestions
 import ./turns
-
-fn offered_at_press(line: Line, day: Int, round_number: Int = 2) -> List<(Text, Int?)> {
-  choices = line.sam.send(Server.suggestions.for_turn(march(day), slot(round_number, line.press)))
-  choices.available.map(it => (it.workload.name, it.lapses_in))
-}
 
 fn bo_at_press(line: Line) -> Skill { line.skill(line.bo_id, line.press) else panic("he has none") }
 
@@ -49,7 +43,7 @@ fn set_up_leave() -> Line {
   line = set_up_trained_line(bo_at_press: 20)
   _ = line.sam.send(line.running_on(monday_to_friday))
   line.bo.send(claiming(2, 1, line.weld))
-  expect offered_at_press(line, 2) == [("Ann", none), ("Bo", none)]
+  expect line.offered(2, 2, line.press) == [("Ann", none), ("Bo", none)]
   expect line.sam.send(away(line.bo_id, days(8, 26)))
     == "Qualifications whose last day is within this absence: Press (Mar 20)."
   line
@@ -60,10 +54,10 @@ test "an absence brings the warning forward, and a worked turn ends it" with sce
     line = set_up_leave()
     Skill { standing, last_chance, through, .. } = bo_at_press(line)
     expect standing == :lapsing(4) and last_chance == march(5) and through == march(20)
-    expect offered_at_press(line, 2) == [("Bo", some(3)), ("Ann", none)]
+    expect line.offered(2, 2, line.press) == [("Bo", some(3)), ("Ann", none)]
 
     line.sam.send(assigning(2, 2, line.press, line.bo_id))
-    expect offered_at_press(line, 3) == [("Ann", none), ("Bo", none)]
+    expect line.offered(3, 2, line.press) == [("Ann", none), ("Bo", none)]
     wait(25h)
     line.sam.send(marking(2, 2, line.press, line.bo_id))
     expect bo_at_press(line).through == days_after(march(31), 1)
@@ -99,13 +93,13 @@ test "a turn is favored only if its renewal outlasts the absence" with scenarios
     line = set_up_trained_line(bo_at_press: 20)
     _ = line.sam.send(away(line.bo_id, days(8, 35)))
     expect bo_at_press(line).last_chance == march(7)
-    expect offered_at_press(line, 5) == [("Ann", none), ("Bo", none)]
+    expect line.offered(5, 2, line.press) == [("Ann", none), ("Bo", none)]
     expect line.bo.send(Server.board.of_day(march(5))).rows[0].cells[0] == :claimable(none)
 
     // So one that's booked for March 5 saves nothing.
     line.bo.send(claiming(5, 1, line.press))
     expect line.bo.send(Server.agenda.of_person(none)).turns[0].holder.lapses_in is none
-    expect offered_at_press(line, 6) == [("Bo", some(1)), ("Ann", none)]
+    expect line.offered(6, 2, line.press) == [("Bo", some(1)), ("Ann", none)]
     expect advice_for_bo(line) == :claimable(march(6), slot(1, line.press))
 
     // Nor does one on March 6, if the line is closed on the day that it would gain.
@@ -118,14 +112,14 @@ test "a turn that's ruled out doesn't count as booked" with scenarios {
   play(() => {
     line = set_up_trained_line(bo_at_press: 4)
     line.sam.send(assigning(1, 1, line.press, line.bo_id))
-    expect offered_at_press(line, 2) == [("Ann", none), ("Bo", none)]
+    expect line.offered(2, 2, line.press) == [("Ann", none), ("Bo", none)]
     _ = line.sam.send(away(line.bo_id, days(1, 1)))
-    expect offered_at_press(line, 2) == [("Bo", some(2)), ("Ann", none)]
+    expect line.offered(2, 2, line.press) == [("Bo", some(2)), ("Ann", none)]
     expect line.held(1) == ["Bo: Press 1"]
 
     // That holds later the same day too.
     _ = line.sam.send(line.changing(line.bo_id, Span { ..days(1, 1), last_round: 1 }))
-    expect offered_at_press(line, 1, round_number: 3) == [("Bo", some(3)), ("Ann", none)]
+    expect line.offered(1, 3, line.press) == [("Bo", some(3)), ("Ann", none)]
     expect advice_for_bo(line) == :claimable(march(1), slot(3, line.press))
   })
 }

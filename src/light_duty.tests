@@ -3,7 +3,7 @@ import server/scenarios { TestClient, wait }
 import ./agenda
 import ./helpers/requests { assigning, claiming, refusal, sparing_wrists }
 import ./helpers/sample { set_up_line, set_up_trained_line }
-import ./helpers/values { march }
+import ./helpers/values { march, wrists_up_to }
 import ./main { play }
 import ./schedule
 import ./workloads
@@ -52,7 +52,7 @@ test "a past day keeps its light duty when that's extended or ended" with scenar
     line.ann.send(claiming(1, 2, line.press))
     wait(24h)
     changed = each(some(Restriction { ..was, through: march(9) }), none)
-    _ = line.sam.send(Server.light_duty.set(line.ann_id, none, Edit.of(some(was), changed)))
+    _ = line.sam.send(line.restricting(line.ann_id, changed))
     expect refusal(line.sam, assigning(1, 3, line.weld, line.ann_id))
       == "Wrists would reach 15, and the daily limit is 8."
   })
@@ -106,7 +106,6 @@ test "a supervisor backs out of light duty that would reopen a turn, and then ag
     tab.click("Save")
     tab.click("Save and reopen")
     expect line.held(2) == ["Ann: Press 1"] and tab.is_visible("Saved.")
-    expect line.ann.send(Server.agenda.of_person(none)).light_duty
-      == Restriction { limits: Limits { wrists: 8, shoulders: 20, back: 20 } }
+    expect line.ann.send(Server.agenda.of_person(none)).light_duty == wrists_up_to(8)
   })
 }

@@ -5,7 +5,7 @@ import ./helpers/requests { assigning, claiming, marking, refusal }
 import ./helpers/sample { set_up_line, set_up_trained_line }
 import ./helpers/values { march }
 import ./main { play }
-import ./schedule { hours, usual_schedule }
+import ./schedule { hours }
 import ./workloads
 
 const usual = Limits { wrists: 20, shoulders: 20, back: 20 }
@@ -54,16 +54,10 @@ test "new rounds apply to the days whose work hasn't begun" with scenarios {
     line = set_up_line()
     for (day, round) in [(1, 4), (2, 1), (2, 4)] { line.ann.send(claiming(day, round, line.pack)) }
     line.sam.send(assigning(1, 1, line.pack, line.ann_id))
-    shorter = Schedule {
-      time_zone: "UTC",
-      rounds: [hours("06:00", "09:00"), hours("09:30", "12:00")],
-    }
-
-    _ = line.agree_to(
-      consent => Server.line.set_schedule(consent, Edit.of(usual_schedule(), shorter))
-    )
+    shorter = [hours("06:00", "09:00"), hours("09:30", "12:00")]
+    line.set_rounds(shorter)
     expect line.held(1) == ["Ann: Pack 1", "Ann: Pack 4"] and line.held(2) == ["Ann: Pack 1"]
-    expect line.ann.send(Server.board.of_day(march(2))).rounds.map(it => it.hours) == shorter.rounds
+    expect line.ann.send(Server.board.of_day(march(2))).rounds.map(it => it.hours) == shorter
   })
 }
 

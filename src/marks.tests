@@ -4,10 +4,9 @@ import ./account
 import ./helpers/requests { assigning, claiming, marking, refusal }
 import ./helpers/sample { Line, set_up_line, set_up_trained_line }
 import ./helpers/users { signed_in }
-import ./helpers/values { booking, march, rated }
+import ./helpers/values { booking, march }
 import ./main { play }
 import ./skills
-import ./stations
 
 test "a turn renews nothing until it's marked, and then counts from the day it was worked"
     with scenarios {
@@ -116,9 +115,7 @@ test "a supervisor works through the rounds that wait to be marked" with scenari
 test "a station's new period applies to later renewals, and takes away no time" with scenarios {
   play(() => {
     line = set_up_line()
-    press = rated("Press", 8, 3, 1)
-    change = calls.Edit.of(press, stations.Details { ..press, lapse_days: 10 })
-    _ = line.sam.send(Server.stations.update(line.press, none, change))
+    line.edit_station(line.press, press => { press.lapse_days = 10 })
     wait(1h)
     for (round, id) in [(1, line.bo_id), (2, line.ann_id)] {
       line.sam.send(assigning(1, round, line.press, id))

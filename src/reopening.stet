@@ -23,7 +23,7 @@ pub fn settle(
   staff: Staff,
   now: Moment,
   consent: Consent?,
-  rescheduled: [Date] = [],  // the days that get the schedule's rounds
+  rescheduled: [Date] = [],        // the days that get the schedule's rounds
   about_records: Warning? = none,  // what a withdrawal would leave behind
 ) {
   proved require have_no_started_turns(db, rescheduled, now)

@@ -6,13 +6,12 @@ import ./board
 import ./helpers/requests { assigning, claiming, marking, refusal }
 import ./helpers/sample { set_up_line }
 import ./helpers/users { signed_in }
-import ./helpers/values { booking, march, rated }
+import ./helpers/values { booking, march }
 import ./line
 import ./main { play }
 import ./marks
 import ./people
 import ./skills
-import ./stations
 
 test "a harder rating reopens the later turns that it pushes over, if the supervisor agrees"
     with scenarios, test_tabs {
@@ -98,8 +97,7 @@ test "a new rating leaves alone the turns that have started" with scenarios {
   play(() => {
     line = set_up_line()
     for round in [1, 3] { line.sam.send(assigning(1, round, line.press, line.ann_id)) }
-    change = Edit.of(rated("Press", 8, 3, 1), rated("Press", 2, 3, 1))
-    _ = line.sam.send(Server.stations.update(line.press, none, change))
+    line.edit_station(line.press, press => { press.ratings.wrists = 2 })
     expect line.strain(1, line.ann_id) == (10, 6, 2)
   })
 }

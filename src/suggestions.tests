@@ -4,23 +4,18 @@ import ./board
 import ./helpers/requests { assigning, claiming, marking, refusal, sparing_wrists }
 import ./helpers/sample { Line, set_up_line, set_up_trained_line }
 import ./helpers/users { invited }
-import ./helpers/values { march, slot }
+import ./helpers/values { march }
 import ./main { play }
 import ./schedule { days_after }
 import ./skills
 
-fn offered(line: Line, day: Int, station_id: Str) -> List<(Text, Int?)> {
-  choices = line.sam.send(Server.suggestions.for_turn(march(day), slot(2, station_id)))
-  choices.available.map(it => (it.workload.name, it.lapses_in))
-}
-
 test "a lapsing qualification is favored until a turn is booked to renew it" with scenarios {
   play(() => {
     line = set_up_line()
-    expect offered(line, 2, line.press) == [("Bo", some(2)), ("Ann", none)]
-    expect offered(line, 5, line.press) == [("Ann", none)]
+    expect line.offered(2, 2, line.press) == [("Bo", some(2)), ("Ann", none)]
+    expect line.offered(5, 2, line.press) == [("Ann", none)]
     line.bo.send(claiming(3, 1, line.press))
-    expect offered(line, 2, line.press) == [("Ann", none), ("Bo", none)]
+    expect line.offered(2, 2, line.press) == [("Ann", none), ("Bo", none)]
   })
 }
 
@@ -29,9 +24,9 @@ test "a turn over 7 days before a last chance ends the favor only once it's mark
     line = set_up_trained_line(bo_at_press: 10)
     line.bo.send(claiming(2, 1, line.press))
     wait(24h)
-    expect offered(line, 6, line.press) == [("Bo", some(4)), ("Ann", none)]
+    expect line.offered(6, 2, line.press) == [("Bo", some(4)), ("Ann", none)]
     line.sam.send(marking(2, 1, line.press, line.bo_id))
-    expect offered(line, 6, line.press) == [("Ann", none), ("Bo", none)]
+    expect line.offered(6, 2, line.press) == [("Ann", none), ("Bo", none)]
   })
 }
 

@@ -1,9 +1,8 @@
 import tasks
 import test_tabs
 import server/scenarios { anonymous, becomes_true, kill, start, wait }
-import ./helpers/requests { assigning, claiming, refusal }
+import ./helpers/requests { assigning, claiming, refusal, releasing }
 import ./helpers/sample { set_up_line, set_up_trained_line }
-import ./helpers/values { booking }
 import ./main { play }
 
 test "neither an operator nor a supervisor can book past a limit, which is for one day"
@@ -17,7 +16,7 @@ test "neither an operator nor a supervisor can book past a limit, which is for o
     expect refusal(line.sam, assigning(1, 4, line.press, line.ann_id)) == too_much
     line.ann.send(claiming(2, 4, line.press))
 
-    line.ann.send(Server.turns.release(Seen.of(booking(1, 3, line.weld, line.ann_id))))
+    line.ann.send(releasing(1, 3, line.weld, line.ann_id))
     line.ann.send(claiming(1, 4, line.press))
   })
 }
@@ -84,15 +83,15 @@ test "an operator gives back only their own turn, and only until it starts" with
   play(() => {
     line = set_up_line()
     line.ann.send(claiming(1, 2, line.press))
-    releasing = Server.turns.release(Seen.of(booking(1, 2, line.press, line.ann_id)))
-    expect refusal(line.bo, releasing) == "That isn't your turn."
+    giving_back = releasing(1, 2, line.press, line.ann_id)
+    expect refusal(line.bo, giving_back) == "That isn't your turn."
     wait(15m)
-    expect refusal(line.ann, releasing) == "That round has started. Ask your supervisor."
-    line.sam.send(releasing)
+    expect refusal(line.ann, giving_back) == "That round has started. Ask your supervisor."
+    line.sam.send(giving_back)
 
     // A screen that still shows Ann can't take Bo off.
     line.sam.send(assigning(1, 2, line.press, line.bo_id))
-    expect line.sam.send(releasing) fails e and e.code == "changed_elsewhere"
+    expect line.sam.send(giving_back) fails e and e.code == "changed_elsewhere"
   })
 }
 
@@ -103,7 +102,7 @@ test "an operator who gives back a turn that they've been taken off is told so"
     line.ann.send(claiming(2, 1, line.press))
     tab = line.ann.open_tab("/me")
     tab.set_network(:offline)  // so that it still shows the turn as hers
-    line.sam.send(Server.turns.release(Seen.of(booking(2, 1, line.press, line.ann_id))))
+    line.sam.send(releasing(2, 1, line.press, line.ann_id))
     tab.click("Give back Tue, Mar 2, round 1")
     tab.set_network(:ok)
     expect becomes_true(20s, () => tab.screen().contains("Nobody has that turn any more."))

@@ -35,6 +35,10 @@ pub fn marking(day: Int, round_number: Int, station_id: Str, operator_id: Str) -
   )
 }
 
+pub fn releasing(day: Int, round_number: Int, station_id: Str, operator_id: Str) -> ExportCall<()> {
+  Server.turns.release(Seen.of(booking(day, round_number, station_id, operator_id)))
+}
+
 pub fn covering(day: Int, round_number: Int, station_id: Str, holder_id: Str) -> ExportCall<Cover> {
   Server.cover.of_turn(march(day), slot(round_number, station_id), holder_id)
 }

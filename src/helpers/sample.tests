@@ -3,19 +3,22 @@
 import calls { Edit, ExportCall, Seen }
 import server/scenarios { TestClient }
 import ../../share/consent { Consent, asked_by }
+import ../../share/strain { Limit, Limits }
 import ../absences
 import ../agenda
 import ../attendance { Absence, Span, Weekdays }
 import ../board
 import ../closed_days
+import ../light_duty { Restriction }
 import ../line
 import ../schedule { Hours, Schedule }
 import ../skills
 import ../stations { Details }
+import ../suggestions
 import ../turns { Assignment }
 import ../workloads
 import ./users { invited }
-import ./values { march, rated }
+import ./values { march, rated, slot }
 
 pub data Line {
   sam: TestClient,
@@ -57,11 +60,7 @@ fn set_up(ann_through: [Int], bo_through: [Int]) -> Line {
   Line { sam, ann, bo, ann_id, bo_id, press, weld, pack }
 }
 
-pub fn Line.skill(self, operator_id: Str, station_id: Str) -> skills.Skill? {
-  matrix = @sam.send(Server.skills.matrix())
-  all = matrix.people.flat_map(person => person.skills)
-  all.first_where(it => it.operator_id == operator_id and it.station_id == station_id)
-}
+// ## Changes that Sam makes
 
 // Sam makes a change, and agrees to reopen any turns that he's asked about.
 pub fn Line.agree_to<T: Owned>(self, change: fn(Consent?) -> ExportCall<T>) -> T {
@@ -77,22 +76,35 @@ pub fn Line.edit_station(self, id: Str, make_edit: fn(edit Details)) {
   was = @sam.send(Server.stations.list()).first_where(it => it.id == id) else panic("not listed")
   var details = copy was.details
   make_edit(edit details)
-  _ = @agree_to(consent => Server.stations.update(id, consent, Edit.of(was.details, details)))
+  _ = @sam.send(Server.stations.update(id, none, Edit.of(was.details, details)))
 }
 
-pub fn Line.set_rounds(self, rounds: [Hours]) {
-  was = @sam.send(Server.line.current()).schedule
-  change = Edit.of(was, Schedule { ..was, rounds })
+pub fn Line.set_rounds(self, rounds: [Hours], time_zone: Str = "UTC") {
+  change = Edit.of(@sam.send(Server.line.current()).schedule, Schedule { time_zone, rounds })
   _ = @agree_to(consent => Server.line.set_schedule(consent, change))
+}
+
+// ## Calls that start from what's saved
+
+pub fn Line.limiting_wrists(self, wrists: Limit, consent: Consent? = none) -> ExportCall<Limits> {
+  was = @sam.send(Server.line.current()).limits
+  Server.line.set_limits(consent, Edit.of(was, Limits { ..was, wrists }))
+}
+
+// Sets someone's light duty, or with none, ends it.
+pub fn Line.restricting(
+  self,
+  operator_id: Str,
+  wanted: Restriction?,
+  consent: Consent? = none,
+) -> ExportCall<Restriction?> {
+  was = @sam.send(Server.agenda.of_person(operator_id)).light_duty
+  Server.light_duty.set(operator_id, consent, Edit.of(was, wanted))
 }
 
 pub fn Line.running_on(self, weekdays: Weekdays, consent: Consent? = none) -> ExportCall<Weekdays> {
   was = @sam.send(Server.closed_days.current()).weekdays
   Server.closed_days.set_weekdays(consent, Edit.of(was, weekdays))
-}
-
-pub fn Line.absences_of(self, operator_id: Str) -> List<Absence> {
-  @ann.send(Server.agenda.of_person(operator_id)).absences
 }
 
 // These two act on the absence that begins last.
@@ -102,6 +114,24 @@ pub fn Line.changing(self, operator_id: Str, span: Span) -> ExportCall<Text?> {
 
 pub fn Line.removing(self, operator_id: Str) -> ExportCall<()> {
   Server.absences.remove(operator_id, Seen.of(@absences_of(operator_id)[0]))
+}
+
+// ## What's shown
+
+pub fn Line.skill(self, operator_id: Str, station_id: Str) -> skills.Skill? {
+  matrix = @sam.send(Server.skills.matrix())
+  all = matrix.people.flat_map(person => person.skills)
+  all.first_where(it => it.operator_id == operator_id and it.station_id == station_id)
+}
+
+pub fn Line.absences_of(self, operator_id: Str) -> List<Absence> {
+  @ann.send(Server.agenda.of_person(operator_id)).absences
+}
+
+// Who is offered for an open turn, with the days left of a qualification that it would save.
+pub fn Line.offered(self, day: Int, round_number: Int, station_id: Str) -> List<(Text, Int?)> {
+  choices = @sam.send(Server.suggestions.for_turn(march(day), slot(round_number, station_id)))
+  choices.available.map(it => (it.workload.name, it.lapses_in))
 }
 
 // What's suggested for a day of March, in the board's order.

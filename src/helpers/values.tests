@@ -1,8 +1,9 @@
 // Dates and other plain values, written briefly.
 import time { Date, TimeOfDay }
-import ../../share/strain { Rating, Ratings }
+import ../../share/strain { Limit, Limits, Rating, Ratings }
 import ../attendance { Span, Weekday }
 import ../day { Slot, Turn }
+import ../light_duty { Restriction }
 import ../schedule { days_after }
 import ../state { StationName }
 import ../stations { Details }
@@ -24,6 +25,11 @@ pub const monday_to_friday: List<Weekday> = [:monday, :tuesday, :wednesday, :thu
 
 pub fn rated(name: StationName, wrists: Rating, shoulders: Rating, back: Rating) -> Details {
   Details { name, ratings: Ratings { wrists, shoulders, back } }
+}
+
+// Light duty that lowers only the limit for wrists, and has no last day.
+pub fn wrists_up_to(wrists: Limit) -> Restriction {
+  Restriction { limits: Limits { wrists, shoulders: 20, back: 20 } }
 }
 
 // Tests number the rounds from 1, as the page does.
