@@ -258,124 +258,25 @@ fn accepts_change<T: Owned>(
 
 fn picked<T: Copy + Owned>(all: [T], pick: u8) -> T? { all.get(pick % max(all.size, 1)) }
 
-// Takes the step on both sides, and returns whether the server accepted it and whether the model
-// did. Returns none if the step has nothing to accept.
-fn take_step(line: Line, edit model: Model, step: Step, agrees: Bool) -> (Bool, Bool)? {
-  today = model.today()
+// Whether the server accepted a step, and whether the model did.
+type Outcome = (Bool, Bool)
+
+// Takes the step on both sides. Returns none if it has nothing to accept.
+fn take_step(line: Line, edit model: Model, step: Step, agrees: Bool) -> Outcome? {
   match step {
     :book(person, days_ahead, round, place, by_sam) => {
-      turn = Held { person, day: today + days_ahead, round, place, points: [0, 0, 0] }
-      expect_same_offer(line, model, turn)
-      wanted = as_booking(line, turn)
-      is_saved = if by_sam {
-        accepts(line, Server.turns.assign(wanted.date, wanted.slot, wanted.operator_id))
-      } else {
-        accepts(line, Server.turns.claim_turn(wanted.date, wanted.slot), person)
-      }
-
-      (is_saved, (by_sam or not model.has_started(turn)) and model.book(turn))
+      turn = Held { person, day: model.today() + days_ahead, round, place, points: [0, 0, 0] }
+      book(line, edit model, turn, by_sam)
     }
-    :release(pick, by_sam) => {
-      turn = try picked(model.held, pick)
-      model.held.retain(it => it != turn)
-      if by_sam { model.lost.push(turn) }
-      call = Server.turns.release(Seen.of(as_booking(line, turn)))
-      is_saved = accepts(line, call, if by_sam { none } else { turn.person })
-      (is_saved, not turn.is_worked and (by_sam or not model.has_started(turn)))
-    }
-    :mark(pick) => {
-      turn = try picked(model.held.filter(it => not it.is_worked and it.day <= today), pick)
-      through = if model.is_qualified(turn) { turn.day + model.periods[Int(turn.place)] } else { 0 }
-      model.held.retain(it => it != turn)
-      model.held.push(Held { ..turn, is_worked: true, renews_through: through })
-      call = Server.marks.mark_worked(date(turn.day), Seen.of([as_booking(line, turn)]))
-      (accepts(line, call), model.has_started(turn) and not model.is_ruled_out(turn))
-    }
-    :unmark(pick) => {
-      turn = try picked(model.held.filter(it => it.is_worked), pick)
-      model.held.retain(it => it != turn)
-      model.held.push(Held { ..turn, is_worked: false, renews_through: 0 })
-      seen = Seen.of(as_booking(line, turn))
-      (
-        accepts_change(line, agrees, consent => Server.marks.unmark(consent, seen)),
-        model.settle(agrees),
-      )
-    }
-    :rate(place, ratings, period) => {
-      for index in 0..32 * 4 {
-        if model.round_has_started(index) { continue }
-        model.ratings_by_round[index][Int(place)] = [
-          ratings.wrists,
-          ratings.shoulders,
-          ratings.back,
-        ]
-      }
-
-      model.periods[Int(place)] = period
-      was = line.sam.send(Server.stations.list())[Int(place)]
-      change = Edit.of(was.details, Details { name: was.details.name, ratings, lapse_days: period })
-      (
-        accepts_change(line, agrees, consent => Server.stations.update(was.id, consent, change)),
-        model.settle(agrees),
-      )
-    }
-    :set_limits(TightLimits { wrists, shoulders, back }) => {
-      for day in today..32 { model.limits_by_day[day] = [wrists, shoulders, back] }
-      was = line.sam.send(Server.line.current()).limits
-      change = Edit.of(was, Limits { wrists, shoulders, back })
-      (
-        accepts_change(line, agrees, consent => Server.line.set_limits(consent, change)),
-        model.settle(agrees),
-      )
-    }
-    :spare(person, TightLimits { wrists, shoulders, back }, days) => {
-      (id, through) = (id_of(line, person), today + days - 1)
-      model.end_duty(person)
-      for day in today..=through {
-        model.duties_by_day[(person, day)] = [wrists, shoulders, back]
-      }
-
-      restriction = Restriction {
-        limits: Limits { wrists, shoulders, back },
-        through: date(through),
-      }
-
-      change = Edit.of(line.sam.send(Server.agenda.of_person(id)).light_duty, some(restriction))
-      (
-        accepts_change(line, agrees, consent => Server.light_duty.set(id, consent, change)),
-        model.settle(agrees),
-      )
-    }
-    :end_duty(person) => {
-      model.end_duty(person)
-      id = id_of(line, person)
-      change = Edit.of(line.sam.send(Server.agenda.of_person(id)).light_duty, none)
-      (accepts(line, Server.light_duty.set(id, none, change)), true)
-    }
-    :withdraw(person, place) => {
-      skill = try line.skill(id_of(line, person), station_id(line, place))
-      _ = model.withdrawn.add((person, place))
-      (
-        accepts_change(line, agrees, consent => Server.skills.withdraw(consent, Seen.of(skill))),
-        model.settle(agrees),
-      )
-    }
-    :sign_off(person, place, days_ago) => {
-      is_needed = (model.last_day(person, place) else 0) < today
-      since = today - days_ago
-      whole = since + model.periods[Int(place)]
-      has_lapsed = (model.last_day_if_kept(person, place) else 0) < today
-      through = if has_lapsed {
-        whole
-      } else {
-        min(whole, model.sign_offs[(person, place)].through)
-      }
-
-      model.sign_offs[(person, place)] = Span { since, through }
-      _ = model.withdrawn.swap_remove((person, place))
-      call = Server.skills.sign_off(id_of(line, person), station_id(line, place), date(since))
-      (accepts(line, call), is_needed and today <= whole)
-    }
+    :release(pick, by_sam) => release(line, edit model, pick, by_sam)
+    :mark(pick) => mark(line, edit model, pick)
+    :unmark(pick) => unmark(line, edit model, pick, agrees)
+    :rate(place, ratings, period) => rate(line, edit model, place, ratings, period, agrees)
+    :set_limits(limits) => set_limits(line, edit model, limits, agrees)
+    :spare(person, limits, days) => spare(line, edit model, person, limits, days, agrees)
+    :end_duty(person) => end_duty(line, edit model, person)
+    :withdraw(person, place) => withdraw(line, edit model, person, place, agrees)
+    :sign_off(person, place, days_ago) => sign_off(line, edit model, person, place, days_ago)
     :attend(change) => {
       (is_saved, is_valid) = try change_attendance(line, edit model, change, agrees)
       (is_saved, is_valid and model.settle(agrees))
@@ -394,8 +295,138 @@ fn take_step(line: Line, edit model: Model, step: Step, agrees: Bool) -> (Bool, 
   }
 }
 
-fn absences_shown(line: Line, person: Person) -> List<attendance.Absence> {
-  line.sam.send(Server.agenda.of_person(id_of(line, person))).absences
+// Sends a change that the model has already made, and settles the model's board.
+fn send_and_settle<T: Owned>(
+  line: Line,
+  edit model: Model,
+  agrees: Bool,
+  change: fn(Consent?) -> ExportCall<T>,
+) -> Outcome {
+  (accepts_change(line, agrees, change), model.settle(agrees))
+}
+
+fn book(line: Line, edit model: Model, turn: Held, by_sam: Bool) -> Outcome {
+  expect_same_offer(line, model, turn)
+  wanted = as_booking(line, turn)
+  is_saved = if by_sam {
+    accepts(line, Server.turns.assign(wanted.date, wanted.slot, wanted.operator_id))
+  } else {
+    accepts(line, Server.turns.claim_turn(wanted.date, wanted.slot), turn.person)
+  }
+
+  (is_saved, (by_sam or not model.has_started(turn)) and model.book(turn))
+}
+
+fn release(line: Line, edit model: Model, pick: u8, by_sam: Bool) -> Outcome? {
+  turn = try picked(model.held, pick)
+  model.held.retain(it => it != turn)
+  if by_sam { model.lost.push(turn) }
+  call = Server.turns.release(Seen.of(as_booking(line, turn)))
+  is_saved = accepts(line, call, if by_sam { none } else { turn.person })
+  (is_saved, not turn.is_worked and (by_sam or not model.has_started(turn)))
+}
+
+fn mark(line: Line, edit model: Model, pick: u8) -> Outcome? {
+  turn = try picked(model.held.filter(it => not it.is_worked and it.day <= model.today()), pick)
+  through = if model.is_qualified(turn) { turn.day + model.periods[Int(turn.place)] } else { 0 }
+  model.held.retain(it => it != turn)
+  model.held.push(Held { ..turn, is_worked: true, renews_through: through })
+  call = Server.marks.mark_worked(date(turn.day), Seen.of([as_booking(line, turn)]))
+  (accepts(line, call), model.has_started(turn) and not model.is_ruled_out(turn))
+}
+
+fn unmark(line: Line, edit model: Model, pick: u8, agrees: Bool) -> Outcome? {
+  turn = try picked(model.held.filter(it => it.is_worked), pick)
+  model.held.retain(it => it != turn)
+  model.held.push(Held { ..turn, is_worked: false, renews_through: 0 })
+  seen = Seen.of(as_booking(line, turn))
+  send_and_settle(line, edit model, agrees, consent => Server.marks.unmark(consent, seen))
+}
+
+fn rate(
+  line: Line,
+  edit model: Model,
+  place: Place,
+  ratings: Ratings,
+  period: FewDays,
+  agrees: Bool,
+) -> Outcome {
+  for index in 0..32 * 4 {
+    if model.round_has_started(index) { continue }
+    model.ratings_by_round[index][Int(place)] = [ratings.wrists, ratings.shoulders, ratings.back]
+  }
+
+  model.periods[Int(place)] = period
+  was = line.sam.send(Server.stations.list())[Int(place)]
+  change = Edit.of(was.details, Details { name: was.details.name, ratings, lapse_days: period })
+  send_and_settle(
+    line,
+    edit model,
+    agrees,
+    consent => Server.stations.update(was.id, consent, change),
+  )
+}
+
+fn set_limits(line: Line, edit model: Model, limits: TightLimits, agrees: Bool) -> Outcome {
+  TightLimits { wrists, shoulders, back } = limits
+  for day in model.today()..32 { model.limits_by_day[day] = [wrists, shoulders, back] }
+  change = Edit.of(line.sam.send(Server.line.current()).limits, Limits { wrists, shoulders, back })
+  send_and_settle(line, edit model, agrees, consent => Server.line.set_limits(consent, change))
+}
+
+fn spare(
+  line: Line,
+  edit model: Model,
+  person: Person,
+  limits: TightLimits,
+  days: FewDays,
+  agrees: Bool,
+) -> Outcome {
+  TightLimits { wrists, shoulders, back } = limits
+  (id, through) = (id_of(line, person), model.today() + days - 1)
+  model.end_duty(person)
+  for day in model.today()..=through {
+    model.duties_by_day[(person, day)] = [wrists, shoulders, back]
+  }
+
+  wanted = Restriction { limits: Limits { wrists, shoulders, back }, through: date(through) }
+  send_and_settle(
+    line,
+    edit model,
+    agrees,
+    consent => line.restricting(id, wanted, consent: consent),
+  )
+}
+
+fn end_duty(line: Line, edit model: Model, person: Person) -> Outcome {
+  model.end_duty(person)
+  (accepts(line, line.restricting(id_of(line, person), none)), true)
+}
+
+fn withdraw(line: Line, edit model: Model, person: Person, place: Place, agrees: Bool) -> Outcome? {
+  seen = Seen.of(try line.skill(id_of(line, person), station_id(line, place)))
+  _ = model.withdrawn.add((person, place))
+  send_and_settle(line, edit model, agrees, consent => Server.skills.withdraw(consent, seen))
+}
+
+fn sign_off(
+  line: Line,
+  edit model: Model,
+  person: Person,
+  place: Place,
+  days_ago: DaysAgo,
+) -> Outcome {
+  today = model.today()
+  is_needed = (model.last_day(person, place) else 0) < today
+  since = today - days_ago
+  whole = since + model.periods[Int(place)]
+  has_lapsed = (model.last_day_if_kept(person, place) else 0) < today
+  through = if has_lapsed { whole } else { min(whole, model.sign_offs[(person, place)].through) }
+
+  model.sign_offs[(person, place)] = Span { since, through }
+  _ = model.withdrawn.swap_remove((person, place))
+  call = Server.skills.sign_off(id_of(line, person), station_id(line, place), date(since))
+  (accepts(line, call), is_needed and today <= whole)
 }
 
 // Returns whether the server accepted it, and whether it's valid apart from the turns that it hits.
@@ -417,21 +448,20 @@ fn change_attendance(
         last_round: through.map(it => attendance.RoundNumber(it)),
       }
 
-      was = if pick is some(index) { picked(absences_shown(line, person), index) } else { none }
+      was = if pick is some(index) { picked(line.absences_of(id), index) } else { none }
       is_saved = accepts_change(line, agrees, consent => match was {
         some(old_one) => Server.absences.change(id, consent, Seen.of(old_one), span)
         none => Server.absences.record(id, consent, span)
       })
 
       model.away.retain(it => it.id != was?.id)
-      saved = absences_shown(line, person)
-        .first_where(it => not model.away.any(known => known.id == it.id))
+      saved = line.absences_of(id).first_where(it => not model.away.any(known => known.id == it.id))
       (first, last) = (first_day * 4 + (from else 1) - 1, last_day * 4 + (through else 4) - 1)
       model.away.push(Away { person, id: saved?.id else "", first, last })
       (is_saved, first <= last)
     }
     :come_back(person, pick) => {
-      was = try picked(absences_shown(line, person), pick)
+      was = try picked(line.absences_of(id_of(line, person)), pick)
       model.away.retain(it => it.id != was.id)
       (accepts(line, Server.absences.remove(id_of(line, person), Seen.of(was))), true)
     }

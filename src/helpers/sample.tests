@@ -62,7 +62,7 @@ fn set_up(ann_through: [Int], bo_through: [Int]) -> Line {
 
 // ## Changes that Sam makes
 
-// Sam makes a change, and agrees to reopen any turns that he's asked about.
+// He agrees to whatever he's asked.
 pub fn Line.agree_to<T: Owned>(self, change: fn(Consent?) -> ExportCall<T>) -> T {
   @sam.send(change(none)) catch error { @sam.send(change(asked_by(error) else fail error)) }
 }
