@@ -7,7 +7,7 @@ README.md explains the words that are used here.
 2. When two people claim the same turn, just one gets it, and the other is told.
 3. Only a turn that a supervisor marks as worked renews a qualification, and it can't be marked before it starts. Taking a mark back takes its renewal back. Until a qualification has lapsed, nothing else makes it last longer, even if it's withdrawn in between, and no absence or closed day changes its last day.
 4. Nobody is booked at a station unless they're qualified for it on that day.
-5. On a day's board, nobody is at two stations at once, or at the same one on both sides of a break.
+5. On a day's board, nobody is at two stations at once, or at the same one on both sides of a break, even if that leaves a turn open.
 6. A turn counts for its station's ratings at the start of its round, whenever it's entered.
 7. Nobody is told of someone's light duty but that person and the supervisors.
 8. A turn that's ruled out is never upcoming, and is never claimed, booked, entered late, suggested or marked as worked.
@@ -33,7 +33,7 @@ README.md explains the words that are used here.
 - Someone can be shown as over a limit that was lowered after their turns started. They then get no more turns that day.
 
 ### Rounds, and which day is today
-- A new line has limits of 20, four rounds from 7:00 to 16:00, and UTC for its zone. It runs on all seven weekdays, as does one that was saved before days could be closed.
+- A new line's rounds are from 7:00 to 16:00. It runs on all seven weekdays, as does one that was saved before days could be closed.
 - A line has one shift, of up to 12 rounds of up to 8 hours each, and up to 40 stations in use.
 - A start or an end that the clocks skip counts as the moment when they jump, and a time that comes twice means the first. A round that's wholly skipped has no length, and its turns stay, to be marked or removed. The times shown stay as they were typed.
 - New rounds or a new zone apply to each day on which no turn has started, and its turns keep their rounds' numbers. One that's moved into the past counts as started, and waits to be marked. The change is refused if another day's shift would overlap what's left of one that keeps its rounds.
@@ -45,14 +45,14 @@ README.md explains the words that are used here.
 - "All worked" marks the rest of a round's turns that the screen shows, and no others. The supervisor's own marks and removals there don't stop it, even while they're being saved. Someone else's change to that round stops the first press.
 - Before a change reopens turns, the supervisor is told how many, and the first three are named. If those turns have changed by the time that they agree, they're asked again. Undoing the change doesn't bring the turns back.
 - A person's later turns are reopened first. Their own page lists those that they've lost, from today on.
-- "Who could cover?" is the list that a supervisor gets for an open turn, as if the holder had given this one back. It leaves out the holder, and anyone who has left or isn't signed off for the station. It tells nobody, and has no button to book. A supervisor's goes by each person's own limits, and all of an operator's by the line's.
+- "Who could cover?" is the list that a supervisor gets for an open turn, as if the holder had given this one back. It leaves out the holder, and anyone who has left or isn't signed off for the station. It reserves nothing, tells nobody, and has no button to book. A supervisor's goes by each person's own limits, and all of an operator's by the line's.
 - That list is refused for a turn that's open or has started. If the turn starts, is reopened or changes hands while the list is open, it says which in place of the names. They come back if the same person gets the turn again.
 
 ### Qualifications
 - A qualification is good through its station's period, counted from the day of the sign-off or the worked turn, and not the day of the mark. A station's new period applies to later marks and sign-offs, and takes away no time that someone already has.
-- One that has lapsed, or would have if it hadn't been withdrawn, can be signed off again for a whole period. Before that, recording it again gives no later last day than it had, and the supervisor is told if that's less than a whole period. An earlier date can shorten it, and the shorter last day is then the one that counts. Turns that were marked before it was withdrawn still count.
+- One that has lapsed, or would have if it hadn't been withdrawn, can be signed off again for a whole period. Before that, recording it again gives no later last day than it had, and the supervisor is told if that's less than a whole period. An earlier date can shorten it, and the shorter last day is then the one that counts. Its worked turns keep their renewals if it's withdrawn and recorded again.
 - The days that it has left count to its last chance, which the plan treats as its last day. It's about to lapse when that's 7 days off or fewer, or has passed. Where the two days differ, the qualifications page and the person's page give both, and say when no chance is left.
-- It's favored for the turns in those last days that would give it a later last chance, and only those are pointed out as saving it. That ends once one of them is booked and isn't ruled out, or an earlier turn is marked and renews it. Otherwise, suggestions favor whoever would be least near a limit.
+- It's favored for the turns in those last days that would give it a later last chance, and only those are pointed out as saving it. That ends once one of them is booked and isn't ruled out. A turn that's booked more than 7 days before the last chance ends it only once it's marked. Otherwise, suggestions favor whoever would be least near a limit.
 
 ### Absences and closed days
 - An absence runs from a first day through a last day, and may begin or end at a round that the day has. If the rounds change, it keeps those numbers, and whole days stay whole. Absences may overlap, and one that ends before it begins is refused. No reason is kept.
