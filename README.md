@@ -10,12 +10,12 @@ Supervisors rate the stations, set the limits, and *sign off* each person who is
 The program is written in Stet. Build it, and start the server:
 
     stet build
-    ADMIN_EMAIL=you@example.com ADMIN_PASSWORD=a-long-password tmp/main
+    SMTP=log ADMIN_EMAIL=you@example.com ADMIN_PASSWORD=a-long-password tmp/main
 
 Open http://127.0.0.1:8080, and sign in with that address and password. A new line has four rounds, limits of 20, and UTC for its time zone. A turn can be marked only once it has started, so this example fills in yesterday's board.
 
 1. Under **Stations**, press **Add a station**. Enter the name Press, with 8 for wrists, 3 for shoulders and 1 for back, and press **Save**. Add Weld in the same way, with 7, 9 and 2.
-2. Under **Qualifications**, press **Invite people**, and then **Invite someone**. Enter Ann and ann@example.com, and press **Invite**. Until mail is set up, her link is printed in the terminal. You can go on before she uses it.
+2. Under **Qualifications**, press **Invite people**, and then **Invite someone**. Enter Ann and ann@example.com, and press **Invite**. Because of SMTP=log, her link is printed in the terminal, and not mailed. You can go on before she uses it.
 3. Go back to **Qualifications**, and press the **+** in Ann's row under Press. Set **Trained on** to the day before the one that it suggests, and press **Sign off**. Do the same for Weld.
 4. Under **Board**, choose the day before **Today** in the strip of days. On a Monday, press the left arrow first, and then choose Sunday.
 5. Press **Unfilled** in Press's round 1, and then **Book** beside Ann. Book her for Weld's round 2 as well. Her wrists are now at 15 of 20.
